@@ -1,0 +1,65 @@
+// Divides the sky into horizontal bands, and says how far along them a search has to look.
+import ./sky { Arc, Dec, Star, arcsecond, full_turn, half_turn, quarter_turn }
+
+// Thinner bands would put fewer stars in a window, but each band costs a few reads.
+const min_height = 60 * arcsecond
+
+// Rounding can take half a microarcsecond off each of two separations.
+const rounding_margin = 2
+
+pub const max_bands = half_turn / min_height + 1
+
+// Bands are numbered from the south pole.
+pub type Band = Int where 0 <= it < max_bands
+
+// A star's place in the order of the walk: by band, and then by right ascension.
+pub type Key = Int where 0 <= it < max_bands * full_turn
+
+pub data Bands { radius: Arc }
+
+// How far from a star another can be and still affect its verdict. That's twice the radius, since
+// its counterpart may have a second counterpart on the far side.
+pub fn Bands.reach(self) -> Int { 2 * @radius + rounding_margin }
+
+fn Bands.height(self) -> Int { max(@reach(), min_height) }
+
+pub fn Bands.band_of(self, dec: Dec) -> Band { (dec + quarter_turn) / @height() }
+
+pub fn Bands.key(self, star: Star) -> Key { @band_of(star.dec) * full_turn + star.ra }
+
+pub fn band_of_key(key: Key) -> Band { key / full_turn }
+
+// Returns w such that, for a star in this band, all that's in reach has a right ascension from
+// `ra - w` up to but not including `ra + w`. It grows toward the poles. At its limit of half a turn
+// that range is the whole band, with no star in it twice.
+pub fn Bands.half_width(self, band: Band) -> Arc {
+  south = band * @height() - quarter_turn
+  polar_edge = max(south.abs(), (south + @height()).abs())
+  if polar_edge + @reach() >= quarter_turn { return half_turn }
+
+  // The arcsine magnifies rounding errors as this nears 1, which is where the reach meets the pole.
+  sine = sky.to_radians(@reach()).sin() / sky.cos_dec(polar_edge)
+  if sine > 0.9 { return half_turn }
+  sky.from_radians(sine.asin()).floor().to_int(0, quarter_turn).map(width => width + 2)
+    else panic("an arcsine is at most a quarter turn")
+}
+
+// A star's counterparts, and their counterparts, are all in its own band or the next one up or
+// down.
+pub proof fn three_bands_are_enough(bands: Bands, star: Star, counterpart: Star, rival: Star) {
+  claim if sky.separation(star, counterpart) returns first {
+    if sky.separation(counterpart, rival) returns second {
+      if first <= bands.radius and second <= bands.radius {
+        sky.dec_gap(star, rival) <= bands.reach()
+          and (bands.band_of(star.dec) - bands.band_of(counterpart.dec)).abs() <= 1
+          and (bands.band_of(star.dec) - bands.band_of(rival.dec)).abs() <= 1
+      }
+    }
+  }
+}
+
+pub proof fn keys_sort_by_band_and_then_eastward(bands: Bands, one: Star, other: Star) {
+  claim band_of_key(bands.key(one)) == bands.band_of(one.dec)
+  claim (bands.key(one) < bands.key(other))
+    == ((bands.band_of(one.dec), one.ra) < (bands.band_of(other.dec), other.ra))
+}
