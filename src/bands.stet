@@ -7,7 +7,7 @@ const min_height = 60 * arcsecond
 // Rounding can take half a microarcsecond off each of two separations.
 const rounding_margin = 2
 
-pub const max_bands = half_turn / min_height + 1
+const max_bands = half_turn / min_height + 1
 
 // Bands are numbered from the south pole.
 pub type Band = Int where 0 <= it < max_bands
@@ -27,7 +27,9 @@ pub fn Bands.band_of(self, dec: Dec) -> Band { (dec + quarter_turn) / @height() 
 
 pub fn Bands.key(self, star: Star) -> Key { @band_of(star.dec) * full_turn + star.ra }
 
-pub fn band_of_key(key: Key) -> Band { key / full_turn }
+pub fn Bands.count(self) -> Size { @band_of(quarter_turn) + 1 }
+
+pub fn Bands.last_key(self) -> Key { @count() * full_turn - 1 }
 
 // Returns w such that, for a star in this band, all that's in reach has a right ascension from
 // `ra - w` up to but not including `ra + w`. It grows toward the poles. At its limit of half a turn
@@ -59,7 +61,7 @@ pub proof fn three_bands_are_enough(bands: Bands, star: Star, counterpart: Star,
 }
 
 pub proof fn keys_sort_by_band_and_then_eastward(bands: Bands, one: Star, other: Star) {
-  claim band_of_key(bands.key(one)) == bands.band_of(one.dec)
+  claim bands.key(one) <= bands.last_key()
   claim (bands.key(one) < bands.key(other))
     == ((bands.band_of(one.dec), one.ra) < (bands.band_of(other.dec), other.ra))
 }

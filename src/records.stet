@@ -1,0 +1,57 @@
+// How a star is stored in a temporary file. Records have a fixed size, so that a band can be
+// searched, or read from its end, with no index. A record is three little-endian 64-bit words:
+//
+//   the id, with the top bit set if the star is from catalog B
+//   the right ascension
+//   the declination, measured from the south pole
+import io
+import ./sky { Star, quarter_turn }
+
+pub const record_size = 24
+
+const catalog_b_bit = u64(1) << 63
+
+pub inline fn put(edit bytes: List<u8>, star: Star) {
+  var record = [u8(0); record_size]
+  record.store_le64(0, u64(star.id) + if star.catalog is :b { catalog_b_bit } else { 0 })
+  record.store_le64(8, u64(star.ra))
+  record.store_le64(16, u64(star.dec + quarter_turn))
+  bytes.extend(record)
+}
+
+// Only this program writes records, so a field that's out of range is a bug, and panics.
+inline fn decode(record: [u8]) -> Star {
+  require record.size == record_size
+
+  first = record.load_le64(0)
+  Star {
+    catalog: if first >= catalog_b_bit { :b } else { :a },
+    id: Int(first % catalog_b_bit),
+    ra: Int(record.load_le64(8)),
+    dec: Int(record.load_le64(16)) - quarter_turn,
+  }
+}
+
+// Reads `count` stars, starting with number `first` in the file, and adds them to `stars`.
+pub fn read(file: io.File, first: Size, count: Size, edit stars: List<Star>) {
+  bytes = file.read_exact(first * record_size, count * record_size) else fail file.error(:changed)
+  for i in 0..count {
+    stars.push(decode(bytes[i * record_size..(i + 1) * record_size]))
+  }
+}
+
+// Writes stars so that the first of them is number `first` in the file.
+pub fn write(file: io.File, first: Size, stars: [Star]) {
+  var bytes = List<u8>()
+  bytes.reserve(stars.size * record_size)
+  for star in stars { put(edit bytes, star) }
+  file.write_at(first * record_size, bytes)
+}
+
+pub fn reads_back(star: Star) -> Bool {
+  claim result
+
+  var bytes = List<u8>()
+  put(edit bytes, star)
+  decode(bytes) == star
+}

@@ -1,0 +1,9 @@
+// How much is held in memory at each stage. No answer depends on these. Tests shrink them, so that
+// a few dozen stars take the same paths as a billion.
+pub type Count = Int where 1 <= it <= 1 << 30
+
+pub data Sizes {
+  piles: Count = 256,           // piles that a spill is divided into
+  block_stars: Count = 2048,    // stars that a pile collects before it writes them
+  sort_stars: Count = 1 << 18,  // stars that one core sorts at a time
+} where piles >= 2
