@@ -1,16 +1,11 @@
 import system { FakeDisk, FakeEnv }
+import ./fixtures { Few, sort_on_disk }
 import ./sky { arcsecond, degree }
 
 with Fs, Disk, FileInfo, FileControl = FakeDisk.new(), Env = FakeEnv.new()
 
-type Few = Int where 1 <= it <= 5
-
 fn expect_sorted(stars: [Star], bands: Bands, sizes: Sizes) {
-  io.make_folders(io.temp_folder())
-  var sorter = Sorter.new(bands, sizes)
-  for batch in stars.chunks(7) { sorter.add(batch) }
-  sorted = sorter.finish()
-
+  sorted = sort_on_disk(stars, bands, sizes)
   var found = List<Star>()
   records.read(sorted.file, 0, stars.size, edit found)
   expect found == stars.sorted_by(star => (bands.band_of(star.dec), star.ra))
