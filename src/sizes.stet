@@ -3,8 +3,9 @@
 pub type Count = Int where 1 <= it <= 1 << 30
 
 pub data Sizes {
-  piles: Count = 256,           // piles that a spill is divided into
-  block_stars: Count = 2048,    // stars that a pile collects before it writes them
-  sort_stars: Count = 1 << 18,  // stars that one core sorts at a time
-  page_stars: Count = 256,      // stars that a window reads at a time
+  piles: Count = 256,              // piles that a spill is divided into
+  block_stars: Count = 2048,       // stars that a pile collects before it writes them
+  sort_stars: Count = 1 << 18,     // stars that one core sorts at a time
+  page_stars: Count = 256,         // stars that a window reads at a time
+  stretch_stars: Count = 1 << 14,  // stars that one core matches at a time
 } where piles >= 2

@@ -127,6 +127,8 @@ pub type Sorted {
   pub readonly band_starts: List<Size>,
 }
 
+pub fn Sorted.star_count(self) -> Size { @band_starts[@bands.count()] }
+
 pub fn Sorter.new(bands: Bands, sizes: Sizes) -> Sorter {
   Sorter {
     spill: Spill.new(bands, sizes, 0, bands.last_key()),

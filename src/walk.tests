@@ -1,0 +1,99 @@
+import random
+import system { FakeDisk, FakeEnv }
+import ./all_pairs { Row, match_all_pairs }
+import ./bands { Bands }
+import ./fixtures { Few, sort_on_disk }
+import ./sky { Arc, Dec, Ra, arcsecond, degree, full_turn, half_turn, quarter_turn }
+
+with Fs, Disk, FileInfo, FileControl = FakeDisk.new(), Env = FakeEnv.new()
+
+fn sizes_of(few: Few) -> Sizes {
+  Sizes { piles: 8, block_stars: few, sort_stars: 4 * few, page_stars: few, stretch_stars: 2 * few }
+}
+
+// Each star's id has to be its position in the list.
+fn expect_same_as_all_pairs(stars: [Star], radius: Arc, sizes: Sizes) {
+  sorted = sort_on_disk(stars, Bands { radius }, sizes)
+  var rows = List<Row>()
+  for stretch in stretches(sorted, sizes) {
+    walk(sorted, stretch, sizes, (star, found) => rows.push(Row {
+      catalog: star.catalog,
+      id: star.id,
+      nearest: found.map(pair => (pair.separation, pair.counterpart.id)),
+      status: if found is some(pair) { pair.quality.name } else { "unmatched" },
+    }))
+  }
+
+  expect rows.sorted_by(row => row.id) == match_all_pairs(stars, radius)
+}
+
+fn numbered(stars: [Star]) -> List<Star> {
+  List.filled_by(stars.size, id => Star { ..stars[id], id })
+}
+
+test "any stars at any radius match as all pairs do" (stars: List<Star>, radius: Arc, few: Few) {
+  expect_same_as_all_pairs(numbered(stars), radius, sizes_of(few))
+}
+
+// Returns a random point within `spread` of the given one, going over the pole if need be.
+fn scatter(edit rng: random.Rng, ra: Ra, dec: Dec, spread: Int) -> (Ra, Dec) {
+  arc = sky.to_radians(spread) * rng.float().sqrt()
+  bearing = sky.to_radians(rng.below(full_turn))
+  up = sky.to_radians(dec).sin()
+  x = arc.cos() * sky.cos_dec(dec) - arc.sin() * bearing.cos() * up
+  y = arc.sin() * bearing.sin()
+  z = arc.cos() * up + arc.sin() * bearing.cos() * sky.cos_dec(dec)
+  (
+    (ra + sky.from_radians(y.atan2(x)).to_int_clamped()).floor_mod(full_turn),
+    sky.from_radians(z.atan2(x.hypot(y))).to_int_clamped(-quarter_turn, quarter_turn),
+  )
+}
+
+// Every one of these is at right ascension zero. At a small radius, all but the last lie on the
+// edge between two bands.
+const hard_places: List<Dec> = [
+  0,
+  70 * degree,
+  quarter_turn - 120 * arcsecond,
+  quarter_turn - 60 * arcsecond,
+  quarter_turn,
+  60 * arcsecond - quarter_turn,
+  -quarter_turn,
+  -41 * degree - 7,
+]
+
+test "clusters at the poles and across zero match as all pairs do" (seed: Int, few: Few) {
+  var rng = random.new(seed)
+  radius =
+    rng.choice([3, arcsecond, 29 * arcsecond, 45 * arcsecond, degree, 20 * degree]) else never
+  var stars = List<Star>()
+  for center in hard_places {
+    // At this density, each of the four verdicts is common.
+    for _ in 0..10 {
+      (ra, dec) = scatter(edit rng, 0, center, 3 * radius)
+      stars.push(Star { catalog: if rng.chance(0.5) { :a } else { :b }, id: stars.size, ra, dec })
+    }
+  }
+
+  expect_same_as_all_pairs(stars, radius, sizes_of(few))
+}
+
+test "a chain of stars that are exactly one radius apart matches as all pairs do" {
+  radius = each(0, 1, arcsecond, 30 * arcsecond, 10 * degree)
+  for shift in [-1, 0, 1] {
+    var eastward = List<Star>(), northward = List<Star>(), over_the_pole = List<Star>()
+    for id in 0..3 {
+      star = Star { catalog: if id == 1 { :b } else { :a }, id, ra: 0, dec: 0 }
+      offset = (id - 1 + shift) * radius
+      eastward.push(Star { ..star, ra: offset.floor_mod(full_turn) })
+      northward.push(Star { ..star, dec: offset })
+      ra = if offset < 0 { half_turn } else { 0 }
+      over_the_pole.push(Star { ..star, ra, dec: quarter_turn - offset.abs() })
+    }
+
+    for stars in [eastward, northward, over_the_pole] {
+      expect match_all_pairs(stars, radius).all(row => row.status == "ambiguous")
+      expect_same_as_all_pairs(stars, radius, sizes_of(1))
+    }
+  }
+}
