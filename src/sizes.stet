@@ -3,6 +3,7 @@
 pub type Count = Int where 1 <= it <= 1 << 30
 
 pub data Sizes {
+  batch_bytes: Count = 1 << 19,    // input that one core parses at a time
   piles: Count = 256,              // piles that a spill is divided into
   block_stars: Count = 2048,       // stars that a pile collects before it writes them
   sort_stars: Count = 1 << 18,     // stars that one core sorts at a time
