@@ -1,9 +1,11 @@
 // starmatch match A B --radius ARCSEC
+// starmatch invent a|b --stars N [--seed N]
 import cli
 import io
 import ./bands { Bands }
 import ./catalogs { BadLine }
 import ./listing
+import ./made_up
 import ./sizes { Sizes }
 import ./sky { Catalog, arcsecond, half_turn }
 import ./sorting { Sorter }
@@ -11,15 +13,23 @@ import ./sorting { Sorter }
 // Cross-matches two star catalogs that may be too large for memory.
 type Command =
   | match(a: cli.File, b: cli.File, MatchOptions)  // list each star's nearest counterpart
+  | invent(InventOptions)                          // print a made-up catalog
 
 data MatchOptions {
   radius: Arcseconds,  // how far apart a star and its counterpart may be
+}
+
+data InventOptions {
+  survey: Catalog,  // a or b, which are two surveys of the same sky
+  stars: Size,      // how many stars the sky has, of which a survey sees about 90%
+  seed: Int = 1,    // which sky to make up
 }
 
 type Arcseconds = F64 where 0.0 <= it <= 648_000.0, "must be from 0 to 648000 arcseconds"
 
 Command is cli.Cli
 MatchOptions is cli.Cli { radius as "-r --radius ARCSEC" }
+InventOptions is cli.Cli { survey as "SURVEY", stars as "-n --stars" }
 
 data BadCatalog { name: Text, line: BadLine }
 
@@ -44,6 +54,7 @@ fn match_catalogs(a: cli.File, b: cli.File, options: MatchOptions) {
 fn run(command: Command) {
   match command {
     :match(a, b, options) => match_catalogs(a, b, options)
+    :invent(options) => made_up.print(options.survey, options.stars, options.seed)
   }
 }
 

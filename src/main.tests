@@ -109,3 +109,19 @@ test "a reader that goes away ends the tool with 141" with scenarios {
     expect process.wait_for_exit(1m) == 141
   })
 }
+
+test "two made-up surveys of one sky mostly match, star for star" with scenarios {
+  with_tool(() => {
+    a = run_command("invent a --stars 200").stdout
+    expect a == run_command("invent a --stars 200 --seed 1").stdout
+    expect a != run_command("invent a --stars 200 --seed 2").stdout
+    expect run_command("invent a --stars 0") == CommandResult { stdout: "id,ra,dec\n" }
+
+    write_file("a.csv", a)
+    write_file("b.csv", run_command("invent b --stars 200").stdout)
+    listed = run_command("match a.csv b.csv -r 1").stdout
+    sure = listed.lines().filter(line => line.ends_with(",unambiguous"))
+    expect 280 < sure.size < 360
+    expect sure.all(line => line.split(',').get(1) == line.split(',').get(2))
+  })
+}

@@ -3,7 +3,8 @@ import system { FakeDisk, FakeEnv }
 import ./all_pairs { Row, match_all_pairs }
 import ./bands { Bands }
 import ./fixtures { Few, sort_on_disk }
-import ./sky { Arc, Dec, Ra, arcsecond, degree, full_turn, half_turn, quarter_turn }
+import ./made_up { scatter }
+import ./sky { Arc, Dec, arcsecond, degree, full_turn, half_turn, quarter_turn }
 
 with Fs, Disk, FileInfo, FileControl = FakeDisk.new(), Env = FakeEnv.new()
 
@@ -33,20 +34,6 @@ fn numbered(stars: [Star]) -> List<Star> {
 
 test "any stars at any radius match as all pairs do" (stars: List<Star>, radius: Arc, few: Few) {
   expect_same_as_all_pairs(numbered(stars), radius, sizes_of(few))
-}
-
-// Returns a random point within `spread` of the given one, going over the pole if need be.
-fn scatter(edit rng: random.Rng, ra: Ra, dec: Dec, spread: Int) -> (Ra, Dec) {
-  arc = sky.to_radians(spread) * rng.float().sqrt()
-  bearing = sky.to_radians(rng.below(full_turn))
-  up = sky.to_radians(dec).sin()
-  x = arc.cos() * sky.cos_dec(dec) - arc.sin() * bearing.cos() * up
-  y = arc.sin() * bearing.sin()
-  z = arc.cos() * up + arc.sin() * bearing.cos() * sky.cos_dec(dec)
-  (
-    (ra + sky.from_radians(y.atan2(x)).to_int_clamped()).floor_mod(full_turn),
-    sky.from_radians(z.atan2(x.hypot(y))).to_int_clamped(-quarter_turn, quarter_turn),
-  )
 }
 
 // Every one of these is at right ascension zero. At a small radius, all but the last lie on the
