@@ -31,11 +31,18 @@ pub fn Bands.count(self) -> Size { @band_of(quarter_turn) + 1 }
 
 pub fn Bands.last_key(self) -> Key { @count() * full_turn - 1 }
 
+fn Bands.south_edge(self, band: Band) -> Int { band * @height() - quarter_turn }
+
+// Whether any part of a band is in reach of this declination.
+pub fn Bands.is_in_reach(self, band: Band, dec: Dec) -> Bool {
+  @south_edge(band) - @reach() <= dec < @south_edge(band) + @height() + @reach()
+}
+
 // Returns w such that, for a star in this band, all that's in reach has a right ascension from
 // `ra - w` up to but not including `ra + w`. It grows toward the poles. At its limit of half a turn
 // that range is the whole band, with no star in it twice.
 pub fn Bands.half_width(self, band: Band) -> Arc {
-  south = band * @height() - quarter_turn
+  south = @south_edge(band)
   polar_edge = max(south.abs(), (south + @height()).abs())
   if polar_edge + @reach() >= quarter_turn { return half_turn }
 
@@ -46,18 +53,24 @@ pub fn Bands.half_width(self, band: Band) -> Arc {
     else panic("an arcsine is at most a quarter turn")
 }
 
-// A star's counterparts, and their counterparts, are all in its own band or the next one up or
-// down.
-pub proof fn three_bands_are_enough(bands: Bands, star: Star, counterpart: Star, rival: Star) {
+// A star's counterpart, and any star around that one, are no further north or south than the reach.
+pub proof fn reach_is_enough(bands: Bands, star: Star, counterpart: Star, rival: Star) {
   claim if sky.separation(star, counterpart) returns first {
     if sky.separation(counterpart, rival) returns second {
       if first <= bands.radius and second <= bands.radius {
-        sky.dec_gap(star, rival) <= bands.reach()
-          and (bands.band_of(star.dec) - bands.band_of(counterpart.dec)).abs() <= 1
-          and (bands.band_of(star.dec) - bands.band_of(rival.dec)).abs() <= 1
+        (star.dec - counterpart.dec).abs() <= bands.reach()
+          and (star.dec - rival.dec).abs() <= bands.reach()
       }
     }
   }
+}
+
+// Whatever is in reach is in the same band or the next one up or down, and that band is searched.
+pub proof fn three_bands_are_enough(bands: Bands, dec: Dec, other: Dec) {
+  require (dec - other).abs() <= bands.reach()
+
+  claim (bands.band_of(dec) - bands.band_of(other)).abs() <= 1
+  claim bands.band_of(other) < bands.count() and bands.is_in_reach(bands.band_of(other), dec)
 }
 
 pub proof fn keys_sort_by_band_and_then_eastward(bands: Bands, one: Star, other: Star) {

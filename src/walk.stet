@@ -45,6 +45,7 @@ fn walk_band(sorted: Sorted, band: Band, stars: [Star], sizes: Sizes, visit: fn(
   for star in stars {
     nearby.clear()
     for edit window in windows {
+      if not bands.is_in_reach(window.band, star.dec) { continue }
       window.slide(sorted.file, star.ra - half_width, star.ra + half_width, other => {
         if dec_gap(star, other) <= bands.reach() { nearby.push(other) }
       })

@@ -11,6 +11,7 @@ import ./sky { Star, full_turn }
 import ./sorting { Sorted }
 
 pub type Window {
+  pub readonly band: Band,
   band_start: Size,
   band_size: Size,
   page_stars: Count,
@@ -36,7 +37,13 @@ pub fn Window.open(sorted: Sorted, band: Band, west: Int, page_stars: Count) -> 
     if probes[0].ra < ra { low = middle } else { high = middle }
   }
 
-  Window { band_start, band_size, page_stars, next: west.floor_div(full_turn) * band_size + low }
+  Window {
+    band,
+    band_start,
+    band_size,
+    page_stars,
+    next: west.floor_div(full_turn) * band_size + low,
+  }
 }
 
 // Moves the window to cover from `west` up to but not including `east`, and calls `visit` with each
