@@ -41,8 +41,15 @@ fn walk_band(sorted: Sorted, band: Band, stars: [Star], sizes: Sizes, visit: fn(
     if take opened is some(window) { windows.push(window) }
   }
 
-  var nearby = List<Star>()
-  for star in stars {
+  var nearby = List<Star>(), found: Match? = none
+  for at, star in stars {
+    // Catalogs can have thousands of rows at a placeholder such as 0,0. A match doesn't depend on
+    // the star's own id, so one search does for them all.
+    if at > 0 and star == Star { ..stars[at - 1], id: star.id } {
+      visit(star, found)
+      continue
+    }
+
     nearby.clear()
     for edit window in windows {
       if not bands.is_in_reach(window.band, star.dec) { continue }
@@ -51,6 +58,7 @@ fn walk_band(sorted: Sorted, band: Band, stars: [Star], sizes: Sizes, visit: fn(
       })
     }
 
-    visit(star, find_match(star, nearby, bands.radius))
+    found = find_match(star, nearby, bands.radius)
+    visit(star, found)
   }
 }

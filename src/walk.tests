@@ -4,7 +4,7 @@ import ./all_pairs { Row, match_all_pairs }
 import ./bands { Bands }
 import ./fixtures { Few, sort_on_disk }
 import ./made_up { scatter }
-import ./sky { Arc, Dec, arcsecond, degree, full_turn, half_turn, quarter_turn }
+import ./sky { Arc, Catalog, Dec, arcsecond, degree, full_turn, half_turn, quarter_turn }
 
 with Fs, Disk, FileInfo, FileControl = FakeDisk.new(), Env = FakeEnv.new()
 
@@ -83,4 +83,15 @@ test "a chain of stars that are exactly one radius apart matches as all pairs do
       expect_same_as_all_pairs(stars, radius, sizes_of(1))
     }
   }
+}
+
+// With so few positions, most stars share theirs.
+type Step = Int where 0 <= it <= 2
+
+test "stars at the same position match as all pairs do" (
+  places: List<(Catalog, Step, Step)>,
+  few: Few,
+) {
+  stars = places.map(((catalog, east, north)) => Star { catalog, id: 0, ra: east, dec: north })
+  expect_same_as_all_pairs(numbered(stars), 1, sizes_of(few))
 }
