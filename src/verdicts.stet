@@ -20,20 +20,20 @@ spec fn count_around(center: Star, catalog: Catalog, stars: [Star], radius: Arc)
 // neighbors count too.
 pub fn find_match(star: Star, nearby: [Star], radius: Arc) -> Match? {
   // A star is matched if it can be, and only with a star of the other catalog inside the radius.
-  tested claim if result is none {
+  claim if result is none {
     every other in nearby {
       other.catalog == star.catalog or separation_within(star, other, radius) is none
     }
   }
 
-  tested claim if result is some(found) {
+  claim if result is some(found) {
     nearby.has(found.counterpart)
       and found.counterpart.catalog != star.catalog
       and separation_within(star, found.counterpart, radius) == found.separation
   }
 
   // No counterpart is nearer, or as near with a lower id.
-  tested claim if result is some(found) {
+  claim if result is some(found) {
     every other in nearby {
       if other.catalog != star.catalog and separation_within(star, other, radius) is some(arc) {
         (found.separation, found.counterpart.id) <= (arc, other.id)
@@ -41,20 +41,20 @@ pub fn find_match(star: Star, nearby: [Star], radius: Arc) -> Match? {
     }
   }
 
-  tested claim if result is some(found) {
+  claim if result is some(found) {
     (found.quality is :ambiguous)
       == (count_around(star, found.counterpart.catalog, nearby, radius) > 1
         or count_around(found.counterpart, star.catalog, nearby, radius) > 1)
   }
 
-  tested claim if result is some(found) and found.quality is not :ambiguous {
+  claim if result is some(found) and found.quality is not :ambiguous {
     (found.quality is :crowded)
       == (count_around(star, star.catalog, nearby, radius) > 1
         or count_around(found.counterpart, found.counterpart.catalog, nearby, radius) > 1)
   }
 
   // The harm: a telescope that's sent to an unambiguous star never has two to choose from.
-  tested claim if result is some(found) and found.quality is :unambiguous {
+  claim if result is some(found) and found.quality is :unambiguous {
     every i in 0..nearby.size {
       every j in 0..i {
         nearby[i].catalog != nearby[j].catalog
@@ -68,9 +68,33 @@ pub fn find_match(star: Star, nearby: [Star], radius: Arc) -> Match? {
   Match { counterpart, separation, quality: quality_of(star, counterpart, nearby, radius) }
 }
 
+spec fn is_counterpart(best: (Star, Arc)?, star: Star, stars: [Star], radius: Arc) -> Bool {
+  if best is some((held, arc)) {
+    stars.has(held)
+      and held.catalog != star.catalog
+      and separation_within(star, held, radius) == arc
+  } else {
+    true
+  }
+}
+
+spec fn is_no_worse(best: (Star, Arc)?, star: Star, other: Star, radius: Arc) -> Bool {
+  if other.catalog != star.catalog and separation_within(star, other, radius) is some(arc) {
+    best is some((held, least)) and (least, held.id) <= (arc, other.id)
+  } else {
+    true
+  }
+}
+
 fn nearest(star: Star, nearby: [Star], radius: Arc) -> (Star, Arc)? {
+  claim is_counterpart(result, star, nearby, radius)
+  claim every other in nearby { is_no_worse(result, star, other, radius) }
+
   var best: (Star, Arc)? = none
-  for other in nearby {
+  for at, other in nearby {
+    invariant is_counterpart(best, star, nearby, radius)
+    invariant every i in 0..at { is_no_worse(best, star, nearby[i], radius) }
+
     if other.catalog == star.catalog { continue }
 
     // A tighter limit lets the distance test skip more of its trigonometry.
@@ -96,13 +120,15 @@ fn quality_of(star: Star, counterpart: Star, nearby: [Star], radius: Arc) -> Qua
 }
 
 fn has_two_around(center: Star, catalog: Catalog, stars: [Star], radius: Arc) -> Bool {
-  tested claim result == (count_around(center, catalog, stars, radius) > 1)
+  claim result == (count_around(center, catalog, stars, radius) > 1)
 
   // Most stars are alone, and then there's nothing to measure.
   if stars.count(star => star.catalog == catalog) < 2 { return false }
 
   var has_one = false
-  for star in stars {
+  for at, star in stars {
+    invariant count_around(center, catalog, stars[..at], radius) == Int(has_one)
+
     if star.catalog != catalog or separation_within(center, star, radius) is none { continue }
     if has_one { return true }
     has_one = true
