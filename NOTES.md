@@ -17,5 +17,24 @@
 3. A star with two counterparts inside the radius is never called unambiguous, and nor is either
    of those counterparts.
 4. The counterpart that's listed is the nearest one, and the separation is the true one.
-5. Larger catalogs take more disk, and not more memory.
-6. A damaged catalog or a failing disk never gives me a list that passes for a complete one.
+5. A catalog never has to fit in memory, and nor does one band of it.
+6. A line that can't be read or a failing disk never gives me a list that passes for a complete one.
+
+## Other rules
+- Positions and the radius are rounded to a microarcsecond as they're read, and so is a separation
+  before it's compared with the radius.
+- Right ascension is from 0 to 360, where 360 means 0. Declination is from -90 to 90. The radius is
+  from 0 to 648000 arcseconds, which is 180 degrees.
+- An id is from 0 to 2^63 - 1, and is printed without leading zeros. Ids needn't be unique: each
+  line is a star, so a repeated line makes its match ambiguous.
+- Of two counterparts that are equally near, the one with the lower id is listed.
+- The header is required, in upper or lower case. Blank lines, spaces around a field, CR LF, a
+  byte-order mark and a missing last newline are accepted. Quotes and further columns aren't.
+- The first bad line stops the run before anything is printed. A catalog that was cut short can't
+  be told from a smaller one if its last line still reads as a star.
+- Stars are listed by band from south to north, and eastward within a band, on any number of cores.
+  A band is an arcminute high, or just over twice the radius if that's more.
+- Temporary files have no names, so they go away however the program ends.
+- With the same `--seed` and `--stars`, `invent a` and `invent b` give a star the same id. Each
+  misses a tenth of the stars, and is off by up to a quarter of an arcsecond. 3% of the stars have
+  a companion within two arcseconds.

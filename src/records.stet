@@ -48,6 +48,7 @@ pub fn write(file: io.File, first: Size, stars: [Star]) {
   file.write_at(first * record_size, bytes)
 }
 
+// Nothing calls this. It states the round trip, for every star, as a claim.
 pub fn reads_back(star: Star) -> Bool {
   claim result
 
