@@ -1,5 +1,5 @@
 // The plain version: it checks every pair, and shares only the distance test with the real one.
-import ./sky { Arc, Catalog, Id, Star, separation }
+import ./sky { Arc, Catalog, Id, Star, arcsecond, degree, quarter_turn, separation }
 
 pub data Row { catalog: Catalog, id: Id, nearest: (Arc, Id)?, status: Text }
 
@@ -26,4 +26,32 @@ pub fn match_all_pairs(stars: [Star], radius: Arc) -> List<Row> {
 
     Row { catalog: stars[i].catalog, id: stars[i].id, nearest, status }
   })
+}
+
+// Returns the whole list that the program should print. A's stars have to come before B's.
+pub fn plain_listing(stars: [Star], radius: Arc) -> Text {
+  rows = match_all_pairs(stars, radius)
+  height = max(60 * arcsecond, 2 * radius + 2)
+  order = List.filled_by(stars.size, i => ((stars[i].dec + quarter_turn) / height, stars[i].ra, i))
+
+  var text = "catalog,id,counterpart,separation_arcsec,status\n"
+  for (_, _, i) in order.sorted() {
+    row = rows[i]
+    pair = if row.nearest is some((arc, id)) { "{id},{(F64(arc) / 1e6).to_fixed(6)}" } else { "," }
+    text.add("{row.catalog.name.upper_ascii()},{row.id},{pair},{row.status}\n")
+  }
+
+  text
+}
+
+// Returns a catalog that reads back as exactly its share of these stars.
+pub fn catalog_text(stars: [Star], catalog: Catalog) -> Text {
+  var text = "id,ra,dec\n"
+  for star in stars {
+    if star.catalog == catalog {
+      text.add("{star.id},{F64(star.ra) / F64(degree)},{F64(star.dec) / F64(degree)}\n")
+    }
+  }
+
+  text
 }

@@ -1,5 +1,7 @@
 // These tests run the real main on a simulated machine.
 import server/scenarios { CommandResult, run_command, set_disk_fault, start_command, write_file }
+import ./all_pairs { catalog_text, plain_listing }
+import ./sky { Arc, Star }
 
 const catalog_a = """
   id,ra,dec
@@ -51,6 +53,16 @@ test "it lists every star of both catalogs, from south to north" with scenarios 
   with_tool(() => {
     expect run_command("match a.csv b.csv --radius 1")
       == CommandResult { stdout: listing_at_one_arcsecond }
+  })
+}
+
+test "the list is the plain version's, byte for byte" (stars: List<Star>, radius: Arc)
+    with scenarios {
+  with_tool(() => {
+    write_file("a.csv", catalog_text(stars, :a))
+    write_file("b.csv", catalog_text(stars, :b))
+    expect run_command("match a.csv b.csv -r {F64(radius) / 1e6}")
+      == CommandResult { stdout: plain_listing(stars.sorted_by(star => Int(star.catalog)), radius) }
   })
 }
 
