@@ -21,7 +21,7 @@ pub data Bands { radius: Arc }
 // its counterpart may have a second counterpart on the far side.
 pub fn Bands.reach(self) -> Int { 2 * @radius + rounding_margin }
 
-fn Bands.height(self) -> Int { max(@reach(), min_height) }
+pub fn Bands.height(self) -> Int { max(@reach(), min_height) }
 
 pub fn Bands.band_of(self, dec: Dec) -> Band { (dec + quarter_turn) / @height() }
 
@@ -31,7 +31,7 @@ pub fn Bands.count(self) -> Size { @band_of(quarter_turn) + 1 }
 
 pub fn Bands.last_key(self) -> Key { @count() * full_turn - 1 }
 
-fn Bands.south_edge(self, band: Band) -> Int { band * @height() - quarter_turn }
+pub fn Bands.south_edge(self, band: Band) -> Int { band * @height() - quarter_turn }
 
 // Whether any part of a band is in reach of this declination.
 pub fn Bands.is_in_reach(self, band: Band, dec: Dec) -> Bool {
