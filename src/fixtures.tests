@@ -4,6 +4,9 @@ import ./bands { Bands }
 import ./sizes { Sizes }
 import ./sky { Star }
 import ./sorting { Sorted, Sorter }
+import ./records { record_size }
+import ./spills { Pile, Spill }
+import ./tiles { Layout, Slices }
 
 pub type Few = Int where 1 <= it <= 5
 
@@ -12,4 +15,39 @@ pub fn sort_on_disk(stars: [Star], bands: Bands, sizes: Sizes) -> Sorted {
   var sorter = Sorter.new(bands, sizes)
   for batch in stars.chunks(7) { sorter.add(batch) }
   sorter.finish()
+}
+
+// Spills the stars in several jobs. The sky starts as one tile, so there's just one pile.
+pub fn spill_whole_sky(stars: [Star], bands: Bands, sizes: Sizes) -> (Spill, List<Pile>) {
+  io.make_folders(io.temp_folder())
+  slices = Slices.new(tiles.whole_sky(bands), bands)
+  layout = Layout.new(slices, List.filled(slices.count, 0), 0)
+  batches = stars.chunks(7).map(batch => batch.list())
+
+  var spill = Spill.new(sizes)
+  files = spill.add_files(batches.size)
+  runs = spill.run_jobs(
+    files,
+    batches.size,
+    _ => false,
+    (job, edit spiller, file) => {
+      spiller.start(layout)
+      for star in batches[job] {
+        var record = List<u8>()
+        records.put(edit record, star)
+        spiller.add(0, record)
+        spiller.write_some(file)
+      }
+
+      job
+    },
+  )
+
+  (spill, spills.gather(layout.tiles, runs.map(((_, run)) => run)))
+}
+
+pub fn stars_in(spill: Spill, pile: Pile) -> List<Star> {
+  var bytes = List.filled(pile.count * record_size, u8(0))
+  spill.read(pile, edit bytes)
+  bytes.chunks(record_size).map(record => records.decode(record))
 }

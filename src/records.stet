@@ -20,7 +20,7 @@ pub inline fn put(edit bytes: List<u8>, star: Star) {
 }
 
 // Only this program writes records, so a field that's out of range is a bug, and panics.
-inline fn decode(record: [u8]) -> Star {
+pub inline fn decode(record: [u8]) -> Star {
   require record.size == record_size
 
   first = record.load_le64(0)

@@ -9,4 +9,7 @@ pub data Sizes {
   sort_stars: Count = 1 << 18,     // stars that one core sorts at a time
   page_stars: Count = 256,         // stars that a window reads at a time
   stretch_stars: Count = 1 << 14,  // stars that one core matches at a time
+  tile_stars: Count = 40_000,
+  max_tile_stars: Count = 1 << 18,
+  write_bytes: Count = 1 << 18,
 } where piles >= 2

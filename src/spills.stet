@@ -1,0 +1,188 @@
+// Spills stars to disk in piles, one for each tile, and reads a pile back.
+//
+// Each core has a file of its own, since writes to one file take turns. A pile is a list of blocks
+// in those files, and keeps its stars in the order that they came in.
+import cores
+import file_changes
+import hint
+import io
+import ./records { record_size }
+import ./sizes { Sizes }
+import ./tiles { Layout, Tile }
+
+// Some consecutive records in one of the files.
+data Block { first: Size, count: u16, file: u32 }
+
+pub type Pile { pub readonly tile: Tile, pub readonly count: Size = 0, blocks: List<Block> = [] }
+
+// What one job wrote, starting at record number `first`. Each block is a pile's index and a count.
+pub type Run { file: u32, first: Size, blocks: List<(u16, u16)> = [] }
+
+// Deals a job's records into piles, and writes each pile's whenever it has a block of them.
+pub type Spiller {
+  sizes: Sizes,
+  buffers: List<u8> = [],  // This has room for a block of each pile.
+  ends: List<Size> = [],   // Where each pile's next record goes in `buffers`.
+  staged: List<u8> = [],   // Finished blocks, which are gathered into large writes.
+  written: Size = 0,
+  run: Run,
+}
+
+inline fn Spiller.block_bytes(self) -> Size { @sizes.block_stars * record_size }
+
+pub fn Spiller.start(edit self, layout: Layout) {
+  @buffers.grow_to(layout.tiles.size * @block_bytes(), 0)
+  @ends = List.filled_by(layout.tiles.size, pile => pile * @block_bytes())
+}
+
+pub inline fn Spiller.add(edit self, pile: Size, record: [u8]) {
+  require record.size == record_size
+
+  at = @ends[pile]
+  @buffers[at..at + record_size].copy_from(record)
+  @ends[pile] = at + record_size
+  if at + record_size == (pile + 1) * @block_bytes() { @stage(pile) }
+}
+
+fn Spiller.stage(edit self, pile: Size) {
+  hint.no_inline()
+  start = pile * @block_bytes()
+  count = (@ends[pile] - start) / record_size
+  if count == 0 { return }
+  @staged.extend(@buffers[start..@ends[pile]])
+  @ends[pile] = start
+
+  // A sorted catalog fills one pile at a time, and its blocks can then be read together.
+  if edit @run.blocks.last() is some(last)
+      and last.0 == pile
+      and u16.of(last.1 + count) is some(n) {
+    last.1 = n
+  } else {
+    @run.blocks.push((u16(pile), u16(count)))
+  }
+}
+
+// Writes the blocks that are finished. Call it often, since they're held in memory until then.
+pub fn Spiller.write_some(edit self, file: io.File) {
+  // The system takes whole, aligned pieces faster.
+  end = (@written + @staged.size).round_down(@sizes.write_bytes)
+  if end > @written { @write(file, end - @written) }
+}
+
+fn Spiller.write(edit self, file: io.File, size: Size) {
+  file.write_at(@written, @staged[..size])
+  @staged.remove_range(0, size)
+  @written += size
+}
+
+fn Spiller.finish(edit self, file: io.File) -> Run {
+  for pile in 0..@ends.size {
+    @stage(pile)
+    @write_some(file)
+  }
+
+  @write(file, @staged.size)
+  replace(edit @run, Run { file: @run.file, first: @written / record_size })
+}
+
+type JobCounter { next_job: Size = 0, count: Size }
+
+fn JobCounter.claim_next(edit self) -> Size? {
+  if @next_job >= @count { return none }
+  @next_job += 1
+  @next_job - 1
+}
+
+fn JobCounter.stop(edit self) { @count = 0 }
+
+locked port Jobs = JobCounter { claim_next, stop }
+
+// The files have no names, so nothing is left behind however the program ends.
+pub type Spill { sizes: Sizes, files: List<io.File> = [] }
+
+pub fn Spill.new(sizes: Sizes) -> Spill { Spill { sizes } }
+
+// Makes a file for each core that this many jobs can use, and returns their indexes.
+pub fn Spill.add_files(edit self, jobs: Size) -> List<Size> {
+  indexes: List<Size> = List.filled_by(min(jobs, cores.count()), core => @files.size + core)
+  for _ in indexes { @files.push(file_changes.create_unnamed(io.temp_folder())) }
+  indexes
+}
+
+// Runs `count` jobs, on a core for each of the new `files`, and returns their results in order. No
+// more jobs are started after one whose result `is_final`, so the list can be shorter.
+pub fn Spill.run_jobs<R: Copy + Owned>(
+  self,
+  files: [Size],
+  count: Size,
+  is_final: concurrent fn(R) -> Bool,
+  job: concurrent fn(Size, edit Spiller, io.File) -> R fails io.Error,
+) -> List<(R, Run)> fails io.Error {
+  with Jobs = JobCounter { count } {
+    by_core = cores.map(files, index => {
+      file = @files[index]
+      var spiller = Spiller { sizes: @sizes, run: Run { file: u32(index), first: 0 } }
+      var done = List<(Size, R, Run)>()
+      while Jobs.claim_next() is some(number) {
+        outcome = job(number, edit spiller, file) catch e {
+          Jobs.stop()
+          fail e
+        }
+
+        if is_final(outcome) { Jobs.stop() }
+        done.push((number, outcome, spiller.finish(file)))
+      }
+
+      done
+    })
+
+    by_core.flatten().sorted_by(done => done.0).map(((_, outcome, run)) => (outcome, run))
+  }
+}
+
+// Returns a pile for each tile, which has the stars of these runs in order.
+pub fn gather(tiles: [Tile], runs: [Run]) -> List<Pile> {
+  var piles = tiles.map(tile => Pile { tile }), block_counts = List.filled(tiles.size, 0)
+  for run in runs {
+    for (pile, _) in run.blocks { block_counts[pile] += 1 }
+  }
+
+  for index, edit pile in piles { pile.blocks.reserve_exact(block_counts[index]) }
+  for run in runs {
+    var first = run.first
+    for (pile, count) in run.blocks {
+      piles[pile].blocks.push(Block { first, count, file: run.file })
+      piles[pile].count += count
+      first += count
+    }
+  }
+
+  piles
+}
+
+fn Spill.read_block(self, block: Block, edit into: [u8]) {
+  file = @files[block.file]
+  if file.read_at(block.first * record_size, edit into) < into.size { fail file.error(:changed) }
+}
+
+pub fn Spill.read(self, pile: Pile, edit into: [u8]) {
+  require into.size == pile.count * record_size
+
+  var at = 0
+  for block in pile.blocks {
+    end = at + Int(block.count) * record_size
+    @read_block(block, edit into[at..end])
+    at = end
+  }
+}
+
+// Calls `visit` with a pile's records, a block at a time.
+pub fn Spill.each_block(self, pile: Pile, visit: fn([u8]) fails io.Error) {
+  var bytes = List<u8>()
+  for block in pile.blocks {
+    size = Int(block.count) * record_size
+    bytes.grow_to(size, 0)
+    @read_block(block, edit bytes[..size])
+    visit(bytes[..size])
+  }
+}
