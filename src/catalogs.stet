@@ -4,11 +4,11 @@
 //   91262,279.23473479,38.78368896
 import cores
 import io
-import streams
-import system
+import ./records
 import ./sizes { Sizes }
 import ./sky { Catalog, Star, degree, full_turn, half_turn, quarter_turn }
-import ./sorting { Sorter }
+import ./spills { Run, Spill, Spiller }
+import ./tiles { Layout }
 
 pub const header = "id,ra,dec"
 
@@ -20,28 +20,109 @@ pub table Problem | message: LogLine {
   bad_dec         | "dec must be a number of degrees from -90 to 90"
 }
 
-pub data BadLine { number: Int, problem: Problem }
+pub data BadLine { catalog: Catalog, number: Int, problem: Problem }
 
-// Adds every star of a catalog to the sorter, or fails at the first line that isn't one.
-pub fn read_into(
-  take sorter: Sorter,
-  take input: io.Reader,
-  catalog: Catalog,
+// `size` is none for a pipe.
+pub data Input { catalog: Catalog, file: io.File, size: Size? }
+
+pub fn open(catalog: Catalog, path: Path) -> Input {
+  file = io.open(path)
+  stat = file.stat()
+  Input { catalog, file, size: if stat.kind is :file { Size(stat.size) } else { none } }
+}
+
+// Spills every star of a catalog, or fails with the first line that isn't one.
+pub fn spill_stars(edit spill: Spill, input: Input, layout: Layout, sizes: Sizes) -> List<Run> {
+  parts = parts_of(input.size else 0, sizes)
+  files = spill.add_files(parts.size)
+  outcomes = spill.run_jobs(files, parts.size, Outcome.is_bad, (job, edit spiller, file) => {
+    spiller.start(layout)
+    read_part(input, parts[job], sizes, text => {
+      outcome = spill_lines(text, input.catalog, layout, edit spiller)
+      spiller.write_some(file)
+      outcome
+    })
+  })
+
+  var number = 1, runs = List<Run>()
+  for (outcome, run) in take outcomes {
+    number += outcome.good_lines
+    if outcome.problem is some(problem) { fail BadLine { catalog: input.catalog, number, problem } }
+    runs.push(run)
+  }
+
+  runs
+}
+
+// How many lines were read, and what's wrong with the next one if it stopped there.
+data Outcome { good_lines: Size, problem: Problem? = none }
+
+fn Outcome.is_bad(self) -> Bool { @problem is not none }
+
+// The lines that begin at an offset from `start` up to but not including `end`.
+data Part { start: Size, end: Size }
+
+// The parts get smaller toward the end, so that the cores finish together.
+fn parts_of(size: Size, sizes: Sizes) -> List<Part> {
+  if size <= sizes.min_part_bytes { return [Part { start: 0, end: Size.largest() }] }
+
+  var parts = List<Part>(), start = 0
+  while start < size {
+    share = min((size - start) / (2 * cores.count()), sizes.max_part_bytes)
+    end = min(start + max(share, sizes.min_part_bytes), size)
+    parts.push(Part { start, end })
+    start = end
+  }
+
+  parts
+}
+
+// Passes a part to `handle`, some whole lines at a time, until it finds a bad one.
+fn read_part(
+  input: Input,
+  part: Part,
   sizes: Sizes,
-) -> Sorter {
-  first_line = input.read_line() else []
-  if not is_header(first_line) { fail BadLine { number: 1, problem: :bad_header } }
+  handle: fn([u8]) -> Outcome fails io.Error,
+) -> Outcome {
+  // Every part stops at the size that the file had when it was opened, even if it grows.
+  is_divided = part.end < Size.largest()
+  from = max(part.start - 1, 0)
+  limit = if is_divided and input.size is some(size) { size - from } else { Size.largest() }
+  var reader = input.file.reader(at: from, max_bytes: limit), good_lines = 0
+  if part.start > 0 {
+    _ = reader.read_until('\n')
+  } else if is_header(reader.read_line() else []) {
+    good_lines = 1
+  } else {
+    return Outcome { good_lines, problem: :bad_header }
+  }
 
-  (filled, _) = cores.fold_stream(
-    Batches { input, lines: streams.LineReader.new_batching(system.no_limit, sizes.batch_bytes) },
-    Batches.next,
-    :in_order,
-    sorter,
-    batch => parse_batch(batch, catalog),
-    (edit so_far, take stars) => so_far.add(stars),
-  )
+  while reader.position() < part.end {
+    size = fill_lines(edit reader, min(sizes.batch_bytes, part.end - reader.position()))
+    if size == 0 { break }
+    outcome = handle(reader.buffered()[..size])
+    good_lines += outcome.good_lines
+    if outcome.is_bad() { return Outcome { ..outcome, good_lines } }
+    reader.skip(size)
+  }
 
-  filled
+  // The file has become shorter.
+  if is_divided and reader.position() < part.end { fail input.file.error(:busy) }
+  Outcome { good_lines }
+}
+
+// Buffers some whole lines that begin in the next `wanted` bytes, and returns their size.
+fn fill_lines(edit reader: io.Reader, wanted: Size) -> Size {
+  var size = min(reader.fill(wanted), wanted)
+  if reader.buffered()[..size].find_last('\n') is some(last) { return last + 1 }
+
+  // Not even one line ends there.
+  while reader.fill(size + 1) > size {
+    if reader.buffered()[size..].find('\n') is some(at) { return size + at + 1 }
+    size = reader.buffered().size
+  }
+
+  size
 }
 
 // The header is required, since without it swapped columns would give believable nonsense.
@@ -49,31 +130,20 @@ fn is_header(line: [u8]) -> Bool {
   line.split(',').map(name => name.trim().lower_ascii()).join(",") == header.bytes
 }
 
-// Some whole lines, and the number of the first of them in the file.
-data Batch { first_number: Int, text: List<u8> }
-
-type Batches { input: io.Reader, lines: streams.LineReader }
-
-fn Batches.next(edit self) -> Batch? {
-  first_number = @lines.number + 2  // `lines` counts from after the header.
-  has_more = @lines.next(() => @input.next()) catch streams.LineTooLong(_) {
-    panic("lines have no limit")
-  }
-
-  if has_more { Batch { first_number, text: @lines.take_line_with_ending() } } else { none }
-}
-
-fn parse_batch(batch: Batch, catalog: Catalog) -> List<Star> {
-  var stars = List<Star>(), number = batch.first_number
-  for line in batch.text.split('\n') {
+fn spill_lines(text: [u8], catalog: Catalog, layout: Layout, edit spiller: Spiller) -> Outcome {
+  var good_lines = 0, record = List<u8>()
+  for line in (text.strip_suffix("\n") else text).split('\n') {
     if not line.trim().is_empty() {
-      stars.push(parse_star(line, catalog) catch problem { fail BadLine { number, problem } })
+      star = parse_star(line, catalog) catch problem { return Outcome { good_lines, problem } }
+      record.clear()
+      records.put(edit record, star)
+      layout.route(star.ra, star.dec, pile => spiller.add(pile, record))
     }
 
-    number += 1
+    good_lines += 1
   }
 
-  stars
+  Outcome { good_lines }
 }
 
 fn parse_star(line: [u8], catalog: Catalog) -> Star {

@@ -1,6 +1,6 @@
 import system { FakeDisk, FakeEnv }
 import ./bands { Bands }
-import ./records
+import ./fixtures { one_tile, stars_in }
 import ./sky { arcsecond }
 
 with Fs, Disk, FileInfo, FileControl = FakeDisk.new(), Env = FakeEnv.new()
@@ -25,27 +25,46 @@ test "a line that isn't a star is refused" {
   expect parse_star(each("1,2,", "1,2,90.001", "1,2,-91", "1,2,inf", "1,2,3x"), :a) fails :bad_dec
 }
 
-// Returns the catalog's ids, from west to east.
-fn ids_in(text: Str, batch_bytes: Int = 100) -> List<Int> {
+// Returns the catalog's ids, in order.
+fn ids_in(text: Str, batch_bytes: Int = 100, part_bytes: Int = 100) -> List<Int> {
   io.make_folders(io.temp_folder())
   io.save("catalog", text)
-  sizes = Sizes { batch_bytes }
-  empty = Sorter.new(Bands { radius: half_turn }, sizes)
-  sorted = read_into(empty, io.reader("catalog"), :a, sizes).finish()
-
-  var stars = List<Star>()
-  records.read(sorted.file, 0, sorted.star_count(), edit stars)
-  stars.map(found => found.id)
+  spilled_ids(open(:a, "catalog"), Sizes { batch_bytes, min_part_bytes: part_bytes })
 }
 
-test "every star is read once, wherever the batches end" {
+fn spilled_ids(input: Input, sizes: Sizes) -> List<Int> {
+  layout = one_tile(Bands { radius: half_turn })
+  var spill = Spill.new(sizes)
+  runs = spill_stars(edit spill, input, layout, sizes)
+  stars_in(spill, spills.gather(layout.tiles, runs)[0]).map(found => found.id)
+}
+
+test "every star is read once, wherever the batches and the parts end" {
   text = "\u{feff}ID, RA, Dec\r\n1,1,0\r\n\r\n2,2.000000000000,0\n  \n3,3,0"
-  expect ids_in(text, each(1..45)) == [1, 2, 3]
+  size = each(1..60)
+  expect ids_in(text, batch_bytes: size) == [1, 2, 3]
+  expect ids_in(text, part_bytes: size) == [1, 2, 3]
 }
 
 test "the first bad line is the one that's reported" {
   text = "id,ra,dec\n1,1,0\n\n2,2,0\n3,3,99\n4,4,0\nx,5,0\n"
-  expect ids_in(text, each(1..45)) fails BadLine { number: 5, problem: :bad_dec }
+  size = each(1..45)
+  expect ids_in(text, batch_bytes: size) fails BadLine { number: 5, problem: :bad_dec, .. }
+  expect ids_in(text, part_bytes: size) fails BadLine { number: 5, problem: :bad_dec, .. }
+}
+
+test "a catalog is read to the size that it had when it was opened, or not at all" {
+  text = "id,ra,dec\n1,1,0\n2,2,0\n3,3,0\n"
+  sizes = Sizes { min_part_bytes: each(1..text.size) }
+  io.make_folders(io.temp_folder())
+  io.save("catalog", text)
+  input = open(:a, "catalog")
+  writer = io.open_to_write("catalog")
+
+  writer.add("4,4,0\n")
+  expect spilled_ids(input, sizes) == [1, 2, 3]
+  writer.resize(text.size - 6)
+  expect spilled_ids(input, sizes) fails io.Error { reason: :busy, .. }
 }
 
 test "a catalog needs its header, but no stars" {
@@ -53,5 +72,6 @@ test "a catalog needs its header, but no stars" {
   expect ids_in(each("", "1,2,3\n", "id,dec,ra\n1,2,3\n")) fails BadLine {
     number: 1,
     problem: :bad_header,
+    ..,
   }
 }

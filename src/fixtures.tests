@@ -3,25 +3,21 @@ import io
 import ./bands { Bands }
 import ./sizes { Sizes }
 import ./sky { Star }
-import ./sorting { Sorted, Sorter }
 import ./records { record_size }
 import ./spills { Pile, Spill }
 import ./tiles { Layout, Slices }
 
 pub type Few = Int where 1 <= it <= 5
 
-pub fn sort_on_disk(stars: [Star], bands: Bands, sizes: Sizes) -> Sorted {
-  io.make_folders(io.temp_folder())
-  var sorter = Sorter.new(bands, sizes)
-  for batch in stars.chunks(7) { sorter.add(batch) }
-  sorter.finish()
+pub fn one_tile(bands: Bands) -> Layout {
+  slices = Slices.new(tiles.whole_sky(bands), bands)
+  Layout.new(slices, List.filled(slices.count, 0), 0)
 }
 
 // Spills the stars in several jobs. The sky starts as one tile, so there's just one pile.
 pub fn spill_whole_sky(stars: [Star], bands: Bands, sizes: Sizes) -> (Spill, List<Pile>) {
   io.make_folders(io.temp_folder())
-  slices = Slices.new(tiles.whole_sky(bands), bands)
-  layout = Layout.new(slices, List.filled(slices.count, 0), 0)
+  layout = one_tile(bands)
   batches = stars.chunks(7).map(batch => batch.list())
 
   var spill = Spill.new(sizes)

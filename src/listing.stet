@@ -1,28 +1,30 @@
 // Prints the result as CSV, with a line for each star.
 import cores
 import io
-import ./sizes { Sizes }
+import ./bands { Bands }
 import ./sky { Arc, Star, arcsecond }
-import ./sorting { Sorted }
+import ./sorting { SortedTile }
+import ./spills { Pile, Spill }
 import ./verdicts { Match }
-import ./walk { Stretch }
+import ./walk
 
-const header = "catalog,id,counterpart,separation_arcsec,status\n"
+pub const header = "catalog,id,counterpart,separation_arcsec,status\n"
 
-pub fn print(sorted: Sorted, sizes: Sizes) {
+pub fn print(spill: Spill, piles: [Pile], bands: Bands) {
   io.write_stdout(header)
   _ = cores.fold(
-    walk.stretches(sorted, sizes),
+    piles,
     :in_order,
     0,
-    stretch => lines_for(sorted, stretch, sizes),
+    pile => lines_for(spill, pile, bands),
     (edit _, take lines) => io.write_stdout(lines),
   )
 }
 
-fn lines_for(sorted: Sorted, stretch: Stretch, sizes: Sizes) -> List<u8> {
-  var lines = List<u8>()
-  walk.walk(sorted, stretch, sizes, (star, found) => put_line(edit lines, star, found))
+pub fn lines_for(spill: Spill, pile: Pile, bands: Bands) -> List<u8> {
+  var sorted = SortedTile.new(bands), lines = List<u8>()
+  sorted.load(spill, pile)
+  walk.walk(sorted, (star, found) => put_line(edit lines, star, found))
   lines
 }
 

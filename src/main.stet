@@ -4,11 +4,10 @@ import cli
 import io
 import ./bands { Bands }
 import ./catalogs { BadLine }
-import ./listing
 import ./made_up
+import ./matching
 import ./sizes { Sizes }
 import ./sky { Catalog, arcsecond, half_turn }
-import ./sorting { Sorter }
 
 // Cross-matches two star catalogs that may be too large for memory.
 type Command =
@@ -33,22 +32,15 @@ InventOptions is cli.Cli { survey as "SURVEY", stars as "-n --stars" }
 
 data BadCatalog { name: Text, line: BadLine }
 
-// Nothing is printed until both catalogs have been read to the end.
 fn match_catalogs(a: cli.File, b: cli.File, options: MatchOptions) {
   radius = (options.radius * F64(arcsecond)).round().to_int(0, half_turn)
     else panic("the option's type limits it")
-  sizes = Sizes {}
 
   // Both are opened first, so that a mistyped name is reported at once.
-  inputs = [(Catalog.a, "{a}", io.reader(a.path())), (Catalog.b, "{b}", io.reader(b.path()))]
-  var sorter = Sorter.new(Bands { radius }, sizes)
-  for (catalog, name, input) in take inputs {
-    sorter = catalogs.read_into(sorter, input, catalog, sizes) catch BadLine(line) {
-      fail BadCatalog { name, line }
-    }
+  inputs = [catalogs.open(:a, a.path()), catalogs.open(:b, b.path())]
+  matching.print_matches(inputs, Bands { radius }, Sizes {}) catch BadLine(line) {
+    fail BadCatalog { name: if line.catalog is :a { "{a}" } else { "{b}" }, line }
   }
-
-  listing.print(sorter.finish(), sizes)
 }
 
 fn run(command: Command) {

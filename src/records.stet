@@ -1,10 +1,9 @@
-// How a star is stored in a temporary file. Records have a fixed size, so that a band can be
-// searched, or read from its end, with no index. A record is three little-endian 64-bit words:
+// How a star is stored in a temporary file. Records have a fixed size, so that a star can be
+// found by its number. A record is three little-endian 64-bit words:
 //
 //   the id, with the top bit set if the star is from catalog B
 //   the right ascension
 //   the declination, measured from the south pole
-import io
 import ./sky { Star, quarter_turn }
 
 pub const record_size = 24
@@ -30,22 +29,6 @@ pub inline fn decode(record: [u8]) -> Star {
     ra: Int(record.load_le64(8)),
     dec: Int(record.load_le64(16)) - quarter_turn,
   }
-}
-
-// Reads `count` stars, starting with number `first` in the file, and adds them to `stars`.
-pub fn read(file: io.File, first: Size, count: Size, edit stars: List<Star>) {
-  bytes = file.read_exact(first * record_size, count * record_size) else fail file.error(:changed)
-  for i in 0..count {
-    stars.push(decode(bytes[i * record_size..(i + 1) * record_size]))
-  }
-}
-
-// Writes stars so that the first of them is number `first` in the file.
-pub fn write(file: io.File, first: Size, stars: [Star]) {
-  var bytes = List<u8>()
-  bytes.reserve(stars.size * record_size)
-  for star in stars { put(edit bytes, star) }
-  file.write_at(first * record_size, bytes)
 }
 
 // Nothing calls this. It states the round trip, for every star, as a claim.

@@ -1,31 +1,40 @@
+import io
 import random
 import system { FakeDisk, FakeEnv }
-import ./all_pairs { Row, match_all_pairs }
+import ./all_pairs { catalog_text, match_all_pairs, plain_listing }
 import ./bands { Bands }
-import ./fixtures { Few, sort_on_disk }
+import ./fixtures { Few }
+import ./catalogs
+import ./listing
+import ./matching
+import ./sizes { Sizes }
 import ./made_up { scatter }
 import ./sky { Arc, Catalog, Dec, arcsecond, degree, full_turn, half_turn, quarter_turn }
 
 with Fs, Disk, FileInfo, FileControl = FakeDisk.new(), Env = FakeEnv.new()
 
+// With the smallest of these, every tile is split as far as it can be.
 fn sizes_of(few: Few) -> Sizes {
-  Sizes { piles: 8, block_stars: few, sort_stars: 4 * few, page_stars: few, stretch_stars: 2 * few }
+  Sizes {
+    min_part_bytes: 200 * few,
+    batch_bytes: 150 * few,
+    piles: 8,
+    block_stars: few,
+    write_bytes: 64,
+    tile_stars: 4 * few,
+    max_tile_stars: few * few * few,
+  }
 }
 
-// Each star's id has to be its position in the list.
 fn expect_same_as_all_pairs(stars: [Star], radius: Arc, sizes: Sizes) {
-  sorted = sort_on_disk(stars, Bands { radius }, sizes)
-  var rows = List<Row>()
-  for stretch in stretches(sorted, sizes) {
-    walk(sorted, stretch, sizes, (star, found) => rows.push(Row {
-      catalog: star.catalog,
-      id: star.id,
-      nearest: found.map(pair => (pair.separation, pair.counterpart.id)),
-      status: if found is some(pair) { pair.quality.name } else { "unmatched" },
-    }))
-  }
-
-  expect rows.sorted_by(row => row.id) == match_all_pairs(stars, radius)
+  io.make_folders(io.temp_folder())
+  io.save("a", catalog_text(stars, :a))
+  io.save("b", catalog_text(stars, :b))
+  bands = Bands { radius }
+  (spill, piles) =
+    matching.spill_both([catalogs.open(:a, "a"), catalogs.open(:b, "b")], bands, sizes)
+  listed = listing.header.bytes + piles.flat_map(pile => listing.lines_for(spill, pile, bands))
+  expect listed.utf8() == plain_listing(stars.sorted_by(star => Int(star.catalog)), radius)
 }
 
 fn numbered(stars: [Star]) -> List<Star> {
@@ -94,4 +103,23 @@ test "stars at the same position match as all pairs do" (
 ) {
   stars = places.map(((catalog, east, north)) => Star { catalog, id: 0, ra: east, dec: north })
   expect_same_as_all_pairs(numbered(stars), 1, sizes_of(few))
+}
+
+// There are only twelve positions, so stars often tie, or sit just on a window's edge.
+type Hour = Int where 0 <= it < 12
+type HalfWidth = Int where 1 <= it <= 6
+
+const hour = 30 * degree
+
+test "a window holds each star in its range once, across zero too" (
+  hours: List<Hour>,
+  center: Hour,
+  half_width: HalfWidth,
+) {
+  stars = numbered(hours.sorted().map(at => Star { catalog: :a, id: 0, ra: at * hour, dec: 0 }))
+  west = center - half_width
+  var seen = List<Star>()
+  each_in_window(stars, west * hour, 2 * half_width * hour, star => seen.push(star))
+  expect seen.sorted_by(star => star.id)
+    == stars.filter(star => (star.ra / hour - west).floor_mod(12) < 2 * half_width)
 }

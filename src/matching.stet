@@ -1,0 +1,27 @@
+// The stages of a match: plan the tiles, spill both catalogs into them, and list each in turn.
+import ./bands { Bands }
+import ./catalogs { Input }
+import ./listing
+import ./sizes { Sizes }
+import ./spills { Pile, Run, Spill }
+import ./splitting
+import ./tiles { Layout, Slices }
+
+// Nothing is printed until both catalogs have been read to the end.
+pub fn print_matches(inputs: [Input], bands: Bands, sizes: Sizes) {
+  (spill, piles) = spill_both(inputs, bands, sizes)
+  listing.print(spill, piles, bands)
+}
+
+pub fn spill_both(inputs: [Input], bands: Bands, sizes: Sizes) -> (Spill, List<Pile>) {
+  slices = Slices.new(tiles.whole_sky(bands), bands)
+  layout = Layout.new(slices, List.filled(slices.count, 1), slices.count / sizes.piles)
+
+  var spill = Spill.new(sizes), runs = List<Run>()
+  for input in inputs {
+    runs.append(catalogs.spill_stars(edit spill, input, layout, sizes))
+  }
+
+  piles = splitting.split_large(edit spill, spills.gather(layout.tiles, runs), bands, sizes)
+  (spill, piles)
+}
