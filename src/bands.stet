@@ -41,13 +41,21 @@ pub fn Bands.is_in_reach(self, band: Band, dec: Dec) -> Bool {
 // Returns w such that, for a star in this band, all that's in reach has a right ascension from
 // `ra - w` up to but not including `ra + w`. It grows toward the poles. At its limit of half a turn
 // that range is the whole band, with no star in it twice.
-pub fn Bands.half_width(self, band: Band) -> Arc {
+pub fn Bands.half_width(self, band: Band) -> Arc { @half_width_for(band, @reach()) }
+
+// How far from a star another can be and still be inside its radius.
+pub fn Bands.inner_reach(self) -> Int { @radius + rounding_margin }
+
+// The same as `half_width`, for just the stars inside the radius.
+pub fn Bands.inner_half_width(self, band: Band) -> Arc { @half_width_for(band, @inner_reach()) }
+
+fn Bands.half_width_for(self, band: Band, reach: Int) -> Arc {
   south = @south_edge(band)
   polar_edge = max(south.abs(), (south + @height()).abs())
-  if polar_edge + @reach() >= quarter_turn { return half_turn }
+  if polar_edge + reach >= quarter_turn { return half_turn }
 
   // The arcsine magnifies rounding errors as this nears 1, which is where the reach meets the pole.
-  sine = sky.to_radians(@reach()).sin() / sky.cos_dec(polar_edge)
+  sine = sky.to_radians(reach).sin() / sky.cos_dec(polar_edge)
   if sine > 0.9 { return half_turn }
   sky.from_radians(sine.asin()).floor().to_int(0, quarter_turn).map(width => width + 2)
     else panic("an arcsine is at most a quarter turn")

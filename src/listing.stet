@@ -3,10 +3,10 @@ import cores
 import io
 import ./bands { Bands }
 import ./sky { Arc, Star, arcsecond }
-import ./sorting { SortedTile }
+import ./records
+import ./screening { Status }
 import ./spills { Pile, Spill }
-import ./verdicts { Match }
-import ./walk
+import ./walk { Walker }
 
 pub const header = "catalog,id,counterpart,separation_arcsec,status\n"
 
@@ -22,26 +22,35 @@ pub fn print(spill: Spill, piles: [Pile], bands: Bands) {
 }
 
 pub fn lines_for(spill: Spill, pile: Pile, bands: Bands) -> List<u8> {
-  var sorted = SortedTile.new(bands), lines = List<u8>()
-  sorted.load(spill, pile)
-  walk.walk(sorted, (star, found) => put_line(edit lines, star, found))
+  var walker = Walker.new(bands), lines = List<u8>()
+  var spilled = List.filled(pile.count * records.record_size, u8(0))
+  spill.read(pile, edit spilled)
+  walker.load(pile.tile, spilled)
+  walker.walk((bytes, pairings) => {
+    for pairing in pairings {
+      star = records.decode(records.at(bytes, pairing.star))
+      counterpart = records.decode(records.at(bytes, pairing.counterpart))
+      put_line(edit lines, star, counterpart, pairing.status)
+    }
+  })
+
   lines
 }
 
-fn put_line(edit out: List<u8>, star: Star, found: Match?) {
+fn put_line(edit out: List<u8>, star: Star, counterpart: Star, status: Status) {
   out.extend(if star.catalog is :a { "A," } else { "B," })
   out.extend_number(star.id, 10)
-  pair = found else {
+  if status is :unmatched {
     out.extend(",,,unmatched\n")
     return
   }
 
   out.push(',')
-  out.extend_number(pair.counterpart.id, 10)
+  out.extend_number(counterpart.id, 10)
   out.push(',')
-  put_arcseconds(edit out, pair.separation)
+  put_arcseconds(edit out, sky.separation(star, counterpart))
   out.push(',')
-  out.extend(pair.quality.name)
+  out.extend(status.name)
   out.push('\n')
 }
 

@@ -31,6 +31,12 @@ pub inline fn decode(record: [u8]) -> Star {
   }
 }
 
+pub inline fn at(bytes: [u8], index: Size) -> [u8] { bytes[index * record_size..][..record_size] }
+
+pub inline fn is_from_b(record: [u8]) -> Bool { record.load_le64(0) >= catalog_b_bit }
+pub inline fn ra(record: [u8]) -> Int { Int(record.load_le64(8)) }
+pub inline fn height(record: [u8]) -> Int { Int(record.load_le64(16)) }
+
 // Nothing calls this. It states the round trip, for every star, as a claim.
 pub fn reads_back(star: Star) -> Bool {
   claim result

@@ -1,30 +1,88 @@
-// Loads a tile's stars, and sorts them by band and then by right ascension. Stars that tie stay in
-// the order that they came in.
+// Sorts a tile's stars into bands, and a band by right ascension. Stars that tie stay in the order
+// that they came in.
+import sorted/numbers
 import ./bands { Bands }
 import ./records { record_size }
-import ./sky { Star }
-import ./spills { Pile, Spill }
+import ./rows { Row, catalog_b_tag, index_of, to_ticks }
+import ./sky { quarter_turn }
 import ./tiles { Tile }
 
-pub type SortedTile {
-  pub readonly bands: Bands,
-  pub readonly tile: Tile = Tile { south: 0, north: 0 },
-  stars: List<Star> = [],
+// A tile's records, with each band's together. They begin with the band south of the tile.
+pub type Banded {
+  pub readonly records: List<u8> = [],
+  first_band: Int = 0,
+  starts: List<Size> = [],
+  keys: List<u64> = [],
 }
 
-pub fn SortedTile.new(bands: Bands) -> SortedTile { SortedTile { bands } }
+pub fn Banded.new() -> Banded { Banded {} }
 
-pub fn SortedTile.load(edit self, spill: Spill, pile: Pile) {
-  var bytes = List.filled(pile.count * record_size, u8(0))
-  spill.read(pile, edit bytes)
-  @tile = pile.tile
-  @stars = bytes.chunks(record_size).map(record => records.decode(record))
-  bands = @bands
-  @stars.sort_by_int(star => bands.key(star))
+pub fn Banded.load(edit self, tile: Tile, bands: Bands, spilled: [u8]) {
+  @first_band = tile.south - 1
+  count = spilled.size / record_size
+  var next = List.filled(tile.north - tile.south + 3, 0)
+  for index in 0..count {
+    next[
+      bands.band_of(records.height(records.at(spilled, index)) - quarter_turn) - @first_band
+    ] += 1
+  }
+
+  @starts = [0]
+  for band, edit slot in next {
+    @starts.push(@starts[band] + slot)
+    slot = @starts[band]
+  }
+
+  @records.grow_to(spilled.size, 0)
+  for index in 0..count {
+    record = records.at(spilled, index)
+    edit slot = next[bands.band_of(records.height(record) - quarter_turn) - @first_band]
+    @records[slot * record_size..][..record_size].copy_from(record)
+    slot += 1
+  }
 }
 
-// Returns a band's stars from west to east.
-pub fn SortedTile.band(self, band: Int) -> [Star] {
-  first = @stars.partition_point(star => @bands.band_of(star.dec) < band)
-  @stars[first..@stars.partition_point(star => @bands.band_of(star.dec) <= band)]
+// Returns the indexes of a band's records, from the first up to but not including the second.
+pub fn Banded.range_of(self, band: Int) -> (Size, Size) {
+  slot = band - @first_band
+  if 0 <= slot < @starts.size - 1 { (@starts[slot], @starts[slot + 1]) } else { (0, 0) }
+}
+
+pub fn Banded.sort_band(edit self, band: Int, edit row: Row) {
+  (first, end) = @range_of(band)
+  count = end - first
+  @keys.grow_to(count, 0)
+  edit keys = @keys[..count]
+  for i, edit key in keys {
+    record = records.at(@records, first + i)
+    tag = u32(first + i) + if records.is_from_b(record) { catalog_b_tag } else { 0 }
+    key = (u64(to_ticks(records.ra(record))) << 32) | u64(tag)
+  }
+
+  numbers.sort_u64s(edit keys)
+  sort_within_ticks(edit keys, @records)
+
+  row.make_room(count)
+  for i, key in keys {
+    row.xs[i] = u32(key >> 32)
+    row.tags[i] = u32.wrap(key)
+    row.ys[i] = to_ticks(records.height(records.at(@records, index_of(u32.wrap(key)))))
+  }
+
+  rows.set_cosines(row.ys[..count], edit row.cosines[..count])
+  row.end_at(count)
+}
+
+// A key has only the tick, so the few stars that share one are put in order by their records.
+fn sort_within_ticks(edit keys: [u64], bytes: [u8]) {
+  var at = 1
+  while at < keys.size {
+    first = at - 1
+    while at < keys.size and keys[at] >> 32 == keys[first] >> 32 { at += 1 }
+    if at - first > 1 {
+      keys[first..at].sort_by(key => records.ra(records.at(bytes, index_of(u32.wrap(key)))))
+    }
+
+    at += 1
+  }
 }

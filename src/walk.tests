@@ -104,22 +104,3 @@ test "stars at the same position match as all pairs do" (
   stars = places.map(((catalog, east, north)) => Star { catalog, id: 0, ra: east, dec: north })
   expect_same_as_all_pairs(numbered(stars), 1, sizes_of(few))
 }
-
-// There are only twelve positions, so stars often tie, or sit just on a window's edge.
-type Hour = Int where 0 <= it < 12
-type HalfWidth = Int where 1 <= it <= 6
-
-const hour = 30 * degree
-
-test "a window holds each star in its range once, across zero too" (
-  hours: List<Hour>,
-  center: Hour,
-  half_width: HalfWidth,
-) {
-  stars = numbered(hours.sorted().map(at => Star { catalog: :a, id: 0, ra: at * hour, dec: 0 }))
-  west = center - half_width
-  var seen = List<Star>()
-  each_in_window(stars, west * hour, 2 * half_width * hour, star => seen.push(star))
-  expect seen.sorted_by(star => star.id)
-    == stars.filter(star => (star.ra / hour - west).floor_mod(12) < 2 * half_width)
-}

@@ -1,0 +1,30 @@
+import ./sky { Dec, quarter_turn }
+
+// There are only sixteen positions, so stars often tie, or sit just on a window's edge.
+type Step = Int where 0 <= it < 16
+type HalfWidth = Int where 0 <= it <= 9
+
+const step = turn_ticks / 16
+
+test "a window holds each star in its range once, across zero too" (
+  steps: List<Step>,
+  center: Step,
+  half_width: HalfWidth,
+) {
+  row = Row { count: steps.size, xs: steps.sorted().map(at => u32(at * step)) }
+  west = center - half_width
+  var seen = List<u32>()
+  row.each_range(west * step, (center + half_width) * step, (first, end) => {
+    seen.extend(row.xs[first..end])
+  })
+
+  expect seen.sorted() == row.xs.filter(x => (Int(x) / step - west).floor_mod(16) <= 2 * half_width)
+}
+
+test "a rough cosine is within a millionth of the true one" (dec: Dec) {
+  y = to_ticks(dec + quarter_turn)
+  var cosines = [F32(0)]
+  set_cosines([y], edit cosines)
+  exact = (F64(min(Int(y), turn_ticks / 2 - Int(y))) * 2.0 * pi / F64(turn_ticks)).sin()
+  expect F64(cosines[0]).is_near(exact, 1e-6 * exact)
+}
