@@ -4,7 +4,7 @@
 //   91262,279.23473479,38.78368896
 import cores
 import io
-import ./records
+import ./records { Record }
 import ./sizes { Sizes }
 import ./sky { Catalog, Star, degree, full_turn, half_turn, quarter_turn }
 import ./spills { Run, Spill, Spiller }
@@ -131,12 +131,11 @@ fn is_header(line: [u8]) -> Bool {
 }
 
 fn spill_lines(text: [u8], catalog: Catalog, layout: Layout, edit spiller: Spiller) -> Outcome {
-  var good_lines = 0, record = List<u8>()
+  var good_lines = 0
   for line in (text.strip_suffix("\n") else text).split('\n') {
     if not line.trim().is_empty() {
       star = parse_star(line, catalog) catch problem { return Outcome { good_lines, problem } }
-      record.clear()
-      records.put(edit record, star)
+      record = Record.of(star)
       layout.route(star.ra, star.dec, pile => spiller.add(pile, record))
     }
 

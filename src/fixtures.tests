@@ -3,7 +3,7 @@ import io
 import ./bands { Bands }
 import ./sizes { Sizes }
 import ./sky { Star }
-import ./records { record_size }
+import ./records { Record, record_size }
 import ./spills { Pile, Spill }
 import ./tiles { Layout, Slices }
 
@@ -29,9 +29,7 @@ pub fn spill_whole_sky(stars: [Star], bands: Bands, sizes: Sizes) -> (Spill, Lis
     (job, edit spiller, file) => {
       spiller.start(layout)
       for star in batches[job] {
-        var record = List<u8>()
-        records.put(edit record, star)
-        spiller.add(0, record)
+        spiller.add(0, Record.of(star))
         spiller.write_some(file)
       }
 
@@ -45,5 +43,5 @@ pub fn spill_whole_sky(stars: [Star], bands: Bands, sizes: Sizes) -> (Spill, Lis
 pub fn stars_in(spill: Spill, pile: Pile) -> List<Star> {
   var bytes = List.filled(pile.count * record_size, u8(0))
   spill.read(pile, edit bytes)
-  bytes.chunks(record_size).map(record => records.decode(record))
+  List.filled_by(pile.count, index => records.at(bytes, index).star())
 }

@@ -22,9 +22,7 @@ pub fn Banded.load(edit self, tile: Tile, bands: Bands, spilled: [u8]) {
   count = spilled.size / record_size
   var next = List.filled(tile.north - tile.south + 3, 0)
   for index in 0..count {
-    next[
-      bands.band_of(records.height(records.at(spilled, index)) - quarter_turn) - @first_band
-    ] += 1
+    next[bands.band_of(records.at(spilled, index).height() - quarter_turn) - @first_band] += 1
   }
 
   @starts = [0]
@@ -36,8 +34,8 @@ pub fn Banded.load(edit self, tile: Tile, bands: Bands, spilled: [u8]) {
   @records.grow_to(spilled.size, 0)
   for index in 0..count {
     record = records.at(spilled, index)
-    edit slot = next[bands.band_of(records.height(record) - quarter_turn) - @first_band]
-    @records[slot * record_size..][..record_size].copy_from(record)
+    edit slot = next[bands.band_of(record.height() - quarter_turn) - @first_band]
+    record.store(edit @records[slot * record_size..][..record_size])
     slot += 1
   }
 }
@@ -55,8 +53,8 @@ pub fn Banded.sort_band(edit self, band: Int, edit row: Row) {
   edit keys = @keys[..count]
   for i, edit key in keys {
     record = records.at(@records, first + i)
-    tag = u32(first + i) + if records.is_from_b(record) { catalog_b_tag } else { 0 }
-    key = (u64(to_ticks(records.ra(record))) << 32) | u64(tag)
+    tag = u32(first + i) + u32(record.catalog_number()) * catalog_b_tag
+    key = (u64(to_ticks(record.ra())) << 32) | u64(tag)
   }
 
   numbers.sort_u64s(edit keys)
@@ -66,7 +64,7 @@ pub fn Banded.sort_band(edit self, band: Int, edit row: Row) {
   for i, key in keys {
     row.xs[i] = u32(key >> 32)
     row.tags[i] = u32.wrap(key)
-    row.ys[i] = to_ticks(records.height(records.at(@records, index_of(u32.wrap(key)))))
+    row.ys[i] = to_ticks(records.at(@records, index_of(u32.wrap(key))).height())
   }
 
   rows.set_cosines(row.ys[..count], edit row.cosines[..count])
@@ -80,7 +78,7 @@ fn sort_within_ticks(edit keys: [u64], bytes: [u8]) {
     first = at - 1
     while at < keys.size and keys[at] >> 32 == keys[first] >> 32 { at += 1 }
     if at - first > 1 {
-      keys[first..at].sort_by(key => records.ra(records.at(bytes, index_of(u32.wrap(key)))))
+      keys[first..at].sort_by(key => records.at(bytes, index_of(u32.wrap(key))).ra())
     }
 
     at += 1

@@ -6,7 +6,7 @@ import cores
 import file_changes
 import hint
 import io
-import ./records { record_size }
+import ./records { Record, record_size }
 import ./sizes { Sizes }
 import ./tiles { Layout, Tile }
 
@@ -35,11 +35,9 @@ pub fn Spiller.start(edit self, layout: Layout) {
   @ends = List.filled_by(layout.tiles.size, pile => pile * @block_bytes())
 }
 
-pub inline fn Spiller.add(edit self, pile: Size, record: [u8]) {
-  require record.size == record_size
-
+pub inline fn Spiller.add(edit self, pile: Size, record: Record) {
   at = @ends[pile]
-  @buffers[at..at + record_size].copy_from(record)
+  record.store(edit @buffers[at..][..record_size])
   @ends[pile] = at + record_size
   if at + record_size == (pile + 1) * @block_bytes() { @stage(pile) }
 }

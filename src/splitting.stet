@@ -3,6 +3,7 @@ import io
 import ./bands { Bands }
 import ./records { record_size }
 import ./sizes { Sizes }
+import ./sky { quarter_turn }
 import ./spills { Pile, Spill, Spiller }
 import ./tiles { Layout, Slices, Tile }
 
@@ -47,9 +48,9 @@ fn split(
   slices = Slices.new(pile.tile, bands)
   var weights = List.filled(slices.count, 0)
   spill.each_block(pile, block => {
-    for record in block.chunks(record_size) {
-      star = records.decode(record)
-      weights[slices.index_of(star.ra, star.dec)] += 1
+    for number in 0..block.size / record_size {
+      record = records.at(block, number)
+      weights[slices.index_of(record.ra(), record.height() - quarter_turn)] += 1
     }
   })
 
@@ -57,9 +58,9 @@ fn split(
   layout = Layout.new(slices, weights, max(sizes.max_tile_stars / 2, pile.count / sizes.piles))
   spiller.start(layout)
   spill.each_block(pile, block => {
-    for record in block.chunks(record_size) {
-      star = records.decode(record)
-      layout.route(star.ra, star.dec, index => spiller.add(index, record))
+    for number in 0..block.size / record_size {
+      record = records.at(block, number)
+      layout.route(record.ra(), record.height() - quarter_turn, index => spiller.add(index, record))
     }
 
     spiller.write_some(file)

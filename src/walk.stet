@@ -4,9 +4,10 @@
 // is screened, since a star's status depends on what's around its counterpart too.
 import hint
 import ./bands { Band, Bands }
-import ./records
+import ./records { Record }
 import ./rows { Row, index_of, lanes, to_ticks }
 import ./screening { Limits, Status }
+import ./separations
 import ./sky { Star, dec_gap, half_turn, quarter_turn }
 import ./sorting { Banded }
 import ./tiles { Tile }
@@ -15,7 +16,7 @@ import ./verdicts { find_match }
 // Stars are indexes of records. An unmatched star is its own counterpart.
 pub data Pairing { star: u32, counterpart: u32, status: Status }
 
-const batch_size = 256
+const batch_size = separations.max_pairs
 
 // It keeps its buffers from one tile to the next.
 pub type Walker {
@@ -66,8 +67,8 @@ fn Walker.screen(edit self, band: Band) {
 fn Walker.settle(self, band: Band, visit: fn([u8], [Pairing])) {
   row = @row(band)
   tags = row.tags[..row.count]
-  start = tags.partition_point(tag => records.ra(@record(tag)) < @tile.west)
-  end = tags.partition_point(tag => records.ra(@record(tag)) < @tile.east)
+  start = tags.partition_point(tag => @record(tag).ra() < @tile.west)
+  end = tags.partition_point(tag => @record(tag).ra() < @tile.east)
 
   var batch = [Pairing { star: 0, counterpart: 0, status: :unmatched }; batch_size]
   var search = Search {}
@@ -91,7 +92,7 @@ fn Walker.settle(self, band: Band, visit: fn([u8], [Pairing])) {
   }
 }
 
-inline fn Walker.record(self, tag: u32) -> [u8] { records.at(@banded.records, index_of(tag)) }
+inline fn Walker.record(self, tag: u32) -> Record { records.at(@banded.records, index_of(tag)) }
 
 // Settles a star that the screening was unsure of, with the exact distance test.
 type Search { nearby: List<Star> = [], indexes: List<u32> = [], last: (Star, Pairing)? = none }
@@ -99,7 +100,7 @@ type Search { nearby: List<Star> = [], indexes: List<u32> = [], last: (Star, Pai
 fn Search.settle(edit self, walker: Walker, band: Band, tag: u32) -> Pairing {
   hint.no_inline()
   bands = walker.bands
-  star = records.decode(walker.record(tag))
+  star = walker.record(tag).star()
   index = u32(index_of(tag))
 
   // A match doesn't depend on the star's own id, so one search does for all the rows at a position.
@@ -120,7 +121,7 @@ fn Search.settle(edit self, walker: Walker, band: Band, tag: u32) -> Pairing {
     row = walker.row(beside)
     row.each_range(x - half_width, x + half_width, (first, end) => {
       for other_tag in row.tags[first..end] {
-        other = records.decode(walker.record(other_tag))
+        other = walker.record(other_tag).star()
         if dec_gap(star, other) > bands.reach() { continue }
         @nearby.push(other)
         @indexes.push(u32(index_of(other_tag)))

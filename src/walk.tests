@@ -5,6 +5,7 @@ import ./all_pairs { catalog_text, match_all_pairs, plain_listing }
 import ./bands { Bands }
 import ./fixtures { Few }
 import ./catalogs
+import ./lines
 import ./listing
 import ./matching
 import ./sizes { Sizes }
@@ -33,7 +34,7 @@ fn expect_same_as_all_pairs(stars: [Star], radius: Arc, sizes: Sizes) {
   bands = Bands { radius }
   (spill, piles) =
     matching.spill_both([catalogs.open(:a, "a"), catalogs.open(:b, "b")], bands, sizes)
-  listed = listing.header.bytes + piles.flat_map(pile => listing.lines_for(spill, pile, bands))
+  listed = lines.header.bytes + piles.flat_map(pile => listing.lines_for(spill, pile, bands))
   expect listed.utf8() == plain_listing(stars.sorted_by(star => Int(star.catalog)), radius)
 }
 
