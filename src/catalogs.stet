@@ -9,6 +9,7 @@ import ./sizes { Sizes }
 import ./sky { Catalog, Star, degree, full_turn, half_turn, quarter_turn }
 import ./spills { Run, Spill, Spiller }
 import ./tiles { Layout }
+import ./usual_lines { lookahead }
 
 pub const header = "id,ra,dec"
 
@@ -131,8 +132,13 @@ fn is_header(line: [u8]) -> Bool {
 }
 
 fn spill_lines(text: [u8], catalog: Catalog, layout: Layout, edit spiller: Spiller) -> Outcome {
-  var good_lines = 0
-  for line in (text.strip_suffix("\n") else text).split('\n') {
+  var good_lines = 0, rest = text
+  loop {
+    (count, size) = spill_usual_lines(rest, catalog, layout, edit spiller)
+    good_lines += count
+    if size == rest.size { return Outcome { good_lines } }
+
+    (line, after) = rest[size..].cut('\n')
     if not line.trim().is_empty() {
       star = parse_star(line, catalog) catch problem { return Outcome { good_lines, problem } }
       record = Record.of(star)
@@ -140,12 +146,29 @@ fn spill_lines(text: [u8], catalog: Catalog, layout: Layout, edit spiller: Spill
     }
 
     good_lines += 1
+    rest = after else []
   }
-
-  Outcome { good_lines }
 }
 
-fn parse_star(line: [u8], catalog: Catalog) -> Star {
+// Stops at a line that's unusual or near the end. Returns how many lines it read, and their size.
+simd fn spill_usual_lines(
+  text: [u8],
+  catalog: Catalog,
+  layout: Layout,
+  edit spiller: Spiller,
+) -> (Size, Size) {
+  var count: Size = 0, at: Size = 0
+  while at + lookahead <= text.size {
+    (record, size) = usual_lines.parse(text[at..][..lookahead], catalog) else break
+    layout.route(record.ra(), record.height() - quarter_turn, pile => spiller.add(pile, record))
+    at += size
+    count += 1
+  }
+
+  (count, at)
+}
+
+pub fn parse_star(line: [u8], catalog: Catalog) -> Star {
   (id_text, some(angles)) = line.cut(',') else fail Problem.bad_field_count
   (ra_text, some(dec_text)) = angles.cut(',') else fail Problem.bad_field_count
   if dec_text.has(',') { fail Problem.bad_field_count }
