@@ -2,10 +2,10 @@
 import ./bands { Bands }
 import ./catalogs { Input }
 import ./listing
+import ./planning
 import ./sizes { Sizes }
 import ./spills { Pile, Run, Spill }
 import ./splitting
-import ./tiles { Layout, Slices }
 
 // Nothing is printed until both catalogs have been read to the end.
 pub fn print_matches(inputs: [Input], bands: Bands, sizes: Sizes) {
@@ -14,9 +14,7 @@ pub fn print_matches(inputs: [Input], bands: Bands, sizes: Sizes) {
 }
 
 pub fn spill_both(inputs: [Input], bands: Bands, sizes: Sizes) -> (Spill, List<Pile>) {
-  slices = Slices.new(tiles.whole_sky(bands), bands)
-  layout = Layout.new(slices, List.filled(slices.count, 1), slices.count / sizes.piles)
-
+  layout = planning.plan_tiles(inputs, bands, sizes)
   var spill = Spill.new(sizes), runs = List<Run>()
   for input in inputs {
     runs.append(catalogs.spill_stars(edit spill, input, layout, sizes))
