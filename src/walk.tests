@@ -1,18 +1,17 @@
 import io
 import random
-import system { FakeDisk, FakeEnv }
+import system { FakeDisk, FakeEnv, FakeStdout }
 import ./all_pairs { catalog_text, match_all_pairs, plain_listing }
 import ./bands { Bands }
 import ./fixtures { Few }
 import ./catalogs
-import ./lines
-import ./listing
 import ./matching
 import ./sizes { Sizes }
 import ./made_up { scatter }
 import ./sky { Arc, Catalog, Dec, arcsecond, degree, full_turn, half_turn, quarter_turn }
 
 with Fs, Disk, FileInfo, FileControl = FakeDisk.new(), Env = FakeEnv.new()
+with Stdout, Console = FakeStdout.new()
 
 // With the smallest of these, every tile is split as far as it can be.
 fn sizes_of(few: Few) -> Sizes {
@@ -31,11 +30,10 @@ fn expect_same_as_all_pairs(stars: [Star], radius: Arc, sizes: Sizes) {
   io.make_folders(io.temp_folder())
   io.save("a", catalog_text(stars, :a))
   io.save("b", catalog_text(stars, :b))
-  bands = Bands { radius }
-  (spill, piles) =
-    matching.spill_both([catalogs.open(:a, "a"), catalogs.open(:b, "b")], bands, sizes)
-  listed = lines.header.bytes + piles.flat_map(pile => listing.lines_for(spill, pile, bands))
-  expect listed.utf8() == plain_listing(stars.sorted_by(star => Int(star.catalog)), radius)
+  before = Stdout.out.size
+  matching.print_matches([catalogs.open(:a, "a"), catalogs.open(:b, "b")], Bands { radius }, sizes)
+  expect Stdout.out[before..].utf8()
+    == plain_listing(stars.sorted_by(star => Int(star.catalog)), radius)
 }
 
 fn numbered(stars: [Star]) -> List<Star> {
