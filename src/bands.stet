@@ -25,6 +25,18 @@ pub fn Bands.height(self) -> Int { max(@reach(), min_height) }
 
 pub fn Bands.band_of(self, dec: Dec) -> Band { (dec + quarter_turn) / @height() }
 
+// Does the division of `band_of` with a product. A height is a declination from the south pole.
+pub type BandFinder { reciprocal: u64 }
+
+// A band's height is from 2^25 to 2^41, so this fits, and is exact for any height under 2^40.
+pub fn Bands.finder(self) -> BandFinder {
+  BandFinder { reciprocal: u64((i128(1) << 88) / i128(@height()) + 1) }
+}
+
+pub inline fn BandFinder.band_at(self, height: u64) -> Size {
+  Int(height.mul_high(@reciprocal) >> 24)
+}
+
 pub fn Bands.key(self, star: Star) -> Key { @band_of(star.dec) * full_turn + star.ra }
 
 pub fn Bands.count(self) -> Size { @band_of(quarter_turn) + 1 }

@@ -48,3 +48,14 @@ test "nothing beyond a window's edge is within twice the radius" (seed: Int) {
     }
   }
 }
+
+test "a product finds the same band as a division, on each side of an edge" (
+  radius: Arc,
+  dec: Dec,
+) {
+  bands = Bands { radius }
+  edge = bands.south_edge(bands.band_of(dec))
+  for near in [dec, edge, max(edge - 1, -quarter_turn)] {
+    expect bands.finder().band_at(u64(near + quarter_turn)) == bands.band_of(near)
+  }
+}

@@ -9,7 +9,7 @@ import ./sizes { Sizes }
 import ./sky { Catalog, Star, degree, full_turn, half_turn, quarter_turn }
 import ./spills { Run, Spill, Spiller }
 import ./tiles { Layout }
-import ./usual_lines { lookahead }
+import ./usual_lines { Batch }
 
 pub const header = "id,ra,dec"
 
@@ -38,8 +38,9 @@ pub fn spill_stars(edit spill: Spill, input: Input, layout: Layout, sizes: Sizes
   files = spill.add_files(parts.size)
   outcomes = spill.run_jobs(files, parts.size, Outcome.is_bad, (job, edit spiller, file) => {
     spiller.start(layout)
+    var batch = Batch.new()
     read_part(input, parts[job], sizes, text => {
-      outcome = spill_lines(text, input.catalog, layout, edit spiller)
+      outcome = spill_lines(text, input.catalog, layout, edit batch, edit spiller)
       spiller.write_some(file)
       outcome
     })
@@ -131,41 +132,60 @@ fn is_header(line: [u8]) -> Bool {
   line.split(',').map(name => name.trim().lower_ascii()).join(",") == header.bytes
 }
 
-fn spill_lines(text: [u8], catalog: Catalog, layout: Layout, edit spiller: Spiller) -> Outcome {
-  var good_lines = 0, rest = text
-  loop {
-    (count, size) = spill_usual_lines(rest, catalog, layout, edit spiller)
-    good_lines += count
-    if size == rest.size { return Outcome { good_lines } }
-
-    (line, after) = rest[size..].cut('\n')
-    if not line.trim().is_empty() {
-      star = parse_star(line, catalog) catch problem { return Outcome { good_lines, problem } }
-      record = Record.of(star)
-      layout.route(star.ra, star.dec, pile => spiller.add(pile, record))
-    }
-
-    good_lines += 1
-    rest = after else []
-  }
-}
-
-// Stops at a line that's unusual or near the end. Returns how many lines it read, and their size.
-simd fn spill_usual_lines(
+fn spill_lines(
   text: [u8],
   catalog: Catalog,
   layout: Layout,
+  edit batch: Batch,
   edit spiller: Spiller,
-) -> (Size, Size) {
-  var count: Size = 0, at: Size = 0
-  while at + lookahead <= text.size {
-    (record, size) = usual_lines.parse(text[at..][..lookahead], catalog) else break
-    layout.route(record.ra(), record.height() - quarter_turn, pile => spiller.add(pile, record))
-    at += size
-    count += 1
+) -> Outcome {
+  var good_lines = 0, at: Size = 0
+  while at < text.size {
+    batch.read(text, at, catalog)
+    var line = spill_batch(batch, 0, layout, edit spiller)
+    while line < batch.count {
+      _ = spill_unusual(text[batch.starts[line]..], catalog, layout, edit spiller) catch problem {
+        return Outcome { good_lines: good_lines + line, problem }
+      }
+
+      line = spill_batch(batch, line + 1, layout, edit spiller)
+    }
+
+    good_lines += batch.count
+    at = batch.starts[batch.count]
+    if batch.count < usual_lines.max_lines and at < text.size {
+      at += spill_unusual(text[at..], catalog, layout, edit spiller) catch problem {
+        return Outcome { good_lines, problem }
+      }
+
+      good_lines += 1
+    }
   }
 
-  (count, at)
+  Outcome { good_lines }
+}
+
+// Spills a batch's stars from line `first` on, and returns the line that it stopped at.
+simd fn spill_batch(batch: Batch, first: Size, layout: Layout, edit spiller: Spiller) -> Size {
+  for line in first..batch.count {
+    height = batch.heights[line]
+    if height > half_turn { return line }
+    layout.route_by_height(height, pile => spiller.add(pile, batch.record(line)))
+  }
+
+  batch.count
+}
+
+// Spills the star on the first line, unless that's blank, and returns its size with its ending.
+fn spill_unusual(text: [u8], catalog: Catalog, layout: Layout, edit spiller: Spiller) -> Size {
+  line = text[..text.find_or_end('\n')]
+  if not line.trim().is_empty() {
+    star = parse_star(line, catalog)
+    record = Record.of(star)
+    layout.route(star.ra, star.dec, pile => spiller.add(pile, record))
+  }
+
+  line.size + 1
 }
 
 pub fn parse_star(line: [u8], catalog: Catalog) -> Star {

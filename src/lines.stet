@@ -34,7 +34,7 @@ simd fn put_lines(edit out: [u8], bytes: [u8], pairings: [Pairing], pairs: Pairs
     arc = pairs.separation(i, star, counterpart)
 
     edit line = out[size..][..line_room]
-    line.store_le16(0, u16('A' + star.catalog_number()) | (u16(',') << 8))
+    line.store_le16(0, u16('A' + star.catalog()) | (u16(',') << 8))
     after_id = 2 + put_id(edit line[2..], star.digits())
     line[after_id] = ','
     after_counterpart = after_id + 1 + put_id(edit line[after_id + 1..], counterpart.digits())
@@ -76,7 +76,6 @@ fn short_texts(text_of: fn(Int) -> Text) -> [u32; 1024] {
   texts
 }
 
-const heads = short_texts(number => if number == 0 { "" } else { "{number}" })
 const wholes = short_texts(number => "{number}")
 const thousandths = short_texts(number => number.zero_pad(3))
 
@@ -87,11 +86,11 @@ inline fn put_short(edit out: [u8], text: u32) -> Size {
 }
 
 inline fn put_id(edit out: [u8], id: Digits) -> Size {
-  at = put_short(edit out, heads[id.head])
-  (first, second) = id.text()
-  out.store_le64(at, first)
-  out.store_le64(at + 8, second)
-  at + id.count
+  (first, second, third) = id.text()
+  out.store_le64(0, first)
+  out.store_le64(8, second)
+  out.store_le64(16, third)
+  Int(id.size())
 }
 
 // Six places are exactly a microarcsecond, so this prints the very number that was tested.

@@ -1,120 +1,135 @@
 // How a star is stored, on disk and in a tile. A record is 160 bits, from the lowest:
 //
-//   64  the id's last 16 digits, or all of them if it has no more (see `Digits`)
-//   41  the right ascension
-//    1  set if the star is from catalog B
-//   10  the number that's made of any digits before the last 16
-//    4  how many digits the first field has, less one
+//   64  the id's first 16 digits
 //   40  the height, which is the declination measured from the south pole
+//   14  the rest of the id
+//    1  set if the star is from catalog B
+//   41  the right ascension
 //
-// An id is only read and printed, so it stays in decimal.
-import ./sky { Catalog, Ra, Star, half_turn, quarter_turn }
+// An id is only read and printed, so it stays in decimal. The fields are all u64s, and take only
+// masks and shifts, so that a loop over many records can use vector instructions.
+import ./sky { Star, quarter_turn }
 
 pub const record_size = 20
 
-pub type Height = Int where 0 <= it <= half_turn
-pub type Head = Int where 0 <= it < 1 << 10
-pub type DigitCount = Int where 1 <= it <= 16
-
-// An id in decimal. Byte n of `packed` has digit n in its low half, and digit n + 8 in its high
-// half. So it takes just a mask and a shift to make it from text, or text from it. Places past
-// `count` may hold anything.
-pub data Digits { head: Head, packed: u64, count: DigitCount }
+// An id of up to 19 digits. Byte n of `first` has digit n in its low half and digit n + 8 in its
+// high half. For a longer id, `rest` has the next three in the same way, and above those how many
+// of them count. Otherwise it's the number of digits. Places past the last digit may hold anything.
+pub data Digits { first: u64, rest: u64 }
 
 const low_halves: u64 = 0x0f0f_0f0f_0f0f_0f0f
 const ascii_zeros: u64 = 0x3030_3030_3030_3030
 
-// `text` begins with the `count` digits that follow the head.
-pub inline fn Digits.new(head: Head, text: [u8], count: DigitCount) -> Digits {
-  require text.size >= 16
-
-  packed = (text.load_le64(0) & low_halves) | ((text.load_le64(8) & low_halves) << 4)
-  Digits { head, packed, count }
+// The text is in three little-endian words.
+pub inline fn Digits.new(text: (u64, u64, u64), size: u64) -> Digits {
+  last_three = (text.2 & 0x0f0f) | ((text.2 >> 12) & 0xf0)
+  Digits {
+    first: (text.0 & low_halves) | ((text.1 & low_halves) << 4),
+    rest: if size > 16 { ((size & 3) << 12) | last_three } else { size },
+  }
 }
 
-// Returns the digits after the head as 16 bytes of text, in two little-endian words.
-pub inline fn Digits.text(self) -> (u64, u64) {
-  ((@packed & low_halves) | ascii_zeros, ((@packed >> 4) & low_halves) | ascii_zeros)
+pub inline fn Digits.size(self) -> u64 {
+  if @rest >= 1 << 12 { 16 | (@rest >> 12) } else { @rest }
 }
 
-const head_unit = 10_000_000_000_000_000
+pub inline fn Digits.text(self) -> (u64, u64, u64) {
+  (
+    (@first & low_halves) | ascii_zeros,
+    ((@first >> 4) & low_halves) | ascii_zeros,
+    (@rest & 0x0f0f) | ((@rest & 0xf0) << 12) | ascii_zeros,
+  )
+}
 
 fn Digits.of(id: sky.Id) -> Digits {
-  count = if id < 10 { 1 } else { min(u64(id).ilog10() + 1, 16) }
-  var text = [u8(0); 16], rest = id
-  for place in reverse 0..count {
+  size = if id < 10 { 1 } else { u64(id).ilog10() + 1 }
+  var text = [u8(0); 24], rest = id
+  for place in reverse 0..size {
     text[place] = u8(rest % 10)
     rest /= 10
   }
 
-  Digits.new(id / head_unit, text, count)
+  Digits.new((text.load_le64(0), text.load_le64(8), text.load_le64(16)), u64(size))
 }
 
-inline fn Digits.number(self) -> sky.Id {
-  // Shifting the digits to the end of their word puts zeros before them.
-  (first, second) = (@packed & low_halves, (@packed >> 4) & low_halves)
-  if @count <= 8 { return eight_digits(first <<% (64 - 8 * @count)) }
-  @head * head_unit
-    + eight_digits(first) * powers_of_ten[@count - 8]
-    + eight_digits(second <<% (128 - 8 * @count))
+fn Digits.number(self) -> sky.Id {
+  size = Int(@size())
+  (first, second, third) = @text()
+  var number = leading_digits(first, min(size, 8))
+  if size > 8 {
+    number = number * powers_of_ten[min(size - 8, 8)] + leading_digits(second, min(size - 8, 8))
+  }
+
+  if size > 16 {
+    number * powers_of_ten[size - 16] + leading_digits(third, size - 16)
+  } else {
+    number
+  }
 }
 
 const powers_of_ten = [1, 10, 100, 1000, 10_000, 100_000, 1_000_000, 10_000_000, 100_000_000]
 
-// Each byte of `word` is a digit from 0 to 9, and the lowest byte is the first.
-pub inline fn eight_digits(word: u64) -> Int {
-  pairs = ((word *% (10 * 0x100 + 1)) >> 8) & 0x00ff_00ff_00ff_00ff
+// Returns the number that a word of text begins with.
+inline fn leading_digits(word: u64, count: Int) -> Int {
+  require 1 <= count <= 8
+
+  // Shifting the digits to the end of the word puts zeros before them.
+  digits = (word & low_halves) <<% (64 - 8 * count)
+  pairs = ((digits *% (10 * 0x100 + 1)) >> 8) & 0x00ff_00ff_00ff_00ff
   fours = ((pairs *% (100 * 0x1_0000 + 1)) >> 16) & 0x0000_ffff_0000_ffff
   Int((fours *% (10_000 * 0x1_0000_0000 + 1)) >> 32)
 }
 
-pub type Record { low: u64, middle: u64, high: u32 }
+pub data Record { low: u64, middle: u32, high: u64 }
 
-pub inline fn Record.new(catalog: Catalog, id: Digits, ra: Ra, height: Height) -> Record {
-  middle = u64(ra)
-    | (u64(Int(catalog)) << 41)
-    | (u64(id.head) << 42)
-    | (u64(id.count - 1) << 52)
-    | (u64(height) <<% 56)
-  Record { low: id.packed, middle, high: u32(height >> 8) }
+// The right ascension is the top of `high`, so the bits below this are free in a sort key.
+pub const ra_shift = 23
+
+// `catalog` is 0 for A and 1 for B.
+pub inline fn Record.new(catalog: u64, id: Digits, ra: u64, height: u64) -> Record {
+  high = (ra <<% ra_shift) | (catalog <<% 22) | (id.rest <<% 8) | (height >> 32)
+  Record { low: id.first, middle: u32.wrap(height), high }
 }
 
 pub fn Record.of(star: Star) -> Record {
-  Record.new(star.catalog, Digits.of(star.id), star.ra, star.dec + quarter_turn)
+  Record.new(u64(Int(star.catalog)), Digits.of(star.id), u64(star.ra), u64(star.dec + quarter_turn))
 }
 
 // Returns record number `index` of some consecutive ones.
 pub inline fn at(bytes: [u8], index: Size) -> Record {
-  record = bytes[index * record_size..][..record_size]
-  Record { low: record.load_le64(0), middle: record.load_le64(8), high: record.load_le32(16) }
+  start = index * record_size
+  record = bytes[start..start + record_size]
+  Record { low: record.load_le64(0), middle: record.load_le32(8), high: record.load_le64(12) }
+}
+
+// The same as `at(bytes, index).height()`, in one load.
+pub inline fn height_at(bytes: [u8], index: Size) -> u64 {
+  bytes.load_le64(index * record_size + 8) & ((1 << 40) - 1)
 }
 
 pub inline fn Record.store(self, edit bytes: [u8]) {
   require bytes.size == record_size
 
   bytes.store_le64(0, @low)
-  bytes.store_le64(8, @middle)
-  bytes.store_le32(16, @high)
+  bytes.store_le32(8, @middle)
+  bytes.store_le64(12, @high)
 }
 
-pub inline fn Record.ra(self) -> Int { Int(@middle & ((1 << 41) - 1)) }
+pub inline fn Record.ra(self) -> u64 { @high >> ra_shift }
 
-pub inline fn Record.height(self) -> Int { (Int(@high) << 8) + Int(@middle >> 56) }
+pub inline fn Record.height(self) -> u64 { ((@high & 0xff) << 32) | u64(@middle) }
 
-// This is 0 for A and 1 for B.
-pub inline fn Record.catalog_number(self) -> u8 { u8((@middle >> 41) & 1) }
+pub inline fn Record.catalog(self) -> u64 { (@high >> 22) & 1 }
 
-pub inline fn Record.digits(self) -> Digits {
-  Digits { head: Int((@middle >> 42) & 0x3ff), packed: @low, count: Int((@middle >> 52) & 0xf) + 1 }
-}
+pub inline fn Record.digits(self) -> Digits { Digits { first: @low, rest: (@high >> 8) & 0x3fff } }
 
 // Only this program writes records, so a field that's out of range is a bug, and panics.
 pub inline fn Record.star(self) -> Star {
   Star {
-    catalog: if @catalog_number() == 1 { :b } else { :a },
+    catalog: if @catalog() == 1 { :b } else { :a },
     id: @digits().number(),
-    ra: @ra(),
-    dec: @height() - quarter_turn,
+    ra: Int(@ra()),
+    dec: Int(@height()) - quarter_turn,
   }
 }
 
@@ -124,5 +139,5 @@ pub fn reads_back(star: Star) -> Bool {
 
   var bytes = [u8(0); record_size]
   Record.of(star).store(edit bytes)
-  at(bytes, 0).star() == star
+  at(bytes, 0).star() == star and height_at(bytes, 0) == at(bytes, 0).height()
 }

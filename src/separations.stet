@@ -24,8 +24,8 @@ pub data Pairs {
 }
 
 pub inline fn Pairs.set(edit self, index: Size, one: Record, other: Record) {
-  @across[index] = F64(one.ra() - other.ra())
-  @up[index] = F64(one.height() - other.height())
+  @across[index] = F64(Int(one.ra()) - Int(other.ra()))
+  @up[index] = F64(Int(one.height()) - Int(other.height()))
   @heights[index] = F64(one.height() + other.height())
 }
 

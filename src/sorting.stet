@@ -4,7 +4,6 @@ import sorted/numbers
 import ./bands { Bands }
 import ./records { record_size }
 import ./rows { Row, catalog_b_tag, index_of, to_ticks }
-import ./sky { quarter_turn }
 import ./tiles { Tile }
 
 // A tile's records, with each band's together. They begin with the band south of the tile.
@@ -20,9 +19,10 @@ pub fn Banded.new() -> Banded { Banded {} }
 pub fn Banded.load(edit self, tile: Tile, bands: Bands, spilled: [u8]) {
   @first_band = tile.south - 1
   count = spilled.size / record_size
+  finder = bands.finder()
   var next = List.filled(tile.north - tile.south + 3, 0)
   for index in 0..count {
-    next[bands.band_of(records.at(spilled, index).height() - quarter_turn) - @first_band] += 1
+    next[finder.band_at(records.height_at(spilled, index)) - @first_band] += 1
   }
 
   @starts = [0]
@@ -33,9 +33,8 @@ pub fn Banded.load(edit self, tile: Tile, bands: Bands, spilled: [u8]) {
 
   @records.grow_to(spilled.size, 0)
   for index in 0..count {
-    record = records.at(spilled, index)
-    edit slot = next[bands.band_of(record.height() - quarter_turn) - @first_band]
-    record.store(edit @records[slot * record_size..][..record_size])
+    edit slot = next[finder.band_at(records.height_at(spilled, index)) - @first_band]
+    records.at(spilled, index).store(edit @records[slot * record_size..][..record_size])
     slot += 1
   }
 }
@@ -53,8 +52,8 @@ pub fn Banded.sort_band(edit self, band: Int, edit row: Row) {
   edit keys = @keys[..count]
   for i, edit key in keys {
     record = records.at(@records, first + i)
-    tag = u32(first + i) + u32(record.catalog_number()) * catalog_b_tag
-    key = (u64(to_ticks(record.ra())) << 32) | u64(tag)
+    tag = u32(first + i) + u32(record.catalog()) * catalog_b_tag
+    key = (u64(to_ticks(Int(record.ra()))) << 32) | u64(tag)
   }
 
   numbers.sort_u64s(edit keys)
@@ -64,7 +63,7 @@ pub fn Banded.sort_band(edit self, band: Int, edit row: Row) {
   for i, key in keys {
     row.xs[i] = u32(key >> 32)
     row.tags[i] = u32.wrap(key)
-    row.ys[i] = to_ticks(records.at(@records, index_of(u32.wrap(key))).height())
+    row.ys[i] = to_ticks(Int(records.height_at(@records, index_of(u32.wrap(key)))))
   }
 
   rows.set_cosines(row.ys[..count], edit row.cosines[..count])

@@ -18,12 +18,15 @@ pub type Pile { pub readonly tile: Tile, pub readonly count: Size = 0, blocks: L
 // What one job wrote, starting at record number `first`. Each block is a pile's index and a count.
 pub type Run { file: u32, first: Size, blocks: List<(u16, u16)> = [] }
 
+// Where a pile's next record goes in the buffers, and where its block ends.
+data Cursor { next: u32, end: u32 }
+
 // Deals a job's records into piles, and writes each pile's whenever it has a block of them.
 pub type Spiller {
   sizes: Sizes,
   buffers: List<u8> = [],  // This has room for a block of each pile.
-  ends: List<Size> = [],   // Where each pile's next record goes in `buffers`.
-  staged: List<u8> = [],   // Finished blocks, which are gathered into large writes.
+  cursors: List<Cursor> = [],
+  staged: List<u8> = [],  // Finished blocks, which are gathered into large writes.
   written: Size = 0,
   run: Run,
 }
@@ -32,23 +35,28 @@ inline fn Spiller.block_bytes(self) -> Size { @sizes.block_stars * record_size }
 
 pub fn Spiller.start(edit self, layout: Layout) {
   @buffers.grow_to(layout.tiles.size * @block_bytes(), 0)
-  @ends = List.filled_by(layout.tiles.size, pile => pile * @block_bytes())
+  @cursors = List.filled_by(layout.tiles.size, pile => {
+    Cursor { next: u32(pile * @block_bytes()), end: u32((pile + 1) * @block_bytes()) }
+  })
 }
 
 pub inline fn Spiller.add(edit self, pile: Size, record: Record) {
-  at = @ends[pile]
-  record.store(edit @buffers[at..][..record_size])
-  @ends[pile] = at + record_size
-  if at + record_size == (pile + 1) * @block_bytes() { @stage(pile) }
+  edit cursor = @cursors[pile]
+  at = Int(cursor.next)
+  record.store(edit @buffers[at..at + record_size])
+  @buffers.prefetch(at + 64)
+  cursor.next += record_size
+  if cursor.next == cursor.end { @stage(pile) }
 }
 
 fn Spiller.stage(edit self, pile: Size) {
   hint.no_inline()
-  start = pile * @block_bytes()
-  count = (@ends[pile] - start) / record_size
+  hint.cold_path()
+  (start, end) = (pile * @block_bytes(), Int(@cursors[pile].next))
+  count = (end - start) / record_size
   if count == 0 { return }
-  @staged.extend(@buffers[start..@ends[pile]])
-  @ends[pile] = start
+  @staged.extend(@buffers[start..end])
+  @cursors[pile].next = u32(start)
 
   // A sorted catalog fills one pile at a time, and its blocks can then be read together.
   if edit @run.blocks.last() is some(last)
@@ -74,7 +82,7 @@ fn Spiller.write(edit self, file: io.File, size: Size) {
 }
 
 fn Spiller.finish(edit self, file: io.File) -> Run {
-  for pile in 0..@ends.size {
+  for pile in 0..@cursors.size {
     @stage(pile)
     @write_some(file)
   }

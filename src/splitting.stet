@@ -50,7 +50,7 @@ fn split(
   spill.each_block(pile, block => {
     for number in 0..block.size / record_size {
       record = records.at(block, number)
-      weights[slices.index_of(record.ra(), record.height() - quarter_turn)] += 1
+      weights[slices.index_of(Int(record.ra()), Int(record.height()) - quarter_turn)] += 1
     }
   })
 
@@ -60,7 +60,11 @@ fn split(
   spill.each_block(pile, block => {
     for number in 0..block.size / record_size {
       record = records.at(block, number)
-      layout.route(record.ra(), record.height() - quarter_turn, index => spiller.add(index, record))
+      layout.route(
+        Int(record.ra()),
+        Int(record.height()) - quarter_turn,
+        index => spiller.add(index, record),
+      )
     }
 
     spiller.write_some(file)

@@ -2,7 +2,8 @@
 //
 // A tile is a run of whole bands, or part of one band. Besides its own stars, it's given a copy of
 // every star that's in reach of them, so a star near an edge goes to two or three tiles.
-import ./bands { Band, Bands }
+import hint
+import ./bands { Band, BandFinder, Bands }
 import ./sky { Dec, Ra, full_turn }
 
 // The bands from `south` to `north`, from `west` up to but not including `east`.
@@ -21,6 +22,7 @@ const max_columns = 4096
 // A star's offset is how far north or east it is of the tile's start.
 pub type Slices {
   tile: Tile,
+  finder: BandFinder,
   are_columns: Bool,
   origin: Int,
   width: Int,
@@ -32,6 +34,7 @@ pub fn Slices.new(tile: Tile, bands: Bands) -> Slices {
   if tile.south < tile.north {
     return Slices {
       tile,
+      finder: bands.finder(),
       are_columns: false,
       origin: bands.south_edge(tile.south),
       width: bands.height(),
@@ -45,7 +48,15 @@ pub fn Slices.new(tile: Tile, bands: Bands) -> Slices {
   reach = bands.half_width(tile.south)
   extent = tile.east - tile.west
   width = max(extent / max_columns, 2 * reach)
-  Slices { tile, are_columns: true, origin: tile.west, width, reach, count: max(extent / width, 1) }
+  Slices {
+    tile,
+    finder: bands.finder(),
+    are_columns: true,
+    origin: tile.west,
+    width,
+    reach,
+    count: max(extent / width, 1),
+  }
 }
 
 // Whether the last slice is next to the first, across zero.
@@ -118,15 +129,26 @@ fn Layout.add_tile(edit self, first: Size, end: Size) {
 // Calls `visit` with the index of each tile that needs a star at this position.
 pub inline fn Layout.route(self, ra: Ra, dec: Dec, visit: fn(Size)) {
   offset = @slices.offset(ra, dec)
-  home = Int(@tile_of_slice[@slices.at(offset)])
+  @route_from(@slices.at(offset), offset, visit)
+}
+
+// The same, more quickly, if it's the whole sky that's been cut. Its slices are then its bands.
+pub inline fn Layout.route_by_height(self, height: u64, visit: fn(Size)) {
+  @route_from(@slices.finder.band_at(height), Int(height), visit)
+}
+
+inline fn Layout.route_from(self, slice: Size, offset: Int, visit: fn(Size)) {
+  home = Int(@tile_of_slice[slice])
   visit(home)
 
   (low, high) = @interiors[home]
   if offset < low {
+    hint.cold_path()
     visit(if home > 0 { home - 1 } else { @tiles.size - 1 })
   }
 
   if offset >= high {
+    hint.cold_path()
     visit(if home < @tiles.size - 1 { home + 1 } else { 0 })
   }
 }

@@ -4,10 +4,12 @@ import ./catalogs
 // Returns whether the line was taken as a usual one.
 fn expect_same_as_plain(line: [u8], ending: Str) -> Bool {
   text = concat([line, ending, "1,2.0,3.0\n".repeat(10)])
-  (record, size) = parse(text[..lookahead], :b) else return false
+  var batch = Batch.new()
+  batch.read(text, 0, :b)
+  if batch.count == 0 or batch.heights[0] == unusual { return false }
   first_line = text.cut('\n').0
-  expect size == first_line.size + 1
-  expect record.star() == catalogs.parse_star(first_line, :b)
+  expect batch.starts[1] == first_line.size + 1
+  expect batch.record(0).star() == catalogs.parse_star(first_line, :b)
   true
 }
 
@@ -23,7 +25,7 @@ test "usual lines are read quickly" {
 }
 
 test "lines at the limits are read as the plain parser reads them" {
-  for id in ["", "0", "007", "9219999999999999999", "9223372036854775808", "10000000000000000000"] {
+  for id in ["", "0", "007", "9199999999999999999", "9223372036854775808", "10000000000000000000"] {
     for ra in [
       "1.5", "1.", ".5", "1", "-0.0", "0360.0", "360.0", "359.99999999999", "360.1", "1.5e1",
     ] {

@@ -67,8 +67,8 @@ fn Walker.screen(edit self, band: Band) {
 fn Walker.settle(self, band: Band, visit: fn([u8], [Pairing])) {
   row = @row(band)
   tags = row.tags[..row.count]
-  start = tags.partition_point(tag => @record(tag).ra() < @tile.west)
-  end = tags.partition_point(tag => @record(tag).ra() < @tile.east)
+  start = tags.partition_point(tag => Int(@record(tag).ra()) < @tile.west)
+  end = tags.partition_point(tag => Int(@record(tag).ra()) < @tile.east)
 
   var batch = [Pairing { star: 0, counterpart: 0, status: :unmatched }; batch_size]
   var search = Search {}
