@@ -1,119 +1,211 @@
 // Writes the lines of the list, which is CSV with one for each star.
+//
+// Vector instructions make a batch's text in words of eight bytes, and work out where each goes. A
+// word is then stored whole, and what's too much is overwritten by the next.
+import arrays
 import hint
+import ./pairings { Pairings, Status, max_pairings }
 import ./records { Digits }
-import ./screening { Status }
-import ./separations { Pairs }
-import ./sky { Arc, arcsecond }
-import ./walk { Pairing }
+import ./separations
+import ./sky { Arc, Star, arcsecond }
 
 pub const header = "catalog,id,counterpart,separation_arcsec,status\n"
 
-// A line is written in whole words, each of which may be partly overwritten by the next. This is
-// enough for the longest line, and for what's written past its end.
-const line_room = 96
+const max_line_size = 68
+
+// A line's pieces are at offsets that fit in a byte, so with this much room each needs no test.
+const line_room = 256 + 24
 
 // The list is `bytes[..size]`. The rest is spare room, which is kept to save clearing it again.
 pub data Lines { bytes: List<u8> = [], size: Size = 0 }
 
-pub fn Lines.add(edit self, bytes: [u8], pairings: [Pairing]) {
-  var pairs = Pairs {}
-  for i, pairing in pairings {
-    pairs.set(i, records.at(bytes, pairing.star), records.at(bytes, pairing.counterpart))
+type Words = [u64; max_pairings]
+type HalfWords = [u32; max_pairings]
+type Offsets = [u8; max_pairings]
+
+pub type Formatter {
+  stars: [Words; 3] = [[0; max_pairings]; 3],         // "A,541700"
+  counterparts: [Words; 3] = [[0; max_pairings]; 3],  // ",541700"
+  separations: Words = [0; max_pairings],             // ",0.15"
+  last_places: HalfWords = [0; max_pairings],         // "2472"
+  arcs: HalfWords = [0; max_pairings],
+  leading_digits: HalfWords = [0; max_pairings],
+  counterpart_at: Offsets = [0; max_pairings],
+  separation_at: Offsets = [0; max_pairings],
+  last_places_at: Offsets = [0; max_pairings],
+  ending_at: Offsets = [0; max_pairings],  // This is 0 if the line has to be written the plain way.
+}
+
+pub fn Formatter.new() -> Formatter { Formatter {} }
+
+pub fn Formatter.add(edit self, pairings: Pairings, edit out: Lines) {
+  @set_separations(pairings)
+  @prepare(pairings)
+  out.bytes.grow_to(out.size + pairings.count * max_line_size + line_room, 0)
+  var next: Size = 0
+  loop {
+    (next, out.size) = @put_lines(pairings, next, edit out.bytes, out.size)
+    if next == pairings.count { return }
+
+    (star, counterpart) = (pairings.stars.get(next).star(), pairings.counterparts.get(next).star())
+    line = plain_line(star, counterpart, Status.all[pairings.statuses[next]])
+    out.bytes[out.size..][..line.size].copy_from(line)
+    out.size += line.size
+    next += 1
+  }
+}
+
+// A separation is a long chain of steps, so several vectors of them are worked on side by side.
+const wide = 32
+
+simd fn Formatter.set_separations(edit self, pairings: Pairings) {
+  for group in 0..pairings.count.ceil_div(wide) {
+    for k in 0..wide {
+      i = wide * group + k
+      @arcs[i] =
+        u32.wrap(separations.quick_separation(pairings.stars.get(i), pairings.counterparts.get(i)))
+    }
   }
 
-  pairs.measure(pairings.size)
-  @bytes.grow_to(@size + pairings.size * line_room, 0)
-  @size += put_lines(edit @bytes[@size..], bytes, pairings, pairs)
-}
-
-simd fn put_lines(edit out: [u8], bytes: [u8], pairings: [Pairing], pairs: Pairs) -> Size {
-  var size: Size = 0
-  for i, pairing in pairings {
-    star = records.at(bytes, pairing.star)
-    counterpart = records.at(bytes, pairing.counterpart)
-    arc = pairs.separation(i, star, counterpart)
-
-    edit line = out[size..][..line_room]
-    line.store_le16(0, u16('A' + star.catalog()) | (u16(',') << 8))
-    after_id = 2 + put_id(edit line[2..], star.digits())
-    line[after_id] = ','
-    after_counterpart = after_id + 1 + put_id(edit line[after_id + 1..], counterpart.digits())
-    line[after_counterpart] = ','
-    after_arc = after_counterpart + 1 + put_arcseconds(edit line[after_counterpart + 1..], arc)
-
-    // It's quicker to write over the two fields that an unmatched star lacks than to test first.
-    at = after_id + (after_arc - after_id) * Int(pairing.status is not :unmatched)
-    ending = endings[Int(pairing.status)]
-    line[at..][..16].copy_from(ending.text)
-    size += at + ending.size
+  for group in 0..pairings.count.ceil_div(wide) {
+    for k in 0..wide {
+      i = wide * group + k
+      arc = @arcs[i]
+      leading = four_digits(arc / 10_000)
+      @last_places[i] = four_digits(arc % 10_000)
+      @leading_digits[i] = leading
+    }
   }
-
-  size
 }
 
-data Ending { text: [u8; 16], size: u8 }
+simd fn Formatter.prepare(edit self, pairings: Pairings) {
+  for group in 0..pairings.count.ceil_div(8) {
+    for k in 0..8 {
+      i = 8 * group + k
+      (star, counterpart) = (pairings.stars.get(i), pairings.counterparts.get(i))
+      (@stars[0][i], @stars[1][i], @stars[2][i]) =
+        after(('A' + star.catalog()) | (',' << 8), 2, star.digits())
+      (@counterparts[0][i], @counterparts[1][i], @counterparts[2][i]) =
+        after(',', 1, counterpart.digits())
 
-const endings = [
-  ending_of(Status.all[0]),
-  ending_of(Status.all[1]),
-  ending_of(Status.all[2]),
-  ending_of(Status.all[3]),
-]
+      (arc, leading) = (u64(@arcs[i]), u64(@leading_digits[i]))
+      has_tens = arc >= 10 * arcsecond
+      with_tens = ((leading & 0xffff) << 8) | ('.' << 24) | ((leading >> 16) << 32)
+      @separations[i] = ',' | if has_tens { with_tens } else { (with_tens >> 16) << 8 }
 
-fn ending_of(status: Status) -> Ending {
-  text = if status is :unmatched { ",,,unmatched\n" } else { ",{status.name}\n" }
-  var ending = Ending { text: [0; 16], size: u8(text.size) }
-  ending.text[..text.size].copy_from(text.bytes)
-  ending
+      counterpart_at = 2 + star.digits().size()
+      separation_at = counterpart_at + 1 + counterpart.digits().size()
+      last_places_at = separation_at + if has_tens { 6 } else { 5 }
+
+      // An unmatched star's ending goes over the two fields that it lacks.
+      is_unmatched = u64(pairings.statuses[i]) == u64(Int(Status.unmatched))
+      ending_at = if is_unmatched { counterpart_at } else { last_places_at + 4 }
+      @counterpart_at[i] = u8.wrap(counterpart_at)
+      @separation_at[i] = u8.wrap(separation_at)
+      @last_places_at[i] = u8.wrap(last_places_at)
+      @ending_at[i] = u8.wrap(if arc < separations.limit { ending_at } else { 0 })
+    }
+  }
 }
 
-// Up to three bytes of text as a little-endian word, with their count in the fourth.
-fn short_text(text: Str) -> u32 { u32(text.bytes.load_le64_padded()) | (u32(text.size) << 24) }
+// Returns the text of an id, with `size` bytes of `prefix` before it.
+inline fn after(prefix: u64, size: Int, id: Digits) -> (u64, u64, u64) {
+  require 1 <= size <= 2
 
-fn short_texts(text_of: fn(Int) -> Text) -> [u32; 1024] {
-  var texts = [u32(0); 1024]
-  for number in 0..1000 { texts[number] = short_text(text_of(number)) }
-  texts
-}
-
-const wholes = short_texts(number => "{number}")
-const thousandths = short_texts(number => number.zero_pad(3))
-
-// Each of these returns how many bytes count.
-inline fn put_short(edit out: [u8], text: u32) -> Size {
-  out.store_le32(0, text)
-  Int((text >> 24) & 3)
-}
-
-inline fn put_id(edit out: [u8], id: Digits) -> Size {
   (first, second, third) = id.text()
-  out.store_le64(0, first)
-  out.store_le64(8, second)
-  out.store_le64(16, third)
-  Int(id.size())
+  (up, down) = (8 * size, 64 - 8 * size)
+  (prefix | (first <<% up), (first >> down) | (second <<% up), (second >> down) | (third <<% up))
+}
+
+// Returns the text of a number below 10,000. The last product divides both halves of a word at
+// once.
+inline fn four_digits(number: u32) -> u32 {
+  hundreds = (number *% 5243) >> 19
+  twos = hundreds | ((number -% hundreds *% 100) <<% 16)
+  tens = ((twos *% 103) >> 10) & 0x000f_000f
+  tens | ((twos -% tens *% 10) <<% 8) | 0x3030_3030
+}
+
+// Writes lines from number `first` on, at `start`. Returns the line that it stopped at, and where.
+fn Formatter.put_lines(
+  self,
+  pairings: Pairings,
+  first: Size,
+  edit out: [u8],
+  start: Size,
+) -> (Size, Size) {
+  hint.no_inline()
+  var at = start
+  for i in first..pairings.count {
+    if @ending_at[i] == 0 { return (i, at) }
+    edit line = out[at..at + line_room]
+    for word in 0..3 { line.store_le64(8 * word, @stars[word][i]) }
+    for word in 0..3 {
+      line.store_le64(Int(@counterpart_at[i]) + 8 * word, @counterparts[word][i])
+    }
+
+    line.store_le64(@separation_at[i], @separations[i])
+    line.store_le32(@last_places_at[i], @last_places[i])
+
+    ending = endings[pairings.statuses[i]]
+    line[Int(@ending_at[i])..][..16].copy_from(ending)
+    at += Int(@ending_at[i]) + Int(ending[15])
+  }
+
+  (pairings.count, at)
+}
+
+// The text after a line's last number, for each status. The last byte is its size.
+const endings: [[u8; 16]; 4] = arrays.filled_by(status => padded(ending_of(Status.all[status])))
+
+fn ending_of(status: Status) -> Text {
+  if status is :unmatched { ",,,unmatched\n" } else { ",{status.name}\n" }
+}
+
+fn padded(text: Str) -> [u8; 16] {
+  arrays.filled_by(at => if at == 15 { u8(text.size) } else { text.get(at) else 0 })
+}
+
+fn plain_line(star: Star, counterpart: Star, status: Status) -> List<u8> {
+  var line = List<u8>()
+  line.reserve(max_line_size)
+  line.extend(if star.catalog is :a { "A," } else { "B," })
+  line.extend_number(star.id, 10)
+  if status is not :unmatched {
+    line.push(',')
+    line.extend_number(counterpart.id, 10)
+    line.push(',')
+    put_arcseconds(edit line, sky.separation(star, counterpart))
+  }
+
+  ending = endings[Int(status)]
+  line.extend(ending[..ending[15]])
+  line
 }
 
 // Six places are exactly a microarcsecond, so this prints the very number that was tested.
-inline fn put_arcseconds(edit out: [u8], arc: Arc) -> Size {
-  (whole, thousands) = (arc / arcsecond, arc / 1000)
-  var at = 0
-  if whole < 1000 {
-    at = put_short(edit out, wholes[whole])
-  } else {
-    hint.cold_path()
-    at = put_short(edit out, wholes[whole / 1000])
-    out.store_le32(at, thousandths[whole % 1000])
-    at += 3
-  }
+fn put_arcseconds(edit out: List<u8>, arc: Arc) {
+  out.extend_number(arc / arcsecond, 10)
 
-  out[at] = '.'
-  out.store_le32(at + 1, thousandths[thousands - 1000 * whole])
-  out.store_le32(at + 4, thousandths[arc - 1000 * thousands])
-  at + 7
+  // The extra leading 1 keeps the fraction's zeros, and then becomes the point.
+  point = out.size
+  out.extend_number(arcsecond + arc % arcsecond, 10)
+  out[point] = '.'
 }
 
 test "a separation is printed with six places" (arc: Arc) {
-  var out = [u8(0); 16]
-  size = put_arcseconds(edit out, arc)
-  expect out[..size] == (F64(arc) / 1e6).to_fixed(6).bytes
+  var out = List<u8>()
+  put_arcseconds(edit out, arc)
+  expect out == (F64(arc) / 1e6).to_fixed(6).bytes
+}
+
+test "every group of four digits is right" {
+  for number in 0..10_000 {
+    expect four_digits(u32(number)).le_bytes()[..] == number.zero_pad(4).bytes
+  }
+}
+
+test "the longest line fits" {
+  star = Star { catalog: :a, id: Int.max_value(), ra: 0, dec: 0 }
+  expect plain_line(star, Star { ..star, ra: sky.half_turn }, :unambiguous).size == max_line_size
 }

@@ -6,8 +6,8 @@ import cores
 import io
 import tasks
 import ./bands { Bands }
-import ./lines { Lines }
-import ./records { record_size }
+import ./lines { Formatter, Lines }
+import ./sizes { Sizes }
 import ./spills { Pile, Spill }
 import ./walk { Walker }
 
@@ -48,7 +48,7 @@ fn PrintQueue.printed(edit self, take buffer: Lines) -> Lines? {
   @waiting.swap_remove(@due)
 }
 
-pub fn print(spill: Spill, piles: [Pile], bands: Bands) {
+pub fn print(spill: Spill, piles: [Pile], bands: Bands, sizes: Sizes) {
   io.write_stdout(lines.header)
   workers = min(min(cores.count(), 256), piles.size)
   with Queue = PrintQueue {
@@ -56,10 +56,11 @@ pub fn print(spill: Spill, piles: [Pile], bands: Bands) {
     free: List.filled(workers + spare_buffers, Lines {}),
   } {
     cores.each(workers, _ => {
-      var walker = Walker.new(bands)
+      var walker = Walker.new(bands, sizes), formatter = Formatter.new()
       while take wait_for_tile() is some((tile, taken)) {
         var buffer = taken
-        list_tile(spill, piles[tile], edit walker, edit buffer)
+        buffer.size = 0
+        walker.walk(spill, piles[tile], pairings => formatter.add(pairings, edit buffer))
         var due = Queue.finish(tile, buffer)
         while take due is some(ready) {
           io.write_stdout(ready.bytes[..ready.size])
@@ -80,16 +81,4 @@ fn wait_for_tile() -> (Size, Lines)? {
   })
 
   if take found is :ok(job) { job } else { none }
-}
-
-// Replaces what's in `out` with a tile's lines.
-pub fn list_tile(spill: Spill, pile: Pile, edit walker: Walker, edit out: Lines) {
-  // The records pass through the same buffer, which is free until the walk starts.
-  size = pile.count * record_size
-  out.bytes.grow_to(size, 0)
-  spill.read(pile, edit out.bytes[..size])
-  walker.load(pile.tile, out.bytes[..size])
-
-  out.size = 0
-  walker.walk((bytes, pairings) => out.add(bytes, pairings))
 }

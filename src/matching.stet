@@ -10,7 +10,7 @@ import ./splitting
 // Nothing is printed until both catalogs have been read to the end.
 pub fn print_matches(inputs: [Input], bands: Bands, sizes: Sizes) {
   (spill, piles) = spill_both(inputs, bands, sizes)
-  listing.print(spill, piles, bands)
+  listing.print(spill, piles, bands, sizes)
 }
 
 pub fn spill_both(inputs: [Input], bands: Bands, sizes: Sizes) -> (Spill, List<Pile>) {

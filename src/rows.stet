@@ -4,25 +4,20 @@
 // itself. A tick is about 300 microarcseconds.
 import masks
 import math { pi }
+import ./floats { round_to_whole, to_float }
+import ./records { Record }
 import ./sky { full_turn }
 
 pub const lanes = 8
 pub const turn_ticks = 1 << 32
 
-// This is 2^96 / full_turn, rounded down.
-const tick_scale: u64 = u64((i128(1) << 96) / i128(full_turn))
-
-// Rounds down, so it keeps angles in order.
-pub inline fn to_ticks(angle: Int) -> u32 {
-  require 0 <= angle < full_turn
-
-  u32(u64(angle).mul_high(tick_scale))
+// Rounds down, near enough, and keeps angles in order. The angle has to be less than a full turn.
+pub inline fn to_ticks(angle: u64) -> u32 {
+  u32.wrap(round_to_whole(to_float(angle) * (F64(turn_ticks) / F64(full_turn)) - 0.5))
 }
 
-// A tag is the index of a star's record in its tile, with the top bit set for catalog B.
+// A tag is a star's place in the window, with the top bit set for catalog B.
 pub const catalog_b_tag = u32(1) << 31
-
-pub inline fn index_of(tag: u32) -> Size { Int(tag % catalog_b_tag) }
 
 // Each list has room past `count` for a vector to run over the end.
 pub data Row {
@@ -36,7 +31,7 @@ pub data Row {
 const padding = 2 * lanes
 
 // The stars are whatever was there before, until they're set.
-pub fn Row.make_room(edit self, count: Size) {
+fn Row.make_room(edit self, count: Size) {
   @xs.grow_to(count + padding, 0)
   @ys.grow_to(count + padding, 0)
   @cosines.grow_to(count + padding, 0.0)
@@ -44,25 +39,47 @@ pub fn Row.make_room(edit self, count: Size) {
 }
 
 // The padding stops any search for an angle.
-pub fn Row.end_at(edit self, count: Size) {
+fn Row.end_at(edit self, count: Size) {
   @count = count
   @xs[count..count + padding].fill(u32.max_value())
 }
 
-pub simd fn set_cosines(ys: [u32], edit cosines: [F32]) {
-  require ys.size == cosines.size
+// Makes this `count` stars of a window, from place `first` on. The columns begin at that place.
+pub simd fn Row.set(edit self, first: Size, count: Size, middles: [u32], highs: [u64]) {
+  require first + count + lanes <= catalog_b_tag
 
-  for i, y in ys {
-    // This is the sine of the distance to the nearer pole, to about one part in 10 million.
-    angle = F32(i32.wrap(min(y, (u32(1) << 31) -% y))) * F32(2.0 * pi / F64(turn_ticks))
-    square = angle * angle
-    var sum = F32(-1.0 / 39_916_800.0)
-    sum = sum * square + F32(1.0 / 362_880.0)
-    sum = sum * square - F32(1.0 / 5040.0)
-    sum = sum * square + F32(1.0 / 120.0)
-    sum = sum * square - F32(1.0 / 6.0)
-    cosines[i] = angle * (sum * square + 1.0)
+  @make_room(count)
+  for at in 0..count by lanes {
+    (some_middles, some_highs) = (middles[at..][..lanes], highs[at..][..lanes])
+    var xs = [u32(0); lanes], ys = [u32(0); lanes], tags = [u32(0); lanes]
+    for k in 0..lanes {
+      record = Record { low: 0, middle: some_middles[k], high: some_highs[k] }
+      xs[k] = to_ticks(record.ra())
+      ys[k] = to_ticks(record.height())
+      tags[k] = (u32(first + at) +% u32(k)) | (u32.wrap(record.catalog()) <<% 31)
+    }
+
+    var cosines = [F32(0); lanes]
+    for k in 0..lanes { cosines[k] = cosine_at(ys[k]) }
+    @xs[at..][..lanes].copy_from(xs)
+    @ys[at..][..lanes].copy_from(ys)
+    @cosines[at..][..lanes].copy_from(cosines)
+    @tags[at..][..lanes].copy_from(tags)
   }
+
+  @end_at(count)
+}
+
+// This is the sine of the distance to the nearer pole, to about one part in 10 million.
+inline fn cosine_at(y: u32) -> F32 {
+  angle = F32(i32.wrap(min(y, (u32(1) << 31) -% y))) * F32(2.0 * pi / F64(turn_ticks))
+  square = angle * angle
+  var sum = F32(-1.0 / 39_916_800.0)
+  sum = sum.mul_add(square, F32(1.0 / 362_880.0))
+  sum = sum.mul_add(square, F32(-1.0 / 5040.0))
+  sum = sum.mul_add(square, F32(1.0 / 120.0))
+  sum = sum.mul_add(square, F32(-1.0 / 6.0))
+  angle * sum.mul_add(square, 1.0)
 }
 
 // Makes this the stars of `row` whose y is from `low` to `high`.

@@ -3,14 +3,14 @@
 // The measure is rough: it treats the sky around a star as flat, and works in ticks and F32s. So it
 // comes with limits that allow for its errors, and a star that's too close to call is marked
 // unsure.
+import arrays
 import hint
 import masks
 import math { pi }
 import ./bands { Band, Bands }
+import ./pairings { Status }
 import ./rows { Row, catalog_b_tag, lanes, turn_ticks }
 import ./sky { full_turn }
-
-pub type Status = unambiguous | crowded | ambiguous | unmatched
 
 // What the screening found around one star, as bits. The first four also count against a star that
 // has this one as its counterpart.
@@ -39,9 +39,12 @@ table status_for_bits(
   _    | _    | _    | _    | _    | _    => :unambiguous
 }
 
-const statuses: List<Status?> = List.filled_by(64, index => {
+// This isn't a Status's position, and has a bit that none of those do.
+pub const unsettled: u8 = 4
+
+const statuses: [u8; 256] = arrays.filled_by(index => {
   bits = u32(index)
-  status_for_bits(
+  status = status_for_bits(
     bits & unsure_of_nearest != 0,
     bits & no_counterpart != 0,
     bits & two_counterparts != 0,
@@ -49,10 +52,13 @@ const statuses: List<Status?> = List.filled_by(64, index => {
     bits & neighbor != 0,
     bits & maybe_neighbor != 0,
   )
+
+  if status is some(settled) { u8(Int(settled)) } else { unsettled }
 })
 
-// Returns none if the findings for a star and its nearest counterpart don't settle its status.
-pub inline fn status_of(own: u8, counterpart: u8) -> Status? {
+// Returns the position of a star's Status, if its findings and its nearest counterpart's settle
+// that.
+pub inline fn status_of(own: u8, counterpart: u8) -> u8 {
   statuses[own | (counterpart & shared_findings)]
 }
 
@@ -73,7 +79,7 @@ pub data Limits {
 
 pub fn Limits.new(bands: Bands, band: Band) -> Limits {
   ticks_per_radian = F64(turn_ticks) / (2.0 * pi)
-  half_width = Int(rows.to_ticks(bands.inner_half_width(band))) + 2
+  half_width = Int(rows.to_ticks(u64(bands.inner_half_width(band)))) + 2
   half_angle = 0.5 * F64(half_width) / ticks_per_radian
   stretch = half_angle / half_angle.sin() * (1.0 + float_error)
   chord = 2.0 * (0.5 * sky.to_radians(bands.radius)).sin() * ticks_per_radian
@@ -221,8 +227,13 @@ pub simd fn screen(
     }
 
     edit out = nearest_tags[first..][..lanes]
-    for k in 0..lanes { out[k] = group.nearest_tags[k] }
-    for k, tag in row.tags[first..][..count] { findings[rows.index_of(tag)] = u8(found[k]) }
+    for k in 0..lanes {
+      tag = if found[k] & no_counterpart != 0 { group.tags[k] } else { group.nearest_tags[k] }
+      out[k] = tag % catalog_b_tag
+    }
+
+    edit some_findings = findings[first..][..lanes]
+    for k in 0..lanes { some_findings[k] = u8.wrap(found[k]) }
   }
 }
 

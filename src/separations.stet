@@ -1,13 +1,11 @@
-// Works out many small separations at once, to the same microarcsecond as `sky.separation`.
-//
-// It uses short series in place of the haversine formula's sines and arcsine. Where those aren't
-// accurate enough to say how a separation rounds, it asks `sky.separation`.
-import hint
+// Works out a small separation to the same microarcsecond as `sky.separation`, with short series in
+// place of the haversine formula's sines and arcsine, and with no branch.
 import math { pi }
+import ./floats { round_to_whole, to_float }
 import ./records { Record }
-import ./sky { Arc, full_turn, half_turn }
+import ./sky { arcsecond, full_turn, half_turn }
 
-pub const max_pairs = 256
+pub const limit: u64 = 100 * arcsecond
 
 // The series are good to a part in 10^13 for differences up to this, which is 1/64 of a radian.
 const max_difference = F64(half_turn) / pi / 64.0
@@ -15,60 +13,26 @@ const relative_error = 1e-12
 
 const radians = pi / F64(half_turn)
 
-// The angles are in microarcseconds.
-pub data Pairs {
-  across: [F64; max_pairs] = [0.0; max_pairs],   // The difference in right ascension.
-  up: [F64; max_pairs] = [0.0; max_pairs],       // The difference in declination.
-  heights: [F64; max_pairs] = [0.0; max_pairs],  // The sum of the two heights.
-  arcs: [F64; max_pairs] = [0.0; max_pairs],     // The rounded separation, or -1 if it's unsure.
-}
+// Returns at least `limit` if the separation is that large, or if it can't tell how that rounds.
+pub inline fn quick_separation(one: Record, other: Record) -> u64 {
+  gap = (to_float(one.ra()) - to_float(other.ra())).abs()
+  across = if gap > F64(half_turn) { F64(full_turn) - gap } else { gap }
+  up = (to_float(one.height()) - to_float(other.height())).abs()
 
-pub inline fn Pairs.set(edit self, index: Size, one: Record, other: Record) {
-  @across[index] = F64(Int(one.ra()) - Int(other.ra()))
-  @up[index] = F64(Int(one.height()) - Int(other.height()))
-  @heights[index] = F64(one.height() + other.height())
-}
+  // cos(a) cos(b) is cos(mean)^2 - sin(difference / 2)^2.
+  sum = to_float(one.height()) + to_float(other.height())
+  cosine = sine((if sum > F64(half_turn) { F64(full_turn) - sum } else { sum }) * (0.5 * radians))
+  north = chord_squared(up)
+  cosines = north.mul_add(-0.25 * radians * radians, cosine * cosine)
+  square = cosines.mul_add(chord_squared(across), north)
 
-pub simd fn Pairs.measure(edit self, count: Size) {
-  require count <= max_pairs
-
-  for i in 0..count {
-    gap = @across[i].abs()
-    across = if gap > F64(half_turn) { F64(full_turn) - gap } else { gap }
-    up = @up[i].abs()
-
-    // cos(a) cos(b) is cos(mean)^2 - sin(difference / 2)^2.
-    twice_polar = if @heights[i] > F64(half_turn) {
-      F64(full_turn) - @heights[i]
-    } else {
-      @heights[i]
-    }
-
-    cosine = sine(twice_polar * (0.5 * radians))
-    north = chord_squared(up)
-    cosines = north.mul_add(-0.25 * radians * radians, cosine * cosine)
-    square = cosines.mul_add(chord_squared(across), north)
-
-    // This is 2 asin(chord / 2).
-    small = square * (radians * radians)
-    arc = square.sqrt() * small.mul_add(small.mul_add(3.0 / 640.0, 1.0 / 24.0), 1.0)
-    rounded = arc.round_half_even()
-    is_sure = ((arc - rounded).abs() < arc.mul_add(-relative_error, 0.5))
-      & (across <= max_difference)
-      & (up <= max_difference)
-    @arcs[i] = if is_sure { rounded } else { -1.0 }
-  }
-}
-
-// The stars have to be the ones that were set at this index and then measured.
-pub inline fn Pairs.separation(self, index: Size, one: Record, other: Record) -> Arc {
-  @arcs[index].to_int(0, half_turn) else exact_separation(one, other)
-}
-
-fn exact_separation(one: Record, other: Record) -> Arc {
-  hint.no_inline()
-  hint.cold_path()
-  sky.separation(one.star(), other.star())
+  // This is 2 asin(chord / 2), for an arc below the limit.
+  arc = square.sqrt() * square.mul_add(radians * radians / 24.0, 1.0)
+  rounded = round_to_whole(arc)
+  is_sure = ((arc - to_float(rounded)).abs() < 0.5 - F64(limit) * relative_error)
+    & (across <= max_difference)
+    & (up <= max_difference)
+  if is_sure { rounded } else { limit }
 }
 
 // Returns (2 sin(angle / 2))^2, for a small angle.

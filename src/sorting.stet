@@ -1,85 +1,109 @@
 // Sorts a tile's stars into bands, and a band by right ascension. Stars that tie stay in the order
 // that they came in.
+//
+// It's keys that are sorted. A key is a star's right ascension, above the index of its record.
+import hint
 import sorted/numbers
-import ./bands { Bands }
-import ./records { record_size }
-import ./rows { Row, catalog_b_tag, index_of, to_ticks }
-import ./tiles { Tile }
+import ./bands { BandFinder, Bands }
+import ./records { ra_shift, record_size }
+import ./sizes { Sizes }
+import ./spills { Pile, Spill }
 
-// A tile's records, with each band's together. They begin with the band south of the tile.
-pub type Banded {
-  pub readonly records: List<u8> = [],
+pub type Sorter {
+  bands: Bands,
+  sizes: Sizes,
+  records: List<u8> = [],
+  keys: List<u64> = [],  // Each band's are together, beginning with the band south of the tile.
+  ra_mask: u64 = 0,      // This is 0 for a tile whose indexes need more bits than are left.
   first_band: Int = 0,
   starts: List<Size> = [],
-  keys: List<u64> = [],
 }
 
-pub fn Banded.new() -> Banded { Banded {} }
+pub fn Sorter.new(bands: Bands, sizes: Sizes) -> Sorter { Sorter { bands, sizes } }
 
-pub fn Banded.load(edit self, tile: Tile, bands: Bands, spilled: [u8]) {
-  @first_band = tile.south - 1
-  count = spilled.size / record_size
-  finder = bands.finder()
-  var next = List.filled(tile.north - tile.south + 3, 0)
-  for index in 0..count {
-    next[finder.band_at(records.height_at(spilled, index)) - @first_band] += 1
-  }
+pub fn Sorter.load(edit self, spill: Spill, pile: Pile) {
+  @records.grow_to(pile.count * record_size, 0)
+  spill.read(pile, edit @records[..pile.count * record_size])
+  spilled = @records[..pile.count * record_size]
+
+  @first_band = pile.tile.south - 1
+  var next = List.filled(pile.tile.north - pile.tile.south + 3, u32(0))
+  count_bands(spilled, @bands.finder(), @first_band, edit next)
 
   @starts = [0]
   for band, edit slot in next {
     @starts.push(@starts[band] + slot)
-    slot = @starts[band]
+    slot = u32(@starts[band])
   }
 
-  @records.grow_to(spilled.size, 0)
-  for index in 0..count {
-    edit slot = next[finder.band_at(records.height_at(spilled, index)) - @first_band]
-    records.at(spilled, index).store(edit @records[slot * record_size..][..record_size])
+  @ra_mask = if pile.count <= @sizes.max_keyed_stars { u64.max_value() <<% ra_shift } else { 0 }
+  @keys.grow_to(pile.count, 0)
+  deal_keys(spilled, @bands.finder(), @first_band, @ra_mask, edit next, edit @keys)
+}
+
+fn count_bands(spilled: [u8], finder: BandFinder, first_band: Int, edit counts: [u32]) {
+  hint.no_inline()
+  for index in 0..spilled.size / record_size {
+    counts[finder.band_at(records.height_at(spilled, index)) - first_band] += 1
+  }
+}
+
+fn deal_keys(
+  spilled: [u8],
+  finder: BandFinder,
+  first_band: Int,
+  ra_mask: u64,
+  edit next: [u32],
+  edit keys: [u64],
+) {
+  hint.no_inline()
+  for index in 0..spilled.size / record_size {
+    edit slot = next[finder.band_at(records.height_at(spilled, index)) - first_band]
+    keys[slot] = (records.at(spilled, index).high & ra_mask) | u64(index)
     slot += 1
   }
 }
 
-// Returns the indexes of a band's records, from the first up to but not including the second.
-pub fn Banded.range_of(self, band: Int) -> (Size, Size) {
+pub fn Sorter.band_size(self, band: Int) -> Size {
   slot = band - @first_band
-  if 0 <= slot < @starts.size - 1 { (@starts[slot], @starts[slot + 1]) } else { (0, 0) }
+  if 0 <= slot < @starts.size - 1 { @starts[slot + 1] - @starts[slot] } else { 0 }
 }
 
-pub fn Banded.sort_band(edit self, band: Int, edit row: Row) {
-  (first, end) = @range_of(band)
-  count = end - first
-  @keys.grow_to(count, 0)
-  edit keys = @keys[..count]
-  for i, edit key in keys {
-    record = records.at(@records, first + i)
-    tag = u32(first + i) + u32(record.catalog()) * catalog_b_tag
-    key = (u64(to_ticks(Int(record.ra()))) << 32) | u64(tag)
+// Sets the columns to the fields of a band's records, from west to east.
+pub fn Sorter.sort_band(
+  edit self,
+  band: Int,
+  edit lows: [u64],
+  edit middles: [u32],
+  edit highs: [u64],
+) {
+  require lows.size == @band_size(band), middles.size == lows.size, highs.size == lows.size
+
+  if lows.is_empty() { return }
+  edit keys = @keys[@starts[band - @first_band]..][..lows.size]
+  if @ra_mask != 0 {
+    numbers.sort_u64s(edit keys)
+  } else {
+    keys.sort_by_int(key => Int(records.at(@records, Int(key)).ra()))
   }
 
-  numbers.sort_u64s(edit keys)
-  sort_within_ticks(edit keys, @records)
+  gather(@records, keys, ~@ra_mask, edit lows, edit middles, edit highs)
+}
 
-  row.make_room(count)
+fn gather(
+  spilled: [u8],
+  keys: [u64],
+  index_mask: u64,
+  edit lows: [u64],
+  edit middles: [u32],
+  edit highs: [u64],
+) {
+  require lows.size == keys.size, middles.size == keys.size, highs.size == keys.size
+
+  hint.no_inline()
+
   for i, key in keys {
-    row.xs[i] = u32(key >> 32)
-    row.tags[i] = u32.wrap(key)
-    row.ys[i] = to_ticks(Int(records.height_at(@records, index_of(u32.wrap(key)))))
-  }
-
-  rows.set_cosines(row.ys[..count], edit row.cosines[..count])
-  row.end_at(count)
-}
-
-// A key has only the tick, so the few stars that share one are put in order by their records.
-fn sort_within_ticks(edit keys: [u64], bytes: [u8]) {
-  var at = 1
-  while at < keys.size {
-    first = at - 1
-    while at < keys.size and keys[at] >> 32 == keys[first] >> 32 { at += 1 }
-    if at - first > 1 {
-      keys[first..at].sort_by(key => records.at(bytes, index_of(u32.wrap(key))).ra())
-    }
-
-    at += 1
+    record = records.at(spilled, Int(u32(key & index_mask)))
+    (lows[i], middles[i], highs[i]) = (record.low, record.middle, record.high)
   }
 }

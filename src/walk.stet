@@ -4,143 +4,170 @@
 // is screened, since a star's status depends on what's around its counterpart too.
 import hint
 import ./bands { Band, Bands }
+import ./pairings { Pairings, Status, max_pairings }
 import ./records { Record }
-import ./rows { Row, index_of, lanes, to_ticks }
-import ./screening { Limits, Status }
-import ./separations
+import ./rows { Row, lanes, to_ticks }
+import ./screening { Limits }
+import ./sizes { Sizes }
 import ./sky { Star, dec_gap, half_turn, quarter_turn }
-import ./sorting { Banded }
+import ./sorting { Sorter }
+import ./spills { Pile, Spill }
 import ./tiles { Tile }
 import ./verdicts { find_match }
-
-// Stars are indexes of records. An unmatched star is its own counterpart.
-pub data Pairing { star: u32, counterpart: u32, status: Status }
-
-const batch_size = separations.max_pairs
+import ./windows { Window }
 
 // It keeps its buffers from one tile to the next.
 pub type Walker {
   bands: Bands,
-  tile: Tile = Tile { south: 0, north: 0 },
-  banded: Banded,
-  rows: List<Row> = List.filled(4, Row {}),  // The last four bands that were sorted.
-  nearest_tags: List<List<u32>> = [[], []],  // For the last two that were screened.
+  sorter: Sorter,
+  window: Window = Window {},
+  rows: List<Row> = List.filled(3, Row {}),  // The last three bands that were sorted.
   south_strip: Row = Row {},
   north_strip: Row = Row {},
-  findings: List<u8> = [],
+  nearest: List<List<u32>> = [[], []],  // For the last two that were screened.
+  pairings: Pairings = Pairings {},
 }
 
-pub fn Walker.new(bands: Bands) -> Walker { Walker { bands, banded: Banded.new() } }
-
-pub fn Walker.load(edit self, tile: Tile, spilled: [u8]) {
-  @tile = tile
-  @banded.load(tile, @bands, spilled)
-  @findings.grow_to(spilled.size / records.record_size, 0)
+pub fn Walker.new(bands: Bands, sizes: Sizes) -> Walker {
+  Walker { bands, sorter: Sorter.new(bands, sizes) }
 }
 
-// Passes `visit` the tile's records, and the pairings of its own stars in order, a batch at a time.
-pub fn Walker.walk(edit self, visit: fn([u8], [Pairing])) {
-  for band in @tile.south - 2..=@tile.north + 2 {
-    @banded.sort_band(band, edit @rows[band.floor_mod(4)])
-    if band >= @tile.south and @row(band - 1).count > 0 { @screen(band - 1) }
-    if band - 2 >= @tile.south { @settle(band - 2, visit) }
+// Passes `visit` the pairings of a tile's own stars in order, a batch at a time.
+pub fn Walker.walk(edit self, spill: Spill, pile: Pile, visit: fn(Pairings)) {
+  tile = pile.tile
+  @sorter.load(spill, pile)
+  var largest = 0
+  for band in tile.south - 1..=tile.north + 1 { largest = max(largest, @sorter.band_size(band)) }
+  @window.reset(largest)
+
+  for band in tile.south - 2..=tile.north + 2 {
+    @window.add_band(edit @sorter, band)
+    (first, end) = @window.places(band)
+    @rows[band.floor_mod(3)].set(
+      first,
+      end - first,
+      @window.middles[first..],
+      @window.highs[first..],
+    )
+    if band >= tile.south and @sorter.band_size(band - 1) > 0 { @screen(band - 1) }
+    if band - 2 >= tile.south { @settle(tile, band - 2, visit) }
   }
 }
-
-inline fn Walker.row(self, band: Int) -> read Row { @rows[band.floor_mod(4)] }
 
 fn Walker.screen(edit self, band: Band) {
   // Only the near edge of a neighboring band can be inside a star's radius.
   bottom = @bands.south_edge(band) + quarter_turn
-  low = to_ticks(max(bottom - @bands.inner_reach(), 0))
-  high = to_ticks(min(bottom + @bands.height() + @bands.inner_reach(), half_turn))
-  @south_strip.take_strip(@rows[(band - 1).floor_mod(4)], low, high)
-  @north_strip.take_strip(@rows[(band + 1) % 4], low, high)
+  low = to_ticks(u64(max(bottom - @bands.inner_reach(), 0)))
+  high = to_ticks(u64(min(bottom + @bands.height() + @bands.inner_reach(), half_turn)))
+  @south_strip.take_strip(@rows[(band + 2) % 3], low, high)
+  @north_strip.take_strip(@rows[(band + 1) % 3], low, high)
 
-  row = @rows[band % 4]
-  edit nearest_tags = @nearest_tags[band % 2]
-  nearest_tags.grow_to(row.count + lanes, 0)
-  limits = Limits.new(@bands, band)
-  screening.screen(row, @south_strip, @north_strip, limits, edit nearest_tags, edit @findings)
+  row = @rows[band % 3]
+  edit nearest = @nearest[band % 2]
+  nearest.grow_to(row.count + lanes, 0)
+  (first, _) = @window.places(band)
+  edit findings = @window.findings[first..]
+  screening.screen(
+    row,
+    @south_strip,
+    @north_strip,
+    Limits.new(@bands, band),
+    edit nearest,
+    edit findings,
+  )
 }
 
-fn Walker.settle(self, band: Band, visit: fn([u8], [Pairing])) {
-  row = @row(band)
-  tags = row.tags[..row.count]
-  start = tags.partition_point(tag => Int(@record(tag).ra()) < @tile.west)
-  end = tags.partition_point(tag => Int(@record(tag).ra()) < @tile.east)
-
-  var batch = [Pairing { star: 0, counterpart: 0, status: :unmatched }; batch_size]
+fn Walker.settle(edit self, tile: Tile, band: Band, visit: fn(Pairings)) {
+  (band_start, _) = @window.places(band)
+  end = @window.find(band, tile.east)
   var search = Search {}
-  for first in start..end by batch_size {
-    count = min(batch_size, end - first)
-    nearest_tags = @nearest_tags[band % 2][first..][..count]
-    for i, tag in tags[first..][..count] {
-      (star, nearest) = (index_of(tag), index_of(nearest_tags[i]))
-      batch[i] = if screening.status_of(@findings[star], @findings[nearest]) is some(status) {
-        Pairing {
-          star: u32(star),
-          counterpart: u32(if status is :unmatched { star } else { nearest }),
-          status,
-        }
-      } else {
-        search.settle(self, band, tag)
+  for first in @window.find(band, tile.west)..end by max_pairings {
+    count = min(max_pairings, end - first)
+    @pairings.count = count
+    @pairings.stars.lows[..count].copy_from(@window.lows[first..][..count])
+    @pairings.stars.middles[..count].copy_from(@window.middles[first..][..count])
+    @pairings.stars.highs[..count].copy_from(@window.highs[first..][..count])
+
+    nearest = @nearest[band % 2][first - band_start..][..count]
+    if not pair_up(@window, @window.findings[first..][..count], nearest, edit @pairings) {
+      for i in 0..count {
+        if @pairings.statuses[i] != screening.unsettled { continue }
+        (counterpart, status) = search.settle(@window, @bands, band, first + i)
+        @pairings.counterparts.set(i, @window.record(counterpart))
+        @pairings.statuses[i] = u8(Int(status))
       }
     }
 
-    visit(@banded.records, batch[..count])
+    visit(@pairings)
   }
 }
 
-inline fn Walker.record(self, tag: u32) -> Record { records.at(@banded.records, index_of(tag)) }
+// Returns whether the findings settled every star.
+fn pair_up(window: Window, findings: [u8], nearest: [u32], edit pairings: Pairings) -> Bool {
+  require findings.size == nearest.size, nearest.size <= max_pairings
+
+  hint.no_inline()
+
+  size = 4 * window.stride
+  (lows, middles, highs) = (window.lows[..size], window.middles[..size], window.highs[..size])
+  all_findings = window.findings[..size]
+  var all_statuses: u8 = 0
+  for i, place in nearest {
+    status = screening.status_of(findings[i], all_findings[place])
+    pairings.statuses[i] = status
+    all_statuses |= status
+    pairings.counterparts.set(i, Record {
+      low: lows[place],
+      middle: middles[place],
+      high: highs[place],
+    })
+  }
+
+  all_statuses & screening.unsettled == 0
+}
 
 // Settles a star that the screening was unsure of, with the exact distance test.
-type Search { nearby: List<Star> = [], indexes: List<u32> = [], last: (Star, Pairing)? = none }
+type Search { nearby: List<Star> = [], places: List<Size> = [], last: (Star, Size, Status)? = none }
 
-fn Search.settle(edit self, walker: Walker, band: Band, tag: u32) -> Pairing {
-  hint.no_inline()
-  bands = walker.bands
-  star = walker.record(tag).star()
-  index = u32(index_of(tag))
+// Returns the place of the star's counterpart, and its status.
+fn Search.settle(
+  edit self,
+  window: Window,
+  bands: Bands,
+  band: Band,
+  place: Size,
+) -> (Size, Status) {
+  star = window.record(place).star()
 
   // A match doesn't depend on the star's own id, so one search does for all the rows at a position.
-  if @last is some((before, pairing)) and star == Star { ..before, id: star.id } {
-    return if pairing.status is :unmatched {
-      unmatched(index)
-    } else {
-      Pairing { ..pairing, star: index }
-    }
+  if @last is some((before, counterpart, status)) and star == Star { ..before, id: star.id } {
+    return (if status is :unmatched { place } else { counterpart }, status)
   }
 
   @nearby.clear()
-  @indexes.clear()
-  x = Int(to_ticks(star.ra))
-  half_width = Int(to_ticks(bands.half_width(band))) + 2
+  @places.clear()
+  half_width = bands.half_width(band)
   for beside in max(band - 1, 0)..min(band + 2, bands.count()) {
     if not bands.is_in_reach(beside, star.dec) { continue }
-    row = walker.row(beside)
-    row.each_range(x - half_width, x + half_width, (first, end) => {
-      for other_tag in row.tags[first..end] {
-        other = walker.record(other_tag).star()
-        if dec_gap(star, other) > bands.reach() { continue }
+    window.each_place(beside, star.ra - half_width, 2 * half_width, other_place => {
+      other = window.record(other_place).star()
+      if dec_gap(star, other) <= bands.reach() {
         @nearby.push(other)
-        @indexes.push(u32(index_of(other_tag)))
+        @places.push(other_place)
       }
     })
   }
 
-  var pairing = unmatched(index)
+  var counterpart = place, status = Status.unmatched
   if find_match(star, @nearby, bands.radius) is some(found) {
-    pairing.counterpart = @indexes[@nearby.find(found.counterpart) else never]
-    pairing.status = match found.quality {
+    counterpart = @places[@nearby.find(found.counterpart) else never]
+    status = match found.quality {
       :unambiguous => :unambiguous
       :crowded => :crowded
       :ambiguous => :ambiguous
     }
   }
 
-  @last = (star, pairing)
-  pairing
+  @last = (star, counterpart, status)
+  (counterpart, status)
 }
-
-fn unmatched(star: u32) -> Pairing { Pairing { star, counterpart: star, status: :unmatched } }

@@ -23,6 +23,7 @@ fn sizes_of(few: Few) -> Sizes {
     write_bytes: 64,
     tile_stars: 4 * few,
     max_tile_stars: few * few * few,
+    max_keyed_stars: 8 * few,
   }
 }
 

@@ -1,0 +1,28 @@
+// A batch of stars with their verdicts, in columns, on the way from the walk to the list.
+import ./records { Record }
+
+pub type Status = unambiguous | crowded | ambiguous | unmatched
+
+pub const max_pairings = 128
+
+pub data Column {
+  lows: [u64; max_pairings] = [0; max_pairings],
+  middles: [u32; max_pairings] = [0; max_pairings],
+  highs: [u64; max_pairings] = [0; max_pairings],
+}
+
+pub inline fn Column.get(self, index: Size) -> Record {
+  Record { low: @lows[index], middle: @middles[index], high: @highs[index] }
+}
+
+pub inline fn Column.set(edit self, index: Size, record: Record) {
+  (@lows[index], @middles[index], @highs[index]) = (record.low, record.middle, record.high)
+}
+
+// An unmatched star is its own counterpart.
+pub data Pairings {
+  count: Int = 0,
+  stars: Column = Column {},
+  counterparts: Column = Column {},
+  statuses: [u8; max_pairings] = [0; max_pairings],  // Each is a Status's position.
+} where 0 <= count <= max_pairings

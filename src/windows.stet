@@ -1,0 +1,66 @@
+// The last four bands that were sorted, each from west to east. A star is known by its place in the
+// columns, which is the same from whichever band it's seen.
+import ./records { Record }
+import ./rows { lanes }
+import ./sky { full_turn }
+import ./sorting { Sorter }
+
+pub data Window {
+  stride: Size = 0,  // Each band has this many places, with some spare for a vector to run over.
+  counts: [Size; 4] = [0; 4],
+  lows: List<u64> = [],
+  middles: List<u32> = [],
+  highs: List<u64> = [],
+  findings: List<u8> = [],  // What the screening found around each star.
+}
+
+// Empties it, and makes room for bands of up to this many stars.
+pub fn Window.reset(edit self, band_size: Size) {
+  @stride = band_size + lanes
+  @counts = [0; 4]
+  @lows.grow_to(4 * @stride, 0)
+  @middles.grow_to(4 * @stride, 0)
+  @highs.grow_to(4 * @stride, 0)
+  @findings.grow_to(4 * @stride, 0)
+}
+
+// Returns a band's places, from the first up to but not including the second.
+pub fn Window.places(self, band: Int) -> (Size, Size) {
+  first = band.floor_mod(4) * @stride
+  (first, first + @counts[band.floor_mod(4)])
+}
+
+// This takes the place of the band four to the south.
+pub fn Window.add_band(edit self, edit sorter: Sorter, band: Int) {
+  @counts[band.floor_mod(4)] = sorter.band_size(band)
+  (first, end) = @places(band)
+  sorter.sort_band(band, edit @lows[first..end], edit @middles[first..end], edit @highs[first..end])
+}
+
+pub inline fn Window.record(self, place: Size) -> Record {
+  Record { low: @lows[place], middle: @middles[place], high: @highs[place] }
+}
+
+// Returns the place of a band's first star that isn't west of `ra`.
+pub fn Window.find(self, band: Int, ra: Int) -> Size {
+  (first, end) = @places(band)
+  first + @highs[first..end].partition_point(high => Int(high >> records.ra_shift) < ra)
+}
+
+// Visits a band's places from `west` up to but not including `west + width`, wrapping around at
+// zero.
+pub inline fn Window.each_place(self, band: Int, west: Int, width: Int, visit: fn(Size)) {
+  require width <= full_turn
+
+  (first, end) = @places(band)
+  start = west.floor_mod(full_turn)
+  for place in @find(band, start)..end {
+    if Int(@record(place).ra()) >= start + width { return }
+    visit(place)
+  }
+
+  for place in first..end {
+    if Int(@record(place).ra()) + full_turn >= start + width { return }
+    visit(place)
+  }
+}
