@@ -8,7 +8,7 @@ import ./floats { round_to_whole, to_float }
 import ./records { Record }
 import ./sky { full_turn }
 
-pub const lanes = 8
+pub const lanes = 16
 pub const turn_ticks = 1 << 32
 
 // Rounds down, near enough, and keeps angles in order. The angle has to be less than a full turn.
@@ -19,36 +19,34 @@ pub inline fn to_ticks(angle: u64) -> u32 {
 // A tag is a star's place in the window, with the top bit set for catalog B.
 pub const catalog_b_tag = u32(1) << 31
 
-// Each list has room past `count` for a vector to run over the end.
+// The stars are from index `lanes` up to but not including `end`. On each side there's a vector of
+// padding, which is as far west or east as can be, and whose cosine makes any measure to it NaN.
 pub data Row {
-  count: Size = 0,
+  end: Size = lanes,
   xs: List<u32> = [],       // Right ascension.
   ys: List<u32> = [],       // The distance from the south pole.
   cosines: List<F32> = [],  // Of the declination.
   tags: List<u32> = [],
 }
 
-const padding = 2 * lanes
-
-// The stars are whatever was there before, until they're set.
-fn Row.make_room(edit self, count: Size) {
-  @xs.grow_to(count + padding, 0)
-  @ys.grow_to(count + padding, 0)
-  @cosines.grow_to(count + padding, 0.0)
-  @tags.grow_to(count + padding, 0)
+fn Row.make_room(edit self, end: Size) {
+  @xs.grow_to(end + lanes, 0)
+  @ys.grow_to(end + lanes, 0)
+  @cosines.grow_to(end + lanes, F32.nan())
+  @tags.grow_to(end + lanes, 0)
 }
 
-// The padding stops any search for an angle.
-fn Row.end_at(edit self, count: Size) {
-  @count = count
-  @xs[count..count + padding].fill(u32.max_value())
+fn Row.end_at(edit self, end: Size) {
+  @end = end
+  @xs[end..end + lanes].fill(u32.max_value())
+  @cosines[end..end + lanes].fill(F32.nan())
 }
 
 // Makes this `count` stars of a window, from place `first` on. The columns begin at that place.
 pub simd fn Row.set(edit self, first: Size, count: Size, middles: [u32], highs: [u64]) {
   require first + count + lanes <= catalog_b_tag
 
-  @make_room(count)
+  @make_room(lanes + count)
   for at in 0..count by lanes {
     (some_middles, some_highs) = (middles[at..][..lanes], highs[at..][..lanes])
     var xs = [u32(0); lanes], ys = [u32(0); lanes], tags = [u32(0); lanes]
@@ -61,13 +59,13 @@ pub simd fn Row.set(edit self, first: Size, count: Size, middles: [u32], highs: 
 
     var cosines = [F32(0); lanes]
     for k in 0..lanes { cosines[k] = cosine_at(ys[k]) }
-    @xs[at..][..lanes].copy_from(xs)
-    @ys[at..][..lanes].copy_from(ys)
-    @cosines[at..][..lanes].copy_from(cosines)
-    @tags[at..][..lanes].copy_from(tags)
+    @xs[lanes + at..][..lanes].copy_from(xs)
+    @ys[lanes + at..][..lanes].copy_from(ys)
+    @cosines[lanes + at..][..lanes].copy_from(cosines)
+    @tags[lanes + at..][..lanes].copy_from(tags)
   }
 
-  @end_at(count)
+  @end_at(lanes + count)
 }
 
 // This is the sine of the distance to the nearer pole, to about one part in 10 million.
@@ -84,35 +82,40 @@ inline fn cosine_at(y: u32) -> F32 {
 
 // Makes this the stars of `row` whose y is from `low` to `high`.
 pub simd fn Row.take_strip(edit self, row: Row, low: u32, high: u32) {
-  @make_room(row.count)
-  var count = 0
-  for first in 0..row.count by 2 * lanes {
-    ys = row.ys[first..][..2 * lanes]
-    var chosen = u64(masks.bitmask_x16(k => ys[k] -% low <= high -% low))
-    if row.count - first < 2 * lanes { chosen &= (u64(1) << (row.count - first)) - 1 }
+  @make_room(row.end)
+  size = row.end + lanes
+  (xs, ys, cosines, tags) = (row.xs[..size], row.ys[..size], row.cosines[..size], row.tags[..size])
+  edit to_xs = @xs[..size]
+  edit to_ys = @ys[..size]
+  edit to_cosines = @cosines[..size]
+  edit to_tags = @tags[..size]
+
+  var end = lanes
+  for first in lanes..row.end by lanes {
+    some_ys = ys[first..][..lanes]
+    var chosen = u64(masks.bitmask_x16(k => some_ys[k] -% low <= high -% low))
+    if row.end - first < lanes { chosen &= (u64(1) << (row.end - first)) - 1 }
     while chosen != 0 {
       at = first + masks.first_set_bit(chosen)
       chosen = masks.clear_first_set_bit(chosen)
-      @xs[count] = row.xs[at]
-      @ys[count] = row.ys[at]
-      @cosines[count] = row.cosines[at]
-      @tags[count] = row.tags[at]
-      count += 1
+      (to_xs[end], to_ys[end], to_cosines[end], to_tags[end]) =
+        (xs[at], ys[at], cosines[at], tags[at])
+      end += 1
     }
   }
 
-  @end_at(count)
+  @end_at(end)
 }
 
-// Calls `visit` with the one or two ranges of stars from `west` to `east`, wrapping around at zero.
-// No star is in both, however wide the window is.
-pub inline fn Row.each_range(self, west: Int, east: Int, visit: fn(Size, Size)) {
-  xs = @xs[..@count]
+// Returns two ranges of indexes, which have the stars from `west` to `east`, wrapping around at
+// zero. No star is in both, however wide the window is.
+pub fn Row.ranges(self, west: Int, east: Int) -> [(Size, Size); 2] {
+  xs = @xs[lanes..@end]
   start = west.floor_mod(turn_ticks)
   end = start + (east - west)
   first = xs.partition_point(x => x < start)
-  visit(first, xs.partition_point(x => x <= end))
-  if end >= turn_ticks {
-    visit(0, xs[..first].partition_point(x => x <= end - turn_ticks))
-  }
+  [
+    (lanes + first, lanes + xs.partition_point(x => x <= end)),
+    (lanes, lanes + xs[..first].partition_point(x => x <= end - turn_ticks)),
+  ]
 }

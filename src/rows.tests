@@ -11,14 +11,12 @@ test "a window holds each star in its range once, across zero too" (
   center: Step,
   half_width: HalfWidth,
 ) {
-  row = Row { count: steps.size, xs: steps.sorted().map(at => u32(at * step)) }
+  xs = steps.sorted().map(at => u32(at * step))
+  row = Row { end: lanes + xs.size, xs: List.filled(lanes, u32(0)) + xs }
   west = center - half_width
-  var seen = List<u32>()
-  row.each_range(west * step, (center + half_width) * step, (first, end) => {
-    seen.extend(row.xs[first..end])
-  })
-
-  expect seen.sorted() == row.xs.filter(x => (Int(x) / step - west).floor_mod(16) <= 2 * half_width)
+  seen = row.ranges(west * step, (center + half_width) * step)
+    .flat_map(((first, end)) => row.xs[first..end].list())
+  expect seen.sorted() == xs.filter(x => (Int(x) / step - west).floor_mod(16) <= 2 * half_width)
 }
 
 test "a rough cosine is within a millionth of the true one" (dec: Dec) {

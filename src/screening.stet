@@ -1,4 +1,4 @@
-// Slides a window along three rows, and measures from eight stars at once to each star in it.
+// Slides a window along three rows, and measures from sixteen stars at once to each star in it.
 //
 // The measure is rough: it treats the sky around a star as flat, and works in ticks and F32s. So it
 // comes with limits that allow for its errors, and a star that's too close to call is marked
@@ -95,76 +95,103 @@ pub fn Limits.new(bands: Bands, band: Band) -> Limits {
 
 const far = F32(1e30)
 
-// Eight stars, and the least measures from each of them so far.
+// A vector of stars, and the least measures from each of them so far.
 data Group {
-  xs: [u32; lanes],
-  ys: [u32; lanes],
-  cosines: [F32; lanes],
-  tags: [u32; lanes],
-  nearest_tags: [u32; lanes],
+  xs: [u32; lanes] = [0; lanes],
+  ys: [u32; lanes] = [0; lanes],
+  cosines: [F32; lanes] = [0.0; lanes],
+  tags: [u32; lanes] = [0; lanes],
+  nearest_tags: [u32; lanes] = [0; lanes],
   nearest: [F32; lanes] = [far; lanes],   // In the other catalog.
   second: [F32; lanes] = [far; lanes],    // The next nearest there.
   neighbor: [F32; lanes] = [far; lanes],  // In the star's own catalog.
 }
 
-inline fn Group.at(row: Row, first: Size) -> Group {
-  var group = Group {
-    xs: [0; lanes],
-    ys: [0; lanes],
-    cosines: [0.0; lanes],
-    tags: [0; lanes],
-    nearest_tags: [0; lanes],
+// A row's lists with their padding. They're cut to one size, so that one test does for an index.
+data Columns { xs: [u32], ys: [u32], cosines: [F32], tags: [u32] }
+  where ys.size == xs.size, cosines.size == xs.size, tags.size == xs.size
+
+inline fn Columns.of(row: Row) -> Columns {
+  size = row.end + lanes
+  Columns {
+    xs: row.xs[..size],
+    ys: row.ys[..size],
+    cosines: row.cosines[..size],
+    tags: row.tags[..size],
+  }
+}
+
+inline fn Group.at(row: Columns, first: Size) -> Group {
+  require first + lanes <= row.xs.size
+
+  var group = Group {}
+  for k in 0..lanes {
+    (group.xs[k], group.ys[k]) = (row.xs[first + k], row.ys[first + k])
+    (group.cosines[k], group.tags[k]) = (row.cosines[first + k], row.tags[first + k])
   }
 
-  xs = row.xs[first..][..lanes]
-  ys = row.ys[first..][..lanes]
-  cosines = row.cosines[first..][..lanes]
-  tags = row.tags[first..][..lanes]
-  for k in 0..lanes { group.xs[k] = xs[k] }
-  for k in 0..lanes { group.ys[k] = ys[k] }
-  for k in 0..lanes { group.cosines[k] = cosines[k] }
-  for k in 0..lanes { group.tags[k] = tags[k] }
-  for k in 0..lanes { group.nearest_tags[k] = tags[k] }
   group
 }
 
-inline fn Group.measure(edit self, row: Row, first: Size, end: Size) {
-  xs = row.xs[first..end]
-  ys = row.ys[first..end]
-  cosines = row.cosines[first..end]
-  tags = row.tags[first..end]
-  for i, x in xs {
-    (y, cosine, tag) = (ys[i], cosines[i], tags[i])
-    for k in 0..lanes {
-      dx = F32(i32.wrap(x -% @xs[k]))
-      dy = F32(i32.wrap(y -% @ys[k]))
-      measure = (dx * dx).mul_add(cosine * @cosines[k], dy * dy)
-      difference = i32.wrap(tag ^ @tags[k])
-      other = if difference < 0 { measure } else { far }
-      same = if difference > 0 { measure } else { far }
-      beaten = if @nearest[k] > other { @nearest[k] } else { other }
-      @second[k] = if beaten < @second[k] { beaten } else { @second[k] }
-      @nearest_tags[k] = if other < @nearest[k] { tag } else { @nearest_tags[k] }
-      @nearest[k] = if other < @nearest[k] { other } else { @nearest[k] }
-      @neighbor[k] = if same < @neighbor[k] { same } else { @neighbor[k] }
-    }
+// Measures from star `k` of the group to star `index` of the row. A NaN changes nothing.
+inline fn Group.measure(edit self, k: masks.Lane16, row: Columns, index: Size) {
+  dx = F32(i32.wrap(row.xs[index] -% @xs[k]))
+  dy = F32(i32.wrap(row.ys[index] -% @ys[k]))
+  measure = (dx * dx).mul_add(row.cosines[index] * @cosines[k], dy * dy)
+
+  // This is 0 for the star itself.
+  tag = row.tags[index]
+  difference = i32.wrap(tag ^ @tags[k])
+  other = if difference < 0 { measure } else { far }
+  same = if difference > 0 { measure } else { far }
+
+  beaten = if @nearest[k] > other { @nearest[k] } else { other }
+  @second[k] = if beaten < @second[k] { beaten } else { @second[k] }
+  @nearest_tags[k] = if other < @nearest[k] { tag } else { @nearest_tags[k] }
+  @nearest[k] = if other < @nearest[k] { other } else { @nearest[k] }
+  @neighbor[k] = if same < @neighbor[k] { same } else { @neighbor[k] }
+}
+
+inline fn Group.measure_range(edit self, row: Columns, first: Size, end: Size) {
+  require end <= row.xs.size
+
+  for index in first..end {
+    for k in 0..lanes { @measure(k, row, index) }
   }
 }
 
-inline fn Group.findings(self, limits: Limits) -> [u32; lanes] {
-  var found = [u32(0); lanes]
+// Measures from each star to the next one on each side, and then to the next but one, until all of
+// those are outside their windows. The group begins at `first`, and no window may reach zero.
+inline fn Group.measure_outward(edit self, row: Columns, first: Size, half_width: u32) {
+  var west = first, east = first
+  loop {
+    west = max(west - 1, 0)
+    east = min(east + 1, row.xs.size - lanes)
+    near = masks.bitmask_x16(
+      k => min(@xs[k] -% row.xs[west + k], row.xs[east + k] -% @xs[k]) <= half_width
+    )
+    if near == 0 { return }
+    for k in 0..lanes { @measure(k, row, west + k) }
+    for k in 0..lanes { @measure(k, row, east + k) }
+  }
+}
+
+inline fn Group.report(self, limits: Limits, edit nearest: [u32], edit findings: [u8]) {
+  require nearest.size == lanes, findings.size == lanes
+
   for k in 0..lanes {
     margin = (@nearest[k].sqrt() + F32(2.0 * tick_error)) * limits.stretch
     is_sure = (@nearest[k] < limits.inside) & (@second[k] > margin * margin)
-    found[k] = bit_if(@second[k] < limits.inside, two_counterparts)
+    is_alone = @nearest[k] > limits.outside
+    found = bit_if(@second[k] < limits.inside, two_counterparts)
       | bit_if(@second[k] <= limits.outside, maybe_two_counterparts)
       | bit_if(@neighbor[k] < limits.inside, neighbor)
       | bit_if(@neighbor[k] <= limits.outside, maybe_neighbor)
-      | bit_if(@nearest[k] > limits.outside, no_counterpart)
+      | bit_if(is_alone, no_counterpart)
       | bit_if(not is_sure, unsure_of_nearest)
+    findings[k] = u8.wrap(found)
+    nearest[k] = (if is_alone { @tags[k] } else { @nearest_tags[k] }) % catalog_b_tag
   }
-
-  found
 }
 
 inline fn bit_if(is_set: Bool, bit: u32) -> u32 {
@@ -172,74 +199,85 @@ inline fn bit_if(is_set: Bool, bit: u32) -> u32 {
 }
 
 // The stars of a row from `first` up to but not including `end`.
-data Window { first: Size = 0, end: Size = 0 }
+data Window { first: Size = lanes, end: Size = lanes }
 
 // Returns the first star from `start` on that isn't west of `x`.
 inline fn skip_west_of(xs: [u32], start: Size, x: u32) -> Size {
   var at = start
   loop {
-    next = xs[at..][..2 * lanes]
+    next = xs[at..at + lanes]
     count = masks.bitmask_x16(k => next[k] < x).count_ones()
     at += count
-    if count < 2 * lanes { return at }
+    if count < lanes { return at }
   }
 }
 
-inline fn Group.slide(edit self, row: Row, edit window: Window, west: u32, east: u32) {
+inline fn Group.slide(edit self, row: Columns, edit window: Window, west: u32, east: u32) {
   window.first = skip_west_of(row.xs, window.first, west)
   window.end = skip_west_of(row.xs, window.end, east)
-  @measure(row, window.first, window.end)
+  @measure_range(row, window.first, window.end)
 }
 
-// For each star of `row`, sets the tag of its nearest counterpart, and sets its findings by the
-// index of its record. `south` and `north` have to hold any other stars that are inside its radius.
+// For each star of `row`, sets its findings and the place of its nearest counterpart, or its own if
+// it has none. `south` and `north` have to hold any other stars that are inside its radius.
 pub simd fn screen(
   row: Row,
   south: Row,
   north: Row,
   limits: Limits,
-  edit nearest_tags: [u32],
+  edit nearest: [u32],
   edit findings: [u8],
 ) {
-  var own_window = Window {}, south_window = Window {}, north_window = Window {}
-  for first in 0..row.count by lanes {
-    count = min(lanes, row.count - first)
-    var group = Group.at(row, first)
-    west = Int(row.xs[first]) - limits.half_width
-    east = Int(row.xs[first + count - 1]) + limits.half_width
+  (own, below, above) = (Columns.of(row), Columns.of(south), Columns.of(north))
+  var south_window = Window {}, north_window = Window {}
+  for first in lanes..row.end by lanes {
+    west = Int(own.xs[first]) - limits.half_width
+    east = Int(own.xs[first + lanes - 1]) + limits.half_width
+    edit some_nearest = nearest[first - lanes..first]
+    edit some_findings = findings[first - lanes..first]
 
-    var found = [unsure_of_nearest | maybe_two_counterparts | maybe_neighbor; lanes]
-    if is_clump(row, first) {
+    // A group that ends in the padding counts as reaching zero.
+    if west <= 0 or east >= turn_ticks - 1 or own.xs[first] == own.xs[first + lanes - 1] {
       hint.cold_path()
-    } else {
-      if west >= 0 and east < turn_ticks {
-        group.slide(row, edit own_window, u32(west), u32(east))
-        group.slide(south, edit south_window, u32(west), u32(east))
-        group.slide(north, edit north_window, u32(west), u32(east))
-      } else {
-        hint.cold_path()
-        row.each_range(west, east, (from, to) => group.measure(row, from, to))
-        south.each_range(west, east, (from, to) => group.measure(south, from, to))
-        north.each_range(west, east, (from, to) => group.measure(north, from, to))
-      }
-
-      found = group.findings(limits)
+      screen_awkward(row, south, north, first, limits, edit some_nearest, edit some_findings)
+      continue
     }
 
-    edit out = nearest_tags[first..][..lanes]
-    for k in 0..lanes {
-      tag = if found[k] & no_counterpart != 0 { group.tags[k] } else { group.nearest_tags[k] }
-      out[k] = tag % catalog_b_tag
-    }
-
-    edit some_findings = findings[first..][..lanes]
-    for k in 0..lanes { some_findings[k] = u8.wrap(found[k]) }
+    var group = Group.at(own, first)
+    group.measure_outward(own, first, u32(limits.half_width))
+    group.slide(below, edit south_window, u32(west), u32(east))
+    group.slide(above, edit north_window, u32(west), u32(east))
+    group.report(limits, edit some_nearest, edit some_findings)
   }
 }
 
-// Catalogs can have thousands of rows at a placeholder such as 0,0. Those are left unsure, so that
-// they aren't all measured against each other.
-inline fn is_clump(row: Row, first: Size) -> Bool {
-  last = first + lanes - 1
-  row.xs[first] == row.xs[last] and row.ys[first..=last].all(y => y == row.ys[first])
+// Screens a group that's near zero, or at the end of its row, or all at one right ascension.
+simd fn screen_awkward(
+  row: Row,
+  south: Row,
+  north: Row,
+  first: Size,
+  limits: Limits,
+  edit nearest: [u32],
+  edit findings: [u8],
+) {
+  hint.no_inline()
+  last = min(first + lanes, row.end) - 1
+
+  // Catalogs can have thousands of rows at a placeholder such as 0,0. Those are left unsure, so
+  // that they aren't all measured against each other.
+  if last > first
+      and row.xs[first] == row.xs[last]
+      and row.ys[first..=last].all(y => y == row.ys[first]) {
+    nearest.fill(0)
+    findings.fill(u8(unsure_of_nearest | maybe_two_counterparts | maybe_neighbor))
+    return
+  }
+
+  var group = Group.at(Columns.of(row), first)
+  (west, east) = (Int(row.xs[first]) - limits.half_width, Int(row.xs[last]) + limits.half_width)
+  for (from, to) in row.ranges(west, east) { group.measure_range(Columns.of(row), from, to) }
+  for (from, to) in south.ranges(west, east) { group.measure_range(Columns.of(south), from, to) }
+  for (from, to) in north.ranges(west, east) { group.measure_range(Columns.of(north), from, to) }
+  group.report(limits, edit nearest, edit findings)
 }

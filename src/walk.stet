@@ -6,7 +6,7 @@ import hint
 import ./bands { Band, Bands }
 import ./pairings { Pairings, Status, max_pairings }
 import ./records { Record }
-import ./rows { Row, lanes, to_ticks }
+import ./rows { Row, to_ticks }
 import ./screening { Limits }
 import ./sizes { Sizes }
 import ./sky { Star, dec_gap, half_turn, quarter_turn }
@@ -64,7 +64,7 @@ fn Walker.screen(edit self, band: Band) {
 
   row = @rows[band % 3]
   edit nearest = @nearest[band % 2]
-  nearest.grow_to(row.count + lanes, 0)
+  nearest.grow_to(row.end, 0)
   (first, _) = @window.places(band)
   edit findings = @window.findings[first..]
   screening.screen(

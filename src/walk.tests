@@ -1,5 +1,5 @@
 import io
-import random
+import random { Rng }
 import system { FakeDisk, FakeEnv, FakeStdout }
 import ./all_pairs { catalog_text, match_all_pairs, plain_listing }
 import ./bands { Bands }
@@ -103,4 +103,46 @@ test "stars at the same position match as all pairs do" (
 ) {
   stars = places.map(((catalog, east, north)) => Star { catalog, id: 0, ra: east, dec: north })
   expect_same_as_all_pairs(numbered(stars), 1, sizes_of(few))
+}
+
+fn any_catalog(edit rng: Rng) -> Catalog {
+  if rng.chance(0.5) { :a } else { :b }
+}
+
+fn any_id(edit rng: Rng) -> Int { rng.below(Int.max_value()) >> rng.below(63) }
+
+// These have enough stars in a band for the screening's usual path, which takes sixteen at a time.
+test "crowded fields match as all pairs do" (seed: Int, few: Few) {
+  var rng = random.new(seed)
+  radius = rng.choice([500, arcsecond, 30 * arcsecond, 200 * arcsecond, degree]) else never
+  center = rng.choice(hard_places) else never
+  (middle, spread) = (rng.below(4) * quarter_turn, rng.between(2, 12) * radius)
+  stars = List.filled_by(120, _ => {
+    (ra, dec) = scatter(edit rng, middle, center, spread)
+    Star { catalog: any_catalog(edit rng), id: any_id(edit rng), ra, dec }
+  })
+
+  expect_same_as_all_pairs(stars, radius, Sizes { ..sizes_of(few), max_tile_stars: 30 * few })
+}
+
+// Each star has neighbors within a tick or two of the radius, and of each other's distance.
+test "stars that are too close to call match as all pairs do" (seed: Int) {
+  var rng = random.new(seed)
+  radius = rng.choice([arcsecond, 30 * arcsecond]) else never
+  jitter = rng.choice([0, 1, 300, 2000]) else never
+  stars = List.filled_by(100, _ => Star {
+    catalog: any_catalog(edit rng),
+    id: any_id(edit rng),
+    ra: degree + rng.below(40) * radius + rng.between(-jitter, jitter),
+    dec: rng.between(-2, 2) * radius + rng.between(-jitter, jitter),
+  })
+
+  expect_same_as_all_pairs(stars, radius, Sizes {})
+}
+
+test "many rows at one position match as all pairs do" {
+  (ra, others) = (each(0, degree), each(0, 1, 2))
+  clump = List.filled(50, Star { catalog: :a, id: 0, ra, dec: 0 })
+  beside = List.filled_by(others, step => Star { catalog: :b, id: 0, ra: ra + step, dec: 0 })
+  expect_same_as_all_pairs(numbered(clump + beside), arcsecond, Sizes {})
 }
