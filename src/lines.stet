@@ -38,9 +38,16 @@ pub type Formatter {
 
 pub fn Formatter.new() -> Formatter { Formatter {} }
 
-pub fn Formatter.add(edit self, pairings: Pairings, edit out: Lines) {
+// `out` is about to be filled to `planned_size`, or a batch more.
+pub fn Formatter.add(edit self, pairings: Pairings, edit out: Lines, planned_size: Size) {
+  require out.size < planned_size
+
   @set_separations(pairings)
   @prepare(pairings)
+  if out.bytes.is_empty() {
+    out.bytes.reserve_exact(planned_size + max_pairings * max_line_size + line_room)
+  }
+
   out.bytes.grow_to(out.size + pairings.count * max_line_size + line_room, 0)
   var next: Size = 0
   loop {

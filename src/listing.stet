@@ -1,7 +1,7 @@
 // Matches the tiles on all cores, and prints their lines in order.
 //
-// A core that finishes a tile early leaves its lines, and starts another. Whichever core finishes
-// the tile that's due prints it, and then any that are waiting behind it.
+// A core hands in its tile's lines a chunk at a time. If that chunk is due, the core prints it, and
+// then any that are waiting behind it. Otherwise it leaves the chunk and carries on.
 import cores
 import io
 import tasks
@@ -11,74 +11,89 @@ import ./sizes { Sizes }
 import ./spills { Pile, Spill }
 import ./walk { Walker }
 
-// Buffers beyond one for each core. These bound how far the cores can get ahead of the printing.
-const spare_buffers = 2
+data ChunkId { tile: Size, number: Size }
+data Chunk { id: ChunkId, ends_tile: Bool, lines: Lines }
 
-const buffer_freed = tasks.Notify.new()
+const chunk_printed = tasks.Notify.new()
 
 type PrintQueue {
-  count: Size,
-  started: Size = 0,
-  due: Size = 0,  // The tile that's being printed, or else is next.
-  free: List<Lines>,
-  waiting: Map<Int, Lines> = Map(),
+  tile_count: Size,
+  max_waiting: Size,
+  tiles_started: Size = 0,
+  due: ChunkId = ChunkId { tile: 0, number: 0 },  // The one that's being printed, or else is next.
+  waiting: Map<ChunkId, Chunk> = Map(),
+  spares: List<Lines> = [],
 }
 
-locked port Queue = PrintQueue { start_next, finish, printed }
+locked port Queue = PrintQueue { start_tile, buffer_for, hand_in, printed }
 
-// Returns the next tile to match, and a buffer for it.
-fn PrintQueue.start_next(edit self) -> tasks.Next<(Size, Lines)> {
-  if @started == @count { return :done }
-  buffer = @free.pop() else return :not_yet
-  @started += 1
-  :ok((@started - 1, buffer))
+fn PrintQueue.start_tile(edit self) -> Size? {
+  if @tiles_started == @tile_count { return none }
+  @tiles_started += 1
+  @tiles_started - 1
 }
 
-// Each of these two returns lines if it's now the caller's turn to print them.
-fn PrintQueue.finish(edit self, tile: Size, take buffer: Lines) -> Lines? {
-  if tile == @due { return buffer }
-  @waiting.put(tile, buffer)
+// Returns none while the cores are too far ahead of the printing. The chunk that's due never waits.
+fn PrintQueue.buffer_for(edit self, id: ChunkId) -> Lines? {
+  if @waiting.size >= @max_waiting and id != @due { return none }
+  @spares.pop() else Lines {}
+}
+
+// Each of these two returns a chunk if it's now the caller's job to print it.
+fn PrintQueue.hand_in(edit self, take chunk: Chunk) -> Chunk? {
+  if chunk.id == @due { return chunk }
+  id = chunk.id
+  @waiting.put(id, chunk)
   none
 }
 
-fn PrintQueue.printed(edit self, take buffer: Lines) -> Lines? {
-  @free.push(buffer)
-  buffer_freed.wake_all()
-  @due += 1
+fn PrintQueue.printed(edit self, take chunk: Chunk) -> Chunk? {
+  @due = if chunk.ends_tile {
+    ChunkId { tile: @due.tile + 1, number: 0 }
+  } else {
+    ChunkId { ..@due, number: @due.number + 1 }
+  }
+
+  @spares.push(Lines { bytes: take chunk.lines.bytes })
+  chunk_printed.wake_all()
   @waiting.swap_remove(@due)
 }
 
 pub fn print(spill: Spill, piles: [Pile], bands: Bands, sizes: Sizes) {
   io.write_stdout(lines.header)
   workers = min(min(cores.count(), 256), piles.size)
-  with Queue = PrintQueue {
-    count: piles.size,
-    free: List.filled(workers + spare_buffers, Lines {}),
-  } {
+  with Queue = PrintQueue { tile_count: piles.size, max_waiting: workers * sizes.waiting_chunks } {
     cores.each(workers, _ => {
       var walker = Walker.new(bands, sizes), formatter = Formatter.new()
-      while take wait_for_tile() is some((tile, taken)) {
-        var buffer = taken
-        buffer.size = 0
-        walker.walk(spill, piles[tile], pairings => formatter.add(pairings, edit buffer))
-        var due = Queue.finish(tile, buffer)
-        while take due is some(ready) {
-          io.write_stdout(ready.bytes[..ready.size])
-          due = Queue.printed(ready)
-        }
+      while Queue.start_tile() is some(tile) {
+        var id = ChunkId { tile, number: 0 }, out = wait_for_buffer(id)
+        walker.walk(spill, piles[tile], pairings => {
+          formatter.add(pairings, edit out, sizes.chunk_bytes)
+          if out.size >= sizes.chunk_bytes {
+            hand_in(Chunk { id, ends_tile: false, lines: replace(edit out, Lines {}) })
+            id.number += 1
+            out = wait_for_buffer(id)
+          }
+        })
+
+        hand_in(Chunk { id, ends_tile: true, lines: out })
       }
     })
   }
 }
 
-// Returns none when no tiles are left, or if another core has failed.
-fn wait_for_tile() -> (Size, Lines)? {
-  if tasks.is_canceled() { return none }
-  found = buffer_freed.wait_for_item(() => match take Queue.start_next() {
-    :ok(job) => some(some(job))
-    :done => some(none)
-    :not_yet => none
-  })
+// The wait is canceled if another core fails, and it's that failure that's reported.
+fn wait_for_buffer(id: ChunkId) -> Lines {
+  :ok(buffer) = chunk_printed.wait_for_item(() => Queue.buffer_for(id))
+    else fail io.Error { path: "standard output", reason: :canceled }
 
-  if take found is :ok(job) { job } else { none }
+  buffer
+}
+
+fn hand_in(take chunk: Chunk) {
+  var due = Queue.hand_in(chunk)
+  while take due is some(ready) {
+    io.write_stdout(ready.lines.bytes[..ready.lines.size])
+    due = Queue.printed(ready)
+  }
 }

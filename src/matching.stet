@@ -11,9 +11,10 @@ import ./splitting
 pub fn print_matches(inputs: [Input], bands: Bands, sizes: Sizes) {
   (spill, piles) = spill_both(inputs, bands, sizes)
   listing.print(spill, piles, bands, sizes)
+  spill.close()
 }
 
-pub fn spill_both(inputs: [Input], bands: Bands, sizes: Sizes) -> (Spill, List<Pile>) {
+fn spill_both(inputs: [Input], bands: Bands, sizes: Sizes) -> (Spill, List<Pile>) {
   layout = planning.plan_tiles(inputs, bands, sizes)
   var spill = Spill.new(sizes), runs = List<Run>()
   for input in inputs {

@@ -13,4 +13,6 @@ pub data Sizes {
   tile_stars: Count = 40_000,        // stars that a tile is planned to have
   max_tile_stars: Count = 1 << 18,   // stars that it may have before it's split
   max_keyed_stars: Count = 1 << 23,  // stars whose indexes fit in a sort key
+  chunk_bytes: Count = 1 << 18,      // lines that are printed together
+  waiting_chunks: Size = 5,          // chunks that may wait to be printed, for each core
 } where piles >= 2, max_keyed_stars <= 1 << 23

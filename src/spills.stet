@@ -192,3 +192,15 @@ pub fn Spill.each_block(self, pile: Pile, visit: fn([u8]) fails io.Error) {
     visit(bytes[..size])
   }
 }
+
+// Freeing a large file takes a while, so they're dropped on all cores.
+pub fn Spill.close(take self) {
+  _ = cores.fold_stream(
+    take @files,
+    (edit files) => files.pop(),
+    :any_order,
+    0,
+    (take _) => 0,
+    (edit _, take _) => {},
+  )
+}

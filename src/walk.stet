@@ -3,6 +3,7 @@
 // A band is sorted, then screened once the next band is sorted, and then settled once the next band
 // is screened, since a star's status depends on what's around its counterpart too.
 import hint
+import io
 import ./bands { Band, Bands }
 import ./pairings { Pairings, Status, max_pairings }
 import ./records { Record }
@@ -33,7 +34,7 @@ pub fn Walker.new(bands: Bands, sizes: Sizes) -> Walker {
 }
 
 // Passes `visit` the pairings of a tile's own stars in order, a batch at a time.
-pub fn Walker.walk(edit self, spill: Spill, pile: Pile, visit: fn(Pairings)) {
+pub fn Walker.walk(edit self, spill: Spill, pile: Pile, visit: fn(Pairings) fails io.Error) {
   tile = pile.tile
   @sorter.load(spill, pile)
   var largest = 0
@@ -77,7 +78,7 @@ fn Walker.screen(edit self, band: Band) {
   )
 }
 
-fn Walker.settle(edit self, tile: Tile, band: Band, visit: fn(Pairings)) {
+fn Walker.settle(edit self, tile: Tile, band: Band, visit: fn(Pairings) fails io.Error) {
   (band_start, _) = @window.places(band)
   end = @window.find(band, tile.east)
   var search = Search {}

@@ -24,6 +24,8 @@ fn sizes_of(few: Few) -> Sizes {
     tile_stars: 4 * few,
     max_tile_stars: few * few * few,
     max_keyed_stars: 8 * few,
+    chunk_bytes: 100 * few,
+    waiting_chunks: few - 1,
   }
 }
 
