@@ -62,9 +62,10 @@ fn PrintQueue.printed(edit self, take chunk: Chunk) -> Chunk? {
 pub fn print(spill: Spill, piles: [Pile], bands: Bands, sizes: Sizes) {
   io.write_stdout(lines.header)
   workers = min(min(cores.count(), 256), piles.size)
+  usual_count = min(piles.map(pile => pile.count).max() else 0, sizes.max_tile_stars)
   with Queue = PrintQueue { tile_count: piles.size, max_waiting: workers * sizes.waiting_chunks } {
     cores.each(workers, _ => {
-      var walker = Walker.new(bands, sizes), formatter = Formatter.new()
+      var walker = Walker.new(bands, sizes, usual_count), formatter = Formatter.new()
       while Queue.start_tile() is some(tile) {
         var id = ChunkId { tile, number: 0 }, out = wait_for_buffer(id)
         walker.walk(spill, piles[tile], pairings => {

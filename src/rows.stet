@@ -29,6 +29,15 @@ pub data Row {
   tags: List<u32> = [],
 }
 
+pub fn Row.new(count: Size) -> Row {
+  var row = Row {}
+  row.xs.reserve_exact(count)
+  row.ys.reserve_exact(count)
+  row.cosines.reserve_exact(count)
+  row.tags.reserve_exact(count)
+  row
+}
+
 fn Row.make_room(edit self, end: Size) {
   @xs.grow_to(end + lanes, 0)
   @ys.grow_to(end + lanes, 0)

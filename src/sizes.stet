@@ -9,7 +9,7 @@ pub data Sizes {
   batch_bytes: Count = 1 << 16,      // input that it parses at a time
   piles: SmallCount = 1024,          // roughly the most piles that a spill is divided into
   block_stars: SmallCount = 256,     // stars that a pile collects before they're written
-  write_bytes: Count = 1 << 18,      // blocks that are written together
+  write_bytes: Count = 1 << 17,      // blocks that are written together
   tile_stars: Count = 40_000,        // stars that a tile is planned to have
   max_tile_stars: Count = 1 << 18,   // stars that it may have before it's split
   max_keyed_stars: Count = 1 << 23,  // stars whose indexes fit in a sort key

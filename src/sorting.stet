@@ -19,7 +19,13 @@ pub type Sorter {
   starts: List<Size> = [],
 }
 
-pub fn Sorter.new(bands: Bands, sizes: Sizes) -> Sorter { Sorter { bands, sizes } }
+// Lists that grew from tile to tile would leave their old memory behind.
+pub fn Sorter.new(bands: Bands, sizes: Sizes, usual_count: Size) -> Sorter {
+  var sorter = Sorter { bands, sizes }
+  sorter.records.reserve_exact(usual_count * record_size)
+  sorter.keys.reserve_exact(usual_count)
+  sorter
+}
 
 pub fn Sorter.load(edit self, spill: Spill, pile: Pile) {
   @records.grow_to(pile.count * record_size, 0)

@@ -21,16 +21,24 @@ import ./windows { Window }
 pub type Walker {
   bands: Bands,
   sorter: Sorter,
-  window: Window = Window {},
-  rows: List<Row> = List.filled(3, Row {}),  // The last three bands that were sorted.
-  south_strip: Row = Row {},
-  north_strip: Row = Row {},
+  window: Window,
+  rows: List<Row>,  // The last three bands that were sorted.
+  south_strip: Row,
+  north_strip: Row,
   nearest: List<List<u32>> = [[], []],  // For the last two that were screened.
   pairings: Pairings = Pairings {},
 }
 
-pub fn Walker.new(bands: Bands, sizes: Sizes) -> Walker {
-  Walker { bands, sorter: Sorter.new(bands, sizes) }
+pub fn Walker.new(bands: Bands, sizes: Sizes, usual_count: Size) -> Walker {
+  band_size = usual_count / 4
+  Walker {
+    bands,
+    sorter: Sorter.new(bands, sizes, usual_count),
+    window: Window.new(band_size),
+    rows: List.filled_by(3, _ => Row.new(band_size)),
+    south_strip: Row.new(band_size),
+    north_strip: Row.new(band_size),
+  }
 }
 
 // Passes `visit` the pairings of a tile's own stars in order, a batch at a time.

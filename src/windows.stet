@@ -14,6 +14,15 @@ pub data Window {
   findings: List<u8> = [],  // What the screening found around each star.
 }
 
+pub fn Window.new(band_size: Size) -> Window {
+  var window = Window {}
+  window.lows.reserve_exact(4 * band_size)
+  window.middles.reserve_exact(4 * band_size)
+  window.highs.reserve_exact(4 * band_size)
+  window.findings.reserve_exact(4 * band_size)
+  window
+}
+
 // Empties it, and makes room for bands of up to this many stars.
 pub fn Window.reset(edit self, band_size: Size) {
   @stride = band_size + lanes
