@@ -145,6 +145,7 @@ fn Formatter.put_lines(
   var at = start
   for i in first..pairings.count {
     if @ending_at[i] == 0 { return (i, at) }
+    out.prefetch(at + 512)
     edit line = out[at..at + line_room]
     for word in 0..3 { line.store_le64(8 * word, @stars[word][i]) }
     for word in 0..3 {

@@ -26,7 +26,9 @@ pub fn plan_tiles(inputs: [Input], bands: Bands, sizes: Sizes) -> Layout {
     }
   }
 
-  Layout.new(slices, weights, max(sizes.tile_stars, weights.sum() / sizes.piles))
+  // The more of a band is copied at each edge, the more it pays to have fewer tiles.
+  planned = sizes.tile_stars + sizes.tile_stars * (100 * bands.reach() / bands.height()) / 150
+  Layout.new(slices, weights, max(planned, weights.sum() / sizes.piles))
 }
 
 // Returns how many of the file's stars are in each slice, going by lines from all through it.

@@ -40,7 +40,7 @@ pub fn Row.new(count: Size) -> Row {
 
 fn Row.make_room(edit self, end: Size) {
   @xs.grow_to(end + lanes, 0)
-  @ys.grow_to(end + lanes, 0)
+  @ys.grow_to(end + 64, 0)  // A strip is picked out 64 stars at a time.
   @cosines.grow_to(end + lanes, F32.nan())
   @tags.grow_to(end + lanes, 0)
 }
@@ -100,10 +100,10 @@ pub simd fn Row.take_strip(edit self, row: Row, low: u32, high: u32) {
   edit to_tags = @tags[..size]
 
   var end = lanes
-  for first in lanes..row.end by lanes {
-    some_ys = ys[first..][..lanes]
-    var chosen = u64(masks.bitmask_x16(k => some_ys[k] -% low <= high -% low))
-    if row.end - first < lanes { chosen &= (u64(1) << (row.end - first)) - 1 }
+  for first in lanes..row.end by 64 {
+    some_ys = row.ys[first..][..64]
+    var chosen = masks.bitmask_x64(k => some_ys[k] -% low <= high -% low)
+    if row.end - first < 64 { chosen &= (u64(1) << (row.end - first)) - 1 }
     while chosen != 0 {
       at = first + masks.first_set_bit(chosen)
       chosen = masks.clear_first_set_bit(chosen)

@@ -8,11 +8,11 @@ pub data Sizes {
   max_part_bytes: Count = 1 << 26,
   batch_bytes: Count = 1 << 16,      // input that it parses at a time
   piles: SmallCount = 1024,          // roughly the most piles that a spill is divided into
-  block_stars: SmallCount = 256,     // stars that a pile collects before they're written
+  block_stars: SmallCount = 192,     // stars that a pile collects before they're written
   write_bytes: Count = 1 << 17,      // blocks that are written together
-  tile_stars: Count = 40_000,        // stars that a tile is planned to have
+  tile_stars: Count = 26_000,        // stars that a tile is planned to have
   max_tile_stars: Count = 1 << 18,   // stars that it may have before it's split
   max_keyed_stars: Count = 1 << 23,  // stars whose indexes fit in a sort key
-  chunk_bytes: Count = 1 << 18,      // lines that are printed together
-  waiting_chunks: Size = 5,          // chunks that may wait to be printed, for each core
+  chunk_bytes: Count = 500_000,      // lines that are printed together
+  waiting_chunks: Size = 3,          // chunks that may wait to be printed, for each core
 } where piles >= 2, max_keyed_stars <= 1 << 23

@@ -47,11 +47,22 @@ pub fn Sorter.load(edit self, spill: Spill, pile: Pile) {
   deal_keys(spilled, @bands.finder(), @first_band, @ra_mask, edit next, edit @keys)
 }
 
+// Visits the indexes below `count`, four far-apart ones at a time. Neighbors in a sorted catalog
+// are in the same band, so each would have to wait for the last to update that band's count.
+inline fn each_interleaved(count: Size, visit: fn(Size)) {
+  quarter = count / 4
+  for step in 0..quarter {
+    for part in 0..4 { visit(part * quarter + step) }
+  }
+
+  for index in 4 * quarter..count { visit(index) }
+}
+
 fn count_bands(spilled: [u8], finder: BandFinder, first_band: Int, edit counts: [u32]) {
   hint.no_inline()
-  for index in 0..spilled.size / record_size {
+  each_interleaved(spilled.size / record_size, index => {
     counts[finder.band_at(records.height_at(spilled, index)) - first_band] += 1
-  }
+  })
 }
 
 fn deal_keys(
@@ -63,11 +74,12 @@ fn deal_keys(
   edit keys: [u64],
 ) {
   hint.no_inline()
-  for index in 0..spilled.size / record_size {
+  each_interleaved(spilled.size / record_size, index => {
     edit slot = next[finder.band_at(records.height_at(spilled, index)) - first_band]
     keys[slot] = (records.at(spilled, index).high & ra_mask) | u64(index)
+    keys.prefetch(Int(slot) + 16)
     slot += 1
-  }
+  })
 }
 
 pub fn Sorter.band_size(self, band: Int) -> Size {
@@ -87,9 +99,8 @@ pub fn Sorter.sort_band(
 
   if lows.is_empty() { return }
   edit keys = @keys[@starts[band - @first_band]..][..lows.size]
-  if @ra_mask != 0 {
-    numbers.sort_u64s(edit keys)
-  } else {
+  numbers.sort_u64s(edit keys)
+  if @ra_mask == 0 {
     keys.sort_by_int(key => Int(records.at(@records, Int(key)).ra()))
   }
 

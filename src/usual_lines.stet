@@ -96,12 +96,13 @@ inline fn next_mark(edit marks: u64) -> Place {
   place
 }
 
-// The mask for n places begins n bytes before the zeros do.
-const place_masks: [u8; 160] = arrays.filled_by(k => if k < 64 { u8(0x0f) } else { 0 })
+// The mask for n places begins n bytes before the zeros do. Those begin in the middle of a cache
+// line, so that a mask is read from just one.
+const place_masks: [u8; 192] = arrays.filled_by(k => if k < 96 { u8(0x0f) } else { 0 })
 
 inline fn Angles.set(edit self, index: Size, line: [u8], start: Size, point: Place, end: Place) {
   @beginnings[index] = line.load_le32(start)
-  mask = place_masks[65 + point - end..][..16]
+  mask = place_masks[97 + point - end..][..16]
   var places = [u8(0); 16]
   for k in 0..16 { places[k] = line[point + 1 + k] & mask[k] }
   for k in 0..16 { @places[16 * index + k] = places[k] }
