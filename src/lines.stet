@@ -69,8 +69,7 @@ simd fn Formatter.set_separations(edit self, pairings: Pairings) {
   for group in 0..pairings.count.ceil_div(wide) {
     for k in 0..wide {
       i = wide * group + k
-      @arcs[i] =
-        u32.wrap(separations.quick_separation(pairings.stars.get(i), pairings.counterparts.get(i)))
+      @arcs[i] = separations.quick_separation(pairings.stars.get(i), pairings.counterparts.get(i))
     }
   }
 

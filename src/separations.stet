@@ -5,16 +5,17 @@ import ./floats { round_to_whole, to_float }
 import ./records { Record }
 import ./sky { arcsecond, full_turn, half_turn }
 
-pub const limit: u64 = 100 * arcsecond
+pub const limit: u32 = 100 * arcsecond
 
-// The series are good to a part in 10^13 for differences up to this, which is 1/64 of a radian.
+// The series are good to a part in 10^13 for a difference in right ascension up to this, which is
+// 1/64 of a radian.
 const max_difference = F64(half_turn) / pi / 64.0
 const relative_error = 1e-12
 
 const radians = pi / F64(half_turn)
 
-// Returns at least `limit` if the separation is that large, or if it can't tell how that rounds.
-pub inline fn quick_separation(one: Record, other: Record) -> u64 {
+// Returns `limit` if the separation is that large, or if it can't tell how that rounds.
+pub inline fn quick_separation(one: Record, other: Record) -> u32 {
   gap = (to_float(one.ra()) - to_float(other.ra())).abs()
   across = if gap > F64(half_turn) { F64(full_turn) - gap } else { gap }
   up = (to_float(one.height()) - to_float(other.height())).abs()
@@ -31,8 +32,8 @@ pub inline fn quick_separation(one: Record, other: Record) -> u64 {
   rounded = round_to_whole(arc)
   is_sure = ((arc - to_float(rounded)).abs() < 0.5 - F64(limit) * relative_error)
     & (across <= max_difference)
-    & (up <= max_difference)
-  if is_sure { rounded } else { limit }
+    & (arc < F64(limit))
+  if is_sure { u32.wrap(rounded) } else { limit }
 }
 
 // Returns (2 sin(angle / 2))^2, for a small angle.

@@ -5,7 +5,7 @@ import ./sky { Star, degree, quarter_turn }
 // Returns whether it gave an answer.
 fn expect_same_as_plain(one: Star, other: Star) -> Bool {
   quick = quick_separation(Record.of(one), Record.of(other))
-  expect quick >= limit or Int(quick) == sky.separation(one, other)
+  expect quick == limit or Int(quick) == sky.separation(one, other)
   quick < limit
 }
 

@@ -148,3 +148,13 @@ test "many rows at one position match as all pairs do" {
   beside = List.filled_by(others, step => Star { catalog: :b, id: 0, ra: ra + step, dec: 0 })
   expect_same_as_all_pairs(numbered(clump + beside), arcsecond, Sizes {})
 }
+
+test "a separation that doesn't fit in 32 bits is printed in full" {
+  star = Star { catalog: :a, id: 1, ra: 0, dec: 0 }
+  offset = 3_100_000_000
+  expect_same_as_all_pairs(
+    [star, Star { catalog: :b, id: 2, ra: offset, dec: offset }],
+    2 * degree,
+    Sizes {},
+  )
+}
