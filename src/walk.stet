@@ -10,7 +10,7 @@ import ./records { Record }
 import ./rows { Row, to_ticks }
 import ./screening { Limits }
 import ./sizes { Sizes }
-import ./sky { Star, dec_gap, half_turn, quarter_turn }
+import ./sky { Star, half_turn, quarter_turn }
 import ./sorting { Sorter }
 import ./spills { Pile, Spill }
 import ./tiles { Tile }
@@ -159,9 +159,9 @@ fn Search.settle(
   for beside in max(band - 1, 0)..min(band + 2, bands.count()) {
     if not bands.is_in_reach(beside, star.dec) { continue }
     window.each_place(beside, star.ra - half_width, 2 * half_width, other_place => {
-      other = window.record(other_place).star()
-      if dec_gap(star, other) <= bands.reach() {
-        @nearby.push(other)
+      other = window.record(other_place)
+      if (Int(other.height()) - quarter_turn - star.dec).abs() <= bands.reach() {
+        @nearby.push(other.star())
         @places.push(other_place)
       }
     })
