@@ -91,13 +91,14 @@ inline fn cosine_at(y: u32) -> F32 {
 
 // Makes this the stars of `row` whose y is from `low` to `high`.
 pub simd fn Row.take_strip(edit self, row: Row, low: u32, high: u32) {
-  @make_room(row.end)
+  room = lanes + row.ys[lanes..row.end].count(y => y -% low <= high -% low)
+  @make_room(room)
   size = row.end + lanes
   (xs, ys, cosines, tags) = (row.xs[..size], row.ys[..size], row.cosines[..size], row.tags[..size])
-  edit to_xs = @xs[..size]
-  edit to_ys = @ys[..size]
-  edit to_cosines = @cosines[..size]
-  edit to_tags = @tags[..size]
+  edit to_xs = @xs[..room]
+  edit to_ys = @ys[..room]
+  edit to_cosines = @cosines[..room]
+  edit to_tags = @tags[..room]
 
   var end = lanes
   for first in lanes..row.end by 64 {

@@ -45,34 +45,36 @@ pub fn Walker.new(bands: Bands, sizes: Sizes, usual_count: Size) -> Walker {
 pub fn Walker.walk(edit self, spill: Spill, pile: Pile, visit: fn(Pairings) fails io.Error) {
   tile = pile.tile
   @sorter.load(spill, pile)
-  var largest = 0
-  for band in tile.south - 1..=tile.north + 1 { largest = max(largest, @sorter.band_size(band)) }
-  @window.reset(largest)
+  @window.reset(tile, band => @sorter.band_size(band))
 
   for band in tile.south - 2..=tile.north + 2 {
     @window.add_band(edit @sorter, band)
     (first, end) = @window.places(band)
-    @rows[band.floor_mod(3)].set(
+    @rows[(band - tile.south).floor_mod(3)].set(
       first,
       end - first,
       @window.middles[first..],
       @window.highs[first..],
     )
-    if band >= tile.south and @sorter.band_size(band - 1) > 0 { @screen(band - 1) }
+    if band >= tile.south and @sorter.band_size(band - 1) > 0 {
+      @screen(band - 1, band - 1 - tile.south)
+    }
+
     if band - 2 >= tile.south { @settle(tile, band - 2, visit) }
   }
 }
 
-fn Walker.screen(edit self, band: Band) {
+// `step` counts bands from the tile's first, so that a tile of one band always uses the same row.
+fn Walker.screen(edit self, band: Band, step: Int) {
   // Only the near edge of a neighboring band can be inside a star's radius.
   bottom = @bands.south_edge(band) + quarter_turn
   low = to_ticks(u64(max(bottom - @bands.inner_reach(), 0)))
   high = to_ticks(u64(min(bottom + @bands.height() + @bands.inner_reach(), half_turn)))
-  @south_strip.take_strip(@rows[(band + 2) % 3], low, high)
-  @north_strip.take_strip(@rows[(band + 1) % 3], low, high)
+  @south_strip.take_strip(@rows[(step - 1).floor_mod(3)], low, high)
+  @north_strip.take_strip(@rows[(step + 1) % 3], low, high)
 
-  row = @rows[band % 3]
-  edit nearest = @nearest[band % 2]
+  row = @rows[step.floor_mod(3)]
+  edit nearest = @nearest[step.floor_mod(2)]
   nearest.grow_to(row.end, 0)
   (first, _) = @window.places(band)
   edit findings = @window.findings[first..]
@@ -97,7 +99,7 @@ fn Walker.settle(edit self, tile: Tile, band: Band, visit: fn(Pairings) fails io
     @pairings.stars.middles[..count].copy_from(@window.middles[first..][..count])
     @pairings.stars.highs[..count].copy_from(@window.highs[first..][..count])
 
-    nearest = @nearest[band % 2][first - band_start..][..count]
+    nearest = @nearest[(band - tile.south) % 2][first - band_start..][..count]
     if not pair_up(@window, @window.findings[first..][..count], nearest, edit @pairings) {
       for i in 0..count {
         if @pairings.statuses[i] != screening.unsettled { continue }
@@ -117,7 +119,7 @@ fn pair_up(window: Window, findings: [u8], nearest: [u32], edit pairings: Pairin
 
   hint.no_inline()
 
-  size = 4 * window.stride
+  size = window.starts[4]
   (lows, middles, highs) = (window.lows[..size], window.middles[..size], window.highs[..size])
   all_findings = window.findings[..size]
   var all_statuses: u8 = 0

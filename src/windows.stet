@@ -4,9 +4,10 @@ import ./records { Record }
 import ./rows { lanes }
 import ./sky { full_turn }
 import ./sorting { Sorter }
+import ./tiles { Tile }
 
 pub data Window {
-  stride: Size = 0,  // Each band has this many places, with some spare for a vector to run over.
+  starts: [Size; 5] = [0; 5],  // Where each of the four slots begins, and where the last one ends.
   counts: [Size; 4] = [0; 4],
   lows: List<u64> = [],
   middles: List<u32> = [],
@@ -23,19 +24,24 @@ pub fn Window.new(band_size: Size) -> Window {
   window
 }
 
-// Empties it, and makes room for bands of up to this many stars.
-pub fn Window.reset(edit self, band_size: Size) {
-  @stride = band_size + lanes
+// Empties it, and makes room for a tile's bands, and for a vector to run over the end of each.
+pub fn Window.reset(edit self, tile: Tile, band_size: fn(Int) -> Size) {
+  var largest = [0; 4]
+  for band in tile.south - 1..=tile.north + 1 {
+    largest[band.floor_mod(4)] = max(largest[band.floor_mod(4)], band_size(band))
+  }
+
+  for slot in 0..4 { @starts[slot + 1] = @starts[slot] + largest[slot] + lanes }
   @counts = [0; 4]
-  @lows.grow_to(4 * @stride, 0)
-  @middles.grow_to(4 * @stride, 0)
-  @highs.grow_to(4 * @stride, 0)
-  @findings.grow_to(4 * @stride, 0)
+  @lows.grow_to(@starts[4], 0)
+  @middles.grow_to(@starts[4], 0)
+  @highs.grow_to(@starts[4], 0)
+  @findings.grow_to(@starts[4], 0)
 }
 
 // Returns a band's places, from the first up to but not including the second.
 pub fn Window.places(self, band: Int) -> (Size, Size) {
-  first = band.floor_mod(4) * @stride
+  first = @starts[band.floor_mod(4)]
   (first, first + @counts[band.floor_mod(4)])
 }
 

@@ -13,7 +13,7 @@ test "a window holds each star in its range once, across zero too" (
 ) {
   sorted = hours.sorted()
   var window = Window {}
-  window.reset(sorted.size)
+  window.reset(Tile { south: 0, north: 0 }, _ => sorted.size)
   window.counts[0] = sorted.size
   for place, at in sorted {
     window.highs[place] = Record.of(Star { catalog: :b, id: 0, ra: at * hour, dec: 0 }).high
