@@ -1,5 +1,5 @@
 // Divides the sky into horizontal bands, and says how far along them a search has to look.
-import ./sky { Arc, Dec, Star, arcsecond, full_turn, half_turn, quarter_turn }
+import ./sky { Arc, Dec, Star, arcsecond, half_turn, quarter_turn }
 
 // Thinner bands would put fewer stars in a window, but each band costs a few reads.
 const min_height = 60 * arcsecond
@@ -11,9 +11,6 @@ const max_bands = half_turn / min_height + 1
 
 // Bands are numbered from the south pole.
 pub type Band = Int where 0 <= it < max_bands
-
-// A star's place in the order of the walk: by band, and then by right ascension.
-pub type Key = Int where 0 <= it < max_bands * full_turn
 
 pub data Bands { radius: Arc }
 
@@ -37,11 +34,7 @@ pub inline fn BandFinder.band_at(self, height: u64) -> Size {
   Int(height.mul_high(@reciprocal) >> 24)
 }
 
-pub fn Bands.key(self, star: Star) -> Key { @band_of(star.dec) * full_turn + star.ra }
-
 pub fn Bands.count(self) -> Size { @band_of(quarter_turn) + 1 }
-
-pub fn Bands.last_key(self) -> Key { @count() * full_turn - 1 }
 
 pub fn Bands.south_edge(self, band: Band) -> Int { band * @height() - quarter_turn }
 
@@ -91,10 +84,4 @@ pub proof fn three_bands_are_enough(bands: Bands, dec: Dec, other: Dec) {
 
   claim (bands.band_of(dec) - bands.band_of(other)).abs() <= 1
   claim bands.band_of(other) < bands.count() and bands.is_in_reach(bands.band_of(other), dec)
-}
-
-pub proof fn keys_sort_by_band_and_then_eastward(bands: Bands, one: Star, other: Star) {
-  claim bands.key(one) <= bands.last_key()
-  claim (bands.key(one) < bands.key(other))
-    == ((bands.band_of(one.dec), one.ra) < (bands.band_of(other.dec), other.ra))
 }

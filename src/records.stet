@@ -8,7 +8,7 @@
 //
 // An id is only read and printed, so it stays in decimal. The fields are all u64s, and take only
 // masks and shifts, so that a loop over many records can use vector instructions.
-import ./sky { Star, quarter_turn }
+import ./sky { Star, full_turn, half_turn, quarter_turn }
 
 pub const record_size = 20
 
@@ -131,6 +131,15 @@ pub inline fn Record.star(self) -> Star {
     ra: Int(@ra()),
     dec: Int(@height()) - quarter_turn,
   }
+}
+
+pub proof fn fields_are_kept_apart(catalog: u64, id: Digits, ra: u64, height: u64) {
+  require catalog <= 1, id.rest < 1 << 14, ra < full_turn, height <= half_turn
+
+  claim Record.new(catalog, id, ra, height).catalog() == catalog by bits
+  claim Record.new(catalog, id, ra, height).digits() == id by bits
+  claim Record.new(catalog, id, ra, height).ra() == ra by bits
+  claim Record.new(catalog, id, ra, height).height() == height by bits
 }
 
 // Nothing calls this. It states the round trip, for every star, as a claim.

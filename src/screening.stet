@@ -10,7 +10,7 @@ import math { pi }
 import ./bands { Band, Bands }
 import ./pairings { Status }
 import ./rows { Row, catalog_b_tag, lanes, turn_ticks }
-import ./sky { full_turn }
+import ./sky
 
 // What the screening found around one star, as bits. The first four also count against a star that
 // has this one as its counterpart.

@@ -5,9 +5,23 @@
 import hint
 import sorted/numbers
 import ./bands { BandFinder, Bands }
-import ./records { ra_shift, record_size }
+import ./records { Record, ra_shift, record_size }
 import ./sizes { Sizes }
 import ./spills { Pile, Spill }
+
+const ra_bits = u64.max_value() <<% ra_shift
+
+inline fn key_of(record: Record, index: u64, ra_mask: u64) -> u64 {
+  (record.high & ra_mask) | index
+}
+
+pub proof fn keys_sort_eastward_and_then_by_index(one: Record, i: u64, other: Record, j: u64) {
+  require i < 1 << ra_shift, j < 1 << ra_shift
+
+  claim (key_of(one, i, ra_bits) < key_of(other, j, ra_bits))
+    == (one.ra() < other.ra() or (one.ra() == other.ra() and i < j)) by bits
+  claim key_of(one, i, ra_bits) & ~ra_bits == i by bits
+}
 
 pub type Sorter {
   bands: Bands,
@@ -42,7 +56,7 @@ pub fn Sorter.load(edit self, spill: Spill, pile: Pile) {
     slot = u32(@starts[band])
   }
 
-  @ra_mask = if pile.count <= @sizes.max_keyed_stars { u64.max_value() <<% ra_shift } else { 0 }
+  @ra_mask = if pile.count <= @sizes.max_keyed_stars { ra_bits } else { 0 }
   @keys.grow_to(pile.count, 0)
   deal_keys(spilled, @bands.finder(), @first_band, @ra_mask, edit next, edit @keys)
 }
@@ -76,7 +90,7 @@ fn deal_keys(
   hint.no_inline()
   each_interleaved(spilled.size / record_size, index => {
     edit slot = next[finder.band_at(records.height_at(spilled, index)) - first_band]
-    keys[slot] = (records.at(spilled, index).high & ra_mask) | u64(index)
+    keys[slot] = key_of(records.at(spilled, index), u64(index), ra_mask)
     keys.prefetch(Int(slot) + 16)
     slot += 1
   })

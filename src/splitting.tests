@@ -12,10 +12,10 @@ fn expect_split_in_order(stars: [Star], bands: Bands, sizes: Sizes) -> Int {
   var owned = List<Star>()
   for pile in piles {
     own = stars_in(spill, pile).filter(star => pile.tile.owns(bands.band_of(star.dec), star.ra))
-    owned.append(own.sorted_by(star => bands.key(star)))
+    owned.append(own.sorted_by(star => (bands.band_of(star.dec), star.ra)))
   }
 
-  expect owned == stars.sorted_by(star => bands.key(star))
+  expect owned == stars.sorted_by(star => (bands.band_of(star.dec), star.ra))
   piles.map(pile => pile.count).max() else 0
 }
 

@@ -29,6 +29,7 @@ pub type Walker {
   pairings: Pairings = Pairings {},
 }
 
+// Room is set aside for tiles of `usual_count` stars. A larger one makes the lists grow.
 pub fn Walker.new(bands: Bands, sizes: Sizes, usual_count: Size) -> Walker {
   band_size = usual_count / 4
   Walker {
