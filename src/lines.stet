@@ -2,8 +2,6 @@
 //
 // Vector instructions make a batch's text in words of eight bytes, and work out where each goes. A
 // word is then stored whole, and what's too much is overwritten by the next.
-import arrays
-import hint
 import ./pairings { Pairings, Status, max_pairings }
 import ./records { Digits }
 import ./separations
@@ -133,14 +131,13 @@ inline fn four_digits(number: u32) -> u32 {
 }
 
 // Writes lines from number `first` on, at `start`. Returns the line that it stopped at, and where.
-fn Formatter.put_lines(
+simd fn Formatter.put_lines(
   self,
   pairings: Pairings,
   first: Size,
   edit out: [u8],
   start: Size,
 ) -> (Size, Size) {
-  hint.no_inline()
   var at = start
   for i in first..pairings.count {
     if @ending_at[i] == 0 { return (i, at) }
@@ -163,14 +160,18 @@ fn Formatter.put_lines(
 }
 
 // The text after a line's last number, for each status. The last byte is its size.
-const endings: [[u8; 16]; 4] = arrays.filled_by(status => padded(ending_of(Status.all[status])))
+const endings = make_endings()
 
-fn ending_of(status: Status) -> Text {
-  if status is :unmatched { ",,,unmatched\n" } else { ",{status.name}\n" }
-}
+fn make_endings() -> [[u8; 16]; 4] {
+  var all = [[u8(0); 16]; 4]
+  for status in Status.all {
+    text = if status is :unmatched { ",,,unmatched\n" } else { ",{status.name}\n" }
+    edit ending = all[Int(status)]
+    ending[..text.size].copy_from(text.bytes)
+    ending[15] = u8(text.size)
+  }
 
-fn padded(text: Str) -> [u8; 16] {
-  arrays.filled_by(at => if at == 15 { u8(text.size) } else { text.get(at) else 0 })
+  all
 }
 
 fn plain_line(star: Star, counterpart: Star, status: Status) -> List<u8> {

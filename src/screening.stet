@@ -3,8 +3,6 @@
 // The measure is rough: it treats the sky around a star as flat, and works in ticks and F32s. So it
 // comes with limits that allow for its errors, and a star that's too close to call is marked
 // unsure.
-import arrays
-import hint
 import masks
 import math { pi }
 import ./bands { Band, Bands }
@@ -42,19 +40,26 @@ table status_for_bits(
 // This isn't a Status's position, and has a bit that none of those do.
 pub const unsettled: u8 = 4
 
-const statuses: [u8; 256] = arrays.filled_by(index => {
-  bits = u32(index)
-  status = status_for_bits(
-    bits & unsure_of_nearest != 0,
-    bits & no_counterpart != 0,
-    bits & two_counterparts != 0,
-    bits & maybe_two_counterparts != 0,
-    bits & neighbor != 0,
-    bits & maybe_neighbor != 0,
-  )
+const statuses = tabulate_statuses()
 
-  if status is some(settled) { u8(Int(settled)) } else { unsettled }
-})
+fn tabulate_statuses() -> [u8; 256] {
+  var all = [unsettled; 256]
+  for index, edit entry in all {
+    bits = u32(index)
+    status = status_for_bits(
+      bits & unsure_of_nearest != 0,
+      bits & no_counterpart != 0,
+      bits & two_counterparts != 0,
+      bits & maybe_two_counterparts != 0,
+      bits & neighbor != 0,
+      bits & maybe_neighbor != 0,
+    )
+
+    if status is some(settled) { entry = u8(Int(settled)) }
+  }
+
+  all
+}
 
 // Returns the position of a star's Status, if its findings and its nearest counterpart's settle
 // that.
@@ -238,7 +243,6 @@ pub simd fn screen(
 
     // A group that ends in the padding counts as reaching zero.
     if west <= 0 or east >= turn_ticks - 1 or own.xs[first] == own.xs[first + lanes - 1] {
-      hint.cold_path()
       screen_awkward(row, south, north, first, limits, edit some_nearest, edit some_findings)
       continue
     }
@@ -261,7 +265,6 @@ simd fn screen_awkward(
   edit nearest: [u32],
   edit findings: [u8],
 ) {
-  hint.no_inline()
   last = min(first + lanes, row.end) - 1
 
   // Catalogs can have thousands of rows at a placeholder such as 0,0. Those are left unsure, so

@@ -2,7 +2,6 @@
 // that they came in.
 //
 // It's keys that are sorted. A key is a star's right ascension, above the index of its record.
-import hint
 import sorted/numbers
 import ./bands { BandFinder, Bands }
 import ./records { Record, ra_shift, record_size }
@@ -72,14 +71,14 @@ inline fn each_interleaved(count: Size, visit: fn(Size)) {
   for index in 4 * quarter..count { visit(index) }
 }
 
-fn count_bands(spilled: [u8], finder: BandFinder, first_band: Int, edit counts: [u32]) {
-  hint.no_inline()
+// The loops here aren't vectorized. `simd` keeps each one a function, with the registers to itself.
+simd fn count_bands(spilled: [u8], finder: BandFinder, first_band: Int, edit counts: [u32]) {
   each_interleaved(spilled.size / record_size, index => {
     counts[finder.band_at(records.height_at(spilled, index)) - first_band] += 1
   })
 }
 
-fn deal_keys(
+simd fn deal_keys(
   spilled: [u8],
   finder: BandFinder,
   first_band: Int,
@@ -87,7 +86,6 @@ fn deal_keys(
   edit next: [u32],
   edit keys: [u64],
 ) {
-  hint.no_inline()
   each_interleaved(spilled.size / record_size, index => {
     edit slot = next[finder.band_at(records.height_at(spilled, index)) - first_band]
     keys[slot] = key_of(records.at(spilled, index), u64(index), ra_mask)
@@ -121,7 +119,7 @@ pub fn Sorter.sort_band(
   gather(@records, keys, ~@ra_mask, edit lows, edit middles, edit highs)
 }
 
-fn gather(
+simd fn gather(
   spilled: [u8],
   keys: [u64],
   index_mask: u64,
@@ -130,8 +128,6 @@ fn gather(
   edit highs: [u64],
 ) {
   require lows.size == keys.size, middles.size == keys.size, highs.size == keys.size
-
-  hint.no_inline()
 
   for i, key in keys {
     record = records.at(spilled, Int(u32(key & index_mask)))

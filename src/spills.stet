@@ -4,7 +4,6 @@
 // in those files, and keeps its stars in the order that they came in.
 import cores
 import file_changes
-import hint
 import io
 import ./records { Record, record_size }
 import ./sizes { Sizes }
@@ -50,8 +49,6 @@ pub inline fn Spiller.add(edit self, pile: Size, record: Record) {
 }
 
 fn Spiller.stage(edit self, pile: Size) {
-  hint.no_inline()
-  hint.cold_path()
   (start, end) = (pile * @block_bytes(), Int(@cursors[pile].next))
   count = (end - start) / record_size
   if count == 0 { return }

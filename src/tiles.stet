@@ -2,7 +2,6 @@
 //
 // A tile is a run of whole bands, or part of one band. Besides its own stars, it's given a copy of
 // every star that's in reach of them, so a star near an edge goes to two or three tiles.
-import hint
 import ./bands { Band, BandFinder, Bands }
 import ./sky { Dec, Ra, full_turn }
 
@@ -143,12 +142,10 @@ inline fn Layout.route_from(self, slice: Size, offset: Int, visit: fn(Size)) {
 
   (low, high) = @interiors[home]
   if offset < low {
-    hint.cold_path()
     visit(if home > 0 { home - 1 } else { @tiles.size - 1 })
   }
 
   if offset >= high {
-    hint.cold_path()
     visit(if home < @tiles.size - 1 { home + 1 } else { 0 })
   }
 }

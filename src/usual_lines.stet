@@ -5,7 +5,6 @@
 //
 // It gives the same stars as `catalogs.parse_star`, and leaves every other line to that. A batch of
 // lines is first cut into columns, and then each column is converted with vector instructions.
-import arrays
 import masks
 import ./records { Digits, Record }
 import ./sky { Catalog, degree, full_turn, quarter_turn }
@@ -98,7 +97,13 @@ inline fn next_mark(edit marks: u64) -> Place {
 
 // The mask for n places begins n bytes before the zeros do. Those begin in the middle of a cache
 // line, so that a mask is read from just one.
-const place_masks: [u8; 192] = arrays.filled_by(k => if k < 96 { u8(0x0f) } else { 0 })
+const place_masks = make_place_masks()
+
+fn make_place_masks() -> [u8; 192] {
+  var bytes = [u8(0); 192]
+  bytes[..96].fill(0x0f)
+  bytes
+}
 
 inline fn Angles.set(edit self, index: Size, line: [u8], start: Size, point: Place, end: Place) {
   @beginnings[index] = line.load_le32(start)

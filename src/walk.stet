@@ -2,7 +2,6 @@
 //
 // A band is sorted, then screened once the next band is sorted, and then settled once the next band
 // is screened, since a star's status depends on what's around its counterpart too.
-import hint
 import io
 import ./bands { Band, Bands }
 import ./pairings { Pairings, Status, max_pairings }
@@ -115,10 +114,8 @@ fn Walker.settle(edit self, tile: Tile, band: Band, visit: fn(Pairings) fails io
 }
 
 // Returns whether the findings settled every star.
-fn pair_up(window: Window, findings: [u8], nearest: [u32], edit pairings: Pairings) -> Bool {
+simd fn pair_up(window: Window, findings: [u8], nearest: [u32], edit pairings: Pairings) -> Bool {
   require findings.size == nearest.size, nearest.size <= max_pairings
-
-  hint.no_inline()
 
   size = window.starts[4]
   (lows, middles, highs) = (window.lows[..size], window.middles[..size], window.highs[..size])
