@@ -33,7 +33,8 @@
 - The first bad line stops the run before anything is printed. A catalog that was cut short can't
   be told from a smaller one if its last line still reads as a star.
 - Stars are listed by band from south to north, and eastward within a band, on any number of cores.
-  A band is an arcminute high, or just over twice the radius if that's more.
+  A band is an arcminute high, or just over twice the radius if that's more. Stars of a band at the
+  same right ascension are listed in the order of their lines, with A's first.
 - Temporary files have no names, so they go away however the program ends.
 - With the same `--seed` and `--stars`, `invent a` and `invent b` give a star the same id. Each
   misses a tenth of the stars, and is off by up to a quarter of an arcsecond. 3% of the stars have

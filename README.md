@@ -33,40 +33,64 @@ The list is complete only if the exit code is 0. It's 1 for a bad line in a cata
 command line, 3 if a file can't be read or written, and 141 if the output's reader goes away.
 
 ## How it works
-Both catalogs are spilled to disk in bands of declination, and each band is sorted by right
-ascension (src/sorting.stet). Then a window slides along each band and its two neighbors
-(src/walk.stet, src/windows.stet). It reaches twice the radius, so that it sees a counterpart's
-neighbors too. It widens toward the poles, and wraps around at zero.
+Both catalogs are spilled to disk in tiles, each of which is a run of declination bands, or part of
+one very full band (src/tiles.stet, src/spills.stet). A tile also gets a copy of the stars within
+twice the radius of its edge, so that it sees a counterpart's neighbors too. Each core then takes a
+tile, sorts each band by right ascension (src/sorting.stet), and slides a window along it and its two
+neighbors (src/walk.stet). The window widens toward the poles, and wraps around at zero.
 
-On four cores, at a radius of one arcsecond:
+Three jobs have a quick version that uses vector instructions. Each one leaves what it can't be sure
+of to the plain version, so that the answers are the same.
 
-| Stars in each catalog | Time | Memory |
+| Job | Quick | Plain |
 |-|-|-|
-| 10 million, over the whole sky | 4 s | 43 MB |
-| 100 million, over the whole sky | 53 s | 77 MB |
-| 3 million, in one square degree | 3 s | 30 MB |
+| Reading a line | src/usual_lines.stet | `parse_star` in src/catalogs.stet |
+| Finding a star's counterpart and status | src/screening.stet | src/verdicts.stet |
+| A separation, and its line of the list | src/separations.stet, src/lines.stet | src/sky.stet, `plain_line` |
 
-A star's cost grows with the number of stars in its window, so a radius that takes in hundreds of
-them is many times slower. The temporary files take 48 bytes a star, or more if most stars are in
-one small part of the sky. They go in `$TMPDIR`, or else /tmp, so make sure that's a real disk.
+On four cores with AVX-512, with the list written to a file:
+
+| Stars in each catalog | Radius | Time | Memory |
+|-|-|-|-|
+| 10 million, with a Milky Way (bench/make_load.py) | 1 | 0.56 s | 23 MB |
+| The same | 30 | 0.64 s | 30 MB |
+| 100 million, over the whole sky | 1 | 9 s | 81 MB |
+| 3 million, in one square degree | 1 | 0.2 s | 47 MB |
+| 1 million, over the whole sky | 3600 | 0.3 s | 45 MB |
+
+With only AVX2, the first two take about a third longer. A pipe is read by one core.
+
+A star's cost grows with the number of stars in its window. That's steepest where thousands are too
+close to tell apart at a milliarcsecond, since those all go to the plain version, on one core. The
+temporary files take 20 bytes a star. They take several times that if the radius is large, or if a
+tile is too full and has to be spilled again. They go in `$TMPDIR`, or else /tmp, so make sure
+that's a real disk.
 
 ## What's proved, and what's tested
-Proved, for the stars that the windows find around a star:
+Proved of the plain version of a verdict, for the stars that the window finds around a star:
 - It's matched exactly when one of the other catalog is inside the radius. The one that's chosen is
   the nearest, with the separation that the distance test gave.
 - The status is the one in the table above. So a star with two counterparts is never unambiguous.
 
+That version decides only the close calls. Nearly every star is decided by the screening, and that
+the two agree is only tested.
+
 Also proved:
 - All the stars that can affect a verdict are in the star's own band or the next one up or down.
-- The sort key orders stars by band and then by right ascension, and a star's record on disk decodes
-  to the same star.
+- A band's sort key orders stars eastward, and then by their order in the tile.
+- The fields that are packed into a record come out as they went in.
 
 Only tested:
-- That the windows find every star that they should, so that the matches equal those from checking
-  every pair. Generated skies are compared with a version that does, at the poles, across zero and
-  at the edges of bands. 320,000 stars are also compared with an independent matcher in Python.
+- That the matches equal those from checking every pair. That covers the screening, and that the
+  tiles and windows have every star that they should. The list for a generated sky is compared byte
+  for byte with a version that checks every pair: at the poles, across zero, at the edges of bands
+  and tiles, in crowded fields, and with ties. 320,000 stars are also compared with an independent
+  matcher in Python.
 - That each star is listed exactly once, on those skies and on six million stars.
+- That a line is read, and a separation is rounded, just as the plain versions do it.
+- That a star's record on disk decodes to the same star, with the digits of its id.
 - The trigonometry of the distance test, which agrees with vector algebra to its rounding.
-- Parsing, sorting, printing, and failing with a reason when the disk does.
+- Parsing, sorting, printing in order from several cores, and failing with a reason when the disk
+  does.
 
 The times and the memory were measured by hand.
