@@ -23,15 +23,41 @@ pub fn Bands.height(self) -> Int { max(@reach(), min_height) }
 pub fn Bands.band_of(self, dec: Dec) -> Band { (dec + quarter_turn) / @height() }
 
 // Does the division of `band_of` with a product. A height is a declination from the south pole.
-pub type BandFinder { reciprocal: u64 }
+pub type BandFinder { reciprocal: u64, pub readonly bands: ProofOnly<Bands> }
+  claim @reciprocal == (1 << 88) / @bands.height() + 1
 
 // A band's height is from 2^25 to 2^41, so this fits, and is exact for any height under 2^40.
 pub fn Bands.finder(self) -> BandFinder {
-  BandFinder { reciprocal: u64((i128(1) << 88) / i128(@height()) + 1) }
+  claim result.bands == self
+
+  BandFinder { reciprocal: u64((i128(1) << 88) / i128(@height()) + 1), bands: proof_only(self) }
 }
 
 pub inline fn BandFinder.band_at(self, height: u64) -> Size {
+  claim if height < 1 << 40 { result == Int(height) / @bands.height() }
+  claim if height <= half_turn { result == @bands.band_of(Int(height) - quarter_turn) }
+
+  proof if height < 1 << 40 {
+    product_divides(Int(height), @bands.height(), Int(@reciprocal))
+  }
+
   Int(height.mul_high(@reciprocal) >> 24)
+}
+
+proof fn product_divides(number: Int, divisor: Int, reciprocal: Int) {
+  require 0 <= number < 1 << 40, 0 < divisor < 1 << 41, reciprocal == (1 << 88) / divisor + 1
+
+  claim number * reciprocal / (1 << 88) == number / divisor
+
+  quotient = number / divisor
+  excess = reciprocal * divisor - (1 << 88)
+  prove 0 < excess <= divisor
+  prove 0 <= number * excess < 1 << 88
+  prove number * reciprocal * divisor == number * (1 << 88) + number * excess
+  prove quotient * divisor <= number < (quotient + 1) * divisor
+  prove quotient * (1 << 88) * divisor <= number * reciprocal * divisor
+  prove number * reciprocal * divisor < (quotient + 1) * (1 << 88) * divisor
+  prove quotient * (1 << 88) <= number * reciprocal < (quotient + 1) * (1 << 88)
 }
 
 pub fn Bands.count(self) -> Size { @band_of(quarter_turn) + 1 }
