@@ -8,6 +8,8 @@
 //
 // An id is only read and printed, so it stays in decimal. The fields are all u64s, and take only
 // masks and shifts, so that a loop over many records can use vector instructions.
+part proofs/records
+
 import ./sky { Star, full_turn, half_turn, quarter_turn }
 
 pub const record_size = 20
@@ -42,19 +44,47 @@ pub inline fn Digits.text(self) -> (u64, u64, u64) {
 }
 
 fn Digits.of(id: sky.Id) -> Digits {
+  claim result.rest < 1 << 14
+  claim result.is_decimal() and result.leading(Int(result.size())) == id
+
   size = if id < 10 { 1 } else { u64(id).ilog10() + 1 }
   var text = [u8(0); 24], rest = id
   for place in reverse 0..size {
+    invariant rest == without_last(id, size - place) and 0 <= rest < 10.power(place)
+    invariant every n in place..size { text[n] == without_last(id, size - 1 - n) % 10 }
+
     text[place] = u8(rest % 10)
     rest /= 10
   }
 
-  Digits.new((text.load_le64(0), text.load_le64(8), text.load_le64(16)), u64(size))
+  digits = Digits.of_bytes(text, size)
+  prove every n in 0..size { digits.digit(n) == without_last(id, size - 1 - n) % 10 }
+  proof digits_add_up(digits, id, size, size)
+  digits
+}
+
+inline fn Digits.of_bytes(text: [u8; 24], size: Int) -> Digits {
+  proved require 1 <= size <= 19
+  claim result.rest < 1 << 14 and result.size() == size
+  claim every n in 0..size { result.digit(n) == text[n] % 16 }
+
+  words = (text.load_le64(0), text.load_le64(8), text.load_le64(16))
+  proof {
+    loaded_digits(text, 0)
+    loaded_digits(text, 8)
+    loaded_digits(text, 16)
+    digits_are_kept(words, u64(size))
+  }
+
+  Digits.new(words, u64(size))
 }
 
 fn Digits.number(self) -> sky.Id {
+  claim if @is_decimal() { result == @leading(Int(@size())) }
+
   size = Int(@size())
   (first, second, third) = @text()
+  proof if @is_decimal() { words_add_up(self, size) }
   var number = leading_digits(first, min(size, 8))
   if size > 8 {
     number = number * powers_of_ten[min(size - 8, 8)] + leading_digits(second, min(size - 8, 8))
@@ -72,9 +102,17 @@ const powers_of_ten = [1, 10, 100, 1000, 10_000, 100_000, 1_000_000, 10_000_000,
 // Returns the number that a word of text begins with.
 inline fn leading_digits(word: u64, count: Int) -> Int {
   require 1 <= count <= 8
+  claim if every n in 0..count { digit_in(word, n) <= 9 } { result == number_in(word, count) }
 
   // Shifting the digits to the end of the word puts zeros before them.
   digits = (word & low_halves) <<% (64 - 8 * count)
+  proof if every n in 0..count { digit_in(word, n) <= 9 } { zeros_add_nothing(word, count, digits) }
+  eight_digits(digits)
+}
+
+inline fn eight_digits(digits: u64) -> Int {
+  claim if is_eight_digits(digits) { result == sum_of_eight(digits) } by bits
+
   pairs = ((digits *% (10 * 0x100 + 1)) >> 8) & 0x00ff_00ff_00ff_00ff
   fours = ((pairs *% (100 * 0x1_0000 + 1)) >> 16) & 0x0000_ffff_0000_ffff
   Int((fours *% (10_000 * 0x1_0000_0000 + 1)) >> 32)
@@ -104,11 +142,14 @@ pub inline fn at(bytes: [u8], index: Size) -> Record {
 
 // The same as `at(bytes, index).height()`, in one load.
 pub inline fn height_at(bytes: [u8], index: Size) -> u64 {
+  claim if (index + 1) * record_size <= bytes.size { result == at(bytes, index).height() }
+
   bytes.load_le64(index * record_size + 8) & ((1 << 40) - 1)
 }
 
 pub inline fn Record.store(self, edit bytes: [u8]) {
   require bytes.size == record_size
+  claim at(bytes, 0) == self
 
   bytes.store_le64(0, @low)
   bytes.store_le32(8, @middle)
@@ -144,8 +185,15 @@ pub proof fn fields_are_kept_apart(catalog: u64, id: Digits, ra: u64, height: u6
 
 // Nothing calls this. It states the round trip, for every star, as a claim.
 pub fn reads_back(star: Star) -> Bool {
-  tested claim result
+  claim result
+  claim never panics
 
+  proof fields_are_kept_apart(
+    u64(Int(star.catalog)),
+    Digits.of(star.id),
+    u64(star.ra),
+    u64(star.dec + quarter_turn),
+  )
   var bytes = [u8(0); record_size]
   Record.of(star).store(edit bytes)
   at(bytes, 0).star() == star and height_at(bytes, 0) == at(bytes, 0).height()
