@@ -1,20 +1,9 @@
 // A band's stars from west to east, in a coarse form that suits vector instructions.
-//
-// Angles here are in ticks, of which a turn has 2^32, so a difference wraps around at zero by
-// itself. A tick is about 300 microarcseconds.
 import masks
-import math { pi }
-import ./floats { round_to_whole, to_float }
+import ./measures { cosine_at, to_ticks, turn_ticks }
 import ./records { Record }
-import ./sky { full_turn }
 
 pub const lanes = 16
-pub const turn_ticks = 1 << 32
-
-// Rounds down, near enough, and keeps angles in order. The angle has to be less than a full turn.
-pub inline fn to_ticks(angle: u64) -> u32 {
-  u32.wrap(round_to_whole(to_float(angle) * (F64(turn_ticks) / F64(full_turn)) - 0.5))
-}
 
 // A tag is a star's place in the window, with the top bit set for catalog B.
 pub const catalog_b_tag = u32(1) << 31
@@ -75,18 +64,6 @@ pub simd fn Row.set(edit self, first: Size, count: Size, middles: [u32], highs: 
   }
 
   @end_at(lanes + count)
-}
-
-// This is the sine of the distance to the nearer pole, to about one part in 10 million.
-inline fn cosine_at(y: u32) -> F32 {
-  angle = F32(i32.wrap(min(y, (u32(1) << 31) -% y))) * F32(2.0 * pi / F64(turn_ticks))
-  square = angle * angle
-  var sum = F32(-1.0 / 39_916_800.0)
-  sum = sum.mul_add(square, F32(1.0 / 362_880.0))
-  sum = sum.mul_add(square, F32(-1.0 / 5040.0))
-  sum = sum.mul_add(square, F32(1.0 / 120.0))
-  sum = sum.mul_add(square, F32(-1.0 / 6.0))
-  angle * sum.mul_add(square, 1.0)
 }
 
 // Makes this the stars of `row` whose y is from `low` to `high`.

@@ -1,5 +1,3 @@
-import ./sky { Dec, quarter_turn }
-
 // There are only sixteen positions, so stars often tie, or sit just on a window's edge.
 type Step = Int where 0 <= it < 16
 type HalfWidth = Int where 0 <= it <= 9
@@ -17,10 +15,4 @@ test "a window holds each star in its range once, across zero too" (
   seen = row.ranges(west * step, (center + half_width) * step)
     .flat_map(((first, end)) => row.xs[first..end].list())
   expect seen.sorted() == xs.filter(x => (Int(x) / step - west).floor_mod(16) <= 2 * half_width)
-}
-
-test "a rough cosine is within a millionth of the true one" (dec: Dec) {
-  y = to_ticks(u64(dec + quarter_turn))
-  exact = (F64(min(Int(y), turn_ticks / 2 - Int(y))) * 2.0 * pi / F64(turn_ticks)).sin()
-  expect F64(cosine_at(y)).is_near(exact, 1e-6 * exact)
 }

@@ -1,14 +1,10 @@
 // Slides a window along three rows, and measures from sixteen stars at once to each star in it.
 //
-// The measure is rough: it treats the sky around a star as flat, and works in ticks and F32s. So it
-// comes with limits that allow for its errors, and a star that's too close to call is marked
-// unsure.
+// The measure is rough, so a star that's too close to call is marked unsure.
 import masks
-import math { pi }
-import ./bands { Band, Bands }
+import ./measures { Limits, Point, far, turn_ticks }
 import ./pairings { Status }
-import ./rows { Row, catalog_b_tag, lanes, turn_ticks }
-import ./sky
+import ./rows { Row, catalog_b_tag, lanes }
 
 // What the screening found around one star, as bits. The first four also count against a star that
 // has this one as its counterpart.
@@ -67,39 +63,6 @@ pub inline fn status_of(own: u8, counterpart: u8) -> u8 {
   statuses[own | (counterpart & shared_findings)]
 }
 
-// Rounding two stars down to ticks changes the chord between them by less than this.
-const tick_error = 3.0
-
-// This is many times what F32 arithmetic can lose.
-const float_error = 1e-5
-
-// The rough measure is dy^2 + dx^2 cos(dec1) cos(dec2). The square of the true chord is the same
-// with 2 sin(d / 2) in place of each difference d, which is less, but by a known factor at most.
-pub data Limits {
-  half_width: Int,  // A star's window reaches this many ticks each way.
-  inside: F32,      // A star that measures less than this is inside the radius.
-  outside: F32,     // One that measures more than this is outside.
-  stretch: F32,     // A root of a measure overstates a chord by at most this factor.
-}
-
-pub fn Limits.new(bands: Bands, band: Band) -> Limits {
-  ticks_per_radian = F64(turn_ticks) / (2.0 * pi)
-  half_width = Int(rows.to_ticks(u64(bands.inner_half_width(band)))) + 2
-  half_angle = 0.5 * F64(half_width) / ticks_per_radian
-  stretch = half_angle / half_angle.sin() * (1.0 + float_error)
-  chord = 2.0 * (0.5 * sky.to_radians(bands.radius)).sin() * ticks_per_radian
-  inside = max(chord - tick_error, 0.0) * (1.0 - float_error)
-  outside = (chord + tick_error) * stretch
-  Limits {
-    half_width,
-    inside: F32(inside * inside),
-    outside: F32(outside * outside),
-    stretch: F32(stretch),
-  }
-}
-
-const far = F32(1e30)
-
 // A vector of stars, and the least measures from each of them so far.
 data Group {
   xs: [u32; lanes] = [0; lanes],
@@ -140,9 +103,9 @@ inline fn Group.at(row: Columns, first: Size) -> Group {
 
 // Measures from star `k` of the group to star `index` of the row. A NaN changes nothing.
 inline fn Group.measure(edit self, k: masks.Lane16, row: Columns, index: Size) {
-  dx = F32(i32.wrap(row.xs[index] -% @xs[k]))
-  dy = F32(i32.wrap(row.ys[index] -% @ys[k]))
-  measure = (dx * dx).mul_add(row.cosines[index] * @cosines[k], dy * dy)
+  star = Point { x: @xs[k], y: @ys[k], cosine: @cosines[k] }
+  measure =
+    star.measure_to(Point { x: row.xs[index], y: row.ys[index], cosine: row.cosines[index] })
 
   // This is 0 for the star itself.
   tag = row.tags[index]
@@ -185,8 +148,7 @@ inline fn Group.report(self, limits: Limits, edit nearest: [u32], edit findings:
   require nearest.size == lanes, findings.size == lanes
 
   for k in 0..lanes {
-    margin = (@nearest[k].sqrt() + F32(2.0 * tick_error)) * limits.stretch
-    is_sure = (@nearest[k] < limits.inside) & (@second[k] > margin * margin)
+    is_sure = (@nearest[k] < limits.inside) & (@second[k] > limits.clearly_beyond(@nearest[k]))
     is_alone = @nearest[k] > limits.outside
     found = bit_if(@second[k] < limits.inside, two_counterparts)
       | bit_if(@second[k] <= limits.outside, maybe_two_counterparts)

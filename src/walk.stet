@@ -4,10 +4,11 @@
 // is screened, since a star's status depends on what's around its counterpart too.
 import io
 import ./bands { Band, Bands }
+import ./measures { Limits, to_ticks }
 import ./pairings { Pairings, Status, max_pairings }
 import ./records { Record }
-import ./rows { Row, to_ticks }
-import ./screening { Limits }
+import ./rows { Row }
+import ./screening
 import ./sizes { Sizes }
 import ./sky { Star, half_turn, quarter_turn }
 import ./sorting { Sorter }
