@@ -1,0 +1,58 @@
+// All that the proofs assume about trigonometry and rounding. The prover can't follow a sine, so
+// these are only tested, at their worst cases, in bounds.tests. The program never calls them.
+import ./bands { Bands }
+import ./measures { Limits, Point, far, to_ticks }
+import ./sky { Ra, Star, half_turn, ra_gap, separation, separation_within }
+
+// Each of the four tests below returns true, for all stars.
+pub spec fn bounds_hold(bands: Bands) -> Bool {
+  opaque
+
+  every star: Star {
+    every second: Star {
+      every third: Star { try_bounds(bands, star, second, third) == true }
+    }
+  }
+}
+
+// To a proof, this is none if it panics.
+fn try_bounds(bands: Bands, star: Star, second: Star, third: Star) -> Bool? {
+  ticks_keep_order(star.ra, second.ra)
+    and limits_are_safe(bands, star, second)
+    and margin_is_safe(bands, star, second, third)
+    and width_is_enough(bands, star, second, third)
+}
+
+pub fn ticks_keep_order(one: Ra, other: Ra) -> Bool {
+  one > other or to_ticks(u64(one)) <= to_ticks(u64(other))
+}
+
+// A star that passes the distance test is in the window, and measures at most `outside`. One that
+// fails it measures at least `inside`.
+pub fn limits_are_safe(bands: Bands, star: Star, other: Star) -> Bool {
+  limits = Limits.new(bands, bands.band_of(star.dec))
+  (from, to) = (Point.of(star), Point.of(other))
+  if separation(star, other) <= bands.radius {
+    limits.is_in_window(from, to) and from.measure_to(to) <= limits.outside < far
+  } else {
+    from.measure_to(to) >= limits.inside
+  }
+}
+
+// Of two stars inside the radius, one that measures clearly more is further by the distance test.
+pub fn margin_is_safe(bands: Bands, star: Star, near: Star, other: Star) -> Bool {
+  least = separation_within(star, near, bands.radius) else return true
+  arc = separation_within(star, other, bands.radius) else return true
+  limits = Limits.new(bands, bands.band_of(star.dec))
+  from = Point.of(star)
+  least < arc
+    or from.measure_to(Point.of(other)) <= limits.clearly_beyond(from.measure_to(Point.of(near)))
+}
+
+// A star's counterpart, and any star around that one, are within its band's half width.
+pub fn width_is_enough(bands: Bands, star: Star, counterpart: Star, rival: Star) -> Bool {
+  width = bands.half_width(bands.band_of(star.dec))
+  if width == half_turn or separation(star, counterpart) > bands.radius { return true }
+  ra_gap(star, counterpart) < width
+    and (ra_gap(star, rival) < width or separation(counterpart, rival) > bands.radius)
+}
