@@ -47,9 +47,13 @@ const float_error = 1e-5
 // The rough measure is dy^2 + dx^2 cos(dec1) cos(dec2). The square of the true chord is the same
 // with 2 sin(d / 2) in place of each difference d, which is less, but by a known factor at most.
 pub inline fn Point.measure_to(self, other: Point) -> F32 {
+  claim if other.cosine.is_nan() { result.is_nan() }
+
   dx = F32(i32.wrap(other.x -% @x))
   dy = F32(i32.wrap(other.y -% @y))
-  (dx * dx).mul_add(other.cosine * @cosine, dy * dy)
+
+  // The prover doesn't know that `mul_add` passes a NaN on.
+  (dx * dx) * (other.cosine * @cosine) + dy * dy
 }
 
 pub data Limits {

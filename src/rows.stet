@@ -1,12 +1,14 @@
 // A band's stars from west to east, in a coarse form that suits vector instructions.
 import masks
-import ./measures { cosine_at, to_ticks, turn_ticks }
+import ./measures { Point, cosine_at, to_ticks, turn_ticks }
 import ./records { Record }
 
 pub const lanes = 16
 
 // A tag is a star's place in the window, with the top bit set for catalog B.
 pub const catalog_b_tag = u32(1) << 31
+
+pub data Entry { point: Point, tag: u32 }
 
 // The stars are from index `lanes` up to but not including `end`. On each side there's a vector of
 // padding, which is as far west or east as can be, and whose cosine makes any measure to it NaN.
@@ -16,6 +18,34 @@ pub data Row {
   ys: List<u32> = [],       // The distance from the south pole.
   cosines: List<F32> = [],  // Of the declination.
   tags: List<u32> = [],
+}
+
+pub spec fn Row.entry(self, index: Int) -> Entry {
+  (x, y) = (@xs.get(index) else 0, @ys.get(index) else 0)
+  Entry {
+    point: Point { x, y, cosine: @cosines.get(index) else 0.0 },
+    tag: @tags.get(index) else 0,
+  }
+}
+
+pub spec fn Row.has(self, entry: Entry) -> Bool {
+  any index in lanes..@end { identical(@entry(index), entry) }
+}
+
+pub spec fn Row.is_padded(self) -> Bool {
+  @end >= lanes
+    and (every index in 0..lanes {
+      @entry(index).point.x == 0 and @entry(index).point.cosine.is_nan()
+    })
+    and every index in @end..@end + lanes {
+      @entry(index).point.x == turn_ticks - 1 and @entry(index).point.cosine.is_nan()
+    }
+}
+
+pub spec fn Row.is_sorted(self) -> Bool {
+  every j in 0..@end + lanes {
+    every i in 0..j { @entry(i).point.x <= @entry(j).point.x }
+  }
 }
 
 pub fn Row.new(count: Size) -> Row {
@@ -97,12 +127,27 @@ pub simd fn Row.take_strip(edit self, row: Row, low: u32, high: u32) {
 // Returns two ranges of indexes, which have the stars from `west` to `east`, wrapping around at
 // zero. No star is in both, however wide the window is.
 pub fn Row.ranges(self, west: Int, east: Int) -> [(Size, Size); 2] {
-  xs = @xs[lanes..@end]
+  claim if @is_sorted() {
+    every index in lanes..@end {
+      if (Int(@entry(index).point.x) - west).floor_mod(turn_ticks) <= east - west {
+        result[0].0 <= index < result[0].1 or result[1].0 <= index < result[1].1
+      }
+    }
+  }
+
   start = west.floor_mod(turn_ticks)
-  end = start + (east - west)
-  first = xs.partition_point(x => x < start)
-  [
-    (lanes + first, lanes + xs.partition_point(x => x <= end)),
-    (lanes, lanes + xs[..first].partition_point(x => x <= end - turn_ticks)),
-  ]
+  end = start + (east - west) + 1
+  [(@find(start), @find(end)), (lanes, @find(min(end - turn_ticks, start)))]
+}
+
+// Returns the index of the first star that isn't west of `x`.
+fn Row.find(self, x: Int) -> Size {
+  claim if @is_sorted() {
+    every index in lanes..@end { (index < result) == (@entry(index).point.x < x) }
+  }
+
+  found = lanes + @xs[lanes..@end].partition_point(other => other < x)
+  prove found == lanes or @entry(found - 1).point.x < x
+  prove found == @end or @entry(found).point.x >= x
+  found
 }

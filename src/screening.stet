@@ -1,203 +1,338 @@
 // Slides a window along three rows, and measures from sixteen stars at once to each star in it.
 //
 // The measure is rough, so a star that's too close to call is marked unsure.
+part proofs/screening
+
 import masks
+import ./findings { Least, nothing_known }
 import ./measures { Limits, Point, far, turn_ticks }
-import ./pairings { Status }
-import ./rows { Row, catalog_b_tag, lanes }
+import ./rows { Entry, Row, lanes }
 
-// What the screening found around one star, as bits. The first four also count against a star that
-// has this one as its counterpart.
-const two_counterparts: u32 = 1
-const maybe_two_counterparts: u32 = 2
-const neighbor: u32 = 4
-const maybe_neighbor: u32 = 8
-const shared_findings: u8 = 15
-const no_counterpart: u32 = 16
-const unsure_of_nearest: u32 = 32
-
-table status_for_bits(
-  is_unsure: Bool,
-  is_alone: Bool,
-  has_two: Bool,
-  may_have_two: Bool,
-  has_neighbor: Bool,
-  may_have_neighbor: Bool,
-) -> Status? {
-  _    | true | _    | _    | _    | _    => :unmatched
-  true | _    | _    | _    | _    | _    => none
-  _    | _    | true | _    | _    | _    => :ambiguous
-  _    | _    | _    | true | _    | _    => none
-  _    | _    | _    | _    | true | _    => :crowded
-  _    | _    | _    | _    | _    | true => none
-  _    | _    | _    | _    | _    | _    => :unambiguous
-}
-
-// This isn't a Status's position, and has a bit that none of those do.
-pub const unsettled: u8 = 4
-
-const statuses = tabulate_statuses()
-
-fn tabulate_statuses() -> [u8; 256] {
-  var all = [unsettled; 256]
-  for index, edit entry in all {
-    bits = u32(index)
-    status = status_for_bits(
-      bits & unsure_of_nearest != 0,
-      bits & no_counterpart != 0,
-      bits & two_counterparts != 0,
-      bits & maybe_two_counterparts != 0,
-      bits & neighbor != 0,
-      bits & maybe_neighbor != 0,
-    )
-
-    if status is some(settled) { entry = u8(Int(settled)) }
-  }
-
-  all
-}
-
-// Returns the position of a star's Status, if its findings and its nearest counterpart's settle
-// that.
-pub inline fn status_of(own: u8, counterpart: u8) -> u8 {
-  statuses[own | (counterpart & shared_findings)]
-}
-
-// A vector of stars, and the least measures from each of them so far.
+// A vector of stars, and the fields of a Least for each of them.
 data Group {
   xs: [u32; lanes] = [0; lanes],
   ys: [u32; lanes] = [0; lanes],
   cosines: [F32; lanes] = [0.0; lanes],
   tags: [u32; lanes] = [0; lanes],
   nearest_tags: [u32; lanes] = [0; lanes],
-  nearest: [F32; lanes] = [far; lanes],   // In the other catalog.
-  second: [F32; lanes] = [far; lanes],    // The next nearest there.
-  neighbor: [F32; lanes] = [far; lanes],  // In the star's own catalog.
+  nearest: [F32; lanes] = [far; lanes],
+  second: [F32; lanes] = [far; lanes],
+  neighbor: [F32; lanes] = [far; lanes],
+}
+
+inline fn Group.star(self, k: masks.Lane16) -> Entry {
+  Entry { point: Point { x: @xs[k], y: @ys[k], cosine: @cosines[k] }, tag: @tags[k] }
+}
+
+inline fn Group.least(self, k: masks.Lane16) -> Least {
+  Least {
+    nearest_tag: @nearest_tags[k],
+    nearest: @nearest[k],
+    second: @second[k],
+    neighbor: @neighbor[k],
+  }
 }
 
 // A row's lists with their padding. They're cut to one size, so that one test does for an index.
-data Columns { xs: [u32], ys: [u32], cosines: [F32], tags: [u32] }
+type Columns { xs: [u32], ys: [u32], cosines: [F32], tags: [u32], row: ProofOnly<Row> }
   where ys.size == xs.size, cosines.size == xs.size, tags.size == xs.size
+  claim @xs.size == @row.end + lanes
+  claim every index in 0..@xs.size {
+    point = Point { x: @xs[index], y: @ys[index], cosine: @cosines[index] }
+    identical(@row.entry(index), Entry { point, tag: @tags[index] })
+  }
 
 inline fn Columns.of(row: Row) -> Columns {
+  claim identical(result.row, row)
+
   size = row.end + lanes
   Columns {
     xs: row.xs[..size],
     ys: row.ys[..size],
     cosines: row.cosines[..size],
     tags: row.tags[..size],
+    row: proof_only(row),
   }
 }
 
-inline fn Group.at(row: Columns, first: Size) -> Group {
-  require first + lanes <= row.xs.size
+inline fn Group.at(columns: Columns, first: Size) -> Group {
+  require first + lanes <= columns.xs.size
+  claim result.is_at(columns.row, first) and result.is_new()
 
   var group = Group {}
   for k in 0..lanes {
-    (group.xs[k], group.ys[k]) = (row.xs[first + k], row.ys[first + k])
-    (group.cosines[k], group.tags[k]) = (row.cosines[first + k], row.tags[first + k])
+    invariant group.is_new()
+    invariant every done in 0..k { identical(group.star(done), columns.row.entry(first + done)) }
+
+    (group.xs[k], group.ys[k]) = (columns.xs[first + k], columns.ys[first + k])
+    (group.cosines[k], group.tags[k]) = (columns.cosines[first + k], columns.tags[first + k])
   }
 
   group
 }
 
-// Measures from star `k` of the group to star `index` of the row. A NaN changes nothing.
-inline fn Group.measure(edit self, k: masks.Lane16, row: Columns, index: Size) {
-  star = Point { x: @xs[k], y: @ys[k], cosine: @cosines[k] }
-  measure =
-    star.measure_to(Point { x: row.xs[index], y: row.ys[index], cosine: row.cosines[index] })
+// Measures from star `k` of the group to star `index` of the row.
+inline fn Group.measure(edit self, k: masks.Lane16, columns: Columns, index: Size) {
+  claim every lane in 0..lanes {
+    identical(@star(lane), (old self).star(lane))
+      and (lane == k or identical(@least(lane), (old self).least(lane)))
+  }
 
-  // This is 0 for the star itself.
-  tag = row.tags[index]
-  difference = i32.wrap(tag ^ @tags[k])
-  other = if difference < 0 { measure } else { far }
-  same = if difference > 0 { measure } else { far }
+  claim if (old self).least(k).is_in_order() {
+    follows(@least(k), (old self).least(k), @star(k), columns.row)
+      and @least(k).covers(@star(k), columns.row.entry(index))
+  }
 
-  beaten = if @nearest[k] > other { @nearest[k] } else { other }
-  @second[k] = if beaten < @second[k] { beaten } else { @second[k] }
-  @nearest_tags[k] = if other < @nearest[k] { tag } else { @nearest_tags[k] }
-  @nearest[k] = if other < @nearest[k] { other } else { @nearest[k] }
-  @neighbor[k] = if same < @neighbor[k] { same } else { @neighbor[k] }
+  point = Point { x: columns.xs[index], y: columns.ys[index], cosine: columns.cosines[index] }
+  least = @least(k).after(@star(k), Entry { point, tag: columns.tags[index] })
+  prove identical(columns.row.entry(index), Entry { point, tag: columns.tags[index] })
+  prove if @least(k).is_in_order() { follows(least, @least(k), @star(k), columns.row) }
+  (@nearest_tags[k], @nearest[k]) = (least.nearest_tag, least.nearest)
+  (@second[k], @neighbor[k]) = (least.second, least.neighbor)
+  prove identical(@least(k), least)
 }
 
-inline fn Group.measure_range(edit self, row: Columns, first: Size, end: Size) {
-  require end <= row.xs.size
+// Measures from each star `k` to the row's star `first + stride * k`.
+inline fn Group.measure_lanes(edit self, columns: Columns, first: Size, stride: Int) {
+  proved require @is_in_order() and 0 <= stride <= 1
+  claim @follows(old self, columns.row) and @is_in_order()
+  claim every k in 0..lanes {
+    @covers(k, columns.row, if stride == 0 { first } else { first + k })
+  }
+
+  for k in 0..lanes {
+    invariant every lane in 0..lanes { identical(@star(lane), (old self).star(lane)) }
+    invariant every lane in k..lanes { identical(@least(lane), (old self).least(lane)) }
+    invariant every lane in 0..k {
+      follows(@least(lane), (old self).least(lane), @star(lane), columns.row)
+        and @covers(lane, columns.row, if stride == 0 { first } else { first + lane })
+    }
+
+    @measure(k, columns, first + stride * k)
+  }
+}
+
+inline fn Group.measure_range(edit self, columns: Columns, first: Size, end: Size) {
+  require end <= columns.xs.size
+  proved require @is_in_order()
+  claim @follows(old self, columns.row) and @is_in_order()
+  claim every k in 0..lanes {
+    every index in first..end { @covers(k, columns.row, index) }
+  }
 
   for index in first..end {
-    for k in 0..lanes { @measure(k, row, index) }
+    invariant @follows(old self, columns.row) and @is_in_order()
+    invariant every k in 0..lanes {
+      every done in first..index { @covers(k, columns.row, done) }
+    }
+
+    spec before = self
+    @measure_lanes(columns, index, 0)
+    proof steps_add_up(old self, before, self, columns.row)
   }
 }
 
 // Measures from each star to the next one on each side, and then to the next but one, until all of
 // those are outside their windows. The group begins at `first`, and no window may reach zero.
-inline fn Group.measure_outward(edit self, row: Columns, first: Size, half_width: u32) {
+inline fn Group.measure_outward(edit self, columns: Columns, first: Size, half_width: u32) {
+  proved require @is_in_order() and @is_at(columns.row, first) and first + lanes <= columns.xs.size
+  claim @follows(old self, columns.row) and @is_in_order()
+  claim if columns.row.is_sorted() and (old self).is_between(lanes, 0, turn_ticks, half_width) {
+    @covers_windows(columns.row, lanes, half_width)
+  }
+
   var west = first, east = first
   loop {
+    invariant 0 <= west <= first <= east <= columns.xs.size - lanes
+    invariant @follows(old self, columns.row) and @is_in_order() and @is_at(columns.row, first)
+    invariant every k in 0..lanes {
+      every index in west + k..east + k + 1 { @covers(k, columns.row, index) }
+    }
+
+    spec (last_west, last_east) = (west, east)
     west = max(west - 1, 0)
-    east = min(east + 1, row.xs.size - lanes)
-    near = masks.bitmask_x16(
-      k => min(@xs[k] -% row.xs[west + k], row.xs[east + k] -% @xs[k]) <= half_width
-    )
-    if near == 0 { return }
-    for k in 0..lanes { @measure(k, row, west + k) }
-    for k in 0..lanes { @measure(k, row, east + k) }
+    east = min(east + 1, columns.xs.size - lanes)
+    if not @is_any_near(columns, west, east, half_width) {
+      proof if columns.row.is_sorted() and (old self).is_between(lanes, 0, turn_ticks, half_width) {
+        outward_is_enough(self, columns.row, first, west, east, half_width)
+      }
+
+      return
+    }
+
+    spec start = self
+    @measure_lanes(columns, west, 1)
+    spec middle = self
+    @measure_lanes(columns, east, 1)
+    proof {
+      steps_add_up(old self, start, middle, columns.row)
+      steps_add_up(old self, middle, self, columns.row)
+    }
   }
 }
 
-inline fn Group.report(self, limits: Limits, edit nearest: [u32], edit findings: [u8]) {
-  require nearest.size == lanes, findings.size == lanes
+// Whether any star `k` has the row's star `west + k` or `east + k` in its window.
+inline fn Group.is_any_near(
+  self,
+  columns: Columns,
+  west: Size,
+  east: Size,
+  half_width: u32,
+) -> Bool {
+  proved require west <= east <= columns.xs.size - lanes
+  claim if not result { @is_clear_of(columns.row, west, east, half_width) }
 
-  for k in 0..lanes {
-    is_sure = (@nearest[k] < limits.inside) & (@second[k] > limits.clearly_beyond(@nearest[k]))
-    is_alone = @nearest[k] > limits.outside
-    found = bit_if(@second[k] < limits.inside, two_counterparts)
-      | bit_if(@second[k] <= limits.outside, maybe_two_counterparts)
-      | bit_if(@neighbor[k] < limits.inside, neighbor)
-      | bit_if(@neighbor[k] <= limits.outside, maybe_neighbor)
-      | bit_if(is_alone, no_counterpart)
-      | bit_if(not is_sure, unsure_of_nearest)
-    findings[k] = u8.wrap(found)
-    nearest[k] = (if is_alone { @tags[k] } else { @nearest_tags[k] }) % catalog_b_tag
+  near = masks.bitmask_x16(
+    k => min(@xs[k] -% columns.xs[west + k], columns.xs[east + k] -% @xs[k]) <= half_width
+  )
+  prove if near == 0 {
+    every k in 0..lanes { (u64(near) >> k) & 1 != 1 }
   }
-}
 
-inline fn bit_if(is_set: Bool, bit: u32) -> u32 {
-  if is_set { bit } else { 0 }
+  near != 0
 }
 
 // The stars of a row from `first` up to but not including `end`.
 data Window { first: Size = lanes, end: Size = lanes }
 
 // Returns the first star from `start` on that isn't west of `x`.
-inline fn skip_west_of(xs: [u32], start: Size, x: u32) -> Size {
+inline fn skip_west_of(columns: Columns, start: Size, x: u32) -> Size {
+  claim if columns.row.is_sorted() {
+    start <= result < columns.xs.size
+      and columns.row.entry(result).point.x >= x
+      and every index in start..result { columns.row.entry(index).point.x < x }
+  }
+
   var at = start
   loop {
-    next = xs[at..at + lanes]
-    count = masks.bitmask_x16(k => next[k] < x).count_ones()
+    invariant start <= at
+    invariant if columns.row.is_sorted() {
+      every index in start..at { columns.row.entry(index).point.x < x }
+    }
+
+    next = columns.xs[at..at + lanes]
+    prove every k in 0..lanes { next[k] == columns.row.entry(at + k).point.x }
+    prove every index in at..at + lanes { next[index - at] == columns.row.entry(index).point.x }
+    count = count_below(next, x)
     at += count
     if count < lanes { return at }
   }
 }
 
-inline fn Group.slide(edit self, row: Columns, edit window: Window, west: u32, east: u32) {
-  window.first = skip_west_of(row.xs, window.first, west)
-  window.end = skip_west_of(row.xs, window.end, east)
-  @measure_range(row, window.first, window.end)
+inline fn count_below(xs: [u32], x: u32) -> Int {
+  require xs.size == lanes
+  claim 0 <= result <= lanes
+  claim if every k in 1..lanes { xs[k - 1] <= xs[k] } {
+    every k in 0..lanes { (k < result) == (xs[k] < x) }
+  }
+
+  below = masks.bitmask_x16(k => xs[k] < x)
+  proof if every k in 1..lanes { xs[k - 1] <= xs[k] } { low_bits_are_counted(below) }
+  below.count_ones()
 }
 
-// For each star of `row`, sets its findings and the place of its nearest counterpart, or its own if
-// it has none. `south` and `north` have to hold any other stars that are inside its radius.
-pub simd fn screen(
-  row: Row,
-  south: Row,
-  north: Row,
-  limits: Limits,
-  edit nearest: [u32],
-  edit findings: [u8],
-) {
-  (own, below, above) = (Columns.of(row), Columns.of(south), Columns.of(north))
+inline fn Group.slide(edit self, columns: Columns, edit window: Window, west: u32, east: u32) {
+  proved require @is_in_order()
+  claim @follows(old self, columns.row) and @is_in_order()
+  claim if columns.row.is_sorted() and (old window).has_passed_only(columns.row, west) {
+    window.has_passed_only(columns.row, west) and @covers_between(columns.row, west, east)
+  }
+
+  window.first = skip_west_of(columns, window.first, west)
+  window.end = skip_west_of(columns, window.end, east)
+  @measure_range(columns, window.first, window.end)
+}
+
+// Measures to the stars from `west` to `east`, wrapping around at zero.
+inline fn Group.measure_around(edit self, row: Row, west: Int, east: Int) {
+  proved require @is_in_order()
+  claim @follows(old self, row) and @is_in_order()
+  claim if row.is_sorted() { @covers_between(row, west, east) }
+
+  [before_zero, after_zero] = row.ranges(west, east)
+  @measure_range(Columns.of(row), before_zero.0, before_zero.1)
+  spec middle = self
+  @measure_range(Columns.of(row), after_zero.0, after_zero.1)
+  proof steps_add_up(old self, middle, self, row)
+}
+
+inline fn Group.report(self, limits: Limits, edit nearest: [u32], edit findings: [u8]) {
+  require nearest.size == lanes, findings.size == lanes
+  claim @has_report(limits, nearest, findings)
+
+  for k in 0..lanes {
+    invariant every done in 0..k {
+      findings[done] == @least(done).findings(limits)
+        and nearest[done] == @least(done).place(@star(done), limits)
+    }
+
+    findings[k] = @least(k).findings(limits)
+    nearest[k] = @least(k).place(@star(k), limits)
+  }
+}
+
+// A row, and the stars of the bands on each side that may be inside the radius of one of its own.
+pub data Field { row: read Row, south: read Row, north: read Row, limits: Limits }
+
+pub spec fn Field.is_valid(self) -> Bool {
+  @row.is_sorted()
+    and @south.is_sorted()
+    and @north.is_sorted()
+    and @row.is_padded()
+    and @south.is_padded()
+    and @north.is_padded()
+}
+
+pub spec fn Field.has(self, entry: Entry) -> Bool {
+  @row.has(entry) or @south.has(entry) or @north.has(entry)
+}
+
+// These are the least measures to all the stars in the window, and the nearest is to a real star.
+pub spec fn Field.has_least(self, star: Entry, least: Least) -> Bool {
+  least.is_in_order()
+    and (least.nearest == far
+      or any other: Entry { @has(other) and least.has_nearest(star, other) })
+    and every other: Entry {
+      if @has(other) and @limits.is_in_window(star.point, other.point) { least.covers(star, other) }
+    }
+}
+
+pub spec fn Field.is_screened(self, star: Entry, nearest: u32, findings: u8) -> Bool {
+  opaque
+
+  findings == nothing_known or any least: Least {
+    @has_least(star, least)
+      and findings == least.findings(@limits)
+      and nearest == least.place(star, @limits)
+  }
+}
+
+// For each star of the row, sets its findings and the place of its nearest counterpart, or its own
+// if it has none.
+pub simd fn Field.screen(self, edit nearest: [u32], edit findings: [u8]) {
+  claim nearest.size >= @row.end - lanes and findings.size >= @row.end - lanes
+  claim if @is_valid() {
+    every i in 0..@row.end - lanes { @is_screened(@row.entry(lanes + i), nearest[i], findings[i]) }
+  }
+
+  (own, below, above) = (Columns.of(@row), Columns.of(@south), Columns.of(@north))
+  limits = @limits
   var south_window = Window {}, north_window = Window {}
-  for first in lanes..row.end by lanes {
+  var first: Size = lanes
+  while first < @row.end {
+    invariant lanes <= first < @row.end + lanes or first == lanes
+    invariant first - lanes <= nearest.size and first - lanes <= findings.size
+    invariant if @is_valid() {
+      every i in 0..first - lanes {
+        @is_screened(@row.entry(lanes + i), nearest[i], findings[i]) or lanes + i >= @row.end
+      }
+    }
+
+    invariant if @is_valid() {
+      edge = Int(@row.entry(first).point.x) - limits.half_width
+      south_window.has_passed_only(@south, edge) and north_window.has_passed_only(@north, edge)
+    }
+
     west = Int(own.xs[first]) - limits.half_width
     east = Int(own.xs[first + lanes - 1]) + limits.half_width
     edit some_nearest = nearest[first - lanes..first]
@@ -205,28 +340,45 @@ pub simd fn screen(
 
     // A group that ends in the padding counts as reaching zero.
     if west <= 0 or east >= turn_ticks - 1 or own.xs[first] == own.xs[first + lanes - 1] {
-      screen_awkward(row, south, north, first, limits, edit some_nearest, edit some_findings)
-      continue
+      @screen_awkward(first, edit some_nearest, edit some_findings)
+    } else {
+      var group = Group.at(own, first)
+      spec new = group
+      group.measure_outward(own, first, u32(limits.half_width))
+      spec after_row = group
+      group.slide(below, edit south_window, u32(west), u32(east))
+      spec after_south = group
+      group.slide(above, edit north_window, u32(west), u32(east))
+      group.report(limits, edit some_nearest, edit some_findings)
+      proof if @is_valid() {
+        windows_are_between(new, @row, first, lanes, limits.half_width)
+        windows_are_covered(after_south, @south, lanes, west, east, limits.half_width)
+        windows_are_covered(group, @north, lanes, west, east, limits.half_width)
+        three_rows_are_enough(
+          self,
+          first,
+          lanes,
+          [new, after_row, after_south, group],
+          some_nearest,
+          some_findings,
+        )
+      }
     }
 
-    var group = Group.at(own, first)
-    group.measure_outward(own, first, u32(limits.half_width))
-    group.slide(below, edit south_window, u32(west), u32(east))
-    group.slide(above, edit north_window, u32(west), u32(east))
-    group.report(limits, edit some_nearest, edit some_findings)
+    first += lanes
   }
 }
 
 // Screens a group that's near zero, or at the end of its row, or all at one right ascension.
-simd fn screen_awkward(
-  row: Row,
-  south: Row,
-  north: Row,
-  first: Size,
-  limits: Limits,
-  edit nearest: [u32],
-  edit findings: [u8],
-) {
+simd fn Field.screen_awkward(self, first: Size, edit nearest: [u32], edit findings: [u8]) {
+  proved require lanes <= first < @row.end and nearest.size == lanes and findings.size == lanes
+  claim if @is_valid() {
+    every k in 0..min(lanes, @row.end - first) {
+      @is_screened(@row.entry(first + k), nearest[k], findings[k])
+    }
+  }
+
+  (row, limits) = (@row, @limits)
   last = min(first + lanes, row.end) - 1
 
   // Catalogs can have thousands of rows at a placeholder such as 0,0. Those are left unsure, so
@@ -235,14 +387,32 @@ simd fn screen_awkward(
       and row.xs[first] == row.xs[last]
       and row.ys[first..=last].all(y => y == row.ys[first]) {
     nearest.fill(0)
-    findings.fill(u8(unsure_of_nearest | maybe_two_counterparts | maybe_neighbor))
+    findings.fill(nothing_known)
     return
   }
 
   var group = Group.at(Columns.of(row), first)
   (west, east) = (Int(row.xs[first]) - limits.half_width, Int(row.xs[last]) + limits.half_width)
-  for (from, to) in row.ranges(west, east) { group.measure_range(Columns.of(row), from, to) }
-  for (from, to) in south.ranges(west, east) { group.measure_range(Columns.of(south), from, to) }
-  for (from, to) in north.ranges(west, east) { group.measure_range(Columns.of(north), from, to) }
+  spec new = group
+  group.measure_around(row, west, east)
+  spec after_row = group
+  group.measure_around(@south, west, east)
+  spec after_south = group
+  group.measure_around(@north, west, east)
   group.report(limits, edit nearest, edit findings)
+  proof if @is_valid() {
+    count = last + 1 - first
+    windows_are_between(new, row, first, count, limits.half_width)
+    windows_are_covered(after_row, row, count, west, east, limits.half_width)
+    windows_are_covered(after_south, @south, count, west, east, limits.half_width)
+    windows_are_covered(group, @north, count, west, east, limits.half_width)
+    three_rows_are_enough(
+      self,
+      first,
+      count,
+      [new, after_row, after_south, group],
+      nearest,
+      findings,
+    )
+  }
 }

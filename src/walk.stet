@@ -4,11 +4,12 @@
 // is screened, since a star's status depends on what's around its counterpart too.
 import io
 import ./bands { Band, Bands }
+import ./findings { status_of, unsettled }
 import ./measures { Limits, to_ticks }
 import ./pairings { Pairings, Status, max_pairings }
 import ./records { Record }
 import ./rows { Row }
-import ./screening
+import ./screening { Field }
 import ./sizes { Sizes }
 import ./sky { Star, half_turn, quarter_turn }
 import ./sorting { Sorter }
@@ -78,15 +79,8 @@ fn Walker.screen(edit self, band: Band, step: Int) {
   edit nearest = @nearest[step.floor_mod(2)]
   nearest.grow_to(row.end, 0)
   (first, _) = @window.places(band)
-  edit findings = @window.findings[first..]
-  screening.screen(
-    row,
-    @south_strip,
-    @north_strip,
-    Limits.new(@bands, band),
-    edit nearest,
-    edit findings,
-  )
+  field = Field { row, south: @south_strip, north: @north_strip, limits: Limits.new(@bands, band) }
+  field.screen(edit nearest, edit @window.findings[first..])
 }
 
 fn Walker.settle(edit self, tile: Tile, band: Band, visit: fn(Pairings) fails io.Error) {
@@ -103,7 +97,7 @@ fn Walker.settle(edit self, tile: Tile, band: Band, visit: fn(Pairings) fails io
     nearest = @nearest[(band - tile.south) % 2][first - band_start..][..count]
     if not pair_up(@window, @window.findings[first..][..count], nearest, edit @pairings) {
       for i in 0..count {
-        if @pairings.statuses[i] != screening.unsettled { continue }
+        if @pairings.statuses[i] != unsettled { continue }
         (counterpart, status) = search.settle(@window, @bands, band, first + i)
         @pairings.counterparts.set(i, @window.record(counterpart))
         @pairings.statuses[i] = u8(Int(status))
@@ -123,7 +117,7 @@ simd fn pair_up(window: Window, findings: [u8], nearest: [u32], edit pairings: P
   all_findings = window.findings[..size]
   var all_statuses: u8 = 0
   for i, place in nearest {
-    status = screening.status_of(findings[i], all_findings[place])
+    status = status_of(findings[i], all_findings[place])
     pairings.statuses[i] = status
     all_statuses |= status
     pairings.counterparts.set(i, Record {
@@ -133,7 +127,7 @@ simd fn pair_up(window: Window, findings: [u8], nearest: [u32], edit pairings: P
     })
   }
 
-  all_statuses & screening.unsettled == 0
+  all_statuses & unsettled == 0
 }
 
 // Settles a star that the screening was unsure of, with the exact distance test.

@@ -1,0 +1,183 @@
+// Why the screening measures to every star in a window.
+part of screening
+
+spec fn Group.is_at(self, row: Row, first: Int) -> Bool {
+  every k in 0..lanes { identical(@star(k), row.entry(first + k)) }
+}
+
+spec fn Group.is_new(self) -> Bool {
+  every k in 0..lanes { identical(@least(k), Least {}) }
+}
+
+spec fn Group.is_in_order(self) -> Bool {
+  every k in 0..lanes { @least(k).is_in_order() }
+}
+
+// Whether `now` could come from `before` by measuring to some of a row.
+spec fn follows(now: Least, before: Least, star: Entry, row: Row) -> Bool {
+  now.is_in_order()
+    and (every other: Entry {
+      if before.covers(star, other) { now.covers(star, other) }
+    })
+    and (now.has_same_nearest(before)
+      or any index in 0..row.end + lanes { now.has_nearest(star, row.entry(index)) })
+}
+
+spec fn Group.follows(self, before: Group, row: Row) -> Bool {
+  every k in 0..lanes {
+    identical(@star(k), before.star(k)) and follows(@least(k), before.least(k), @star(k), row)
+  }
+}
+
+spec fn Group.covers(self, k: masks.Lane16, row: Row, index: Int) -> Bool {
+  @least(k).covers(@star(k), row.entry(index))
+}
+
+spec fn Group.covers_between(self, row: Row, west: Int, east: Int) -> Bool {
+  every k in 0..lanes {
+    every index in lanes..row.end {
+      if (Int(row.entry(index).point.x) - west).floor_mod(turn_ticks) < east - west {
+        @covers(k, row, index)
+      }
+    }
+  }
+}
+
+// The next two are about the group's first `count` stars, since the rest may be padding.
+spec fn Group.covers_windows(self, row: Row, count: Int, half_width: Int) -> Bool {
+  every k in 0..min(count, lanes) {
+    every index in lanes..row.end {
+      gap = (Int(row.entry(index).point.x) - Int(@star(k).point.x)).abs()
+      if gap < half_width or turn_ticks - gap < half_width { @covers(k, row, index) }
+    }
+  }
+}
+
+spec fn Group.is_between(self, count: Int, west: Int, east: Int, half_width: Int) -> Bool {
+  every k in 0..min(count, lanes) { west + half_width <= @star(k).point.x <= east - half_width }
+}
+
+spec fn Group.is_clear_of(self, row: Row, west: Int, east: Int, half_width: u32) -> Bool {
+  every k in 0..lanes {
+    @star(k).point.x -% row.entry(west + k).point.x > half_width
+      and row.entry(east + k).point.x -% @star(k).point.x > half_width
+  }
+}
+
+spec fn Window.has_passed_only(self, row: Row, west: Int) -> Bool {
+  every index in lanes..@first { row.entry(index).point.x < west }
+}
+
+proof fn steps_add_up(first: Group, second: Group, third: Group, row: Row) {
+  require second.follows(first, row), third.follows(second, row)
+
+  claim third.follows(first, row)
+  claim every k in 0..lanes {
+    every index: Int {
+      if second.covers(k, row, index) { third.covers(k, row, index) }
+    }
+  }
+}
+
+proof fn low_bits_are_counted(mask: u16) {
+  require every k in 1..16 { (u64(mask) >> k) & 1 != 1 or (u64(mask) >> (k - 1)) & 1 == 1 }
+
+  claim every k in 0..16 { ((u64(mask) >> k) & 1 == 1) == (k < mask.count_ones()) } by bits
+}
+
+proof fn outward_is_enough(
+  group: Group,
+  row: Row,
+  first: Int,
+  west: Int,
+  east: Int,
+  half_width: u32,
+) {
+  require row.is_sorted(), 0 <= west <= first <= east <= row.end, group.is_at(row, first)
+  require group.is_between(lanes, 0, turn_ticks, half_width),
+    group.is_clear_of(row, west, east, half_width)
+  require every k in 0..lanes {
+    every index in west + k + 1..east + k { group.covers(k, row, index) }
+  }
+
+  claim group.covers_windows(row, lanes, half_width)
+}
+
+proof fn windows_are_between(group: Group, row: Row, first: Int, count: Int, half_width: Int) {
+  require row.is_sorted(), 0 <= first <= row.end, 1 <= count <= lanes, group.is_at(row, first)
+
+  spec west = Int(row.entry(first).point.x) - half_width
+  spec east = Int(row.entry(first + count - 1).point.x) + half_width
+  claim group.is_between(count, west, east, half_width)
+}
+
+proof fn windows_are_covered(
+  group: Group,
+  row: Row,
+  count: Int,
+  west: Int,
+  east: Int,
+  half_width: Int,
+) {
+  require group.is_between(count, west, east, half_width), group.covers_between(row, west, east)
+
+  claim group.covers_windows(row, count, half_width)
+}
+
+// `stages` are the group when it's new, and after each row.
+proof fn three_rows_are_enough(
+  field: Field,
+  first: Int,
+  count: Int,
+  stages: [Group; 4],
+  nearest: [u32],
+  findings: [u8],
+) {
+  require field.is_valid(),
+    0 <= count <= lanes,
+    stages[0].is_new(),
+    stages[0].is_at(field.row, first)
+  require stages[1].follows(stages[0], field.row),
+    stages[1].covers_windows(field.row, count, field.limits.half_width)
+  require stages[2].follows(stages[1], field.south),
+    stages[2].covers_windows(field.south, count, field.limits.half_width)
+  require stages[3].follows(stages[2], field.north),
+    stages[3].covers_windows(field.north, count, field.limits.half_width)
+  require stages[3].has_report(field.limits, nearest, findings)
+
+  claim every k in 0..count {
+    field.is_screened(field.row.entry(first + k), nearest[k], findings[k])
+  } by {
+    star = field.row.entry(first + k)
+    prove identical(stages[0].star(k), star) and identical(stages[1].star(k), star)
+    prove identical(stages[2].star(k), star) and identical(stages[3].star(k), star)
+    one_lane(field, star, stages[1].least(k), stages[2].least(k), stages[3].least(k))
+    unfold field.is_screened(star, nearest[k], findings[k])
+  }
+}
+
+spec fn Group.has_report(self, limits: Limits, nearest: [u32], findings: [u8]) -> Bool {
+  nearest.size == lanes and findings.size == lanes and every k in 0..lanes {
+    findings[k] == @least(k).findings(limits) and nearest[k] == @least(k).place(@star(k), limits)
+  }
+}
+
+spec fn covers_window(least: Least, star: Entry, row: Row, limits: Limits) -> Bool {
+  every index in lanes..row.end {
+    if limits.is_in_window(star.point, row.entry(index).point) {
+      least.covers(star, row.entry(index))
+    }
+  }
+}
+
+proof fn one_lane(field: Field, star: Entry, first: Least, second: Least, third: Least) {
+  require field.row.is_padded(), field.south.is_padded(), field.north.is_padded()
+  require follows(first, Least {}, star, field.row),
+    covers_window(first, star, field.row, field.limits)
+  require follows(second, first, star, field.south),
+    covers_window(second, star, field.south, field.limits)
+  require follows(third, second, star, field.north),
+    covers_window(third, star, field.north, field.limits)
+
+  claim field.has_least(star, third)
+}
