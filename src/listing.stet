@@ -8,6 +8,7 @@ import tasks
 import ./bands { Bands }
 import ./lines { Formatter, Lines }
 import ./sizes { Sizes }
+import ./sorting { Sorter }
 import ./spills { Pile, Spill }
 import ./walk { Walker }
 
@@ -65,10 +66,12 @@ pub fn print(spill: Spill, piles: [Pile], bands: Bands, sizes: Sizes) {
   usual_count = min(piles.map(pile => pile.count).max() else 0, sizes.max_tile_stars)
   with Queue = PrintQueue { tile_count: piles.size, max_waiting: workers * sizes.waiting_chunks } {
     cores.each(workers, _ => {
-      var walker = Walker.new(bands, sizes, usual_count), formatter = Formatter.new()
+      var sorter = Sorter.new(bands, sizes, usual_count)
+      var walker = Walker.new(bands, usual_count), formatter = Formatter.new()
       while Queue.start_tile() is some(tile) {
         var id = ChunkId { tile, number: 0 }, out = wait_for_buffer(id)
-        walker.walk(spill, piles[tile], pairings => {
+        sorter.load(spill, piles[tile])
+        walker.walk(sorter, piles[tile].tile, pairings => {
           formatter.add(pairings, edit out, sizes.chunk_bytes)
           if out.size >= sizes.chunk_bytes {
             hand_in(Chunk { id, ends_tile: false, lines: replace(edit out, Lines {}) })

@@ -133,8 +133,19 @@ pub fn Record.of(star: Star) -> Record {
   Record.new(u64(Int(star.catalog)), Digits.of(star.id), u64(star.ra), u64(star.dec + quarter_turn))
 }
 
+pub spec fn record_in(bytes: [u8], index: Int) -> Record {
+  opaque
+
+  start = index * record_size
+  if start < 0 or start + record_size > bytes.size { return Record { low: 0, middle: 0, high: 0 } }
+  record = bytes[start..start + record_size]
+  Record { low: record.load_le64(0), middle: record.load_le32(8), high: record.load_le64(12) }
+}
+
 // Returns record number `index` of some consecutive ones.
 pub inline fn at(bytes: [u8], index: Size) -> Record {
+  claim result == record_in(bytes, index)
+
   start = index * record_size
   record = bytes[start..start + record_size]
   Record { low: record.load_le64(0), middle: record.load_le32(8), high: record.load_le64(12) }
@@ -142,7 +153,7 @@ pub inline fn at(bytes: [u8], index: Size) -> Record {
 
 // The same as `at(bytes, index).height()`, in one load.
 pub inline fn height_at(bytes: [u8], index: Size) -> u64 {
-  claim if (index + 1) * record_size <= bytes.size { result == at(bytes, index).height() }
+  claim if (index + 1) * record_size <= bytes.size { result == record_in(bytes, index).height() }
 
   bytes.load_le64(index * record_size + 8) & ((1 << 40) - 1)
 }

@@ -2,11 +2,14 @@
 // that they came in.
 //
 // It's keys that are sorted. A key is a star's right ascension, above the index of its record.
+part proofs/sorting
+
 import sorted/numbers
 import ./bands { BandFinder, Bands }
 import ./records { Record, ra_shift, record_size }
 import ./sizes { Sizes }
 import ./spills { Pile, Spill }
+import ./tiles { Tile }
 
 const ra_bits = u64.max_value() <<% ra_shift
 
@@ -22,115 +25,277 @@ pub proof fn keys_sort_eastward_and_then_by_index(one: Record, i: u64, other: Re
   claim key_of(one, i, ra_bits) & ~ra_bits == i by bits
 }
 
+// A tile's records in the order that they came in, and what it takes to make their keys.
+data Spilled {
+  bytes: List<u8> = [],
+  count: Size = 0,
+  finder: BandFinder,
+  first_band: Int = 0,          // This is the one south of the tile. A slot counts bands from it.
+  has_ra_in_keys: Bool = true,  // It's false for a tile whose indexes need more bits than are left.
+}
+
+inline fn Spilled.ra_mask(self) -> u64 {
+  if @has_ra_in_keys { ra_bits } else { 0 }
+}
+
 pub type Sorter {
-  bands: Bands,
   sizes: Sizes,
-  records: List<u8> = [],
-  keys: List<u64> = [],  // Each band's are together, beginning with the band south of the tile.
-  ra_mask: u64 = 0,      // This is 0 for a tile whose indexes need more bits than are left.
-  first_band: Int = 0,
-  starts: List<Size> = [],
+  spilled: Spilled,
+  keys: List<u64> = [],
+  starts: List<Size> = [0],  // Where each band's keys begin, and where the last one's end.
 }
 
 // Lists that grew from tile to tile would leave their old memory behind.
 pub fn Sorter.new(bands: Bands, sizes: Sizes, usual_count: Size) -> Sorter {
-  var sorter = Sorter { bands, sizes }
-  sorter.records.reserve_exact(usual_count * record_size)
+  claim result.bands() == bands
+
+  var sorter = Sorter { sizes, spilled: Spilled { finder: bands.finder() } }
+  sorter.spilled.bytes.reserve_exact(usual_count * record_size)
   sorter.keys.reserve_exact(usual_count)
   sorter
 }
 
-pub fn Sorter.load(edit self, spill: Spill, pile: Pile) {
-  @records.grow_to(pile.count * record_size, 0)
-  spill.read(pile, edit @records[..pile.count * record_size])
-  spilled = @records[..pile.count * record_size]
+pub spec fn Sorter.bands(self) -> Bands { @spilled.finder.bands }
 
-  @first_band = pile.tile.south - 1
-  var next = List.filled(pile.tile.north - pile.tile.south + 3, u32(0))
-  count_bands(spilled, @bands.finder(), @first_band, edit next)
+// The tile's records in their sorted order. A record's rank is its position here.
+pub spec fn Sorter.sorted(self) -> [Record] {
+  opaque
 
-  @starts = [0]
-  for band, edit slot in next {
-    @starts.push(@starts[band] + slot)
-    slot = u32(@starts[band])
-  }
+  claim result.size == @spilled.count
 
-  @ra_mask = if pile.count <= @sizes.max_keyed_stars { ra_bits } else { 0 }
-  @keys.grow_to(pile.count, 0)
-  deal_keys(spilled, @bands.finder(), @first_band, @ra_mask, edit next, edit @keys)
+  range_list(0, @spilled.count).map(rank => @spilled.record(@index(rank)))
 }
 
-// Visits the indexes below `count`, four far-apart ones at a time. Neighbors in a sorted catalog
-// are in the same band, so each would have to wait for the last to update that band's count.
-inline fn each_interleaved(count: Size, visit: fn(Size)) {
-  quarter = count / 4
-  for step in 0..quarter {
-    for part in 0..4 { visit(part * quarter + step) }
+// Where the record of this rank was, in the order that they came in.
+spec fn Sorter.index(self, rank: Int) -> Int { @spilled.index_in(@keys.get(rank) else 0) }
+
+// The number of records that are south of a band.
+pub spec fn Sorter.start(self, band: Int) -> Int {
+  opaque
+
+  @starts.get(max(min(band - @spilled.first_band, @starts.size - 1), 0)) else 0
+}
+
+// The records are in order of band, and then eastward.
+pub spec fn Sorter.is_sorted(self) -> Bool {
+  opaque
+
+  is_by_band_and_eastward(@sorted(), @bands()) and every band: Int { @starts_at(band) }
+}
+
+pub spec fn Sorter.starts_at(self, band: Int) -> Bool {
+  0 <= @start(band) <= @sorted().size and every rank in 0..@sorted().size {
+    (rank < @start(band)) == (band_of(@sorted()[rank], @bands()) < band)
+  }
+}
+
+pub spec fn band_of(record: Record, bands: Bands) -> Int {
+  opaque
+
+  Int(record.height()) / bands.height()
+}
+
+pub spec fn is_by_band_and_eastward(sorted: [Record], bands: Bands) -> Bool {
+  every j in 0..sorted.size {
+    every i in 0..j {
+      band_of(sorted[i], bands) < band_of(sorted[j], bands)
+        or (band_of(sorted[i], bands) == band_of(sorted[j], bands)
+          and sorted[i].ra() <= sorted[j].ra())
+    }
+  }
+}
+
+pub fn Sorter.load(edit self, spill: Spill, pile: Pile) {
+  claim @bands() == (old self).bands()
+  claim if succeeds { @is_sorted() }
+
+  @spilled.bytes.grow_to(pile.count * record_size, 0)
+  spill.read(pile, edit @spilled.bytes[..pile.count * record_size])
+  @sort(pile.tile, pile.count)
+}
+
+fn Sorter.sort(edit self, tile: Tile, count: Size) {
+  proved require count * record_size <= @spilled.bytes.size
+  claim @is_sorted() and @bands() == (old self).bands()
+
+  // Every record is there, and so none is there twice.
+  claim @spilled.bytes == old @spilled.bytes and @sorted().size == count
+  claim every index in 0..count {
+    any rank in 0..count { @index(rank) == index }
   }
 
-  for index in 4 * quarter..count { visit(index) }
+  // Ties stay in the order that they came in.
+  claim every j in 0..count {
+    every i in 0..j { @spilled.is_in_order(@index(i), @index(j)) }
+  }
+
+  @spilled.count = count
+  @spilled.first_band = tile.south - 1
+  @spilled.has_ra_in_keys = count <= @sizes.max_keyed_stars
+  @starts = starts_for(@spilled.count_bands(tile.north - tile.south + 3))
+  @keys.grow_to(count, 0)
+  @spilled.deal_keys(@starts, edit @keys[..count])
+  @spilled.sort_bands(@starts, edit @keys[..count])
+  proof bands_join_up(self, @keys[..count])
+}
+
+// Visits the indexes below `count`, four far-apart ones at a time, and says whose turn each is.
+// Neighbors in a sorted catalog are in the same band, so each would have to wait for the last to
+// update that band's count.
+inline fn each_interleaved(count: Size, visit: fn(Int, Size)) {
+  quarter = count / 4
+  for step in 0..quarter {
+    for part in 0..4 { visit(4 * step + part, part * quarter + step) }
+  }
+
+  for index in 4 * quarter..count { visit(index, index) }
+}
+
+inline fn slot_at(bytes: [u8], finder: BandFinder, first_band: Int, index: Size) -> Int {
+  claim if (index + 1) * record_size <= bytes.size {
+    result == band_of(records.record_in(bytes, index), finder.bands) - first_band
+  }
+
+  prove records.record_in(bytes, index).height() < 1 << 40
+  finder.band_at(records.height_at(bytes, index)) - first_band
 }
 
 // The loops here aren't vectorized. `simd` keeps each one a function, with the registers to itself.
-simd fn count_bands(spilled: [u8], finder: BandFinder, first_band: Int, edit counts: [u32]) {
-  each_interleaved(spilled.size / record_size, index => {
-    counts[finder.band_at(records.height_at(spilled, index)) - first_band] += 1
+simd fn Spilled.count_bands(self, slots: Size) -> List<u32> {
+  require @count * record_size <= @bytes.size
+  claim result.size == slots and result.sum() == @count
+  claim every slot in 0..slots { result[slot] == @dealt(slot, @count) }
+
+  var counts = List.filled(slots, u32(0))
+  (bytes, finder, first_band) = (@bytes[..], @finder, @first_band)
+  each_interleaved(@count, (_turn, index) => {
+    invariant counts.size == slots and counts.sum() == _turn
+    invariant every slot in 0..slots { counts[slot] == @dealt(slot, _turn) }
+
+    prove index == index_for_turn(@count, _turn)
+    counts[slot_at(bytes, finder, first_band, index)] += 1
   })
+
+  counts
 }
 
-simd fn deal_keys(
-  spilled: [u8],
-  finder: BandFinder,
-  first_band: Int,
-  ra_mask: u64,
-  edit next: [u32],
-  edit keys: [u64],
-) {
-  each_interleaved(spilled.size / record_size, index => {
-    edit slot = next[finder.band_at(records.height_at(spilled, index)) - first_band]
-    keys[slot] = key_of(records.at(spilled, index), u64(index), ra_mask)
-    keys.prefetch(Int(slot) + 16)
-    slot += 1
+fn starts_for(counts: [u32]) -> List<Size> {
+  claim result.size == counts.size + 1 and rises_to(result, counts.sum())
+  claim every slot in 0..counts.size { result[slot + 1] == result[slot] + counts[slot] }
+
+  var starts: List<Size> = [0]
+  for slot, count in counts {
+    invariant starts.size == slot + 1 and rises_to(starts, counts[..slot].sum())
+    invariant every done in 0..slot { starts[done + 1] == starts[done] + counts[done] }
+
+    starts.push(starts[slot] + count)
+  }
+
+  starts
+}
+
+simd fn Spilled.deal_keys(self, starts: [Size], edit keys: [u64]) {
+  require @count * record_size <= @bytes.size
+  proved require @indexes_fit()
+  proved require keys.size == @count, rises_to(starts, @count), @has_room(starts)
+  claim @is_dealt(starts, keys)
+
+  var next = starts[..starts.size - 1].map(start => u32(start))
+  (bytes, finder, first_band, ra_mask) = (@bytes[..], @finder, @first_band, @ra_mask())
+  each_interleaved(@count, (_turn, index) => {
+    invariant keys.size == @count and @is_dealt_up_to(_turn, starts, next, keys)
+
+    spec (last_next, last_keys) = (next, keys)
+    prove index == index_for_turn(@count, _turn)
+    slot = slot_at(bytes, finder, first_band, index)
+    at = next[slot]
+    keys[at] = key_of(records.at(bytes, index), u64(index), ra_mask)
+    keys.prefetch(Int(at) + 16)
+    next[slot] = at + 1
+    proof deal_one(self, _turn, starts, last_next, last_keys, next, keys)
   })
+
+  proof all_are_dealt(self, starts, next, keys)
+}
+
+fn Spilled.sort_bands(self, starts: [Size], edit keys: [u64]) {
+  proved require @indexes_fit(), @is_dealt(starts, keys)
+  claim @is_dealt(starts, keys) and @are_sorted(starts, starts.size - 1, keys)
+
+  for slot in 0..starts.size - 1 {
+    invariant @is_dealt(starts, keys) and @are_sorted(starts, slot, keys)
+
+    spec before = keys
+    @sort_band(slot, edit keys[starts[slot]..starts[slot + 1]])
+    proof sort_one(self, starts, slot, before, keys)
+  }
+}
+
+fn Spilled.sort_band(self, _slot: Int, edit keys: [u64]) {
+  proved require @indexes_fit(), every key in keys { @is_key_for(_slot, key) }
+  claim is_permutation(keys, old keys) and @is_band_sorted(keys)
+
+  numbers.sort_u64s(edit keys)
+  prove every j in 0..keys.size {
+    every i in 0..j { keys[i] <= keys[j] }
+  }
+
+  prove every key in keys { @is_key_for(_slot, key) }
+  if @has_ra_in_keys {
+    proof sorted_keys_are_eastward(self, _slot, keys)
+  } else {
+    keys.sort_by_int(key => Int(records.at(@bytes, Int(key)).ra()))
+  }
 }
 
 pub fn Sorter.band_size(self, band: Int) -> Size {
-  slot = band - @first_band
+  claim result == @start(band + 1) - @start(band)
+
+  slot = band - @spilled.first_band
   if 0 <= slot < @starts.size - 1 { @starts[slot + 1] - @starts[slot] } else { 0 }
 }
 
 // Sets the columns to the fields of a band's records, from west to east.
-pub fn Sorter.sort_band(
-  edit self,
-  band: Int,
-  edit lows: [u64],
-  edit middles: [u32],
-  edit highs: [u64],
-) {
+pub fn Sorter.copy_band(self, band: Int, edit lows: [u64], edit middles: [u32], edit highs: [u64]) {
   require lows.size == @band_size(band), middles.size == lows.size, highs.size == lows.size
-
-  if lows.is_empty() { return }
-  edit keys = @keys[@starts[band - @first_band]..][..lows.size]
-  numbers.sort_u64s(edit keys)
-  if @ra_mask == 0 {
-    keys.sort_by_int(key => Int(records.at(@records, Int(key)).ra()))
+  claim every i in 0..lows.size {
+    if @sorted().get(@start(band) + i) is some(record) {
+      record == Record { low: lows[i], middle: middles[i], high: highs[i] }
+    }
   }
 
-  gather(@records, keys, ~@ra_mask, edit lows, edit middles, edit highs)
+  if lows.is_empty() { return }
+  keys = @keys[@starts[band - @spilled.first_band]..][..lows.size]
+  prove @start(band) == @starts[band - @spilled.first_band]
+  prove every i in 0..lows.size {
+    if @sorted().get(@start(band) + i) is some(record) {
+      record == @spilled.record(@spilled.index_in(keys[i]))
+    }
+  }
+
+  @spilled.gather(keys, edit lows, edit middles, edit highs)
 }
 
-simd fn gather(
-  spilled: [u8],
+simd fn Spilled.gather(
+  self,
   keys: [u64],
-  index_mask: u64,
   edit lows: [u64],
   edit middles: [u32],
   edit highs: [u64],
 ) {
   require lows.size == keys.size, middles.size == keys.size, highs.size == keys.size
+  claim every i in 0..keys.size {
+    Record { low: lows[i], middle: middles[i], high: highs[i] } == @record(@index_in(keys[i]))
+  }
 
+  (bytes, index_mask) = (@bytes[..], ~@ra_mask())
   for i, key in keys {
-    record = records.at(spilled, Int(u32(key & index_mask)))
+    invariant every done in 0..i {
+      Record { low: lows[done], middle: middles[done], high: highs[done] }
+        == @record(@index_in(keys[done]))
+    }
+
+    record = records.at(bytes, Int(u32(key & index_mask)))
     (lows[i], middles[i], highs[i]) = (record.low, record.middle, record.high)
   }
 }

@@ -10,10 +10,8 @@ import ./pairings { Pairings, Status, max_pairings }
 import ./records { Record }
 import ./rows { Row }
 import ./screening { Field }
-import ./sizes { Sizes }
 import ./sky { Star, half_turn, quarter_turn }
 import ./sorting { Sorter }
-import ./spills { Pile, Spill }
 import ./tiles { Tile }
 import ./verdicts { find_match }
 import ./windows { Window }
@@ -21,7 +19,6 @@ import ./windows { Window }
 // It keeps its buffers from one tile to the next.
 pub type Walker {
   bands: Bands,
-  sorter: Sorter,
   window: Window,
   rows: List<Row>,  // The last three bands that were sorted.
   south_strip: Row,
@@ -31,11 +28,10 @@ pub type Walker {
 }
 
 // Room is set aside for tiles of `usual_count` stars. A larger one makes the lists grow.
-pub fn Walker.new(bands: Bands, sizes: Sizes, usual_count: Size) -> Walker {
+pub fn Walker.new(bands: Bands, usual_count: Size) -> Walker {
   band_size = usual_count / 4
   Walker {
     bands,
-    sorter: Sorter.new(bands, sizes, usual_count),
     window: Window.new(band_size),
     rows: List.filled_by(3, _ => Row.new(band_size)),
     south_strip: Row.new(band_size),
@@ -44,13 +40,11 @@ pub fn Walker.new(bands: Bands, sizes: Sizes, usual_count: Size) -> Walker {
 }
 
 // Passes `visit` the pairings of a tile's own stars in order, a batch at a time.
-pub fn Walker.walk(edit self, spill: Spill, pile: Pile, visit: fn(Pairings) fails io.Error) {
-  tile = pile.tile
-  @sorter.load(spill, pile)
-  @window.reset(tile, band => @sorter.band_size(band))
+pub fn Walker.walk(edit self, sorter: Sorter, tile: Tile, visit: fn(Pairings) fails io.Error) {
+  @window.reset(tile, band => sorter.band_size(band))
 
   for band in tile.south - 2..=tile.north + 2 {
-    @window.add_band(edit @sorter, band)
+    @window.add_band(sorter, band)
     (first, end) = @window.places(band)
     @rows[(band - tile.south).floor_mod(3)].set(
       first,
@@ -58,7 +52,7 @@ pub fn Walker.walk(edit self, spill: Spill, pile: Pile, visit: fn(Pairings) fail
       @window.middles[first..],
       @window.highs[first..],
     )
-    if band >= tile.south and @sorter.band_size(band - 1) > 0 {
+    if band >= tile.south and sorter.band_size(band - 1) > 0 {
       @screen(band - 1, band - 1 - tile.south)
     }
 

@@ -46,10 +46,10 @@ pub fn Window.places(self, band: Int) -> (Size, Size) {
 }
 
 // This takes the place of the band four to the south.
-pub fn Window.add_band(edit self, edit sorter: Sorter, band: Int) {
+pub fn Window.add_band(edit self, sorter: Sorter, band: Int) {
   @counts[band.floor_mod(4)] = sorter.band_size(band)
   (first, end) = @places(band)
-  sorter.sort_band(band, edit @lows[first..end], edit @middles[first..end], edit @highs[first..end])
+  sorter.copy_band(band, edit @lows[first..end], edit @middles[first..end], edit @highs[first..end])
 }
 
 pub inline fn Window.record(self, place: Size) -> Record {
