@@ -1,4 +1,6 @@
 // A band's stars from west to east, in a coarse form that suits vector instructions.
+part proofs/rows
+
 import masks
 import ./measures { Point, cosine_at, to_ticks, turn_ticks }
 import ./records { Record }
@@ -60,44 +62,98 @@ pub fn Row.new(count: Size) -> Row {
 fn Row.make_room(edit self, end: Size) {
   @xs.grow_to(end + lanes, 0)
   @ys.grow_to(end + 64, 0)  // A strip is picked out 64 stars at a time.
-  @cosines.grow_to(end + lanes, F32.nan())
+  @cosines.grow_to(end + lanes, 0.0)
   @tags.grow_to(end + lanes, 0)
 }
 
 fn Row.end_at(edit self, end: Size) {
+  proved require end >= lanes
+  claim @end == end and @is_padded()
+  claim every index in lanes..end { identical(@entry(index), (old self).entry(index)) }
+
   @end = end
+  @xs[..lanes].fill(0)
   @xs[end..end + lanes].fill(u32.max_value())
+  @cosines[..lanes].fill(F32.nan())
   @cosines[end..end + lanes].fill(F32.nan())
+}
+
+// The entry for a record that's at this place in the window. Its id's first digits don't matter.
+pub spec fn entry_for(middle: u32, high: u64, place: Int) -> Entry {
+  opaque
+
+  record = Record { low: 0, middle, high }
+  y = to_ticks(record.height())
+  Entry {
+    point: Point { x: to_ticks(record.ra()), y, cosine: cosine_at(y) },
+    tag: u32(place.floor_mod(1 << 32)) | (u32.wrap(record.catalog()) <<% 31),
+  }
 }
 
 // Makes this `count` stars of a window, from place `first` on. The columns begin at that place.
 pub simd fn Row.set(edit self, first: Size, count: Size, middles: [u32], highs: [u64]) {
-  require first + count + lanes <= catalog_b_tag
+  require first + count + lanes <= catalog_b_tag, count <= middles.size, count <= highs.size
+  claim @end == lanes + count and @is_padded()
+  claim every i in 0..count {
+    identical(@entry(lanes + i), entry_for(middles[i], highs[i], first + i))
+  }
 
   @make_room(lanes + count)
   for at in 0..count by lanes {
-    (some_middles, some_highs) = (middles[at..][..lanes], highs[at..][..lanes])
-    var xs = [u32(0); lanes], ys = [u32(0); lanes], tags = [u32(0); lanes]
-    for k in 0..lanes {
-      record = Record { low: 0, middle: some_middles[k], high: some_highs[k] }
-      xs[k] = to_ticks(record.ra())
-      ys[k] = to_ticks(record.height())
-      tags[k] = (u32(first + at) +% u32(k)) | (u32.wrap(record.catalog()) <<% 31)
+    invariant every i in 0..min(at, count) {
+      identical(@entry(lanes + i), entry_for(middles[i], highs[i], first + i))
     }
 
-    var cosines = [F32(0); lanes]
-    for k in 0..lanes { cosines[k] = cosine_at(ys[k]) }
-    @xs[lanes + at..][..lanes].copy_from(xs)
-    @ys[lanes + at..][..lanes].copy_from(ys)
-    @cosines[lanes + at..][..lanes].copy_from(cosines)
-    @tags[lanes + at..][..lanes].copy_from(tags)
+    @set_vector(lanes + at, first + at, middles[at..][..lanes], highs[at..][..lanes])
+    prove every i in 0..min(at + lanes, count) {
+      identical(@entry(lanes + i), entry_for(middles[i], highs[i], first + i))
+    }
   }
 
   @end_at(lanes + count)
 }
 
+inline fn Row.set_vector(edit self, at: Size, place: Size, middles: [u32], highs: [u64]) {
+  require middles.size == lanes, highs.size == lanes, place + lanes <= catalog_b_tag
+  claim every index in 0..at { identical(@entry(index), (old self).entry(index)) }
+  claim every index in at..at + lanes {
+    identical(@entry(index), entry_for(middles[index - at], highs[index - at], place + index - at))
+  }
+
+  var xs = [u32(0); lanes], ys = [u32(0); lanes], tags = [u32(0); lanes]
+  for k in 0..lanes {
+    invariant every done in 0..k {
+      entry = entry_for(middles[done], highs[done], place + done)
+      identical(entry, Entry {
+        point: Point { x: xs[done], y: ys[done], cosine: cosine_at(ys[done]) },
+        tag: tags[done],
+      })
+    }
+
+    record = Record { low: 0, middle: middles[k], high: highs[k] }
+    xs[k] = to_ticks(record.ra())
+    ys[k] = to_ticks(record.height())
+    tags[k] = (u32(place) +% u32(k)) | (u32.wrap(record.catalog()) <<% 31)
+    proof unfold entry_for(middles[k], highs[k], place + k)
+  }
+
+  var cosines = [F32(0); lanes]
+  for k in 0..lanes {
+    invariant every done in 0..k { identical(cosines[done], cosine_at(ys[done])) }
+
+    cosines[k] = cosine_at(ys[k])
+  }
+
+  @xs[at..][..lanes].copy_from(xs)
+  @ys[at..][..lanes].copy_from(ys)
+  @cosines[at..][..lanes].copy_from(cosines)
+  @tags[at..][..lanes].copy_from(tags)
+}
+
 // Makes this the stars of `row` whose y is from `low` to `high`.
 pub simd fn Row.take_strip(edit self, row: Row, low: u32, high: u32) {
+  claim @is_strip_of(row, low, high)
+
   room = lanes + row.ys[lanes..row.end].count(y => y -% low <= high -% low)
   @make_room(room)
   size = row.end + lanes
@@ -108,20 +164,73 @@ pub simd fn Row.take_strip(edit self, row: Row, low: u32, high: u32) {
   edit to_tags = @tags[..room]
 
   var end = lanes
+  spec var picks = Picks { row, low, high }
   for first in lanes..row.end by 64 {
-    some_ys = row.ys[first..][..64]
-    var chosen = masks.bitmask_x64(k => some_ys[k] -% low <= high -% low)
-    if row.end - first < 64 { chosen &= (u64(1) << (row.end - first)) - 1 }
+    invariant picks.is_for(row, low, high) and picks.next == min(first, row.end)
+    invariant picks.are_in(end, to_xs, to_ys, to_cosines, to_tags)
+
+    var chosen = row.choose(first, low, high)
     while chosen != 0 {
+      invariant picks.is_for(row, low, high) and picks.has_left(first, chosen)
+      invariant picks.are_in(end, to_xs, to_ys, to_cosines, to_tags)
+
+      proof pick_first(picks, first, chosen)
       at = first + masks.first_set_bit(chosen)
       chosen = masks.clear_first_set_bit(chosen)
       (to_xs[end], to_ys[end], to_cosines[end], to_tags[end]) =
         (xs[at], ys[at], cosines[at], tags[at])
       end += 1
+      spec picks = picks.with_index(at)
     }
+
+    proof pick_none(picks, first)
+    spec picks = Picks { ..picks, next: min(first + 64, row.end) }
+  }
+
+  spec filled = self
+  prove picks.are_in(
+    end,
+    filled.xs[..room],
+    filled.ys[..room],
+    filled.cosines[..room],
+    filled.tags[..room],
+  )
+  prove every index in lanes..end {
+    identical(filled.entry(index), row.entry(picks.indexes[index - lanes]))
   }
 
   @end_at(end)
+  proof picks_make_a_strip(picks, self)
+}
+
+pub spec fn Row.is_strip_of(self, row: Row, low: u32, high: u32) -> Bool {
+  opaque
+
+  @is_padded()
+    and (@is_sorted() or not row.is_sorted())
+    and (every entry: Entry {
+      if @has(entry) { row.has(entry) }
+    })
+    and every entry: Entry {
+      if row.has(entry) and low <= entry.point.y <= high { @has(entry) }
+    }
+}
+
+// Returns a bit for each of 64 stars from `first` on, which is set if its y is from `low` to
+// `high`.
+inline fn Row.choose(self, first: Size, low: u32, high: u32) -> u64 {
+  proved require first < @end
+  claim Picks { row: self, low, high, next: first }.has_left(first, result)
+
+  ys = @ys[first..][..64]
+  chosen = masks.bitmask_x64(k => ys[k] -% low <= high -% low)
+  prove every k in 0..64 {
+    if low <= @entry(first + k).point.y <= high { has_bit(chosen, k) }
+  }
+
+  if @end - first >= 64 { return chosen }
+  proof low_bits_are_kept(chosen, @end - first)
+  chosen & ((u64(1) << (@end - first)) - 1)
 }
 
 // Returns two ranges of indexes, which have the stars from `west` to `east`, wrapping around at

@@ -1,0 +1,100 @@
+// Why a strip has all the stars that it should, in order.
+part of rows
+
+// The indexes that have been picked for a strip, of those below `next`.
+spec data Picks { row: Row, low: u32, high: u32, next: Int = lanes, indexes: List<Int> = [] }
+
+spec fn Picks.wants(self, index: Int) -> Bool { @low <= @row.entry(index).point.y <= @high }
+
+spec fn Picks.is_complete(self) -> Bool {
+  opaque
+
+  lanes <= @next <= @row.end
+    and (every index in @indexes { lanes <= index < @next })
+    and (every j in 0..@indexes.size {
+      every i in 0..j { @indexes[i] < @indexes[j] }
+    })
+    and every index in lanes..@next {
+      if @wants(index) { @indexes.has(index) }
+    }
+}
+
+spec fn Picks.is_for(self, row: Row, low: u32, high: u32) -> Bool {
+  identical(@row, row) and @low == low and @high == high and @is_complete()
+}
+
+// `chosen` has a bit for each star that's still to be picked, of the 64 from `first` on.
+spec fn Picks.has_left(self, first: Int, chosen: u64) -> Bool {
+  first <= @next <= first + 64
+    and (every k in 0..64 {
+      if has_bit(chosen, k) { @next <= first + k < @row.end }
+    })
+    and every index in @next..min(first + 64, @row.end) {
+      if @wants(index) { has_bit(chosen, index - first) }
+    }
+}
+
+spec fn Picks.are_in(self, end: Int, xs: [u32], ys: [u32], cosines: [F32], tags: [u32]) -> Bool {
+  end == lanes + @indexes.size
+    and end <= xs.size
+    and end <= ys.size
+    and end <= cosines.size
+    and end <= tags.size
+    and every at in lanes..end {
+      point = Point { x: xs[at], y: ys[at], cosine: cosines[at] }
+      identical(@row.entry(@indexes[at - lanes]), Entry { point, tag: tags[at] })
+    }
+}
+
+spec fn Picks.with_index(self, index: Int) -> Picks {
+  Picks { ..self, next: index + 1, indexes: @indexes + [index] }
+}
+
+proof fn low_bits_are_kept(mask: u64, count: Int) {
+  require 0 <= count < 64
+
+  claim every k in 0..64 {
+    has_bit(mask & u64((u64(1) << count) - 1), k) == (k < count and has_bit(mask, k))
+  } by bits
+}
+
+proof fn pick_first(picks: Picks, first: Int, chosen: u64) {
+  require picks.is_complete(), picks.has_left(first, chosen), chosen != 0
+
+  spec after = picks.with_index(first + masks.first_set_bit(chosen))
+  claim after.is_complete() by {
+    unfold picks.is_complete()
+    unfold after.is_complete()
+  }
+
+  claim after.has_left(first, masks.clear_first_set_bit(chosen))
+}
+
+proof fn pick_none(picks: Picks, first: Int) {
+  require picks.is_complete(), picks.has_left(first, 0)
+
+  spec after = Picks { ..picks, next: min(first + 64, picks.row.end) }
+  claim after.is_complete() by {
+    unfold picks.is_complete()
+    unfold after.is_complete()
+  }
+}
+
+proof fn picks_make_a_strip(picks: Picks, strip: Row) {
+  require picks.is_complete(), picks.next == picks.row.end
+  require strip.is_padded(), strip.end == lanes + picks.indexes.size
+  require every at in lanes..strip.end {
+    identical(strip.entry(at), picks.row.entry(picks.indexes[at - lanes]))
+  }
+
+  claim strip.is_strip_of(picks.row, picks.low, picks.high)
+
+  unfold picks.is_complete()
+  unfold strip.is_strip_of(picks.row, picks.low, picks.high)
+  prove strip.is_sorted() or not picks.row.is_sorted()
+  prove every n, index in picks.indexes {
+    identical(strip.entry(lanes + n), picks.row.entry(index))
+  }
+
+  prove every index in picks.indexes { strip.has(picks.row.entry(index)) }
+}
