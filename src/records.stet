@@ -175,8 +175,40 @@ pub inline fn Record.catalog(self) -> u64 { (@high >> 22) & 1 }
 
 pub inline fn Record.digits(self) -> Digits { Digits { first: @low, rest: (@high >> 8) & 0x3fff } }
 
+// Whether every field is in its range.
+pub spec fn Record.is_star(self) -> Bool {
+  opaque
+
+  id = @digits()
+  @ra() < full_turn
+    and @height() <= half_turn
+    and id.is_decimal()
+    and id.leading(Int(id.size())) <= Int.max_value()
+}
+
+// The same as `star`, but with a value for every record.
+pub spec fn Record.decoded(self) -> Star {
+  opaque
+
+  claim if @is_star() {
+    result.ra == @ra()
+      and result.dec == Int(@height()) - quarter_turn
+      and (result.catalog is :b) == (@catalog() == 1)
+  }
+
+  if not @is_star() { return Star { catalog: :a, id: 0, ra: 0, dec: 0 } }
+  Star {
+    catalog: if @catalog() == 1 { :b } else { :a },
+    id: @digits().leading(Int(@digits().size())),
+    ra: Int(@ra()),
+    dec: Int(@height()) - quarter_turn,
+  }
+}
+
 // Only this program writes records, so a field that's out of range is a bug, and panics.
 pub inline fn Record.star(self) -> Star {
+  claim if @is_star() { result == @decoded() }
+
   Star {
     catalog: if @catalog() == 1 { :b } else { :a },
     id: @digits().number(),

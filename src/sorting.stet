@@ -248,6 +248,15 @@ fn Spilled.sort_band(self, _slot: Int, edit keys: [u64]) {
   }
 }
 
+// Returns the first band that may have stars, and the one after the last.
+pub fn Sorter.band_range(self) -> (Int, Int) {
+  claim every band: Int {
+    result.0 <= band < result.1 or @start(band + 1) == @start(band)
+  }
+
+  (@spilled.first_band, @spilled.first_band + @starts.size - 1)
+}
+
 pub fn Sorter.band_size(self, band: Int) -> Size {
   claim result == @start(band + 1) - @start(band)
 

@@ -9,6 +9,7 @@ import ./measures { Limits, to_ticks }
 import ./pairings { Pairings, Status, max_pairings }
 import ./records { Record }
 import ./rows { Row }
+import ./scenes { Scene }
 import ./screening { Field }
 import ./sky { Star, half_turn, quarter_turn }
 import ./sorting { Sorter }
@@ -41,7 +42,8 @@ pub fn Walker.new(bands: Bands, usual_count: Size) -> Walker {
 
 // Passes `visit` the pairings of a tile's own stars in order, a batch at a time.
 pub fn Walker.walk(edit self, sorter: Sorter, tile: Tile, visit: fn(Pairings) fails io.Error) {
-  @window.reset(tile, band => sorter.band_size(band))
+  @window.reset(sorter)
+  scene: ProofOnly<Scene> = proof_only(Scene { sorter, slots: @window.starts })
 
   for band in tile.south - 2..=tile.north + 2 {
     @window.add_band(sorter, band)
@@ -56,7 +58,7 @@ pub fn Walker.walk(edit self, sorter: Sorter, tile: Tile, visit: fn(Pairings) fa
       @screen(band - 1, band - 1 - tile.south)
     }
 
-    if band - 2 >= tile.south { @settle(tile, band - 2, visit) }
+    if band - 2 >= tile.south { @settle(tile, band - 2, scene, visit) }
   }
 }
 
@@ -77,11 +79,17 @@ fn Walker.screen(edit self, band: Band, step: Int) {
   field.screen(edit nearest, edit @window.findings[first..])
 }
 
-fn Walker.settle(edit self, tile: Tile, band: Band, visit: fn(Pairings) fails io.Error) {
+fn Walker.settle(
+  edit self,
+  tile: Tile,
+  band: Band,
+  scene: ProofOnly<Scene>,
+  visit: fn(Pairings) fails io.Error,
+) {
   (band_start, _) = @window.places(band)
-  end = @window.find(band, tile.east)
+  end = band_start + @window.count_west_of(band, tile.east, scene)
   var search = Search {}
-  for first in @window.find(band, tile.west)..end by max_pairings {
+  for first in band_start + @window.count_west_of(band, tile.west, scene)..end by max_pairings {
     count = min(max_pairings, end - first)
     @pairings.count = count
     @pairings.stars.lows[..count].copy_from(@window.lows[first..][..count])
@@ -92,7 +100,7 @@ fn Walker.settle(edit self, tile: Tile, band: Band, visit: fn(Pairings) fails io
     if not pair_up(@window, @window.findings[first..][..count], nearest, edit @pairings) {
       for i in 0..count {
         if @pairings.statuses[i] != unsettled { continue }
-        (counterpart, status) = search.settle(@window, @bands, band, first + i)
+        (counterpart, status) = search.settle(@window, @bands, band, first + i, scene)
         @pairings.counterparts.set(i, @window.record(counterpart))
         @pairings.statuses[i] = u8(Int(status))
       }
@@ -134,6 +142,7 @@ fn Search.settle(
   bands: Bands,
   band: Band,
   place: Size,
+  scene: ProofOnly<Scene>,
 ) -> (Size, Status) {
   star = window.record(place).star()
 
@@ -147,13 +156,16 @@ fn Search.settle(
   half_width = bands.half_width(band)
   for beside in max(band - 1, 0)..min(band + 2, bands.count()) {
     if not bands.is_in_reach(beside, star.dec) { continue }
-    window.each_place(beside, star.ra - half_width, 2 * half_width, other_place => {
-      other = window.record(other_place)
-      if (Int(other.height()) - quarter_turn - star.dec).abs() <= bands.reach() {
-        @nearby.push(other.star())
-        @places.push(other_place)
+    (start, _) = window.places(beside)
+    for (from, to) in window.ranges(beside, star.ra - half_width, 2 * half_width, scene) {
+      for other_place in start + from..start + to {
+        other = window.record(other_place)
+        if (Int(other.height()) - quarter_turn - star.dec).abs() <= bands.reach() {
+          @nearby.push(other.star())
+          @places.push(other_place)
+        }
       }
-    })
+    }
   }
 
   var counterpart = place, status = Status.unmatched

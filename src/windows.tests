@@ -1,3 +1,5 @@
+import ./bands { Bands }
+import ./sizes { Sizes }
 import ./sky { Star, degree }
 
 // There are only twelve positions, so stars often tie, or sit just on a window's edge.
@@ -12,16 +14,16 @@ test "a window holds each star in its range once, across zero too" (
   half_width: HalfWidth,
 ) {
   sorted = hours.sorted()
-  var window = Window {}
-  window.reset(Tile { south: 0, north: 0 }, _ => sorted.size)
-  window.counts[0] = sorted.size
-  for place, at in sorted {
-    window.highs[place] = Record.of(Star { catalog: :b, id: 0, ra: at * hour, dec: 0 }).high
+  window = Window {
+    counts: [sorted.size, 0, 0, 0],
+    highs: sorted.map(at => Record.of(Star { catalog: :b, id: 0, ra: at * hour, dec: 0 }).high),
   }
 
+  _sorter = Sorter.new(Bands { radius: 0 }, Sizes {}, 0)
+  scene: ProofOnly<Scene> = proof_only(Scene { sorter: _sorter, slots: window.starts })
   west = center - half_width
-  var seen = List<Int>()
-  window.each_place(0, west * hour, 2 * half_width * hour, place => seen.push(place))
+  seen = window.ranges(0, west * hour, 2 * half_width * hour, scene)
+    .flat_map(((first, end)) => List.filled_by(end - first, step => first + step))
   expect seen.sorted() == List
     .filled_by(sorted.size, place => place)
     .filter(place => (sorted[place] - west).floor_mod(12) < 2 * half_width)
