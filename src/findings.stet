@@ -91,6 +91,32 @@ pub spec fn Least.has_nearest(self, star: Entry, other: Entry) -> Bool {
     and not other.point.cosine.is_nan()
 }
 
+pub spec fn Least.has_second(self, star: Entry, other: Entry) -> Bool {
+  are_opposite(star, other)
+    and other.tag != @nearest_tag
+    and star.point.measure_to(other.point) <= @second
+    and not other.point.cosine.is_nan()
+}
+
+pub spec fn Least.has_neighbor(self, star: Entry, other: Entry) -> Bool {
+  not are_opposite(star, other)
+    and other.tag != star.tag
+    and star.point.measure_to(other.point) <= @neighbor
+    and not other.point.cosine.is_nan()
+}
+
+// If the nearest were measured again, it would count as the second too.
+pub spec fn Least.may_measure(self, other: Entry) -> Bool {
+  @nearest == far or other.tag != @nearest_tag or other.point.cosine.is_nan()
+}
+
+// Whether any second is the one that it was, or else what was the nearest.
+pub spec fn Least.has_old_second(self, before: Least) -> Bool {
+  @second == far
+    or (@has_same_nearest(before) and identical(@second, before.second))
+    or (@nearest_tag != before.nearest_tag and before.nearest <= @second)
+}
+
 pub spec fn Least.has_same_nearest(self, before: Least) -> Bool {
   @nearest_tag == before.nearest_tag and identical(@nearest, before.nearest)
 }

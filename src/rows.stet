@@ -50,6 +50,14 @@ pub spec fn Row.is_sorted(self) -> Bool {
   }
 }
 
+pub spec fn Row.has_distinct_tags(self) -> Bool {
+  every j in lanes..@end {
+    every i in lanes..j { @entry(i).tag != @entry(j).tag }
+  }
+}
+
+pub spec fn Row.is_valid(self) -> Bool { @is_padded() and @is_sorted() and @has_distinct_tags() }
+
 pub fn Row.new(count: Size) -> Row {
   var row = Row {}
   row.xs.reserve_exact(count)
@@ -206,8 +214,7 @@ pub simd fn Row.take_strip(edit self, row: Row, low: u32, high: u32) {
 pub spec fn Row.is_strip_of(self, row: Row, low: u32, high: u32) -> Bool {
   opaque
 
-  @is_padded()
-    and (@is_sorted() or not row.is_sorted())
+  (@is_valid() or not row.is_valid())
     and (every entry: Entry {
       if @has(entry) { row.has(entry) }
     })
@@ -236,6 +243,10 @@ inline fn Row.choose(self, first: Size, low: u32, high: u32) -> u64 {
 // Returns two ranges of indexes, which have the stars from `west` to `east`, wrapping around at
 // zero. No star is in both, however wide the window is.
 pub fn Row.ranges(self, west: Int, east: Int) -> [(Size, Size); 2] {
+  claim if @is_sorted() {
+    every index in lanes..@end { index < result[0].0 or index >= result[1].1 }
+  }
+
   claim if @is_sorted() {
     every index in lanes..@end {
       if (Int(@entry(index).point.x) - west).floor_mod(turn_ticks) <= east - west {

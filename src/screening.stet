@@ -80,7 +80,7 @@ inline fn Group.measure(edit self, k: masks.Lane16, columns: Columns, index: Siz
 
   claim if (old self).least(k).is_in_order() {
     follows(@least(k), (old self).least(k), @star(k), columns.row)
-      and @least(k).covers(@star(k), columns.row.entry(index))
+      and @has_measured(old self, k, columns.row, index)
   }
 
   point = Point { x: columns.xs[index], y: columns.ys[index], cosine: columns.cosines[index] }
@@ -97,7 +97,7 @@ inline fn Group.measure_lanes(edit self, columns: Columns, first: Size, stride: 
   proved require @is_in_order() and 0 <= stride <= 1
   claim @follows(old self, columns.row) and @is_in_order()
   claim every k in 0..lanes {
-    @covers(k, columns.row, if stride == 0 { first } else { first + k })
+    @has_measured(old self, k, columns.row, if stride == 0 { first } else { first + k })
   }
 
   for k in 0..lanes {
@@ -105,7 +105,12 @@ inline fn Group.measure_lanes(edit self, columns: Columns, first: Size, stride: 
     invariant every lane in k..lanes { identical(@least(lane), (old self).least(lane)) }
     invariant every lane in 0..k {
       follows(@least(lane), (old self).least(lane), @star(lane), columns.row)
-        and @covers(lane, columns.row, if stride == 0 { first } else { first + lane })
+        and @has_measured(
+          old self,
+          lane,
+          columns.row,
+          if stride == 0 { first } else { first + lane },
+        )
     }
 
     @measure(k, columns, first + stride * k)
@@ -113,6 +118,7 @@ inline fn Group.measure_lanes(edit self, columns: Columns, first: Size, stride: 
 }
 
 inline fn Group.measure_range(edit self, columns: Columns, first: Size, end: Size) {
+  spec is_new = (old self).may_measure_range(columns.row, 0, end)
   require end <= columns.xs.size
   proved require @is_in_order()
   claim @follows(old self, columns.row) and @is_in_order()
@@ -120,10 +126,23 @@ inline fn Group.measure_range(edit self, columns: Columns, first: Size, end: Siz
     every index in first..end { @covers(k, columns.row, index) }
   }
 
+  claim if is_new { @seconds_follow(old self, columns.row) }
+  claim if (old self).may_measure_range(columns.row, 0, first) {
+    @may_measure_range(columns.row, 0, first)
+  }
+
   for index in first..end {
     invariant @follows(old self, columns.row) and @is_in_order()
     invariant every k in 0..lanes {
       every done in first..index { @covers(k, columns.row, done) }
+    }
+
+    invariant if is_new {
+      @seconds_follow(old self, columns.row) and @may_measure_range(columns.row, index, end)
+    }
+
+    invariant if (old self).may_measure_range(columns.row, 0, first) {
+      @may_measure_range(columns.row, 0, first)
     }
 
     spec before = self
@@ -141,8 +160,14 @@ inline fn Group.measure_outward(edit self, columns: Columns, first: Size, half_w
     @covers_windows(columns.row, lanes, half_width)
   }
 
+  claim if (old self).may_measure_row(columns.row) { @seconds_follow(old self, columns.row) }
+
   var west = first, east = first
   loop {
+    invariant if (old self).may_measure_row(columns.row) {
+      @seconds_follow(old self, columns.row) and @may_measure_beyond(columns.row, west, east)
+    }
+
     invariant 0 <= west <= first <= east <= columns.xs.size - lanes
     invariant @follows(old self, columns.row) and @is_in_order() and @is_at(columns.row, first)
     invariant every k in 0..lanes {
@@ -165,6 +190,11 @@ inline fn Group.measure_outward(edit self, columns: Columns, first: Size, half_w
     spec middle = self
     @measure_lanes(columns, east, 1)
     proof {
+      if (old self).may_measure_row(columns.row) {
+        step_outward(start, middle, columns.row, last_west, last_east, west)
+        step_outward(middle, self, columns.row, west, last_east, east)
+      }
+
       steps_add_up(old self, start, middle, columns.row)
       steps_add_up(old self, middle, self, columns.row)
     }
@@ -234,6 +264,7 @@ inline fn count_below(xs: [u32], x: u32) -> Int {
 inline fn Group.slide(edit self, columns: Columns, edit window: Window, west: u32, east: u32) {
   proved require @is_in_order()
   claim @follows(old self, columns.row) and @is_in_order()
+  claim if (old self).may_measure_row(columns.row) { @seconds_follow(old self, columns.row) }
   claim if columns.row.is_sorted() and (old window).has_passed_only(columns.row, west) {
     window.has_passed_only(columns.row, west) and @covers_between(columns.row, west, east)
   }
@@ -247,6 +278,7 @@ inline fn Group.slide(edit self, columns: Columns, edit window: Window, west: u3
 inline fn Group.measure_around(edit self, row: Row, west: Int, east: Int) {
   proved require @is_in_order()
   claim @follows(old self, row) and @is_in_order()
+  claim if (old self).may_measure_row(row) { @seconds_follow(old self, row) }
   claim if row.is_sorted() { @covers_between(row, west, east) }
 
   [before_zero, after_zero] = row.ranges(west, east)
@@ -274,27 +306,38 @@ inline fn Group.report(self, limits: Limits, edit nearest: [u32], edit findings:
 // A row, and the stars of the bands on each side that may be inside the radius of one of its own.
 pub data Field { row: read Row, south: read Row, north: read Row, limits: Limits }
 
+pub spec fn share_no_tag(row: Row, other: Row) -> Bool {
+  every one: Entry {
+    every two: Entry {
+      if row.has(one) and other.has(two) { one.tag != two.tag }
+    }
+  }
+}
+
 pub spec fn Field.is_valid(self) -> Bool {
-  @row.is_sorted()
-    and @south.is_sorted()
-    and @north.is_sorted()
-    and @row.is_padded()
-    and @south.is_padded()
-    and @north.is_padded()
+  (@row.is_valid() and @south.is_valid() and @north.is_valid())
+    and (share_no_tag(@row, @south) and share_no_tag(@row, @north) and share_no_tag(@south, @north))
 }
 
 pub spec fn Field.has(self, entry: Entry) -> Bool {
   @row.has(entry) or @south.has(entry) or @north.has(entry)
 }
 
-// These are the least measures to all the stars in the window, and the nearest is to a real star.
-pub spec fn Field.has_least(self, star: Entry, least: Least) -> Bool {
+// Each of the least measures is to one of the field's stars.
+pub spec fn Field.are_real(self, star: Entry, least: Least) -> Bool {
   least.is_in_order()
     and (least.nearest == far
       or any other: Entry { @has(other) and least.has_nearest(star, other) })
-    and every other: Entry {
-      if @has(other) and @limits.is_in_window(star.point, other.point) { least.covers(star, other) }
-    }
+    and (least.second == far or any other: Entry { @has(other) and least.has_second(star, other) })
+    and (least.neighbor == far
+      or any other: Entry { @has(other) and least.has_neighbor(star, other) })
+}
+
+// And no star in the window measures less.
+pub spec fn Field.has_least(self, star: Entry, least: Least) -> Bool {
+  @are_real(star, least) and every other: Entry {
+    if @has(other) and @limits.is_in_window(star.point, other.point) { least.covers(star, other) }
+  }
 }
 
 pub spec fn Field.is_screened(self, star: Entry, nearest: u32, findings: u8) -> Bool {
@@ -351,6 +394,7 @@ pub simd fn Field.screen(self, edit nearest: [u32], edit findings: [u8]) {
       group.slide(above, edit north_window, u32(west), u32(east))
       group.report(limits, edit some_nearest, edit some_findings)
       proof if @is_valid() {
+        each_row_is_new(self, [new, after_row, after_south])
         windows_are_between(new, @row, first, lanes, limits.half_width)
         windows_are_covered(after_south, @south, lanes, west, east, limits.half_width)
         windows_are_covered(group, @north, lanes, west, east, limits.half_width)
@@ -402,6 +446,7 @@ simd fn Field.screen_awkward(self, first: Size, edit nearest: [u32], edit findin
   group.report(limits, edit nearest, edit findings)
   proof if @is_valid() {
     count = last + 1 - first
+    each_row_is_new(self, [new, after_row, after_south])
     windows_are_between(new, row, first, count, limits.half_width)
     windows_are_covered(after_row, row, count, west, east, limits.half_width)
     windows_are_covered(after_south, @south, count, west, east, limits.half_width)

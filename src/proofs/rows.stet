@@ -92,6 +92,7 @@ proof fn picks_make_a_strip(picks: Picks, strip: Row) {
   unfold picks.is_complete()
   unfold strip.is_strip_of(picks.row, picks.low, picks.high)
   prove strip.is_sorted() or not picks.row.is_sorted()
+  prove strip.has_distinct_tags() or not picks.row.has_distinct_tags()
   prove every n, index in picks.indexes {
     identical(strip.entry(lanes + n), picks.row.entry(index))
   }

@@ -16,6 +16,8 @@ spec fn Group.is_in_order(self) -> Bool {
 // Whether `now` could come from `before` by measuring to some of a row.
 spec fn follows(now: Least, before: Least, star: Entry, row: Row) -> Bool {
   now.is_in_order()
+    and (identical(now.neighbor, before.neighbor)
+      or any index in 0..row.end + lanes { now.has_neighbor(star, row.entry(index)) })
     and (every other: Entry {
       if before.covers(star, other) { now.covers(star, other) }
     })
@@ -29,8 +31,44 @@ spec fn Group.follows(self, before: Group, row: Row) -> Bool {
   }
 }
 
+// The same for the second nearest, which also needs that no star was measured twice.
+spec fn second_follows(now: Least, before: Least, star: Entry, row: Row) -> Bool {
+  now.has_old_second(before)
+    or any index in 0..row.end + lanes { now.has_second(star, row.entry(index)) }
+}
+
+spec fn Group.seconds_follow(self, before: Group, row: Row) -> Bool {
+  every k in 0..lanes { second_follows(@least(k), before.least(k), @star(k), row) }
+}
+
+spec fn Group.may_measure(self, k: masks.Lane16, row: Row, index: Int) -> Bool {
+  index < 0 or index >= row.end + lanes or @least(k).may_measure(row.entry(index))
+}
+
+spec fn Group.may_measure_range(self, row: Row, first: Int, end: Int) -> Bool {
+  row.is_valid() and every k in 0..lanes {
+    every index in first..end { @may_measure(k, row, index) }
+  }
+}
+
+spec fn Group.may_measure_row(self, row: Row) -> Bool {
+  @may_measure_range(row, 0, row.end + lanes)
+}
+
 spec fn Group.covers(self, k: masks.Lane16, row: Row, index: Int) -> Bool {
   @least(k).covers(@star(k), row.entry(index))
+}
+
+// What measuring from star `k` to one star of the row does.
+spec fn Group.has_measured(self, before: Group, k: masks.Lane16, row: Row, index: Int) -> Bool {
+  has_measured(@least(k), before.least(k), @star(k), row, index)
+}
+
+spec fn has_measured(now: Least, before: Least, star: Entry, row: Row, index: Int) -> Bool {
+  0 <= index < row.end + lanes
+    and now.covers(star, row.entry(index))
+    and (now.has_same_nearest(before) or now.has_nearest(star, row.entry(index)))
+    and (second_follows(now, before, star, row) or not before.may_measure(row.entry(index)))
 }
 
 spec fn Group.covers_between(self, row: Row, west: Int, east: Int) -> Bool {
@@ -72,6 +110,10 @@ proof fn steps_add_up(first: Group, second: Group, third: Group, row: Row) {
   require second.follows(first, row), third.follows(second, row)
 
   claim third.follows(first, row)
+  claim if second.seconds_follow(first, row) and third.seconds_follow(second, row) {
+    third.seconds_follow(first, row)
+  }
+
   claim every k in 0..lanes {
     every index: Int {
       if second.covers(k, row, index) { third.covers(k, row, index) }
@@ -143,6 +185,9 @@ proof fn three_rows_are_enough(
     stages[2].covers_windows(field.south, count, field.limits.half_width)
   require stages[3].follows(stages[2], field.north),
     stages[3].covers_windows(field.north, count, field.limits.half_width)
+  require stages[1].seconds_follow(stages[0], field.row),
+    stages[2].seconds_follow(stages[1], field.south),
+    stages[3].seconds_follow(stages[2], field.north)
   require stages[3].has_report(field.limits, nearest, findings)
 
   claim every k in 0..count {
@@ -178,6 +223,78 @@ proof fn one_lane(field: Field, star: Entry, first: Least, second: Least, third:
     covers_window(second, star, field.south, field.limits)
   require follows(third, second, star, field.north),
     covers_window(third, star, field.north, field.limits)
+  require second_follows(first, Least {}, star, field.row),
+    second_follows(second, first, star, field.south),
+    second_follows(third, second, star, field.north)
 
   claim field.has_least(star, third)
+
+  stays_real(field, star, field.row, Least {}, first)
+  stays_real(field, star, field.south, first, second)
+  stays_real(field, star, field.north, second, third)
+}
+
+proof fn stays_real(field: Field, star: Entry, row: Row, before: Least, now: Least) {
+  require row.is_padded(),
+    every entry: Entry {
+      if row.has(entry) { field.has(entry) }
+    }
+
+  require field.are_real(star, before),
+    follows(now, before, star, row),
+    second_follows(now, before, star, row)
+
+  claim field.are_real(star, now)
+
+  prove every index in 0..row.end + lanes {
+    row.entry(index).point.cosine.is_nan() or field.has(row.entry(index))
+  }
+}
+
+proof fn each_row_is_new(field: Field, stages: [Group; 3]) {
+  require field.is_valid(), stages[0].is_new()
+  require stages[1].follows(stages[0], field.row), stages[2].follows(stages[1], field.south)
+
+  claim stages[0].may_measure_row(field.row)
+  claim stages[1].may_measure_row(field.south)
+  claim stages[2].may_measure_row(field.north)
+
+  stays_new(stages[0], stages[1], field.row, field.south)
+  stays_new(stages[0], stages[1], field.row, field.north)
+  stays_new(stages[1], stages[2], field.south, field.north)
+}
+
+proof fn stays_new(before: Group, group: Group, row: Row, next: Row) {
+  require row.is_padded(),
+    share_no_tag(row, next),
+    before.may_measure_row(next),
+    group.follows(before, row)
+
+  claim group.may_measure_row(next)
+
+  prove every index in 0..row.end + lanes {
+    row.entry(index).point.cosine.is_nan() or row.has(row.entry(index))
+  }
+
+  prove every index in 0..next.end + lanes {
+    next.entry(index).point.cosine.is_nan() or next.has(next.entry(index))
+  }
+}
+
+spec fn Group.may_measure_beyond(self, row: Row, west: Int, east: Int) -> Bool {
+  every k in 0..lanes {
+    every index: Int { west + k <= index <= east + k or @may_measure(k, row, index) }
+  }
+}
+
+// A step is to the next star on one side, or else stays in the padding.
+proof fn step_outward(before: Group, group: Group, row: Row, west: Size, east: Size, next: Size) {
+  require row.is_valid(), before.may_measure_beyond(row, west, east), west <= east <= row.end
+  require next == max(west - 1, 0) or next == min(east + 1, row.end)
+  require every k in 0..lanes { group.has_measured(before, k, row, next + k) }
+
+  claim group.seconds_follow(before, row)
+  claim group.may_measure_beyond(row, min(west, next), max(east, next))
+
+  prove every k in 0..lanes { before.may_measure(k, row, next + k) }
 }
