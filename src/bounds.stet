@@ -2,7 +2,7 @@
 // these are only tested, at their worst cases, in bounds.tests. The program never calls them.
 import ./bands { Bands }
 import ./measures { Limits, Point, far, to_ticks }
-import ./sky { Ra, Star, half_turn, ra_gap, separation, separation_within }
+import ./sky { Ra, Star, full_turn, half_turn, ra_gap, separation, separation_within }
 
 // Each of the four tests below returns true, for all stars.
 pub spec fn bounds_hold(bands: Bands) -> Bool {
@@ -10,13 +10,14 @@ pub spec fn bounds_hold(bands: Bands) -> Bool {
 
   every star: Star {
     every second: Star {
-      every third: Star { try_bounds(bands, star, second, third) == true }
+      every third: Star {
+        try_bounds(bands, star, second, third) returns _ and try_bounds(bands, star, second, third)
+      }
     }
   }
 }
 
-// To a proof, this is none if it panics.
-fn try_bounds(bands: Bands, star: Star, second: Star, third: Star) -> Bool? {
+fn try_bounds(bands: Bands, star: Star, second: Star, third: Star) -> Bool {
   ticks_keep_order(star.ra, second.ra)
     and limits_are_safe(bands, star, second)
     and margin_is_safe(bands, star, second, third)
@@ -32,8 +33,9 @@ pub fn ticks_keep_order(one: Ra, other: Ra) -> Bool {
 pub fn limits_are_safe(bands: Bands, star: Star, other: Star) -> Bool {
   limits = Limits.new(bands, bands.band_of(star.dec))
   (from, to) = (Point.of(star), Point.of(other))
+  if not (limits.inside <= limits.outside < far) { return false }
   if separation(star, other) <= bands.radius {
-    limits.is_in_window(from, to) and from.measure_to(to) <= limits.outside < far
+    limits.is_in_window(from, to) and from.measure_to(to) <= limits.outside
   } else {
     from.measure_to(to) >= limits.inside
   }
@@ -55,4 +57,44 @@ pub fn width_is_enough(bands: Bands, star: Star, counterpart: Star, rival: Star)
   if width == half_turn or separation(star, counterpart) > bands.radius { return true }
   ra_gap(star, counterpart) < width
     and (ra_gap(star, rival) < width or separation(counterpart, rival) > bands.radius)
+}
+
+// Whether `other` is in the patch of sky that's searched around a star.
+pub spec fn is_in_reach(bands: Bands, star: Star, other: Star, half_width: Int) -> Bool {
+  (other.dec - star.dec).abs() <= bands.reach()
+    and (other.ra - (star.ra - half_width)).floor_mod(full_turn) < 2 * half_width
+}
+
+// That patch has all that can affect the star's line: its counterparts, and the stars around them.
+pub proof fn two_steps_are_in_reach(bands: Bands, star: Star, counterpart: Star, rival: Star) {
+  require bounds_hold(bands), separation_within(star, counterpart, bands.radius) is not none
+
+  spec half_width = bands.half_width(bands.band_of(star.dec))
+  claim is_in_reach(bands, star, counterpart, half_width)
+  claim separation_within(counterpart, rival, bands.radius) is none
+    or is_in_reach(bands, star, rival, half_width)
+
+  unfold bounds_hold(bands)
+  prove try_bounds(bands, star, counterpart, rival)
+  prove try_bounds(bands, counterpart, rival, rival)
+  prove width_is_enough(bands, star, counterpart, rival)
+}
+
+pub proof fn only_positions_count(bands: Bands, star: Star, twin: Star, other: Star) {
+  require bounds_hold(bands), star.ra == twin.ra, star.dec == twin.dec
+
+  claim separation_within(star, other, bands.radius) == separation_within(twin, other, bands.radius)
+
+  unfold bounds_hold(bands)
+  prove try_bounds(bands, star, other, other) and try_bounds(bands, twin, other, other)
+  prove separation(star, other) == separation(twin, other) by { unfold separation }
+}
+
+pub proof fn distance_test_returns(bands: Bands, star: Star, other: Star) {
+  require bounds_hold(bands)
+
+  claim separation_within(star, other, bands.radius) returns _
+
+  unfold bounds_hold(bands)
+  prove try_bounds(bands, star, other, other) returns _
 }

@@ -158,5 +158,5 @@ test "a band's half width is enough for two steps of the radius" (seed: Int) {
 }
 
 test "the bounds hold for any stars" (radius: Arc, star: Star, second: Star, third: Star) {
-  expect try_bounds(Bands { radius }, star, second, third) == true
+  expect try_bounds(Bands { radius }, star, second, third)
 }

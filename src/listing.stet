@@ -69,6 +69,8 @@ pub fn print(spill: Spill, piles: [Pile], bands: Bands, sizes: Sizes) {
       var sorter = Sorter.new(bands, sizes, usual_count)
       var walker = Walker.new(bands, usual_count), formatter = Formatter.new()
       while Queue.start_tile() is some(tile) {
+        invariant walker.bands == sorter.bands()
+
         var id = ChunkId { tile, number: 0 }, out = wait_for_buffer(id)
         sorter.load(spill, piles[tile])
         walker.walk(sorter, piles[tile].tile, pairings => {

@@ -9,7 +9,7 @@ pub type Quality =
 pub data Match { counterpart: Star, separation: Arc, quality: Quality }
 
 // The number of a catalog's stars that are inside the radius. It includes `center`, if that's one.
-spec fn count_around(center: Star, catalog: Catalog, stars: [Star], radius: Arc) -> Int {
+pub spec fn count_around(center: Star, catalog: Catalog, stars: [Star], radius: Arc) -> Int {
   stars.count(
     star => star.catalog == catalog and separation_within(center, star, radius) is not none
   )

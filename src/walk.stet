@@ -11,15 +11,15 @@ import ./records { Record }
 import ./rows { Row }
 import ./scenes { Scene }
 import ./screening { Field }
-import ./sky { Star, half_turn, quarter_turn }
+import ./searching { Search }
+import ./sky { half_turn, quarter_turn }
 import ./sorting { Sorter }
 import ./tiles { Tile }
-import ./verdicts { find_match }
 import ./windows { Window }
 
 // It keeps its buffers from one tile to the next.
 pub type Walker {
-  bands: Bands,
+  pub readonly bands: Bands,
   window: Window,
   rows: List<Row>,  // The last three bands that were sorted.
   south_strip: Row,
@@ -42,6 +42,9 @@ pub fn Walker.new(bands: Bands, usual_count: Size) -> Walker {
 
 // Passes `visit` the pairings of a tile's own stars in order, a batch at a time.
 pub fn Walker.walk(edit self, sorter: Sorter, tile: Tile, visit: fn(Pairings) fails io.Error) {
+  proved require @bands == sorter.bands()
+  claim @bands == old @bands
+
   @window.reset(sorter)
   scene: ProofOnly<Scene> = proof_only(Scene { sorter, slots: @window.starts })
 
@@ -86,9 +89,11 @@ fn Walker.settle(
   scene: ProofOnly<Scene>,
   visit: fn(Pairings) fails io.Error,
 ) {
+  proved require @bands == scene.bands()
+
   (band_start, _) = @window.places(band)
   end = band_start + @window.count_west_of(band, tile.east, scene)
-  var search = Search {}
+  var search = Search.new()
   for first in band_start + @window.count_west_of(band, tile.west, scene)..end by max_pairings {
     count = min(max_pairings, end - first)
     @pairings.count = count
@@ -100,7 +105,7 @@ fn Walker.settle(
     if not pair_up(@window, @window.findings[first..][..count], nearest, edit @pairings) {
       for i in 0..count {
         if @pairings.statuses[i] != unsettled { continue }
-        (counterpart, status) = search.settle(@window, @bands, band, first + i, scene)
+        (counterpart, status) = search.settle(@window, @bands, first + i, scene)
         @pairings.counterparts.set(i, @window.record(counterpart))
         @pairings.statuses[i] = u8(Int(status))
       }
@@ -130,54 +135,4 @@ simd fn pair_up(window: Window, findings: [u8], nearest: [u32], edit pairings: P
   }
 
   all_statuses & unsettled == 0
-}
-
-// Settles a star that the screening was unsure of, with the exact distance test.
-type Search { nearby: List<Star> = [], places: List<Size> = [], last: (Star, Size, Status)? = none }
-
-// Returns the place of the star's counterpart, and its status.
-fn Search.settle(
-  edit self,
-  window: Window,
-  bands: Bands,
-  band: Band,
-  place: Size,
-  scene: ProofOnly<Scene>,
-) -> (Size, Status) {
-  star = window.record(place).star()
-
-  // A match doesn't depend on the star's own id, so one search does for all the rows at a position.
-  if @last is some((before, counterpart, status)) and star == Star { ..before, id: star.id } {
-    return (if status is :unmatched { place } else { counterpart }, status)
-  }
-
-  @nearby.clear()
-  @places.clear()
-  half_width = bands.half_width(band)
-  for beside in max(band - 1, 0)..min(band + 2, bands.count()) {
-    if not bands.is_in_reach(beside, star.dec) { continue }
-    (start, _) = window.places(beside)
-    for (from, to) in window.ranges(beside, star.ra - half_width, 2 * half_width, scene) {
-      for other_place in start + from..start + to {
-        other = window.record(other_place)
-        if (Int(other.height()) - quarter_turn - star.dec).abs() <= bands.reach() {
-          @nearby.push(other.star())
-          @places.push(other_place)
-        }
-      }
-    }
-  }
-
-  var counterpart = place, status = Status.unmatched
-  if find_match(star, @nearby, bands.radius) is some(found) {
-    counterpart = @places[@nearby.find(found.counterpart) else never]
-    status = match found.quality {
-      :unambiguous => :unambiguous
-      :crowded => :crowded
-      :ambiguous => :ambiguous
-    }
-  }
-
-  @last = (star, counterpart, status)
-  (counterpart, status)
 }

@@ -8,7 +8,7 @@ import ./catalogs
 import ./matching
 import ./sizes { Sizes }
 import ./made_up { scatter }
-import ./sky { Arc, Catalog, Dec, arcsecond, degree, full_turn, half_turn, quarter_turn }
+import ./sky { Arc, Catalog, Dec, Star, arcsecond, degree, full_turn, half_turn, quarter_turn }
 
 with Fs, Disk, FileInfo, FileControl = FakeDisk.new(), Env = FakeEnv.new()
 with Stdout, Console = FakeStdout.new()
