@@ -4,7 +4,7 @@ import ./bands { Bands }
 import ./measures { Limits, Point, far, to_ticks }
 import ./sky { Ra, Star, full_turn, half_turn, ra_gap, separation, separation_within }
 
-// Each of the four tests below returns true, for all stars.
+// A star is no distance from itself, and each of the four tests below returns true, for all stars.
 pub spec fn bounds_hold(bands: Bands) -> Bool {
   opaque
 
@@ -18,7 +18,8 @@ pub spec fn bounds_hold(bands: Bands) -> Bool {
 }
 
 fn try_bounds(bands: Bands, star: Star, second: Star, third: Star) -> Bool {
-  ticks_keep_order(star.ra, second.ra)
+  separation(star, star) == 0
+    and ticks_keep_order(star.ra, second.ra)
     and limits_are_safe(bands, star, second)
     and margin_is_safe(bands, star, second, third)
     and width_is_enough(bands, star, second, third)
@@ -97,4 +98,53 @@ pub proof fn distance_test_returns(bands: Bands, star: Star, other: Star) {
 
   unfold bounds_hold(bands)
   prove try_bounds(bands, star, other, other) returns _
+}
+
+pub proof fn ticks_are_in_order(bands: Bands, one: Int, other: Int) {
+  require bounds_hold(bands), 0 <= one <= other < full_turn
+
+  claim to_ticks(u64(one)) <= to_ticks(u64(other))
+
+  star = Star { catalog: :a, id: 0, ra: one, dec: 0 }
+  unfold bounds_hold(bands)
+  prove try_bounds(bands, star, Star { ..star, ra: other }, star)
+}
+
+pub proof fn measure_is_within_limits(bands: Bands, limits: Limits, star: Star, other: Star) {
+  require bounds_hold(bands), identical(limits, Limits.new(bands, bands.band_of(star.dec)))
+
+  spec measure = Point.of(star).measure_to(Point.of(other))
+  claim limits.inside <= limits.outside < far
+    and separation_within(star, star, bands.radius) is not none
+  claim if separation_within(star, other, bands.radius) is none {
+    measure >= limits.inside
+  } else {
+    measure <= limits.outside and limits.is_in_window(Point.of(star), Point.of(other))
+  }
+
+  unfold bounds_hold(bands)
+  prove try_bounds(bands, star, other, other)
+  prove limits_are_safe(bands, star, other)
+}
+
+pub proof fn clearly_beyond_is_further(
+  bands: Bands,
+  limits: Limits,
+  star: Star,
+  near: Star,
+  other: Star,
+) {
+  spec from = Point.of(star)
+
+  require bounds_hold(bands), identical(limits, Limits.new(bands, bands.band_of(star.dec)))
+  require from.measure_to(Point.of(other)) > limits.clearly_beyond(from.measure_to(Point.of(near)))
+
+  claim if separation_within(star, near, bands.radius) is some(least)
+      and separation_within(star, other, bands.radius) is some(arc) {
+    least < arc
+  }
+
+  unfold bounds_hold(bands)
+  prove try_bounds(bands, star, near, other)
+  prove margin_is_safe(bands, star, near, other)
 }

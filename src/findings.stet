@@ -13,6 +13,23 @@ const shared_findings: u8 = 15
 const no_counterpart: u32 = 16
 const unsure_of_nearest: u32 = 32
 
+// Whether findings fit a star that has a counterpart, has two, or has a neighbor, as these say.
+pub spec fn are_true(findings: u8, has_one: Bool, has_two: Bool, has_neighbor: Bool) -> Bool {
+  opaque
+
+  claim if findings == nothing_known { result }
+
+  bits = u32(findings)
+  (not has_one or bits & no_counterpart == 0)
+    and (if has_two { bits & maybe_two_counterparts != 0 } else { bits & two_counterparts == 0 })
+    and (if has_neighbor { bits & maybe_neighbor != 0 } else { bits & neighbor == 0 })
+}
+
+// Whether they say that the star's nearest counterpart was found.
+pub spec fn is_sure(findings: u8) -> Bool {
+  u32(findings) & (no_counterpart | unsure_of_nearest) == 0
+}
+
 table status_for_bits(
   is_unsure: Bool,
   is_alone: Bool,
@@ -153,15 +170,37 @@ pub inline fn Least.after(self, star: Entry, other: Entry) -> Least {
 }
 
 pub inline fn Least.findings(self, limits: Limits) -> u8 {
-  is_sure = (@nearest < limits.inside) & (@second > limits.clearly_beyond(@nearest))
+  claim if is_sure(result) {
+    @nearest < limits.inside and @second > limits.clearly_beyond(@nearest)
+  }
+
+  is_clear = (@nearest < limits.inside) & (@second > limits.clearly_beyond(@nearest))
   u8.wrap(
     bit_if(@second < limits.inside, two_counterparts)
       | bit_if(@second <= limits.outside, maybe_two_counterparts)
       | bit_if(@neighbor < limits.inside, neighbor)
       | bit_if(@neighbor <= limits.outside, maybe_neighbor)
       | bit_if(@nearest > limits.outside, no_counterpart)
-      | bit_if(not is_sure, unsure_of_nearest)
+      | bit_if(not is_clear, unsure_of_nearest)
   )
+}
+
+pub proof fn comparisons_make_findings(
+  least: Least,
+  limits: Limits,
+  has_one: Bool,
+  has_two: Bool,
+  has_neighbor: Bool,
+) {
+  require not has_one or least.nearest <= limits.outside
+  require if has_two { least.second <= limits.outside } else { not (least.second < limits.inside) }
+  require if has_neighbor {
+    least.neighbor <= limits.outside
+  } else {
+    not (least.neighbor < limits.inside)
+  }
+
+  claim are_true(least.findings(limits), has_one, has_two, has_neighbor)
 }
 
 inline fn bit_if(is_set: Bool, bit: u32) -> u32 {

@@ -5,14 +5,11 @@
 import io
 import ./bands { Band, Bands }
 import ./findings { status_of, unsettled }
-import ./measures { Limits, to_ticks }
 import ./pairings { Pairings, Status, max_pairings }
 import ./records { Record }
-import ./rows { Row }
 import ./scenes { Scene }
-import ./screening { Field }
+import ./screeners { Screener }
 import ./searching { Search }
-import ./sky { half_turn, quarter_turn }
 import ./sorting { Sorter }
 import ./tiles { Tile }
 import ./windows { Window }
@@ -21,23 +18,14 @@ import ./windows { Window }
 pub type Walker {
   pub readonly bands: Bands,
   window: Window,
-  rows: List<Row>,  // The last three bands that were sorted.
-  south_strip: Row,
-  north_strip: Row,
-  nearest: List<List<u32>> = [[], []],  // For the last two that were screened.
+  screener: Screener,
   pairings: Pairings = Pairings {},
 }
 
 // Room is set aside for tiles of `usual_count` stars. A larger one makes the lists grow.
 pub fn Walker.new(bands: Bands, usual_count: Size) -> Walker {
   band_size = usual_count / 4
-  Walker {
-    bands,
-    window: Window.new(band_size),
-    rows: List.filled_by(3, _ => Row.new(band_size)),
-    south_strip: Row.new(band_size),
-    north_strip: Row.new(band_size),
-  }
+  Walker { bands, window: Window.new(band_size), screener: Screener.new(band_size) }
 }
 
 // Passes `visit` the pairings of a tile's own stars in order, a batch at a time.
@@ -46,40 +34,18 @@ pub fn Walker.walk(edit self, sorter: Sorter, tile: Tile, visit: fn(Pairings) fa
   claim @bands == old @bands
 
   @window.reset(sorter)
+  @screener.reset(@window, tile.south)
   scene: ProofOnly<Scene> = proof_only(Scene { sorter, slots: @window.starts })
 
   for band in tile.south - 2..=tile.north + 2 {
     @window.add_band(sorter, band)
-    (first, end) = @window.places(band)
-    @rows[(band - tile.south).floor_mod(3)].set(
-      first,
-      end - first,
-      @window.middles[first..],
-      @window.highs[first..],
-    )
+    @screener.add_row(@window, band, scene)
     if band >= tile.south and sorter.band_size(band - 1) > 0 {
-      @screen(band - 1, band - 1 - tile.south)
+      @screener.screen(@window, @bands, band - 1, scene)
     }
 
     if band - 2 >= tile.south { @settle(tile, band - 2, scene, visit) }
   }
-}
-
-// `step` counts bands from the tile's first, so that a tile of one band always uses the same row.
-fn Walker.screen(edit self, band: Band, step: Int) {
-  // Only the near edge of a neighboring band can be inside a star's radius.
-  bottom = @bands.south_edge(band) + quarter_turn
-  low = to_ticks(u64(max(bottom - @bands.inner_reach(), 0)))
-  high = to_ticks(u64(min(bottom + @bands.height() + @bands.inner_reach(), half_turn)))
-  @south_strip.take_strip(@rows[(step - 1).floor_mod(3)], low, high)
-  @north_strip.take_strip(@rows[(step + 1) % 3], low, high)
-
-  row = @rows[step.floor_mod(3)]
-  edit nearest = @nearest[step.floor_mod(2)]
-  nearest.grow_to(row.end, 0)
-  (first, _) = @window.places(band)
-  field = Field { row, south: @south_strip, north: @north_strip, limits: Limits.new(@bands, band) }
-  field.screen(edit nearest, edit @window.findings[first..])
 }
 
 fn Walker.settle(
@@ -101,8 +67,14 @@ fn Walker.settle(
     @pairings.stars.middles[..count].copy_from(@window.middles[first..][..count])
     @pairings.stars.highs[..count].copy_from(@window.highs[first..][..count])
 
-    nearest = @nearest[(band - tile.south) % 2][first - band_start..][..count]
-    if not pair_up(@window, @window.findings[first..][..count], nearest, edit @pairings) {
+    nearest = @screener.nearest[(band - tile.south) % 2][first - band_start..][..count]
+    if not pair_up(
+      @window,
+      @screener.findings,
+      @screener.findings[first..][..count],
+      nearest,
+      edit @pairings,
+    ) {
       for i in 0..count {
         if @pairings.statuses[i] != unsettled { continue }
         (counterpart, status) = search.settle(@window, @bands, first + i, scene)
@@ -116,12 +88,18 @@ fn Walker.settle(
 }
 
 // Returns whether the findings settled every star.
-simd fn pair_up(window: Window, findings: [u8], nearest: [u32], edit pairings: Pairings) -> Bool {
+simd fn pair_up(
+  window: Window,
+  all: [u8],
+  findings: [u8],
+  nearest: [u32],
+  edit pairings: Pairings,
+) -> Bool {
   require findings.size == nearest.size, nearest.size <= max_pairings
 
   size = window.starts[4]
   (lows, middles, highs) = (window.lows[..size], window.middles[..size], window.highs[..size])
-  all_findings = window.findings[..size]
+  all_findings = all[..size]
   var all_statuses: u8 = 0
   for i, place in nearest {
     status = status_of(findings[i], all_findings[place])

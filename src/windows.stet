@@ -12,7 +12,6 @@ pub data Window {
   lows: List<u64> = [],
   middles: List<u32> = [],
   highs: List<u64> = [],
-  findings: List<u8> = [],  // What the screening found around each star.
 }
 
 pub fn Window.new(band_size: Size) -> Window {
@@ -20,7 +19,6 @@ pub fn Window.new(band_size: Size) -> Window {
   window.lows.reserve_exact(4 * band_size)
   window.middles.reserve_exact(4 * band_size)
   window.highs.reserve_exact(4 * band_size)
-  window.findings.reserve_exact(4 * band_size)
   window
 }
 
@@ -84,7 +82,6 @@ pub fn Window.reset(edit self, sorter: Sorter) {
   @lows.grow_to(@starts[4], 0)
   @middles.grow_to(@starts[4], 0)
   @highs.grow_to(@starts[4], 0)
-  @findings.grow_to(@starts[4], 0)
 }
 
 // Returns a band's places, from the first up to but not including the second.
@@ -97,7 +94,7 @@ pub fn Window.places(self, band: Int) -> (Size, Size) {
 pub fn Window.add_band(edit self, sorter: Sorter, band: Int) {
   spec scene = Scene { sorter, slots: old @starts }
   proved require band.abs() < 1 << 31
-  claim @starts == old @starts and @findings == old @findings
+  claim @starts == old @starts
   claim if scene.is_valid() { @holds(scene, band) }
   claim every other in band - 3..band {
     if (old self).holds(scene, other) { @holds(scene, other) }
