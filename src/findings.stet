@@ -77,6 +77,51 @@ pub inline fn status_of(own: u8, counterpart: u8) -> u8 {
   statuses[own | (counterpart & shared_findings)]
 }
 
+// If two stars' findings are true, a status that they settle is the one in README.md's table.
+pub proof fn settled_status_is_true(
+  own: u8,
+  other: u8,
+  has_one: [Bool; 2],
+  has_two: [Bool; 2],
+  has_neighbor: [Bool; 2],
+) {
+  require are_true(own, has_one[0], has_two[0], has_neighbor[0]), status_of(own, other) != unsettled
+
+  spec status = status_of(own, other)
+  claim if status == Int(Status.unmatched) { not has_one[0] } else { is_sure(own) }
+  claim if status != Int(Status.unmatched)
+      and are_true(other, has_one[1], has_two[1], has_neighbor[1]) {
+    status == Int(
+      if has_two[0] or has_two[1] {
+        Status.ambiguous
+      } else if has_neighbor[0] or has_neighbor[1] {
+        Status.crowded
+      } else {
+        Status.unambiguous
+      }
+    )
+  }
+
+  unfold are_true(own, has_one[0], has_two[0], has_neighbor[0])
+  unfold are_true(other, has_one[1], has_two[1], has_neighbor[1])
+  table_facts(own | (other & shared_findings))
+  prove every n in 0..6 {
+    (u32(own | (other & shared_findings)) & (1 << n) != 0)
+      == (u32(own) & (1 << n) != 0 or (n < 4 and u32(other) & (1 << n) != 0))
+  } by bits
+}
+
+proof fn table_facts(index: u8) {
+  spec bits = u32(index)
+  claim match statuses[index] {
+    0 => is_sure(index) and bits & maybe_two_counterparts == 0 and bits & maybe_neighbor == 0
+    1 => is_sure(index) and bits & maybe_two_counterparts == 0 and bits & neighbor != 0
+    2 => is_sure(index) and bits & two_counterparts != 0
+    3 => bits & no_counterpart != 0
+    else => statuses[index] == unsettled
+  }
+}
+
 // The least measures from one star so far.
 pub data Least {
   nearest_tag: u32 = 0,

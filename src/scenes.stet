@@ -63,6 +63,7 @@ pub proof fn band_facts(scene: Scene, band: Int) {
   require scene.is_valid(), band.abs() < 1 << 32
 
   claim 0 <= scene.start(band) <= scene.start(band + 1) <= scene.size()
+  claim every rank in 0..scene.size() { (scene.band(rank) < band) == (rank < scene.start(band)) }
   claim scene.slot_start(band) + scene.band_size(band) + lanes
     <= scene.slot_end(band)
     <= scene.slots[4]

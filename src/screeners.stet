@@ -93,7 +93,7 @@ pub fn Screener.add_row(edit self, window: Window, band: Int, _scene: ProofOnly<
     if (old self).has_row(_scene, other) { @has_row(_scene, other) }
   }
 
-  claim identical(self, Screener { ..old self, rows: @rows })
+  claim @first_band == old @first_band and @keeps_earlier_bands(old self, _scene, band - 1)
 
   (first, end) = window.places(band)
   edit row = @rows[(band - @first_band).floor_mod(3)]

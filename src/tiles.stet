@@ -7,6 +7,7 @@ import ./sky { Dec, Ra, full_turn }
 
 // The bands from `south` to `north`, from `west` up to but not including `east`.
 pub data Tile { south: Band, north: Band, west: Int = 0, east: Int = full_turn }
+  where south <= north, 0 <= west < east <= full_turn
 
 pub fn whole_sky(bands: Bands) -> Tile { Tile { south: 0, north: bands.count() - 1 } }
 
