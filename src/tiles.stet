@@ -2,18 +2,40 @@
 //
 // A tile is a run of whole bands, or part of one band. Besides its own stars, it's given a copy of
 // every star that's in reach of them, so a star near an edge goes to two or three tiles.
+part proofs/tiles
+
 import ./bands { Band, BandFinder, Bands }
-import ./sky { Dec, Ra, full_turn }
+import ./bounds
+import ./sky { Dec, Ra, Star, full_turn, half_turn, quarter_turn }
 
 // The bands from `south` to `north`, from `west` up to but not including `east`.
 pub data Tile { south: Band, north: Band, west: Int = 0, east: Int = full_turn }
-  where south <= north, 0 <= west < east <= full_turn
+  where south <= north, 0 <= west < east <= full_turn, south == north or east - west == full_turn
 
-pub fn whole_sky(bands: Bands) -> Tile { Tile { south: 0, north: bands.count() - 1 } }
+pub fn whole_sky(bands: Bands) -> Tile {
+  claim every star: Star { result.owns(bands.band_of(star.dec), star.ra) }
+
+  Tile { south: 0, north: bands.count() - 1 }
+}
 
 // Whether a star is the tile's to list.
 pub fn Tile.owns(self, band: Band, ra: Ra) -> Bool {
   @south <= band <= @north and @west <= ra < @east
+}
+
+// Whether `other` is in reach of one of the tile's own stars, and so may affect its line.
+pub spec fn Tile.needs(self, bands: Bands, star: Star, other: Star) -> Bool {
+  band = bands.band_of(star.dec)
+  @owns(band, star.ra) and bounds.is_in_reach(bands, star, other, bands.half_width(band))
+}
+
+pub spec fn count_owners(tiles: [Tile], band: Band, ra: Ra) -> Int {
+  tiles.count(tile => tile.owns(band, ra))
+}
+
+// Whether no star is in reach of both ends, unless they meet. That's so of any piece of a band.
+fn Tile.has_distinct_ends(self, reach: Int) -> Bool {
+  @east - @west == full_turn or reach <= (full_turn - (@east - @west)) / 2
 }
 
 const max_columns = 4096
@@ -21,7 +43,7 @@ const max_columns = 4096
 // The places where a tile may be cut. Its slices are its bands, or columns if it has just one band.
 // A star's offset is how far north or east it is of the tile's start.
 pub type Slices {
-  tile: Tile,
+  pub readonly tile: Tile,
   finder: BandFinder,
   are_columns: Bool,
   origin: Int,
@@ -29,6 +51,18 @@ pub type Slices {
   reach: Int,  // How far apart two offsets can be, if one of the stars affects the other.
   pub readonly count: Size,
 } where width > 0, count > 0
+  claim @reach >= 0 and @are_columns == (@tile.south == @tile.north)
+  claim if @are_columns {
+    @origin == @tile.west
+      and @width >= 2 * @reach
+      and (@count == 1
+        or (@count * @width <= @tile.east - @tile.west and @tile.has_distinct_ends(@reach)))
+  } else {
+    @origin == @finder.bands.south_edge(@tile.south)
+      and @width == @finder.bands.height()
+      and @reach == @finder.bands.reach()
+      and @count == @tile.north - @tile.south + 1
+  }
 
 pub fn Slices.new(tile: Tile, bands: Bands) -> Slices {
   if tile.south < tile.north {
@@ -55,7 +89,7 @@ pub fn Slices.new(tile: Tile, bands: Bands) -> Slices {
     origin: tile.west,
     width,
     reach,
-    count: max(extent / width, 1),
+    count: if tile.has_distinct_ends(reach) { max(extent / width, 1) } else { 1 },
   }
 }
 
@@ -74,6 +108,8 @@ pub inline fn Slices.index_of(self, ra: Ra, dec: Dec) -> Size { @at(@offset(ra, 
 
 // Returns the tile that's made of the slices from `first` up to but not including `end`.
 fn Slices.joined(self, first: Size, end: Size) -> Tile {
+  claim @is_joined(result, first, end)
+
   if not @are_columns {
     return Tile { south: @tile.south + first, north: @tile.south + end - 1 }
   }
@@ -84,46 +120,127 @@ fn Slices.joined(self, first: Size, end: Size) -> Tile {
 
 // A tile that's been cut into smaller ones.
 pub type Layout {
-  slices: Slices,
-  pub readonly tiles: List<Tile> = [],
-  tile_of_slice: List<u16> = [],
+  pub readonly slices: Slices,
+  cuts: List<Size>,  // Each tile's first slice, and then the number of slices.
+  pub readonly tiles: List<Tile>,
+  tile_of_slice: List<u16>,
 
   // For each tile, a star below the first offset is also in reach of the tile before, and one at or
   // above the second is in reach of the tile after.
-  interiors: List<(Int, Int)> = [],
+  interiors: List<(Int, Int)>,
 }
+  claim are_cuts(@cuts, @slices.count) and has_tile_of_each(@cuts, @tile_of_slice, @slices.count)
+  claim @slices.are_cut_into(@cuts, @tiles, @interiors)
 
 // Joins slices into tiles that weigh at most `limit`. A slice that's heavier gets its own tile.
 pub fn Layout.new(slices: Slices, weights: [Int], limit: Int) -> Layout {
   require weights.size == slices.count
+  claim identical(result.slices, slices)
 
-  var layout = Layout { slices }, first = 0, total = 0
+  cuts = cuts_for(weights, limit)
+  var tiles = List<Tile>(), interiors = List<(Int, Int)>(), tile_of_slice = List<u16>()
+  for index in 0..cuts.size - 1 {
+    invariant has_tile_of_each(cuts, tile_of_slice, cuts[index])
+    invariant tiles.size == index and interiors.size == index
+    invariant every done in 0..index {
+      slices.is_joined(tiles[done], cuts[done], cuts[done + 1])
+        and slices.is_interior(interiors[done], cuts[done], cuts[done + 1])
+    }
+
+    (first, end) = (cuts[index], cuts[index + 1])
+    tiles.push(slices.joined(first, end))
+    interiors.push(slices.interior(first, end))
+    tile_of_slice.grow_to(end, u16(index))
+  }
+
+  Layout { slices, cuts, tiles, tile_of_slice, interiors }
+}
+
+fn cuts_for(weights: [Int], limit: Int) -> List<Size> {
+  proved require weights.size > 0
+  claim are_cuts(result, weights.size)
+
+  var cuts: List<Size> = [0], total = 0
   for slice, weight in weights {
-    if slice > first and total + weight > limit {
-      layout.add_tile(first, slice)
-      (first, total) = (slice, 0)
+    invariant is_rising(cuts) and every cut in cuts { cut < max(slice, 1) }
+
+    if slice > 0 and total + weight > limit {
+      cuts.push(slice)
+      total = 0
     }
 
     total += weight
   }
 
-  layout.add_tile(first, slices.count)
-  layout
+  cuts.push(weights.size)
+  cuts
 }
 
-fn Layout.add_tile(edit self, first: Size, end: Size) {
-  tile = @slices.joined(first, end)
-  wraps = @slices.is_ring() and end - first < @slices.count
-  end_offset = if @slices.are_columns { tile.east - @slices.origin } else { end * @slices.width }
-  @interiors.push(
-    (
-      if first > 0 or wraps { first * @slices.width + @slices.reach } else { Int.min_value() },
-      if end < @slices.count or wraps { end_offset - @slices.reach } else { Int.max_value() },
-    )
-  )
+fn Slices.interior(self, first: Size, end: Size) -> (Int, Int) {
+  claim @is_interior(result, first, end)
 
-  @tile_of_slice.grow_to(end, u16(@tiles.size))
-  @tiles.push(tile)
+  wraps = @is_ring() and end - first < @count
+  end_offset = if @are_columns and end == @count { @tile.east - @origin } else { end * @width }
+  (
+    if first > 0 or wraps { first * @width + @reach } else { Int.min_value() },
+    if end < @count or wraps { end_offset - @reach } else { Int.max_value() },
+  )
+}
+
+// What the cut tile owned, exactly one of its pieces owns, and they own nothing else.
+pub proof fn one_piece_owns_each_star(layout: Layout, band: Band, ra: Ra) {
+  claim count_owners(layout.tiles, band, ra) == Int(layout.slices.tile.owns(band, ra))
+
+  only_one_owns(layout, band, ra)
+}
+
+// Nothing calls this. It makes the calls that a spill does, to state a claim about them: however a
+// tile is cut, a piece gets one copy of each star that it needs, and never two of any.
+pub fn pieces_for(
+  tile: Tile,
+  bands: Bands,
+  weights: [Int],
+  limit: Int,
+  other: Star,
+) -> (Layout, List<Size>) {
+  claim is_routed(result.0, bands, other, result.1)
+
+  layout = Layout.new(Slices.new(tile, bands), weights, limit)
+  var pieces = List<Size>()
+  layout.route(other.ra, other.dec, piece => pieces.push(piece))
+  proof routes_are_enough(layout, bands, other, layout.slices.offset(other.ra, other.dec), pieces)
+  (layout, pieces)
+}
+
+// The same for the quick way to route a star, which is for the whole sky.
+pub fn pieces_by_height(
+  bands: Bands,
+  weights: [Int],
+  limit: Int,
+  other: Star,
+) -> (Layout, List<Size>) {
+  claim is_routed(result.0, bands, other, result.1)
+
+  layout = Layout.new(Slices.new(whole_sky(bands), bands), weights, limit)
+  var pieces = List<Size>()
+  layout.route_by_height(u64(other.dec + quarter_turn), piece => pieces.push(piece))
+  proof {
+    height_is_the_offset(layout, bands, other)
+    routes_are_enough(layout, bands, other, layout.slices.offset(other.ra, other.dec), pieces)
+  }
+
+  (layout, pieces)
+}
+
+pub spec fn is_routed(layout: Layout, bands: Bands, other: Star, pieces: [Size]) -> Bool {
+  (every j in 0..pieces.size {
+    every i in 0..j { pieces[i] != pieces[j] }
+  })
+    and every index, piece in layout.tiles {
+      every star: Star {
+        if piece.needs(bands, star, other) { pieces.has(index) }
+      }
+    }
 }
 
 // Calls `visit` with the index of each tile that needs a star at this position.
