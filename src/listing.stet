@@ -8,8 +8,10 @@ import tasks
 import ./bands { Bands }
 import ./lines { Formatter, Lines }
 import ./sizes { Sizes }
+import ./sky { Star }
 import ./sorting { Sorter }
-import ./spills { Pile, Spill }
+import ./spills { Pile, Spill, tiles_of }
+import ./tiles { count_owners }
 import ./walk { Walker }
 
 data ChunkId { tile: Size, number: Size }
@@ -61,6 +63,11 @@ fn PrintQueue.printed(edit self, take chunk: Chunk) -> Chunk? {
 }
 
 pub fn print(spill: Spill, piles: [Pile], bands: Bands, sizes: Sizes) {
+  // Exactly one tile lists each star.
+  proved require every star: Star {
+    count_owners(tiles_of(piles), bands.band_of(star.dec), star.ra) == 1
+  }
+
   io.write_stdout(lines.header)
   workers = min(min(cores.count(), 256), piles.size)
   usual_count = min(piles.map(pile => pile.count).max() else 0, sizes.max_tile_stars)

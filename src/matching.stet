@@ -4,8 +4,10 @@ import ./catalogs { Input }
 import ./listing
 import ./planning
 import ./sizes { Sizes }
-import ./spills { Pile, Run, Spill }
+import ./sky { Star }
+import ./spills { Pile, Run, Spill, tiles_of }
 import ./splitting
+import ./tiles { count_owners }
 
 // Nothing is printed until both catalogs have been read to the end.
 pub fn print_matches(inputs: [Input], bands: Bands, sizes: Sizes) {
@@ -15,7 +17,19 @@ pub fn print_matches(inputs: [Input], bands: Bands, sizes: Sizes) {
 }
 
 fn spill_both(inputs: [Input], bands: Bands, sizes: Sizes) -> (Spill, List<Pile>) {
+  claim if succeeds {
+    every star: Star {
+      count_owners(tiles_of(result.1), bands.band_of(star.dec), star.ra) == 1
+    }
+  }
+
   layout = planning.plan_tiles(inputs, bands, sizes)
+  prove every star: Star {
+    count_owners(layout.tiles, bands.band_of(star.dec), star.ra) == 1
+  } by {
+    tiles.one_piece_owns_each_star(layout, bands.band_of(star.dec), star.ra)
+  }
+
   var spill = Spill.new(sizes), runs = List<Run>()
   for input in inputs {
     runs.append(catalogs.spill_stars(edit spill, input, layout, sizes))

@@ -13,6 +13,10 @@ const probe_bytes = 4096
 const bytes_per_probe = 64 * probe_bytes
 
 pub fn plan_tiles(inputs: [Input], bands: Bands, sizes: Sizes) -> Layout {
+  claim if succeeds {
+    identical(result.slices, Slices.new(tiles.whole_sky(bands), bands))
+  }
+
   slices = Slices.new(tiles.whole_sky(bands), bands)
   var weights = List.filled(slices.count, 0)
   for input in inputs {

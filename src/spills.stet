@@ -14,6 +14,8 @@ data Block { first: Size, count: u16, file: u32 }
 
 pub type Pile { pub readonly tile: Tile, pub readonly count: Size = 0, blocks: List<Block> = [] }
 
+pub spec fn tiles_of(piles: [Pile]) -> [Tile] { piles.map(pile => pile.tile) }
+
 // What one job wrote, starting at record number `first`. Each block is a pile's index and a count.
 pub type Run { file: u32, first: Size, blocks: List<(u16, u16)> = [] }
 
@@ -145,6 +147,8 @@ pub fn Spill.run_jobs<R: Copy + Owned>(
 
 // Returns a pile for each tile, which has the stars of these runs in order.
 pub fn gather(tiles: [Tile], runs: [Run]) -> List<Pile> {
+  claim tiles_of(result) == tiles
+
   var piles = tiles.map(tile => Pile { tile }), block_counts = List.filled(tiles.size, 0)
   for run in runs {
     for (pile, _) in run.blocks { block_counts[pile] += 1 }

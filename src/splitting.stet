@@ -1,11 +1,11 @@
 // Spills a pile that's too large for memory again, into smaller tiles.
 import io
-import ./bands { Bands }
+import ./bands { Band, Bands }
 import ./records { record_size }
 import ./sizes { Sizes }
-import ./sky { quarter_turn }
-import ./spills { Pile, Spill, Spiller }
-import ./tiles { Layout, Slices, Tile }
+import ./sky { Ra, quarter_turn }
+import ./spills { Pile, Run, Spill, Spiller, tiles_of }
+import ./tiles { Layout, Slices, count_owners }
 
 // Returns piles that cover the same sky in the same order. Each fits in memory, unless its tile is
 // only a window or two wide.
@@ -15,7 +15,11 @@ pub fn split_large(
   bands: Bands,
   sizes: Sizes,
 ) -> List<Pile> {
+  claim if succeeds { have_same_owners(result, piles) }
+
   loop {
+    invariant have_same_owners(piles, old piles)
+
     large = List.filled_by(piles.size, index => index).filter(index => {
       piles[index].count > sizes.max_tile_stars and Slices.new(piles[index].tile, bands).count > 1
     })
@@ -31,9 +35,37 @@ pub fn split_large(
       },
     )
 
-    for job, (tiles, run) in reverse splits {
-      piles.replace_range(large[job], large[job] + 1, spills.gather(tiles, [run]))
+    for job, (layout, run) in reverse splits {
+      invariant have_same_owners(piles, old piles)
+
+      replace_by_pieces(edit piles, large[job], layout, run)
     }
+  }
+}
+
+pub spec fn have_same_owners(piles: [Pile], others: [Pile]) -> Bool {
+  every band: Band {
+    every ra: Ra {
+      count_owners(tiles_of(piles), band, ra) == count_owners(tiles_of(others), band, ra)
+    }
+  }
+}
+
+fn replace_by_pieces(edit piles: List<Pile>, index: Size, layout: Layout, run: Run) {
+  // A proof can't follow a layout back from the core that made it, so this is checked as it runs.
+  require piles[index].tile == layout.slices.tile
+  claim have_same_owners(piles, old piles)
+
+  spec before = tiles_of(piles)
+  piles.replace_range(index, index + 1, spills.gather(layout.tiles, [run]))
+  prove tiles_of(piles) == before[..index] + layout.tiles + before[index + 1..]
+  prove before == before[..index] + [layout.slices.tile] + before[index + 1..]
+  prove every band: Band {
+    every ra: Ra {
+      count_owners(tiles_of(piles), band, ra) == count_owners(before, band, ra)
+    }
+  } by {
+    tiles.one_piece_owns_each_star(layout, band, ra)
   }
 }
 
@@ -44,7 +76,7 @@ fn split(
   sizes: Sizes,
   edit spiller: Spiller,
   file: io.File,
-) -> List<Tile> {
+) -> Layout {
   slices = Slices.new(pile.tile, bands)
   var weights = List.filled(slices.count, 0)
   spill.each_block(pile, block => {
@@ -70,5 +102,5 @@ fn split(
     spiller.write_some(file)
   })
 
-  layout.tiles
+  layout
 }
