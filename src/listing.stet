@@ -6,7 +6,9 @@ import cores
 import io
 import tasks
 import ./bands { Bands }
+import ./clumps { Clump }
 import ./lines { Formatter, Lines }
+import ./pairings { Pairings }
 import ./sizes { Sizes }
 import ./sky { Star }
 import ./sorting { Sorter }
@@ -62,6 +64,31 @@ fn PrintQueue.printed(edit self, take chunk: Chunk) -> Chunk? {
   @waiting.swap_remove(@due)
 }
 
+// What one core keeps from tile to tile.
+type TileMatcher { sizes: Sizes, sorter: Sorter, walker: Walker }
+  claim @walker.bands == @sorter.bands()
+
+fn TileMatcher.new(bands: Bands, sizes: Sizes, usual_count: Size) -> TileMatcher {
+  TileMatcher {
+    sizes,
+    sorter: Sorter.new(bands, sizes, usual_count),
+    walker: Walker.new(bands, usual_count),
+  }
+}
+
+// Passes `visit` the pairings of a tile's own stars in order, a batch at a time.
+fn TileMatcher.match_pile(edit self, spill: Spill, pile: Pile, visit: fn(Pairings) fails io.Error) {
+  var found = Clump.read(spill, pile, @sizes)
+  if edit found is some(clump) {
+    @sorter.load_records(pile.tile, clump.stand_ins())
+    @walker.walk(@sorter, pile.tile, pairings => clump.keep_verdicts(pairings))
+    clump.list(spill, pile, visit)
+  } else {
+    @sorter.load(spill, pile)
+    @walker.walk(@sorter, pile.tile, visit)
+  }
+}
+
 pub fn print(spill: Spill, piles: [Pile], bands: Bands, sizes: Sizes) {
   // Exactly one tile lists each star.
   proved require every star: Star {
@@ -73,14 +100,10 @@ pub fn print(spill: Spill, piles: [Pile], bands: Bands, sizes: Sizes) {
   usual_count = min(piles.map(pile => pile.count).max() else 0, sizes.max_tile_stars)
   with Queue = PrintQueue { tile_count: piles.size, max_waiting: workers * sizes.waiting_chunks } {
     cores.each(workers, _ => {
-      var sorter = Sorter.new(bands, sizes, usual_count)
-      var walker = Walker.new(bands, usual_count), formatter = Formatter.new()
+      var matcher = TileMatcher.new(bands, sizes, usual_count), formatter = Formatter.new()
       while Queue.start_tile() is some(tile) {
-        invariant walker.bands == sorter.bands()
-
         var id = ChunkId { tile, number: 0 }, out = wait_for_buffer(id)
-        sorter.load(spill, piles[tile])
-        walker.walk(sorter, piles[tile].tile, pairings => {
+        matcher.match_pile(spill, piles[tile], pairings => {
           formatter.add(pairings, edit out, sizes.chunk_bytes)
           if out.size >= sizes.chunk_bytes {
             hand_in(Chunk { id, ends_tile: false, lines: replace(edit out, Lines {}) })

@@ -114,6 +114,14 @@ pub fn Sorter.load(edit self, spill: Spill, pile: Pile) {
   @sort(pile.tile, pile.count)
 }
 
+pub fn Sorter.load_records(edit self, tile: Tile, unsorted: [Record]) {
+  claim @bands() == (old self).bands() and @is_sorted()
+
+  @spilled.bytes.grow_to(unsorted.size * record_size, 0)
+  for index, record in unsorted { record.store(edit @spilled.bytes.chunk(index, record_size)) }
+  @sort(tile, unsorted.size)
+}
+
 fn Sorter.sort(edit self, tile: Tile, count: Size) {
   proved require count * record_size <= @spilled.bytes.size
   claim @is_sorted() and @bands() == (old self).bands()

@@ -194,6 +194,13 @@ pub fn Spill.each_block(self, pile: Pile, visit: fn([u8]) fails io.Error) {
   }
 }
 
+pub fn Spill.each_record(self, pile: Pile, visit: fn(Record) fails io.Error) {
+  @each_block(
+    pile,
+    block => for index in 0..block.size / record_size { visit(records.at(block, index)) },
+  )
+}
+
 // Freeing a large file takes a while, so they're dropped on all cores.
 pub fn Spill.close(take self) {
   _ = cores.fold_stream(

@@ -149,6 +149,36 @@ test "many rows at one position match as all pairs do" {
   expect_same_as_all_pairs(numbered(clump + beside), arcsecond, Sizes {})
 }
 
+// A few positions have most of the rows. They're at the corner of four tiles, or beside a pole.
+test "clumps that don't fit in memory match as all pairs do" (seed: Int, few: Few) {
+  var rng = random.new(seed)
+  center = rng.choice(hard_places) else never
+  positions = List.filled_by(rng.between(1, 9), _ => Star {
+    catalog: any_catalog(edit rng),
+    id: 0,
+    ra: (rng.between(-2, 2) * arcsecond * 7 / 10).floor_mod(full_turn),
+    dec: (center + rng.between(-2, 2) * arcsecond * 7 / 10).clamp(-quarter_turn, quarter_turn),
+  })
+
+  var stars = positions.flat_map(position => {
+    List.filled_by(rng.choice([1, 1, 2, 3, 25]) else never, _ => Star {
+      ..position,
+      id: any_id(edit rng),
+    })
+  })
+
+  rng.shuffle(edit stars)
+  expect_same_as_all_pairs(stars, arcsecond, Sizes { ..sizes_of(few), max_tile_stars: 4 * few })
+}
+
+test "a clump's rows all count as counterparts, and the lowest id is listed" {
+  rows = each(5, max_pairings, max_pairings + 1)
+  clump = List.filled_by(rows, row => Star { catalog: :a, id: (row + 2) % rows + 9, ra: 0, dec: 0 })
+  stars = clump + [Star { catalog: :b, id: 1, ra: each(0, 5), dec: each(0, -5) }]
+  expect plain_listing(stars, arcsecond).contains("B,1,9,")
+  expect_same_as_all_pairs(stars, arcsecond, Sizes { max_tile_stars: 4 })
+}
+
 test "a separation that doesn't fit in 32 bits is printed in full" {
   star = Star { catalog: :a, id: 1, ra: 0, dec: 0 }
   offset = 3_100_000_000

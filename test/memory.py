@@ -33,6 +33,13 @@ def one_band(catalog, stars):
     write_rows(catalog, stars, lambda _: f"{360 * rng.random():.7f},0.008")
 
 
+def half_at_a_placeholder(catalog, stars):
+    def place(number):
+        return "0,0" if number % 2 else f"{360 * rng.random():.7f},{160 * rng.random() - 80:.7f}"
+
+    write_rows(catalog, stars, place)
+
+
 def count_lines(file):
     return sum(chunk.count(b"\n") for chunk in iter(lambda: file.read(1 << 16), b""))
 
@@ -63,3 +70,4 @@ def check(write_catalog, *ways):
 
 check(whole_sky, "a b", "<(cat a) <(cat b)")
 check(one_band, "a b")
+check(half_at_a_placeholder, "a b")
