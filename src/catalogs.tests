@@ -53,6 +53,24 @@ test "the first bad line is the one that's reported" {
   expect ids_in(text, part_bytes: size) fails BadLine { number: 5, problem: :bad_dec, .. }
 }
 
+// These lines are long and many enough for the quick reader, which takes a batch at a time.
+test "a bad number in a line of the usual shape is reported, wherever it is in a batch" {
+  (good, before) = ("7,120.500000,-20.250000\n", each(0, 1, 127, 128, 129))
+  (line, problem) = each(
+    ("1,360.5,3.0", Problem.bad_ra),
+    ("1,2.0,-90.5", Problem.bad_dec),
+    ("9223372036854775808,2.0,3.0", Problem.bad_id),
+  )
+
+  text = "id,ra,dec\n{good.repeat(before)}{line}\n{good.repeat(10)}"
+  _ = ids_in(text, batch_bytes: 1 << 16, part_bytes: 1 << 16) catch BadLine(bad) {
+    expect bad == BadLine { catalog: :a, number: before + 2, problem }
+    return
+  }
+
+  panic("the bad line was accepted")
+}
+
 test "a catalog is read to the size that it had when it was opened, or not at all" {
   text = "id,ra,dec\n1,1,0\n2,2,0\n3,3,0\n"
   sizes = Sizes { min_part_bytes: each(1..text.size) }

@@ -88,6 +88,8 @@ test "bad input gives a reason, and no list" with scenarios {
     write_file("bad.csv", "id,ra,dec\n1,2,3\n2,20,91\n")
     expect run_command("match a.csv bad.csv -r 1")
       == refusal(1, "bad.csv: line 3: dec must be a number of degrees from -90 to 90")
+    expect run_command("match bad.csv b.csv -r 1")
+      == refusal(1, "bad.csv: line 3: dec must be a number of degrees from -90 to 90")
     expect run_command("match a.csv c.csv -r 1") == refusal(3, `"c.csv": no such file or folder`)
     for options in ["", "-r -1", "-r 648001", "-r NaN", "-r wide"] {
       result = run_command("match a.csv b.csv {options}")
