@@ -130,6 +130,14 @@ pub inline fn Record.new(catalog: u64, id: Digits, ra: u64, height: u64) -> Reco
 }
 
 pub fn Record.of(star: Star) -> Record {
+  claim result.is_star() and result.decoded() == star
+
+  proof fields_are_kept_apart(
+    u64(Int(star.catalog)),
+    Digits.of(star.id),
+    u64(star.ra),
+    u64(star.dec + quarter_turn),
+  )
   Record.new(u64(Int(star.catalog)), Digits.of(star.id), u64(star.ra), u64(star.dec + quarter_turn))
 }
 
@@ -231,12 +239,6 @@ pub fn reads_back(star: Star) -> Bool {
   claim result
   claim never panics
 
-  proof fields_are_kept_apart(
-    u64(Int(star.catalog)),
-    Digits.of(star.id),
-    u64(star.ra),
-    u64(star.dec + quarter_turn),
-  )
   var bytes = [u8(0); record_size]
   Record.of(star).store(edit bytes)
   at(bytes, 0).star() == star and height_at(bytes, 0) == at(bytes, 0).height()
