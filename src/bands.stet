@@ -50,14 +50,11 @@ proof fn product_divides(number: Int, divisor: Int, reciprocal: Int) {
   claim number * reciprocal / (1 << 88) == number / divisor
 
   quotient = number / divisor
+
+  // The reciprocal is a little too large, but never by enough to reach the next quotient.
   excess = reciprocal * divisor - (1 << 88)
-  prove 0 < excess <= divisor
-  prove 0 <= number * excess < 1 << 88
-  prove number * reciprocal * divisor == number * (1 << 88) + number * excess
-  prove quotient * divisor <= number < (quotient + 1) * divisor
+  prove 0 < excess <= divisor and number * excess < 1 << 88
   prove quotient * (1 << 88) * divisor <= number * reciprocal * divisor
-  prove number * reciprocal * divisor < (quotient + 1) * (1 << 88) * divisor
-  prove quotient * (1 << 88) <= number * reciprocal < (quotient + 1) * (1 << 88)
 }
 
 pub fn Bands.count(self) -> Size { @band_of(quarter_turn) + 1 }

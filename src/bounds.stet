@@ -75,9 +75,6 @@ pub proof fn two_steps_are_in_reach(bands: Bands, star: Star, counterpart: Star,
   claim separation_within(counterpart, rival, bands.radius) is none
     or is_in_reach(bands, star, rival, half_width)
 
-  unfold bounds_hold(bands)
-  prove try_bounds(bands, star, counterpart, rival)
-  prove try_bounds(bands, counterpart, rival, rival)
   prove width_is_enough(bands, star, counterpart, rival)
 }
 
@@ -87,17 +84,12 @@ pub proof fn only_positions_count(bands: Bands, star: Star, twin: Star, other: S
   claim separation_within(star, other, bands.radius) == separation_within(twin, other, bands.radius)
 
   unfold bounds_hold(bands)
-  prove try_bounds(bands, star, other, other) and try_bounds(bands, twin, other, other)
-  prove separation(star, other) == separation(twin, other) by { unfold separation }
 }
 
 pub proof fn distance_test_returns(bands: Bands, star: Star, other: Star) {
   require bounds_hold(bands)
 
   claim separation_within(star, other, bands.radius) returns _
-
-  unfold bounds_hold(bands)
-  prove try_bounds(bands, star, other, other) returns _
 }
 
 pub proof fn ticks_are_in_order(bands: Bands, one: Int, other: Int) {
@@ -106,7 +98,6 @@ pub proof fn ticks_are_in_order(bands: Bands, one: Int, other: Int) {
   claim to_ticks(u64(one)) <= to_ticks(u64(other))
 
   star = Star { catalog: :a, id: 0, ra: one, dec: 0 }
-  unfold bounds_hold(bands)
   prove try_bounds(bands, star, Star { ..star, ra: other }, star)
 }
 
@@ -122,7 +113,6 @@ pub proof fn measure_is_within_limits(bands: Bands, limits: Limits, star: Star, 
     measure <= limits.outside and limits.is_in_window(Point.of(star), Point.of(other))
   }
 
-  unfold bounds_hold(bands)
   prove try_bounds(bands, star, other, other)
   prove limits_are_safe(bands, star, other)
 }
@@ -144,7 +134,5 @@ pub proof fn clearly_beyond_is_further(
     least < arc
   }
 
-  unfold bounds_hold(bands)
   prove try_bounds(bands, star, near, other)
-  prove margin_is_safe(bands, star, near, other)
 }

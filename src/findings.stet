@@ -101,25 +101,6 @@ pub proof fn settled_status_is_true(
       }
     )
   }
-
-  unfold are_true(own, has_one[0], has_two[0], has_neighbor[0])
-  unfold are_true(other, has_one[1], has_two[1], has_neighbor[1])
-  table_facts(own | (other & shared_findings))
-  prove every n in 0..6 {
-    (u32(own | (other & shared_findings)) & (1 << n) != 0)
-      == (u32(own) & (1 << n) != 0 or (n < 4 and u32(other) & (1 << n) != 0))
-  } by bits
-}
-
-proof fn table_facts(index: u8) {
-  spec bits = u32(index)
-  claim match statuses[index] {
-    0 => is_sure(index) and bits & maybe_two_counterparts == 0 and bits & maybe_neighbor == 0
-    1 => is_sure(index) and bits & maybe_two_counterparts == 0 and bits & neighbor != 0
-    2 => is_sure(index) and bits & two_counterparts != 0
-    3 => bits & no_counterpart != 0
-    else => statuses[index] == unsettled
-  }
 }
 
 // The least measures from one star so far.

@@ -58,7 +58,6 @@ fn Digits.of(id: sky.Id) -> Digits {
   }
 
   digits = Digits.of_bytes(text, size)
-  prove every n in 0..size { digits.digit(n) == without_last(id, size - 1 - n) % 10 }
   proof digits_add_up(digits, id, size, size)
   digits
 }

@@ -108,14 +108,7 @@ pub simd fn Row.set(edit self, first: Size, count: Size, middles: [u32], highs: 
 
   @make_room(lanes + count)
   for at in 0..count by lanes {
-    invariant every i in 0..min(at, count) {
-      identical(@entry(lanes + i), entry_for(middles[i], highs[i], first + i))
-    }
-
     @set_vector(lanes + at, first + at, middles[at..][..lanes], highs[at..][..lanes])
-    prove every i in 0..min(at + lanes, count) {
-      identical(@entry(lanes + i), entry_for(middles[i], highs[i], first + i))
-    }
   }
 
   @end_at(lanes + count)
@@ -130,27 +123,14 @@ inline fn Row.set_vector(edit self, at: Size, place: Size, middles: [u32], highs
 
   var xs = [u32(0); lanes], ys = [u32(0); lanes], tags = [u32(0); lanes]
   for k in 0..lanes {
-    invariant every done in 0..k {
-      entry = entry_for(middles[done], highs[done], place + done)
-      identical(entry, Entry {
-        point: Point { x: xs[done], y: ys[done], cosine: cosine_at(ys[done]) },
-        tag: tags[done],
-      })
-    }
-
     record = Record { low: 0, middle: middles[k], high: highs[k] }
     xs[k] = to_ticks(record.ra())
     ys[k] = to_ticks(record.height())
     tags[k] = (u32(place) +% u32(k)) | (u32.wrap(record.catalog()) <<% 31)
-    proof unfold entry_for(middles[k], highs[k], place + k)
   }
 
   var cosines = [F32(0); lanes]
-  for k in 0..lanes {
-    invariant every done in 0..k { identical(cosines[done], cosine_at(ys[done])) }
-
-    cosines[k] = cosine_at(ys[k])
-  }
+  for k in 0..lanes { cosines[k] = cosine_at(ys[k]) }
 
   @xs[at..][..lanes].copy_from(xs)
   @ys[at..][..lanes].copy_from(ys)
@@ -175,7 +155,6 @@ pub simd fn Row.take_strip(edit self, row: Row, low: u32, high: u32) {
   spec var picks = Picks { row, low, high }
   for first in lanes..row.end by 64 {
     invariant picks.is_for(row, low, high) and picks.next == min(first, row.end)
-    invariant picks.are_in(end, to_xs, to_ys, to_cosines, to_tags)
 
     var chosen = row.choose(first, low, high)
     while chosen != 0 {
@@ -191,20 +170,7 @@ pub simd fn Row.take_strip(edit self, row: Row, low: u32, high: u32) {
       spec picks = picks.with_index(at)
     }
 
-    proof pick_none(picks, first)
     spec picks = Picks { ..picks, next: min(first + 64, row.end) }
-  }
-
-  spec filled = self
-  prove picks.are_in(
-    end,
-    filled.xs[..room],
-    filled.ys[..room],
-    filled.cosines[..room],
-    filled.tags[..room],
-  )
-  prove every index in lanes..end {
-    identical(filled.entry(index), row.entry(picks.indexes[index - lanes]))
   }
 
   @end_at(end)
@@ -231,12 +197,8 @@ inline fn Row.choose(self, first: Size, low: u32, high: u32) -> u64 {
 
   ys = @ys[first..][..64]
   chosen = masks.bitmask_x64(k => ys[k] -% low <= high -% low)
-  prove every k in 0..64 {
-    if low <= @entry(first + k).point.y <= high { has_bit(chosen, k) }
-  }
 
   if @end - first >= 64 { return chosen }
-  proof low_bits_are_kept(chosen, @end - first)
   chosen & ((u64(1) << (@end - first)) - 1)
 }
 
@@ -266,8 +228,5 @@ fn Row.find(self, x: Int) -> Size {
     every index in lanes..@end { (index < result) == (@entry(index).point.x < x) }
   }
 
-  found = lanes + @xs[lanes..@end].partition_point(other => other < x)
-  prove found == lanes or @entry(found - 1).point.x < x
-  prove found == @end or @entry(found).point.x >= x
-  found
+  lanes + @xs[lanes..@end].partition_point(other => other < x)
 }

@@ -75,12 +75,6 @@ pub proof fn band_facts(scene: Scene, band: Int) {
   claim every rank in scene.start(band)..scene.start(band + 1) {
     scene.place(rank) == scene.slot_start(band) + rank - scene.start(band)
   }
-
-  unfold scene.sorter.is_sorted()
-  unfold scene.has_room()
-  prove scene.sorter.starts_at(band) and scene.sorter.starts_at(band + 1)
-  prove every rank in 0..scene.size() { scene.record(rank) == scene.sorter.sorted()[rank] }
-  prove scene.start(band + 1) == scene.size() or scene.band(scene.start(band + 1)) > band
 }
 
 pub proof fn rank_facts(scene: Scene, rank: Int) {
@@ -92,10 +86,6 @@ pub proof fn rank_facts(scene: Scene, rank: Int) {
   claim scene.place(rank) == scene.slot_start(band) + rank - scene.start(band)
   claim scene.place(rank) < scene.slot_end(band) <= rows.catalog_b_tag
 
-  unfold is_as_assumed(scene.sorter)
-  prove scene.record(rank) == scene.sorter.sorted()[rank]
-  prove scene.record(rank).is_star()
-  prove band == scene.bands().band_of(scene.star(rank).dec)
   band_facts(scene, band)
 }
 
@@ -104,14 +94,6 @@ pub proof fn ranks_go_eastward(scene: Scene, rank: Int, later: Int) {
 
   claim scene.band(rank) <= scene.band(later)
   claim scene.band(rank) < scene.band(later) or scene.star(rank).ra <= scene.star(later).ra
-
-  unfold scene.sorter.is_sorted()
-  prove scene.record(rank) == scene.sorter.sorted()[rank]
-    and scene.record(later) == scene.sorter.sorted()[later]
-  prove scene.record(rank).is_star() and scene.record(later).is_star() by {
-    rank_facts(scene, rank)
-    rank_facts(scene, later)
-  }
 }
 
 pub proof fn slots_are_apart(scene: Scene, rank: Int, band: Int) {
@@ -120,10 +102,7 @@ pub proof fn slots_are_apart(scene: Scene, rank: Int, band: Int) {
   claim 0 <= scene.place(rank)
     and not (scene.slot_start(band) <= scene.place(rank) < scene.slot_end(band))
 
-  unfold scene.has_room()
   rank_facts(scene, rank)
-  prove band.floor_mod(4) != scene.band(rank).floor_mod(4)
-  cases band.floor_mod(4), scene.band(rank).floor_mod(4)
 }
 
 pub proof fn places_differ(scene: Scene, rank: Int, other: Int) {
@@ -134,5 +113,4 @@ pub proof fn places_differ(scene: Scene, rank: Int, other: Int) {
 
   rank_facts(scene, rank)
   rank_facts(scene, other)
-  if scene.band(rank) != scene.band(other) { slots_are_apart(scene, rank, scene.band(other)) }
 }

@@ -102,13 +102,7 @@ pub fn Screener.add_row(edit self, window: Window, band: Int, _scene: ProofOnly<
     prove every index in lanes..row.end {
       identical(row.entry(index), entry_of(_scene, _scene.start(band) + index - lanes))
     } by {
-      i = index - lanes
       band_facts(_scene, band)
-      windows.is_in_its_place(window, _scene, _scene.start(band) + i)
-      prove identical(
-        row.entry(lanes + i),
-        rows.entry_for(window.middles[first..][i], window.highs[first..][i], first + i),
-      )
     }
 
     entries_make_a_row(row, _scene, band)
@@ -163,10 +157,8 @@ pub fn Screener.screen(
         )
       }
     } by {
-      i = rank - _scene.start(band)
       rank_facts(_scene, rank)
       unfold is_row_of(row, _scene, band)
-      prove field.is_screened(row.entry(lanes + i), nearest[i], @findings[first..end][i])
     }
 
     band_is_screened(self, field, _scene, band)

@@ -61,9 +61,6 @@ inline fn Group.at(columns: Columns, first: Size) -> Group {
 
   var group = Group {}
   for k in 0..lanes {
-    invariant group.is_new()
-    invariant every done in 0..k { identical(group.star(done), columns.row.entry(first + done)) }
-
     (group.xs[k], group.ys[k]) = (columns.xs[first + k], columns.ys[first + k])
     (group.cosines[k], group.tags[k]) = (columns.cosines[first + k], columns.tags[first + k])
   }
@@ -86,10 +83,8 @@ inline fn Group.measure(edit self, k: masks.Lane16, columns: Columns, index: Siz
   point = Point { x: columns.xs[index], y: columns.ys[index], cosine: columns.cosines[index] }
   least = @least(k).after(@star(k), Entry { point, tag: columns.tags[index] })
   prove identical(columns.row.entry(index), Entry { point, tag: columns.tags[index] })
-  prove if @least(k).is_in_order() { follows(least, @least(k), @star(k), columns.row) }
   (@nearest_tags[k], @nearest[k]) = (least.nearest_tag, least.nearest)
   (@second[k], @neighbor[k]) = (least.second, least.neighbor)
-  prove identical(@least(k), least)
 }
 
 // Measures from each star `k` to the row's star `first + stride * k`.
@@ -101,7 +96,6 @@ inline fn Group.measure_lanes(edit self, columns: Columns, first: Size, stride: 
   }
 
   for k in 0..lanes {
-    invariant every lane in 0..lanes { identical(@star(lane), (old self).star(lane)) }
     invariant every lane in k..lanes { identical(@least(lane), (old self).least(lane)) }
     invariant every lane in 0..k {
       follows(@least(lane), (old self).least(lane), @star(lane), columns.row)
@@ -132,7 +126,6 @@ inline fn Group.measure_range(edit self, columns: Columns, first: Size, end: Siz
   }
 
   for index in first..end {
-    invariant @follows(old self, columns.row) and @is_in_order()
     invariant every k in 0..lanes {
       every done in first..index { @covers(k, columns.row, done) }
     }
@@ -169,7 +162,6 @@ inline fn Group.measure_outward(edit self, columns: Columns, first: Size, half_w
     }
 
     invariant 0 <= west <= first <= east <= columns.xs.size - lanes
-    invariant @follows(old self, columns.row) and @is_in_order() and @is_at(columns.row, first)
     invariant every k in 0..lanes {
       every index in west + k..east + k + 1 { @covers(k, columns.row, index) }
     }
@@ -177,13 +169,7 @@ inline fn Group.measure_outward(edit self, columns: Columns, first: Size, half_w
     spec (last_west, last_east) = (west, east)
     west = max(west - 1, 0)
     east = min(east + 1, columns.xs.size - lanes)
-    if not @is_any_near(columns, west, east, half_width) {
-      proof if columns.row.is_sorted() and (old self).is_between(lanes, 0, turn_ticks, half_width) {
-        outward_is_enough(self, columns.row, first, west, east, half_width)
-      }
-
-      return
-    }
+    if not @is_any_near(columns, west, east, half_width) { return }
 
     spec start = self
     @measure_lanes(columns, west, 1)
@@ -215,9 +201,6 @@ inline fn Group.is_any_near(
   near = masks.bitmask_x16(
     k => min(@xs[k] -% columns.xs[west + k], columns.xs[east + k] -% @xs[k]) <= half_width
   )
-  prove if near == 0 {
-    every k in 0..lanes { (u64(near) >> k) & 1 != 1 }
-  }
 
   near != 0
 }
@@ -235,14 +218,12 @@ inline fn skip_west_of(columns: Columns, start: Size, x: u32) -> Size {
 
   var at = start
   loop {
-    invariant start <= at
     invariant if columns.row.is_sorted() {
       every index in start..at { columns.row.entry(index).point.x < x }
     }
 
     next = columns.xs[at..at + lanes]
     prove every k in 0..lanes { next[k] == columns.row.entry(at + k).point.x }
-    prove every index in at..at + lanes { next[index - at] == columns.row.entry(index).point.x }
     count = count_below(next, x)
     at += count
     if count < lanes { return at }
@@ -257,7 +238,6 @@ inline fn count_below(xs: [u32], x: u32) -> Int {
   }
 
   below = masks.bitmask_x16(k => xs[k] < x)
-  proof if every k in 1..lanes { xs[k - 1] <= xs[k] } { low_bits_are_counted(below) }
   below.count_ones()
 }
 
@@ -293,11 +273,6 @@ inline fn Group.report(self, limits: Limits, edit nearest: [u32], edit findings:
   claim @has_report(limits, nearest, findings)
 
   for k in 0..lanes {
-    invariant every done in 0..k {
-      findings[done] == @least(done).findings(limits)
-        and nearest[done] == @least(done).place(@star(done), limits)
-    }
-
     findings[k] = @least(k).findings(limits)
     nearest[k] = @least(k).place(@star(k), limits)
   }
@@ -363,14 +338,14 @@ pub simd fn Field.screen(self, edit nearest: [u32], edit findings: [u8]) {
   var south_window = Window {}, north_window = Window {}
   var first: Size = lanes
   while first < @row.end {
-    invariant lanes <= first < @row.end + lanes or first == lanes
-    invariant first - lanes <= nearest.size and first - lanes <= findings.size
     invariant if @is_valid() {
       every i in 0..first - lanes {
         @is_screened(@row.entry(lanes + i), nearest[i], findings[i]) or lanes + i >= @row.end
       }
     }
 
+    // The windows never have to slide back, since what they've passed is too far west for this
+    // group.
     invariant if @is_valid() {
       edge = Int(@row.entry(first).point.x) - limits.half_width
       south_window.has_passed_only(@south, edge) and north_window.has_passed_only(@north, edge)
@@ -397,7 +372,6 @@ pub simd fn Field.screen(self, edit nearest: [u32], edit findings: [u8]) {
         each_row_is_new(self, [new, after_row, after_south])
         windows_are_between(new, @row, first, lanes, limits.half_width)
         windows_are_covered(after_south, @south, lanes, west, east, limits.half_width)
-        windows_are_covered(group, @north, lanes, west, east, limits.half_width)
         three_rows_are_enough(
           self,
           first,
@@ -447,10 +421,8 @@ simd fn Field.screen_awkward(self, first: Size, edit nearest: [u32], edit findin
   proof if @is_valid() {
     count = last + 1 - first
     each_row_is_new(self, [new, after_row, after_south])
-    windows_are_between(new, row, first, count, limits.half_width)
     windows_are_covered(after_row, row, count, west, east, limits.half_width)
     windows_are_covered(after_south, @south, count, west, east, limits.half_width)
-    windows_are_covered(group, @north, count, west, east, limits.half_width)
     three_rows_are_enough(
       self,
       first,

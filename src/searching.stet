@@ -189,12 +189,13 @@ fn Nearby.decide(
 
   proof if is_complete {
     nearest_nearby_is_nearest(self, _window, _scene, star, at)
+
+    // A status depends on four counts, and each is the same for the whole tile.
     counts_agree(self, _window, _scene, star, star.catalog)
     counts_agree(self, _window, _scene, star, found.counterpart.catalog)
     counts_agree(self, _window, _scene, found.counterpart, star.catalog)
     counts_agree(self, _window, _scene, found.counterpart, found.counterpart.catalog)
     prove status == rules.status_for(_scene, star, _scene.star(@ranks[at]))
-    unfold is_right(_scene, star, _window.record_at(@places[at]), status)
   }
 
   Answer { star, counterpart: @places[at], status }

@@ -107,7 +107,7 @@ pub spec fn is_by_band_and_eastward(sorted: [Record], bands: Bands) -> Bool {
 
 pub fn Sorter.load(edit self, spill: Spill, pile: Pile) {
   claim @bands() == (old self).bands()
-  claim if succeeds { @is_sorted() }
+  claim if succeeds { @is_sorted() and @sorted().size == pile.count }
 
   @spilled.bytes.grow_to(pile.count * record_size, 0)
   spill.read(pile, edit @spilled.bytes[..pile.count * record_size])
@@ -164,7 +164,6 @@ inline fn slot_at(bytes: [u8], finder: BandFinder, first_band: Int, index: Size)
     result == band_of(records.record_in(bytes, index), finder.bands) - first_band
   }
 
-  prove records.record_in(bytes, index).height() < 1 << 40
   finder.band_at(records.height_at(bytes, index)) - first_band
 }
 
@@ -180,7 +179,6 @@ simd fn Spilled.count_bands(self, slots: Size) -> List<u32> {
     invariant counts.size == slots and counts.sum() == _turn
     invariant every slot in 0..slots { counts[slot] == @dealt(slot, _turn) }
 
-    prove index == index_for_turn(@count, _turn)
     counts[slot_at(bytes, finder, first_band, index)] += 1
   })
 
@@ -192,12 +190,7 @@ fn starts_for(counts: [u32]) -> List<Size> {
   claim every slot in 0..counts.size { result[slot + 1] == result[slot] + counts[slot] }
 
   var starts: List<Size> = [0]
-  for slot, count in counts {
-    invariant starts.size == slot + 1 and rises_to(starts, counts[..slot].sum())
-    invariant every done in 0..slot { starts[done + 1] == starts[done] + counts[done] }
-
-    starts.push(starts[slot] + count)
-  }
+  for slot, count in counts { starts.push(starts[slot] + count) }
 
   starts
 }
@@ -211,6 +204,7 @@ simd fn Spilled.deal_keys(self, starts: [Size], edit keys: [u64]) {
   var next = starts[..starts.size - 1].map(start => u32(start))
   (bytes, finder, first_band, ra_mask) = (@bytes[..], @finder, @first_band, @ra_mask())
   each_interleaved(@count, (_turn, index) => {
+    // Each band has the keys that it's been dealt so far, and room for the rest.
     invariant keys.size == @count and @is_dealt_up_to(_turn, starts, next, keys)
 
     spec (last_next, last_keys) = (next, keys)
@@ -231,8 +225,6 @@ fn Spilled.sort_bands(self, starts: [Size], edit keys: [u64]) {
   claim @is_dealt(starts, keys) and @are_sorted(starts, starts.size - 1, keys)
 
   for slot in 0..starts.size - 1 {
-    invariant @is_dealt(starts, keys) and @are_sorted(starts, slot, keys)
-
     spec before = keys
     @sort_band(slot, edit keys[starts[slot]..starts[slot + 1]])
     proof sort_one(self, starts, slot, before, keys)
@@ -249,9 +241,7 @@ fn Spilled.sort_band(self, _slot: Int, edit keys: [u64]) {
   }
 
   prove every key in keys { @is_key_for(_slot, key) }
-  if @has_ra_in_keys {
-    proof sorted_keys_are_eastward(self, _slot, keys)
-  } else {
+  if not @has_ra_in_keys {
     keys.sort_by_int(key => Int(records.at(@bytes, Int(key)).ra()))
   }
 }
@@ -283,12 +273,6 @@ pub fn Sorter.copy_band(self, band: Int, edit lows: [u64], edit middles: [u32], 
 
   if lows.is_empty() { return }
   keys = @keys[@starts[band - @spilled.first_band]..][..lows.size]
-  prove @start(band) == @starts[band - @spilled.first_band]
-  prove every i in 0..lows.size {
-    if @sorted().get(@start(band) + i) is some(record) {
-      record == @spilled.record(@spilled.index_in(keys[i]))
-    }
-  }
 
   @spilled.gather(keys, edit lows, edit middles, edit highs)
 }
@@ -307,11 +291,6 @@ simd fn Spilled.gather(
 
   (bytes, index_mask) = (@bytes[..], ~@ra_mask())
   for i, key in keys {
-    invariant every done in 0..i {
-      Record { low: lows[done], middle: middles[done], high: highs[done] }
-        == @record(@index_in(keys[done]))
-    }
-
     record = records.at(bytes, Int(u32(key & index_mask)))
     (lows[i], middles[i], highs[i]) = (record.low, record.middle, record.high)
   }

@@ -18,8 +18,6 @@ pub fn split_large(
   claim if succeeds { have_same_owners(result, piles) }
 
   loop {
-    invariant have_same_owners(piles, old piles)
-
     large = List.filled_by(piles.size, index => index).filter(index => {
       piles[index].count > sizes.max_tile_stars and Slices.new(piles[index].tile, bands).count > 1
     })
@@ -36,8 +34,6 @@ pub fn split_large(
     )
 
     for job, (layout, run) in reverse splits {
-      invariant have_same_owners(piles, old piles)
-
       replace_by_pieces(edit piles, large[job], layout, run)
     }
   }
@@ -58,8 +54,6 @@ fn replace_by_pieces(edit piles: List<Pile>, index: Size, layout: Layout, run: R
 
   spec before = tiles_of(piles)
   piles.replace_range(index, index + 1, spills.gather(layout.tiles, [run]))
-  prove tiles_of(piles) == before[..index] + layout.tiles + before[index + 1..]
-  prove before == before[..index] + [layout.slices.tile] + before[index + 1..]
   prove every band: Band {
     every ra: Ra {
       count_owners(tiles_of(piles), band, ra) == count_owners(before, band, ra)

@@ -141,11 +141,6 @@ pub fn Layout.new(slices: Slices, weights: [Int], limit: Int) -> Layout {
   var tiles = List<Tile>(), interiors = List<(Int, Int)>(), tile_of_slice = List<u16>()
   for index in 0..cuts.size - 1 {
     invariant has_tile_of_each(cuts, tile_of_slice, cuts[index])
-    invariant tiles.size == index and interiors.size == index
-    invariant every done in 0..index {
-      slices.is_joined(tiles[done], cuts[done], cuts[done + 1])
-        and slices.is_interior(interiors[done], cuts[done], cuts[done + 1])
-    }
 
     (first, end) = (cuts[index], cuts[index + 1])
     tiles.push(slices.joined(first, end))

@@ -1,7 +1,7 @@
 // Walks each band of a tile beside its two neighbors, and finds every star's match.
 //
-// A band is sorted, then screened once the next band is sorted, and then settled once the next band
-// is screened, since a star's status depends on what's around its counterpart too.
+// A band is added to the window, then screened once the next band is added, and then listed once
+// the next band is screened, since a star's status depends on what's around its counterpart too.
 part proofs/walk
 
 import io
@@ -100,9 +100,6 @@ pub fn Walker.walk(edit self, sorter: Sorter, tile: Tile, visit: fn(Pairings) fa
   proof if scene.is_valid() { none_are_own_yet(scene, tile) }
 
   for band in tile.south - 2..tile.north + 3 {
-    invariant @bands == old @bands
-      and @window.starts == scene.slots
-      and @screener.first_band == tile.south
     invariant if scene.is_valid() { is_ready_for(@window, @screener, scene, band) }
     invariant if scene.is_valid() {
       are_own_stars(@lister.listed.ranks, scene, tile, scene.start(max(band - 2, tile.south)))
@@ -170,9 +167,6 @@ fn Lister.list_band(edit self, view: View, tile: Tile, visit: fn(Pairings) fails
   var search = Search.new(), first = west
   while first < end {
     invariant west <= first <= max(west, end)
-    invariant if scene.is_valid() {
-      search.is_for(view.window, scene) and are_own_stars(@listed.ranks, scene, tile, start + first)
-    }
 
     count = min(max_pairings, end - first)
     view.fill(first, count, edit search, edit @pairings)
@@ -182,10 +176,6 @@ fn Lister.list_band(edit self, view: View, tile: Tile, visit: fn(Pairings) fails
 
     @hand_over(view.scene, proof_only(start + first), visit)
     first += count
-  }
-
-  proof if scene.is_valid() {
-    skip_others(@listed.ranks, scene, tile, start + first, scene.start(view.band + 1))
   }
 }
 
@@ -206,7 +196,6 @@ fn View.fill(self, first: Size, count: Size, edit search: Search, edit pairings:
 
   if @fill_from_findings(first, count, edit pairings) { return }
   for i in 0..count {
-    invariant pairings.count == count
     invariant if @scene.is_valid() {
       search.is_for(@window, @scene) and are_right_up_to(pairings, i, @scene, rank)
     }
@@ -272,7 +261,6 @@ fn View.fill_from_findings(self, first: Size, count: Size, edit pairings: Pairin
       is_right_if_settled(pairings, n, @scene, @scene.start(@band) + first + n)
     } by {
       position_facts(self, first + n)
-      prove is_paired(pairings, n, @window, findings, place + n, nearest[n])
       findings_settle_it(self, pairings, n, @scene.start(@band) + first + n)
     }
   }
@@ -313,18 +301,7 @@ simd fn pair_up(
   (own_findings, all_findings) = (findings[first..][..nearest.size], findings[..size])
   var all_statuses: u8 = 0
   for i, place in nearest {
-    invariant every done in 0..i {
-      is_paired(pairings, done, window, findings, first + done, nearest[done])
-    }
-
-    invariant if all_statuses & unsettled == 0 {
-      every done in 0..i { pairings.statuses[done] != unsettled }
-    }
-
     status = status_of(own_findings[i], all_findings[place])
-    prove if (all_statuses | status) & unsettled == 0 {
-      all_statuses & unsettled == 0 and status != unsettled
-    } by bits
 
     pairings.statuses[i] = status
     all_statuses |= status

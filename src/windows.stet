@@ -1,4 +1,4 @@
-// The last four bands that were sorted, each from west to east. A star is known by its place in the
+// The last four bands that were added, each from west to east. A star is known by its place in the
 // columns, which is the same from whichever band it's seen.
 import ./records { Record }
 import ./rows { catalog_b_tag, lanes }
@@ -55,9 +55,6 @@ pub proof fn is_in_its_place(window: Window, scene: Scene, rank: Int) {
   require 0 <= rank < scene.size(), window.holds(scene, scene.band(rank))
 
   claim window.record_at(scene.place(rank)) == scene.record(rank) and scene.record(rank).is_star()
-
-  unfold window.has_records(scene, scene.band(rank))
-  scenes.rank_facts(scene, rank)
 }
 
 // Empties it, and makes room for a tile's bands, and for a vector to run over the end of each.
@@ -77,7 +74,6 @@ pub fn Window.reset(edit self, sorter: Sorter) {
   for slot in 0..4 { @starts[slot + 1] = @starts[slot] + largest[slot] + lanes }
   if @starts[4] > catalog_b_tag { panic("a place has to fit in a tag") }
   prove every slot in 0..4 { @starts[slot + 1] == @starts[slot] + largest[slot] + lanes }
-  proof unfold Scene { sorter, slots: @starts }.has_room()
   @counts = [0; 4]
   @lows.grow_to(@starts[4], 0)
   @middles.grow_to(@starts[4], 0)
@@ -103,23 +99,7 @@ pub fn Window.add_band(edit self, sorter: Sorter, band: Int) {
   @counts[band.floor_mod(4)] = sorter.band_size(band)
   (first, end) = @places(band)
   sorter.copy_band(band, edit @lows[first..end], edit @middles[first..end], edit @highs[first..end])
-  proof if scene.is_valid() {
-    band_facts(scene, band)
-    prove every place in first..end {
-      @record_at(place) == scene.record(scene.start(band) + (place - first))
-    } by {
-      i = place - first
-      prove @record_at(place) == Record {
-        low: @lows[first..end][i],
-        middle: @middles[first..end][i],
-        high: @highs[first..end][i],
-      }
-
-      unfold scene.record(scene.start(band) + i)
-    }
-
-    one_slot_is_filled(old self, self, scene, band)
-  }
+  proof if scene.is_valid() { one_slot_is_filled(old self, self, scene, band) }
 }
 
 proof fn one_slot_is_filled(before: Window, window: Window, scene: Scene, band: Int) {
@@ -143,24 +123,6 @@ proof fn one_slot_is_filled(before: Window, window: Window, scene: Scene, band: 
   claim window.holds(scene, band)
   claim every other in band - 3..band {
     if before.holds(scene, other) { window.holds(scene, other) }
-  }
-
-  band_facts(scene, band)
-  unfold window.has_records(scene, band)
-  prove every rank in 0..scene.size() {
-    if band - 3 <= scene.band(rank) < band {
-      window.record_at(scene.place(rank)) == before.record_at(scene.place(rank))
-    }
-  } by {
-    scenes.rank_facts(scene, rank)
-    scenes.slots_are_apart(scene, rank, band)
-  }
-
-  prove every other in band - 3..band {
-    if before.holds(scene, other) { window.holds(scene, other) }
-  } by {
-    unfold before.has_records(scene, other)
-    unfold window.has_records(scene, other)
   }
 }
 
@@ -200,7 +162,6 @@ proof fn one_edge_parts_a_band(window: Window, scene: Scene, band: Int, count: I
       is_in_its_place(window, scene, edge - 1)
       scenes.ranks_go_eastward(scene, rank, edge - 1)
     } else {
-      is_in_its_place(window, scene, edge)
       scenes.ranks_go_eastward(scene, edge, rank)
     }
   }
@@ -226,10 +187,6 @@ pub fn Window.ranges(
   }
 
   start = west.floor_mod(full_turn)
-  prove every ra in 0..full_turn {
-    (ra - west).floor_mod(full_turn)
-      == if ra >= start { ra - start } else { ra - start + full_turn }
-  }
 
   [
     (@count_west_of(band, start, scene), @count_west_of(band, start + width, scene)),

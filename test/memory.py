@@ -19,8 +19,9 @@ rng = random.Random(1)
 
 
 def whole_sky(catalog, stars):
+    command = [ENV["PROGRAM"], "invent", catalog, "--stars", str(stars)]
     with open(catalog, "w") as file:
-        subprocess.run([ENV["PROGRAM"], "invent", catalog, "-n", str(stars)], stdout=file, check=True)
+        subprocess.run(command, stdout=file, check=True)
 
 
 def write_rows(catalog, stars, place):

@@ -35,9 +35,7 @@ spec fn without_last(number: Int, digits: Int) -> Int {
 proof fn loaded_digits(text: [u8; 24], start: Int) {
   require 0 <= start <= 16
 
-  claim every n in 0..8 { digit_in(text.load_le64(start), n) == text[start + n] % 16 } by {
-    cases n
-  }
+  claim every n in 0..8 { digit_in(text.load_le64(start), n) == text[start + n] % 16 }
 }
 
 proof fn digits_are_kept(words: (u64, u64, u64), size: u64) {
@@ -79,9 +77,6 @@ proof fn words_add_up(digits: Digits, size: Int) {
       == digits.leading(16) * powers_of_ten[size - 16] + number_in(text.2, size - 16)
   }
 
-  prove every n in 0..8 { digit_in(text.0, n) == digits.digit(n) }
-  prove every n in 0..8 { digit_in(text.1, n) == digits.digit(8 + n) }
-  prove every n in 0..8 { digit_in(text.2, n) == digits.digit(16 + n) }
   word_adds_on(digits, 0, text.0, min(size, 8))
   if size > 8 { word_adds_on(digits, 8, text.1, min(size - 8, 8)) }
   if size > 16 { word_adds_on(digits, 16, text.2, size - 16) }
@@ -94,10 +89,7 @@ proof fn word_adds_on(digits: Digits, start: Int, word: u64, count: Int) {
   claim digits.leading(start + count)
     == digits.leading(start) * powers_of_ten[count] + number_in(word, count)
 
-  if count > 0 {
-    word_adds_on(digits, start, word, count - 1)
-    prove powers_of_ten[count] == 10 * powers_of_ten[count - 1] by { cases count }
-  }
+  if count > 0 { word_adds_on(digits, start, word, count - 1) }
 }
 
 spec fn is_eight_digits(word: u64) -> Bool {
@@ -118,10 +110,6 @@ proof fn zeros_add_nothing(word: u64, count: Int, shifted: u64) {
 
   claim is_eight_digits(shifted) and sum_of_eight(shifted) == number_in(word, count)
 
-  prove shifted & low_halves == shifted by bits
   prove every n in 0..8 { digit_in(shifted, n) == digit_in(word, n + count - 8) } by bits
-  prove sum_of_eight(shifted) == number_in(word, count) by {
-    cases count
-    unfold number_in(word, count) 9
-  }
+  prove sum_of_eight(shifted) == number_in(word, count) by { unfold number_in(word, count) 9 }
 }

@@ -50,34 +50,13 @@ spec fn Picks.with_index(self, index: Int) -> Picks {
   Picks { ..self, next: index + 1, indexes: @indexes + [index] }
 }
 
-proof fn low_bits_are_kept(mask: u64, count: Int) {
-  require 0 <= count < 64
-
-  claim every k in 0..64 {
-    has_bit(mask & u64((u64(1) << count) - 1), k) == (k < count and has_bit(mask, k))
-  } by bits
-}
-
 proof fn pick_first(picks: Picks, first: Int, chosen: u64) {
   require picks.is_complete(), picks.has_left(first, chosen), chosen != 0
 
   spec after = picks.with_index(first + masks.first_set_bit(chosen))
-  claim after.is_complete() by {
-    unfold picks.is_complete()
-    unfold after.is_complete()
-  }
+  claim after.is_complete()
 
   claim after.has_left(first, masks.clear_first_set_bit(chosen))
-}
-
-proof fn pick_none(picks: Picks, first: Int) {
-  require picks.is_complete(), picks.has_left(first, 0)
-
-  spec after = Picks { ..picks, next: min(first + 64, picks.row.end) }
-  claim after.is_complete() by {
-    unfold picks.is_complete()
-    unfold after.is_complete()
-  }
 }
 
 proof fn picks_make_a_strip(picks: Picks, strip: Row) {
@@ -88,14 +67,4 @@ proof fn picks_make_a_strip(picks: Picks, strip: Row) {
   }
 
   claim strip.is_strip_of(picks.row, picks.low, picks.high)
-
-  unfold picks.is_complete()
-  unfold strip.is_strip_of(picks.row, picks.low, picks.high)
-  prove strip.is_sorted() or not picks.row.is_sorted()
-  prove strip.has_distinct_tags() or not picks.row.has_distinct_tags()
-  prove every n, index in picks.indexes {
-    identical(strip.entry(lanes + n), picks.row.entry(index))
-  }
-
-  prove every index in picks.indexes { strip.has(picks.row.entry(index)) }
 }

@@ -67,13 +67,6 @@ proof fn entry_facts(scene: Scene, rank: Int) {
   record = scene.record(rank)
   rank_facts(scene, rank)
   unfold rows.entry_for(record.middle, record.high, scene.place(rank))
-  tag_is_a_sum(u32(scene.place(rank)), record.catalog())
-}
-
-proof fn tag_is_a_sum(place: u32, catalog: u64) {
-  require place < catalog_b_tag, catalog <= 1
-
-  claim Int(place | (u32.wrap(catalog) <<% 31)) == Int(place) + Int(catalog) * (1 << 31) by bits
 }
 
 proof fn tags_differ(scene: Scene, rank: Int, other: Int) {
@@ -99,17 +92,8 @@ proof fn entries_make_a_row(row: Row, scene: Scene, band: Int) {
   } by {
     (rank, later) = (scene.start(band) + i - lanes, scene.start(band) + j - lanes)
     band_facts(scene, band)
-    tags_differ(scene, rank, later)
-    entry_facts(scene, rank)
-    entry_facts(scene, later)
-    scenes.ranks_go_eastward(scene, rank, later)
-    unfold scenes.is_as_assumed(scene.sorter)
     bounds.ticks_are_in_order(scene.bands(), scene.star(rank).ra, scene.star(later).ra)
   }
-
-  prove row.is_sorted()
-
-  unfold is_row_of(row, scene, band)
 }
 
 proof fn edges_are_enough(bands: Bands, band: Band, low: Size, high: Size) {
@@ -126,12 +110,9 @@ proof fn edges_are_enough(bands: Bands, band: Band, low: Size, high: Size) {
       }
     }
   } by {
-    prove low <= other.dec + quarter_turn <= high
     bounds.ticks_are_in_order(bands, low, other.dec + quarter_turn)
     bounds.ticks_are_in_order(bands, other.dec + quarter_turn, high)
   }
-
-  unfold has_all_inside(bands, band, to_ticks(u64(low)), to_ticks(u64(high)))
 }
 
 proof fn row_facts(row: Row, scene: Scene, band: Int) {
@@ -146,13 +127,7 @@ proof fn row_facts(row: Row, scene: Scene, band: Int) {
     if scene.band(rank) == band { row.has(entry_of(scene, rank)) }
   }
 
-  unfold is_row_of(row, scene, band)
   band_facts(scene, band)
-  prove every rank in 0..scene.size() {
-    if scene.band(rank) == band { row.has(entry_of(scene, rank)) }
-  } by {
-    prove identical(row.entry(lanes + rank - scene.start(band)), entry_of(scene, rank))
-  }
 }
 
 proof fn bands_share_no_tag(scene: Scene, row: Row, band: Int, other: Row, other_band: Int) {
@@ -189,11 +164,7 @@ proof fn inside_is_in_a_strip(scene: Scene, rank: Int, other: Int, low: u32, hig
   rank_facts(scene, rank)
   rank_facts(scene, other)
   entry_facts(scene, other)
-  unfold scenes.is_as_assumed(scene.sorter)
-  bounds.distance_test_returns(scene.bands(), scene.star(rank), scene.star(other))
   prove (scene.star(rank).dec - scene.star(other).dec).abs() <= scene.bands().radius
-  bands.three_bands_are_enough(scene.bands(), scene.star(rank).dec, scene.star(other).dec)
-  unfold has_all_inside(scene.bands(), scene.band(rank), low, high)
 }
 
 proof fn strips_make_a_field(
@@ -214,18 +185,12 @@ proof fn strips_make_a_field(
 
   claim field.is_valid() and is_field_of(field, scene, band)
 
-  unfold scenes.is_as_assumed(scene.sorter)
   row_facts(south, scene, band - 1)
   row_facts(field.row, scene, band)
   row_facts(north, scene, band + 1)
-  unfold field.south.is_strip_of(south, low, high)
-  unfold field.north.is_strip_of(north, low, high)
   bands_share_no_tag(scene, field.row, band, field.south, band - 1)
   bands_share_no_tag(scene, field.row, band, field.north, band + 1)
   bands_share_no_tag(scene, field.south, band - 1, field.north, band + 1)
-  prove every entry: Entry {
-    if field.has(entry) { is_from(scene, band - 1, band + 1, entry) }
-  }
 
   prove every rank in 0..scene.size() {
     every other in 0..scene.size() {
@@ -269,7 +234,6 @@ proof fn measures_are_safe(scene: Scene, limits: Limits, band: Band, rank: Int) 
   claim are_measures_safe(scene, limits, rank)
 
   (star, entry) = (scene.star(rank), entry_of(scene, rank))
-  unfold scenes.is_as_assumed(scene.sorter)
   rank_facts(scene, rank)
   entry_facts(scene, rank)
   bounds.measure_is_within_limits(scene.bands(), limits, star, star)
@@ -328,16 +292,7 @@ proof fn findings_are_true(scene: Scene, limits: Limits, rank: Int, least: Least
     unfold has_two(scene, star, opposite(star))
   }
 
-  prove if least.second < limits.inside { has_two(scene, star, opposite(star)) } by {
-    unfold has_two(scene, star, opposite(star))
-  }
-
   prove if has_two(scene, star, star.catalog) { least.neighbor <= limits.outside } by {
-    unfold has_two(scene, star, star.catalog)
-  }
-
-  prove is_around(scene, star, star.catalog, rank)
-  prove if least.neighbor < limits.inside { has_two(scene, star, star.catalog) } by {
     unfold has_two(scene, star, star.catalog)
   }
 
@@ -390,10 +345,6 @@ proof fn clear_winner_is_nearest(
       scene.star(other),
     )
   }
-
-  prove is_nearest(scene, star, winner)
-  prove scene.place(winner) == least.nearest_tag % catalog_b_tag
-  unfold is_place_of_nearest(scene, rank, least.nearest_tag % catalog_b_tag)
 }
 
 proof fn star_is_screened(field: Field, scene: Scene, band: Band, rank: Int, least: Least) {

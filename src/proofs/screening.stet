@@ -121,30 +121,6 @@ proof fn steps_add_up(first: Group, second: Group, third: Group, row: Row) {
   }
 }
 
-proof fn low_bits_are_counted(mask: u16) {
-  require every k in 1..16 { (u64(mask) >> k) & 1 != 1 or (u64(mask) >> (k - 1)) & 1 == 1 }
-
-  claim every k in 0..16 { ((u64(mask) >> k) & 1 == 1) == (k < mask.count_ones()) } by bits
-}
-
-proof fn outward_is_enough(
-  group: Group,
-  row: Row,
-  first: Int,
-  west: Int,
-  east: Int,
-  half_width: u32,
-) {
-  require row.is_sorted(), 0 <= west <= first <= east <= row.end, group.is_at(row, first)
-  require group.is_between(lanes, 0, turn_ticks, half_width),
-    group.is_clear_of(row, west, east, half_width)
-  require every k in 0..lanes {
-    every index in west + k + 1..east + k { group.covers(k, row, index) }
-  }
-
-  claim group.covers_windows(row, lanes, half_width)
-}
-
 proof fn windows_are_between(group: Group, row: Row, first: Int, count: Int, half_width: Int) {
   require row.is_sorted(), 0 <= first <= row.end, 1 <= count <= lanes, group.is_at(row, first)
 
@@ -197,7 +173,6 @@ proof fn three_rows_are_enough(
     prove identical(stages[0].star(k), star) and identical(stages[1].star(k), star)
     prove identical(stages[2].star(k), star) and identical(stages[3].star(k), star)
     one_lane(field, star, stages[1].least(k), stages[2].least(k), stages[3].least(k))
-    unfold field.is_screened(star, nearest[k], findings[k])
   }
 }
 
@@ -229,8 +204,6 @@ proof fn one_lane(field: Field, star: Entry, first: Least, second: Least, third:
 
   claim field.has_least(star, third)
 
-  stays_real(field, star, field.row, Least {}, first)
-  stays_real(field, star, field.south, first, second)
   stays_real(field, star, field.north, second, third)
 }
 
@@ -245,10 +218,6 @@ proof fn stays_real(field: Field, star: Entry, row: Row, before: Least, now: Lea
     second_follows(now, before, star, row)
 
   claim field.are_real(star, now)
-
-  prove every index in 0..row.end + lanes {
-    row.entry(index).point.cosine.is_nan() or field.has(row.entry(index))
-  }
 }
 
 proof fn each_row_is_new(field: Field, stages: [Group; 3]) {
@@ -259,9 +228,7 @@ proof fn each_row_is_new(field: Field, stages: [Group; 3]) {
   claim stages[1].may_measure_row(field.south)
   claim stages[2].may_measure_row(field.north)
 
-  stays_new(stages[0], stages[1], field.row, field.south)
   stays_new(stages[0], stages[1], field.row, field.north)
-  stays_new(stages[1], stages[2], field.south, field.north)
 }
 
 proof fn stays_new(before: Group, group: Group, row: Row, next: Row) {
@@ -295,6 +262,4 @@ proof fn step_outward(before: Group, group: Group, row: Row, west: Size, east: S
 
   claim group.seconds_follow(before, row)
   claim group.may_measure_beyond(row, min(west, next), max(east, next))
-
-  prove every k in 0..lanes { before.may_measure(k, row, next + k) }
 }

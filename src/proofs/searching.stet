@@ -60,7 +60,6 @@ proof fn reach_is_three_bands(scene: Scene, star: Star) {
         and bands.is_in_reach(scene.band(rank), star.dec)
     }
   } by {
-    scenes.rank_facts(scene, rank)
     three_bands_are_enough(bands, star.dec, scene.star(rank).dec)
   }
 }
@@ -73,7 +72,6 @@ proof fn reach_is_enough(nearby: Nearby, scene: Scene, star: Star, half_width: I
 
   claim nearby.has_all_in_reach(scene, star)
 
-  unfold scenes.is_as_assumed(scene.sorter)
   prove every rank in 0..scene.size() {
     if rules.arc_to(scene, star, rank) is not none { is_in_reach(scene, star, half_width, rank) }
   } by {
@@ -178,10 +176,7 @@ proof fn two_are_a_pair(marks: [Bool], size: Int) {
     any i in 0..j { marks[i] and marks[j] }
   }
 
-  if size > 0 {
-    two_are_a_pair(marks, size - 1)
-    prove count == marks[..size - 1].count(mark => mark) + Int(marks[size - 1])
-  }
+  if size > 0 { two_are_a_pair(marks, size - 1) }
 }
 
 proof fn id_is_ignored(
@@ -197,18 +192,12 @@ proof fn id_is_ignored(
 
   claim is_right(scene, star, counterpart, status)
 
-  unfold scenes.is_as_assumed(scene.sorter)
   prove every rank in 0..scene.size() {
     rules.arc_to(scene, first, rank) == rules.arc_to(scene, star, rank)
-  } by {
-    bounds.only_positions_count(scene.bands(), first, star, scene.star(rank))
   }
 
   prove every catalog: Catalog {
     has_two(scene, first, catalog) == has_two(scene, star, catalog)
-  } by {
-    unfold has_two(scene, first, catalog)
-    unfold has_two(scene, star, catalog)
   }
 
   unfold is_right(scene, first, counterpart, status)

@@ -168,12 +168,8 @@ proof fn deal_one(
   }
 
   prove spilled.index_in(keys[at]) == index and spilled.is_key_for(slot, keys[at])
-  prove every other in 0..starts.size - 1 {
-    next[other] == starts[other] + spilled.dealt(other, turn + 1)
-  }
 
   dealt_grows(spilled, slot, turn + 1, spilled.count)
-  prove starts[slot] <= at < starts[slot + 1]
   prove every other in 0..starts.size - 1 { not (starts[other] <= at < last_next[other]) } by {
     dealt_grows(spilled, other, turn, spilled.count)
   }
@@ -190,31 +186,6 @@ proof fn all_are_dealt(spilled: Spilled, starts: [Size], next: [u32], keys: [u64
   }
 }
 
-proof fn sorted_keys_are_eastward(spilled: Spilled, slot: Int, keys: [u64]) {
-  require spilled.has_ra_in_keys,
-    spilled.indexes_fit(),
-    every key in keys { spilled.is_key_for(slot, key) }
-  require every j in 0..keys.size {
-    every i in 0..j { keys[i] <= keys[j] }
-  }
-
-  claim spilled.is_band_sorted(keys)
-
-  prove every j in 0..keys.size {
-    every i in 0..j {
-      spilled.is_in_order(spilled.index_in(keys[i]), spilled.index_in(keys[j]))
-    }
-  } by {
-    (one, other) = (spilled.index_in(keys[i]), spilled.index_in(keys[j]))
-    keys_sort_eastward_and_then_by_index(
-      spilled.record(one),
-      u64(one),
-      spilled.record(other),
-      u64(other),
-    )
-  }
-}
-
 proof fn sort_one(spilled: Spilled, starts: [Size], slot: Int, before: [u64], keys: [u64]) {
   require 0 <= slot < starts.size - 1, keys.size == before.size
   require spilled.is_dealt(starts, before), spilled.are_sorted(starts, slot, before)
@@ -227,13 +198,6 @@ proof fn sort_one(spilled: Spilled, starts: [Size], slot: Int, before: [u64], ke
 
   claim spilled.is_dealt(starts, keys) and spilled.are_sorted(starts, slot + 1, keys)
 
-  (first, end) = (starts[slot], starts[slot + 1])
-  prove every at in first..end { keys[at] == keys[first..end][at - first] }
-  prove every key in before[first..end] { spilled.is_key_for(slot, key) }
-  prove every key in keys[first..end] { spilled.is_key_for(slot, key) }
-  prove keys == before[..first] + keys[first..end] + before[end..]
-  prove before == before[..first] + before[first..end] + before[end..]
-  prove is_permutation(keys, before)
   prove spilled.has_every_key(keys)
 }
 
@@ -260,7 +224,6 @@ proof fn bands_join_up(sorter: Sorter, keys: [u64]) {
     every i in 0..j { spilled.is_in_order(sorter.index(i), sorter.index(j)) }
   }
 
-  prove every rank in 0..keys.size { sorter.index(rank) == spilled.index_in(keys[rank]) }
   prove every rank in 0..keys.size { sorter.sorted()[rank] == spilled.record(sorter.index(rank)) }
   prove every rank in 0..keys.size {
     is_in_slot(starts, spilled.slot(sorter.index(rank)), rank)
@@ -268,16 +231,7 @@ proof fn bands_join_up(sorter: Sorter, keys: [u64]) {
     prove spilled.is_key_for(slot_of_rank(starts, starts.size - 1, rank), keys[rank])
   }
 
-  prove every index in 0..keys.size {
-    any rank in 0..keys.size { sorter.index(rank) == index }
-  } by {
-    prove spilled.has_key(keys, index)
-  }
-
   prove every j in 0..keys.size {
     every i in 0..j { spilled.is_in_order(sorter.index(i), sorter.index(j)) }
   }
-
-  prove is_by_band_and_eastward(sorter.sorted(), sorter.bands())
-  prove every band: Int { sorter.starts_at(band) } by { unfold sorter.start(band) }
 }

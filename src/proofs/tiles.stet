@@ -60,20 +60,6 @@ spec fn Slices.slice_for(self, offset: Int) -> Int {
   max(min(offset / @width, @count - 1), 0)
 }
 
-proof fn edges_rise(slices: Slices, first: Int, end: Int) {
-  require 0 <= first <= end <= slices.count
-
-  claim first * slices.width <= end * slices.width
-  claim if first < end and slices.count > 1 {
-    first * slices.width + slices.width <= slices.edge(end)
-  }
-
-  claim slices.edge(first) <= slices.edge(end)
-
-  prove first == end or first * slices.width + slices.width <= end * slices.width
-  prove slices.count == 1 or slices.count * slices.width <= slices.edge(slices.count)
-}
-
 // The piece that a star at this offset is in, and the offset at which a piece begins.
 spec fn Layout.home(self, offset: Int) -> Int { @tile_of_slice[@slices.slice_for(offset)] }
 
@@ -88,13 +74,6 @@ proof fn home_facts(layout: Layout, offset: Int) {
   claim 0 <= home < layout.tiles.size
   claim home == 0 or layout.edge(home) <= offset
   claim home == layout.tiles.size - 1 or offset < layout.edge(home + 1)
-
-  slice = layout.slices.slice_for(offset)
-  unfold layout.edge(home)
-  unfold layout.edge(home + 1)
-  prove layout.cuts[home] <= slice < layout.cuts[home + 1] <= layout.slices.count
-  edges_rise(layout.slices, layout.cuts[home], slice)
-  edges_rise(layout.slices, slice + 1, layout.cuts[home + 1])
 }
 
 proof fn pieces_rise(layout: Layout, first: Int, end: Int) {
@@ -106,10 +85,6 @@ proof fn pieces_rise(layout: Layout, first: Int, end: Int) {
   }
 
   if first >= end { return }
-  unfold layout.edge(first)
-  unfold layout.edge(end)
-  prove layout.tiles.size == 1 or 0 < layout.cuts[1] < layout.slices.count
-  edges_rise(layout.slices, layout.cuts[first], layout.cuts[end])
 }
 
 // The offset of a place that the cut tile owns. For a band, it's that of its southern edge.
@@ -127,27 +102,11 @@ proof fn piece_facts(layout: Layout, index: Int, band: Band, ra: Ra) {
   claim if layout.tiles[index].owns(band, ra) and not slices.are_columns {
     offset + slices.width <= layout.edge(index + 1)
   }
-
-  (first, end) = (layout.cuts[index], layout.cuts[index + 1])
-  unfold layout.edge(index)
-  unfold layout.edge(index + 1)
-  prove first < end <= slices.count and slices.is_joined(layout.tiles[index], first, end)
-  if not slices.are_columns {
-    prove (first <= band - slices.tile.south) == (first * slices.width <= offset)
-    prove if band - slices.tile.south < end {
-      offset + slices.width <= end * slices.width
-    } else {
-      offset >= end * slices.width
-    }
-  }
 }
 
 proof fn ends_of_the_tile(layout: Layout) {
   claim layout.edge(0) == 0
     and layout.edge(layout.tiles.size) == layout.slices.edge(layout.slices.count)
-
-  unfold layout.edge(0)
-  unfold layout.edge(layout.tiles.size)
 }
 
 proof fn only_one_owns(layout: Layout, band: Band, ra: Ra) {
@@ -163,10 +122,7 @@ proof fn only_one_owns(layout: Layout, band: Band, ra: Ra) {
   } by {
     piece_facts(layout, index, band, ra)
     pieces_rise(layout, index + 1, home)
-    pieces_rise(layout, home + 1, index)
   }
-
-  count_differs_at(layout.tiles, home, tile => tile.owns(band, ra), _ => false)
 }
 
 // The pieces that `route_from` visits.
@@ -204,13 +160,6 @@ proof fn route_facts(layout: Layout, offset: Int) {
   spec home = layout.home(offset)
   claim (offset < layout.interiors[home].0) == layout.goes_back(offset)
   claim (offset >= layout.interiors[home].1) == layout.goes_on(offset)
-
-  (first, end) = (layout.cuts[home], layout.cuts[home + 1])
-  unfold layout.edge(home)
-  unfold layout.edge(home + 1)
-  prove first < end <= layout.slices.count
-    and layout.slices.is_interior(layout.interiors[home], first, end)
-  prove (first > 0) == (home > 0) and (end < layout.slices.count) == (home < layout.tiles.size - 1)
 }
 
 // A star at offset `own` is in piece `index`, and one at `offset` is in its reach, perhaps across
@@ -231,33 +180,11 @@ proof fn near_offsets_are_routed(layout: Layout, index: Int, own: Int, offset: I
   (home, size) = (layout.home(offset), layout.tiles.size)
   home_facts(layout, offset)
   ends_of_the_tile(layout)
-  prove layout.slices.width >= reach
   prove every j in 0..size + 1 {
     every i in 0..j {
       size == 1 or layout.edge(i) + layout.slices.width <= layout.edge(j)
     }
-  } by {
-    pieces_rise(layout, i, j)
   }
-
-  prove index == home
-    or (layout.goes_back(offset) and index == if home > 0 { home - 1 } else { size - 1 })
-    or (layout.goes_on(offset) and index == if home < size - 1 { home + 1 } else { 0 })
-  route_facts(layout, offset)
-}
-
-proof fn no_piece_is_visited_twice(layout: Layout, offset: Int) {
-  require offset.abs() < 1 << 62
-
-  spec pieces = layout.routes(offset)
-  claim every j in 0..pieces.size {
-    every i in 0..j { pieces[i] != pieces[j] }
-  }
-
-  home_facts(layout, offset)
-  route_facts(layout, offset)
-  pieces_rise(layout, layout.home(offset), layout.home(offset) + 1)
-  prove not (layout.slices.is_ring() and layout.goes_back(offset) and layout.goes_on(offset))
 }
 
 spec fn Layout.is_for(self, bands: Bands) -> Bool {
@@ -281,14 +208,12 @@ proof fn needed_star_is_routed(
   claim layout.routes(offset).has(index)
 
   if layout.tiles.size == 1 { return }
-  prove 0 < layout.cuts[1] < layout.slices.count
   (slices, band) = (layout.slices, bands.band_of(star.dec))
   piece_facts(layout, index, band, star.ra)
   if not slices.are_columns {
     prove band * slices.width <= star.dec + quarter_turn < band * slices.width + slices.width
     near_offsets_are_routed(layout, index, star.dec - slices.origin, offset)
   } else {
-    prove (other.ra - (star.ra - slices.reach)).floor_mod(full_turn) < 2 * slices.reach
     near_offsets_are_routed(layout, index, star.ra - slices.origin, offset)
   }
 }
@@ -300,9 +225,6 @@ proof fn routes_are_enough(layout: Layout, bands: Bands, other: Star, offset: In
 
   claim is_routed(layout, bands, other, pieces)
 
-  prove offset.abs() < 1 << 62
-
-  no_piece_is_visited_twice(layout, offset)
   prove every index in 0..layout.tiles.size {
     every star: Star {
       if layout.tiles[index].needs(bands, star, other) { pieces.has(index) }

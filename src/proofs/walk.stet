@@ -99,9 +99,6 @@ proof fn stays_right(before: Pairings, pairings: Pairings, i: Int, scene: Scene,
   require pairings.counterparts.get(i) == before.counterparts.get(i)
 
   claim is_right_if_settled(pairings, i, scene, rank)
-
-  unfold is_right_if_settled(before, i, scene, rank)
-  unfold is_right_if_settled(pairings, i, scene, rank)
 }
 
 proof fn empty_band_is_screened(screener: Screener, scene: Scene, band: Int) {
@@ -126,8 +123,6 @@ proof fn position_facts(view: View, at: Int) {
   claim view.bands.band_of(scene.star(rank).dec) == view.band
 
   band_facts(scene, view.band)
-  scenes.rank_facts(scene, rank)
-  windows.is_in_its_place(view.window, scene, rank)
 }
 
 proof fn findings_settle_it(view: View, pairings: Pairings, i: Int, rank: Int) {
@@ -146,17 +141,13 @@ proof fn findings_settle_it(view: View, pairings: Pairings, i: Int, rank: Int) {
 
   claim is_right_if_settled(pairings, i, scene, rank)
 
-  unfold is_right_if_settled(pairings, i, scene, rank)
   status = pairings.statuses[i]
   if status == unsettled { return }
   (star, place) = (scene.star(rank), Int(view.screener.nearest_for(scene, rank)))
   (own, theirs) =
     (view.screener.findings_for(scene, rank), view.screener.findings.get(place) else 0)
   status_is_true(scene, star, star, own, theirs)
-  if status == Int(Status.unmatched) {
-    unfold is_right(scene, star, pairings.counterparts.get(i), :unmatched)
-    return
-  }
+  if status == Int(Status.unmatched) { return }
 
   unfold screeners.is_place_of_nearest(scene, rank, place)
   prove every other in 0..scene.size() {
@@ -169,8 +160,6 @@ proof fn findings_settle_it(view: View, pairings: Pairings, i: Int, rank: Int) {
     windows.is_in_its_place(view.window, scene, other)
     prove screeners.are_true_of(scene, scene.star(other), view.screener.findings_for(scene, other))
     status_is_true(scene, star, scene.star(other), own, theirs)
-    prove Status.all[status] == rules.status_for(scene, star, scene.star(other))
-    unfold is_right(scene, star, pairings.counterparts.get(i), Status.all[status])
   }
 }
 
@@ -206,8 +195,6 @@ proof fn own_facts(scene: Scene, tile: Tile) {
     is_own(scene, tile, rank)
       == (tile.south <= scene.band(rank) <= tile.north
         and tile.west <= scene.star(rank).ra < tile.east)
-  } by {
-    scenes.rank_facts(scene, rank)
   }
 }
 
@@ -226,7 +213,6 @@ proof fn own_part_of_band(scene: Scene, tile: Tile, band: Band, first: Int, end:
   }
 
   band_facts(scene, band)
-  own_facts(scene, tile)
 }
 
 proof fn skip_others(ranks: [Int], scene: Scene, tile: Tile, from: Int, to: Int) {
@@ -235,9 +221,6 @@ proof fn skip_others(ranks: [Int], scene: Scene, tile: Tile, from: Int, to: Int)
     every rank in from..to { not is_own(scene, tile, rank) }
 
   claim are_own_stars(ranks, scene, tile, to)
-
-  unfold are_own_stars(ranks, scene, tile, from)
-  unfold are_own_stars(ranks, scene, tile, to)
 }
 
 proof fn add_own(ranks: [Int], scene: Scene, tile: Tile, from: Int, to: Int) {
@@ -246,12 +229,6 @@ proof fn add_own(ranks: [Int], scene: Scene, tile: Tile, from: Int, to: Int) {
     every rank in from..to { is_own(scene, tile, rank) }
 
   claim are_own_stars(ranks + range_list(from, to), scene, tile, to)
-
-  unfold are_own_stars(ranks, scene, tile, from)
-  unfold are_own_stars(ranks + range_list(from, to), scene, tile, to)
-  prove every rank in from..to {
-    (ranks + range_list(from, to))[ranks.size + rank - from] == rank
-  }
 }
 
 proof fn none_are_own_yet(scene: Scene, tile: Tile) {
@@ -260,8 +237,6 @@ proof fn none_are_own_yet(scene: Scene, tile: Tile) {
   claim are_own_stars([], scene, tile, scene.start(tile.south))
 
   own_facts(scene, tile)
-  band_facts(scene, tile.south)
-  unfold are_own_stars([], scene, tile, scene.start(tile.south))
 }
 
 proof fn no_more_are_own(ranks: [Int], scene: Scene, tile: Tile) {
@@ -270,6 +245,4 @@ proof fn no_more_are_own(ranks: [Int], scene: Scene, tile: Tile) {
   claim are_own_stars(ranks, scene, tile, scene.size())
 
   own_facts(scene, tile)
-  band_facts(scene, tile.north + 1)
-  skip_others(ranks, scene, tile, scene.start(tile.north + 1), scene.size())
 }
