@@ -1,6 +1,10 @@
 # Notes
 
 ## Open questions
+- **Does rule 5 hold if one window has more stars than fit in memory?** SPEC.md keeps "a small
+  window" in memory, and doesn't say what to do if it isn't small. Rows that share a position needn't
+  fit. But over 130,000 different positions within a few windows are held whole, so at a radius of
+  many degrees a band, or a whole catalog, does have to fit. Such a run isn't refused.
 - **Is "each star" those of one catalog, or of both?** Both. A matched pair gets two lines, one
   from each side.
 - **Is a star of the same catalog a "confusing neighbor"?** SPEC.md only rules out a second

@@ -45,7 +45,7 @@ of to the plain version, so that the answers are the same.
 | Job | Quick | Plain |
 |-|-|-|
 | Reading a line | src/usual_lines.stet | `parse_star` in src/catalogs.stet |
-| Finding a star's counterpart and status | src/screening.stet | src/verdicts.stet |
+| Finding a star's counterpart and status | src/screening.stet | src/searching.stet, src/verdicts.stet |
 | A separation, and its line of the list | src/separations.stet, src/lines.stet | src/sky.stet, `plain_line` |
 
 On four cores with AVX-512, with the list written to a file:
@@ -60,6 +60,13 @@ On four cores with AVX-512, with the list written to a file:
 
 With only AVX2, the first two take about a third longer. A pipe is read by one core.
 
+Memory depends on the fullest tile and on the number of cores, and grows by only a fraction of a
+byte for each further star. Rows that share a position, such as a placeholder at 0,0, don't add to
+that (src/clumps.stet): two catalogs of 5 million rows with half of each there take 26 MB. **The
+exception** is a patch of sky that's a band high and a few windows wide, and has over 130,000
+different positions in reach. It can't be split, so a core holds all of its rows, at about 100 bytes
+each. That takes a radius of degrees on a large catalog, or as many rows around a pole.
+
 A star's cost grows with the number of stars in its window. That's steepest where thousands are too
 close to tell apart at a milliarcsecond, since those all go to the plain version, on one core. The
 temporary files take 20 bytes a star. They take several times that if the radius is large, or if a
@@ -67,30 +74,59 @@ tile is too full and has to be spilled again. They go in `$TMPDIR`, or else /tmp
 that's a real disk.
 
 ## What's proved, and what's tested
-Proved of the plain version of a verdict, for the stars that the window finds around a star:
-- It's matched exactly when one of the other catalog is inside the radius. The one that's chosen is
-  the nearest, with the separation that the distance test gave.
-- The status is the one in the table above. So a star with two counterparts is never unambiguous.
+### Proved
+Of every star that a tile's walk lists, whether the screening or the exact search decided it
+(`Lister.hand_over` and `Walker.walk` in src/walk.stet, in the words of src/rules.stet):
+- It's matched exactly when the tile has a star of the other catalog inside the radius.
+- The counterpart that's listed is the nearest by the distance test, and a tie goes to the lower id.
+- The status is the one in the table above. So a star with two counterparts is never unambiguous,
+  and nor is a star whose counterpart has two.
+- The walk lists each of the tile's own stars once, and no others.
 
-That version decides only the close calls. Nearly every star is decided by the screening, and that
-the two agree is only tested.
+Those are claimed against every star in the tile, so they cover its rows, strips and windows too.
 
-Also proved:
-- All the stars that can affect a verdict are in the star's own band or the next one up or down.
-- A band's sort key orders stars eastward, and then by their order in the tile.
-- The fields that are packed into a record come out as they went in.
+Of the tiles (src/tiles.stet, and `print` in src/listing.stet):
+- Exactly one tile owns each star, however often tiles are split. That a split's pieces replace the
+  tile that they were cut from is checked at run time.
+- However a tile is cut, a star is routed to each piece whose own stars it can affect, and to none
+  twice. That holds across zero, and for the quick routing too.
 
-Only tested:
-- That the matches equal those from checking every pair. That covers the screening, and that the
-  tiles and windows have every star that they should. The list for a generated sky is compared byte
-  for byte with a version that checks every pair: at the poles, across zero, at the edges of bands
-  and tiles, in crowded fields, and with ties. 320,000 stars are also compared with an independent
-  matcher in Python.
-- That each star is listed exactly once, on those skies and on six million stars.
-- That a line is read, and a separation is rounded, just as the plain versions do it.
-- That a star's record on disk decodes to the same star, with the digits of its id.
-- The trigonometry of the distance test, which agrees with vector algebra to its rounding.
-- Parsing, sorting, printing in order from several cores, and failing with a reason when the disk
-  does.
+Of the order and the records (src/sorting.stet, src/bands.stet, src/records.stet):
+- A tile's stars are sorted by band, then eastward, then in the order that they came in. None is lost.
+- The quick band finder gives the band that a division does. All that can affect a star's line is in
+  its own band or the next one up or down.
+- A star's record reads back as the same star, with all the digits of its id.
 
-The times and the memory were measured by hand.
+### What those proofs assume
+The prover can't follow a sine. So the claims about a walk, and about which stars can affect
+another, assume these bounds, which src/bounds.stet states:
+- A star inside the radius is in the screening's window, and its rough measure is at most the outer
+  limit. One outside the radius measures at least the inner limit. The limits allow 3 ticks, or 0.9
+  milliarcseconds, for rounding two positions, and 1 part in 100,000 for F32 arithmetic.
+- Of two stars inside the radius, one that measures clearly more is further away.
+- A counterpart, and any star around it, are within the band's half width in right ascension.
+- Rounding to ticks keeps angles in order, and a star is no distance from itself.
+
+**The bounds are only tested.** src/bounds.tests tries them on their own, at radii from 0 to 180
+degrees: just at the radius, on the edges of bands, beside the poles and zero, and at the corners of
+ticks. src/measures.tests shows that F32 arithmetic loses under a tenth of what's allowed for it.
+
+A walk's proof also assumes that each record from the disk holds a valid star. Apart from the one
+that a record reads back, no proof rules out a panic. Indexes and overflows are checked at run time.
+
+### Only tested
+- That the spill writes each star to the piles that it's routed to, and reads them back, and that
+  the cores print each tile's lines once and in order. So that the whole list equals the one from
+  checking every pair is tested, byte for byte, on generated skies: at the poles, across zero, at the
+  edges of bands and tiles, in crowded fields, and with ties. 320,000 stars are also compared with an
+  independent matcher in Python, and six million are checked to be listed once each.
+- Clumps. If a tile has over 262,144 rows at far fewer positions, the proved walk gets two rows for
+  each position. Choosing those, and giving the other rows their verdicts, is only tested.
+- That a line is read, and a separation is rounded and printed, just as the plain versions do it.
+- The trigonometry of the distance test, which agrees with vector algebra to its rounding, and is
+  the same from either end.
+- That a bad line or a failing disk gives a reason, and never a list that passes for complete.
+- That memory doesn't grow with the catalogs. test/memory.py measures the built program on 2 and on
+  10 million stars: over the whole sky, from pipes, in one band, and with half of them at 0,0.
+
+The times and the memory in the table were measured by hand.
