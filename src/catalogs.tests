@@ -85,6 +85,18 @@ test "a catalog is read to the size that it had when it was opened, or not at al
   expect spilled_ids(input, sizes) fails io.Error { reason: :busy, .. }
 }
 
+// The second catalog is open for as long as it takes to read the first.
+test "a catalog that's cut short or written again after it's opened is refused" {
+  io.make_folders(io.temp_folder())
+  io.save("catalog", "id,ra,dec\n1,1,0\n2,2,0.25\n")
+  input = open(:a, "catalog")
+  writer = io.open_to_write("catalog")
+
+  writer.resize(0)
+  writer.add(each("id,ra,dec\n1,1,0\n2,2,0.2", "id,ra,dec\n3,3,0\n4,4,0.255\n5,5,0\n"))
+  expect spilled_ids(input, Sizes { min_part_bytes: each(100, 10) }) fails io.Error { .. }
+}
+
 test "a catalog needs its header, but no stars" {
   expect ids_in("id,ra,dec").is_empty()
   expect ids_in(each("", "1,2,3\n", "id,dec,ra\n1,2,3\n")) fails BadLine {
