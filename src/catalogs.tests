@@ -1,6 +1,7 @@
 import system { FakeDisk, FakeEnv }
+import tasks
 import ./bands { Bands }
-import ./fixtures { one_tile, stars_in }
+import ./fixtures { Few, one_tile, stars_in }
 import ./sky { arcsecond }
 
 with Fs, Disk, FileInfo, FileControl = FakeDisk.new(), Env = FakeEnv.new()
@@ -95,6 +96,35 @@ test "a catalog that's cut short or written again after it's opened is refused" 
   writer.resize(0)
   writer.add(each("id,ra,dec\n1,1,0\n2,2,0.2", "id,ra,dec\n3,3,0\n4,4,0.255\n5,5,0\n"))
   expect spilled_ids(input, Sizes { min_part_bytes: each(100, 10) }) fails io.Error { .. }
+}
+
+fn catalog_of(ids: [u8]) -> Text { "id,ra,dec\n" + ids.map(id => "{id},1,0\n").join("") }
+
+// The writer takes its turns at any point of the reading.
+test "however a catalog is written over, it's read as it was opened or not at all" (
+  ids: List<u8>,
+  new_ids: List<u8>,
+  few: Few,
+) {
+  io.make_folders(io.temp_folder())
+  io.save("catalog", catalog_of(ids))
+  (input, writer) = (open(:a, "catalog"), io.open_to_write("catalog"))
+  sizes = Sizes { min_part_bytes: 10 * few * few, batch_bytes: 20 }
+  text = catalog_of(each(new_ids, ids.reversed()))
+  Fs.time += 1_000_000_000
+
+  (found, _) = simulate(
+    only: [],
+    () => tasks.all(
+      () => some(spilled_ids(input, sizes)) catch io.Error(_) { none },
+      () => {
+        writer.write_at(0, text)
+        writer.resize(text.size)
+      },
+    ),
+  )
+
+  expect found is none or found == ids.map(id => Int(id))
 }
 
 test "a catalog needs its header, but no stars" {
