@@ -22,7 +22,8 @@
    of those counterparts.
 4. The counterpart that's listed is the nearest one, and the separation is the true one.
 5. A catalog never has to fit in memory, and nor does one band of it.
-6. A line that can't be read or a failing disk never gives me a list that passes for a complete one.
+6. A line that can't be read, a catalog that changes or a failing disk never gives me a list that
+   passes for a complete one.
 
 ## Other rules
 - Positions and the radius are rounded to a microarcsecond as they're read, and so is a separation
@@ -36,6 +37,8 @@
   byte-order mark and a missing last newline are accepted. Quotes and further columns aren't.
 - The first bad line stops the run before anything is printed. A catalog that was cut short can't
   be told from a smaller one if its last line still reads as a star.
+- A file whose size or time changes between the start of the run and the end of its reading is
+  refused with exit code 3, even if it only grew. Renaming another file over it does no harm.
 - Stars are listed by band from south to north, and eastward within a band, on any number of cores.
   A band is an arcminute high, or just over twice the radius if that's more. Stars of a band at the
   same right ascension are listed in the order of their lines, with A's first.

@@ -23,18 +23,29 @@ pub table Problem | message: LogLine {
 
 pub data BadLine { catalog: Catalog, number: Int, problem: Problem }
 
-// `size` is none for a pipe.
-pub data Input { catalog: Catalog, file: io.File, size: Size? }
+pub data Input { catalog: Catalog, file: io.File, when_opened: io.Stat }
 
 pub fn open(catalog: Catalog, path: Path) -> Input {
   file = io.open(path)
-  stat = file.stat()
-  Input { catalog, file, size: if stat.kind is :file { Size(stat.size) } else { none } }
+  when_opened = file.stat()
+  Input { catalog, file, when_opened }
+}
+
+// Returns none for a pipe.
+pub fn Input.size(self) -> Size? {
+  if @when_opened.kind is :file { Size(@when_opened.size) } else { none }
+}
+
+// A file that has grown counts too, since there's no telling that its first lines are the same.
+fn Input.has_changed(self) -> Bool {
+  if @size() is none { return false }
+  now = @file.stat()
+  now.size != @when_opened.size or now.modified != @when_opened.modified
 }
 
 // Spills every star of a catalog, or fails with the first line that isn't one.
 pub fn spill_stars(edit spill: Spill, input: Input, layout: Layout, sizes: Sizes) -> List<Run> {
-  parts = parts_of(input.size else 0, sizes)
+  parts = parts_of(input.size() else 0, sizes)
   files = spill.add_files(parts.size)
   outcomes = spill.run_jobs(files, parts.size, Outcome.is_bad, (job, edit spiller, file) => {
     spiller.start(layout)
@@ -45,6 +56,9 @@ pub fn spill_stars(edit spill: Spill, input: Input, layout: Layout, sizes: Sizes
       outcome
     })
   })
+
+  // This comes first, since a change can make a good line look bad.
+  if input.has_changed() { fail input.file.error(:changed) }
 
   var number = 1, runs = List<Run>()
   for (outcome, run) in take outcomes {
@@ -86,11 +100,7 @@ fn read_part(
   sizes: Sizes,
   handle: fn([u8]) -> Outcome fails io.Error,
 ) -> Outcome {
-  // Every part stops at the size that the file had when it was opened, even if it grows.
-  is_divided = part.end < Size.largest()
-  from = max(part.start - 1, 0)
-  limit = if is_divided and input.size is some(size) { size - from } else { Size.largest() }
-  var reader = input.file.reader(at: from, max_bytes: limit), good_lines = 0
+  var reader = input.file.reader(at: max(part.start - 1, 0)), good_lines = 0
   if part.start > 0 {
     _ = reader.read_until('\n')
   } else if is_header(reader.read_line() else []) {
@@ -108,8 +118,6 @@ fn read_part(
     reader.skip(size)
   }
 
-  // The file has become shorter.
-  if is_divided and reader.position() < part.end { fail input.file.error(:busy) }
   Outcome { good_lines }
 }
 

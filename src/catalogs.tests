@@ -72,7 +72,7 @@ test "a bad number in a line of the usual shape is reported, wherever it is in a
   panic("the bad line was accepted")
 }
 
-test "a catalog is read to the size that it had when it was opened, or not at all" {
+test "a catalog that grows or shrinks is refused, however many parts it's read in" {
   text = "id,ra,dec\n1,1,0\n2,2,0\n3,3,0\n"
   sizes = Sizes { min_part_bytes: each(1..text.size) }
   io.make_folders(io.temp_folder())
@@ -81,9 +81,9 @@ test "a catalog is read to the size that it had when it was opened, or not at al
   writer = io.open_to_write("catalog")
 
   writer.add("4,4,0\n")
-  expect spilled_ids(input, sizes) == [1, 2, 3]
+  expect spilled_ids(input, sizes) fails io.Error { reason: :changed, .. }
   writer.resize(text.size - 6)
-  expect spilled_ids(input, sizes) fails io.Error { reason: :busy, .. }
+  expect spilled_ids(input, sizes) fails io.Error { reason: :changed, .. }
 }
 
 // The second catalog is open for as long as it takes to read the first.
@@ -95,7 +95,10 @@ test "a catalog that's cut short or written again after it's opened is refused" 
 
   writer.resize(0)
   writer.add(each("id,ra,dec\n1,1,0\n2,2,0.2", "id,ra,dec\n3,3,0\n4,4,0.255\n5,5,0\n"))
-  expect spilled_ids(input, Sizes { min_part_bytes: each(100, 10) }) fails io.Error { .. }
+  expect spilled_ids(input, Sizes { min_part_bytes: each(100, 10) }) fails io.Error {
+    reason: :changed,
+    ..,
+  }
 }
 
 fn catalog_of(ids: [u8]) -> Text { "id,ra,dec\n" + ids.map(id => "{id},1,0\n").join("") }

@@ -20,7 +20,7 @@ pub fn plan_tiles(inputs: [Input], bands: Bands, sizes: Sizes) -> Layout {
   slices = Slices.new(tiles.whole_sky(bands), bands)
   var weights = List.filled(slices.count, 0)
   for input in inputs {
-    if input.size is some(size) {
+    if input.size() is some(size) {
       add_sample(edit weights, sample(input, size, slices))
     } else {
       // Nothing is known of a pipe, so it's taken to be large and even.
