@@ -33,3 +33,17 @@ with open("b", "w") as file:
 
 write_catalog(b"id,ra,dec\r", b"1,10.5,20.5\r", b"")
 expect_refusal("a b", 1, "lines that end in CR alone")
+
+# The header, a line within a core's part and the line before a part are each read by different code.
+# Some of these would be good lines if they were short.
+STAR = b"1,10.5,20.5\n"
+for before, filler, after in [
+    (b"id,ra,dec", b" ", b"\n" + STAR),
+    (b"id,ra,dec\n", b"1,10.5,20.5\r", b""),
+    (b"id,ra,dec\n" + STAR + b"2,10.5,20.5", b"0", b"\n" + STAR),
+    (b"id,ra,dec\n" + STAR * 500_000, b" ", b"\n" + STAR),
+    (b"id,ra,dec\n" + STAR * 500_000, b"\0", b""),
+]:
+    write_catalog(before, filler, after)
+    for operands in "a b", "b a", "<(cat a) b":
+        expect_refusal(operands, before.count(b"\n") + 1, (before[-12:], filler))
