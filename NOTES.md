@@ -33,8 +33,9 @@
 - An id is from 0 to 2^63 - 1, and is printed without leading zeros. Ids needn't be unique: each
   line is a star, so a repeated line makes its match ambiguous.
 - Of two counterparts that are equally near, the one with the lower id is listed.
-- The header is required, in upper or lower case. Blank lines, spaces around a field, CR LF, a
-  byte-order mark and a missing last newline are accepted. Quotes and further columns aren't.
+- The first line has to be the header, in upper or lower case. Later blank lines, spaces around a
+  field, CR LF, a byte-order mark and a missing last newline are accepted. Quotes, further columns,
+  CR alone and a line of over 65,536 bytes aren't.
 - The first bad line stops the run before anything is printed. A catalog that was cut short can't
   be told from a smaller one if its last line still reads as a star.
 - A file whose size or time changes between the start of the run and the end of its reading is

@@ -13,8 +13,12 @@ import ./usual_lines { Batch }
 
 pub const header = "id,ra,dec"
 
+// A line is held whole, and a file that has no line feeds is all one line.
+const max_line_bytes = 1 << 16
+
 pub table Problem | message: LogLine {
   bad_header      | "expected the header id,ra,dec"
+  too_long        | "a line has to end with a line feed within 65536 bytes"
   bad_field_count | "expected three fields: id,ra,dec"
   bad_id          | "the id must be a whole number from 0 to 9223372036854775807"
   bad_ra          | "ra must be a number of degrees from 0 to 360"
@@ -102,8 +106,9 @@ fn read_part(
 ) -> Outcome {
   var reader = input.file.reader(at: max(part.start - 1, 0)), good_lines = 0
   if part.start > 0 {
-    _ = reader.read_until('\n')
-  } else if is_header(reader.read_line() else []) {
+    // This line is an earlier part's. If it's too long to skip, that part's problem comes first.
+    reader.skip(fill_lines(edit reader, 1))
+  } else if read_header(edit reader) {
     good_lines = 1
   } else {
     return Outcome { good_lines, problem: :bad_header }
@@ -121,13 +126,14 @@ fn read_part(
   Outcome { good_lines }
 }
 
-// Buffers some whole lines that begin in the next `wanted` bytes, and returns their size.
+// Buffers some whole lines that begin in the next `wanted` bytes, and returns their size. Of a line
+// that's too long, it may buffer only enough to show that.
 fn fill_lines(edit reader: io.Reader, wanted: Size) -> Size {
   var size = min(reader.fill(wanted), wanted)
   if reader.buffered()[..size].find_last('\n') is some(last) { return last + 1 }
 
   // Not even one line ends there.
-  while reader.fill(size + 1) > size {
+  while size <= max_line_bytes and reader.fill(size + 1) > size {
     if reader.buffered()[size..].find('\n') is some(at) { return size + at + 1 }
     size = reader.buffered().size
   }
@@ -136,8 +142,9 @@ fn fill_lines(edit reader: io.Reader, wanted: Size) -> Size {
 }
 
 // The header is required, since without it swapped columns would give believable nonsense.
-fn is_header(line: [u8]) -> Bool {
-  line.split(',').map(name => name.trim().lower_ascii()).join(",") == header.bytes
+fn read_header(edit reader: io.Reader) -> Bool {
+  line = reader.read_line(max_line_bytes + 1) catch io.Error { reason: :too_large, .. } { none }
+  (line else []).split(',').map(name => name.trim().lower_ascii()).join(",") == header.bytes
 }
 
 fn spill_lines(
@@ -187,6 +194,7 @@ simd fn spill_batch(batch: Batch, first: Size, layout: Layout, edit spiller: Spi
 // Spills the star on the first line, unless that's blank, and returns its size with its ending.
 fn spill_unusual(text: [u8], catalog: Catalog, layout: Layout, edit spiller: Spiller) -> Size {
   line = text[..text.find_or_end('\n')]
+  if line.size > max_line_bytes { fail Problem.too_long }
   if not line.trim().is_empty() {
     star = parse_star(line, catalog)
     record = Record.of(star)

@@ -72,6 +72,15 @@ test "a bad number in a line of the usual shape is reported, wherever it is in a
   panic("the bad line was accepted")
 }
 
+test "a line may have 65536 bytes before its line feed, wherever the batches and the parts end" {
+  (size, rest) = (each(1000, max_line_bytes, 4 * max_line_bytes), each("", "\n3,3,0\n"))
+  longest = "id,ra,dec\n1,1,0\n{"2,2,0.".pad_end(65_536, '0')}"
+  expect ids_in(longest + rest, size, 10 * size) == if rest == "" { [1, 2] } else { [1, 2, 3] }
+
+  text = "{longest}{"0".repeat(each(1, 200_000))}{rest}"
+  expect ids_in(text, size, 10 * size) fails BadLine { number: 3, problem: :too_long, .. }
+}
+
 test "a catalog that grows or shrinks is refused, however many parts it's read in" {
   text = "id,ra,dec\n1,1,0\n2,2,0\n3,3,0\n"
   sizes = Sizes { min_part_bytes: each(1..text.size) }
