@@ -4,16 +4,24 @@
 // A line doesn't depend on its star's own id, and a third row at a position changes no other line.
 // So two rows stand in for each position's on the walk, and the rest are listed from the disk.
 import io
+import ./bands { Bands }
 import ./pairings { Pairings, max_pairings }
 import ./records { Record }
 import ./sizes { Sizes }
+import ./sky { full_turn, half_turn, quarter_turn }
 import ./spills { Pile, Spill }
 
 // The two catalogs are kept apart.
 data Position { catalog: u64, ra: u64, height: u64 }
 
 fn Position.of(record: Record) -> Position {
-  Position { catalog: record.catalog(), ra: record.ra(), height: record.height() }
+  // At a pole, the distance test multiplies a difference in right ascension by exactly 0.
+  is_at_pole = record.height() == 0 or record.height() == half_turn
+  Position {
+    catalog: record.catalog(),
+    ra: if is_at_pole { 0 } else { record.ra() },
+    height: record.height(),
+  }
 }
 
 data Verdict { counterpart: Record, status: u8 }
@@ -21,17 +29,25 @@ data Verdict { counterpart: Record, status: u8 }
 // The rows at one position. Only the tile's own get a verdict.
 data Rows { count: Size = 0, lowest_id: Record, verdict: Verdict? = none }
 
-// The tile's own rows from `west` to `east`, which are listed in one pass over the pile.
-data Stretch { west: u64, east: u64, count: Size }
+// The rows whose keys are from `first` to `last`. There are at most `count` of them.
+data Stretch { first: Int, last: Int, count: Size }
 
-pub type Clump { positions: Map<Position, Rows>, max_held: Size }
+fn Stretch.joined(self, other: Stretch) -> Stretch {
+  Stretch {
+    first: min(@first, other.first),
+    last: max(@last, other.last),
+    count: @count + other.count,
+  }
+}
+
+pub type Clump { bands: Bands, positions: Map<Position, Rows>, max_held: Size }
 
 // Returns none if the pile fits in memory as it is, or wouldn't with two rows for each position.
-pub fn Clump.read(spill: Spill, pile: Pile, sizes: Sizes) -> Clump? {
+pub fn Clump.read(spill: Spill, pile: Pile, bands: Bands, sizes: Sizes) -> Clump? {
   claim if pile.count <= sizes.max_tile_stars { succeeds and result is none }
 
   if pile.count <= sizes.max_tile_stars { return none }
-  var clump = Clump { positions: Map(), max_held: sizes.max_tile_stars / 2 }
+  var clump = Clump { bands, positions: Map(), max_held: sizes.max_tile_stars / 2 }
   spill.each_record(pile, record => if clump.positions.size <= clump.max_held { clump.add(record) })
   if clump.positions.size <= clump.max_held { clump } else { none }
 }
@@ -58,18 +74,44 @@ pub fn Clump.keep_verdicts(edit self, pairings: Pairings) {
   }
 }
 
-// Each is few enough rows to sort in memory, or else is all at one right ascension.
-fn Clump.stretches(self) -> List<Stretch> {
-  var counts = Map<u64, Int>(), stretches = List<Stretch>()
-  for position, rows in @positions {
-    if rows.verdict is not none { counts.get_or_insert(position.ra, 0) += rows.count }
-  }
+// The list is in order of this, which is by band and then eastward.
+fn Clump.key_of(self, record: Record) -> Int {
+  @bands.band_of(Int(record.height()) - quarter_turn) * full_turn + Int(record.ra())
+}
 
-  for ra in counts.keys().sorted() {
-    if edit stretches.last() is some(last) and last.count + counts[ra] <= @max_held {
-      (last.east, last.count) = (ra, last.count + counts[ra])
+fn Clump.each_in(
+  self,
+  spill: Spill,
+  pile: Pile,
+  stretch: Stretch,
+  visit: fn(Record) fails io.Error,
+) {
+  spill.each_record(pile, record => if stretch.first <= @key_of(record) <= stretch.last {
+    visit(record)
+  })
+}
+
+const buckets_in_stretch = 4096
+
+// Cuts a stretch into ones that are each few enough rows to sort in memory, or all have one key.
+fn Clump.divide(self, spill: Spill, pile: Pile, whole: Stretch) -> List<Stretch> {
+  if whole.count <= @max_held or whole.first == whole.last { return [whole] }
+
+  width = (whole.last - whole.first) / buckets_in_stretch + 1
+  var buckets =
+    List.filled(buckets_in_stretch, Stretch { first: whole.last, last: whole.first, count: 0 })
+  @each_in(spill, pile, whole, record => {
+    key = @key_of(record)
+    edit bucket = buckets[(key - whole.first) / width]
+    bucket = bucket.joined(Stretch { first: key, last: key, count: 1 })
+  })
+
+  var stretches = List<Stretch>()
+  for bucket in buckets.filter(bucket => bucket.count > 0) {
+    if edit stretches.last() is some(last) and last.count + bucket.count <= @max_held {
+      last = last.joined(bucket)
     } else {
-      stretches.push(Stretch { west: ra, east: ra, count: counts[ra] })
+      stretches.append(@divide(spill, pile, bucket))
     }
   }
 
@@ -78,36 +120,40 @@ fn Clump.stretches(self) -> List<Stretch> {
 
 // Passes `visit` the pairings of all the tile's own rows in order, a batch at a time.
 pub fn Clump.list(self, spill: Spill, pile: Pile, visit: fn(Pairings) fails io.Error) {
-  require pile.tile.south == pile.tile.north
+  // A tile is whole bands or part of one, so there's no gap in its keys.
+  own = Stretch {
+    first: pile.tile.south * full_turn + pile.tile.west,
+    last: pile.tile.north * full_turn + pile.tile.east - 1,
+    count: pile.count,
+  }
 
   var pairings = Pairings {}
-  for stretch in @stretches() {
+  for stretch in @divide(spill, pile, own) {
     var held = List<Record>()
-    spill.each_record(pile, record => {
-      if not (stretch.west <= record.ra() <= stretch.east) { return }
-      verdict = @positions[Position.of(record)].verdict else return
-      if stretch.west == stretch.east {
-        add_pairing(edit pairings, record, verdict, visit)
+    @each_in(spill, pile, stretch, record => {
+      if stretch.first == stretch.last {
+        @add_pairing(edit pairings, record, visit)
       } else {
         held.push(record)
       }
     })
 
-    held.sort_by_int(record => Int(record.ra()))
-    for record in held {
-      add_pairing(edit pairings, record, @positions[Position.of(record)].verdict else never, visit)
-    }
+    held.sort_by_int(record => @key_of(record))
+    for record in held { @add_pairing(edit pairings, record, visit) }
   }
 
   if pairings.count > 0 { visit(pairings) }
 }
 
-fn add_pairing(
+fn Clump.add_pairing(
+  self,
   edit pairings: Pairings,
   star: Record,
-  verdict: Verdict,
   visit: fn(Pairings) fails io.Error,
 ) {
+  verdict = @positions[Position.of(star)].verdict
+    else panic("a tile owns all the rows at a position or none, since a polar band is never cut")
+
   pairings.stars.set(pairings.count, star)
   pairings.counterparts.set(pairings.count, verdict.counterpart)
   pairings.statuses[pairings.count] = verdict.status

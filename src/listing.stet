@@ -78,7 +78,7 @@ fn TileMatcher.new(bands: Bands, sizes: Sizes, usual_count: Size) -> TileMatcher
 
 // Passes `visit` the pairings of a tile's own stars in order, a batch at a time.
 fn TileMatcher.match_pile(edit self, spill: Spill, pile: Pile, visit: fn(Pairings) fails io.Error) {
-  var found = Clump.read(spill, pile, @sizes)
+  var found = Clump.read(spill, pile, @walker.bands, @sizes)
   if edit found is some(clump) {
     @sorter.load_records(pile.tile, clump.stand_ins())
     @walker.walk(@sorter, pile.tile, pairings => clump.keep_verdicts(pairings))

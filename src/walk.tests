@@ -171,6 +171,23 @@ test "clumps that don't fit in memory match as all pairs do" (seed: Int, few: Fe
   expect_same_as_all_pairs(stars, arcsecond, Sizes { ..sizes_of(few), max_tile_stars: 4 * few })
 }
 
+test "rows at a pole match as all pairs do, whatever their right ascensions" (seed: Int, few: Few) {
+  var rng = random.new(seed)
+  pole = rng.choice([-quarter_turn, quarter_turn]) else never
+  radius = rng.choice([0, arcsecond, 45 * arcsecond, 50 * degree]) else never
+  var places = List.filled_by(rng.below(4), _ => scatter(edit rng, 0, pole, 2 * radius))
+  for _ in 0..rng.between(1, 40) { places.push((rng.below(full_turn) >> rng.below(42), pole)) }
+  chance_of_a = rng.choice([0.5, 0.95]) else never
+  stars = places.map(((ra, dec)) => Star {
+    catalog: if rng.chance(chance_of_a) { :a } else { :b },
+    id: any_id(edit rng),
+    ra,
+    dec,
+  })
+
+  expect_same_as_all_pairs(stars, radius, Sizes { ..sizes_of(few), max_tile_stars: 4 * few })
+}
+
 test "a clump's rows all count as counterparts, and the lowest id is listed" {
   rows = each(5, max_pairings, max_pairings + 1)
   clump = List.filled_by(rows, row => Star { catalog: :a, id: (row + 2) % rows + 9, ra: 0, dec: 0 })

@@ -41,6 +41,13 @@ def half_at_a_placeholder(catalog, stars):
     write_rows(catalog, stars, place)
 
 
+def half_at_a_pole(catalog, stars):
+    def place(number):
+        return f"{360 * rng.random():.7f},{-90 if number % 2 else 160 * rng.random() - 80:.7f}"
+
+    write_rows(catalog, stars, place)
+
+
 def count_lines(file):
     return sum(chunk.count(b"\n") for chunk in iter(lambda: file.read(1 << 16), b""))
 
@@ -72,3 +79,4 @@ def check(write_catalog, *ways):
 check(whole_sky, "a b", "<(cat a) <(cat b)")
 check(one_band, "a b")
 check(half_at_a_placeholder, "a b")
+check(half_at_a_pole, "a b")
