@@ -1,12 +1,12 @@
-// Matches a tile that's too full for memory because many of its rows share a position, as they do
-// at a placeholder such as 0,0. No cut can part those.
+// Matches a tile in which many rows share a position, as they do at a placeholder such as 0,0. No
+// cut can part those, so a walk would have to hold them all, and measure each against the others.
 //
 // A line doesn't depend on its star's own id, and a third row at a position changes no other line.
 // So two rows stand in for each position's on the walk, and the rest are listed from the disk.
 import io
 import ./bands { Bands }
 import ./pairings { Pairings, max_pairings }
-import ./records { Record }
+import ./records { Record, record_size }
 import ./sizes { Sizes }
 import ./sky { full_turn, half_turn, quarter_turn }
 import ./spills { Pile, Spill }
@@ -22,6 +22,25 @@ fn Position.of(record: Record) -> Position {
     ra: if is_at_pole { 0 } else { record.ra() },
     height: record.height(),
   }
+}
+
+fn Position.hash(self) -> u64 {
+  odd: u64 = 0x9e37_79b9_7f4a_7c15
+  (((2 * @ra + @catalog) *% odd).rotate_left(32) ^ @height) *% odd
+}
+
+// Whether the average record has too many before it at the same position. Positions whose hashes
+// collide count as the same, which adds about 2 to that average.
+pub fn has_many_repeats(bytes: [u8], sizes: Sizes) -> Bool {
+  count = bytes.size / record_size
+  var seen = List.filled(count / 4 + 1, u32(0)), repeats = 0
+  for index in 0..count {
+    edit earlier = seen[Int(Position.of(records.at(bytes, index)).hash().mul_high(u64(seen.size)))]
+    repeats += earlier
+    earlier += 1
+  }
+
+  repeats > sizes.max_repeats * count
 }
 
 data Verdict { counterpart: Record, status: u8 }
@@ -42,12 +61,22 @@ fn Stretch.joined(self, other: Stretch) -> Stretch {
 
 pub type Clump { bands: Bands, positions: Map<Position, Rows>, max_held: Size }
 
+fn Clump.new(bands: Bands, sizes: Sizes) -> Clump {
+  Clump { bands, positions: Map(), max_held: sizes.max_tile_stars / 2 }
+}
+
+pub fn Clump.read(spill: Spill, pile: Pile, bands: Bands, sizes: Sizes) -> Clump {
+  var clump = Clump.new(bands, sizes)
+  spill.each_record(pile, record => clump.add(record))
+  clump
+}
+
 // Returns none if the pile fits in memory as it is, or wouldn't with two rows for each position.
-pub fn Clump.read(spill: Spill, pile: Pile, bands: Bands, sizes: Sizes) -> Clump? {
+pub fn Clump.read_if_needed_to_fit(spill: Spill, pile: Pile, bands: Bands, sizes: Sizes) -> Clump? {
   claim if pile.count <= sizes.max_tile_stars { succeeds and result is none }
 
   if pile.count <= sizes.max_tile_stars { return none }
-  var clump = Clump { bands, positions: Map(), max_held: sizes.max_tile_stars / 2 }
+  var clump = Clump.new(bands, sizes)
   spill.each_record(pile, record => if clump.positions.size <= clump.max_held { clump.add(record) })
   if clump.positions.size <= clump.max_held { clump } else { none }
 }

@@ -78,15 +78,19 @@ fn TileMatcher.new(bands: Bands, sizes: Sizes, usual_count: Size) -> TileMatcher
 
 // Passes `visit` the pairings of a tile's own stars in order, a batch at a time.
 fn TileMatcher.match_pile(edit self, spill: Spill, pile: Pile, visit: fn(Pairings) fails io.Error) {
-  var found = Clump.read(spill, pile, @walker.bands, @sizes)
-  if edit found is some(clump) {
-    @sorter.load_records(pile.tile, clump.stand_ins())
-    @walker.walk(@sorter, pile.tile, pairings => clump.keep_verdicts(pairings))
-    clump.list(spill, pile, visit)
-  } else {
+  var clump = Clump.read_if_needed_to_fit(spill, pile, @walker.bands, @sizes) else {
     @sorter.load(spill, pile)
-    @walker.walk(@sorter, pile.tile, visit)
+    if not clumps.has_many_repeats(@sorter.bytes(), @sizes) {
+      @walker.walk(@sorter, pile.tile, visit)
+      return
+    }
+
+    Clump.read(spill, pile, @walker.bands, @sizes)
   }
+
+  @sorter.load_records(pile.tile, clump.stand_ins())
+  @walker.walk(@sorter, pile.tile, pairings => clump.keep_verdicts(pairings))
+  clump.list(spill, pile, visit)
 }
 
 pub fn print(spill: Spill, piles: [Pile], bands: Bands, sizes: Sizes) {

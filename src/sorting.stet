@@ -114,6 +114,9 @@ pub fn Sorter.load(edit self, spill: Spill, pile: Pile) {
   @sort(pile.tile, pile.count)
 }
 
+// The tile's records in the order that they came in.
+pub fn Sorter.bytes(self) -> [u8] { @spilled.bytes[..@spilled.count * record_size] }
+
 pub fn Sorter.load_records(edit self, tile: Tile, unsorted: [Record]) {
   claim @bands() == (old self).bands() and @is_sorted()
 

@@ -171,6 +171,24 @@ test "clumps that don't fit in memory match as all pairs do" (seed: Int, few: Fe
   expect_same_as_all_pairs(stars, arcsecond, Sizes { ..sizes_of(few), max_tile_stars: 4 * few })
 }
 
+// With no repeats allowed, nearly every tile is a clump, even one of many bands.
+test "repeats in a tile that fits in memory match as all pairs do" (seed: Int, few: Few) {
+  var rng = random.new(seed), stars = List<Star>()
+  radius = rng.choice([0, arcsecond, 45 * arcsecond, 20 * degree]) else never
+  for center in hard_places {
+    for _ in 0..4 {
+      (ra, dec) = scatter(edit rng, 0, center, 2 * radius)
+      catalog = any_catalog(edit rng)
+      for _ in 0..(rng.choice([1, 1, 1, 2, 6]) else never) {
+        stars.push(Star { catalog, id: any_id(edit rng), ra, dec })
+      }
+    }
+  }
+
+  rng.shuffle(edit stars)
+  expect_same_as_all_pairs(stars, radius, Sizes { max_tile_stars: 30 * few, max_repeats: 0 })
+}
+
 test "rows at a pole match as all pairs do, whatever their right ascensions" (seed: Int, few: Few) {
   var rng = random.new(seed)
   pole = rng.choice([-quarter_turn, quarter_turn]) else never
