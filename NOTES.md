@@ -5,6 +5,13 @@
   window" in memory, and doesn't say what to do if it isn't small. Rows that share a position needn't
   fit. But over 130,000 different positions within a few windows are held whole, so at a radius of
   many degrees a band, or a whole catalog, does have to fit. Such a run isn't refused.
+- **How dense a field has to be quick?** SPEC.md gives no time. Each position is measured against
+  all the others in its window, so 20,000 in a tenth of an arcsecond take 30 s, and a million within
+  an arcminute of a pole take minutes at any radius. The alternative is a tree search for such
+  tiles, which isn't the sliding window that SPEC.md describes.
+- **Should a catalog say how many stars it has?** It doesn't, so one that was already cut short
+  can't be told from a smaller one if its last line still reads as a star. Nor can a pipe whose
+  writer failed, such as `<(zcat broken.gz)`. A count or a last line would show both.
 - **Is "each star" those of one catalog, or of both?** Both. A matched pair gets two lines, one
   from each side.
 - **Is a star of the same catalog a "confusing neighbor"?** SPEC.md only rules out a second
@@ -36,14 +43,15 @@
 - The first line has to be the header, in upper or lower case. Later blank lines, spaces around a
   field, CR LF, a byte-order mark and a missing last newline are accepted. Quotes, further columns,
   CR alone and a line of over 65,536 bytes aren't.
-- The first bad line stops the run before anything is printed. A catalog that was cut short can't
-  be told from a smaller one if its last line still reads as a star.
+- The first bad line stops the run before anything is printed.
+- A is read to its end before B, so one program that writes both pipes has to finish A first.
 - A file whose size or time changes between the start of the run and the end of its reading is
-  refused with exit code 3, even if it only grew. Renaming another file over it does no harm.
+  refused with exit code 3, even if it only grew. Renaming another file over it does no harm. A
+  rewrite that keeps both the size and the time isn't noticed.
 - Stars are listed by band from south to north, and eastward within a band, on any number of cores.
   A band is an arcminute high, or just over twice the radius if that's more. Stars of a band at the
   same right ascension are listed in the order of their lines, with A's first.
 - Temporary files have no names, so they go away however the program ends.
 - With the same `--seed` and `--stars`, `invent a` and `invent b` give a star the same id. Each
-  misses a tenth of the stars, and is off by up to a quarter of an arcsecond. 3% of the stars have
-  a companion within two arcseconds.
+  misses a tenth of the stars, and is off by up to a quarter of an arcsecond. 3% of the stars are
+  put within two arcseconds of the one before.

@@ -30,7 +30,8 @@ The list has a line for each star:
 | `unmatched` | The star has no counterpart. |
 
 The list is complete only if the exit code is 0. It's 1 for a bad line in a catalog, 2 for a bad
-command line, 3 if a file can't be read or written, and 141 if the output's reader goes away.
+command line, 3 if a file can't be read or written or a catalog changes while it's in use, and 141
+if the output's reader goes away.
 
 ## How it works
 Both catalogs are spilled to disk in tiles, each of which is a run of declination bands, or part of
@@ -61,16 +62,21 @@ On four cores with AVX-512, with the list written to a file:
 With only AVX2, the first two take about a third longer. A pipe is read by one core.
 
 Memory depends on the fullest tile and on the number of cores, and grows by only a fraction of a
-byte for each further star. Rows that share a position, such as a placeholder at 0,0, don't add to
-that (src/clumps.stet): two catalogs of 5 million rows with half of each there take 26 MB. **The
-exception** is a patch of sky that's a band high and a few windows wide, and has over 130,000
-different positions in reach. It can't be split, so a core holds all of its rows, at about 100 bytes
-each. That takes a radius of degrees on a large catalog, or as many rows around a pole.
+byte for each further star. Rows that share a position, such as a placeholder at 0,0 or at a pole,
+don't add to that (src/clumps.stet): two catalogs of 5 million rows with half of each at 0,0 take
+26 MB. **The exception** is a patch of sky that's a band high and a few windows wide, and has over
+130,000 different positions in reach. It can't be split, so a core holds all of its rows, at about
+100 bytes each, or 200 if it has many repeats too. That takes a radius of degrees on a large
+catalog, or as many positions around a pole.
 
-A star's cost grows with the number of stars in its window. That's steepest where thousands are too
-close to tell apart at a milliarcsecond, since those all go to the plain version, on one core. The
-temporary files take 20 bytes a star. They take several times that if the radius is large, or if a
-tile is too full and has to be spilled again. They go in `$TMPDIR`, or else /tmp, so make sure
+A star's cost grows with the number of different positions in its window, so **a dense patch takes
+time by the square of its stars**. That's steepest where thousands are too close to tell apart at a
+milliarcsecond, since those all go to the plain version, on one core. Two catalogs of 20,000 stars
+in a tenth of an arcsecond take 30 s. Beside a pole, a window is its whole band, however small the
+radius is.
+
+The temporary files take 20 bytes a star. They take several times that if the radius is large, or if
+a tile is too full and has to be spilled again. They go in `$TMPDIR`, or else /tmp, so make sure
 that's a real disk.
 
 ## What's proved, and what's tested
@@ -83,13 +89,15 @@ Of every star that a tile's walk lists, whether the screening or the exact searc
   and nor is a star whose counterpart has two.
 - The walk lists each of the tile's own stars once, and no others.
 
-Those are claimed against every star in the tile, so they cover its rows, strips and windows too.
+Those are claimed against every star that the walk is given, so they cover its rows, strips and
+windows too. That's the whole tile, unless it's a clump (see below).
 
 Of the tiles (src/tiles.stet, and `print` in src/listing.stet):
 - Exactly one tile owns each star, however often tiles are split. That a split's pieces replace the
   tile that they were cut from is checked at run time.
 - However a tile is cut, a star is routed to each piece whose own stars it can affect, and to none
-  twice. That holds across zero, and for the quick routing too.
+  twice. That holds across zero, and for the quick routing too. That a spill asks for each star's
+  route with the right position is only tested.
 
 Of the order and the records (src/sorting.stet, src/bands.stet, src/records.stet):
 - A tile's stars are sorted by band, then eastward, then in the order that they came in. None is lost.
@@ -112,7 +120,8 @@ degrees: just at the radius, on the edges of bands, beside the poles and zero, a
 ticks. src/measures.tests shows that F32 arithmetic loses under a tenth of what's allowed for it.
 
 A walk's proof also assumes that each record from the disk holds a valid star. Apart from the one
-that a record reads back, no proof rules out a panic. Indexes and overflows are checked at run time.
+that a record reads back, no proof rules out a panic, so the claims are about the runs that finish.
+Indexes and overflows are checked at run time.
 
 ### Only tested
 - That the spill writes each star to the piles that it's routed to, and reads them back, and that
@@ -120,13 +129,17 @@ that a record reads back, no proof rules out a panic. Indexes and overflows are 
   checking every pair is tested, byte for byte, on generated skies: at the poles, across zero, at the
   edges of bands and tiles, in crowded fields, and with ties. 320,000 stars are also compared with an
   independent matcher in Python, and six million are checked to be listed once each.
-- Clumps. If a tile has over 262,144 rows at far fewer positions, the proved walk gets two rows for
-  each position. Choosing those, and giving the other rows their verdicts, is only tested.
+- Clumps. A tile is one if it has over 262,144 rows at far fewer positions, or if its average row
+  shares its position with more than about 60 others. The proved walk then gets two rows for each
+  position. Choosing those, and listing every row of the tile with its verdict, is only tested.
+  test/repeats.py checks that the built program is quick on them.
 - That a line is read, and a separation is rounded and printed, just as the plain versions do it.
 - The trigonometry of the distance test, which agrees with vector algebra to its rounding, and is
   the same from either end.
-- That a bad line or a failing disk gives a reason, and never a list that passes for complete.
-- That memory doesn't grow with the catalogs. test/memory.py measures the built program on 2 and on
-  10 million stars: over the whole sky, from pipes, in one band, and with half of them at 0,0.
+- That a bad line, a catalog that changes or a failing disk gives a reason, and never a list that
+  passes for complete.
+- That a full tile is split, and memory doesn't grow with the catalogs. test/memory.py measures the
+  built program on 2 and on 10 million stars: over the whole sky, from pipes, in one band, and with
+  half of them at 0,0 or at a pole. test/long_lines.py does so for a line of 100 MB.
 
 The times and the memory in the table were measured by hand.

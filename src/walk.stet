@@ -49,7 +49,7 @@ spec fn is_right_at(pairings: Pairings, i: Int, scene: Scene, rank: Int) -> Bool
     )
 }
 
-// This is the only way to `visit`, so every pairing that's listed has been proved right.
+// This is a walk's only way to `visit`, so every pairing that it lists has been proved right.
 fn Lister.hand_over(
   edit self,
   _scene: ProofOnly<Scene>,

@@ -1,5 +1,5 @@
 #!/usr/bin/env python3
-"""Checks that the built program, $PROGRAM, refuses a line with no end in sight, without holding it."""
+"""Checks that the built program, $PROGRAM, refuses a very long line without holding it."""
 import os
 import subprocess
 
