@@ -1,36 +1,21 @@
 # Notes
 
 ## Open questions
-- **Does rule 5 hold if one window has more stars than fit in memory?** SPEC.md keeps "a small
-  window" in memory, and doesn't say what to do if it isn't small. Rows that share a position needn't
-  fit. But over 130,000 different positions within a few windows are held whole, so at a radius of
-  many degrees a band, or a whole catalog, does have to fit. Such a run isn't refused.
-- **How dense a field has to be quick?** SPEC.md gives no time. Each position is measured against
-  all the others in its window, so 20,000 in a tenth of an arcsecond take 30 s, and a million within
-  an arcminute of a pole take minutes at any radius. The alternative is a tree search for such
-  tiles, which isn't the sliding window that SPEC.md describes.
-- **Should a catalog say how many stars it has?** It doesn't, so one that was already cut short
-  can't be told from a smaller one if its last line still reads as a star. Nor can a pipe whose
-  writer failed, such as `<(zcat broken.gz)`. A count or a last line would show both.
-- **Is "each star" those of one catalog, or of both?** Both. A matched pair gets two lines, one
-  from each side.
-- **Is a star of the same catalog a "confusing neighbor"?** SPEC.md only rules out a second
-  counterpart, but a telescope could lock on to either star. So a one-to-one match with such a
-  neighbor isn't called unambiguous. It's called `crowded`, for those who want to accept it.
-- **Does "nearest counterpart" look beyond the radius?** No. A star with none inside is `unmatched`.
-- **What's a catalog?** SPEC.md gives no format. It's CSV with the columns `id,ra,dec`, and an id
-  is a catalog number, not a name.
+None.
 
 ## Rules that must always hold
 1. I get the same matches as if every pair had been checked with the same distance test, at the
-   poles and across zero too.
+   poles and across zero too, wherever the sky is cut and however a line is written.
 2. Each star is listed exactly once.
 3. A star with two counterparts inside the radius is never called unambiguous, and nor is either
    of those counterparts.
-4. The counterpart that's listed is the nearest one, and the separation is the true one.
-5. A catalog never has to fit in memory, and nor does one band of it.
+4. The counterpart that's listed is the nearest one, and the separation is the true one. Of those
+   that are equally near, such as rows at one position, it has the lowest id, to the last digit.
+5. A catalog never has to fit in memory, and nor does one band of it. The exception is a window of
+   over 130,000 different positions, which may be held whole, and isn't refused.
 6. A line that can't be read, a catalog that changes or a failing disk never gives me a list that
-   passes for a complete one.
+   passes for a complete one. If either catalog file changes its size or time before it's been read,
+   I get no list. A pipe is never refused for being written to.
 
 ## Other rules
 - Positions and the radius are rounded to a microarcsecond as they're read, and so is a separation
@@ -39,7 +24,6 @@
   from 0 to 648000 arcseconds, which is 180 degrees.
 - An id is from 0 to 2^63 - 1, and is printed without leading zeros. Ids needn't be unique: each
   line is a star, so a repeated line makes its match ambiguous.
-- Of two counterparts that are equally near, the one with the lower id is listed.
 - The first line has to be the header, in upper or lower case. Later blank lines, spaces around a
   field, CR LF, a byte-order mark and a missing last newline are accepted. Quotes, further columns,
   CR alone and a line of over 65,536 bytes aren't.

@@ -33,6 +33,10 @@ The list is complete only if the exit code is 0. It's 1 for a bad line in a cata
 command line, 3 if a file can't be read or written or a catalog changes while it's in use, and 141
 if the output's reader goes away.
 
+**Exit code 0 doesn't show that a catalog was whole.** A catalog has no count or last line. So one
+that was already cut short, or a pipe whose writer failed, such as `<(zcat broken.gz)`, can pass for
+a smaller catalog.
+
 ## How it works
 Both catalogs are spilled to disk in tiles, each of which is a run of declination bands, or part of
 one very full band (src/tiles.stet, src/spills.stet). A tile also gets a copy of the stars within
