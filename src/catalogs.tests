@@ -1,8 +1,11 @@
+import random
 import system { FakeDisk, FakeEnv }
 import tasks
 import ./bands { Bands }
 import ./fixtures { Few, one_tile, stars_in }
 import ./sky { arcsecond }
+import ./spills { Pile }
+import ./tiles { Slices }
 
 with Fs, Disk, FileInfo, FileControl = FakeDisk.new(), Env = FakeEnv.new()
 
@@ -45,6 +48,67 @@ test "every star is read once, wherever the batches and the parts end" {
   size = each(1..60)
   expect ids_in(text, batch_bytes: size) == [1, 2, 3]
   expect ids_in(text, part_bytes: size) == [1, 2, 3]
+}
+
+// Returns stars at the edge south of a band, and at one and two radii from it on both sides. Each
+// has others a microarcsecond away, so that no rounding can leave them all on the right side.
+fn around_edge(bands: Bands, band: Int) -> List<Star> {
+  var stars = List<Star>()
+  for steps in -2..=2 {
+    for nudge in -2..=1 {
+      dec = bands.south_edge(band) + steps * bands.radius + nudge
+      if dec.abs() <= quarter_turn {
+        stars.push(Star { catalog: :a, id: stars.size + 1, ra: 0, dec })
+      }
+    }
+  }
+
+  stars
+}
+
+// A pile of whole bands has each star that's within two separations of them, and none twice.
+fn expect_all_in_reach(spill: Spill, pile: Pile, bands: Bands, stars: [Star]) {
+  held = stars_in(spill, pile)
+  south = bands.south_edge(pile.tile.south)
+  north = bands.south_edge(pile.tile.north) + bands.height() - 1
+  for found in stars {
+    copies = held.count(other => other == found)
+    gap = max(south - found.dec, found.dec - north)
+    expect copies == 1 or (copies == 0 and gap > 2 * bands.radius + 1)
+  }
+}
+
+// The quick reader takes the first two forms, except near the end of a batch.
+fn line_for(found: Star, form: Few) -> Text {
+  dec = (F64(found.dec) / F64(degree)).to_fixed(12)
+  match form {
+    1 => "{found.id},0.0,{dec}\n"
+    2 => "{found.id},0.0,{dec}\r\n"
+    3 => "{found.id}, 0.0, {dec}\n"
+    4 => "0{found.id},0.0,{dec}\n"
+    else => "{found.id},360,{dec}e0\n"
+  }
+}
+
+test "a star is spilled to each tile in its reach, however its line is written" (
+  seed: Int,
+  form: Few,
+) {
+  var rng = random.new(seed)
+  bands = Bands { radius: rng.below(degree) >> rng.below(20) }
+  edge = rng.between(1, bands.count() - 1)
+  slices = Slices.new(tiles.whole_sky(bands), bands)
+  layout =
+    Layout.new(slices, List.filled_by(slices.count, band => Int(band == 0 or band == edge)), 1)
+  expect layout.tiles.map(tile => tile.south) == [0, edge]
+
+  stars = around_edge(bands, edge)
+  io.make_folders(io.temp_folder())
+  var lines = stars.map(found => line_for(found, form)), spill = Spill.new(Sizes {})
+  rng.shuffle(edit lines)
+  io.save("catalog", "id,ra,dec\n" + lines.join(""))
+  runs = spill_stars(edit spill, open(:a, "catalog"), layout, Sizes {})
+  for pile in spills.gather(layout.tiles, runs) { expect_all_in_reach(spill, pile, bands, stars) }
 }
 
 test "the first bad line is the one that's reported" {

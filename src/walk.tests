@@ -96,6 +96,25 @@ test "a chain of stars that are exactly one radius apart matches as all pairs do
   }
 }
 
+// Every tile is split. The chain starts just inside the edge of a band or a column and crosses it,
+// so its first star is only ambiguous if its tile has the third.
+test "a chain across the edge of a split tile matches as all pairs do, at any radius" (seed: Int) {
+  var rng = random.new(seed)
+  radius = rng.below(29 * arcsecond) >> rng.below(12)
+  column_edge = rng.choice([0, rng.below(4096) * (full_turn / 4096)]) else never
+  (start, step) = rng.choice([(-1, radius), (0, -radius)]) else never
+  is_along_a_band = rng.chance(0.5)
+  stars = List.filled_by(3, id => Star {
+    catalog: if id == 1 { :b } else { :a },
+    id,
+    ra: (column_edge + if is_along_a_band { start + id * step } else { 0 }).floor_mod(full_turn),
+    dec: if is_along_a_band { 0 } else { start + id * step },
+  })
+
+  expect match_all_pairs(stars, radius).all(row => row.status == "ambiguous")
+  expect_same_as_all_pairs(stars, radius, sizes_of(1))
+}
+
 // With so few positions, most stars share theirs.
 type Step = Int where 0 <= it <= 2
 
