@@ -174,6 +174,14 @@ test "a catalog that's cut short or written again after it's opened is refused" 
   }
 }
 
+test "a file that was empty when it was opened isn't taken for a pipe" {
+  io.make_folders(io.temp_folder())
+  io.save("catalog", "")
+  input = open(:b, "catalog")
+  io.open_to_write("catalog").add("id,ra,dec\n1,1,0\n")
+  expect spilled_ids(input, Sizes {}) fails io.Error { reason: :changed, .. }
+}
+
 fn catalog_of(ids: [u8]) -> Text { "id,ra,dec\n" + ids.map(id => "{id},1,0\n").join("") }
 
 // The writer takes its turns at any point of the reading.

@@ -1,6 +1,7 @@
+import file_details
 import io
 import random
-import system { FakeDisk, FakeEnv, FakeStdout }
+import system { FakeDisk, FakeEnv, FakeStdout, FileTime }
 import ./all_pairs { catalog_text, plain_listing }
 import ./sky { Star, arcsecond, degree }
 
@@ -59,4 +60,40 @@ test "if one core fails, the others stop, and the list isn't passed off as compl
   } else {
     expected.bytes.starts_with(Stdout.out)
   }
+}
+
+const two_stars = "id,ra,dec\n7,10,20\n8,10,20.0001\n"
+
+fn write_in_place(path: Path, text: Str, nanos_later: Int) {
+  file = io.open_to_write(path)
+  file.resize(0)
+  file.add(text)
+  time = FileTime.from_nanos(1_700_000_000_500_000_500 + nanos_later)
+  file_details.set_times(path, time, time)
+}
+
+test "there's no list if either catalog changes just its size, or just its time, up or down" {
+  io.make_folders(io.temp_folder())
+  write_in_place("a", two_stars, 0)
+  write_in_place("b", two_stars, 0)
+  inputs = [catalogs.open(:a, "a"), catalogs.open(:b, "b")]
+
+  // The third change leaves a bad line, which mustn't be what's reported.
+  moved = two_stars.replace("20.0001", "21.0001")
+  changes: List<(Text, Int)> = [
+    ("id,ra,dec\n7,10,20\n", 0),
+    (two_stars + "\n", 0),
+    ("id,ra,dec\n7,10,20\n8,1", 0),
+    (two_stars.trim(), 0),
+    (moved, -1),
+    (moved, 1),
+    (moved, -1_000_000_000),
+    (moved, 1_000_000_000),
+  ]
+
+  (text, nanos_later) = changes[each(0..changes.size)]
+  write_in_place(if each(true, false) { "a" } else { "b" }, text, nanos_later)
+  sizes = Sizes { min_part_bytes: each(10, 100) }
+  expect print_matches(inputs, Bands { radius }, sizes) fails io.Error { reason: :changed, .. }
+  expect Stdout.out.is_empty()
 }
