@@ -74,6 +74,37 @@ test "the radius includes its edge" with scenarios {
   })
 }
 
+// These are 100 rows, whose ids count down to 5835008953870961000. An F64 can't tell them apart.
+fn repeats(before: Str, after: Str) -> Text {
+  List.filled_by(100, row => "{before}{5_835_008_953_870_961_099 - row},{after}\n").join("")
+}
+
+test "of many rows at one position, the lowest id is listed, to the last digit" with scenarios {
+  with_tool(() => {
+    write_file("a.csv", "id,ra,dec\n" + repeats("", "10,20"))
+    write_file("b.csv", "id,ra,dec\n7,10,20.0001\n")
+    stdout = "catalog,id,counterpart,separation_arcsec,status\n"
+      + repeats("A,", "7,0.360000,ambiguous")
+      + "B,7,5835008953870961000,0.360000,ambiguous\n"
+    expect run_command("match a.csv b.csv --radius 1") == CommandResult { stdout }
+  })
+}
+
+test "reference stars are found in a tile that has many repeats" with scenarios {
+  with_tool(() => {
+    write_file(
+      "a.csv",
+      "id,ra,dec\n{repeats("", "10,20")}1,11,20\n2,12,20\n3,12,19.9998\n4,13,20\n",
+    )
+    write_file("b.csv", "id,ra,dec\n7,11,20.0001\n8,12,20.0002\n")
+    stdout = "catalog,id,counterpart,separation_arcsec,status\nA,3,,,unmatched\n"
+      + repeats("A,", ",,unmatched")
+      + "A,1,7,0.360000,unambiguous\nB,7,1,0.360000,unambiguous\n"
+      + "A,2,8,0.720000,crowded\nB,8,2,0.720000,crowded\nA,4,,,unmatched\n"
+    expect run_command("match a.csv b.csv --radius 1") == CommandResult { stdout }
+  })
+}
+
 test "a catalog may be empty" with scenarios {
   with_tool(() => {
     write_file("none.csv", "id,ra,dec\n")

@@ -233,6 +233,24 @@ test "a clump's rows all count as counterparts, and the lowest id is listed" {
   expect_same_as_all_pairs(stars, arcsecond, Sizes { max_tile_stars: 4 })
 }
 
+// The ids are on both sides of a carry, where a comparison of their text, their floats or just some
+// of their digits goes wrong. The tile is walked as it is, or as a clump in memory or on the disk.
+test "ties between close ids go as all pairs do, however a tile is matched" (seed: Int) {
+  var rng = random.new(seed)
+  carries = [10.pow(rng.between(1, 18)), 1 << rng.between(4, 62), Int.max_value() - 9]
+  carry = rng.choice(carries) else never
+  stars = List.filled_by(24, _ => Star {
+    catalog: any_catalog(edit rng),
+    id: carry + rng.between(-9, 9),
+    ra: degree + rng.below(3),
+    dec: 30 * arcsecond,
+  })
+
+  for sizes in [Sizes {}, Sizes { max_repeats: 0 }, Sizes { max_tile_stars: 12 }] {
+    expect_same_as_all_pairs(stars, arcsecond, sizes)
+  }
+}
+
 test "a separation that doesn't fit in 32 bits is printed in full" {
   star = Star { catalog: :a, id: 1, ra: 0, dec: 0 }
   offset = 3_100_000_000
