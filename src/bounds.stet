@@ -79,9 +79,10 @@ pub proof fn two_steps_are_in_reach(bands: Bands, star: Star, counterpart: Star,
 }
 
 pub proof fn only_positions_count(bands: Bands, star: Star, twin: Star, other: Star) {
-  require bounds_hold(bands), star.ra == twin.ra, star.dec == twin.dec
+  require bounds_hold(bands), sky.is_same_place(star, twin)
 
   claim separation_within(star, other, bands.radius) == separation_within(twin, other, bands.radius)
+  claim separation_within(other, star, bands.radius) == separation_within(other, twin, bands.radius)
 
   unfold bounds_hold(bands)
 }

@@ -32,9 +32,17 @@ pub fn cos_dec(dec: Dec) -> F64 { to_radians(quarter_turn - dec.abs()).sin() }
 pub fn separation(one: Star, other: Star) -> Arc {
   claim result >= dec_gap(one, other)
 
-  // The true angle is never less than the gap. Saying so here lets the bands rely on it without
-  // an argument about rounding.
-  max(dec_gap(one, other), great_circle(one.dec, other.dec, ra_gap(one, other)))
+  // At a pole, the gap in right ascension would be multiplied by a cosine of exactly 0, and the
+  // true angle is never less than the gap in declination. Saying both here lets clumps and bands
+  // rely on them without an argument about rounding.
+  across = if one.is_at_pole() or other.is_at_pole() { 0 } else { ra_gap(one, other) }
+  max(dec_gap(one, other), great_circle(one.dec, other.dec, across))
+}
+
+fn Star.is_at_pole(self) -> Bool { @dec.abs() == quarter_turn }
+
+pub spec fn is_same_place(one: Star, other: Star) -> Bool {
+  one.dec == other.dec and (one.ra == other.ra or one.dec.abs() == quarter_turn)
 }
 
 // The distance test. It returns the separation if that's at most `radius`.
