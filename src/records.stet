@@ -174,6 +174,13 @@ pub inline fn Record.store(self, edit bytes: [u8]) {
   bytes.store_le64(12, @high)
 }
 
+pub inline fn Record.store_at(self, edit bytes: [u8], index: Size) {
+  claim record_in(bytes, index) == self
+  claim every earlier in 0..index { record_in(bytes, earlier) == record_in(old bytes, earlier) }
+
+  @store(edit bytes.chunk(index, record_size))
+}
+
 pub inline fn Record.ra(self) -> u64 { @high >> ra_shift }
 
 pub inline fn Record.height(self) -> u64 { ((@high & 0xff) << 32) | u64(@middle) }

@@ -119,9 +119,16 @@ pub fn Sorter.bytes(self) -> [u8] { @spilled.bytes[..@spilled.count * record_siz
 
 pub fn Sorter.load_records(edit self, tile: Tile, unsorted: [Record]) {
   claim @bands() == (old self).bands() and @is_sorted()
+  claim is_permutation(@sorted(), unsorted)
 
   @spilled.bytes.grow_to(unsorted.size * record_size, 0)
-  for index, record in unsorted { record.store(edit @spilled.bytes.chunk(index, record_size)) }
+  for index, record in unsorted {
+    invariant every done in 0..index { records.record_in(@spilled.bytes, done) == unsorted[done] }
+
+    record.store_at(edit @spilled.bytes, index)
+  }
+
+  prove records_in(@spilled.bytes, unsorted.size) == unsorted
   @sort(tile, unsorted.size)
 }
 
@@ -135,6 +142,8 @@ fn Sorter.sort(edit self, tile: Tile, count: Size) {
     any rank in 0..count { @index(rank) == index }
   }
 
+  claim is_permutation(@sorted(), records_in(@spilled.bytes, count))
+
   // Ties stay in the order that they came in.
   claim every j in 0..count {
     every i in 0..j { @spilled.is_in_order(@index(i), @index(j)) }
@@ -147,7 +156,10 @@ fn Sorter.sort(edit self, tile: Tile, count: Size) {
   @keys.grow_to(count, 0)
   @spilled.deal_keys(@starts, edit @keys[..count])
   @spilled.sort_bands(@starts, edit @keys[..count])
-  proof bands_join_up(self, @keys[..count])
+  proof {
+    bands_join_up(self, @keys[..count])
+    each_is_there_once(self)
+  }
 }
 
 // Visits the indexes below `count`, four far-apart ones at a time, and says whose turn each is.

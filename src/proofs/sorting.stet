@@ -235,3 +235,38 @@ proof fn bands_join_up(sorter: Sorter, keys: [u64]) {
     every i in 0..j { spilled.is_in_order(sorter.index(i), sorter.index(j)) }
   }
 }
+
+spec fn records_in(bytes: [u8], count: Int) -> [Record] {
+  range_list(0, count).map(index => records.record_in(bytes, index))
+}
+
+proof fn each_is_there_once(sorter: Sorter) {
+  spec count = sorter.spilled.count
+
+  require every index in 0..count {
+    any rank in 0..count { sorter.index(rank) == index }
+  }
+
+  claim is_permutation(sorter.sorted(), records_in(sorter.spilled.bytes, count))
+
+  bytes = sorter.spilled.bytes
+  indexes = range_list(0, count).map(rank => sorter.index(rank))
+  prove every rank in 0..count { indexes[rank] == sorter.index(rank) }
+  prove every index in 0..count { indexes.has(index) }
+  has_each_once(indexes)
+  permutation_map(indexes, range_list(0, count), index => records.record_in(bytes, index))
+  unfold sorter.sorted()
+  prove sorter.sorted() == indexes.map(index => records.record_in(bytes, index))
+}
+
+proof fn has_each_once(indexes: [Int]) {
+  require every index in 0..indexes.size { indexes.has(index) }
+
+  claim is_permutation(indexes, range_list(0, indexes.size))
+
+  all = range_list(0, indexes.size)
+  pigeonhole(all, index => index, indexes)
+  prove every index in indexes { all.has(index) }
+  prove every index in indexes { indexes.count_of(index) == 1 }
+  prove every index in all { all.count_of(index) == 1 }
+}
