@@ -3,6 +3,8 @@
 //
 // A line doesn't depend on its star's own id, and a third row at a position changes no other line.
 // So two rows stand in for each position's on the walk, and the rest are listed from the disk.
+part proofs/clumps
+
 import io
 import ./bands { Bands }
 import ./pairings { Pairings, max_pairings }
@@ -59,7 +61,13 @@ fn Stretch.joined(self, other: Stretch) -> Stretch {
   }
 }
 
-pub type Clump { bands: Bands, positions: Map<Position, Rows>, max_held: Size }
+pub type Clump {
+  bands: Bands,
+  positions: Map<Position, Rows>,
+  max_held: Size,
+  pub readonly added: ProofOnly<List<Record>> = proof_only([]),
+}
+  claim sums_up(@positions, @added)
 
 fn Clump.new(bands: Bands, sizes: Sizes) -> Clump {
   Clump { bands, positions: Map(), max_held: sizes.max_tile_stars / 2 }
@@ -82,15 +90,51 @@ pub fn Clump.read_if_needed_to_fit(spill: Spill, pile: Pile, bands: Bands, sizes
 }
 
 fn Clump.add(edit self, record: Record) {
+  claim @added == old @added + [record]
+
+  @added = proof_only(@added + [record])
   edit rows = @positions.get_or_insert(Position.of(record), Rows { lowest_id: record })
   rows.count += 1
   if record.star().id < rows.lowest_id.star().id { rows.lowest_id = record }
 }
 
+// Each position has as many stand-ins as rows, up to two, and they're its row with the lowest id.
+pub spec fn stand_for(stand_ins: [Record], rows: [Record]) -> Bool {
+  opaque
+
+  (every position: Position {
+    count_at(stand_ins, position) == min(count_at(rows, position), 2)
+  }) and every record in stand_ins { has_lowest_id(record, rows) }
+}
+
+spec fn count_at(rows: [Record], position: Position) -> Int {
+  rows.count(row => Position.of(row) == position)
+}
+
+spec fn has_lowest_id(record: Record, rows: [Record]) -> Bool {
+  rows.has(record)
+    and if every row in rows { row.is_star() } {
+      every row in rows {
+        if Position.of(row) == Position.of(record) { record.decoded().id <= row.decoded().id }
+      }
+    }
+}
+
 // Returns the records to walk. Ties go to the lowest id, so that's the row that's kept.
 pub fn Clump.stand_ins(self) -> List<Record> {
+  claim stand_for(result, @added)
+
   var records = List<Record>()
-  for _, rows in @positions { records.grow_by(min(rows.count, 2), rows.lowest_id) }
+  for _, rows in @positions {
+    invariant every record in records { has_lowest_id(record, @added) }
+    invariant every position: Position {
+      count_at(records, position)
+        == if _rest.has(position) { 0 } else { min(count_at(@added, position), 2) }
+    }
+
+    records.grow_by(min(rows.count, 2), rows.lowest_id)
+  }
+
   records
 }
 
