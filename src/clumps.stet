@@ -7,10 +7,13 @@ part proofs/clumps
 
 import io
 import ./bands { Bands }
-import ./pairings { Pairings, max_pairings }
+import ./bounds
+import ./pairings { Pairings, Status, max_pairings }
 import ./records { Record, record_size }
+import ./rules { arc_to, has_one, has_two, is_around, is_nearest, is_right }
+import ./scenes { Scene, is_as_assumed }
 import ./sizes { Sizes }
-import ./sky { full_turn, half_turn, quarter_turn }
+import ./sky { Catalog, Star, full_turn, half_turn, quarter_turn }
 import ./spills { Pile, Spill }
 
 // The two catalogs are kept apart.
