@@ -48,10 +48,8 @@ pub fn has_many_repeats(bytes: [u8], sizes: Sizes) -> Bool {
   repeats > sizes.max_repeats * count
 }
 
-data Verdict { counterpart: Record, status: u8 }
-
-// The rows at one position. Only the tile's own get a verdict.
-data Rows { count: Size = 0, lowest_id: Record, verdict: Verdict? = none }
+// The rows at one position.
+data Rows { count: Size = 0, lowest_id: Record }
 
 // The rows whose keys are from `first` to `last`. There are at most `count` of them.
 data Stretch { first: Int, last: Int, count: Size }
@@ -124,8 +122,8 @@ spec fn has_lowest_id(record: Record, rows: [Record]) -> Bool {
 }
 
 // Returns the records to walk. Ties go to the lowest id, so that's the row that's kept.
-pub fn Clump.stand_ins(self) -> List<Record> {
-  claim stand_for(result, @added)
+pub fn Clump.stand_ins(take self) -> List<Record> {
+  claim stand_for(result, old @added)
 
   var records = List<Record>()
   for _, rows in @positions {
@@ -141,21 +139,71 @@ pub fn Clump.stand_ins(self) -> List<Record> {
   records
 }
 
-pub fn Clump.keep_verdicts(edit self, pairings: Pairings) {
-  for i in 0..pairings.count {
-    @positions[Position.of(pairings.stars.get(i))].verdict = Verdict {
-      counterpart: pairings.counterparts.get(i),
-      status: pairings.statuses[i],
+data Verdict { counterpart: Record, status: u8 }
+
+// What a walk of the stand-ins found for each of the tile's own positions.
+pub type Verdicts { bands: Bands, positions: Map<Position, Verdict>, max_held: Size }
+
+pub fn Verdicts.new(bands: Bands, sizes: Sizes) -> Verdicts {
+  Verdicts { bands, positions: Map(), max_held: sizes.max_tile_stars / 2 }
+}
+
+pub spec fn is_right_for(row: Record, counterpart: Record, status: u8, scene: Scene) -> Bool {
+  status < Status.all.size and is_right(scene, row.decoded(), counterpart, Status.all[status])
+}
+
+// Each verdict is right for any row at its position.
+pub spec fn Verdicts.are_right(self, scene: Scene) -> Bool {
+  opaque
+
+  every row: Record {
+    if row.is_star() and @positions.get(Position.of(row)) is some(verdict) {
+      is_right_for(row, verdict.counterpart, verdict.status, scene)
     }
   }
 }
 
+pub fn Verdicts.keep(
+  edit self,
+  star: Record,
+  counterpart: Record,
+  status: u8,
+  _scene: ProofOnly<Scene>,
+) {
+  spec is_sound = is_as_assumed(_scene.sorter)
+    and star.is_star()
+    and is_right_for(star, counterpart, status, _scene)
+  claim if is_sound and (old self).are_right(_scene) { @are_right(_scene) }
+
+  prove every row: Record {
+    if is_sound and row.is_star() and Position.of(row) == Position.of(star) {
+      is_right_for(row, counterpart, status, _scene)
+    }
+  } by {
+    same_position_makes_twins(star, row)
+    right_for_a_twin(_scene, star.decoded(), row.decoded(), counterpart, Status.all[status])
+  }
+
+  @positions[Position.of(star)] = Verdict { counterpart, status }
+}
+
+// Adds a row to a batch, with the verdict for its position.
+pub fn Verdicts.pair(self, row: Record, edit pairings: Pairings) {
+  verdict = @positions.get(Position.of(row))
+    else panic("a tile owns all the rows at a position or none, since a polar band is never cut")
+
+  pairings.stars.set(pairings.count, row)
+  pairings.counterparts.set(pairings.count, verdict.counterpart)
+  pairings.statuses[pairings.count] = verdict.status
+  pairings.count += 1
+}
+
 // The list is in order of this, which is by band and then eastward.
-fn Clump.key_of(self, record: Record) -> Int {
+fn Verdicts.key_of(self, record: Record) -> Int {
   @bands.band_of(Int(record.height()) - quarter_turn) * full_turn + Int(record.ra())
 }
 
-fn Clump.each_in(
+fn Verdicts.each_in(
   self,
   spill: Spill,
   pile: Pile,
@@ -170,7 +218,7 @@ fn Clump.each_in(
 const buckets_in_stretch = 4096
 
 // Cuts a stretch into ones that are each few enough rows to sort in memory, or all have one key.
-fn Clump.divide(self, spill: Spill, pile: Pile, whole: Stretch) -> List<Stretch> {
+fn Verdicts.divide(self, spill: Spill, pile: Pile, whole: Stretch) -> List<Stretch> {
   if whole.count <= @max_held or whole.first == whole.last { return [whole] }
 
   width = (whole.last - whole.first) / buckets_in_stretch + 1
@@ -195,7 +243,7 @@ fn Clump.divide(self, spill: Spill, pile: Pile, whole: Stretch) -> List<Stretch>
 }
 
 // Passes `visit` the pairings of all the tile's own rows in order, a batch at a time.
-pub fn Clump.list(self, spill: Spill, pile: Pile, visit: fn(Pairings) fails io.Error) {
+pub fn Verdicts.list(self, spill: Spill, pile: Pile, visit: fn(Pairings) fails io.Error) {
   // A tile is whole bands or part of one, so there's no gap in its keys.
   own = Stretch {
     first: pile.tile.south * full_turn + pile.tile.west,
@@ -221,19 +269,13 @@ pub fn Clump.list(self, spill: Spill, pile: Pile, visit: fn(Pairings) fails io.E
   if pairings.count > 0 { visit(pairings) }
 }
 
-fn Clump.add_pairing(
+fn Verdicts.add_pairing(
   self,
   edit pairings: Pairings,
   star: Record,
   visit: fn(Pairings) fails io.Error,
 ) {
-  verdict = @positions[Position.of(star)].verdict
-    else panic("a tile owns all the rows at a position or none, since a polar band is never cut")
-
-  pairings.stars.set(pairings.count, star)
-  pairings.counterparts.set(pairings.count, verdict.counterpart)
-  pairings.statuses[pairings.count] = verdict.status
-  pairings.count += 1
+  @pair(star, edit pairings)
   if pairings.count == max_pairings {
     visit(pairings)
     pairings.count = 0

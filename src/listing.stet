@@ -78,7 +78,7 @@ fn TileMatcher.new(bands: Bands, sizes: Sizes, usual_count: Size) -> TileMatcher
 
 // Passes `visit` the pairings of a tile's own stars in order, a batch at a time.
 fn TileMatcher.match_pile(edit self, spill: Spill, pile: Pile, visit: fn(Pairings) fails io.Error) {
-  var clump = Clump.read_if_needed_to_fit(spill, pile, @walker.bands, @sizes) else {
+  clump = Clump.read_if_needed_to_fit(spill, pile, @walker.bands, @sizes) else {
     @sorter.load(spill, pile)
     if not clumps.has_many_repeats(@sorter.bytes(), @sizes) {
       @walker.walk(@sorter, pile.tile, visit)
@@ -89,8 +89,7 @@ fn TileMatcher.match_pile(edit self, spill: Spill, pile: Pile, visit: fn(Pairing
   }
 
   @sorter.load_records(pile.tile, clump.stand_ins())
-  @walker.walk(@sorter, pile.tile, pairings => clump.keep_verdicts(pairings))
-  clump.list(spill, pile, visit)
+  @walker.find_verdicts(@sorter, pile.tile, @sizes).list(spill, pile, visit)
 }
 
 pub fn print(spill: Spill, piles: [Pile], bands: Bands, sizes: Sizes) {

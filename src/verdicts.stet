@@ -65,6 +65,16 @@ pub fn find_match(star: Star, nearby: [Star], radius: Arc) -> Match? {
   }
 
   (counterpart, separation) = try nearest(star, nearby, radius)
+  prove every i in 0..nearby.size {
+    every j in 0..i {
+      if nearby[i].catalog == nearby[j].catalog
+          and separation_within(star, nearby[i], radius) is not none
+          and separation_within(star, nearby[j], radius) is not none {
+        count_around(star, nearby[i].catalog, nearby, radius) > 1
+      }
+    }
+  }
+
   Match { counterpart, separation, quality: quality_of(star, counterpart, nearby, radius) }
 }
 

@@ -2,10 +2,11 @@
 //
 // A band is added to the window, then screened once the next band is added, and then listed once
 // the next band is screened, since a star's status depends on what's around its counterpart too.
-part proofs/walk
+part clump_walk, proofs/walk
 
 import io
 import ./bands { Band, Bands }
+import ./clumps { Verdicts }
 import ./findings { status_of, unsettled }
 import ./pairings { Column, Pairings, Status, max_pairings }
 import ./records { Record }
@@ -13,6 +14,7 @@ import ./rules { has_two, is_right, opposite }
 import ./scenes { Scene, band_facts, is_as_assumed }
 import ./screeners { Screener }
 import ./searching { Search }
+import ./sizes { Sizes }
 import ./sorting { Sorter }
 import ./tiles { Tile }
 import ./windows { Window }
@@ -225,6 +227,10 @@ fn View.search_for(self, at: Size, edit search: Search) -> (Record, Status) {
   place = @window.places(@band).0 + at
   prove if @scene.is_valid() {
     @window.record_at(place) == @scene.record(@scene.start(@band) + at)
+  }
+
+  prove if @scene.is_valid() {
+    @window.record_at(place).decoded() == @scene.star(@scene.start(@band) + at)
   }
 
   (counterpart, status) = search.settle(@window, @bands, place, @scene)

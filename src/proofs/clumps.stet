@@ -282,3 +282,47 @@ pub proof fn right_for_all_rows(
     nearest_carries_over(few, whole, star, rank)
   }
 }
+
+proof fn right_for_a_twin(
+  scene: Scene,
+  star: Star,
+  twin: Star,
+  counterpart: Record,
+  status: Status,
+) {
+  require is_as_assumed(scene.sorter),
+    are_twins(star, twin),
+    is_right(scene, star, counterpart, status)
+
+  claim is_right(scene, twin, counterpart, status)
+
+  unfold is_as_assumed(scene.sorter)
+  prove every rank in 0..scene.size() {
+    arc_to(scene, star, rank) == arc_to(scene, twin, rank)
+  } by {
+    bounds.only_positions_count(scene.bands(), star, twin, scene.star(rank))
+  }
+
+  prove every catalog: Catalog {
+    has_two(scene, star, catalog) == has_two(scene, twin, catalog)
+  } by {
+    twins_have_the_same_around(scene, star, twin, catalog)
+    twins_have_the_same_around(scene, twin, star, catalog)
+  }
+
+  prove every rank in 0..scene.size() {
+    is_nearest(scene, star, rank) == is_nearest(scene, twin, rank)
+  }
+
+  unfold is_right(scene, star, counterpart, status)
+  unfold is_right(scene, twin, counterpart, status)
+}
+
+proof fn twins_have_the_same_around(scene: Scene, star: Star, twin: Star, catalog: Catalog) {
+  require every rank in 0..scene.size() { arc_to(scene, star, rank) == arc_to(scene, twin, rank) }
+
+  claim if has_two(scene, star, catalog) { has_two(scene, twin, catalog) }
+
+  unfold has_two(scene, star, catalog)
+  unfold has_two(scene, twin, catalog)
+}

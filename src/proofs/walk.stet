@@ -246,3 +246,16 @@ proof fn no_more_are_own(ranks: [Int], scene: Scene, tile: Tile) {
 
   own_facts(scene, tile)
 }
+
+proof fn pairing_is_right_for_its_row(pairings: Pairings, i: Int, scene: Scene, rank: Int) {
+  require 0 <= i < max_pairings, pairings.stars.get(i) == scene.record(rank)
+
+  claim is_right_at(pairings, i, scene, rank) == clumps.is_right_for(
+    pairings.stars.get(i),
+    pairings.counterparts.get(i),
+    pairings.statuses[i],
+    scene,
+  )
+
+  prove pairings.stars.get(i).decoded() == scene.star(rank)
+}
