@@ -93,8 +93,13 @@ Of every star that a tile's walk lists, whether the screening or the exact searc
   and nor is a star whose counterpart has two.
 - The walk lists each of the tile's own stars once, and no others.
 
-Those are claimed against every star that the walk is given, so they cover its rows, strips and
-windows too. That's the whole tile, unless it's a clump (see below).
+Those are claimed against all the rows of a tile that's held in memory, so they cover the walk's
+strips and windows too. A tile of up to 262,144 rows is always held.
+
+They hold however many rows share a position. If the average row shares its own with more than about
+60 others, the tile is a clump, and at most two stand-ins are walked for each position. Every row's
+line is then still proved against all the tile's rows, ties and poles included (`Walker.walk_clump`
+in src/clump_walk.stet).
 
 Of the tiles (src/tiles.stet, and `print` in src/listing.stet):
 - Exactly one tile owns each star, however often tiles are split. That a split's pieces replace the
@@ -133,10 +138,10 @@ Indexes and overflows are checked at run time.
   checking every pair is tested, byte for byte, on generated skies: at the poles, across zero, at the
   edges of bands and tiles, in crowded fields, and with ties. 320,000 stars are also compared with an
   independent matcher in Python, and six million are checked to be listed once each.
-- Clumps. A tile is one if it has over 262,144 rows at far fewer positions, or if its average row
-  shares its position with more than about 60 others. The proved walk then gets two rows for each
-  position. Choosing those, and listing every row of the tile with its verdict, is only tested.
-  test/repeats.py checks that the built program is quick on them.
+- The list for a clump that isn't held in memory, which has over 262,144 rows at no more than 131,072
+  positions. Its stand-ins are proved to have the lowest ids of the rows that were read, and their
+  verdicts to be right. Reading its rows, and listing them from the disk, is only tested.
+- That repeats are quick, which test/repeats.py checks of the built program.
 - That a line is read, and a separation is rounded and printed, just as the plain versions do it.
 - The trigonometry of the distance test, which agrees with vector algebra to its rounding, and is
   the same from either end.

@@ -2,7 +2,8 @@
 // cut can part those, so a walk would have to hold them all, and measure each against the others.
 //
 // A line doesn't depend on its star's own id, and a third row at a position changes no other line.
-// So two rows stand in for each position's on the walk, and the rest are listed from the disk.
+// So two rows stand in for each position's on the walk, and every row then gets its position's
+// verdict. The rows are listed from memory if the tile is held there, and otherwise from the disk.
 part proofs/clumps
 
 import io
@@ -11,9 +12,10 @@ import ./bounds
 import ./pairings { Pairings, Status, max_pairings }
 import ./records { Record, record_size }
 import ./rules { arc_to, has_one, has_two, is_around, is_nearest, is_right }
-import ./scenes { Scene, is_as_assumed }
+import ./scenes { Scene, is_as_assumed, record_facts }
 import ./sizes { Sizes }
 import ./sky { Catalog, Star, full_turn, half_turn, quarter_turn }
+import ./sorting { Sorter }
 import ./spills { Pile, Spill }
 
 // The two catalogs are kept apart.
@@ -63,31 +65,33 @@ fn Stretch.joined(self, other: Stretch) -> Stretch {
 }
 
 pub type Clump {
-  bands: Bands,
-  positions: Map<Position, Rows>,
-  max_held: Size,
+  positions: Map<Position, Rows> = Map(),
   pub readonly added: ProofOnly<List<Record>> = proof_only([]),
 }
   claim sums_up(@positions, @added)
 
-fn Clump.new(bands: Bands, sizes: Sizes) -> Clump {
-  Clump { bands, positions: Map(), max_held: sizes.max_tile_stars / 2 }
-}
+pub fn Clump.of(rows: Sorter) -> Clump {
+  claim result.added == rows.sorted()
 
-pub fn Clump.read(spill: Spill, pile: Pile, bands: Bands, sizes: Sizes) -> Clump {
-  var clump = Clump.new(bands, sizes)
-  spill.each_record(pile, record => clump.add(record))
+  var clump = Clump {}
+  for rank in 0..rows.count() {
+    invariant clump.added == rows.sorted()[..rank]
+
+    clump.add(rows.record(rank))
+  }
+
   clump
 }
 
 // Returns none if the pile fits in memory as it is, or wouldn't with two rows for each position.
-pub fn Clump.read_if_needed_to_fit(spill: Spill, pile: Pile, bands: Bands, sizes: Sizes) -> Clump? {
+pub fn Clump.read_if_needed_to_fit(spill: Spill, pile: Pile, sizes: Sizes) -> Clump? {
   claim if pile.count <= sizes.max_tile_stars { succeeds and result is none }
 
   if pile.count <= sizes.max_tile_stars { return none }
-  var clump = Clump.new(bands, sizes)
-  spill.each_record(pile, record => if clump.positions.size <= clump.max_held { clump.add(record) })
-  if clump.positions.size <= clump.max_held { clump } else { none }
+  max_held = sizes.max_tile_stars / 2
+  var clump = Clump {}
+  spill.each_record(pile, record => if clump.positions.size <= max_held { clump.add(record) })
+  if clump.positions.size <= max_held { clump } else { none }
 }
 
 fn Clump.add(edit self, record: Record) {
@@ -187,8 +191,21 @@ pub fn Verdicts.keep(
   @positions[Position.of(star)] = Verdict { counterpart, status }
 }
 
+pub spec fn Verdicts.gives(self, row: Record, counterpart: Record, status: u8) -> Bool {
+  @positions.get(Position.of(row)) == Verdict { counterpart, status }
+}
+
 // Adds a row to a batch, with the verdict for its position.
 pub fn Verdicts.pair(self, row: Record, edit pairings: Pairings) {
+  spec at = old pairings.count
+  claim pairings.count == at + 1 and pairings.stars.get(at) == row
+  claim @gives(row, pairings.counterparts.get(at), pairings.statuses[at])
+  claim every i in 0..at {
+    pairings.stars.get(i) == (old pairings).stars.get(i)
+      and pairings.counterparts.get(i) == (old pairings).counterparts.get(i)
+      and pairings.statuses[i] == (old pairings).statuses[i]
+  }
+
   verdict = @positions.get(Position.of(row))
     else panic("a tile owns all the rows at a position or none, since a polar band is never cut")
 

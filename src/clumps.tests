@@ -10,7 +10,7 @@ fn has_many_at(count: Size, ra: fn(Int) -> Int, dec: fn(Int) -> Int) -> Bool {
   has_many_repeats(bytes, Sizes {})
 }
 
-// The walk is proved and a clump isn't, so an ordinary tile mustn't be taken for one.
+// A clump costs more for each row than a plain walk, so an ordinary tile mustn't be taken for one.
 test "stars on a grid aren't repeats, and nor are a few rows at a placeholder" {
   (step, columns) = (each(1, 36, 1 << 20, arcsecond), each(1, 64, 5000))
   expect not has_many_at(5000, id => id % columns * step, id => id / columns * step)

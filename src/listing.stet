@@ -9,6 +9,7 @@ import ./bands { Bands }
 import ./clumps { Clump }
 import ./lines { Formatter, Lines }
 import ./pairings { Pairings }
+import ./scenes { is_as_assumed }
 import ./sizes { Sizes }
 import ./sky { Star }
 import ./sorting { Sorter }
@@ -78,18 +79,25 @@ fn TileMatcher.new(bands: Bands, sizes: Sizes, usual_count: Size) -> TileMatcher
 
 // Passes `visit` the pairings of a tile's own stars in order, a batch at a time.
 fn TileMatcher.match_pile(edit self, spill: Spill, pile: Pile, visit: fn(Pairings) fails io.Error) {
-  clump = Clump.read_if_needed_to_fit(spill, pile, @walker.bands, @sizes) else {
-    @sorter.load(spill, pile)
-    if not clumps.has_many_repeats(@sorter.bytes(), @sizes) {
-      @walker.walk(@sorter, pile.tile, visit)
-      return
-    }
-
-    Clump.read(spill, pile, @walker.bands, @sizes)
+  // All the rows of a tile that fits in memory go through a proved walk, however many are repeats.
+  claim if succeeds and pile.count <= old @sizes.max_tile_stars {
+    @sorter.is_sorted()
+      and @sorter.sorted().size == pile.count
+      and if is_as_assumed(@sorter) { @walker.has_listed(@sorter, pile.tile) }
   }
 
-  @sorter.load_records(pile.tile, clump.stand_ins())
-  @walker.find_verdicts(@sorter, pile.tile, @sizes).list(spill, pile, visit)
+  if take Clump.read_if_needed_to_fit(spill, pile, @sizes) is some(clump) {
+    @sorter.load_records(pile.tile, clump.stand_ins())
+    @walker.find_verdicts(@sorter, pile.tile, @sizes).list(spill, pile, visit)
+    return
+  }
+
+  @sorter.load(spill, pile)
+  if clumps.has_many_repeats(@sorter.bytes(), @sizes) {
+    @walker.walk_clump(@sorter, pile.tile, @sizes, visit)
+  } else {
+    @walker.walk(@sorter, pile.tile, visit)
+  }
 }
 
 pub fn print(spill: Spill, piles: [Pile], bands: Bands, sizes: Sizes) {

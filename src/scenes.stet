@@ -59,6 +59,15 @@ pub spec fn Scene.is_valid(self) -> Bool {
   is_as_assumed(@sorter) and @sorter.is_sorted() and @has_room()
 }
 
+pub proof fn record_facts(scene: Scene, rank: Int) {
+  require is_as_assumed(scene.sorter), 0 <= rank < scene.size()
+
+  claim scene.record(rank) == scene.sorter.sorted()[rank] and scene.record(rank).is_star()
+  claim bounds_hold(scene.bands())
+
+  unfold is_as_assumed(scene.sorter)
+}
+
 pub proof fn band_facts(scene: Scene, band: Int) {
   require scene.is_valid(), band.abs() < 1 << 32
 

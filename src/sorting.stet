@@ -117,6 +117,19 @@ pub fn Sorter.load(edit self, spill: Spill, pile: Pile) {
 // The tile's records in the order that they came in.
 pub fn Sorter.bytes(self) -> [u8] { @spilled.bytes[..@spilled.count * record_size] }
 
+pub fn Sorter.count(self) -> Size {
+  claim result == @sorted().size
+
+  @spilled.count
+}
+
+pub fn Sorter.record(self, rank: Size) -> Record {
+  require rank < @count()
+  claim result == @sorted()[rank]
+
+  records.at(@spilled.bytes, Int(@keys[rank] & ~@spilled.ra_mask()))
+}
+
 pub fn Sorter.load_records(edit self, tile: Tile, unsorted: [Record]) {
   claim @bands() == (old self).bands() and @is_sorted()
   claim is_permutation(@sorted(), unsorted)

@@ -6,7 +6,7 @@ part clump_walk, proofs/walk
 
 import io
 import ./bands { Band, Bands }
-import ./clumps { Verdicts }
+import ./clumps { Clump, Verdicts }
 import ./findings { status_of, unsettled }
 import ./pairings { Column, Pairings, Status, max_pairings }
 import ./records { Record }
@@ -15,6 +15,7 @@ import ./scenes { Scene, band_facts, is_as_assumed }
 import ./screeners { Screener }
 import ./searching { Search }
 import ./sizes { Sizes }
+import ./sky { quarter_turn }
 import ./sorting { Sorter }
 import ./tiles { Tile }
 import ./windows { Window }
@@ -58,7 +59,7 @@ fn Lister.hand_over(
   _first: ProofOnly<Int>,
   visit: fn(Pairings) fails io.Error,
 ) {
-  proved require if _scene.is_valid() {
+  proved require if is_as_assumed(_scene.sorter) {
     every i in 0..@pairings.count { is_right_at(@pairings, i, _scene, _first + i) }
   }
 
@@ -84,6 +85,12 @@ spec fn are_own_stars(ranks: [Int], scene: Scene, tile: Tile, end: Int) -> Bool 
 
 spec fn is_own(scene: Scene, tile: Tile, rank: Int) -> Bool {
   tile.owns(scene.bands().band_of(scene.star(rank).dec), scene.star(rank).ra)
+}
+
+// The last walk handed over each of the tile's own stars, once and in order, and no others.
+pub spec fn Walker.has_listed(self, sorter: Sorter, tile: Tile) -> Bool {
+  whole = Scene { sorter, slots: @window.starts }
+  are_own_stars(@lister.listed.ranks, whole, tile, whole.size())
 }
 
 // Passes `visit` the pairings of a tile's own stars in order, a batch at a time.
@@ -154,6 +161,7 @@ fn Lister.list_band(edit self, view: View, tile: Tile, visit: fn(Pairings) fails
   spec scene = view.scene
   spec start = view.scene.start(view.band)
   proved require view.is_ready() and tile.south <= view.band <= tile.north
+  proved require scene.is_valid() == is_as_assumed(scene.sorter)
   proved require if scene.is_valid() { are_own_stars(@listed.ranks, scene, tile, start) }
   claim if succeeds and scene.is_valid() {
     are_own_stars(@listed.ranks, scene, tile, scene.start(view.band + 1))

@@ -67,16 +67,7 @@ proof fn same_position_makes_twins(one: Record, other: Record) {
   claim are_twins(one.decoded(), other.decoded())
 }
 
-proof fn record_facts(scene: Scene, rank: Int) {
-  require is_as_assumed(scene.sorter), 0 <= rank < scene.size()
-
-  claim scene.record(rank) == scene.sorter.sorted()[rank] and scene.record(rank).is_star()
-  claim bounds.bounds_hold(scene.bands())
-
-  unfold is_as_assumed(scene.sorter)
-}
-
-proof fn stand_ins_are_stars(few: Scene, whole: Scene) {
+pub proof fn stand_ins_are_stars(few: Scene, whole: Scene) {
   require is_reduced(few, whole)
 
   claim is_as_assumed(few.sorter)
@@ -254,7 +245,7 @@ proof fn nearest_carries_over(few: Scene, whole: Scene, star: Star, nearest: Int
   unfold is_right(whole, star, few.record(nearest), rules.status_for(few, star, counterpart))
 }
 
-pub proof fn right_for_all_rows(
+proof fn right_for_all_rows(
   few: Scene,
   whole: Scene,
   star: Star,
@@ -325,4 +316,36 @@ proof fn twins_have_the_same_around(scene: Scene, star: Star, twin: Star, catalo
 
   unfold has_two(scene, star, catalog)
   unfold has_two(scene, twin, catalog)
+}
+
+pub proof fn verdicts_carry_over(verdicts: Verdicts, few: Scene, whole: Scene) {
+  require is_reduced(few, whole), verdicts.are_right(few)
+
+  claim verdicts.are_right(whole)
+
+  prove every row: Record {
+    if row.is_star() and verdicts.positions.get(Position.of(row)) is some(verdict) {
+      is_right_for(row, verdict.counterpart, verdict.status, whole)
+    }
+  } by {
+    kept = verdicts.positions[Position.of(row)]
+    given_verdict_is_right(verdicts, few, row, kept.counterpart, kept.status)
+    right_for_all_rows(few, whole, row.decoded(), kept.counterpart, Status.all[kept.status])
+  }
+
+  unfold verdicts.are_right(whole)
+}
+
+pub proof fn given_verdict_is_right(
+  verdicts: Verdicts,
+  scene: Scene,
+  row: Record,
+  counterpart: Record,
+  status: u8,
+) {
+  require verdicts.are_right(scene), row.is_star(), verdicts.gives(row, counterpart, status)
+
+  claim is_right_for(row, counterpart, status, scene)
+
+  unfold verdicts.are_right(scene)
 }

@@ -1,8 +1,6 @@
 // Why a walk lists each of a tile's own stars once, and why the findings give it the right line.
 part of walk
 
-import ../sky
-
 // What the window and the screener have, just before this band is added.
 spec fn is_ready_for(window: Window, screener: Screener, scene: Scene, band: Int) -> Bool {
   added = band - screener.first_band + 2
@@ -258,4 +256,68 @@ proof fn pairing_is_right_for_its_row(pairings: Pairings, i: Int, scene: Scene, 
   )
 
   prove pairings.stars.get(i).decoded() == scene.star(rank)
+}
+
+// The pairings are the rows from rank `first` on, each with the verdict for its position.
+spec fn are_given(pairings: Pairings, verdicts: Verdicts, scene: Scene, first: Int) -> Bool {
+  0 <= first <= scene.size() - pairings.count
+    and every i in 0..pairings.count { is_given(pairings, i, verdicts, scene.record(first + i)) }
+}
+
+spec fn is_given(pairings: Pairings, i: Int, verdicts: Verdicts, row: Record) -> Bool {
+  0 <= i < max_pairings
+    and pairings.stars.get(i) == row
+    and verdicts.gives(row, pairings.counterparts.get(i), pairings.statuses[i])
+}
+
+proof fn given_pairings_are_right(
+  pairings: Pairings,
+  verdicts: Verdicts,
+  scene: Scene,
+  first: Int,
+) {
+  require is_as_assumed(scene.sorter),
+    verdicts.are_right(scene),
+    are_given(pairings, verdicts, scene, first)
+
+  claim every i in 0..pairings.count { is_right_at(pairings, i, scene, first + i) }
+
+  prove every i in 0..pairings.count { is_right_at(pairings, i, scene, first + i) } by {
+    given_pairing_is_right(pairings, i, verdicts, scene, first + i)
+  }
+}
+
+proof fn given_pairing_is_right(
+  pairings: Pairings,
+  i: Int,
+  verdicts: Verdicts,
+  scene: Scene,
+  rank: Int,
+) {
+  require is_as_assumed(scene.sorter), verdicts.are_right(scene), 0 <= rank < scene.size()
+  require is_given(pairings, i, verdicts, scene.record(rank))
+
+  claim is_right_at(pairings, i, scene, rank)
+
+  scenes.record_facts(scene, rank)
+  (counterpart, status) = (pairings.counterparts.get(i), pairings.statuses[i])
+  clumps.given_verdict_is_right(verdicts, scene, scene.record(rank), counterpart, status)
+  prove status < 4
+  prove is_right(scene, scene.record(rank).decoded(), counterpart, Status.all[status])
+  prove is_right(scene, scene.star(rank), counterpart, Status.all[status])
+  prove is_right(scene, scene.star(rank), counterpart, Status.all[pairings.statuses[i]])
+  prove is_right(
+    scene,
+    scene.star(rank),
+    pairings.counterparts.get(i),
+    Status.all[pairings.statuses[i]],
+  )
+}
+
+proof fn row_facts(scene: Scene, rank: Int, row: Record) {
+  require is_as_assumed(scene.sorter), 0 <= rank < scene.size(), row == scene.record(rank)
+
+  claim scene.star(rank).dec == Int(row.height()) - quarter_turn and scene.star(rank).ra == row.ra()
+
+  scenes.record_facts(scene, rank)
 }
