@@ -105,8 +105,10 @@ Of the tiles (src/tiles.stet, and `print` in src/listing.stet):
 - Exactly one tile owns each star, however often tiles are split. That a split's pieces replace the
   tile that they were cut from is checked at run time.
 - However a tile is cut, a star is routed to each piece whose own stars it can affect, and to none
-  twice. That holds across zero, and for the quick routing too. That a spill asks for each star's
-  route with the right position is only tested.
+  twice. That holds across zero, and for the quick routing too.
+- The first spill adds each star that it reads to every tile whose own stars it can affect, whichever
+  reader took its line (`spill_batch` and `spill_unusual` in src/catalogs.stet). That it adds none
+  twice, and that a split asks for each star's route with the right position, is only tested.
 
 Of the order and the records (src/sorting.stet, src/bands.stet, src/records.stet):
 - A tile's stars are sorted by band, then eastward, then in the order that they came in. None is lost.
@@ -138,6 +140,8 @@ Indexes and overflows are checked at run time.
   checking every pair is tested, byte for byte, on generated skies: at the poles, across zero, at the
   edges of bands and tiles, in crowded fields, and with ties. 320,000 stars are also compared with an
   independent matcher in Python, and six million are checked to be listed once each.
+  test/tile_edges.py puts stars across the edges of bands to the microarcsecond, in files and pipes,
+  at radii that aren't whole arcseconds.
 - The list for a clump that isn't held in memory, which has over 262,144 rows at no more than 131,072
   positions. Its stand-ins are proved to have the lowest ids of the rows that were read, and their
   verdicts to be right. Reading its rows, and listing them from the disk, is only tested.
@@ -146,7 +150,8 @@ Indexes and overflows are checked at run time.
 - The trigonometry of the distance test, which agrees with vector algebra to its rounding, and is
   the same from either end.
 - That a bad line, a catalog that changes or a failing disk gives a reason, and never a list that
-  passes for complete.
+  passes for complete. Each catalog is tried with just its size or just its time changed, up or
+  down. test/changes.py also checks that a pipe isn't refused for being written to.
 - That a full tile is split, and memory doesn't grow with the catalogs. test/memory.py measures the
   built program on 2 and on 10 million stars: over the whole sky, from pipes, in one band, and with
   half of them at 0,0 or at a pole. test/long_lines.py does so for a line of 100 MB.

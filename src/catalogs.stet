@@ -180,12 +180,42 @@ fn spill_lines(
   Outcome { good_lines }
 }
 
+// The record has gone to each tile that needs a star at this position.
+spec fn is_spilled(added: [(Size, Record)], layout: Layout, star: Star, record: Record) -> Bool {
+  every pile in 0..layout.tiles.size {
+    if layout.needs(pile, star) { added.has((pile, record)) }
+  }
+}
+
+spec fn is_line_spilled(added: [(Size, Record)], layout: Layout, batch: Batch, line: Int) -> Bool {
+  0 <= line < batch.count and every star: Star {
+    if star.dec + quarter_turn == batch.heights[line] {
+      is_spilled(added, layout, star, batch.record(line))
+    }
+  }
+}
+
 // Spills a batch's stars from line `first` on, and returns the line that it stopped at.
 simd fn spill_batch(batch: Batch, first: Size, layout: Layout, edit spiller: Spiller) -> Size {
+  claim if layout.is_whole_sky() {
+    every line in first..result { is_line_spilled(spiller.added, layout, batch, line) }
+  }
+
   for line in first..batch.count {
+    invariant if layout.is_whole_sky() {
+      every done in first..line { is_line_spilled(spiller.added, layout, batch, done) }
+    }
+
     height = batch.heights[line]
     if height > half_turn { return line }
     layout.route_by_height(height, pile => spiller.add(pile, batch.record(line)))
+    prove every star: Star {
+      if layout.is_whole_sky() and star.dec + quarter_turn == batch.heights[line] {
+        is_spilled(spiller.added, layout, star, batch.record(line))
+      }
+    } by {
+      tiles.first_routes_are_enough(layout, star)
+    }
   }
 
   batch.count
@@ -193,11 +223,18 @@ simd fn spill_batch(batch: Batch, first: Size, layout: Layout, edit spiller: Spi
 
 // Spills the star on the first line, unless that's blank, and returns its size with its ending.
 fn spill_unusual(text: [u8], catalog: Catalog, layout: Layout, edit spiller: Spiller) -> Size {
+  claim if succeeds and layout.is_whole_sky() {
+    every parse_star(_, _) returned star {
+      is_spilled(spiller.added, layout, star, Record.of(star))
+    }
+  }
+
   line = text[..text.find_or_end('\n')]
   if line.size > max_line_bytes { fail Problem.too_long }
   if not line.trim().is_empty() {
     star = parse_star(line, catalog)
     record = Record.of(star)
+    proof if layout.is_whole_sky() { tiles.first_routes_are_enough(layout, star) }
     layout.route(star.ra, star.dec, pile => spiller.add(pile, record))
   }
 

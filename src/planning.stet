@@ -14,7 +14,7 @@ const bytes_per_probe = 64 * probe_bytes
 
 pub fn plan_tiles(inputs: [Input], bands: Bands, sizes: Sizes) -> Layout {
   claim if succeeds {
-    identical(result.slices, Slices.new(tiles.whole_sky(bands), bands))
+    identical(result.slices, Slices.new(tiles.whole_sky(bands), bands)) and result.is_whole_sky()
   }
 
   slices = Slices.new(tiles.whole_sky(bands), bands)

@@ -30,6 +30,7 @@ pub type Spiller {
   staged: List<u8> = [],  // Finished blocks, which are gathered into large writes.
   written: Size = 0,
   run: Run,
+  pub readonly added: ProofOnly<List<(Size, Record)>> = proof_only([]),  // Each is with its pile.
 }
 
 inline fn Spiller.block_bytes(self) -> Size { @sizes.block_stars * record_size }
@@ -42,6 +43,9 @@ pub fn Spiller.start(edit self, layout: Layout) {
 }
 
 pub inline fn Spiller.add(edit self, pile: Size, record: Record) {
+  claim @added == old @added + [(pile, record)]
+
+  @added = proof_only(@added + [(pile, record)])
   edit cursor = @cursors[pile]
   at = Int(cursor.next)
   record.store(edit @buffers[at..at + record_size])

@@ -238,6 +238,21 @@ pub spec fn is_routed(layout: Layout, bands: Bands, other: Star, pieces: [Size])
     }
 }
 
+pub spec fn Layout.is_whole_sky(self) -> Bool {
+  bands = @slices.finder.bands
+  @is_for(bands)
+    and @slices.tile == whole_sky(bands)
+    and (@slices.count == 1 or not @slices.are_columns)
+}
+
+// Whether `other` can affect the line of a star that this piece owns.
+pub spec fn Layout.needs(self, piece: Int, other: Star) -> Bool {
+  opaque
+
+  @tiles.get(piece) is some(tile)
+    and any star: Star { tile.needs(@slices.finder.bands, star, other) }
+}
+
 // Calls `visit` with the index of each tile that needs a star at this position.
 pub inline fn Layout.route(self, ra: Ra, dec: Dec, visit: fn(Size)) {
   offset = @slices.offset(ra, dec)

@@ -249,3 +249,26 @@ proof fn height_is_the_offset(layout: Layout, bands: Bands, star: Star) {
     route_facts(layout, star.ra)
   }
 }
+
+// Both ways to route a star over the whole sky reach each piece that needs it.
+pub proof fn first_routes_are_enough(layout: Layout, other: Star) {
+  require layout.is_whole_sky()
+
+  spec (height, offset) = (other.dec + quarter_turn, layout.slices.offset(other.ra, other.dec))
+  claim layout.slices.slice_for(height) == layout.slices.finder.bands.band_of(other.dec)
+  claim every piece in 0..layout.tiles.size {
+    if layout.needs(piece, other) {
+      layout.routes(height).has(piece) and layout.routes(offset).has(piece)
+    }
+  }
+
+  bands = layout.slices.finder.bands
+  height_is_the_offset(layout, bands, other)
+  prove every piece in 0..layout.tiles.size {
+    every star: Star {
+      if layout.tiles[piece].needs(bands, star, other) { layout.routes(offset).has(piece) }
+    }
+  } by {
+    needed_star_is_routed(layout, bands, piece, star, other, offset)
+  }
+}
