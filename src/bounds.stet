@@ -83,8 +83,6 @@ pub proof fn only_positions_count(bands: Bands, star: Star, twin: Star, other: S
 
   claim separation_within(star, other, bands.radius) == separation_within(twin, other, bands.radius)
   claim separation_within(other, star, bands.radius) == separation_within(other, twin, bands.radius)
-
-  unfold bounds_hold(bands)
 }
 
 pub proof fn distance_test_returns(bands: Bands, star: Star, other: Star) {

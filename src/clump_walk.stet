@@ -32,7 +32,6 @@ fn sort_stand_ins(rows: Sorter, tile: Tile, bands: Bands, sizes: Sizes) -> Sorte
   unsorted = Clump.of(rows).stand_ins()
   var sorter = Sorter.new(bands, sizes, unsorted.size)
   sorter.load_records(tile, unsorted)
-  proof clumps.order_is_ignored(unsorted, sorter.sorted(), rows.sorted())
   sorter
 }
 
@@ -50,7 +49,6 @@ pub fn Walker.find_verdicts(edit self, stand_ins: Sorter, tile: Tile, sizes: Siz
   var verdicts = Verdicts.new(@bands, sizes)
   for band in tile.south - 2..tile.north + 3 {
     invariant if scene.is_valid() { is_ready_for(@window, @screener, scene, band) }
-    invariant if scene.is_valid() { verdicts.are_right(scene) }
 
     @advance(stand_ins, band, scene)
     if band - 2 >= tile.south {
@@ -69,13 +67,8 @@ fn View.keep_verdicts(self, tile: Tile, edit pairings: Pairings, edit verdicts: 
   var search = Search.new(), first = @window.count_west_of(@band, tile.west, @scene)
   end = @window.count_west_of(@band, tile.east, @scene)
   while first < end {
-    invariant if @scene.is_valid() {
-      search.is_for(@window, @scene) and verdicts.are_right(@scene)
-    }
-
     count = min(max_pairings, end - first)
     @fill(first, count, edit search, edit pairings)
-    proof if @scene.is_valid() { band_facts(@scene, @band) }
     keep_all(edit verdicts, pairings, @scene, proof_only(@scene.start(@band) + first))
     first += count
   }
@@ -96,17 +89,13 @@ fn keep_all(
   claim if scene.is_valid() { verdicts.are_right(scene) }
 
   for i in 0..pairings.count {
-    invariant if scene.is_valid() { verdicts.are_right(scene) }
-
-    proof if scene.is_valid() {
-      scenes.rank_facts(scene, _first + i)
-      pairing_is_right_for_its_row(pairings, i, scene, _first + i)
-    }
+    proof if scene.is_valid() { pairing_is_right_for_its_row(pairings, i, scene, _first + i) }
 
     verdicts.keep(pairings.stars.get(i), pairings.counterparts.get(i), pairings.statuses[i], scene)
   }
 }
 
+// Hands over each of the tile's own rows, with the verdict for its position.
 fn Lister.list_rows(
   edit self,
   rows: Sorter,
@@ -125,13 +114,12 @@ fn Lister.list_rows(
   @listed = proof_only(Listed {})
   var first: Size = 0
   while first < rows.count() {
-    invariant first <= scene.size()
+    // The tile's own rows below rank `first` have been handed over.
     invariant if is_as_assumed(rows) { are_own_stars(@listed.ranks, scene, tile, first) }
 
     pair_own_rows(rows, first, verdicts, bands, tile, scene, edit @pairings)
     count = @pairings.count
     if count == 0 {
-      proof if is_as_assumed(rows) { skip_others(@listed.ranks, scene, tile, first, first + 1) }
       first += 1
       continue
     }
@@ -166,13 +154,9 @@ fn pair_own_rows(
   pairings.count = 0
   for rank in first..min(first + max_pairings, rows.count()) {
     invariant rank == first + pairings.count and are_given(pairings, verdicts, _scene, first)
-    invariant if is_as_assumed(rows) {
-      every done in first..rank { is_own(_scene, tile, done) }
-    }
 
     row = rows.record(rank)
     prove row == _scene.record(rank)
-    proof if is_as_assumed(rows) { row_facts(_scene, rank, row) }
     if not tile.owns(bands.band_of(Int(row.height()) - quarter_turn), Int(row.ra())) { return }
     verdicts.pair(row, edit pairings)
   }

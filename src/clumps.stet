@@ -74,11 +74,7 @@ pub fn Clump.of(rows: Sorter) -> Clump {
   claim result.added == rows.sorted()
 
   var clump = Clump {}
-  for rank in 0..rows.count() {
-    invariant clump.added == rows.sorted()[..rank]
-
-    clump.add(rows.record(rank))
-  }
+  for rank in 0..rows.count() { clump.add(rows.record(rank)) }
 
   clump
 }

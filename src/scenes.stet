@@ -64,8 +64,6 @@ pub proof fn record_facts(scene: Scene, rank: Int) {
 
   claim scene.record(rank) == scene.sorter.sorted()[rank] and scene.record(rank).is_star()
   claim bounds_hold(scene.bands())
-
-  unfold is_as_assumed(scene.sorter)
 }
 
 pub proof fn band_facts(scene: Scene, band: Int) {

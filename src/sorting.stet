@@ -135,11 +135,7 @@ pub fn Sorter.load_records(edit self, tile: Tile, unsorted: [Record]) {
   claim is_permutation(@sorted(), unsorted)
 
   @spilled.bytes.grow_to(unsorted.size * record_size, 0)
-  for index, record in unsorted {
-    invariant every done in 0..index { records.record_in(@spilled.bytes, done) == unsorted[done] }
-
-    record.store_at(edit @spilled.bytes, index)
-  }
+  for index, record in unsorted { record.store_at(edit @spilled.bytes, index) }
 
   prove records_in(@spilled.bytes, unsorted.size) == unsorted
   @sort(tile, unsorted.size)

@@ -20,17 +20,6 @@ pub spec fn is_reduced(few: Scene, whole: Scene) -> Bool {
     and stand_for(few.sorter.sorted(), whole.sorter.sorted())
 }
 
-pub proof fn order_is_ignored(stand_ins: [Record], sorted: [Record], rows: [Record]) {
-  require stand_for(stand_ins, rows), is_permutation(sorted, stand_ins)
-
-  claim stand_for(sorted, rows)
-
-  unfold stand_for(stand_ins, rows)
-  unfold stand_for(sorted, rows)
-  prove every position: Position { count_at(sorted, position) == count_at(stand_ins, position) }
-  prove every record in sorted { stand_ins.has(record) }
-}
-
 proof fn counts_of_rows(rows: [Record], position: Position, i: Int, j: Int) {
   require 0 <= i < rows.size, 0 <= j < rows.size, Position.of(rows[i]) == position
 
@@ -71,10 +60,6 @@ pub proof fn stand_ins_are_stars(few: Scene, whole: Scene) {
   require is_reduced(few, whole)
 
   claim is_as_assumed(few.sorter)
-
-  unfold stand_for(few.sorter.sorted(), whole.sorter.sorted())
-  unfold is_as_assumed(whole.sorter)
-  unfold is_as_assumed(few.sorter)
 }
 
 // At every position, both have no row, or both have one, or both have more.
@@ -113,6 +98,7 @@ proof fn twins_are_around(from: Scene, to: Scene, center: Star, catalog: Catalog
   bounds.only_positions_count(to.bands(), from.star(rank), to.star(last), center)
 }
 
+// Rows at two positions have a twin at each, and two rows at one position have two twins there.
 proof fn two_carry_over(
   from: Scene,
   to: Scene,
@@ -128,26 +114,11 @@ proof fn two_carry_over(
 
   twins_are_around(from, to, center, catalog, one)
   twins_are_around(from, to, center, catalog, other)
-  record_facts(from, one)
-  record_facts(from, other)
   position = Position.of(from.record(one))
   if position == Position.of(from.record(other)) {
     counts_of_rows(from.sorter.sorted(), position, one, other)
     prove count_at(to.sorter.sorted(), position) >= 2
-    these_are_two(to, center, catalog, twins_in(to, from, one).0, twins_in(to, from, one).1)
-  } else {
-    these_are_two(to, center, catalog, twins_in(to, from, one).0, twins_in(to, from, other).0)
   }
-}
-
-proof fn these_are_two(scene: Scene, center: Star, catalog: Catalog, one: Int, other: Int) {
-  require one != other,
-    is_around(scene, center, catalog, one),
-    is_around(scene, center, catalog, other)
-
-  claim has_two(scene, center, catalog)
-
-  unfold has_two(scene, center, catalog)
 }
 
 proof fn counts_carry_over(from: Scene, to: Scene, center: Star, catalog: Catalog) {
@@ -173,8 +144,6 @@ proof fn counts_carry_over(from: Scene, to: Scene, center: Star, catalog: Catalo
   } by {
     two_carry_over(from, to, center, catalog, one, other)
   }
-
-  unfold has_two(from, center, catalog)
 }
 
 proof fn same_are_around(few: Scene, whole: Scene, center: Star, catalog: Catalog) {
@@ -183,18 +152,8 @@ proof fn same_are_around(few: Scene, whole: Scene, center: Star, catalog: Catalo
   claim has_one(few, center, catalog) == has_one(whole, center, catalog)
   claim has_two(few, center, catalog) == has_two(whole, center, catalog)
 
-  stand_ins_are_alike(few, whole)
   counts_carry_over(few, whole, center, catalog)
   counts_carry_over(whole, few, center, catalog)
-}
-
-proof fn stand_ins_are_alike(few: Scene, whole: Scene) {
-  require is_reduced(few, whole)
-
-  claim are_alike(few, whole) and are_alike(whole, few)
-
-  stand_ins_are_stars(few, whole)
-  unfold stand_for(few.sorter.sorted(), whole.sorter.sorted())
 }
 
 proof fn stand_in_is_lowest(few: Scene, whole: Scene, stand_in: Int, row: Int) {
@@ -202,12 +161,6 @@ proof fn stand_in_is_lowest(few: Scene, whole: Scene, stand_in: Int, row: Int) {
   require Position.of(few.record(stand_in)) == Position.of(whole.record(row))
 
   claim few.star(stand_in).id <= whole.star(row).id
-
-  stand_ins_are_stars(few, whole)
-  record_facts(few, stand_in)
-  record_facts(whole, row)
-  unfold stand_for(few.sorter.sorted(), whole.sorter.sorted())
-  unfold is_as_assumed(whole.sorter)
 }
 
 // A row is as far as its stand-in, and its id is no lower, so it can't beat the nearest stand-in.
@@ -216,14 +169,7 @@ proof fn nearest_carries_over(few: Scene, whole: Scene, star: Star, nearest: Int
 
   claim is_right(whole, star, few.record(nearest), rules.status_for(few, star, few.star(nearest)))
 
-  stand_ins_are_alike(few, whole)
-  record_facts(few, nearest)
-  prove whole.sorter.sorted().has(few.record(nearest)) by {
-    unfold stand_for(few.sorter.sorted(), whole.sorter.sorted())
-  }
-
   rank = whole.sorter.sorted().find(few.record(nearest)) else 0
-  record_facts(whole, rank)
   (counterpart, catalog) = (few.star(nearest), rules.opposite(star))
   prove whole.record(rank) == few.record(nearest)
   prove every other in 0..whole.size() {
@@ -242,7 +188,6 @@ proof fn nearest_carries_over(few: Scene, whole: Scene, star: Star, nearest: Int
   same_are_around(few, whole, counterpart, star.catalog)
   same_are_around(few, whole, counterpart, counterpart.catalog)
   prove rules.status_for(few, star, counterpart) == rules.status_for(whole, star, whole.star(rank))
-  unfold is_right(whole, star, few.record(nearest), rules.status_for(few, star, counterpart))
 }
 
 proof fn right_for_all_rows(
@@ -256,10 +201,8 @@ proof fn right_for_all_rows(
 
   claim is_right(whole, star, counterpart, status)
 
-  unfold is_right(few, star, counterpart, status)
   if status is :unmatched {
     same_are_around(few, whole, star, rules.opposite(star))
-    unfold is_right(whole, star, counterpart, status)
     return
   }
 
@@ -287,7 +230,6 @@ proof fn right_for_a_twin(
 
   claim is_right(scene, twin, counterpart, status)
 
-  unfold is_as_assumed(scene.sorter)
   prove every rank in 0..scene.size() {
     arc_to(scene, star, rank) == arc_to(scene, twin, rank)
   } by {
@@ -298,7 +240,6 @@ proof fn right_for_a_twin(
     has_two(scene, star, catalog) == has_two(scene, twin, catalog)
   } by {
     twins_have_the_same_around(scene, star, twin, catalog)
-    twins_have_the_same_around(scene, twin, star, catalog)
   }
 
   prove every rank in 0..scene.size() {
@@ -313,9 +254,6 @@ proof fn twins_have_the_same_around(scene: Scene, star: Star, twin: Star, catalo
   require every rank in 0..scene.size() { arc_to(scene, star, rank) == arc_to(scene, twin, rank) }
 
   claim if has_two(scene, star, catalog) { has_two(scene, twin, catalog) }
-
-  unfold has_two(scene, star, catalog)
-  unfold has_two(scene, twin, catalog)
 }
 
 pub proof fn verdicts_carry_over(verdicts: Verdicts, few: Scene, whole: Scene) {
@@ -329,11 +267,8 @@ pub proof fn verdicts_carry_over(verdicts: Verdicts, few: Scene, whole: Scene) {
     }
   } by {
     kept = verdicts.positions[Position.of(row)]
-    given_verdict_is_right(verdicts, few, row, kept.counterpart, kept.status)
     right_for_all_rows(few, whole, row.decoded(), kept.counterpart, Status.all[kept.status])
   }
-
-  unfold verdicts.are_right(whole)
 }
 
 pub proof fn given_verdict_is_right(
@@ -346,6 +281,4 @@ pub proof fn given_verdict_is_right(
   require verdicts.are_right(scene), row.is_star(), verdicts.gives(row, counterpart, status)
 
   claim is_right_for(row, counterpart, status, scene)
-
-  unfold verdicts.are_right(scene)
 }

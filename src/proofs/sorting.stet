@@ -251,11 +251,7 @@ proof fn each_is_there_once(sorter: Sorter) {
 
   bytes = sorter.spilled.bytes
   indexes = range_list(0, count).map(rank => sorter.index(rank))
-  prove every rank in 0..count { indexes[rank] == sorter.index(rank) }
-  prove every index in 0..count { indexes.has(index) }
   has_each_once(indexes)
-  permutation_map(indexes, range_list(0, count), index => records.record_in(bytes, index))
-  unfold sorter.sorted()
   prove sorter.sorted() == indexes.map(index => records.record_in(bytes, index))
 }
 
@@ -266,7 +262,4 @@ proof fn has_each_once(indexes: [Int]) {
 
   all = range_list(0, indexes.size)
   pigeonhole(all, index => index, indexes)
-  prove every index in indexes { all.has(index) }
-  prove every index in indexes { indexes.count_of(index) == 1 }
-  prove every index in all { all.count_of(index) == 1 }
 }

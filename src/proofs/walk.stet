@@ -313,11 +313,3 @@ proof fn given_pairing_is_right(
     Status.all[pairings.statuses[i]],
   )
 }
-
-proof fn row_facts(scene: Scene, rank: Int, row: Record) {
-  require is_as_assumed(scene.sorter), 0 <= rank < scene.size(), row == scene.record(rank)
-
-  claim scene.star(rank).dec == Int(row.height()) - quarter_turn and scene.star(rank).ra == row.ra()
-
-  scenes.record_facts(scene, rank)
-}
