@@ -70,7 +70,7 @@ byte for each further star. Rows that share a position, such as a placeholder at
 don't add to that (src/clumps.stet): two catalogs of 5 million rows with half of each at 0,0 take
 26 MB. **The exception** is a patch of sky that's a band high and a few windows wide, and has over
 130,000 different positions in reach. It can't be split, so a core holds all of its rows, at about
-100 bytes each, or 200 if it has many repeats too. That takes a radius of degrees on a large
+100 bytes each, or up to 200 if it has many repeats too. That takes a radius of degrees on a large
 catalog, or as many positions around a pole.
 
 A star's cost grows with the number of different positions in its window, so **a dense patch takes
@@ -99,16 +99,17 @@ strips and windows too. A tile of up to 262,144 rows is always held.
 They hold however many rows share a position. If the average row shares its own with more than about
 60 others, the tile is a clump, and at most two stand-ins are walked for each position. Every row's
 line is then still proved against all the tile's rows, ties and poles included (`Walker.walk_clump`
-in src/clump_walk.stet).
+in src/clump_walk.stet). That each row's position was given a verdict is checked at run time.
 
 Of the tiles (src/tiles.stet, and `print` in src/listing.stet):
 - Exactly one tile owns each star, however often tiles are split. That a split's pieces replace the
   tile that they were cut from is checked at run time.
 - However a tile is cut, a star is routed to each piece whose own stars it can affect, and to none
   twice. That holds across zero, and for the quick routing too.
-- The first spill adds each star that it reads to every tile whose own stars it can affect, whichever
-  reader took its line (`spill_batch` and `spill_unusual` in src/catalogs.stet). That it adds none
-  twice, and that a split asks for each star's route with the right position, is only tested.
+- When the first spill adds a star, it adds it to every tile whose own stars it can affect, going by
+  the position that either reader gave (`spill_batch` and `spill_unusual` in src/catalogs.stet).
+  That no line is skipped or added twice, and that a split asks for each star's route with the right
+  position, is only tested.
 
 Of the order and the records (src/sorting.stet, src/bands.stet, src/records.stet):
 - A tile's stars are sorted by band, then eastward, then in the order that they came in. None is lost.
@@ -144,7 +145,8 @@ Indexes and overflows are checked at run time.
   at radii that aren't whole arcseconds.
 - The list for a clump that isn't held in memory, which has over 262,144 rows at no more than 131,072
   positions. Its stand-ins are proved to have the lowest ids of the rows that were read, and their
-  verdicts to be right. Reading its rows, and listing them from the disk, is only tested.
+  verdicts to be right against the stand-ins. Reading its rows, and listing them from the disk, is
+  only tested.
 - That repeats are quick, which test/repeats.py checks of the built program.
 - That a line is read, and a separation is rounded and printed, just as the plain versions do it.
 - The trigonometry of the distance test, which agrees with vector algebra to its rounding, and is
