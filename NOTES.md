@@ -1,7 +1,8 @@
 # Notes
 
 ## Open questions
-None.
+- Is 40.0004 a magnitude? It's over 40, but rounds to 40. For now a magnitude or a contrast has to be
+  in its range as it's written, so that's refused.
 
 ## Rules that must always hold
 1. I get the same matches as if every pair had been checked with the same distance test, at the
@@ -12,20 +13,29 @@ None.
 4. The counterpart that's listed is the nearest one, and the separation is the true one. Of those
    that are equally near, such as rows at one position, it has the lowest id, to the last digit.
 5. A catalog never has to fit in memory, and nor does one band of it. The exception is a window of
-   over 130,000 different positions, which may be held whole, and isn't refused.
+   over 130,000 different positions, which may be held whole, and isn't refused. For `pick`, the
+   window is that of `match` at a radius of `--clear`. Millions of rows at one position stay quick
+   and small, even if their magnitudes differ.
 6. A line that can't be read, a catalog that changes or a failing disk never gives me a list that
    passes for a complete one. If either catalog file changes its size or time before it's been read,
    I get no list. A pipe is never refused for being written to.
+7. A picked pair never has a confusing neighbor, at the poles, across zero or wherever the sky is cut.
+8. I get the same picks as from checking every pair of stars, each exactly once.
+9. A pair that `match` doesn't call unambiguous is never picked.
 
 ## Other rules
-- Positions and the radius are rounded to a microarcsecond as they're read, and so is a separation
-  before it's compared with the radius.
+- Positions, the radius and `--clear` are rounded to a microarcsecond as they're read, and so is a
+  separation before it's compared with them.
+- A magnitude or a contrast is written as an angle is, so `+8`, `.5` and `1.25e1` will do. It's rounded
+  from its decimal digits, however many there are, before it's compared with another. A field of just
+  spaces is empty.
+- Each line has as many fields as its catalog's header, so an unknown magnitude still needs its comma.
 - Right ascension is from 0 to 360, where 360 means 0. Declination is from -90 to 90. The radius is
   from 0 to 648000 arcseconds, which is 180 degrees.
 - An id is from 0 to 2^63 - 1, and is printed without leading zeros. Ids needn't be unique: each
   line is a star, so a repeated line makes its match ambiguous.
 - The first line has to be the header, in upper or lower case. Later blank lines, spaces around a
-  field, CR LF, a byte-order mark and a missing last newline are accepted. Quotes, further columns,
+  field, CR LF, a byte-order mark and a missing last newline are accepted. Quotes, other columns,
   CR alone and a line of over 65,536 bytes aren't.
 - The first bad line stops the run before anything is printed.
 - A is read to its end before B, so one program that writes both pipes has to finish A first.
@@ -38,4 +48,5 @@ None.
 - Temporary files have no names, so they go away however the program ends.
 - With the same `--seed` and `--stars`, `invent a` and `invent b` give a star the same id. Each
   misses a tenth of the stars, and is off by up to a quarter of an arcsecond. 3% of the stars are
-  put within two arcseconds of the one before.
+  put within two arcseconds of the one before. With `--mags`, each magnitude has about twice the stars
+  of the one before it, and a survey is off by less than 0.1.
