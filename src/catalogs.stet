@@ -2,8 +2,11 @@
 //
 //   id,ra,dec
 //   91262,279.23473479,38.78368896
+//
+// It may also have a column of magnitudes, in which an empty field means unknown.
 import cores
 import io
+import ./magnitudes { Magnitude }
 import ./records { Record }
 import ./sizes { Sizes }
 import ./sky { Catalog, Star, degree, full_turn, half_turn, quarter_turn }
@@ -12,17 +15,20 @@ import ./tiles { Layout }
 import ./usual_lines { Batch }
 
 pub const header = "id,ra,dec"
+pub const header_with_magnitudes = "id,ra,dec,mag"
 
 // A line is held whole, and a file that has no line feeds is all one line.
 const max_line_bytes = 1 << 16
 
 pub table Problem | message: LogLine {
-  bad_header      | "expected the header id,ra,dec"
+  bad_header      | "expected the header id,ra,dec or id,ra,dec,mag"
   too_long        | "a line has to end with a line feed within 65536 bytes"
   bad_field_count | "expected three fields: id,ra,dec"
+  not_four_fields | "expected four fields: id,ra,dec,mag"
   bad_id          | "the id must be a whole number from 0 to 9223372036854775807"
   bad_ra          | "ra must be a number of degrees from 0 to 360"
   bad_dec         | "dec must be a number of degrees from -90 to 90"
+  bad_magnitude   | "mag must be a number from -10 to 40, or empty"
 }
 
 pub data BadLine { catalog: Catalog, number: Int, problem: Problem }
@@ -54,8 +60,8 @@ pub fn spill_stars(edit spill: Spill, input: Input, layout: Layout, sizes: Sizes
   outcomes = spill.run_jobs(files, parts.size, Outcome.is_bad, (job, edit spiller, file) => {
     spiller.start(layout)
     var batch = Batch.new()
-    read_part(input, parts[job], sizes, text => {
-      outcome = spill_lines(text, input.catalog, layout, edit batch, edit spiller)
+    read_part(input, parts[job], sizes, (text, format) => {
+      outcome = spill_lines(text, format, layout, edit batch, edit spiller)
       spiller.write_some(file)
       outcome
     })
@@ -73,6 +79,9 @@ pub fn spill_stars(edit spill: Spill, input: Input, layout: Layout, sizes: Sizes
 
   runs
 }
+
+// How to read the lines after a header.
+data Format { catalog: Catalog, has_magnitudes: Bool }
 
 // How many lines were read, and what's wrong with the next one if it stopped there.
 data Outcome { good_lines: Size, problem: Problem? = none }
@@ -102,22 +111,24 @@ fn read_part(
   input: Input,
   part: Part,
   sizes: Sizes,
-  handle: fn([u8]) -> Outcome fails io.Error,
+  handle: fn([u8], Format) -> Outcome fails io.Error,
 ) -> Outcome {
-  var reader = input.file.reader(at: max(part.start - 1, 0)), good_lines = 0
+  // Every part needs the header, but only the first one counts its line.
+  var reader = input.file.reader(), good_lines = Int(part.start == 0)
+  format = read_header(edit reader, input.catalog)
+    else return Outcome { good_lines: 0, problem: :bad_header }
+
   if part.start > 0 {
+    reader = input.file.reader(at: part.start - 1)
+
     // This line is an earlier part's. If it's too long to skip, that part's problem comes first.
     reader.skip(fill_lines(edit reader, 1))
-  } else if read_header(edit reader) {
-    good_lines = 1
-  } else {
-    return Outcome { good_lines, problem: :bad_header }
   }
 
   while reader.position() < part.end {
     size = fill_lines(edit reader, min(sizes.batch_bytes, part.end - reader.position()))
     if size == 0 { break }
-    outcome = handle(reader.buffered()[..size])
+    outcome = handle(reader.buffered()[..size], format)
     good_lines += outcome.good_lines
     if outcome.is_bad() { return Outcome { ..outcome, good_lines } }
     reader.skip(size)
@@ -142,24 +153,26 @@ fn fill_lines(edit reader: io.Reader, wanted: Size) -> Size {
 }
 
 // The header is required, since without it swapped columns would give believable nonsense.
-fn read_header(edit reader: io.Reader) -> Bool {
+fn read_header(edit reader: io.Reader, catalog: Catalog) -> Format? {
   line = reader.read_line(max_line_bytes + 1) catch io.Error { reason: :too_large, .. } { none }
-  (line else []).split(',').map(name => name.trim().lower_ascii()).join(",") == header.bytes
+  names = (line else []).split(',').map(name => name.trim().lower_ascii()).join(",")
+  has_magnitudes = names == header_with_magnitudes.bytes
+  if has_magnitudes or names == header.bytes { Format { catalog, has_magnitudes } } else { none }
 }
 
 fn spill_lines(
   text: [u8],
-  catalog: Catalog,
+  format: Format,
   layout: Layout,
   edit batch: Batch,
   edit spiller: Spiller,
 ) -> Outcome {
   var good_lines = 0, at: Size = 0
   while at < text.size {
-    batch.read(text, at, catalog)
+    batch.read(text, at, format.catalog, format.has_magnitudes)
     var line = spill_batch(batch, 0, layout, edit spiller)
     while line < batch.count {
-      _ = spill_unusual(text[batch.starts[line]..], catalog, layout, edit spiller) catch problem {
+      _ = spill_unusual(text[batch.starts[line]..], format, layout, edit spiller) catch problem {
         return Outcome { good_lines: good_lines + line, problem }
       }
 
@@ -169,7 +182,7 @@ fn spill_lines(
     good_lines += batch.count
     at = batch.starts[batch.count]
     if batch.count < usual_lines.max_lines and at < text.size {
-      at += spill_unusual(text[at..], catalog, layout, edit spiller) catch problem {
+      at += spill_unusual(text[at..], format, layout, edit spiller) catch problem {
         return Outcome { good_lines, problem }
       }
 
@@ -222,17 +235,17 @@ simd fn spill_batch(batch: Batch, first: Size, layout: Layout, edit spiller: Spi
 }
 
 // Spills the star on the first line, unless that's blank, and returns its size with its ending.
-fn spill_unusual(text: [u8], catalog: Catalog, layout: Layout, edit spiller: Spiller) -> Size {
+fn spill_unusual(text: [u8], format: Format, layout: Layout, edit spiller: Spiller) -> Size {
   claim if succeeds and layout.is_whole_sky() {
-    every parse_star(_, _) returned star {
-      is_spilled(spiller.added, layout, star, Record.of(star))
+    every parse_line(_, _, _) returned parsed {
+      is_spilled(spiller.added, layout, parsed.0, Record.of(parsed.0))
     }
   }
 
   line = text[..text.find_or_end('\n')]
   if line.size > max_line_bytes { fail Problem.too_long }
   if not line.trim().is_empty() {
-    star = parse_star(line, catalog)
+    (star, _) = parse_line(line, format.catalog, format.has_magnitudes)
     record = Record.of(star)
     proof if layout.is_whole_sky() { tiles.first_routes_are_enough(layout, star) }
     layout.route(star.ra, star.dec, pile => spiller.add(pile, record))
@@ -241,7 +254,17 @@ fn spill_unusual(text: [u8], catalog: Catalog, layout: Layout, edit spiller: Spi
   line.size + 1
 }
 
-pub fn parse_star(line: [u8], catalog: Catalog) -> Star {
+pub fn parse_line(line: [u8], catalog: Catalog, has_magnitudes: Bool) -> (Star, Magnitude?) {
+  if not has_magnitudes { return (parse_star(line, catalog), none) }
+
+  (first_three, some(last)) = line.cut_last(',') else fail Problem.not_four_fields
+  star = parse_star(first_three, catalog) catch :bad_field_count { fail Problem.not_four_fields }
+  if last.trim().is_empty() { return (star, none) }
+  magnitude = magnitudes.parse(last.trim()) else fail Problem.bad_magnitude
+  (star, magnitude)
+}
+
+fn parse_star(line: [u8], catalog: Catalog) -> Star {
   (id_text, some(angles)) = line.cut(',') else fail Problem.bad_field_count
   (ra_text, some(dec_text)) = angles.cut(',') else fail Problem.bad_field_count
   if dec_text.has(',') { fail Problem.bad_field_count }

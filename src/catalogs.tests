@@ -219,3 +219,33 @@ test "a catalog needs its header, but no stars" {
     ..,
   }
 }
+
+test "a magnitude is rounded to a thousandth, or is empty" {
+  expect parse_line("7,0,0, -1.4605\r", :b, true) == (star(7, 0, 0), some(-1461))
+  expect parse_line(each("7,0,0,", "7,0,0, \r"), :b, true).1 is none
+}
+
+test "a catalog may have magnitudes, wherever the batches and the parts end" {
+  text = "\u{feff}ID, RA, Dec, Mag\r\n1,1,0,8\r\n\r\n2,2.000000000000,0,\n  \n3,3,0,-1.5"
+  size = each(1..70)
+  expect ids_in(text, batch_bytes: size) == [1, 2, 3]
+  expect ids_in(text, part_bytes: size) == [1, 2, 3]
+}
+
+test "a bad or missing magnitude is reported, in any part and by either reader" {
+  (good, before) = ("7,120.500000,-20.250000,8.5\n", each(0, 1, 127, 128, 129))
+  (line, problem) = each(
+    ("1,2.0,3.0,99.99", Problem.bad_magnitude),
+    ("1,2,3,NaN", Problem.bad_magnitude),
+    ("1,2.0,3.0", Problem.not_four_fields),
+    ("1,2.0,3.0,8,", Problem.not_four_fields),
+  )
+
+  text = "id,ra,dec,mag\n{good.repeat(before)}{line}\n{good.repeat(10)}"
+  _ = ids_in(text, batch_bytes: 1 << 16, part_bytes: each(500, 1 << 16)) catch BadLine(bad) {
+    expect bad == BadLine { catalog: :a, number: before + 2, problem }
+    return
+  }
+
+  panic("the bad line was accepted")
+}

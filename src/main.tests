@@ -170,3 +170,17 @@ test "two made-up surveys of one sky mostly match, star for star" with scenarios
     expect sure.all(line => line.split(',').get(1) == line.split(',').get(2))
   })
 }
+
+test "match checks magnitudes, and otherwise ignores them" with scenarios {
+  with_tool(() => {
+    write_file("a.csv", "id,ra,dec,mag\n1,10,20,8\n2,20,20,\n")
+    write_file("b.csv", "id,ra,dec,mag\n7,10,20,8.1\n8,10,20.0001,25\n")
+    stdout = "catalog,id,counterpart,separation_arcsec,status\nA,1,7,0.000000,ambiguous\n"
+      + "B,7,1,0.000000,ambiguous\nB,8,1,0.360000,ambiguous\nA,2,,,unmatched\n"
+    expect run_command("match a.csv b.csv --radius 1") == CommandResult { stdout }
+
+    write_file("b.csv", "id,ra,dec,mag\n7,10,20,99.99\n")
+    expect run_command("match a.csv b.csv --radius 1")
+      == refusal(1, "b.csv: line 2: mag must be a number from -10 to 40, or empty")
+  })
+}

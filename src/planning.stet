@@ -45,7 +45,11 @@ fn sample(input: Input, size: Size, slices: Slices) -> List<Int> {
     // The first and last lines are probably cut short. A bad line is reported later.
     lines = bytes[..got].cut('\n').1 else []
     whole = lines[..lines.find_last('\n') else 0]
-    stars = whole.split('\n').filter_map(line => catalogs.parse_star(line, :a) catch _ { none })
+    stars = whole.split('\n').filter_map(line => {
+      has_magnitude = line.count(byte => byte == ',') == 3
+      some(catalogs.parse_line(line, :a, has_magnitude).0) catch _ { none }
+    })
+
     (whole.size + 1, stars.map(star => slices.index_of(star.ra, star.dec)))
   })
 

@@ -18,7 +18,8 @@ fn edges_for(text: Str) -> List<Int> {
 test "a small catalog is one tile" { expect edges_for(each("", "id,ra,dec\n1,2,3\n")) == [-90] }
 
 test "tiles are thinner where a sorted catalog has more stars" {
-  decs = [-80, 0, 10, 11]
-  text = decs.map(dec => "1,0.0,{dec.zero_pad(3)}.0    \n".repeat(bytes_per_probe / 16)).join("")
+  (decs, ending) = ([-80, 0, 10, 11], each("    ", ",8.5"))
+  text =
+    decs.map(dec => "1,0.0,{dec.zero_pad(3)}.0{ending}\n".repeat(bytes_per_probe / 16)).join("")
   expect edges_for(text) == [-90, 10, 11]
 }

@@ -3,9 +3,11 @@
 //
 //   91262,279.23473479,-38.78368896
 //
-// It gives the same stars as `catalogs.parse_star`, and leaves every other line to that. A batch of
-// lines is first cut into columns, and then each column is converted with vector instructions.
+// It gives the same stars as `catalogs.parse_line`, and leaves every other line to that. A batch of
+// lines is first cut into columns, and then each column is converted with vector instructions,
+// apart from any magnitudes.
 import masks
+import ./magnitudes { Magnitude }
 import ./records { Digits, Record }
 import ./sky { Catalog, degree, full_turn, quarter_turn }
 
@@ -29,26 +31,34 @@ pub type Batch {
   ras: Angles = Angles {},
   decs: Angles = Angles {},
   are_south: [u8; max_lines] = [0; max_lines],
+  dec_ends: [u8; max_lines] = [0; max_lines],  // These are only set if magnitudes follow.
 
   // The lines' records. The height is out of range if a number turned out to be unusual.
   lows: [u64; max_lines] = [0; max_lines],
   highs: [u64; max_lines] = [0; max_lines],
   pub readonly heights: [u64; max_lines] = [0; max_lines],
+  pub readonly magnitudes: [Magnitude?; max_lines] = [none; max_lines],
 } where 0 <= count <= max_lines
 
 pub fn Batch.new() -> Batch { Batch {} }
 
 // Reads the lines from `start` on, and stops at one that has another shape or is near the end.
-pub fn Batch.read(edit self, text: [u8], start: Size, catalog: Catalog) {
-  @cut(text, start)
+pub fn Batch.read(edit self, text: [u8], start: Size, catalog: Catalog, has_magnitudes: Bool) {
+  @cut(text, start, has_magnitudes)
   @convert(u64(Int(catalog)))
+  if has_magnitudes { @read_magnitudes(text) }
 }
 
 pub inline fn Batch.record(self, line: Size) -> Record {
   Record { low: @lows[line], middle: u32.wrap(@heights[line]), high: @highs[line] }
 }
 
-simd fn Batch.cut(edit self, text: [u8], start: Size) {
+// Each kind of catalog gets a loop of its own.
+simd fn Batch.cut(edit self, text: [u8], start: Size, has_magnitudes: Bool) {
+  if has_magnitudes { @cut_lines(text, start, true) } else { @cut_lines(text, start, false) }
+}
+
+inline fn Batch.cut_lines(edit self, text: [u8], start: Size, has_magnitudes: Bool) {
   var count = 0, at = start
   while count < max_lines and at <= text.size - lookahead {
     line = text[at..at + lookahead]
@@ -76,7 +86,12 @@ simd fn Batch.cut(edit self, text: [u8], start: Size) {
     if line[dec_point] != '.' { break }
     @decs.set(count, line, ra_end + 1 + sign_size, dec_point, dec_end)
     @are_south[count] = u8(sign_size)
-    if dec_end < end and (dec_end < end - 1 or line[dec_end] != '\r') { break }
+    if has_magnitudes {
+      if line[dec_end] != ',' { break }
+      @dec_ends[count] = u8(dec_end)
+    } else if dec_end < end and (dec_end < end - 1 or line[dec_end] != '\r') {
+      break
+    }
 
     @starts[count] = at
     at += end + 1
@@ -85,6 +100,14 @@ simd fn Batch.cut(edit self, text: [u8], start: Size) {
 
   @starts[count] = at
   @count = count
+}
+
+fn Batch.read_magnitudes(edit self, text: [u8]) {
+  for line in 0..@count {
+    field = text[@starts[line] + @dec_ends[line] + 1..@starts[line + 1] - 1].trim()
+    @magnitudes[line] = magnitudes.parse(field)
+    if @magnitudes[line] is none and not field.is_empty() { @heights[line] = unusual }
+  }
 }
 
 type Place = Int where 0 <= it <= 64

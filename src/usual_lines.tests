@@ -2,14 +2,15 @@ import random { Rng }
 import ./catalogs
 
 // Returns whether the line was taken as a usual one.
-fn expect_same_as_plain(line: [u8], ending: Str) -> Bool {
+fn expect_same_as_plain(line: [u8], ending: Str, has_magnitudes: Bool = false) -> Bool {
   text = concat([line, ending, "1,2.0,3.0\n".repeat(10)])
   var batch = Batch.new()
-  batch.read(text, 0, :b)
+  batch.read(text, 0, :b, has_magnitudes)
   if batch.count == 0 or batch.heights[0] == unusual { return false }
   first_line = text.cut('\n').0
   expect batch.starts[1] == first_line.size + 1
-  expect batch.record(0).star() == catalogs.parse_star(first_line, :b)
+  expect (batch.record(0).star(), batch.magnitudes[0])
+    == catalogs.parse_line(first_line, :b, has_magnitudes)
   true
 }
 
@@ -62,6 +63,29 @@ test "generated and damaged lines are read as the plain parser reads them" (seed
 
     line[rng.below(line.size)] = rng.choice(",.-+ e/:\r\n\u{b0}".bytes) else never
     _ = expect_same_as_plain(line, "\n")
+  }
+
+  expect taken > 10
+}
+
+test "a line is read quickly just if it has as many fields as its header" {
+  (line, ending) = ("1,201.895593,-89.998595", each("\n", "\r\n"))
+  longer = "{line},{each("", "8", "-1.46", "17.123456789")}"
+  expect expect_same_as_plain(longer, ending, true)
+  expect not expect_same_as_plain(longer, ending, false)
+  expect not expect_same_as_plain(line, ending, true)
+}
+
+test "generated and damaged lines with magnitudes are read as the plain parser does" (seed: Int) {
+  var rng = random.new(seed), taken = 0
+  for _ in 0..100 {
+    magnitude = "{rng.between(-11, 41)}.{any_digits(edit rng, rng.below(8))}"
+    place = "{any_angle(edit rng, 362)},{any_angle(edit rng, 92)}"
+    var line = copy "{any_digits(edit rng, rng.between(1, 20))},{place},{magnitude}".bytes
+    taken += Int(expect_same_as_plain(line, "\n", true))
+
+    line[rng.below(line.size)] = rng.choice(",.-+ e/:\r\n\u{b0}".bytes) else never
+    _ = expect_same_as_plain(line, "\n", true)
   }
 
   expect taken > 10
