@@ -1,5 +1,5 @@
 // starmatch match A B --radius ARCSEC
-// starmatch invent a|b --stars N [--seed N]
+// starmatch invent a|b --stars N [--seed N] [--mags]
 import cli
 import io
 import ./bands { Bands }
@@ -22,6 +22,7 @@ data InventOptions {
   survey: Catalog,  // a or b, which are two surveys of the same sky
   stars: Size,      // how many stars the sky has, of which a survey sees about 90%
   seed: Int = 1,    // which sky to make up
+  mags: Bool,       // add a column of magnitudes
 }
 
 type Arcseconds = F64 where 0.0 <= it <= 648_000.0, "must be from 0 to 648000 arcseconds"
@@ -46,7 +47,7 @@ fn match_catalogs(a: cli.File, b: cli.File, options: MatchOptions) {
 fn run(command: Command) {
   match command {
     :match(a, b, options) => match_catalogs(a, b, options)
-    :invent(options) => made_up.print(options.survey, options.stars, options.seed)
+    :invent(options) => made_up.print(options.survey, options.stars, options.seed, options.mags)
   }
 }
 

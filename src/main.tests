@@ -184,3 +184,22 @@ test "match checks magnitudes, and otherwise ignores them" with scenarios {
       == refusal(1, "b.csv: line 2: mag must be a number from -10 to 40, or empty")
   })
 }
+
+// Returns each star's magnitude by its id.
+fn invented_magnitudes(survey: Str) -> Map<Text, F64> {
+  plain = run_command("invent {survey} --stars 1000").stdout
+  longer = run_command("invent {survey} --stars 1000 --mags").stdout
+  lines = longer.lines()
+  expect lines[0] == "id,ra,dec,mag" and lines.map(line => line.cut_last(',').0) == plain.lines()
+  Map.of(lines[1..], line => (copy line.cut(',').0, line.cut_last(',').1?.to_float() else never))
+}
+
+test "made-up magnitudes are added to the same lines, are mostly faint, and agree" with scenarios {
+  with_tool(() => {
+    (a, b) = (invented_magnitudes("a"), invented_magnitudes("b"))
+    expect (a.values() + b.values()).all(magnitude => 5.0 <= magnitude <= 20.0)
+    expect 0 < a.count((_, magnitude) => magnitude < 15.0) < a.size / 10
+    gaps = a.filter_map((id, magnitude) => b.get(id).map(other => (other - magnitude).abs()))
+    expect gaps.size > 700 and 0.1 < (gaps.max() else never) <= 0.2
+  })
+}
