@@ -1,4 +1,5 @@
 // The plain version: it checks every pair, and shares only the distance test with the real one.
+import ./magnitudes { Magnitude, Source }
 import ./sky { Arc, Catalog, Id, Star, arcsecond, degree, quarter_turn, separation }
 
 pub data Row { catalog: Catalog, id: Id, nearest: (Arc, Id)?, status: Text }
@@ -54,4 +55,19 @@ pub fn catalog_text(stars: [Star], catalog: Catalog) -> Text {
   }
 
   text
+}
+
+pub fn catalog_with_magnitudes(sources: [Source], catalog: Catalog) -> Text {
+  var text = "id,ra,dec,mag\n"
+  for source in sources {
+    if catalog_text([source.star], catalog).lines()[..] is [_, line] {
+      text.add("{line},{magnitude_text(source.magnitude)}\n")
+    }
+  }
+
+  text
+}
+
+fn magnitude_text(magnitude: Magnitude?) -> Text {
+  if magnitude is some(known) { (F64(known) / 1000.0).to_fixed(3) } else { "" }
 }

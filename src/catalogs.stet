@@ -221,7 +221,10 @@ simd fn spill_batch(batch: Batch, first: Size, layout: Layout, edit spiller: Spi
 
     height = batch.heights[line]
     if height > half_turn { return line }
-    layout.route_by_height(height, pile => spiller.add(pile, batch.record(line)))
+    layout.route_by_height(height, pile => {
+      spiller.add(pile, batch.record(line), batch.magnitudes[line])
+    })
+
     prove every star: Star {
       if layout.is_whole_sky() and star.dec + quarter_turn == batch.heights[line] {
         is_spilled(spiller.added, layout, star, batch.record(line))
@@ -245,10 +248,10 @@ fn spill_unusual(text: [u8], format: Format, layout: Layout, edit spiller: Spill
   line = text[..text.find_or_end('\n')]
   if line.size > max_line_bytes { fail Problem.too_long }
   if not line.trim().is_empty() {
-    (star, _) = parse_line(line, format.catalog, format.has_magnitudes)
+    (star, magnitude) = parse_line(line, format.catalog, format.has_magnitudes)
     record = Record.of(star)
     proof if layout.is_whole_sky() { tiles.first_routes_are_enough(layout, star) }
-    layout.route(star.ra, star.dec, pile => spiller.add(pile, record))
+    layout.route(star.ra, star.dec, pile => spiller.add(pile, record, magnitudes.encode(magnitude)))
   }
 
   line.size + 1

@@ -1,6 +1,7 @@
 // Helpers that several modules' tests share.
 import io
 import ./bands { Bands }
+import ./magnitudes { Source }
 import ./sizes { Sizes }
 import ./sky { Star }
 import ./records { Record, record_size }
@@ -29,7 +30,7 @@ pub fn spill_whole_sky(stars: [Star], bands: Bands, sizes: Sizes) -> (Spill, Lis
     (job, edit spiller, file) => {
       spiller.start(layout)
       for star in batches[job] {
-        spiller.add(0, Record.of(star))
+        spiller.add(0, Record.of(star), magnitudes.unknown)
         spiller.write_some(file)
       }
 
@@ -44,4 +45,10 @@ pub fn stars_in(spill: Spill, pile: Pile) -> List<Star> {
   var bytes = List.filled(pile.count * record_size, u8(0))
   spill.read(pile, edit bytes)
   List.filled_by(pile.count, index => records.at(bytes, index).star())
+}
+
+pub fn sources_in(spill: Spill, pile: Pile) -> List<Source> {
+  var sources = List<Source>()
+  spill.each_source(pile, source => sources.push(source))
+  sources
 }

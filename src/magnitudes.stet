@@ -1,9 +1,28 @@
 // How bright a star is, in whole thousandths of a magnitude. Larger is fainter.
+import ./sky { Star }
 
 const min_magnitude = -10_000
 const max_magnitude = 40_000
 
 pub type Magnitude = Int where min_magnitude <= it <= max_magnitude
+
+// All that a catalog's line says. The magnitude is none if it's unknown, or there's no such column.
+pub data Source { star: Star, magnitude: Magnitude? }
+
+// How a magnitude is stored on disk.
+pub type Code = u16
+
+pub const unknown: Code = 0
+
+pub inline fn encode(magnitude: Magnitude?) -> Code {
+  claim decode(result) == magnitude
+
+  if magnitude is some(known) { u16(known - min_magnitude + 1) } else { unknown }
+}
+
+pub inline fn decode(code: Code) -> Magnitude? {
+  if code == unknown { none } else { Magnitude(Int(code) - 1 + min_magnitude) }
+}
 
 pub fn parse(text: [u8]) -> Magnitude? {
   Magnitude(try parse_thousandths(text, min_magnitude, max_magnitude))

@@ -1,13 +1,21 @@
 // Spills stars to disk in piles, one for each tile, and reads a pile back.
 //
 // Each core has a file of its own, since writes to one file take turns. A pile is a list of blocks
-// in those files, and keeps its stars in the order that they came in.
+// in those files, and keeps its stars in the order that they came in. If a spill keeps
+// magnitudes, each record is followed by its own.
 import cores
 import file_changes
 import io
+import ./magnitudes { Source }
 import ./records { Record, record_size }
 import ./sizes { Sizes }
 import ./tiles { Layout, Tile }
+
+const magnitude_size = 2
+
+inline fn bytes_per_star(keeps_magnitudes: Bool) -> Size {
+  if keeps_magnitudes { record_size + magnitude_size } else { record_size }
+}
 
 // Some consecutive records in one of the files.
 data Block { first: Size, count: u16, file: u32 }
@@ -25,6 +33,7 @@ data Cursor { next: u32, end: u32 }
 // Deals a job's records into piles, and writes each pile's whenever it has a block of them.
 pub type Spiller {
   sizes: Sizes,
+  keeps_magnitudes: Bool,
   buffers: List<u8> = [],  // This has room for a block of each pile.
   cursors: List<Cursor> = [],
   staged: List<u8> = [],  // Finished blocks, which are gathered into large writes.
@@ -33,7 +42,9 @@ pub type Spiller {
   pub readonly added: ProofOnly<List<(Size, Record)>> = proof_only([]),  // Each is with its pile.
 }
 
-inline fn Spiller.block_bytes(self) -> Size { @sizes.block_stars * record_size }
+inline fn Spiller.star_bytes(self) -> Size { bytes_per_star(@keeps_magnitudes) }
+
+inline fn Spiller.block_bytes(self) -> Size { @sizes.block_stars * @star_bytes() }
 
 pub fn Spiller.start(edit self, layout: Layout) {
   @buffers.grow_to(layout.tiles.size * @block_bytes(), 0)
@@ -42,7 +53,7 @@ pub fn Spiller.start(edit self, layout: Layout) {
   })
 }
 
-pub inline fn Spiller.add(edit self, pile: Size, record: Record) {
+pub inline fn Spiller.add(edit self, pile: Size, record: Record, magnitude: magnitudes.Code) {
   claim @added == old @added + [(pile, record)]
 
   @added = proof_only(@added + [(pile, record)])
@@ -51,12 +62,17 @@ pub inline fn Spiller.add(edit self, pile: Size, record: Record) {
   record.store(edit @buffers[at..at + record_size])
   @buffers.prefetch(at + 64)
   cursor.next += record_size
+  if @keeps_magnitudes {
+    @buffers.store_le16(at + record_size, magnitude)
+    cursor.next += magnitude_size
+  }
+
   if cursor.next == cursor.end { @stage(pile) }
 }
 
 fn Spiller.stage(edit self, pile: Size) {
   (start, end) = (pile * @block_bytes(), Int(@cursors[pile].next))
-  count = (end - start) / record_size
+  count = (end - start) / @star_bytes()
   if count == 0 { return }
   @staged.extend(@buffers[start..end])
   @cursors[pile].next = u32(start)
@@ -91,7 +107,7 @@ fn Spiller.finish(edit self, file: io.File) -> Run {
   }
 
   @write(file, @staged.size)
-  replace(edit @run, Run { file: @run.file, first: @written / record_size })
+  replace(edit @run, Run { file: @run.file, first: @written / @star_bytes() })
 }
 
 type JobCounter { next_job: Size = 0, count: Size }
@@ -107,9 +123,13 @@ fn JobCounter.stop(edit self) { @count = 0 }
 locked port Jobs = JobCounter { claim_next, stop }
 
 // The files have no names, so nothing is left behind however the program ends.
-pub type Spill { sizes: Sizes, files: List<io.File> = [] }
+pub type Spill { sizes: Sizes, keeps_magnitudes: Bool, files: List<io.File> = [] }
 
-pub fn Spill.new(sizes: Sizes) -> Spill { Spill { sizes } }
+pub fn Spill.new(sizes: Sizes, keeps_magnitudes: Bool = false) -> Spill {
+  Spill { sizes, keeps_magnitudes }
+}
+
+inline fn Spill.star_bytes(self) -> Size { bytes_per_star(@keeps_magnitudes) }
 
 // Makes a file for each core that this many jobs can use, and returns their indexes.
 pub fn Spill.add_files(edit self, jobs: Size) -> List<Size> {
@@ -130,7 +150,12 @@ pub fn Spill.run_jobs<R: Copy + Owned>(
   with Jobs = JobCounter { count } {
     by_core = cores.map(files, index => {
       file = @files[index]
-      var spiller = Spiller { sizes: @sizes, run: Run { file: u32(index), first: 0 } }
+      var spiller = Spiller {
+        sizes: @sizes,
+        keeps_magnitudes: @keeps_magnitudes,
+        run: Run { file: u32(index), first: 0 },
+      }
+
       var done = List<(Size, R, Run)>()
       while Jobs.claim_next() is some(number) {
         outcome = job(number, edit spiller, file) catch e {
@@ -173,11 +198,11 @@ pub fn gather(tiles: [Tile], runs: [Run]) -> List<Pile> {
 
 fn Spill.read_block(self, block: Block, edit into: [u8]) {
   file = @files[block.file]
-  if file.read_at(block.first * record_size, edit into) < into.size { fail file.error(:changed) }
+  if file.read_at(block.first * @star_bytes(), edit into) < into.size { fail file.error(:changed) }
 }
 
 pub fn Spill.read(self, pile: Pile, edit into: [u8]) {
-  require into.size == pile.count * record_size
+  require not @keeps_magnitudes, into.size == pile.count * record_size
 
   var at = 0
   for block in pile.blocks {
@@ -191,18 +216,37 @@ pub fn Spill.read(self, pile: Pile, edit into: [u8]) {
 pub fn Spill.each_block(self, pile: Pile, visit: fn([u8]) fails io.Error) {
   var bytes = List<u8>()
   for block in pile.blocks {
-    size = Int(block.count) * record_size
+    size = Int(block.count) * @star_bytes()
     bytes.grow_to(size, 0)
     @read_block(block, edit bytes[..size])
     visit(bytes[..size])
   }
 }
 
+pub inline fn Spill.each_in_block<E>(
+  self,
+  block: [u8],
+  visit: fn(Record, magnitudes.Code) fails E,
+) {
+  if @keeps_magnitudes {
+    for bytes in block.chunks(record_size + magnitude_size) {
+      visit(records.at(bytes, 0), bytes.load_le16(record_size))
+    }
+  } else {
+    for index in 0..block.size / record_size { visit(records.at(block, index), magnitudes.unknown) }
+  }
+}
+
 pub fn Spill.each_record(self, pile: Pile, visit: fn(Record) fails io.Error) {
-  @each_block(
-    pile,
-    block => for index in 0..block.size / record_size { visit(records.at(block, index)) },
-  )
+  @each_block(pile, block => @each_in_block(block, (record, _) => visit(record)))
+}
+
+pub fn Spill.each_source(self, pile: Pile, visit: fn(Source)) {
+  @each_block(pile, block => {
+    @each_in_block(block, (record, code) => {
+      visit(Source { star: record.star(), magnitude: magnitudes.decode(code) })
+    })
+  })
 }
 
 // Freeing a large file takes a while, so they're dropped on all cores.

@@ -1,7 +1,6 @@
 // Spills a pile that's too large for memory again, into smaller tiles.
 import io
 import ./bands { Band, Bands }
-import ./records { record_size }
 import ./sizes { Sizes }
 import ./sky { Ra, quarter_turn }
 import ./spills { Pile, Run, Spill, Spiller, tiles_of }
@@ -74,24 +73,22 @@ fn split(
   slices = Slices.new(pile.tile, bands)
   var weights = List.filled(slices.count, 0)
   spill.each_block(pile, block => {
-    for number in 0..block.size / record_size {
-      record = records.at(block, number)
+    spill.each_in_block(block, (record, _) => {
       weights[slices.index_of(Int(record.ra()), Int(record.height()) - quarter_turn)] += 1
-    }
+    })
   })
 
   // The limit is less than the whole, so there's always a cut.
   layout = Layout.new(slices, weights, max(sizes.max_tile_stars / 2, pile.count / sizes.piles))
   spiller.start(layout)
   spill.each_block(pile, block => {
-    for number in 0..block.size / record_size {
-      record = records.at(block, number)
+    spill.each_in_block(block, (record, magnitude) => {
       layout.route(
         Int(record.ra()),
         Int(record.height()) - quarter_turn,
-        index => spiller.add(index, record),
+        index => spiller.add(index, record, magnitude),
       )
-    }
+    })
 
     spiller.write_some(file)
   })

@@ -1,5 +1,8 @@
 import system { FakeDisk, FakeEnv }
-import ./fixtures { Few, spill_whole_sky, stars_in }
+import ./all_pairs { catalog_with_magnitudes }
+import ./catalogs
+import ./fixtures { Few, one_tile, sources_in, spill_whole_sky, stars_in }
+import ./magnitudes { Source }
 import ./sky { Star, arcsecond, degree }
 
 with Fs, Disk, FileInfo, FileControl = FakeDisk.new(), Env = FakeEnv.new()
@@ -22,6 +25,33 @@ fn expect_split_in_order(stars: [Star], bands: Bands, sizes: Sizes) -> Int {
 test "splitting keeps every star, and the order of ties" (stars: List<Star>, piles: Few, few: Few) {
   sizes = Sizes { piles: piles + 1, block_stars: few, max_tile_stars: few }
   _ = expect_split_in_order(stars, Bands { radius: degree }, sizes)
+}
+
+test "each star keeps its magnitude, from its line to its split tile" (
+  sources: List<Source>,
+  few: Few,
+) {
+  sizes = Sizes {
+    min_part_bytes: 200 * few,
+    block_stars: few,
+    write_bytes: 64,
+    max_tile_stars: few,
+  }
+
+  bands = Bands { radius: degree }
+  io.make_folders(io.temp_folder())
+  io.save("a", catalog_with_magnitudes(sources, :a))
+  var spill = Spill.new(sizes, keeps_magnitudes: true)
+  runs = catalogs.spill_stars(edit spill, catalogs.open(:a, "a"), one_tile(bands), sizes)
+
+  for pile in split_large(edit spill, spills.gather(one_tile(bands).tiles, runs), bands, sizes) {
+    expect owned_by(pile, bands, sources_in(spill, pile))
+      == owned_by(pile, bands, sources.filter(source => source.star.catalog is :a))
+  }
+}
+
+fn owned_by(pile: Pile, bands: Bands, sources: [Source]) -> List<Source> {
+  sources.filter(source => pile.tile.owns(bands.band_of(source.star.dec), source.star.ra))
 }
 
 // They're on the edge of a band, so the empty band to the south gets a copy of each.

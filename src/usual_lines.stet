@@ -7,7 +7,7 @@
 // lines is first cut into columns, and then each column is converted with vector instructions,
 // apart from any magnitudes.
 import masks
-import ./magnitudes { Magnitude }
+import ./magnitudes
 import ./records { Digits, Record }
 import ./sky { Catalog, degree, full_turn, quarter_turn }
 
@@ -37,7 +37,7 @@ pub type Batch {
   lows: [u64; max_lines] = [0; max_lines],
   highs: [u64; max_lines] = [0; max_lines],
   pub readonly heights: [u64; max_lines] = [0; max_lines],
-  pub readonly magnitudes: [Magnitude?; max_lines] = [none; max_lines],
+  pub readonly magnitudes: [magnitudes.Code; max_lines] = [magnitudes.unknown; max_lines],
 } where 0 <= count <= max_lines
 
 pub fn Batch.new() -> Batch { Batch {} }
@@ -105,8 +105,9 @@ inline fn Batch.cut_lines(edit self, text: [u8], start: Size, has_magnitudes: Bo
 fn Batch.read_magnitudes(edit self, text: [u8]) {
   for line in 0..@count {
     field = text[@starts[line] + @dec_ends[line] + 1..@starts[line + 1] - 1].trim()
-    @magnitudes[line] = magnitudes.parse(field)
-    if @magnitudes[line] is none and not field.is_empty() { @heights[line] = unusual }
+    magnitude = magnitudes.parse(field)
+    @magnitudes[line] = magnitudes.encode(magnitude)
+    if magnitude is none and not field.is_empty() { @heights[line] = unusual }
   }
 }
 

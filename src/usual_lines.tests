@@ -9,7 +9,7 @@ fn expect_same_as_plain(line: [u8], ending: Str, has_magnitudes: Bool = false) -
   if batch.count == 0 or batch.heights[0] == unusual { return false }
   first_line = text.cut('\n').0
   expect batch.starts[1] == first_line.size + 1
-  expect (batch.record(0).star(), batch.magnitudes[0])
+  expect (batch.record(0).star(), magnitudes.decode(batch.magnitudes[0]))
     == catalogs.parse_line(first_line, :b, has_magnitudes)
   true
 }
