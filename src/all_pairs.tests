@@ -1,4 +1,5 @@
 // The plain version: it checks every pair, and shares only the distance test with the real one.
+import ./criteria { Criteria }
 import ./magnitudes { Magnitude, Source }
 import ./sky { Arc, Catalog, Id, Star, arcsecond, degree, quarter_turn, separation }
 
@@ -43,6 +44,40 @@ pub fn plain_listing(stars: [Star], radius: Arc) -> Text {
   }
 
   text
+}
+
+// Returns the pairs that the program should pick, in order.
+pub fn pick_all_pairs(sources: [Source], criteria: Criteria) -> List<(Source, Source)> {
+  rows = match_all_pairs(sources.map(source => source.star), criteria.radius)
+  var picks = List<(Source, Source)>()
+  for i, a in sources {
+    if a.star.catalog is :b or rows[i].status != "unambiguous" { continue }
+    if criteria.brightest is some(low) and not (a.magnitude is some(m) and m >= low) { continue }
+    if criteria.faintest is some(high) and not (a.magnitude is some(m) and m <= high) { continue }
+    for j, b in sources {
+      if b.star.catalog is :b
+          and separation(a.star, b.star) <= criteria.radius
+          and not has_confusing_neighbor(sources, i, j, criteria) {
+        picks.push((a, b))
+      }
+    }
+  }
+
+  height = max(60 * arcsecond, 2 * criteria.clear + 2)
+  picks.sorted_by(((a, _)) => ((a.star.dec + quarter_turn) / height, a.star.ra))
+}
+
+fn has_confusing_neighbor(sources: [Source], a: Int, b: Int, criteria: Criteria) -> Bool {
+  for k, other in sources {
+    nearer = min(separation(sources[a].star, other.star), separation(sources[b].star, other.star))
+    if k == a or k == b or nearer > criteria.clear { continue }
+    contrast = criteria.contrast else return true
+    own = sources[if other.star.catalog is :a { a } else { b }].magnitude else return true
+    magnitude = other.magnitude else return true
+    if magnitude < own + contrast { return true }
+  }
+
+  false
 }
 
 // Returns a catalog that reads back as exactly its share of these stars.

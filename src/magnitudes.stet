@@ -3,8 +3,12 @@ import ./sky { Star }
 
 const min_magnitude = -10_000
 const max_magnitude = 40_000
+const max_contrast = max_magnitude - min_magnitude
 
 pub type Magnitude = Int where min_magnitude <= it <= max_magnitude
+
+// How much fainter one star is than another.
+pub type Contrast = Int where 0 <= it <= max_contrast
 
 // All that a catalog's line says. The magnitude is none if it's unknown, or there's no such column.
 pub data Source { star: Star, magnitude: Magnitude? }
