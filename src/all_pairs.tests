@@ -80,6 +80,18 @@ fn has_confusing_neighbor(sources: [Source], a: Int, b: Int, criteria: Criteria)
   false
 }
 
+pub fn plain_picks(sources: [Source], criteria: Criteria) -> Text {
+  var text = "a_id,b_id,ra,dec,a_mag,b_mag,separation_arcsec\n"
+  for (a, b) in pick_all_pairs(sources, criteria) {
+    (ra, dec) = (F64(a.star.ra) / F64(degree), F64(a.star.dec) / F64(degree))
+    text.add("{a.star.id},{b.star.id},{ra.to_fixed(10)},{dec.to_fixed(10)},")
+    text.add("{magnitude_text(a.magnitude)},{magnitude_text(b.magnitude)},")
+    text.add("{(F64(separation(a.star, b.star)) / 1e6).to_fixed(6)}\n")
+  }
+
+  text
+}
+
 // Returns a catalog that reads back as exactly its share of these stars.
 pub fn catalog_text(stars: [Star], catalog: Catalog) -> Text {
   var text = "id,ra,dec\n"

@@ -1,4 +1,5 @@
 // What `pick` asks of a pair of stars.
+import ./bands { Bands }
 import ./magnitudes { Contrast, Magnitude, Source }
 import ./sky { Arc, separation_within }
 
@@ -9,6 +10,9 @@ pub data Criteria {
   brightest: Magnitude? = none,
   faintest: Magnitude? = none,
 } where radius <= clear
+
+// A neighbor of the B star is within `radius + clear` of the A star, and these reach twice `clear`.
+pub fn Criteria.bands(self) -> Bands { Bands { radius: @clear } }
 
 pub fn Criteria.is_in_range(self, magnitude: Magnitude?) -> Bool {
   known = magnitude else return @brightest is none and @faintest is none

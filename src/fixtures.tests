@@ -10,6 +10,22 @@ import ./tiles { Layout, Slices }
 
 pub type Few = Int where 1 <= it <= 5
 
+// With the smallest of these, every tile is split as far as it can be.
+pub fn sizes_of(few: Few) -> Sizes {
+  Sizes {
+    min_part_bytes: 200 * few,
+    batch_bytes: 150 * few,
+    piles: 8,
+    block_stars: few,
+    write_bytes: 64,
+    tile_stars: 4 * few,
+    max_tile_stars: few * few * few,
+    max_keyed_stars: 8 * few,
+    chunk_bytes: 100 * few,
+    waiting_chunks: few - 1,
+  }
+}
+
 pub fn one_tile(bands: Bands) -> Layout {
   slices = Slices.new(tiles.whole_sky(bands), bands)
   Layout.new(slices, List.filled(slices.count, 0), 0)

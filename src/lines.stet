@@ -1,13 +1,15 @@
-// Writes the lines of the list, which is CSV with one for each star.
+// Writes the lines of the list, which is CSV with one for each star, or for each pick.
 //
 // Vector instructions make a batch's text in words of eight bytes, and work out where each goes. A
 // word is then stored whole, and what's too much is overwritten by the next.
+import ./magnitudes { Magnitude, Source }
 import ./pairings { Pairings, Status, max_pairings }
 import ./records { Digits }
 import ./separations
-import ./sky { Arc, Star, arcsecond }
+import ./sky { Arc, Star, arcsecond, degree }
 
 pub const header = "catalog,id,counterpart,separation_arcsec,status\n"
+pub const picks_header = "a_id,b_id,ra,dec,a_mag,b_mag,separation_arcsec\n"
 
 const max_line_size = 68
 
@@ -191,13 +193,45 @@ fn plain_line(star: Star, counterpart: Star, status: Status) -> List<u8> {
   line
 }
 
+pub fn Lines.add_pick(edit self, a: Source, b: Source) {
+  edit out = @bytes
+  out.truncate(@size)
+  for id in [a.star.id, b.star.id] {
+    out.extend_number(id, 10)
+    out.push(',')
+  }
+
+  for angle in [a.star.ra, a.star.dec] {
+    put_degrees(edit out, angle)
+    out.push(',')
+  }
+
+  for magnitude in [a.magnitude, b.magnitude] {
+    if magnitude is some(known) { put_decimal(edit out, known, 1000) }
+    out.push(',')
+  }
+
+  put_arcseconds(edit out, sky.separation(a.star, b.star))
+  out.push('\n')
+  @size = out.size
+}
+
 // Six places are exactly a microarcsecond, so this prints the very number that was tested.
-fn put_arcseconds(edit out: List<u8>, arc: Arc) {
-  out.extend_number(arc / arcsecond, 10)
+fn put_arcseconds(edit out: List<u8>, arc: Arc) { put_decimal(edit out, arc, arcsecond) }
+
+// A microarcsecond is 25/9 of the tenth place, so there's never a half to round.
+fn put_degrees(edit out: List<u8>, angle: Int) {
+  put_decimal(edit out, (25 * angle + 4).floor_div(9), 10_000_000_000)
+}
+
+// Writes `units / one` exactly, where `one` is a power of ten.
+inline fn put_decimal(edit out: List<u8>, units: Int, one: Int) {
+  if units < 0 { out.push('-') }
+  out.extend_number(units.abs() / one, 10)
 
   // The extra leading 1 keeps the fraction's zeros, and then becomes the point.
   point = out.size
-  out.extend_number(arcsecond + arc % arcsecond, 10)
+  out.extend_number(one + units.abs() % one, 10)
   out[point] = '.'
 }
 
@@ -205,6 +239,14 @@ test "a separation is printed with six places" (arc: Arc) {
   var out = List<u8>()
   put_arcseconds(edit out, arc)
   expect out == (F64(arc) / 1e6).to_fixed(6).bytes
+}
+
+test "an angle is printed with ten places" (ra: sky.Ra, dec: sky.Dec) {
+  for angle in [ra, dec, dec % 10] {
+    var out = List<u8>()
+    put_degrees(edit out, angle)
+    expect out == (F64(angle) / F64(degree)).to_fixed(10).bytes
+  }
 }
 
 test "every group of four digits is right" {

@@ -1,4 +1,4 @@
-// Matches the tiles on all cores, and prints their lines in order.
+// Matches or picks from the tiles on all cores, and prints their lines in order.
 //
 // A core hands in its tile's lines a chunk at a time. If that chunk is due, the core prints it, and
 // then any that are waiting behind it. Otherwise it leaves the chunk and carries on.
@@ -7,8 +7,11 @@ import io
 import tasks
 import ./bands { Bands }
 import ./clumps { Clump }
+import ./criteria { Criteria }
 import ./lines { Formatter, Lines }
+import ./magnitudes { Source }
 import ./pairings { Pairings }
+import ./picking { Picker }
 import ./scenes { is_as_assumed }
 import ./sizes { Sizes }
 import ./sky { Star }
@@ -107,26 +110,71 @@ pub fn print(spill: Spill, piles: [Pile], bands: Bands, sizes: Sizes) {
   }
 
   io.write_stdout(lines.header)
-  workers = min(min(cores.count(), 256), piles.size)
+  workers = count_workers(piles)
   usual_count = min(piles.map(pile => pile.count).max() else 0, sizes.max_tile_stars)
   with Queue = PrintQueue { tile_count: piles.size, max_waiting: workers * sizes.waiting_chunks } {
     cores.each(workers, _ => {
       var matcher = TileMatcher.new(bands, sizes, usual_count), formatter = Formatter.new()
       while Queue.start_tile() is some(tile) {
-        var id = ChunkId { tile, number: 0 }, out = wait_for_buffer(id)
+        var out = TileOutput.start(tile)
         matcher.match_pile(spill, piles[tile], pairings => {
-          formatter.add(pairings, edit out, sizes.chunk_bytes)
-          if out.size >= sizes.chunk_bytes {
-            hand_in(Chunk { id, ends_tile: false, lines: replace(edit out, Lines {}) })
-            id.number += 1
-            out = wait_for_buffer(id)
-          }
+          formatter.add(pairings, edit out.lines, sizes.chunk_bytes)
+          out.hand_in_if_full(sizes)
         })
 
-        hand_in(Chunk { id, ends_tile: true, lines: out })
+        out.finish()
       }
     })
   }
+}
+
+pub fn print_picks(spill: Spill, piles: [Pile], criteria: Criteria, sizes: Sizes) {
+  // Exactly one tile lists each pair.
+  proved require every star: Star {
+    count_owners(tiles_of(piles), criteria.bands().band_of(star.dec), star.ra) == 1
+  }
+
+  io.write_stdout(lines.picks_header)
+  (workers, picker) = (count_workers(piles), Picker.new(criteria))
+  with Queue = PrintQueue { tile_count: piles.size, max_waiting: workers * sizes.waiting_chunks } {
+    cores.each(workers, _ => {
+      var sources = List<Source>()
+      while Queue.start_tile() is some(tile) {
+        sources.clear()
+        spill.each_source(piles[tile], source => sources.push(source))
+        picks = picker.pick(edit sources, piles[tile].tile)
+
+        var out = TileOutput.start(tile)
+        for pick in picks {
+          out.lines.add_pick(sources[pick.a], sources[pick.b])
+          out.hand_in_if_full(sizes)
+        }
+
+        out.finish()
+      }
+    })
+  }
+}
+
+fn count_workers(piles: [Pile]) -> Size { min(min(cores.count(), 256), piles.size) }
+
+// The chunk that a core is filling.
+data TileOutput { id: ChunkId, lines: Lines }
+
+fn TileOutput.start(tile: Size) -> TileOutput {
+  id = ChunkId { tile, number: 0 }
+  TileOutput { id, lines: wait_for_buffer(id) }
+}
+
+fn TileOutput.hand_in_if_full(edit self, sizes: Sizes) {
+  if @lines.size < sizes.chunk_bytes { return }
+  hand_in(Chunk { id: @id, ends_tile: false, lines: replace(edit @lines, Lines {}) })
+  @id.number += 1
+  @lines = wait_for_buffer(@id)
+}
+
+fn TileOutput.finish(take self) {
+  hand_in(Chunk { id: @id, ends_tile: true, lines: take @lines })
 }
 
 // The wait is canceled if another core fails, and it's that failure that's reported.

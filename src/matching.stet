@@ -1,6 +1,7 @@
-// The stages of a match: plan the tiles, spill both catalogs into them, and list each in turn.
+// The stages of a run: plan the tiles, spill both catalogs into them, and list each in turn.
 import ./bands { Bands }
 import ./catalogs { Input }
+import ./criteria { Criteria }
 import ./listing
 import ./planning
 import ./sizes { Sizes }
@@ -11,12 +12,23 @@ import ./tiles { count_owners }
 
 // Nothing is printed until both catalogs have been read to the end.
 pub fn print_matches(inputs: [Input], bands: Bands, sizes: Sizes) {
-  (spill, piles) = spill_both(inputs, bands, sizes)
+  (spill, piles) = spill_both(inputs, bands, sizes, keeps_magnitudes: false)
   listing.print(spill, piles, bands, sizes)
   spill.close()
 }
 
-fn spill_both(inputs: [Input], bands: Bands, sizes: Sizes) -> (Spill, List<Pile>) {
+pub fn print_picks(inputs: [Input], criteria: Criteria, sizes: Sizes) {
+  (spill, piles) = spill_both(inputs, criteria.bands(), sizes, keeps_magnitudes: true)
+  listing.print_picks(spill, piles, criteria, sizes)
+  spill.close()
+}
+
+fn spill_both(
+  inputs: [Input],
+  bands: Bands,
+  sizes: Sizes,
+  keeps_magnitudes: Bool,
+) -> (Spill, List<Pile>) {
   claim if succeeds {
     every star: Star {
       count_owners(tiles_of(result.1), bands.band_of(star.dec), star.ra) == 1
@@ -30,7 +42,7 @@ fn spill_both(inputs: [Input], bands: Bands, sizes: Sizes) -> (Spill, List<Pile>
     tiles.one_piece_owns_each_star(layout, bands.band_of(star.dec), star.ra)
   }
 
-  var spill = Spill.new(sizes), runs = List<Run>()
+  var spill = Spill.new(sizes, keeps_magnitudes), runs = List<Run>()
   for input in inputs {
     runs.append(catalogs.spill_stars(edit spill, input, layout, sizes))
   }

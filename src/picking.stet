@@ -25,7 +25,7 @@ pub fn Picker.new(criteria: Criteria) -> Picker {
   Picker {
     criteria,
     narrow: Widths.new(Bands { radius: criteria.radius }),
-    wide: Widths.new(Bands { radius: criteria.clear }),
+    wide: Widths.new(criteria.bands()),
   }
 }
 

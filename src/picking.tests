@@ -1,19 +1,96 @@
+import io
 import random
-import ./all_pairs { pick_all_pairs }
+import system { FakeDisk, FakeEnv, FakeStdout }
+import ./all_pairs { catalog_with_magnitudes, pick_all_pairs, plain_picks }
+import ./catalogs
+import ./fixtures { Few, sizes_of }
 import ./hard_skies { any_criteria, pairs_at_hard_places }
+import ./matching
+import ./sizes { Sizes }
+import ./sky { Catalog, arcsecond, half_turn, quarter_turn }
 
-fn expect_same_as_all_pairs(sources: [Source], criteria: Criteria) {
-  var sorted = copy sources
-  picks = Picker.new(criteria).pick(edit sorted, tiles.whole_sky(Bands { radius: criteria.clear }))
-  expect picks.map(pick => (sorted[pick.a], sorted[pick.b])) == pick_all_pairs(sources, criteria)
+with Fs, Disk, FileInfo, FileControl = FakeDisk.new(), Env = FakeEnv.new()
+with Stdout, Console = FakeStdout.new()
+
+fn save_catalogs(sources: [Source]) {
+  io.make_folders(io.temp_folder())
+  io.save("a", catalog_with_magnitudes(sources, :a))
+  io.save("b", catalog_with_magnitudes(sources, :b))
 }
 
-test "any stars are picked as all pairs are" (sources: List<Source>, criteria: Criteria) {
-  expect_same_as_all_pairs(sources, criteria)
+fn print_saved(criteria: Criteria, sizes: Sizes) {
+  matching.print_picks([catalogs.open(:a, "a"), catalogs.open(:b, "b")], criteria, sizes)
 }
 
-test "pairs at the poles, across zero and across bands are picked as all pairs are" (seed: Int) {
+fn expect_same_as_all_pairs(sources: [Source], criteria: Criteria, sizes: Sizes) {
+  save_catalogs(sources)
+  before = Stdout.out.size
+  print_saved(criteria, sizes)
+  expect Stdout.out[before..].utf8() == plain_picks(sources, criteria)
+}
+
+test "any stars are picked as all pairs are" (sources: List<Source>, criteria: Criteria, few: Few) {
+  expect_same_as_all_pairs(sources, criteria, sizes_of(few))
+}
+
+test "pairs at the poles, across zero and across bands are picked as all pairs are" (
+  seed: Int,
+  few: Few,
+) {
   var rng = random.new(seed)
   criteria = any_criteria(edit rng)
-  expect_same_as_all_pairs(pairs_at_hard_places(edit rng, criteria), criteria)
+  sources = pairs_at_hard_places(edit rng, criteria)
+  for sizes in [Sizes {}, sizes_of(few)] { expect_same_as_all_pairs(sources, criteria, sizes) }
+}
+
+// Every tile is split. The A star is just inside an edge, and the neighbor is beyond the B star.
+test "a neighbor counts to the microarcsecond, across a band, a column, zero or a pole" (
+  seed: Int,
+) {
+  var rng = random.new(seed)
+  radius = rng.below(40 * arcsecond) >> rng.below(12)
+  criteria = Criteria { radius, clear: radius + (rng.below(90 * arcsecond) >> rng.below(40)) }
+  bands = criteria.bands()
+  band_edge = bands.south_edge(rng.between(2, bands.count() - 3))
+  column_edge = rng.choice([0, rng.below(4096) * (full_turn / 4096)]) else never
+  (start, direction) = rng.choice([(-1, 1), (0, -1)]) else never
+  catalogs: [Catalog; 3] = [:a, :b, rng.choice(Catalog.all) else never]
+  way = rng.below(3)
+  for beyond in 0..=1 {
+    sources = List.filled_by(3, id => {
+      offset = start + direction * [0, radius, radius + criteria.clear + beyond][id]
+      (ra, dec) = match way {
+        0 => ((column_edge + offset).floor_mod(full_turn), 0)
+        1 => (column_edge, band_edge + offset)
+        else => (if offset < 0 { half_turn } else { 0 }, direction * (quarter_turn - offset.abs()))
+      }
+
+      Source { star: Star { catalog: catalogs[id], id, ra, dec }, magnitude: none }
+    })
+
+    expect pick_all_pairs(sources, criteria).size == beyond
+    expect_same_as_all_pairs(sources, criteria, sizes_of(1))
+  }
+}
+
+test "whatever the cores' order and the disk's faults, picks that pass for complete are" {
+  set_time_limit(120s)
+  var rng = random.new(1)
+  criteria = Criteria { radius: 600 * arcsecond, clear: 3600 * arcsecond, contrast: 0 }
+  sources = pairs_at_hard_places(edit rng, criteria)
+  expected = plain_picks(sources, criteria)
+  expect expected.lines().size > 4
+  save_catalogs(sources)
+
+  sizes = Sizes { min_part_bytes: 700, max_tile_stars: 24, chunk_bytes: 100, waiting_chunks: 0 }
+  is_complete = simulate(except: [:crash, :power_loss], () => {
+    print_saved(criteria, sizes) catch io.Error(_) { return false }
+    true
+  })
+
+  expect if is_complete {
+    Stdout.out == expected.bytes
+  } else {
+    expected.bytes.starts_with(Stdout.out)
+  }
 }

@@ -3,7 +3,7 @@ import random { Rng }
 import system { FakeDisk, FakeEnv, FakeStdout }
 import ./all_pairs { catalog_text, match_all_pairs, plain_listing }
 import ./bands { Bands }
-import ./fixtures { Few }
+import ./fixtures { Few, sizes_of }
 import ./catalogs
 import ./matching
 import ./sizes { Sizes }
@@ -12,22 +12,6 @@ import ./sky { Arc, Catalog, Dec, Star, arcsecond, degree, full_turn, half_turn,
 
 with Fs, Disk, FileInfo, FileControl = FakeDisk.new(), Env = FakeEnv.new()
 with Stdout, Console = FakeStdout.new()
-
-// With the smallest of these, every tile is split as far as it can be.
-fn sizes_of(few: Few) -> Sizes {
-  Sizes {
-    min_part_bytes: 200 * few,
-    batch_bytes: 150 * few,
-    piles: 8,
-    block_stars: few,
-    write_bytes: 64,
-    tile_stars: 4 * few,
-    max_tile_stars: few * few * few,
-    max_keyed_stars: 8 * few,
-    chunk_bytes: 100 * few,
-    waiting_chunks: few - 1,
-  }
-}
 
 fn expect_same_as_all_pairs(stars: [Star], radius: Arc, sizes: Sizes) {
   io.make_folders(io.temp_folder())
