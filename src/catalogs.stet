@@ -22,6 +22,7 @@ const max_line_bytes = 1 << 16
 
 pub table Problem | message: LogLine {
   bad_header      | "expected the header id,ra,dec or id,ra,dec,mag"
+  no_magnitudes   | "there's no mag column, which --contrast, --brightest and --faintest need"
   too_long        | "a line has to end with a line feed within 65536 bytes"
   bad_field_count | "expected three fields: id,ra,dec"
   not_four_fields | "expected four fields: id,ra,dec,mag"
@@ -33,12 +34,12 @@ pub table Problem | message: LogLine {
 
 pub data BadLine { catalog: Catalog, number: Int, problem: Problem }
 
-pub data Input { catalog: Catalog, file: io.File, when_opened: io.Stat }
+pub data Input { catalog: Catalog, file: io.File, when_opened: io.Stat, needs_magnitudes: Bool }
 
-pub fn open(catalog: Catalog, path: Path) -> Input {
+pub fn open(catalog: Catalog, path: Path, needs_magnitudes: Bool = false) -> Input {
   file = io.open(path)
   when_opened = file.stat()
-  Input { catalog, file, when_opened }
+  Input { catalog, file, when_opened, needs_magnitudes }
 }
 
 // Returns none for a pipe.
@@ -117,6 +118,10 @@ fn read_part(
   var reader = input.file.reader(), good_lines = Int(part.start == 0)
   format = read_header(edit reader, input.catalog)
     else return Outcome { good_lines: 0, problem: :bad_header }
+
+  if input.needs_magnitudes and not format.has_magnitudes {
+    return Outcome { good_lines: 0, problem: :no_magnitudes }
+  }
 
   if part.start > 0 {
     reader = input.file.reader(at: part.start - 1)

@@ -14,6 +14,10 @@ pub data Criteria {
 // A neighbor of the B star is within `radius + clear` of the A star, and these reach twice `clear`.
 pub fn Criteria.bands(self) -> Bands { Bands { radius: @clear } }
 
+pub fn Criteria.uses_magnitudes(self) -> Bool {
+  @contrast is not none or @brightest is not none or @faintest is not none
+}
+
 pub fn Criteria.is_in_range(self, magnitude: Magnitude?) -> Bool {
   known = magnitude else return @brightest is none and @faintest is none
   (@brightest else known) <= known <= (@faintest else known)

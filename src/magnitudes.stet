@@ -32,6 +32,10 @@ pub fn parse(text: [u8]) -> Magnitude? {
   Magnitude(try parse_thousandths(text, min_magnitude, max_magnitude))
 }
 
+pub fn parse_contrast(text: [u8]) -> Contrast? {
+  Contrast(try parse_thousandths(text, 0, max_contrast))
+}
+
 // Reads a number that's from `low` to `high` thousandths, and rounds halves away from zero. It
 // works on the digits, since the float that's nearest to 1.0005 is less than that.
 fn parse_thousandths(text: [u8], low: Int, high: Int) -> Int? {

@@ -1,22 +1,37 @@
 // starmatch match A B --radius ARCSEC
+// starmatch pick A B --radius ARCSEC [--clear ARCSEC] [--contrast MAG] [--brightest MAG]
+//   [--faintest MAG]
 // starmatch invent a|b --stars N [--seed N] [--mags]
 import cli
 import io
 import ./bands { Bands }
-import ./catalogs { BadLine }
+import ./catalogs { BadLine, Input }
+import ./criteria { Criteria }
 import ./made_up
+import ./magnitudes { Contrast, Magnitude }
 import ./matching
 import ./sizes { Sizes }
-import ./sky { Catalog, arcsecond, half_turn }
+import ./sky { Arc, Catalog, arcsecond, half_turn }
 
 // Cross-matches two star catalogs that may be too large for memory.
 type Command =
   | match(a: cli.File, b: cli.File, MatchOptions)  // list each star's nearest counterpart
+  | pick(a: cli.File, b: cli.File, PickOptions)    // list pairs with no confusing neighbor
   | invent(InventOptions)                          // print a made-up catalog
 
 data MatchOptions {
   radius: Arcseconds,  // how far apart a star and its counterpart may be
 }
+
+data PickOptions {
+  radius: Arcseconds,           // how far apart a pair's stars may be
+  clear: Arcseconds?,           // how far to look for neighbors, if further than the radius
+  contrast: ContrastOption?,    // allow neighbors that are at least this much fainter
+  brightest: MagnitudeOption?,  // the least magnitude that A's star may have
+  faintest: MagnitudeOption?,   // the greatest magnitude that it may have
+}
+  where to_arc(clear else radius) >= to_arc(radius), "--clear can't be less than --radius",
+    are_in_order(brightest, faintest), "--brightest can't exceed --faintest"
 
 data InventOptions {
   survey: Catalog,  // a or b, which are two surveys of the same sky
@@ -27,26 +42,93 @@ data InventOptions {
 
 type Arcseconds = F64 where 0.0 <= it <= 648_000.0, "must be from 0 to 648000 arcseconds"
 
+fn to_arc(arcseconds: Arcseconds) -> Arc {
+  (arcseconds * F64(arcsecond)).round().to_int(0, half_turn)
+    else panic("the option's type limits it")
+}
+
+data MagnitudeOption { thousandths: Magnitude }
+data ContrastOption { thousandths: Contrast }
+
+MagnitudeOption is Shown {
+  fn text(self) -> Text { "{F64(@thousandths) / 1000.0}" }
+}
+
+ContrastOption is Shown {
+  fn text(self) -> Text { "{F64(@thousandths) / 1000.0}" }
+}
+
+MagnitudeOption is FromText {
+  misfit = "must be a number from -10 to 40"
+
+  fn read(text: Str) -> MagnitudeOption? {
+    MagnitudeOption { thousandths: try magnitudes.parse(text) }
+  }
+}
+
+ContrastOption is FromText {
+  misfit = "must be a number from 0 to 50"
+
+  fn read(text: Str) -> ContrastOption? {
+    ContrastOption { thousandths: try magnitudes.parse_contrast(text) }
+  }
+}
+
+fn are_in_order(brightest: MagnitudeOption?, faintest: MagnitudeOption?) -> Bool {
+  (some(low), some(high)) = (brightest, faintest) else return true
+  low.thousandths <= high.thousandths
+}
+
 Command is cli.Cli
 MatchOptions is cli.Cli { radius as "-r --radius ARCSEC" }
 InventOptions is cli.Cli { survey as "SURVEY", stars as "-n --stars" }
 
+PickOptions is cli.Cli {
+  radius as "-r --radius ARCSEC",
+  clear as "--clear ARCSEC",
+  contrast as "--contrast MAG",
+  brightest as "--brightest MAG",
+  faintest as "--faintest MAG"
+}
+
 data BadCatalog { name: Text, line: BadLine }
 
-fn match_catalogs(a: cli.File, b: cli.File, options: MatchOptions) {
-  radius = (options.radius * F64(arcsecond)).round().to_int(0, half_turn)
-    else panic("the option's type limits it")
-
+fn with_catalogs(
+  a: cli.File,
+  b: cli.File,
+  needs_magnitudes: Bool,
+  print: fn([Input]) fails BadLine | io.Error,
+) {
   // Both are opened first, so that a mistyped name is reported at once.
-  inputs = [catalogs.open(:a, a.path()), catalogs.open(:b, b.path())]
-  matching.print_matches(inputs, Bands { radius }, Sizes {}) catch BadLine(line) {
+  inputs = [catalogs.open(:a, a.path(), needs_magnitudes), catalogs.open(:b, b.path())]
+  print(inputs) catch BadLine(line) {
     fail BadCatalog { name: if line.catalog is :a { "{a}" } else { "{b}" }, line }
   }
+}
+
+fn match_catalogs(a: cli.File, b: cli.File, options: MatchOptions) {
+  bands = Bands { radius: to_arc(options.radius) }
+  with_catalogs(a, b, false, inputs => matching.print_matches(inputs, bands, Sizes {}))
+}
+
+fn pick_pairs(a: cli.File, b: cli.File, options: PickOptions) {
+  criteria = Criteria {
+    radius: to_arc(options.radius),
+    clear: to_arc(options.clear else options.radius),
+    contrast: options.contrast?.thousandths,
+    brightest: options.brightest?.thousandths,
+    faintest: options.faintest?.thousandths,
+  }
+
+  with_catalogs(a, b, criteria.uses_magnitudes(), inputs => {
+    matching.print_picks(inputs, criteria, Sizes {})
+  })
 }
 
 fn run(command: Command) {
   match command {
     :match(a, b, options) => match_catalogs(a, b, options)
+    :pick(a, b, options) => pick_pairs(a, b, options)
     :invent(options) => made_up.print(options.survey, options.stars, options.seed, options.mags)
   }
 }
