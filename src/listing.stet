@@ -9,9 +9,9 @@ import ./bands { Bands }
 import ./clumps { Clump }
 import ./criteria { Criteria }
 import ./lines { Formatter, Lines }
-import ./magnitudes { Source }
 import ./pairings { Pairings }
 import ./picking { Picker }
+import ./repeats { Thinner }
 import ./scenes { is_as_assumed }
 import ./sizes { Sizes }
 import ./sky { Star }
@@ -138,10 +138,10 @@ pub fn print_picks(spill: Spill, piles: [Pile], criteria: Criteria, sizes: Sizes
   (workers, picker) = (count_workers(piles), Picker.new(criteria))
   with Queue = PrintQueue { tile_count: piles.size, max_waiting: workers * sizes.waiting_chunks } {
     cores.each(workers, _ => {
-      var sources = List<Source>()
       while Queue.start_tile() is some(tile) {
-        sources.clear()
-        spill.each_source(piles[tile], source => sources.push(source))
+        var thinner = Thinner.new(min(piles[tile].count, sizes.max_tile_stars))
+        spill.each_source(piles[tile], source => thinner.add(source))
+        var sources = thinner.finish()
         picks = picker.pick(edit sources, piles[tile].tile)
 
         var out = TileOutput.start(tile)

@@ -73,6 +73,43 @@ test "a neighbor counts to the microarcsecond, across a band, a column, zero or 
   }
 }
 
+test "one confusing row among harmless repeats spoils a pair, wherever its line is" {
+  (dec, catalog) = (each(0, quarter_turn), each(Catalog.all))
+  criteria = Criteria { radius: arcsecond, clear: 30 * arcsecond, contrast: 5000 }
+  pair = Catalog.all.map(own => Source {
+    star: Star { catalog: own, id: 9, ra: 0, dec: dec - 10 * arcsecond },
+    magnitude: 8000,
+  })
+
+  var repeats = List.filled_by(6, id => Source {
+    star: Star { catalog, id, ra: if dec == 0 { 0 } else { id * half_turn / 3 }, dec },
+    magnitude: 13_005 - id,
+  })
+
+  expect pick_all_pairs(pair + repeats, criteria).size == 1
+  expect_same_as_all_pairs(pair + repeats, criteria, Sizes {})
+
+  repeats[each(0..6)].magnitude = if each(true, false) { 12_999 } else { none }
+  expect pick_all_pairs(pair + repeats, criteria).is_empty()
+  expect_same_as_all_pairs(pair + repeats, criteria, Sizes {})
+}
+
+type Step = Int where 0 <= it <= 3
+
+// With so few positions, ids and magnitudes, many lines are the same in every field.
+test "stars at the same position are picked as all pairs are" (
+  rows: List<(Catalog, Step, Step, Step?)>,
+  contrast: Step,
+  few: Few,
+) {
+  sources = rows.map(((catalog, east, north, magnitude)) => Source {
+    star: Star { catalog, id: 0, ra: 2 * east, dec: north },
+    magnitude: if magnitude is some(known) { known } else { none },
+  })
+
+  expect_same_as_all_pairs(sources, Criteria { radius: 1, clear: 3, contrast }, sizes_of(few))
+}
+
 test "whatever the cores' order and the disk's faults, picks that pass for complete are" {
   set_time_limit(120s)
   var rng = random.new(1)

@@ -1,0 +1,52 @@
+// Collects a tile's stars for `pick`, but keeps at most two rows of a catalog at each position.
+//
+// Two rows at a position are as unfit to pick as a million. And if any of them spoils a pair, the
+// brightest does. So the two are the first row, and the brightest of the rest.
+import ./magnitudes { Source }
+import ./sky { Star, quarter_turn }
+
+// A position in one of the catalogs.
+data Place { ra: Int, dec_and_catalog: Int }
+
+fn Place.of(star: Star) -> Place {
+  Place {
+    ra: if star.dec.abs() == quarter_turn { 0 } else { star.ra },
+    dec_and_catalog: 2 * star.dec + Int(star.catalog),
+  }
+}
+
+pub type Thinner {
+  kept: List<Source> = [],
+  seconds: Map<Place, Size?> = Map(),  // Where each place's second row is, if it has one.
+}
+
+pub fn Thinner.new(usual_count: Size) -> Thinner {
+  var thinner = Thinner {}
+  thinner.kept.reserve_exact(usual_count)
+  thinner.seconds.reserve(usual_count)
+  thinner
+}
+
+pub fn Thinner.add(edit self, source: Source) {
+  place = Place.of(source.star)
+  match @seconds.get(place) {
+    none => {
+      @seconds[place] = none
+      @kept.push(source)
+    }
+    some(none) => {
+      @seconds[place] = @kept.size
+      @kept.push(source)
+    }
+    some(some(second)) => if not is_as_bright(@kept[second], source) { @kept[second] = source }
+  }
+}
+
+// Rows that are alone at their positions stay in the order that they were added.
+pub fn Thinner.finish(take self) -> List<Source> { take @kept }
+
+// An unknown magnitude is never harmless, so it counts as the brightest.
+fn is_as_bright(one: Source, other: Source) -> Bool {
+  known = one.magnitude else return true
+  other.magnitude is some(rival) and known <= rival
+}
