@@ -1,6 +1,7 @@
 // What `pick` asks of a pair of stars.
 import ./bands { Bands }
 import ./magnitudes { Contrast, Magnitude, Source }
+import ./pick_rules { rules_out }
 import ./sky { Arc, separation_within }
 
 pub data Criteria {
@@ -26,6 +27,8 @@ pub fn Criteria.is_in_range(self, magnitude: Magnitude?) -> Bool {
 // Whether a third star stops a pair from being picked. Inside the radius, even a harmless one does,
 // since the match is then ambiguous or crowded.
 pub inline fn Criteria.spoils(self, a: Source, b: Source, other: Source) -> Bool {
+  claim result == rules_out(self, a, b, other)
+
   own = if other.star.catalog is :a { a.magnitude } else { b.magnitude }
   limit = if @is_harmless(other.magnitude, own) { @radius } else { @clear }
   separation_within(a.star, other.star, limit) is not none

@@ -2,14 +2,20 @@
 //
 // One star is enough to rule a pair out. So each search goes outward along the bands, with the
 // exact distance test, and stops at the first star that it finds.
+part proofs/picking
+
 import ./bands { Bands }
+import ./bounds
 import ./criteria { Criteria }
 import ./magnitudes { Source }
+import ./pick_rules { bounds_hold_for, is_near, is_pick, is_pick_at, rules_out }
 import ./sky { Arc, Star, full_turn }
 import ./tiles { Tile }
 
 // The half width of each band's window, worked out once.
 type Widths { bands: Bands, halves: List<Arc> }
+  claim @halves.size == @bands.count()
+  claim every band in 0..@bands.count() { @halves[band] == @bands.half_width(band) }
 
 fn Widths.new(bands: Bands) -> Widths {
   var halves = List<Arc>()
@@ -20,6 +26,7 @@ fn Widths.new(bands: Bands) -> Widths {
 fn Widths.half_at(self, star: Star) -> Arc { @halves[@bands.band_of(star.dec)] }
 
 pub type Picker { criteria: Criteria, narrow: Widths, wide: Widths }
+  claim @narrow.bands.radius == @criteria.radius and @wide.bands == @criteria.bands()
 
 pub fn Picker.new(criteria: Criteria) -> Picker {
   Picker {
@@ -32,17 +39,63 @@ pub fn Picker.new(criteria: Criteria) -> Picker {
 // The positions of a pair's stars in a list.
 pub data Pick { a: Size, b: Size }
 
+// `picks` has just the pairs of `rows` that should be picked and whose A stars the tile owns. Each
+// is there once, by band and then eastward. Their positions are in `sources`.
+pub spec fn Picker.are_picks(
+  self,
+  picks: [Pick],
+  sources: [Source],
+  rows: [Source],
+  tile: Tile,
+) -> Bool {
+  (every pick in picks {
+    pick.a < sources.size
+      and pick.b < sources.size
+      and @owns(tile, sources[pick.a])
+      and is_pick(@criteria, rows, sources[pick.a], sources[pick.b])
+  })
+    and (every a: Source {
+      every b: Source {
+        if @owns(tile, a) and is_pick(@criteria, rows, a, b) {
+          any pick in picks { sources[pick.a] == a and sources[pick.b] == b }
+        }
+      }
+    })
+    and every j in 0..picks.size {
+      every i in 0..j {
+        (first, later) = (sources[picks[i].a], sources[picks[j].a])
+        first != later and key_of(first.star, @wide.bands) <= key_of(later.star, @wide.bands)
+      }
+    }
+}
+
+fn Picker.owns(self, tile: Tile, source: Source) -> Bool {
+  tile.owns(@wide.bands.band_of(source.star.dec), source.star.ra)
+}
+
 // Sorts a tile's stars as `match` lists them, and returns the picks whose A stars are its own.
 pub fn Picker.pick(self, edit sources: [Source], tile: Tile) -> List<Pick> {
+  claim if bounds_hold_for(@criteria) { @are_picks(result, sources, old sources, tile) }
+
   bands = @wide.bands
   sources.sort_by_int(source => key_of(source.star, bands))
   field = Field { bands, sources, keys: sources.map(source => key_of(source.star, bands)) }
+  picks = @pick_sorted(field, tile)
+  proof if bounds_hold_for(@criteria) { order_is_ignored(self, picks, sources, old sources, tile) }
+  picks
+}
+
+fn Picker.pick_sorted(self, field: Field, tile: Tile) -> List<Pick> {
+  proved require field.bands == @criteria.bands()
+  claim if bounds_hold_for(@criteria) {
+    @are_picks_up_to(result, field.sources, tile, field.sources.size)
+  }
 
   var picks = List<Pick>()
-  for a, source in sources {
-    if tile.owns(bands.band_of(source.star.dec), source.star.ra) and @partner(field, a) is some(b) {
-      picks.push(Pick { a, b })
-    }
+  for a, source in field.sources {
+    invariant if bounds_hold_for(@criteria) { @are_picks_up_to(picks, field.sources, tile, a) }
+
+    if @owns(tile, source) and @partner(field, a) is some(b) { picks.push(Pick { a, b }) }
   }
 
   picks
@@ -50,6 +103,11 @@ pub fn Picker.pick(self, edit sources: [Source], tile: Tile) -> List<Pick> {
 
 // Returns the star of B that this one is picked with, if there is one.
 fn Picker.partner(self, field: Field, a: Size) -> Size? {
+  proved require field.bands == @criteria.bands()
+  claim if bounds_hold_for(@criteria) {
+    every b: Size { (result == b) == is_pick_at(@criteria, field.sources, a, b) }
+  }
+
   source = field.sources[a]
   if source.star.catalog is :b or not @criteria.is_in_range(source.magnitude) { return none }
 
@@ -67,10 +125,32 @@ fn key_of(star: Star, bands: Bands) -> Int { bands.band_of(star.dec) * full_turn
 
 // A tile's stars in the order of their keys.
 type Field { bands: Bands, sources: [Source], keys: List<Int> }
+  claim @keys.size == @sources.size
+  claim every i in 0..@keys.size { @keys[i] == key_of(@sources[i].star, @bands) }
+  claim every j in 0..@keys.size {
+    every i in 0..j { @keys[i] <= @keys[j] }
+  }
 
 fn Field.find_spoiler(self, criteria: Criteria, pair: Pick, half_width: Arc) -> Size? {
+  claim if result is some(found) { @rules_out(criteria, pair, found) }
+  claim if result is none and @can_search(criteria, pair, half_width) {
+    every other in 0..@sources.size { not @rules_out(criteria, pair, other) }
+  }
+
   center = @sources[pair.a].star
   (band, reach) = (@bands.band_of(center.dec), criteria.radius + criteria.clear)
+  prove every other in 0..@sources.size {
+    if @can_search(criteria, pair, half_width) and @rules_out(criteria, pair, other) {
+      star = @sources[other].star
+      (center.dec - star.dec).abs() <= reach
+        and (@bands.band_of(star.dec) - band).abs() <= 1
+        and @is_in_window(center, @bands.band_of(star.dec), half_width, star)
+    }
+  } by {
+    spoiler_is_in_reach(criteria, @sources[pair.a], @sources[pair.b], @sources[other])
+    bands.three_bands_are_enough(@bands, center.dec, @sources[other].star.dec)
+  }
+
   for beside in [band, band - 1, band + 1] {
     south = @bands.south_edge(band) + (beside - band) * @bands.height()
     if south - reach <= center.dec < south + @bands.height() + reach
@@ -83,6 +163,15 @@ fn Field.find_spoiler(self, criteria: Criteria, pair: Pick, half_width: Arc) -> 
 }
 
 fn Field.find_in_band(self, criteria: Criteria, pair: Pick, band: Int, half_width: Arc) -> Size? {
+  claim if result is some(found) { @rules_out(criteria, pair, found) }
+  claim if result is none {
+    every other in 0..@sources.size {
+      if @is_in_window(@sources[pair.a].star, band, half_width, @sources[other].star) {
+        not @rules_out(criteria, pair, other)
+      }
+    }
+  }
+
   (start, end) = (band * full_turn, (band + 1) * full_turn)
   middle = start + @sources[pair.a].star.ra
   (west, east) = (middle - half_width, middle + half_width)
@@ -111,6 +200,13 @@ fn Field.find_between(
   middle: Int,
   high: Int,
 ) -> Size? {
+  claim if result is some(found) { @rules_out(criteria, pair, found) }
+  claim if result is none {
+    every other in 0..@keys.size {
+      if low <= @keys[other] < high { not @rules_out(criteria, pair, other) }
+    }
+  }
+
   var west: Size = if @keys[pair.a] == middle {
     pair.a
   } else {
@@ -119,6 +215,9 @@ fn Field.find_between(
 
   var east = west
   loop {
+    invariant west <= east <= @keys.size
+    invariant every other in west..east { not @rules_out(criteria, pair, other) }
+
     goes_east = east < @keys.size and @keys[east] < high
     goes_west = west > 0 and @keys[west - 1] >= low
     if not goes_east and not goes_west { return none }
@@ -130,6 +229,8 @@ fn Field.find_between(
 }
 
 inline fn Field.is_spoiler(self, criteria: Criteria, pair: Pick, other: Size) -> Bool {
+  claim result == @rules_out(criteria, pair, other)
+
   other != pair.a
     and other != pair.b
     and criteria.spoils(@sources[pair.a], @sources[pair.b], @sources[other])

@@ -1,0 +1,98 @@
+// Which pairs should be picked from some rows, going by the distance test against every one of
+// them. It's all proof code, and knows nothing of bands, windows or repeats.
+import ./bands { Bands }
+import ./bounds { bounds_hold }
+import ./criteria { Criteria }
+import ./magnitudes { Source }
+import ./measures
+import ./sky { Arc, separation_within }
+
+// What's assumed, and not proved.
+pub spec fn bounds_hold_for(criteria: Criteria) -> Bool {
+  bounds_hold(Bands { radius: criteria.radius }) and bounds_hold(Bands { radius: criteria.clear })
+}
+
+pub spec fn is_near(center: Source, other: Source, limit: Arc) -> Bool {
+  separation_within(center.star, other.star, limit) is not none
+}
+
+pub spec fn is_in_range(criteria: Criteria, a: Source) -> Bool {
+  (if criteria.brightest is some(least) { a.magnitude is some(known) and known >= least })
+    and if criteria.faintest is some(most) { a.magnitude is some(known) and known <= most }
+}
+
+pub spec fn is_confusing(criteria: Criteria, a: Source, b: Source, other: Source) -> Bool {
+  own = if other.star.catalog is :a { a } else { b }
+  (is_near(a, other, criteria.clear) or is_near(b, other, criteria.clear))
+    and not (criteria.contrast is some(contrast)
+      and own.magnitude is some(bright)
+      and other.magnitude is some(faint)
+      and faint >= bright + contrast)
+}
+
+// A third star makes the match ambiguous or crowded, or is a confusing neighbor.
+pub spec fn rules_out(criteria: Criteria, a: Source, b: Source, other: Source) -> Bool {
+  is_near(a, other, criteria.radius)
+    or is_near(b, other, criteria.radius)
+    or is_confusing(criteria, a, b, other)
+}
+
+// The pair would be picked if there were no other stars.
+pub spec fn is_candidate(criteria: Criteria, a: Source, b: Source) -> Bool {
+  a.star.catalog is :a
+    and b.star.catalog is :b
+    and is_near(a, b, criteria.radius)
+    and is_in_range(criteria, a)
+}
+
+pub spec fn is_pick(criteria: Criteria, rows: [Source], a: Source, b: Source) -> Bool {
+  opaque
+
+  is_candidate(criteria, a, b)
+    and rows.count(row => row == a) == 1
+    and rows.count(row => row == b) == 1
+    and every other in rows {
+      other == a or other == b or not rules_out(criteria, a, b, other)
+    }
+}
+
+// The same, of the rows at two indexes.
+pub spec fn is_pick_at(criteria: Criteria, rows: [Source], a: Int, b: Int) -> Bool {
+  0 <= a < rows.size
+    and 0 <= b < rows.size
+    and is_candidate(criteria, rows[a], rows[b])
+    and every other in 0..rows.size {
+      other == a or other == b or not rules_out(criteria, rows[a], rows[b], rows[other])
+    }
+}
+
+pub proof fn indexes_agree(criteria: Criteria, rows: [Source], a: Int, b: Int) {
+  require bounds_hold_for(criteria), 0 <= a < rows.size, 0 <= b < rows.size
+
+  claim is_pick_at(criteria, rows, a, b) == is_pick(criteria, rows, rows[a], rows[b])
+
+  is_near_itself(criteria, rows[a])
+  is_there_once(rows, a)
+  is_there_once(rows, b)
+  unfold is_pick(criteria, rows, rows[a], rows[b])
+}
+
+pub proof fn is_near_itself(criteria: Criteria, source: Source) {
+  require bounds_hold_for(criteria)
+
+  claim is_near(source, source, criteria.radius)
+
+  bands = Bands { radius: criteria.radius }
+  limits = measures.Limits.new(bands, bands.band_of(source.star.dec))
+  bounds.measure_is_within_limits(bands, limits, source.star, source.star)
+}
+
+pub proof fn is_there_once(rows: [Source], at: Int) {
+  require 0 <= at < rows.size
+
+  claim (rows.count(row => row == rows[at]) == 1)
+    == every other in 0..rows.size { other == at or rows[other] != rows[at] }
+
+  count_join(rows[..at], rows[at..], row => row == rows[at])
+  count_join([rows[at]], rows[at + 1..], row => row == rows[at])
+}
