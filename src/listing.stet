@@ -141,8 +141,7 @@ pub fn print_picks(spill: Spill, piles: [Pile], criteria: Criteria, sizes: Sizes
       while Queue.start_tile() is some(tile) {
         var thinner = Thinner.new(min(piles[tile].count, sizes.max_tile_stars))
         spill.each_source(piles[tile], source => thinner.add(source))
-        var sources = thinner.finish()
-        picks = picker.pick(edit sources, piles[tile].tile)
+        (picks, sources) = picker.pick(thinner, piles[tile].tile)
 
         var out = TileOutput.start(tile)
         for pick in picks {

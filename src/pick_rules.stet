@@ -5,7 +5,11 @@ import ./bounds { bounds_hold }
 import ./criteria { Criteria }
 import ./magnitudes { Source }
 import ./measures
-import ./sky { Arc, separation_within }
+import ./pairings { Status }
+import ./records { Record }
+import ./rules { has_two, is_right }
+import ./scenes { Scene }
+import ./sky { Arc, separation, separation_within }
 
 // What's assumed, and not proved.
 pub spec fn bounds_hold_for(criteria: Criteria) -> Bool {
@@ -64,6 +68,56 @@ pub spec fn is_pick_at(criteria: Criteria, rows: [Source], a: Int, b: Int) -> Bo
     and every other in 0..rows.size {
       other == a or other == b or not rules_out(criteria, rows[a], rows[b], rows[other])
     }
+}
+
+// The harm: a telescope that's sent to either star of a pair sees no other star of that catalog
+// within `clear`, unless the user gave a contrast and it's known to be that much fainter.
+pub proof fn nothing_near_is_as_bright(
+  criteria: Criteria,
+  rows: [Source],
+  a: Int,
+  b: Int,
+  target: Int,
+  other: Int,
+) {
+  require bounds_hold_for(criteria), 0 <= a < rows.size, 0 <= b < rows.size, 0 <= other < rows.size
+  require is_pick(criteria, rows, rows[a], rows[b]), target == a or target == b
+  require other != target, rows[other].star.catalog == rows[target].star.catalog
+
+  claim separation(rows[target].star, rows[other].star) > criteria.clear
+    or (criteria.contrast is some(contrast)
+      and rows[target].magnitude is some(bright)
+      and rows[other].magnitude is some(faint)
+      and faint - bright >= contrast)
+
+  indexes_agree(criteria, rows, a, b)
+}
+
+// A line that's right for `match`, on the same stars, calls a picked star unambiguous, and pairs it
+// with the same counterpart.
+pub proof fn picks_are_unambiguous(
+  criteria: Criteria,
+  rows: [Source],
+  a: Int,
+  b: Int,
+  scene: Scene,
+  counterpart: Record,
+  status: Status,
+) {
+  require bounds_hold_for(criteria), 0 <= a < rows.size, 0 <= b < rows.size
+  require scene.bands().radius == criteria.radius, scene.size() == rows.size
+  require every rank in 0..rows.size { scene.star(rank) == rows[rank].star }
+  require is_pick(criteria, rows, rows[a], rows[b]),
+    is_right(scene, rows[a].star, counterpart, status)
+
+  claim status is :unambiguous and counterpart.decoded() == rows[b].star
+
+  indexes_agree(criteria, rows, a, b)
+  unfold is_right(scene, rows[a].star, counterpart, status)
+  unfold has_two(scene, rows[a].star, :a)
+  unfold has_two(scene, rows[a].star, :b)
+  unfold has_two(scene, rows[b].star, :a)
+  unfold has_two(scene, rows[b].star, :b)
 }
 
 pub proof fn indexes_agree(criteria: Criteria, rows: [Source], a: Int, b: Int) {

@@ -9,6 +9,7 @@ import ./bounds
 import ./criteria { Criteria }
 import ./magnitudes { Source }
 import ./pick_rules { bounds_hold_for, is_near, is_pick, is_pick_at, rules_out }
+import ./repeats { Thinner }
 import ./sky { Arc, Star, full_turn }
 import ./tiles { Tile }
 
@@ -73,16 +74,29 @@ fn Picker.owns(self, tile: Tile, source: Source) -> Bool {
   tile.owns(@wide.bands.band_of(source.star.dec), source.star.ra)
 }
 
-// Sorts a tile's stars as `match` lists them, and returns the picks whose A stars are its own.
-pub fn Picker.pick(self, edit sources: [Source], tile: Tile) -> List<Pick> {
-  claim if bounds_hold_for(@criteria) { @are_picks(result, sources, old sources, tile) }
+// Returns the picks whose A stars are the tile's own, and the list that their positions are in.
+pub fn Picker.pick(self, take rows: Thinner, tile: Tile) -> (List<Pick>, List<Source>) {
+  claim if bounds_hold_for(@criteria) { @are_picks(result.0, result.1, old rows.added, tile) }
 
+  spec all = rows.added
+  var sources = rows.finish()
+  spec kept = sources
   bands = @wide.bands
   sources.sort_by_int(source => key_of(source.star, bands))
   field = Field { bands, sources, keys: sources.map(source => key_of(source.star, bands)) }
   picks = @pick_sorted(field, tile)
-  proof if bounds_hold_for(@criteria) { order_is_ignored(self, picks, sources, old sources, tile) }
-  picks
+  proof if bounds_hold_for(@criteria) {
+    order_is_ignored(self, picks, sources, kept, tile)
+    prove every a: Source {
+      every b: Source {
+        is_pick(@criteria, kept, a, b) == is_pick(@criteria, all, a, b)
+      }
+    } by {
+      repeats.picks_are_the_same(@criteria, kept, all, a, b)
+    }
+  }
+
+  (picks, sources)
 }
 
 fn Picker.pick_sorted(self, field: Field, tile: Tile) -> List<Pick> {

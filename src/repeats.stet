@@ -2,7 +2,13 @@
 //
 // Two rows at a position are as unfit to pick as a million. And if any of them spoils a pair, the
 // brightest does. So the two are the first row, and the brightest of the rest.
+part proofs/repeats
+
+import ./bands { Bands }
+import ./bounds
+import ./criteria { Criteria }
 import ./magnitudes { Source }
+import ./pick_rules { bounds_hold_for, is_pick, rules_out }
 import ./sky { Star, quarter_turn }
 
 // A position in one of the catalogs.
@@ -18,7 +24,9 @@ fn Place.of(star: Star) -> Place {
 pub type Thinner {
   kept: List<Source> = [],
   seconds: Map<Place, Size?> = Map(),  // Where each place's second row is, if it has one.
+  pub readonly added: ProofOnly<List<Source>> = proof_only([]),
 }
+  claim has_seconds(@seconds, @kept) and stand_for(@kept, @added)
 
 pub fn Thinner.new(usual_count: Size) -> Thinner {
   var thinner = Thinner {}
@@ -28,6 +36,9 @@ pub fn Thinner.new(usual_count: Size) -> Thinner {
 }
 
 pub fn Thinner.add(edit self, source: Source) {
+  claim @added == old @added + [source]
+
+  @added = proof_only(@added + [source])
   place = Place.of(source.star)
   match @seconds.get(place) {
     none => {
@@ -43,7 +54,11 @@ pub fn Thinner.add(edit self, source: Source) {
 }
 
 // Rows that are alone at their positions stay in the order that they were added.
-pub fn Thinner.finish(take self) -> List<Source> { take @kept }
+pub fn Thinner.finish(take self) -> List<Source> {
+  claim stand_for(result, old @added)
+
+  take @kept
+}
 
 // An unknown magnitude is never harmless, so it counts as the brightest.
 fn is_as_bright(one: Source, other: Source) -> Bool {
