@@ -95,5 +95,7 @@ test "there's no list if either catalog changes just its size, or just its time,
   write_in_place(if each(true, false) { "a" } else { "b" }, text, nanos_later)
   sizes = Sizes { min_part_bytes: each(10, 100) }
   expect print_matches(inputs, Bands { radius }, sizes) fails io.Error { reason: :changed, .. }
+  criteria = Criteria { radius, clear: radius }
+  expect print_picks(inputs, criteria, sizes) fails io.Error { reason: :changed, .. }
   expect Stdout.out.is_empty()
 }

@@ -94,6 +94,19 @@ test "one confusing row among harmless repeats spoils a pair, wherever its line 
   expect_same_as_all_pairs(pair + repeats, criteria, Sizes {})
 }
 
+test "pairs of a band at one right ascension are in the order of A's lines" (seed: Int, few: Few) {
+  var sources = List.filled_by(60, id => Source {
+    star: Star { catalog: Catalog.all[id % 2], id, ra: half_turn, dec: min(id / 2, 25) * 9 },
+    magnitude: id,
+  })
+
+  var rng = random.new(seed)
+  rng.shuffle(edit sources)
+  criteria = Criteria { radius: 1, clear: 8 }
+  expect pick_all_pairs(sources, criteria).size == 25
+  expect_same_as_all_pairs(sources, criteria, sizes_of(few))
+}
+
 type Step = Int where 0 <= it <= 3
 
 // With so few positions, ids and magnitudes, many lines are the same in every field.
