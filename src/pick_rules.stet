@@ -4,7 +4,6 @@ import ./bands { Bands }
 import ./bounds { bounds_hold }
 import ./criteria { Criteria }
 import ./magnitudes { Source }
-import ./measures
 import ./pairings { Status }
 import ./records { Record }
 import ./rules { has_two, is_right }
@@ -114,6 +113,8 @@ pub proof fn picks_are_unambiguous(
 
   indexes_agree(criteria, rows, a, b)
   unfold is_right(scene, rows[a].star, counterpart, status)
+
+  // A status depends on four counts, and a second star in any of them would rule the pair out.
   unfold has_two(scene, rows[a].star, :a)
   unfold has_two(scene, rows[a].star, :b)
   unfold has_two(scene, rows[b].star, :a)
@@ -126,27 +127,10 @@ pub proof fn indexes_agree(criteria: Criteria, rows: [Source], a: Int, b: Int) {
   claim is_pick_at(criteria, rows, a, b) == is_pick(criteria, rows, rows[a], rows[b])
 
   is_near_itself(criteria, rows[a])
-  is_there_once(rows, a)
-  is_there_once(rows, b)
-  unfold is_pick(criteria, rows, rows[a], rows[b])
 }
 
 pub proof fn is_near_itself(criteria: Criteria, source: Source) {
   require bounds_hold_for(criteria)
 
   claim is_near(source, source, criteria.radius)
-
-  bands = Bands { radius: criteria.radius }
-  limits = measures.Limits.new(bands, bands.band_of(source.star.dec))
-  bounds.measure_is_within_limits(bands, limits, source.star, source.star)
-}
-
-pub proof fn is_there_once(rows: [Source], at: Int) {
-  require 0 <= at < rows.size
-
-  claim (rows.count(row => row == rows[at]) == 1)
-    == every other in 0..rows.size { other == at or rows[other] != rows[at] }
-
-  count_join(rows[..at], rows[at..], row => row == rows[at])
-  count_join([rows[at]], rows[at + 1..], row => row == rows[at])
 }

@@ -229,7 +229,6 @@ fn Field.find_between(
 
   var east = west
   loop {
-    invariant west <= east <= @keys.size
     invariant every other in west..east { not @rules_out(criteria, pair, other) }
 
     goes_east = east < @keys.size and @keys[east] < high

@@ -86,9 +86,6 @@ proof fn order_is_ignored(
     every b: Source {
       is_pick(criteria, rows, a, b) == is_pick(criteria, sources, a, b)
     }
-  } by {
-    unfold is_pick(criteria, rows, a, b)
-    unfold is_pick(criteria, sources, a, b)
   }
 
   prove every pick in picks {
@@ -96,10 +93,6 @@ proof fn order_is_ignored(
       and pick.b < sources.size
       and is_pick(criteria, sources, sources[pick.a], sources[pick.b])
       and every other in 0..sources.size { other == pick.a or sources[other] != sources[pick.a] }
-  } by {
-    pick_rules.indexes_agree(criteria, sources, pick.a, pick.b)
-    pick_rules.is_there_once(sources, pick.a)
-    unfold is_pick(criteria, sources, sources[pick.a], sources[pick.b])
   }
 
   prove every a: Source {
@@ -109,7 +102,6 @@ proof fn order_is_ignored(
       }
     }
   } by {
-    unfold is_pick(criteria, sources, a, b)
     found = Pick { a: sources.find(a) else 0, b: sources.find(b) else 0 }
     pick_rules.indexes_agree(criteria, sources, found.a, found.b)
     prove picks.has(found)

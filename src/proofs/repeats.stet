@@ -80,9 +80,6 @@ proof fn picked_stars_are_alone(criteria: Criteria, rows: [Source], a: Source, b
       bounds.only_positions_count(bands, row.star, b.star, b.star)
     }
   }
-
-  what_alone_means(rows, a)
-  what_alone_means(rows, b)
 }
 
 pub proof fn picks_are_the_same(
@@ -105,8 +102,6 @@ pub proof fn picks_are_the_same(
 
   what_alone_means(kept, a)
   what_alone_means(kept, b)
-  what_alone_means(rows, a)
-  what_alone_means(rows, b)
   prove every row in rows {
     every source in kept {
       if outshines(source, row) and rules_out(criteria, a, b, row) {
@@ -116,7 +111,4 @@ pub proof fn picks_are_the_same(
   } by {
     brighter_rules_out_too(criteria, a, b, source, row)
   }
-
-  unfold is_pick(criteria, kept, a, b)
-  unfold is_pick(criteria, rows, a, b)
 }
