@@ -30,6 +30,8 @@ pub type Picker { criteria: Criteria, narrow: Widths, wide: Widths }
   claim @narrow.bands.radius == @criteria.radius and @wide.bands == @criteria.bands()
 
 pub fn Picker.new(criteria: Criteria) -> Picker {
+  claim result.criteria == criteria
+
   Picker {
     criteria,
     narrow: Widths.new(Bands { radius: criteria.radius }),
@@ -37,11 +39,11 @@ pub fn Picker.new(criteria: Criteria) -> Picker {
   }
 }
 
-// The positions of a pair's stars in a list.
+// The indexes of a pair's stars in a list.
 pub data Pick { a: Size, b: Size }
 
 // `picks` has just the pairs of `rows` that should be picked and whose A stars the tile owns. Each
-// is there once, by band and then eastward. Their positions are in `sources`.
+// is there once, by band and then eastward. Their indexes are into `sources`.
 pub spec fn Picker.are_picks(
   self,
   picks: [Pick],
@@ -65,7 +67,9 @@ pub spec fn Picker.are_picks(
     and every j in 0..picks.size {
       every i in 0..j {
         (first, later) = (sources[picks[i].a], sources[picks[j].a])
-        first != later and key_of(first.star, @wide.bands) <= key_of(later.star, @wide.bands)
+        first != later
+          and (@wide.bands.band_of(first.star.dec), first.star.ra)
+            <= (@wide.bands.band_of(later.star.dec), later.star.ra)
       }
     }
 }
@@ -74,7 +78,7 @@ fn Picker.owns(self, tile: Tile, source: Source) -> Bool {
   tile.owns(@wide.bands.band_of(source.star.dec), source.star.ra)
 }
 
-// Returns the picks whose A stars are the tile's own, and the list that their positions are in.
+// Returns the picks whose A stars are the tile's own, and the list that their indexes are into.
 pub fn Picker.pick(self, take rows: Thinner, tile: Tile) -> (List<Pick>, List<Source>) {
   claim if bounds_hold_for(@criteria) { @are_picks(result.0, result.1, old rows.added, tile) }
 
