@@ -1,19 +1,23 @@
 # starmatch
 
 Cross-matches two star catalogs that may be too large for memory. For every star of both, it lists
-the nearest counterpart inside a radius, their separation, and whether the match is unambiguous.
+the nearest counterpart inside a radius, their separation, and whether the match is unambiguous. It
+also picks reference stars that a telescope can be pointed at.
 
     stet build -o tmp/starmatch
     tmp/starmatch invent a --stars 1000000 > tmp/a.csv    # two made-up surveys of one sky
     tmp/starmatch invent b --stars 1000000 > tmp/b.csv
     tmp/starmatch match tmp/a.csv tmp/b.csv --radius 1 > tmp/matches.csv
-    grep '^A,.*,unambiguous$' tmp/matches.csv | head -3   # reference stars
 
-A catalog is a CSV file or a pipe with just these three columns. An id is a whole number, and the
-angles are in degrees. The radius is in arcseconds, and a star exactly at it is inside.
+A catalog is a CSV file or a pipe with these three columns. An id is a whole number, and the angles
+are in degrees. The radius is in arcseconds, and a star exactly at it is inside.
 
     id,ra,dec
     1,253.05182223,2.34256692
+
+It may have a fourth column, `mag`. A magnitude is from -10 to 40, where larger is fainter, or is
+empty if it's unknown. It's rounded to a thousandth, with halves away from zero. A placeholder such
+as 99.99 is a bad line. `match` checks the column, and otherwise ignores it.
 
 The list has a line for each star:
 
@@ -37,6 +41,32 @@ if the output's reader goes away.
 that was already cut short, or a pipe whose writer failed, such as `<(zcat broken.gz)`, can pass for
 a smaller catalog.
 
+## Picking reference stars
+This finds stars that agree within 1 arcsecond, are of magnitude 12 or brighter, and have nothing
+within 30 arcseconds unless it's at least 5 magnitudes fainter:
+
+    tmp/starmatch invent a --stars 1000000 --mags > tmp/a.csv
+    tmp/starmatch invent b --stars 1000000 --mags > tmp/b.csv
+    tmp/starmatch pick tmp/a.csv tmp/b.csv --radius 1 --clear 30 --contrast 5 --faintest 12
+
+The list has a line for each pair, with A's position:
+
+    a_id,b_id,ra,dec,a_mag,b_mag,separation_arcsec
+    33932,33932,24.8987778200,-88.0771104700,10.106,10.017,0.406405
+    243195,243195,354.1289727300,-87.8507690300,10.102,10.123,0.323406
+
+A pair is picked if `match` calls it unambiguous, A's magnitude is in range, and it has no confusing
+neighbor. Pairs come in the order that `match` at a radius of `--clear` lists their A stars. The exit
+codes are those of `match`.
+
+| Option | Values | Meaning |
+|-|-|-|
+| `--clear` | The radius, which is the default, up to 648000 | Any other star of either catalog that's this near either star of the pair is a neighbor. |
+| `--contrast` | 0 to 50 | A neighbor is harmless if it's at least this much fainter than the pair's star from its own catalog. It's confusing without this option, or if either magnitude is unknown. |
+| `--brightest`, `--faintest` | -10 to 40 | The range for A's magnitude, ends included. An unknown one fails either. |
+
+The last three need a `mag` column in A.
+
 ## How it works
 Both catalogs are spilled to disk in tiles, each of which is a run of declination bands, or part of
 one very full band (src/tiles.stet, src/spills.stet). A tile also gets a copy of the stars within
@@ -44,12 +74,16 @@ twice the radius of its edge, so that it sees a counterpart's neighbors too. Eac
 tile, sorts each band by right ascension (src/sorting.stet), and slides a window along it and its two
 neighbors (src/walk.stet). The window widens toward the poles, and wraps around at zero.
 
+`pick` cuts the same tiles as a match at a radius of `--clear`, and spills the magnitudes too. It keeps
+at most two rows of a catalog at each position, including the brightest (src/repeats.stet). It then
+searches outward from each A star, until one star rules it out (src/picking.stet).
+
 Three jobs have a quick version that uses vector instructions. Each one leaves what it can't be sure
 of to the plain version, so that the answers are the same.
 
 | Job | Quick | Plain |
 |-|-|-|
-| Reading a line | src/usual_lines.stet | `parse_star` in src/catalogs.stet |
+| Reading a line | src/usual_lines.stet | `parse_line` in src/catalogs.stet |
 | Finding a star's counterpart and status | src/screening.stet | src/searching.stet, src/verdicts.stet |
 | A separation, and its line of the list | src/separations.stet, src/lines.stet | src/sky.stet, `plain_line` |
 
@@ -63,7 +97,8 @@ On four cores with AVX-512, with the list written to a file:
 | 3 million, in one square degree | 1 | 0.2 s | 47 MB |
 | 1 million, over the whole sky | 3600 | 0.3 s | 45 MB |
 
-With only AVX2, the first two take about a third longer. A pipe is read by one core.
+With only AVX2, the first two take about a third longer. A pipe is read by one core. With magnitudes
+added to the first sky, `pick --radius 1 --clear 30 --contrast 5` takes under 2 s and 40 MB.
 
 Memory depends on the fullest tile and on the number of cores, and grows by only a fraction of a
 byte for each further star. Rows that share a position, such as a placeholder at 0,0 or at a pole,
@@ -77,11 +112,12 @@ A star's cost grows with the number of different positions in its window, so **a
 time by the square of its stars**. That's steepest where thousands are too close to tell apart at a
 milliarcsecond, since those all go to the plain version, on one core. Two catalogs of 20,000 stars
 in a tenth of an arcsecond take 30 s. Beside a pole, a window is its whole band, however small the
-radius is.
+radius is. That holds for `pick` too: two catalogs of 100,000 stars within an arcminute of a pole take
+it 40 s at a radius of 0.05.
 
-The temporary files take 20 bytes a star. They take several times that if the radius is large, or if
-a tile is too full and has to be spilled again. They go in `$TMPDIR`, or else /tmp, so make sure
-that's a real disk.
+The temporary files take 20 bytes a star, or 22 for `pick`. They take several times that if the
+radius is large, or if a tile is too full and has to be spilled again. They go in `$TMPDIR`, or else
+/tmp, so make sure that's a real disk.
 
 ## What's proved, and what's tested
 ### Proved
@@ -101,6 +137,14 @@ They hold however many rows share a position. If the average row shares its own 
 line is then still proved against all the tile's rows, ties and poles included (`Walker.walk_clump`
 in src/clump_walk.stet). That each row's position was given a verdict is checked at run time.
 
+Of the picks from a tile, against all the rows that were read from it, however many share a position
+(`Picker.pick` in src/picking.stet, in the words of src/pick_rules.stet):
+- They're exactly the pairs that checking every row would pick, of those whose A star is the tile's
+  own. Each is there once, by band and then eastward.
+- So none has a confusing neighbor among those rows, or a magnitude that's out of range.
+- By the rules above, a match of those rows calls a pick's A star unambiguous, and pairs it with the
+  same B star.
+
 Of the tiles (src/tiles.stet, and `print` in src/listing.stet):
 - Exactly one tile owns each star, however often tiles are split. That a split's pieces replace the
   tile that they were cut from is checked at run time.
@@ -115,11 +159,12 @@ Of the order and the records (src/sorting.stet, src/bands.stet, src/records.stet
 - A tile's stars are sorted by band, then eastward, then in the order that they came in. None is lost.
 - The quick band finder gives the band that a division does. All that can affect a star's line is in
   its own band or the next one up or down.
-- A star's record reads back as the same star, with all the digits of its id.
+- A star's record reads back as the same star, with all the digits of its id. A magnitude's two
+  bytes decode to the same magnitude.
 
 ### What those proofs assume
-The prover can't follow a sine. So the claims about a walk, and about which stars can affect
-another, assume these bounds, which src/bounds.stet states:
+The prover can't follow a sine. So the claims about a walk, about picks, and about which stars can
+affect another, assume these bounds, which src/bounds.stet states:
 - A star inside the radius is in the screening's window, and its rough measure is at most the outer
   limit. One outside the radius measures at least the inner limit. The limits allow 3 ticks, or 0.9
   milliarcseconds, for rounding two positions, and 1 part in 100,000 for F32 arithmetic.
@@ -143,10 +188,16 @@ Indexes and overflows are checked at run time.
   independent matcher in Python, and six million are checked to be listed once each.
   test/tile_edges.py puts stars across the edges of bands to the microarcsecond, in files and pipes,
   at radii that aren't whole arcseconds.
-- The list for a clump that isn't held in memory, which has over 262,144 rows at no more than 131,072
-  positions. Its stand-ins are proved to have the lowest ids of the rows that were read, and their
-  verdicts to be right against the stand-ins. Reading its rows, and listing them from the disk, is
-  only tested.
+- That the whole list of picks equals the one from checking every pair. That takes in the options,
+  each magnitude's trip to the disk and back, the order of ties, and the printing. It's tested byte
+  for byte on generated skies, with repeats, and with neighbors a microarcsecond to each side of
+  `--clear` across bands, split tiles, zero and the poles. test/picks.py compares 284,000 stars with an
+  independent picker, and test/pick_sizes.py checks time and memory at 10 million rows a catalog.
+- That a magnitude is read and rounded exactly.
+- `match`'s list for a clump that isn't held in memory, which has over 262,144 rows at no more than
+  131,072 positions. Its stand-ins are proved to have the lowest ids of the rows that were read, and
+  their verdicts to be right against the stand-ins. Reading its rows, and listing them from the disk,
+  is only tested.
 - That repeats are quick, which test/repeats.py checks of the built program.
 - That a line is read, and a separation is rounded and printed, just as the plain versions do it.
 - The trigonometry of the distance test, which agrees with vector algebra to its rounding, and is
