@@ -1,13 +1,13 @@
 # Notes
 
 ## Open questions
-- Is 40.0004 a magnitude? It's over 40, but rounds to 40. For now a magnitude or a contrast has to be
-  in its range as it's written, so that's refused.
+None.
 
 ## Rules that must always hold
 1. I get the same matches as if every pair had been checked with the same distance test, at the
    poles and across zero too, wherever the sky is cut and however a line is written.
-2. Each star is listed exactly once.
+2. Each star is listed exactly once. If I give a field, `match` has exactly one line for each star in
+   it, even if it covers a pole or crosses zero, and none for any other.
 3. A star with two counterparts inside the radius is never called unambiguous, and nor is either
    of those counterparts.
 4. The counterpart that's listed is the nearest one, and the separation is the true one. Of those
@@ -22,13 +22,17 @@
 7. A picked pair never has a confusing neighbor, at the poles, across zero or wherever the sky is cut.
 8. I get the same picks as from checking every pair of stars, each exactly once.
 9. A pair that `match` doesn't call unambiguous is never picked.
+10. A field only chooses which lines I get: those of its stars, or of the pairs whose A star is in it.
+    Each is the line that the whole sky gives, so a counterpart or a neighbor that's outside the field
+    still counts. Rules 1 and 8 hold for those lines, and the others hold as they are.
+11. Without `--around` and `--within`, both commands keep their answers, speed and memory.
 
 ## Other rules
-- Positions, the radius and `--clear` are rounded to a microarcsecond as they're read, and so is a
-  separation before it's compared with them.
+- Positions, the target, the radius, `--clear` and `--within` are rounded to a microarcsecond as they're
+  read, and so is a separation before it's compared with them.
 - A magnitude or a contrast is written as an angle is, so `+8`, `.5` and `1.25e1` will do. It's rounded
   from its decimal digits, however many there are, before it's compared with another. A field of just
-  spaces is empty.
+  spaces is empty. It has to be in range as it's written, so 40.0004 is refused.
 - Each line has as many fields as its catalog's header, so an unknown magnitude still needs its comma.
 - Right ascension is from 0 to 360, where 360 means 0. Declination is from -90 to 90. The radius is
   from 0 to 648000 arcseconds, which is 180 degrees.
@@ -37,7 +41,9 @@
 - The first line has to be the header, in upper or lower case. Later blank lines, spaces around a
   field, CR LF, a byte-order mark and a missing last newline are accepted. Quotes, other columns,
   CR alone and a line of over 65,536 bytes aren't.
-- The first bad line stops the run before anything is printed.
+- The first bad line stops the run before anything is printed, even if it's far from the field.
+- On two whole-sky catalogs of 10 million, at radius 1 and clear 30, `--within 3600` takes under a
+  tenth of the temporary space that the whole sky does, and no more time.
 - A is read to its end before B, so one program that writes both pipes has to finish A first.
 - A file whose size or time changes between the start of the run and the end of its reading is
   refused with exit code 3, even if it only grew. Renaming another file over it does no harm. A
