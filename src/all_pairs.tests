@@ -1,4 +1,5 @@
 // The plain version: it checks every pair, and shares only the distance test with the real one.
+import ./cones { Cone }
 import ./criteria { Criteria }
 import ./magnitudes { Magnitude, Source }
 import ./sky { Arc, Catalog, Id, Star, arcsecond, degree, quarter_turn, separation }
@@ -30,14 +31,20 @@ pub fn match_all_pairs(stars: [Star], radius: Arc) -> List<Row> {
   })
 }
 
+fn is_in_field(star: Star, field: Cone?) -> Bool {
+  cone = field else return true
+  separation(star, Star { ..star, ra: cone.ra, dec: cone.dec }) <= cone.radius
+}
+
 // Returns the whole list that the program should print. A's stars have to come before B's.
-pub fn plain_listing(stars: [Star], radius: Arc) -> Text {
+pub fn plain_listing(stars: [Star], radius: Arc, field: Cone? = none) -> Text {
   rows = match_all_pairs(stars, radius)
   height = max(60 * arcsecond, 2 * radius + 2)
   order = List.filled_by(stars.size, i => ((stars[i].dec + quarter_turn) / height, stars[i].ra, i))
 
   var text = "catalog,id,counterpart,separation_arcsec,status\n"
   for (_, _, i) in order.sorted() {
+    if not is_in_field(stars[i], field) { continue }
     row = rows[i]
     pair = if row.nearest is some((arc, id)) { "{id},{(F64(arc) / 1e6).to_fixed(6)}" } else { "," }
     text.add("{row.catalog.name.upper_ascii()},{row.id},{pair},{row.status}\n")
@@ -80,9 +87,10 @@ fn has_confusing_neighbor(sources: [Source], a: Int, b: Int, criteria: Criteria)
   false
 }
 
-pub fn plain_picks(sources: [Source], criteria: Criteria) -> Text {
+pub fn plain_picks(sources: [Source], criteria: Criteria, field: Cone? = none) -> Text {
   var text = "a_id,b_id,ra,dec,a_mag,b_mag,separation_arcsec\n"
   for (a, b) in pick_all_pairs(sources, criteria) {
+    if not is_in_field(a.star, field) { continue }
     (ra, dec) = (F64(a.star.ra) / F64(degree), F64(a.star.dec) / F64(degree))
     text.add("{a.star.id},{b.star.id},{ra.to_fixed(10)},{dec.to_fixed(10)},")
     text.add("{magnitude_text(a.magnitude)},{magnitude_text(b.magnitude)},")

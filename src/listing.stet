@@ -7,6 +7,7 @@ import io
 import tasks
 import ./bands { Bands }
 import ./clumps { Clump }
+import ./cones { Cone }
 import ./criteria { Criteria }
 import ./lines { Formatter, Lines }
 import ./pairings { Pairings }
@@ -103,7 +104,7 @@ fn TileMatcher.match_pile(edit self, spill: Spill, pile: Pile, visit: fn(Pairing
   }
 }
 
-pub fn print(spill: Spill, piles: [Pile], bands: Bands, sizes: Sizes) {
+pub fn print(spill: Spill, piles: [Pile], bands: Bands, sizes: Sizes, field: Cone) {
   // Exactly one tile lists each star.
   proved require every star: Star {
     count_owners(tiles_of(piles), bands.band_of(star.dec), star.ra) == 1
@@ -118,7 +119,12 @@ pub fn print(spill: Spill, piles: [Pile], bands: Bands, sizes: Sizes) {
       while Queue.start_tile() is some(tile) {
         var out = TileOutput.start(tile)
         matcher.match_pile(spill, piles[tile], pairings => {
-          formatter.add(pairings, edit out.lines, sizes.chunk_bytes)
+          if field.is_whole_sky() {
+            formatter.add(pairings, edit out.lines, sizes.chunk_bytes)
+          } else {
+            formatter.add(pairings.inside(field), edit out.lines, sizes.chunk_bytes)
+          }
+
           out.hand_in_if_full(sizes)
         })
 
@@ -128,7 +134,7 @@ pub fn print(spill: Spill, piles: [Pile], bands: Bands, sizes: Sizes) {
   }
 }
 
-pub fn print_picks(spill: Spill, piles: [Pile], criteria: Criteria, sizes: Sizes) {
+pub fn print_picks(spill: Spill, piles: [Pile], criteria: Criteria, sizes: Sizes, field: Cone) {
   // Exactly one tile lists each pair.
   proved require every star: Star {
     count_owners(tiles_of(piles), criteria.bands().band_of(star.dec), star.ra) == 1
@@ -145,7 +151,9 @@ pub fn print_picks(spill: Spill, piles: [Pile], criteria: Criteria, sizes: Sizes
 
         var out = TileOutput.start(tile)
         for pick in picks {
-          out.lines.add_pick(sources[pick.a], sources[pick.b])
+          (a, b) = (sources[pick.a], sources[pick.b])
+          if not field.has(a.star.ra, a.star.dec) { continue }
+          out.lines.add_pick(a, b)
           out.hand_in_if_full(sizes)
         }
 

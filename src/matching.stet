@@ -1,6 +1,7 @@
 // The stages of a run: plan the tiles, spill both catalogs into them, and list each in turn.
 import ./bands { Bands }
 import ./catalogs { Input }
+import ./cones { Cone }
 import ./criteria { Criteria }
 import ./listing
 import ./planning
@@ -11,15 +12,20 @@ import ./splitting
 import ./tiles { count_owners }
 
 // Nothing is printed until both catalogs have been read to the end.
-pub fn print_matches(inputs: [Input], bands: Bands, sizes: Sizes) {
+pub fn print_matches(inputs: [Input], bands: Bands, sizes: Sizes, field: Cone = cones.whole_sky) {
   (spill, piles) = spill_both(inputs, bands, sizes, keeps_magnitudes: false)
-  listing.print(spill, piles, bands, sizes)
+  listing.print(spill, piles, bands, sizes, field)
   spill.close()
 }
 
-pub fn print_picks(inputs: [Input], criteria: Criteria, sizes: Sizes) {
+pub fn print_picks(
+  inputs: [Input],
+  criteria: Criteria,
+  sizes: Sizes,
+  field: Cone = cones.whole_sky,
+) {
   (spill, piles) = spill_both(inputs, criteria.bands(), sizes, keeps_magnitudes: true)
-  listing.print_picks(spill, piles, criteria, sizes)
+  listing.print_picks(spill, piles, criteria, sizes, field)
   spill.close()
 }
 

@@ -2,8 +2,12 @@ import file_details
 import io
 import random
 import system { FakeDisk, FakeEnv, FakeStdout, FileTime }
-import ./all_pairs { catalog_text, plain_listing }
-import ./sky { Star, arcsecond, degree }
+import ./all_pairs { catalog_text, catalog_with_magnitudes, plain_listing, plain_picks }
+import ./fixtures { Few, sizes_of }
+import ./hard_skies { any_criteria, pairs_at_hard_places }
+import ./made_up { scatter }
+import ./magnitudes { Source }
+import ./sky { Catalog, Star, arcsecond, degree, full_turn, half_turn, quarter_turn, separation }
 
 with Fs, Disk, FileInfo, FileControl = FakeDisk.new(), Env = FakeEnv.new()
 with Stdout, Console = FakeStdout.new()
@@ -98,4 +102,88 @@ test "there's no list if either catalog changes just its size, or just its time,
   criteria = Criteria { radius, clear: radius }
   expect print_picks(inputs, criteria, sizes) fails io.Error { reason: :changed, .. }
   expect Stdout.out.is_empty()
+}
+
+// Tries both commands. The plain version matches the whole sky, and then keeps the field's lines.
+fn expect_field_of_all_pairs(sources: [Source], criteria: Criteria, field: Cone, sizes: Sizes) {
+  io.make_folders(io.temp_folder())
+  io.save("a", catalog_with_magnitudes(sources, :a))
+  io.save("b", catalog_with_magnitudes(sources, :b))
+  inputs = [catalogs.open(:a, "a"), catalogs.open(:b, "b")]
+  before = Stdout.out.size
+  print_matches(inputs, Bands { radius: criteria.radius }, sizes, field)
+  print_picks(inputs, criteria, sizes, field)
+
+  stars = sources.map(source => source.star).sorted_by(star => Int(star.catalog))
+  expect Stdout.out[before..].utf8()
+    == plain_listing(stars, criteria.radius, field) + plain_picks(sources, criteria, field)
+}
+
+test "any field has the lines that all pairs give" (
+  sources: List<Source>,
+  criteria: Criteria,
+  field: Cone,
+  few: Few,
+) {
+  expect_field_of_all_pairs(sources, criteria, field, sizes_of(few))
+}
+
+test "so does one whose edge is at a star, by a pole, by zero or far away" (seed: Int, few: Few) {
+  var rng = random.new(seed)
+  criteria = any_criteria(edit rng)
+  sources = pairs_at_hard_places(edit rng, criteria)
+  star = (rng.choice(sources) else never).star
+  spread = rng.choice([0, criteria.radius, criteria.clear, degree, quarter_turn]) else never
+  (ra, dec) = scatter(edit rng, star.ra, star.dec, spread)
+  within = max(separation(star, Star { ..star, ra, dec }) - rng.below(2), 0)
+  expect_field_of_all_pairs(sources, criteria, Cone { ra, dec, radius: within }, sizes_of(few))
+}
+
+// The first star is on the field's edge. Its counterpart is outside, and the third is beyond that.
+test "a star outside the field counts to the microarcsecond, across zero or a pole" (seed: Int) {
+  var rng = random.new(seed)
+  arc = 1 + (rng.below(40 * arcsecond) >> rng.below(12))
+  criteria = Criteria { radius: arc, clear: arc * rng.between(1, 2) }
+  within = rng.below(degree) >> rng.below(40)
+  (start, way) = (-rng.below(within + 3 * arc), rng.below(3))
+  catalogs: [Catalog; 3] = [:a, :b, rng.choice(Catalog.all) else never]
+  for beyond in 0..=1 {
+    places = [0, within, within + arc, within + arc + criteria.clear + beyond].map(step => {
+      offset = start + step
+      match way {
+        0 => (offset.floor_mod(full_turn), 0)
+        1 => (degree, offset)
+        else => (if offset < 0 { half_turn } else { 0 }, quarter_turn - offset.abs())
+      }
+    })
+
+    field = Cone { ra: places[0].0, dec: places[0].1, radius: within }
+    sources = List.filled_by(3, id => Source {
+      star: Star { catalog: catalogs[id], id, ra: places[id + 1].0, dec: places[id + 1].1 },
+      magnitude: none,
+    })
+
+    expect plain_picks(sources, criteria, field).lines().size == 1 + beyond
+    expect_field_of_all_pairs(sources, criteria, field, sizes_of(1))
+  }
+}
+
+// The tile is walked as it is, or as a clump in memory or on the disk.
+test "a field's edge may run through a clump, even at a pole" (seed: Int) {
+  var rng = random.new(seed)
+  dec = rng.choice([0, quarter_turn - 4]) else never
+  sources = List.filled_by(40, id => Source {
+    star: Star {
+      catalog: Catalog.all[id % 2],
+      id,
+      ra: rng.choice([0, full_turn - 2]) else never,
+      dec: dec + 2 * rng.below(3),
+    },
+    magnitude: none,
+  })
+
+  field = Cone { ra: 0, dec, radius: rng.below(5) }
+  for sizes in [Sizes {}, Sizes { max_repeats: 0 }, Sizes { max_tile_stars: 24 }] {
+    expect_field_of_all_pairs(sources, Criteria { radius: 2, clear: 2 }, field, sizes)
+  }
 }

@@ -1,5 +1,7 @@
 // A batch of stars with their verdicts, in columns, on the way from the walk to the list.
+import ./cones { Cone }
 import ./records { Record }
+import ./sky { quarter_turn }
 
 pub type Status = unambiguous | crowded | ambiguous | unmatched
 
@@ -26,3 +28,18 @@ pub data Pairings {
   counterparts: Column = Column {},
   statuses: [u8; max_pairings] = [0; max_pairings],  // Each is a Status's position.
 } where 0 <= count <= max_pairings
+
+// Returns the pairings of just the stars that are in a field, wherever their counterparts are.
+pub fn Pairings.inside(self, field: Cone) -> Pairings {
+  var kept = Pairings {}
+  for i in 0..@count {
+    star = @stars.get(i)
+    if not field.has(Int(star.ra()), Int(star.height()) - quarter_turn) { continue }
+    kept.stars.set(kept.count, star)
+    kept.counterparts.set(kept.count, @counterparts.get(i))
+    kept.statuses[kept.count] = @statuses[i]
+    kept.count += 1
+  }
+
+  kept
+}

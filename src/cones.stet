@@ -1,0 +1,16 @@
+// A circle of sky around a target, such as the field that `--around` and `--within` give.
+import ./sky { Arc, Dec, Ra, Star, half_turn, separation_within }
+
+pub data Cone { ra: Ra, dec: Dec, radius: Arc }
+
+pub const whole_sky = Cone { ra: 0, dec: 0, radius: half_turn }
+
+pub inline fn Cone.is_whole_sky(self) -> Bool { @radius == half_turn }
+
+// Whether a star at this position is at most the radius from the target.
+pub inline fn Cone.has(self, ra: Ra, dec: Dec) -> Bool {
+  @is_whole_sky() or separation_within(star_at(@ra, @dec), star_at(ra, dec), @radius) is not none
+}
+
+// The distance test ignores a star's catalog and id.
+inline fn star_at(ra: Ra, dec: Dec) -> Star { Star { catalog: :a, id: 0, ra, dec } }
