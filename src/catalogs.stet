@@ -9,7 +9,7 @@ import io
 import ./magnitudes { Magnitude }
 import ./records { Record }
 import ./sizes { Sizes }
-import ./sky { Catalog, Star, degree, full_turn, half_turn, quarter_turn }
+import ./sky { Catalog, Dec, Ra, Star, degree, full_turn, half_turn, quarter_turn }
 import ./spills { Run, Spill, Spiller }
 import ./tiles { Layout }
 import ./usual_lines { Batch }
@@ -278,9 +278,14 @@ fn parse_star(line: [u8], catalog: Catalog) -> Star {
   if dec_text.has(',') { fail Problem.bad_field_count }
 
   id = id_text.trim().parse_digits(10) else fail Problem.bad_id
+  (ra, dec) = parse_position(ra_text, dec_text)
+  Star { catalog, id, ra, dec }
+}
+
+pub fn parse_position(ra_text: [u8], dec_text: [u8]) -> (Ra, Dec) {
   ra = parse_angle(ra_text.trim(), degree, 0, full_turn) else fail Problem.bad_ra
   dec = parse_angle(dec_text.trim(), degree, -quarter_turn, quarter_turn) else fail Problem.bad_dec
-  Star { catalog, id, ra: if ra == full_turn { 0 } else { ra }, dec }
+  (if ra == full_turn { 0 } else { ra }, dec)
 }
 
 // Reads a number of `unit`s, and rounds it to a microarcsecond.

@@ -1,17 +1,18 @@
-// starmatch match A B --radius ARCSEC
+// starmatch match A B --radius ARCSEC [--around RA,DEC --within ARCSEC]
 // starmatch pick A B --radius ARCSEC [--clear ARCSEC] [--contrast MAG] [--brightest MAG]
-//   [--faintest MAG]
+//   [--faintest MAG] [--around RA,DEC --within ARCSEC]
 // starmatch invent a|b --stars N [--seed N] [--mags]
 import cli
 import io
 import ./bands { Bands }
 import ./catalogs { BadLine, Input }
+import ./cones { Cone }
 import ./criteria { Criteria }
 import ./made_up
 import ./magnitudes { Contrast, Magnitude }
 import ./matching
 import ./sizes { Sizes }
-import ./sky { Arc, Catalog, arcsecond, half_turn }
+import ./sky { Arc, Catalog, Dec, Ra, arcsecond, degree, half_turn }
 
 // Cross-matches two star catalogs that may be too large for memory.
 type Command =
@@ -20,8 +21,12 @@ type Command =
   | invent(InventOptions)                          // print a made-up catalog
 
 data MatchOptions {
-  radius: Arcseconds,  // how far apart a star and its counterpart may be
+  radius: Arcseconds,   // how far apart a star and its counterpart may be
+  around: Target?,      // list only the field around this position, in degrees
+  within: Arcseconds?,  // how far that field reaches
 }
+  where around is none or within is not none, "--around needs --within",
+    within is none or around is not none, "--within needs --around"
 
 data PickOptions {
   radius: Arcseconds,           // how far apart a pair's stars may be
@@ -29,9 +34,13 @@ data PickOptions {
   contrast: ContrastOption?,    // allow neighbors that are at least this much fainter
   brightest: MagnitudeOption?,  // the least magnitude that A's star may have
   faintest: MagnitudeOption?,   // the greatest magnitude that it may have
+  around: Target?,              // list only the field around this position, in degrees
+  within: Arcseconds?,          // how far that field reaches
 }
   where to_arc(clear else radius) >= to_arc(radius), "--clear can't be less than --radius",
-    are_in_order(brightest, faintest), "--brightest can't exceed --faintest"
+    are_in_order(brightest, faintest), "--brightest can't exceed --faintest",
+    around is none or within is not none, "--around needs --within",
+    within is none or around is not none, "--within needs --around"
 
 data InventOptions {
   survey: Catalog,  // a or b, which are two surveys of the same sky
@@ -45,6 +54,27 @@ type Arcseconds = F64 where 0.0 <= it <= 648_000.0, "must be from 0 to 648000 ar
 fn to_arc(arcseconds: Arcseconds) -> Arc {
   (arcseconds * F64(arcsecond)).round().to_int(0, half_turn)
     else panic("the option's type limits it")
+}
+
+data Target { ra: Ra, dec: Dec }
+
+Target is Shown {
+  fn text(self) -> Text { "{F64(@ra) / F64(degree)},{F64(@dec) / F64(degree)}" }
+}
+
+Target is FromText {
+  misfit = "must be RA,DEC in degrees, from 0 to 360 and from -90 to 90"
+
+  fn read(text: Str) -> Target? {
+    (ra_text, dec_text) = text.cut(',')
+    (ra, dec) = catalogs.parse_position(ra_text, try dec_text) catch _ { return none }
+    Target { ra, dec }
+  }
+}
+
+fn field_of(around: Target?, within: Arcseconds?) -> Cone {
+  (some(target), some(arcseconds)) = (around, within) else return cones.whole_sky
+  Cone { ra: target.ra, dec: target.dec, radius: to_arc(arcseconds) }
 }
 
 data MagnitudeOption { thousandths: Magnitude }
@@ -80,15 +110,20 @@ fn are_in_order(brightest: MagnitudeOption?, faintest: MagnitudeOption?) -> Bool
 }
 
 Command is cli.Cli
-MatchOptions is cli.Cli { radius as "-r --radius ARCSEC" }
 InventOptions is cli.Cli { survey as "SURVEY", stars as "-n --stars" }
+
+MatchOptions is cli.Cli {
+  radius as "-r --radius ARCSEC", around as "--around RA,DEC", within as "--within ARCSEC"
+}
 
 PickOptions is cli.Cli {
   radius as "-r --radius ARCSEC",
   clear as "--clear ARCSEC",
   contrast as "--contrast MAG",
   brightest as "--brightest MAG",
-  faintest as "--faintest MAG"
+  faintest as "--faintest MAG",
+  around as "--around RA,DEC",
+  within as "--within ARCSEC"
 }
 
 data BadCatalog { name: Text, line: BadLine }
@@ -108,7 +143,8 @@ fn with_catalogs(
 
 fn match_catalogs(a: cli.File, b: cli.File, options: MatchOptions) {
   bands = Bands { radius: to_arc(options.radius) }
-  with_catalogs(a, b, false, inputs => matching.print_matches(inputs, bands, Sizes {}))
+  field = field_of(options.around, options.within)
+  with_catalogs(a, b, false, inputs => matching.print_matches(inputs, bands, Sizes {}, field))
 }
 
 fn pick_pairs(a: cli.File, b: cli.File, options: PickOptions) {
@@ -120,8 +156,9 @@ fn pick_pairs(a: cli.File, b: cli.File, options: PickOptions) {
     faintest: options.faintest?.thousandths,
   }
 
+  field = field_of(options.around, options.within)
   with_catalogs(a, b, criteria.uses_magnitudes(), inputs => {
-    matching.print_picks(inputs, criteria, Sizes {})
+    matching.print_picks(inputs, criteria, Sizes {}, field)
   })
 }
 

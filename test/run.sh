@@ -22,6 +22,17 @@ B,2,1,0.720000,unambiguous
 A,1,2,0.720000,unambiguous
 END
 
+printf 'id,ra,dec\n101,359.5,60\n102,0.5,60.0001\n103,1.9,60\n104,2.5,60\n105,180,60\n' > field.csv
+printf 'id,ra,dec\n1,359.5,60\n2,0.5,60\n3,1.9,60\n4,2.5,60\n5,180,60\n' |
+  expect_exit 0 "$PROGRAM" pick /dev/stdin field.csv --radius 1 --clear 30 \
+    --around 360,60 --within 3600 > out
+diff - out <<'END'
+a_id,b_id,ra,dec,a_mag,b_mag,separation_arcsec
+2,102,0.5000000000,60.0000000000,,,0.360000
+3,103,1.9000000000,60.0000000000,,,0.000000
+1,101,359.5000000000,60.0000000000,,,0.000000
+END
+
 expect_exit 1 "$PROGRAM" match a.csv b.csv --radius 1
 expect_exit 3 env TMPDIR=missing "$PROGRAM" match a.csv a.csv --radius 1
 if [ -e /dev/full ]; then
