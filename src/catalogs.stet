@@ -6,6 +6,7 @@
 // It may also have a column of magnitudes, in which an empty field means unknown.
 import cores
 import io
+import ./cones { Cone }
 import ./magnitudes { Magnitude }
 import ./records { Record }
 import ./sizes { Sizes }
@@ -54,15 +55,21 @@ fn Input.has_changed(self) -> Bool {
   now.size != @when_opened.size or now.modified != @when_opened.modified
 }
 
-// Spills every star of a catalog, or fails with the first line that isn't one.
-pub fn spill_stars(edit spill: Spill, input: Input, layout: Layout, sizes: Sizes) -> List<Run> {
+// Spills a catalog's stars that are in `wanted`, or fails with the first line that isn't a star.
+pub fn spill_stars(
+  edit spill: Spill,
+  input: Input,
+  layout: Layout,
+  sizes: Sizes,
+  wanted: Cone = cones.whole_sky,
+) -> List<Run> {
   parts = parts_of(input.size() else 0, sizes)
   files = spill.add_files(parts.size)
   outcomes = spill.run_jobs(files, parts.size, Outcome.is_bad, (job, edit spiller, file) => {
     spiller.start(layout)
     var batch = Batch.new()
     read_part(input, parts[job], sizes, (text, format) => {
-      outcome = spill_lines(text, format, layout, edit batch, edit spiller)
+      outcome = spill_lines(text, format, layout, wanted, edit batch, edit spiller)
       spiller.write_some(file)
       outcome
     })
@@ -169,25 +176,32 @@ fn spill_lines(
   text: [u8],
   format: Format,
   layout: Layout,
+  wanted: Cone,
   edit batch: Batch,
   edit spiller: Spiller,
 ) -> Outcome {
   var good_lines = 0, at: Size = 0
   while at < text.size {
     batch.read(text, at, format.catalog, format.has_magnitudes)
-    var line = spill_batch(batch, 0, layout, edit spiller)
+    var line = spill_batch(batch, 0, layout, wanted, edit spiller)
     while line < batch.count {
-      _ = spill_unusual(text[batch.starts[line]..], format, layout, edit spiller) catch problem {
+      _ = spill_unusual(
+        text[batch.starts[line]..],
+        format,
+        layout,
+        wanted,
+        edit spiller,
+      ) catch problem {
         return Outcome { good_lines: good_lines + line, problem }
       }
 
-      line = spill_batch(batch, line + 1, layout, edit spiller)
+      line = spill_batch(batch, line + 1, layout, wanted, edit spiller)
     }
 
     good_lines += batch.count
     at = batch.starts[batch.count]
     if batch.count < usual_lines.max_lines and at < text.size {
-      at += spill_unusual(text[at..], format, layout, edit spiller) catch problem {
+      at += spill_unusual(text[at..], format, layout, wanted, edit spiller) catch problem {
         return Outcome { good_lines, problem }
       }
 
@@ -205,27 +219,61 @@ spec fn is_spilled(added: [(Size, Record)], layout: Layout, star: Star, record: 
   }
 }
 
-spec fn is_line_spilled(added: [(Size, Record)], layout: Layout, batch: Batch, line: Int) -> Bool {
+spec fn is_line_spilled(
+  added: [(Size, Record)],
+  layout: Layout,
+  wanted: Cone,
+  batch: Batch,
+  line: Int,
+) -> Bool {
   0 <= line < batch.count and every star: Star {
-    if star.dec + quarter_turn == batch.heights[line] {
+    if star.dec + quarter_turn == batch.heights[line]
+        and (wanted.is_whole_sky()
+          or (star.ra == batch.record(line).ra() and wanted.has(star.ra, star.dec))) {
       is_spilled(added, layout, star, batch.record(line))
     }
   }
 }
 
-// Spills a batch's stars from line `first` on, and returns the line that it stopped at.
-simd fn spill_batch(batch: Batch, first: Size, layout: Layout, edit spiller: Spiller) -> Size {
+// Spills a batch's wanted stars from line `first` on, and returns the line that it stopped at.
+simd fn spill_batch(
+  batch: Batch,
+  first: Size,
+  layout: Layout,
+  wanted: Cone,
+  edit spiller: Spiller,
+) -> Size {
   claim if layout.is_whole_sky() {
-    every line in first..result { is_line_spilled(spiller.added, layout, batch, line) }
+    every line in first..result { is_line_spilled(spiller.added, layout, wanted, batch, line) }
+  }
+
+  // The whole sky gets a loop of its own, which has no test in it.
+  if wanted.is_whole_sky() {
+    spill_wanted(batch, first, layout, cones.whole_sky, edit spiller)
+  } else {
+    spill_wanted(batch, first, layout, wanted, edit spiller)
+  }
+}
+
+inline fn spill_wanted(
+  batch: Batch,
+  first: Size,
+  layout: Layout,
+  wanted: Cone,
+  edit spiller: Spiller,
+) -> Size {
+  claim if layout.is_whole_sky() {
+    every line in first..result { is_line_spilled(spiller.added, layout, wanted, batch, line) }
   }
 
   for line in first..batch.count {
     invariant if layout.is_whole_sky() {
-      every done in first..line { is_line_spilled(spiller.added, layout, batch, done) }
+      every done in first..line { is_line_spilled(spiller.added, layout, wanted, batch, done) }
     }
 
     height = batch.heights[line]
     if height > half_turn { return line }
+    if not wanted.has(Int(batch.record(line).ra()), Int(height) - quarter_turn) { continue }
     layout.route_by_height(height, pile => {
       spiller.add(pile, batch.record(line), batch.magnitudes[line])
     })
@@ -242,11 +290,19 @@ simd fn spill_batch(batch: Batch, first: Size, layout: Layout, edit spiller: Spi
   batch.count
 }
 
-// Spills the star on the first line, unless that's blank, and returns its size with its ending.
-fn spill_unusual(text: [u8], format: Format, layout: Layout, edit spiller: Spiller) -> Size {
+// Spills the star on the first line, if it has one that's wanted. Returns its size with its ending.
+fn spill_unusual(
+  text: [u8],
+  format: Format,
+  layout: Layout,
+  wanted: Cone,
+  edit spiller: Spiller,
+) -> Size {
   claim if succeeds and layout.is_whole_sky() {
     every parse_line(_, _, _) returned parsed {
-      is_spilled(spiller.added, layout, parsed.0, Record.of(parsed.0))
+      if wanted.has(parsed.0.ra, parsed.0.dec) {
+        is_spilled(spiller.added, layout, parsed.0, Record.of(parsed.0))
+      }
     }
   }
 
@@ -254,9 +310,11 @@ fn spill_unusual(text: [u8], format: Format, layout: Layout, edit spiller: Spill
   if line.size > max_line_bytes { fail Problem.too_long }
   if not line.trim().is_empty() {
     (star, magnitude) = parse_line(line, format.catalog, format.has_magnitudes)
-    record = Record.of(star)
-    proof if layout.is_whole_sky() { tiles.first_routes_are_enough(layout, star) }
-    layout.route(star.ra, star.dec, pile => spiller.add(pile, record, magnitudes.encode(magnitude)))
+    if wanted.has(star.ra, star.dec) {
+      (record, code) = (Record.of(star), magnitudes.encode(magnitude))
+      proof if layout.is_whole_sky() { tiles.first_routes_are_enough(layout, star) }
+      layout.route(star.ra, star.dec, pile => spiller.add(pile, record, code))
+    }
   }
 
   line.size + 1

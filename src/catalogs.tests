@@ -111,6 +111,18 @@ test "a star is spilled to each tile in its reach, however its line is written" 
   for pile in spills.gather(layout.tiles, runs) { expect_all_in_reach(spill, pile, bands, stars) }
 }
 
+test "just the wanted stars are spilled, however their lines are written" (form: Few) {
+  bands = Bands { radius: arcsecond }
+  stars = around_edge(bands, bands.count() / 2)
+  io.make_folders(io.temp_folder())
+  io.save("catalog", "id,ra,dec\n" + stars.map(found => line_for(found, form)).join(""))
+  var spill = Spill.new(Sizes {})
+  wanted = Cone { ra: 0, dec: 0, radius: arcsecond }
+  runs = spill_stars(edit spill, open(:a, "catalog"), one_tile(bands), Sizes {}, wanted)
+  expect stars_in(spill, spills.gather(one_tile(bands).tiles, runs)[0])
+    == stars.filter(found => found.dec.abs() <= arcsecond)
+}
+
 test "the first bad line is the one that's reported" {
   text = "id,ra,dec\n1,1,0\n\n2,2,0\n3,3,99\n4,4,0\nx,5,0\n"
   size = each(1..45)

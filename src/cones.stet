@@ -1,4 +1,5 @@
 // A circle of sky around a target, such as the field that `--around` and `--within` give.
+import ./bands { Bands }
 import ./sky { Arc, Dec, Ra, Star, half_turn, separation_within }
 
 pub data Cone { ra: Ra, dec: Dec, radius: Arc }
@@ -10,6 +11,11 @@ pub inline fn Cone.is_whole_sky(self) -> Bool { @radius == half_turn }
 // Whether a star at this position is at most the radius from the target.
 pub inline fn Cone.has(self, ra: Ra, dec: Dec) -> Bool {
   @is_whole_sky() or separation_within(star_at(@ra, @dec), star_at(ra, dec), @radius) is not none
+}
+
+// Returns a cone that also has every star that can affect the line of one in this cone.
+pub fn Cone.with_margin(self, bands: Bands) -> Cone {
+  Cone { ..self, radius: min(@radius + bands.reach(), half_turn) }
 }
 
 // The distance test ignores a star's catalog and id.

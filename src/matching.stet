@@ -13,7 +13,7 @@ import ./tiles { count_owners }
 
 // Nothing is printed until both catalogs have been read to the end.
 pub fn print_matches(inputs: [Input], bands: Bands, sizes: Sizes, field: Cone = cones.whole_sky) {
-  (spill, piles) = spill_both(inputs, bands, sizes, keeps_magnitudes: false)
+  (spill, piles) = spill_both(inputs, bands, sizes, field, keeps_magnitudes: false)
   listing.print(spill, piles, bands, sizes, field)
   spill.close()
 }
@@ -24,15 +24,17 @@ pub fn print_picks(
   sizes: Sizes,
   field: Cone = cones.whole_sky,
 ) {
-  (spill, piles) = spill_both(inputs, criteria.bands(), sizes, keeps_magnitudes: true)
+  (spill, piles) = spill_both(inputs, criteria.bands(), sizes, field, keeps_magnitudes: true)
   listing.print_picks(spill, piles, criteria, sizes, field)
   spill.close()
 }
 
+// The tiles are planned for the whole sky, and those that are far from the field stay empty.
 fn spill_both(
   inputs: [Input],
   bands: Bands,
   sizes: Sizes,
+  field: Cone,
   keeps_magnitudes: Bool,
 ) -> (Spill, List<Pile>) {
   claim if succeeds {
@@ -50,7 +52,7 @@ fn spill_both(
 
   var spill = Spill.new(sizes, keeps_magnitudes), runs = List<Run>()
   for input in inputs {
-    runs.append(catalogs.spill_stars(edit spill, input, layout, sizes))
+    runs.append(catalogs.spill_stars(edit spill, input, layout, sizes, field.with_margin(bands)))
   }
 
   piles = splitting.split_large(edit spill, spills.gather(layout.tiles, runs), bands, sizes)
