@@ -60,6 +60,24 @@ pub fn width_is_enough(bands: Bands, star: Star, counterpart: Star, rival: Star)
     and (ra_gap(star, rival) < width or separation(counterpart, rival) > bands.radius)
 }
 
+// It's assumed apart from those, since only a field's margin needs it.
+pub spec fn has_no_shortcuts() -> Bool {
+  opaque
+
+  every from: Star {
+    every via: Star {
+      every to: Star {
+        is_no_shortcut(from, via, to) returns _ and is_no_shortcut(from, via, to)
+      }
+    }
+  }
+}
+
+// Going by way of a third star is no shorter, but for a microarcsecond of rounding.
+pub fn is_no_shortcut(from: Star, via: Star, to: Star) -> Bool {
+  separation(from, to) <= separation(from, via) + separation(via, to) + 1
+}
+
 // Whether `other` is in the patch of sky that's searched around a star.
 pub spec fn is_in_reach(bands: Bands, star: Star, other: Star, half_width: Int) -> Bool {
   (other.dec - star.dec).abs() <= bands.reach()

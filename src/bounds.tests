@@ -157,6 +157,19 @@ test "a band's half width is enough for two steps of the radius" (seed: Int) {
   })
 }
 
+test "no star that's on the way to another is a shortcut" (seed: Int) {
+  each_hard_star(seed, (edit rng, bands, star) => {
+    far_away = rng.choice([0, 1, degree, quarter_turn, half_turn - bands.radius]) else never
+    distance = max(far_away - (rng.below(degree) >> rng.below(34)), 0)
+    for bearing in hard_bearings(edit rng, star, distance) {
+      (via, to) =
+        (step_from(star, distance, bearing), step_from(star, distance + bands.radius, bearing))
+      expect is_no_shortcut(star, via, to) and is_no_shortcut(to, via, star)
+    }
+  })
+}
+
 test "the bounds hold for any stars" (radius: Arc, star: Star, second: Star, third: Star) {
   expect try_bounds(Bands { radius }, star, second, third)
+  expect is_no_shortcut(star, second, third)
 }

@@ -1,6 +1,6 @@
 // A circle of sky around a target, such as the field that `--around` and `--within` give.
 import ./bands { Bands }
-import ./sky { Arc, Dec, Ra, Star, half_turn, separation_within }
+import ./sky { Arc, Dec, Ra, Star, half_turn, separation, separation_within }
 
 pub data Cone { ra: Ra, dec: Dec, radius: Arc }
 
@@ -10,13 +10,21 @@ pub inline fn Cone.is_whole_sky(self) -> Bool { @radius == half_turn }
 
 // Whether a star at this position is at most the radius from the target.
 pub inline fn Cone.has(self, ra: Ra, dec: Dec) -> Bool {
-  @is_whole_sky() or separation_within(star_at(@ra, @dec), star_at(ra, dec), @radius) is not none
+  claim every star: Star {
+    if star.ra == ra and star.dec == dec and separation(@target(), star) returns arc {
+      result == (arc <= @radius)
+    }
+  }
+
+  @is_whole_sky() or separation_within(@target(), star_at(ra, dec), @radius) is not none
 }
 
 // Returns a cone that also has every star that can affect the line of one in this cone.
 pub fn Cone.with_margin(self, bands: Bands) -> Cone {
   Cone { ..self, radius: min(@radius + bands.reach(), half_turn) }
 }
+
+pub inline fn Cone.target(self) -> Star { star_at(@ra, @dec) }
 
 // The distance test ignores a star's catalog and id.
 inline fn star_at(ra: Ra, dec: Dec) -> Star { Star { catalog: :a, id: 0, ra, dec } }

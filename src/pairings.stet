@@ -29,10 +29,32 @@ pub data Pairings {
   statuses: [u8; max_pairings] = [0; max_pairings],  // Each is a Status's position.
 } where 0 <= count <= max_pairings
 
+// The first `end` stars, each with its counterpart and status.
+spec fn Pairings.up_to(self, end: Int) -> [(Record, Record, u8)] {
+  claim if 0 <= end <= max_pairings {
+    result.size == end and every i in 0..end {
+      result[i] == (@stars.get(i), @counterparts.get(i), @statuses[i])
+    }
+  }
+
+  if not (0 < end <= max_pairings) { return [] }
+  @up_to(end - 1) + [(@stars.get(end - 1), @counterparts.get(end - 1), @statuses[end - 1])]
+}
+
+spec fn is_in(field: Cone, star: Record) -> Bool {
+  (ra, dec) = (Int(star.ra()), Int(star.height()) - quarter_turn)
+  ra < sky.full_turn and dec <= quarter_turn and field.has(ra, dec)
+}
+
 // Returns the pairings of just the stars that are in a field, wherever their counterparts are.
 pub fn Pairings.inside(self, field: Cone) -> Pairings {
+  claim result.up_to(result.count) == @up_to(@count).filter(((star, _, _)) => is_in(field, star))
+
   var kept = Pairings {}
   for i in 0..@count {
+    invariant kept.count <= i
+    invariant kept.up_to(kept.count) == @up_to(i).filter(((star, _, _)) => is_in(field, star))
+
     star = @stars.get(i)
     if not field.has(Int(star.ra()), Int(star.height()) - quarter_turn) { continue }
     kept.stars.set(kept.count, star)
