@@ -35,9 +35,6 @@ pub proof fn two_steps_are_kept(
         or is_kept(field, bands, rival))
   }
 
-  unfold is_kept(field, bands, star)
-  unfold is_kept(field, bands, counterpart)
-  unfold is_kept(field, bands, rival)
   prove is_no_shortcut(field.target(), star, counterpart)
   prove is_no_shortcut(field.target(), counterpart, rival)
 }
@@ -111,7 +108,6 @@ proof fn same_spoilers_give_same_pick(
   claim is_pick(criteria, kept, a, b) == is_pick(criteria, rows, a, b)
 
   unfold is_pick(criteria, kept, a, b)
-  unfold is_pick(criteria, rows, a, b)
 }
 
 // `few` has some of the stars of `whole`, each once. The one at rank n is at `ranks[n]` there.
@@ -215,7 +211,6 @@ proof fn nearest_carries_over(few: Scene, whole: Scene, ranks: [Int], star: Star
     is_found(few, whole, ranks, star, rules.opposite(star), other)
   }
 
-  prove is_nearest(whole, star, rank)
   same_are_around(few, whole, ranks, star, star.catalog)
   same_are_around(few, whole, ranks, star, counterpart.catalog)
   same_are_around(few, whole, ranks, counterpart, star.catalog)
@@ -251,14 +246,9 @@ proof fn same_are_around(few: Scene, whole: Scene, ranks: [Int], center: Star, c
       is_around(few, center, catalog, ranks.find(rank) else 0)
         and ranks[ranks.find(rank) else 0] == rank
     }
-  } by {
-    is_found(few, whole, ranks, center, catalog, rank)
   }
 
   prove every n in 0..few.size() {
     is_around(few, center, catalog, n) == is_around(whole, center, catalog, ranks[n])
   }
-
-  unfold has_two(few, center, catalog)
-  unfold has_two(whole, center, catalog)
 }
