@@ -67,6 +67,33 @@ codes are those of `match`.
 
 The last three need a `mag` column in A.
 
+## Listing just the field around a target
+This picks the reference stars within a degree of right ascension 83.8, declination -5.4. On the
+catalogs above, that's 50 of the sky's 758,633:
+
+    tmp/starmatch pick tmp/a.csv tmp/b.csv --radius 1 --clear 30 --around 83.8,-5.4 --within 3600
+
+    a_id,b_id,ra,dec,a_mag,b_mag,separation_arcsec
+    564011,564011,83.9284502400,-6.3711446600,18.616,18.594,0.385946
+    306400,306400,84.0667580800,-6.3330936800,17.618,17.612,0.116724
+
+| Option | Values | Meaning |
+|-|-|-|
+| `--around` | RA,DEC in degrees, as in a catalog | The target. |
+| `--within` | 0 to 648000, even if that's less than the radius | A star is in the field if it's at most this many arcseconds from the target. |
+
+Both `match` and `pick` take them, and each option needs the other. `match` lists the stars in the
+field, and `pick` the pairs whose A star is in it. An empty field gives just the header.
+
+The lines and their order are those of the whole sky. So **a counterpart or a neighbor that's just
+outside the field still counts**, and `match` may name a counterpart that has no line of its own.
+Every line of both catalogs is still checked, and a bad one anywhere stops the run.
+
+On two whole-sky catalogs of 10 million, that command takes 41 KB of temporary files in place of
+488 MB, and a seventh of the time. `match` takes a third of its time. Each star at the field's
+declinations is measured to the target, so a field that reaches beyond about 20 degrees can take longer
+than the whole sky, and up to four times as long.
+
 ## How it works
 Both catalogs are spilled to disk in tiles, each of which is a run of declination bands, or part of
 one very full band (src/tiles.stet, src/spills.stet). A tile also gets a copy of the stars within
@@ -77,6 +104,9 @@ neighbors (src/walk.stet). The window widens toward the poles, and wraps around 
 `pick` cuts the same tiles as a match at a radius of `--clear`, and spills the magnitudes too. It keeps
 at most two rows of a catalog at each position, including the brightest (src/repeats.stet). It then
 searches outward from each A star, until one star rules it out (src/picking.stet).
+
+With a field, only the stars in it or within twice the radius of it are spilled, or twice `--clear` for
+`pick` (src/cones.stet). Those are matched as usual, and the lines from outside the field are dropped.
 
 Three jobs have a quick version that uses vector instructions. Each one leaves what it can't be sure
 of to the plain version, so that the answers are the same.
@@ -145,6 +175,14 @@ Of the picks from a tile, against all the rows that were read from it, however m
 - By the rules above, a match of those rows calls a pick's A star unambiguous, and pairs it with the
   same B star.
 
+Of a field (src/cones.stet, src/field_rules.stet, and `Pairings.inside` in src/pairings.stet):
+- A position is in it exactly when the distance test puts it at most `--within` from the target.
+- Skipping the stars beyond its margin changes nothing for a star in it. A line that's right for the
+  stars that are kept is right for them all, and the star is picked with the same partner or with none.
+- Neither reader skips a star that it read in the field or its margin (`spill_batch` and
+  `spill_unusual` in src/catalogs.stet).
+- Of each batch of `match`'s lines, exactly those of the field's stars are kept, unchanged and in order.
+
 Of the tiles (src/tiles.stet, and `print` in src/listing.stet):
 - Exactly one tile owns each star, however often tiles are split. That a split's pieces replace the
   tile that they were cut from is checked at run time.
@@ -171,6 +209,7 @@ affect another, assume these bounds, which src/bounds.stet states:
 - Of two stars inside the radius, one that measures clearly more is further away.
 - A counterpart, and any star around it, are within the band's half width in right ascension.
 - Rounding to ticks keeps angles in order, and a star is no distance from itself.
+- For a field's margin, going by way of a third star is no shorter, but for a microarcsecond.
 
 **The bounds are only tested.** src/bounds.tests tries them on their own, at radii from 0 to 180
 degrees: just at the radius, on the edges of bands, beside the poles and zero, and at the corners of
@@ -193,6 +232,11 @@ Indexes and overflows are checked at run time.
   for byte on generated skies, with repeats, and with neighbors a microarcsecond to each side of
   `--clear` across bands, split tiles, zero and the poles. test/picks.py compares 284,000 stars with an
   independent picker, and test/pick_sizes.py checks time and memory at 10 million rows a catalog.
+- That a field's whole list is the field's share of the list from checking every pair. That takes in the
+  options, giving each stage the right field or margin, and dropping the picks from outside. It's tested
+  byte for byte at the poles, across zero, in clumps, and with stars a microarcsecond to each side of
+  the edge. test/fields.py compares the built program's fields with its whole sky, from files and
+  pipes, and checks the temporary space and the processor time at 10 million rows a catalog.
 - That a magnitude is read and rounded exactly.
 - `match`'s list for a clump that isn't held in memory, which has over 262,144 rows at no more than
   131,072 positions. Its stand-ins are proved to have the lowest ids of the rows that were read, and
