@@ -150,64 +150,62 @@ radius is large, or if a tile is too full and has to be spilled again. They go i
 /tmp, so make sure that's a real disk.
 
 ## What's proved, and what's tested
+The proofs are about one stage at a time, and mostly about one tile. A tile's rows are its own stars,
+and copies of those just over its edge. **No proof covers a whole run.** Reading the options and the
+catalogs, the trip to the disk and back, joining the stages and printing the list are only tested.
+
 ### Proved
-Of every star that a tile's walk lists, whether the screening or the exact search decided it
-(`Lister.hand_over` and `Walker.walk` in src/walk.stet, in the words of src/rules.stet):
-- It's matched exactly when the tile has a star of the other catalog inside the radius.
-- The counterpart that's listed is the nearest by the distance test, and a tie goes to the lower id.
-- The status is the one in the table above. So a star with two counterparts is never unambiguous,
+`match`, against all the rows of a tile (src/walk.stet and src/clump_walk.stet, in the words of
+src/rules.stet):
+- Each of the tile's own stars is listed once, and no other is.
+- A star is matched exactly when there's a star of the other catalog inside the radius.
+- Its counterpart is the nearest by the distance test, and a tie goes to the lower id.
+- Its status is the one in the table above. So a star with two counterparts is never unambiguous,
   and nor is a star whose counterpart has two.
-- The walk lists each of the tile's own stars once, and no others.
 
-Those are claimed against all the rows of a tile that's held in memory, so they cover the walk's
-strips and windows too. A tile of up to 262,144 rows is always held.
+Those hold for any tile that's held in memory, as one of up to 262,144 rows always is, however many
+rows share a position. Where many do, they share one answer, and it's checked at run time that each
+position has one.
 
-They hold however many rows share a position. If the average row shares its own with more than about
-60 others, the tile is a clump, and at most two stand-ins are walked for each position. Every row's
-line is then still proved against all the tile's rows, ties and poles included (`Walker.walk_clump`
-in src/clump_walk.stet). That each row's position was given a verdict is checked at run time.
+`pick`, against all the rows of a tile, however many share a position (src/picking.stet, in the words
+of src/pick_rules.stet):
+- The picks are exactly those from checking every row, for the A stars that are the tile's own. Each
+  is there once, by band and then eastward.
+- So none has a confusing neighbor among those rows, or an A magnitude that's out of range.
+- A match of those rows calls a pick's A star unambiguous, and pairs it with the same B star.
 
-Of the picks from a tile, against all the rows that were read from it, however many share a position
-(`Picker.pick` in src/picking.stet, in the words of src/pick_rules.stet):
-- They're exactly the pairs that checking every row would pick, of those whose A star is the tile's
-  own. Each is there once, by band and then eastward.
-- So none has a confusing neighbor among those rows, or a magnitude that's out of range.
-- By the rules above, a match of those rows calls a pick's A star unambiguous, and pairs it with the
-  same B star.
+A field, whose margin is twice the radius, or twice `--clear` for `pick` (src/cones.stet,
+src/field_rules.stet, src/pairings.stet):
+- A position is in the field exactly when the distance test puts it at most `--within` from the target.
+- Leaving out the stars beyond the margin changes no line or pick of a star in the field.
+- `match`'s filter keeps exactly the lines of the field's stars, unchanged and in order. The filter
+  for `pick` is only tested.
 
-Of a field (src/cones.stet, src/field_rules.stet, and `Pairings.inside` in src/pairings.stet):
-- A position is in it exactly when the distance test puts it at most `--within` from the target.
-- Skipping the stars beyond its margin changes nothing for a star in it. A line that's right for the
-  stars that are kept is right for them all, and the star is picked with the same partner or with none.
-- Neither reader skips a star that it read in the field or its margin (`spill_batch` and
-  `spill_unusual` in src/catalogs.stet).
-- Of each batch of `match`'s lines, exactly those of the field's stars are kept, unchanged and in order.
-
-Of the tiles (src/tiles.stet, and `print` in src/listing.stet):
+Dividing the sky (src/tiles.stet, src/bands.stet, src/catalogs.stet, src/splitting.stet):
 - Exactly one tile owns each star, however often tiles are split. That a split's pieces replace the
-  tile that they were cut from is checked at run time.
-- However a tile is cut, a star is routed to each piece whose own stars it can affect, and to none
-  twice. That holds across zero, and for the quick routing too.
-- When the first spill adds a star, it adds it to every tile whose own stars it can affect, going by
-  the position that either reader gave (`spill_batch` and `spill_unusual` in src/catalogs.stet).
-  That no line is skipped or added twice, and that a split asks for each star's route with the right
-  position, is only tested.
+  right tile is checked at run time.
+- However the sky is cut, the tiles that are chosen for a position include each one whose own stars
+  it can affect, and none twice. That holds across zero too.
+- A star that's been read and passed on to be spilled is sent to all of those tiles, unless it's beyond
+  the field's margin. That every line is passed on exactly once, and that a split sends each star on
+  by its true position, is only tested.
+- The quick way to find a star's band is exact. All that can affect the star's line is in that band,
+  or the next one up or down.
 
-Of the order and the records (src/sorting.stet, src/bands.stet, src/records.stet):
-- A tile's stars are sorted by band, then eastward, then in the order that they came in. None is lost.
-- The quick band finder gives the band that a division does. All that can affect a star's line is in
-  its own band or the next one up or down.
-- A star's record reads back as the same star, with all the digits of its id. A magnitude's two
-  bytes decode to the same magnitude.
+Sorting and storing (src/sorting.stet, src/records.stet, src/magnitudes.stet):
+- `match` sorts a tile that's in memory by band, then eastward, then in the order that its rows came
+  from the disk. None is lost.
+- A star that the plain reader packs into 20 bytes unpacks as the same star, with every digit of its
+  id. The quick reader takes most ordinary lines and does its own packing, which is only tested.
+- A magnitude's two bytes unpack as the same magnitude.
 
 ### What those proofs assume
-The prover can't follow a sine. So the claims about a walk, about picks, and about which stars can
-affect another, assume these bounds, which src/bounds.stet states:
-- A star inside the radius is in the screening's window, and its rough measure is at most the outer
-  limit. One outside the radius measures at least the inner limit. The limits allow 3 ticks, or 0.9
-  milliarcseconds, for rounding two positions, and 1 part in 100,000 for F32 arithmetic.
-- Of two stars inside the radius, one that measures clearly more is further away.
-- A counterpart, and any star around it, are within the band's half width in right ascension.
+The prover can't follow a sine. So the claims about matches, picks, margins and which stars can
+affect another assume these bounds, which src/bounds.stet states:
+- The quick search measures roughly, in ticks of 0.3 milliarcseconds. It's never wrong when it calls
+  a star clearly inside the radius, clearly outside it, or clearly further than another. It allows
+  3 ticks for rounding two positions, and 1 part in 100,000 for F32 arithmetic.
+- A star's window is wide enough to hold its counterparts, and the stars around them.
 - Rounding to ticks keeps angles in order, and a star is no distance from itself.
 - For a field's margin, going by way of a third star is no shorter, but for a microarcsecond.
 
@@ -215,9 +213,9 @@ affect another, assume these bounds, which src/bounds.stet states:
 degrees: just at the radius, on the edges of bands, beside the poles and zero, and at the corners of
 ticks. src/measures.tests shows that F32 arithmetic loses under a tenth of what's allowed for it.
 
-A walk's proof also assumes that each record from the disk holds a valid star. Apart from the one
-that a record reads back, no proof rules out a panic, so the claims are about the runs that finish.
-Indexes and overflows are checked at run time.
+The proofs for `match` also assume that each record from the disk holds a valid star. Only the proof
+of packing a star rules out a panic, so the others are about the runs that finish. Indexes and
+overflows are checked at run time.
 
 ### Only tested
 - That the spill writes each star to the piles that it's routed to, and reads them back, and that
@@ -238,12 +236,13 @@ Indexes and overflows are checked at run time.
   the edge. test/fields.py compares the built program's fields with its whole sky, from files and
   pipes, and checks the temporary space and the processor time at 10 million rows a catalog.
 - That a magnitude is read and rounded exactly.
-- `match`'s list for a clump that isn't held in memory, which has over 262,144 rows at no more than
-  131,072 positions. Its stand-ins are proved to have the lowest ids of the rows that were read, and
-  their verdicts to be right against the stand-ins. Reading its rows, and listing them from the disk,
-  is only tested.
-- That repeats are quick, which test/repeats.py checks of the built program.
-- That a line is read, and a separation is rounded and printed, just as the plain versions do it.
+- `match`'s list for a clump that isn't held in memory, which is a tile of over 262,144 rows at no more
+  than 131,072 positions. Up to two rows stand in for each position. They're proved to have its lowest
+  id, and to be matched rightly among themselves. Reading all the rows, and listing them from the
+  disk, is only tested.
+- That repeats are quick, which test/repeats.py checks on up to 620,000 rows at a radius of 1.
+- That ids and angles are read rightly, that ids and separations are printed rightly, and that the
+  quick versions of those jobs agree with the plain ones.
 - The trigonometry of the distance test, which agrees with vector algebra to its rounding, and is
   the same from either end.
 - That a bad line, a catalog that changes or a failing disk gives a reason, and never a list that
