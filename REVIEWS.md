@@ -1,5 +1,56 @@
 # Reviews
 
+## 2027-01-08, second review, of commit df13add
+I looked where the review below didn't, and found no wrong line, lost star or panic. I found one more
+bug of speed. The code is the same as it was for that review, so its two bugs are still open. The times
+are for `stet build`, on four cores with AVX-512.
+
+### Bug
+**At a very wide radius, `match` takes 18 minutes on two small, sparse catalogs.**
+
+    tmp/main invent a --stars 110000 > a.csv
+    tmp/main invent b --stars 110000 --seed 2 > b.csv
+    tmp/main match a.csv b.csv --radius 648000 > list.csv
+
+That radius is allowed, and is how a user asks for each star's nearest counterpart however far it is.
+It should take seconds. Each catalog has 99,000 stars, or under three a square degree. `--radius 10800`
+gives the very same lines in 0.1 s, and a plain loop in C over every pair takes 49 s on one core.
+
+It took **1,105 s** on one core, and exited 0 with the right list. With `--stars 55000` it takes 275 s
+at that radius, 43 s at 30 degrees and 1 s at 10 degrees.
+
+README.md does say that a star's cost grows with its window, so the owner may choose to accept this.
+I count it because what the owner accepted was dense patches, and this sky has none, and because it's
+22 times as slow as having no window at all.
+
+### Known gaps that could hurt, for the owner to decide
+- **A placeholder position can take 20 times the usual temporary space.** README.md says 20 bytes
+  a star, and "several times that" if a tile is too full. 10 million rows at 0,0, a file of 119 MB, take
+  2.6 GB at radius 1 and 4.0 GB at radius 30, and `pick --radius 1 --clear 30` takes 4.4 GB. A disk
+  that was chosen by README.md could fill up.
+- **Rounded positions slow a dense patch, even with no repeated row.** The square degree in bug 1 below,
+  with 3 million different positions a catalog, takes 22 s at radius 30 if they have four decimal
+  places, and 8 s if they have eight. It's worth trying when that bug is fixed.
+- **`pick` can hold a whole dense field at a `--clear` of arcminutes.** README.md says that it takes a
+  radius of degrees, or a pole. That square degree takes 57 MB at `--clear 30`, 459 MB at 300, and
+  1.6 GB at 3600, which is over six times the size of the catalogs' files.
+
+### What I tried
+- 82 skies of up to 2.5 million rows, with clumps, full bands, poles and zero, at radii from 0 to a few
+  degrees, through both commands. Each gave the same lines once it was shuffled and turned or mirrored,
+  which moves the cuts, and 300 stars of each agreed with my own check of every pair. So did a sample
+  from one tile of 8.9 million rows, which is too many for the usual sort keys. One more sky, of
+  278,000 rows at 115 degrees, ran out of time.
+- Two catalogs of 225 million, as files of 7.8 GB and as pipes. By checksums, each star was listed once
+  and each one-to-one match was mutual. Memory stayed under 130 MB.
+- From 1 to 256 cores, without AVX-512 (under valgrind), and a large file with a byte-order mark and
+  CR LF. The lists were the same, byte for byte.
+- Eight signals at random moments, a closed or non-blocking output, a socket, and a reader that leaves
+  early. Exit code 0 always came with a list of the full size.
+- Odd file names and values of `$TMPDIR`, negative and repeated options, and `invent` at its limits.
+- Rule 11, against a build of 7b06154, from before fields. The answers are the same, and the time and
+  the memory are within their noise.
+
 ## 2027-01-08, of commit c374e3e
 I found no wrong line, lost star or panic. I found two bugs, in which repeated rows make `match` slow.
 The times are for `stet build`, on four cores with AVX-512, with the list written to a file.
