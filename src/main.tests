@@ -129,6 +129,30 @@ test "bad input gives a reason, and no list" with scenarios {
   })
 }
 
+fn cut_short(name: Str, line: Int) -> CommandResult {
+  reason = "the catalog may have been cut short, since a whole one needs a line feed at its end"
+  refusal(1, "{name}: line {line}: {reason}")
+}
+
+test "a catalog that's cut inside a line gives no list, even far from the field" with scenarios {
+  with_tool(() => {
+    expect pick_from("id,ra,dec\n1,10,20\n", "id,ra,dec\n7,10,20\n8,10,2", "--radius 1")
+      == cut_short("b.csv", 3)
+
+    write_file("b.csv", "id,ra,dec")
+    expect run_command("match a.csv b.csv --radius 1") == cut_short("b.csv", 1)
+
+    write_file("a.csv", "id,ra,dec\r\n1,10,20\r\n\r\n")
+    write_file("b.csv", "id,ra,dec\r\n7,10,20\r")
+    expect run_command("match a.csv b.csv --radius 1") == cut_short("b.csv", 2)
+
+    write_file("a.csv", "id,ra,dec,mag\n1,10,20,8\n2,200,-40,")
+    write_file("b.csv", "id,ra,dec\n7,10,20\n")
+    expect run_command("match a.csv b.csv --radius 1 --around 10,20 --within 60")
+      == cut_short("a.csv", 3)
+  })
+}
+
 test "a full disk gives a reason, and no list" with scenarios {
   with_tool(() => {
     set_disk_fault(:full)
