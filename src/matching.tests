@@ -104,6 +104,36 @@ test "there's no list if either catalog changes just its size, or just its time,
   expect Stdout.out.is_empty()
 }
 
+test "wherever inside a line either catalog is cut, that line is refused" (seed: Int, few: Few) {
+  var rng = random.new(seed)
+  (column, magnitude) = rng.choice([("", ""), (",mag", ",12.25"), (",mag", ",")]) else never
+  forms: List<Text> = ["", "  ", "8, 10, 2e1{magnitude}", "7,120.500000,-20.250000{magnitude}"]
+  ending = rng.choice(["\n", "\r\n"]) else never
+  var whole = "{rng.choice(["", "\u{feff}"]) else never}id,ra,dec{column}{ending}"
+  for _ in 0..rng.below(300) >> rng.below(9) { whole.add("{rng.choice(forms) else never}{ending}") }
+
+  var cut = whole.bytes[..rng.between(1, whole.size)]
+  while cut.ends_with("\n") { cut = cut[..cut.size - 1] }
+  catalog = rng.choice(Catalog.all) else never
+  io.make_folders(io.temp_folder())
+  io.save("a", if catalog is :a { cut } else { whole.bytes })
+  io.save("b", if catalog is :b { cut } else { whole.bytes })
+
+  inputs = [catalogs.open(:a, "a"), catalogs.open(:b, "b")]
+  field = rng.choice([cones.whole_sky, Cone { ra: 0, dec: 0, radius }]) else never
+  (if rng.chance(0.5) {
+    print_matches(inputs, Bands { radius }, sizes_of(few), field)
+  } else {
+    print_picks(inputs, Criteria { radius, clear: radius }, sizes_of(few), field)
+  }) catch catalogs.BadLine(bad) {
+    expect (bad.catalog, bad.number) == (catalog, cut.count(byte => byte == '\n') + 1)
+    expect "{bad.problem.message}".contains("cut short") and Stdout.out.is_empty()
+    return
+  }
+
+  panic("the cut catalog was accepted")
+}
+
 // Tries both commands. The plain version matches the whole sky, and then keeps the field's lines.
 fn expect_field_of_all_pairs(sources: [Source], criteria: Criteria, field: Cone, sizes: Sizes) {
   io.make_folders(io.temp_folder())

@@ -33,6 +33,18 @@ a_id,b_id,ra,dec,a_mag,b_mag,separation_arcsec
 1,101,359.5000000000,60.0000000000,,,0.000000
 END
 
+# A pipe is cut after each byte in turn. Its last star is far from the field.
+whole=$'id,ra,dec,mag\n1,10,20,8\n2,200,-40,12.5\n \r\n'
+for ((size = 1; size < ${#whole}; size++)); do
+  cut=${whole:0:size}
+  [[ $cut != *$'\n' ]] || continue
+  for command in "match /dev/stdin a.csv" "pick a.csv /dev/stdin"; do
+    printf %s "$cut" | expect_exit 1 "$PROGRAM" $command --radius 1 --around 10,20 --within 60 > out
+    grep -q "/dev/stdin.*: line $(wc -l <<< "$cut"): .*cut short" err
+    [ ! -s out ]
+  done
+done
+
 expect_exit 1 "$PROGRAM" match a.csv b.csv --radius 1
 expect_exit 3 env TMPDIR=missing "$PROGRAM" match a.csv a.csv --radius 1
 if [ -e /dev/full ]; then
