@@ -18,7 +18,8 @@ None.
    and small, even if their magnitudes differ.
 6. A line that can't be read, a catalog that changes or a failing disk never gives me a list that
    passes for a complete one. If either catalog file changes its size or time before it's been read,
-   I get no list. A pipe is never refused for being written to.
+   I get no list. A pipe is never refused for being written to. A catalog that ends inside a line
+   never gives me a list, even if that line is the header, is blank or is far from the field.
 7. A picked pair never has a confusing neighbor, at the poles, across zero or wherever the sky is cut.
 8. I get the same picks as from checking every pair of stars, each exactly once.
 9. A pair that `match` doesn't call unambiguous is never picked.
@@ -39,8 +40,8 @@ None.
 - An id is from 0 to 2^63 - 1, and is printed without leading zeros. Ids needn't be unique: each
   line is a star, so a repeated line makes its match ambiguous.
 - The first line has to be the header, in upper or lower case. Later blank lines, spaces around a
-  field, CR LF, a byte-order mark and a missing last newline are accepted. Quotes, other columns,
-  CR alone and a line of over 65,536 bytes aren't.
+  field, CR LF and a byte-order mark are accepted. Quotes, other columns, CR alone and a line of
+  over 65,536 bytes aren't.
 - The first bad line stops the run before anything is printed, even if it's far from the field.
 - On two whole-sky catalogs of 10 million, at radius 1 and clear 30, `--within 3600` takes under a
   tenth of the temporary space that the whole sky does, and no more time.

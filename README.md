@@ -37,9 +37,10 @@ The list is complete only if the exit code is 0. It's 1 for a bad line in a cata
 command line, 3 if a file can't be read or written or a catalog changes while it's in use, and 141
 if the output's reader goes away.
 
-**Exit code 0 doesn't show that a catalog was whole.** A catalog has no count or last line. So one
-that was already cut short, or a pipe whose writer failed, such as `<(zcat broken.gz)`, can pass for
-a smaller catalog.
+A catalog has to end with a line feed. If it doesn't, it may have been cut short, and its last line is
+a bad line. **A cut exactly between two lines can't be noticed,** since a catalog has no count or
+closing line. So a file that was cut there, or a pipe whose writer failed there, such as
+`<(zcat broken.gz)`, passes for a smaller catalog with exit code 0.
 
 ## Picking reference stars
 This finds stars that agree within 1 arcsecond, are of magnitude 12 or brighter, and have nothing

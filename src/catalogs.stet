@@ -25,6 +25,7 @@ pub table Problem | message: LogLine {
   bad_header      | "expected the header id,ra,dec or id,ra,dec,mag"
   no_magnitudes   | "there's no mag column, which --contrast, --brightest and --faintest need"
   too_long        | "a line has to end with a line feed within 65536 bytes"
+  cut_short       | "the catalog may have been cut short: a whole one needs a line feed at its end"
   bad_field_count | "expected three fields: id,ra,dec"
   not_four_fields | "expected four fields: id,ra,dec,mag"
   bad_id          | "the id must be a whole number from 0 to 9223372036854775807"
@@ -123,6 +124,11 @@ fn read_part(
 ) -> Outcome {
   // Every part needs the header, but only the first one counts its line.
   var reader = input.file.reader(), good_lines = Int(part.start == 0)
+  header_size = fill_lines(edit reader, 1)
+  if is_cut_short(reader.buffered()[..header_size]) {
+    return Outcome { good_lines: 0, problem: :cut_short }
+  }
+
   format = read_header(edit reader, input.catalog)
     else return Outcome { good_lines: 0, problem: :bad_header }
 
@@ -140,7 +146,9 @@ fn read_part(
   while reader.position() < part.end {
     size = fill_lines(edit reader, min(sizes.batch_bytes, part.end - reader.position()))
     if size == 0 { break }
-    outcome = handle(reader.buffered()[..size], format)
+    text = reader.buffered()[..size]
+    if is_cut_short(text) { return Outcome { good_lines, problem: :cut_short } }
+    outcome = handle(text, format)
     good_lines += outcome.good_lines
     if outcome.is_bad() { return Outcome { ..outcome, good_lines } }
     reader.skip(size)
@@ -150,7 +158,8 @@ fn read_part(
 }
 
 // Buffers some whole lines that begin in the next `wanted` bytes, and returns their size. Of a line
-// that's too long, it may buffer only enough to show that.
+// that's too long, it may buffer only enough to show that. A line with no line feed comes by
+// itself.
 fn fill_lines(edit reader: io.Reader, wanted: Size) -> Size {
   var size = min(reader.fill(wanted), wanted)
   if reader.buffered()[..size].find_last('\n') is some(last) { return last + 1 }
@@ -163,6 +172,9 @@ fn fill_lines(edit reader: io.Reader, wanted: Size) -> Size {
 
   size
 }
+
+// Whether the catalog ended inside these lines from `fill_lines`.
+fn is_cut_short(text: [u8]) -> Bool { 0 < text.size <= max_line_bytes and not text.ends_with("\n") }
 
 // The header is required, since without it swapped columns would give believable nonsense.
 fn read_header(edit reader: io.Reader, catalog: Catalog) -> Format? {

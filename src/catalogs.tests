@@ -44,7 +44,7 @@ fn spilled_ids(input: Input, sizes: Sizes) -> List<Int> {
 }
 
 test "every star is read once, wherever the batches and the parts end" {
-  text = "\u{feff}ID, RA, Dec\r\n1,1,0\r\n\r\n2,2.000000000000,0\n  \n3,3,0"
+  text = "\u{feff}ID, RA, Dec\r\n1,1,0\r\n\r\n2,2.000000000000,0\n  \n3,3,0\n"
   size = each(1..60)
   expect ids_in(text, batch_bytes: size) == [1, 2, 3]
   expect ids_in(text, part_bytes: size) == [1, 2, 3]
@@ -151,7 +151,12 @@ test "a bad number in a line of the usual shape is reported, wherever it is in a
 test "a line may have 65536 bytes before its line feed, wherever the batches and the parts end" {
   (size, rest) = (each(1000, max_line_bytes, 4 * max_line_bytes), each("", "\n3,3,0\n"))
   longest = "id,ra,dec\n1,1,0\n{"2,2,0.".pad_end(65_536, '0')}"
-  expect ids_in(longest + rest, size, 10 * size) == if rest == "" { [1, 2] } else { [1, 2, 3] }
+  if rest == "" {
+    expect ids_in(longest + "\n", size, 10 * size) == [1, 2]
+    expect ids_in(longest, size, 10 * size) fails BadLine { number: 3, problem: :cut_short, .. }
+  } else {
+    expect ids_in(longest + rest, size, 10 * size) == [1, 2, 3]
+  }
 
   text = "{longest}{"0".repeat(each(1, 200_000))}{rest}"
   expect ids_in(text, size, 10 * size) fails BadLine { number: 3, problem: :too_long, .. }
@@ -224,7 +229,7 @@ test "however a catalog is written over, it's read as it was opened or not at al
 }
 
 test "a catalog needs its header, but no stars" {
-  expect ids_in("id,ra,dec").is_empty()
+  expect ids_in("id,ra,dec\n").is_empty()
   expect ids_in(each("", "1,2,3\n", "id,dec,ra\n1,2,3\n")) fails BadLine {
     number: 1,
     problem: :bad_header,
@@ -238,7 +243,7 @@ test "a magnitude is rounded to a thousandth, or is empty" {
 }
 
 test "a catalog may have magnitudes, wherever the batches and the parts end" {
-  text = "\u{feff}ID, RA, Dec, Mag\r\n1,1,0,8\r\n\r\n2,2.000000000000,0,\n  \n3,3,0,-1.5"
+  text = "\u{feff}ID, RA, Dec, Mag\r\n1,1,0,8\r\n\r\n2,2.000000000000,0,\n  \n3,3,0,-1.5\n"
   size = each(1..70)
   expect ids_in(text, batch_bytes: size) == [1, 2, 3]
   expect ids_in(text, part_bytes: size) == [1, 2, 3]

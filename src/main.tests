@@ -130,7 +130,7 @@ test "bad input gives a reason, and no list" with scenarios {
 }
 
 fn cut_short(name: Str, line: Int) -> CommandResult {
-  reason = "the catalog may have been cut short, since a whole one needs a line feed at its end"
+  reason = "the catalog may have been cut short: a whole one needs a line feed at its end"
   refusal(1, "{name}: line {line}: {reason}")
 }
 
