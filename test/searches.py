@@ -1,5 +1,6 @@
 #!/usr/bin/env python3
 """Checks that neither ties nor a wide radius make the built program, $PROGRAM, slow to match."""
+import itertools
 import os
 import random
 import resource
@@ -44,6 +45,16 @@ def check_ties():
     write("b", b + b)
     cpu_seconds("each row of B twice", "a", "b", 30, limit)
 
+    # Over 65 rows at a position make a clump, which test/repeats.py tries.
+    for times in 3, rng.randint(4, 15), rng.randint(16, 31), rng.randint(32, 60):
+        write("b", b[: 2 * len(b) // times] * times)
+        cpu_seconds(f"each row {times} times", *rng.sample("ab", 2), 30, limit)
+
+    for digits in 3, 4, 5:
+        write("a", a, digits)
+        write("b", dense(300_000), digits)
+        cpu_seconds(f"{digits} decimal places", "a", "b", 30, limit)
+
 
 # Each of these takes under a second, or else minutes if every pair is measured.
 WIDE_SECONDS = 8
@@ -59,5 +70,25 @@ def check_wide_radii():
         cpu_seconds("two whole skies", "a", "b", radius, WIDE_SECONDS)
 
 
+def check_far_counterparts():
+    footprints = {  # Each has its stars, and its ranges of right ascension and declination.
+        "sky": (100_000, (0, 360), (-90, 90)),
+        "north": (100_000, (0, 360), (30, 90)),
+        "south": (100_000, (0, 360), (-90, -30)),
+        "patch": (100_000, (-20, 20), (-20, 20)),
+        "equator": (100_000, (0, 360), (0, 0)),
+        "meridian": (100_000, (120, 120), (-90, 90)),
+        "star": (1, (0, 360), (-90, 90)),
+    }
+
+    for name, (stars, ras, decs) in footprints.items():
+        write(name, [(rng.uniform(*ras) % 360, rng.uniform(*decs)) for _ in range(stars)])
+
+    for a, b in itertools.combinations(footprints, 2):
+        for radius in rng.randint(18_000, 324_000), 648_000:
+            cpu_seconds(f"{a} and {b}", a, b, radius, WIDE_SECONDS)
+
+
 check_ties()
 check_wide_radii()
+check_far_counterparts()
