@@ -2,7 +2,8 @@
 // these are only tested, at their worst cases, in bounds.tests. The program never calls them.
 import ./bands { Bands }
 import ./measures { Limits, Point, far, to_ticks }
-import ./sky { Ra, Star, full_turn, half_turn, ra_gap, separation, separation_within }
+import ./sky { Arc, Ra, Star, full_turn, half_turn, ra_gap, separation, separation_within }
+import ./vectors { Vector }
 
 // A star is no distance from itself, and each of the four tests below returns true, for all stars.
 pub spec fn bounds_hold(bands: Bands) -> Bool {
@@ -76,6 +77,12 @@ pub spec fn has_no_shortcuts() -> Bool {
 // Going by way of a third star is no shorter, but for a microarcsecond of rounding.
 pub fn is_no_shortcut(from: Star, via: Star, to: Star) -> Bool {
   separation(from, to) <= separation(from, via) + separation(via, to) + 1
+}
+
+// A star that passes the distance test isn't skipped by a tree for the length of its chord.
+pub fn chord_is_safe(star: Star, other: Star, limit: Arc) -> Bool {
+  Vector.of(star).squared_chord_to(Vector.of(other)) <= vectors.max_squared_chord(limit)
+    or separation(star, other) > limit
 }
 
 // Whether `other` is in the patch of sky that's searched around a star.

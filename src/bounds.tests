@@ -169,7 +169,16 @@ test "no star that's on the way to another is a shortcut" (seed: Int) {
   })
 }
 
+test "a chord is safe at the least limit that has its star inside" (seed: Int) {
+  each_hard_star(seed, (edit rng, bands, star) => {
+    for other in ring_around(edit rng, star, bands.radius) {
+      expect chord_is_safe(star, other, separation(star, other))
+    }
+  })
+}
+
 test "the bounds hold for any stars" (radius: Arc, star: Star, second: Star, third: Star) {
   expect try_bounds(Bands { radius }, star, second, third)
   expect is_no_shortcut(star, second, third)
+  expect chord_is_safe(star, second, radius)
 }
