@@ -46,25 +46,39 @@ pub fn Walker.find_verdicts(edit self, stand_ins: Sorter, tile: Tile, sizes: Siz
   @window.reset(stand_ins)
   @screener.reset(@window, tile.south)
   scene: ProofOnly<Scene> = proof_only(Scene { sorter: stand_ins, slots: @window.starts })
-  var verdicts = Verdicts.new(@bands, sizes)
+  var verdicts = Verdicts.new(@bands, sizes), search = Search.new(stand_ins, sizes)
   for band in tile.south - 2..tile.north + 3 {
     invariant if scene.is_valid() { is_ready_for(@window, @screener, scene, band) }
 
     @advance(stand_ins, band, scene)
     if band - 2 >= tile.south {
-      view = View { bands: @bands, window: @window, screener: @screener, band: band - 2, scene }
-      view.keep_verdicts(tile, edit @lister.pairings, edit verdicts)
+      view = View {
+        sorter: stand_ins,
+        bands: @bands,
+        window: @window,
+        screener: @screener,
+        band: band - 2,
+        scene,
+      }
+
+      view.keep_verdicts(tile, edit search, edit @lister.pairings, edit verdicts)
     }
   }
 
   verdicts
 }
 
-fn View.keep_verdicts(self, tile: Tile, edit pairings: Pairings, edit verdicts: Verdicts) {
+fn View.keep_verdicts(
+  self,
+  tile: Tile,
+  edit search: Search,
+  edit pairings: Pairings,
+  edit verdicts: Verdicts,
+) {
   proved require @is_ready() and if @scene.is_valid() { verdicts.are_right(@scene) }
   claim if @scene.is_valid() { verdicts.are_right(@scene) }
 
-  var search = Search.new(), first = @window.count_west_of(@band, tile.west, @scene)
+  var first = @window.count_west_of(@band, tile.west, @scene)
   end = @window.count_west_of(@band, tile.east, @scene)
   while first < end {
     count = min(max_pairings, end - first)

@@ -20,6 +20,7 @@ pub fn sizes_of(few: Few) -> Sizes {
     write_bytes: 64,
     tile_stars: 4 * few,
     max_tile_stars: few * few * few,
+    max_rereads: (few - 1) * (few - 1),
     max_keyed_stars: 8 * few,
     chunk_bytes: 100 * few,
     waiting_chunks: few - 1,

@@ -100,7 +100,7 @@ fn TileMatcher.match_pile(edit self, spill: Spill, pile: Pile, visit: fn(Pairing
   if clumps.has_many_repeats(@sorter.bytes(), @sizes) {
     @walker.walk_clump(@sorter, pile.tile, @sizes, visit)
   } else {
-    @walker.walk(@sorter, pile.tile, visit)
+    @walker.walk(@sorter, pile.tile, @sizes, visit)
   }
 }
 

@@ -105,6 +105,30 @@ test "reference stars are found in a tile that has many repeats" with scenarios 
   })
 }
 
+test "repeated rows and equally near ones tie, and the lowest id wins" with scenarios {
+  stdout = """
+    catalog,id,counterpart,separation_arcsec,status
+    A,1,9,3.600000,ambiguous
+    B,9,1,3.600000,ambiguous
+    B,7,1,7.200000,ambiguous
+    B,9,1,3.600000,ambiguous
+    B,7,1,7.200000,ambiguous
+    A,2,6,0.360000,ambiguous
+    B,8,2,0.360000,ambiguous
+    B,6,2,0.360000,ambiguous
+
+    """
+
+  with_tool(() => {
+    write_file("a.csv", "id,ra,dec\n1,266,-28.995\n2,266.5,-28.995\n")
+    write_file(
+      "b.csv",
+      "id,ra,dec\n9,266,-28.994\n7,266,-28.997\n8,266.5,-28.9949\n9,266,-28.994\n7,266,-28.997\n6,266.5,-28.9949\n",
+    )
+    expect run_command("match a.csv b.csv --radius 30") == CommandResult { stdout }
+  })
+}
+
 test "a catalog may be empty" with scenarios {
   with_tool(() => {
     write_file("none.csv", "id,ra,dec\n")

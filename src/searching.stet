@@ -4,10 +4,13 @@ part proofs/searching
 import ./bands { Band, Bands, three_bands_are_enough }
 import ./bounds
 import ./pairings { Status }
-import ./records
+import ./records { Record }
 import ./rules { has_two, is_around, is_right }
 import ./scenes { Scene }
+import ./sizes { Sizes }
 import ./sky { Arc, Catalog, Star, full_turn, quarter_turn }
+import ./sorting { Sorter }
+import ./trees { Tree }
 import ./verdicts { count_around, find_match }
 import ./windows { Window }
 
@@ -16,56 +19,97 @@ data Nearby {
   stars: List<Star> = [],
   places: List<Size> = [],
   ranks: ProofOnly<List<Int>> = proof_only([]),
+  reads: Int = 0,  // How many stars it has looked at, for all its searches.
 }
 
-// A star that was searched for, the place of its counterpart, and its status.
-data Answer { star: Star, counterpart: Size, status: Status }
+// An unmatched star is its own counterpart.
+pub data Answer { counterpart: Record, status: Status }
 
-pub type Search { nearby: Nearby = Nearby {}, last: Answer? = none }
+// The searches of one tile. They read each star's window, which is quickest if there are few of
+// them. Once that has cost about as much as making the tile's trees would, they use those instead.
+pub type Search {
+  max_reads: Size,
+  nearby: Nearby = Nearby {},
+  trees: Trees? = none,
+  last: (Star, Answer)? = none,
+}
 
-pub fn Search.new() -> Search { Search {} }
+pub fn Search.new(sorter: Sorter, sizes: Sizes) -> Search {
+  Search { max_reads: sizes.max_rereads * sorter.count() }
+}
 
-pub spec fn Search.is_for(self, window: Window, scene: Scene) -> Bool {
-  if @last is some(last) {
-    is_right(scene, last.star, window.record_at(last.counterpart), last.status)
+pub spec fn Search.is_for(self, scene: Scene) -> Bool {
+  if @last is some((star, answer)) {
+    is_right(scene, star, answer.counterpart, answer.status)
   } else {
     true
   }
 }
 
-// Returns the place of the star's counterpart, or its own if it has none, and its status.
 pub fn Search.settle(
   edit self,
+  sorter: Sorter,
   window: Window,
   bands: Bands,
-  place: Size,
+  record: Record,
   scene: ProofOnly<Scene>,
-) -> (Size, Status) {
-  spec center = window.record_at(place).decoded()
-  proved require bands == scene.bands()
-  claim if window.record_at(place).is_star()
-      and window.holds_around(scene, bands.band_of(center.dec))
-      and (old self).is_for(window, scene) {
-    is_right(scene, center, window.record_at(result.0), result.1) and @is_for(window, scene)
+) -> Answer {
+  proved require bands == scene.bands() and identical(sorter, scene.sorter)
+  claim if record.is_star()
+      and window.holds_around(scene, bands.band_of(record.decoded().dec))
+      and (old self).is_for(scene) {
+    is_right(scene, record.decoded(), result.counterpart, result.status) and @is_for(scene)
   }
 
-  star = window.record(place).star()
+  star = record.star()
 
   // A match doesn't depend on the star's own id, so one search does for all the rows at a position.
-  if @last is some(last) and star == Star { ..last.star, id: star.id } {
-    proof if scene.is_valid() and @is_for(window, scene) {
-      id_is_ignored(scene, last.star, star, window.record_at(last.counterpart), last.status)
-      unfold is_right(scene, star, window.record_at(last.counterpart), :unmatched)
-      unfold is_right(scene, star, window.record_at(place), :unmatched)
+  if @last is some((twin, answer)) and star == Star { ..twin, id: star.id } {
+    proof if scene.is_valid() and @is_for(scene) {
+      id_is_ignored(scene, twin, star, answer.counterpart, answer.status)
+      unfold is_right(scene, star, answer.counterpart, :unmatched)
+      unfold is_right(scene, star, record, :unmatched)
     }
 
-    return (if last.status is :unmatched { place } else { last.counterpart }, last.status)
+    return if answer.status is :unmatched {
+      Answer { ..answer, counterpart: record }
+    } else {
+      answer
+    }
   }
 
-  @nearby.gather(window, bands, star, scene)
-  answer = @nearby.decide(star, place, bands, proof_only(window), scene)
-  @last = answer
-  (answer.counterpart, answer.status)
+  if @trees is none and @nearby.reads >= @max_reads { @trees = Trees.new(sorter) }
+  answer = if @trees is some(trees) {
+    trees.decide(sorter, record, bands.radius)
+  } else {
+    @nearby.gather(window, bands, star, scene)
+    @nearby.decide(star, record, bands, window, scene)
+  }
+
+  @last = (star, answer)
+  answer
+}
+
+data Trees { a: Tree, b: Tree }
+
+fn Trees.new(sorter: Sorter) -> Trees { Trees { a: Tree.new(sorter, :a), b: Tree.new(sorter, :b) } }
+
+fn Trees.decide(self, sorter: Sorter, record: Record, radius: Arc) -> Answer {
+  star = record.star()
+  own = if star.catalog is :a { @a } else { @b }
+  other = if star.catalog is :a { @b } else { @a }
+  counterparts = other.around(sorter, star, radius)
+  nearest = counterparts.nearest else return Answer { counterpart: record, status: :unmatched }
+  status: Status = if counterparts.has_two or own.around(sorter, nearest.star, radius).has_two {
+    :ambiguous
+  } else if own.around(sorter, star, radius).has_two
+      or other.around(sorter, nearest.star, radius).has_two {
+    :crowded
+  } else {
+    :unambiguous
+  }
+
+  Answer { counterpart: sorter.record(nearest.rank), status }
 }
 
 fn Nearby.gather(edit self, window: Window, bands: Bands, star: Star, scene: ProofOnly<Scene>) {
@@ -135,6 +179,7 @@ fn Nearby.add_range(
   }
 
   (first, _) = window.places(band)
+  @reads += range.1 - range.0
   for at in range.0..range.1 {
     spec rank = _scene.start(band) + at
 
@@ -159,25 +204,20 @@ fn Nearby.add_range(
 fn Nearby.decide(
   self,
   star: Star,
-  place: Size,
+  record: Record,
   bands: Bands,
-  _window: ProofOnly<Window>,
+  window: Window,
   _scene: ProofOnly<Scene>,
 ) -> Answer {
   spec is_complete =
-    _scene.is_valid() and @are_from(_window, _scene) and @has_all_in_reach(_scene, star)
+    _scene.is_valid() and @are_from(window, _scene) and @has_all_in_reach(_scene, star)
   proved require bands == _scene.bands()
-  claim result.star == star
-  claim if is_complete {
-    is_right(_scene, star, _window.record_at(result.counterpart), result.status)
-  }
+  claim if is_complete { is_right(_scene, star, result.counterpart, result.status) }
 
   found = find_match(star, @stars, bands.radius) else {
-    proof if is_complete {
-      none_nearby_is_none(self, _window, _scene, star, _window.record_at(place))
-    }
+    proof if is_complete { none_nearby_is_none(self, window, _scene, star, record) }
 
-    return Answer { star, counterpart: place, status: :unmatched }
+    return Answer { counterpart: record, status: :unmatched }
   }
 
   at = @stars.find(found.counterpart) else never
@@ -188,15 +228,15 @@ fn Nearby.decide(
   }
 
   proof if is_complete {
-    nearest_nearby_is_nearest(self, _window, _scene, star, at)
+    nearest_nearby_is_nearest(self, window, _scene, star, at)
 
     // A status depends on four counts, and each is the same for the whole tile.
-    counts_agree(self, _window, _scene, star, star.catalog)
-    counts_agree(self, _window, _scene, star, found.counterpart.catalog)
-    counts_agree(self, _window, _scene, found.counterpart, star.catalog)
-    counts_agree(self, _window, _scene, found.counterpart, found.counterpart.catalog)
+    counts_agree(self, window, _scene, star, star.catalog)
+    counts_agree(self, window, _scene, star, found.counterpart.catalog)
+    counts_agree(self, window, _scene, found.counterpart, star.catalog)
+    counts_agree(self, window, _scene, found.counterpart, found.counterpart.catalog)
     prove status == rules.status_for(_scene, star, _scene.star(@ranks[at]))
   }
 
-  Answer { star, counterpart: @places[at], status }
+  Answer { counterpart: window.record(@places[at]), status }
 }

@@ -13,6 +13,7 @@ pub data Sizes {
   tile_stars: Count = 26_000,        // stars that a tile is planned to have
   max_tile_stars: Count = 1 << 18,   // stars that it may have before it's split
   max_repeats: Size = 32,            // repeats that its average row may have, or it's a clump
+  max_rereads: Size = 16,            // times that searches may read it, or it gets trees
   max_keyed_stars: Count = 1 << 23,  // stars whose indexes fit in a sort key
   chunk_bytes: Count = 500_000,      // lines that are printed together
   waiting_chunks: Size = 3,          // chunks that may wait to be printed, for each core

@@ -13,7 +13,7 @@ import ./records { Record }
 import ./rules { has_two, is_right, opposite }
 import ./scenes { Scene, band_facts, is_as_assumed }
 import ./screeners { Screener }
-import ./searching { Search }
+import ./searching { Answer, Search }
 import ./sizes { Sizes }
 import ./sky { quarter_turn }
 import ./sorting { Sorter }
@@ -94,7 +94,13 @@ pub spec fn Walker.has_listed(self, sorter: Sorter, tile: Tile) -> Bool {
 }
 
 // Passes `visit` the pairings of a tile's own stars in order, a batch at a time.
-pub fn Walker.walk(edit self, sorter: Sorter, tile: Tile, visit: fn(Pairings) fails io.Error) {
+pub fn Walker.walk(
+  edit self,
+  sorter: Sorter,
+  tile: Tile,
+  sizes: Sizes,
+  visit: fn(Pairings) fails io.Error,
+) {
   proved require sorter.is_sorted() and sorter.bands() == @bands
   claim @bands == old @bands
   claim if succeeds and is_as_assumed(sorter) {
@@ -108,6 +114,7 @@ pub fn Walker.walk(edit self, sorter: Sorter, tile: Tile, visit: fn(Pairings) fa
   scene: ProofOnly<Scene> = proof_only(Scene { sorter, slots: @window.starts })
   proof if scene.is_valid() { none_are_own_yet(scene, tile) }
 
+  var search = Search.new(sorter, sizes)
   for band in tile.south - 2..tile.north + 3 {
     invariant if scene.is_valid() { is_ready_for(@window, @screener, scene, band) }
     invariant if scene.is_valid() {
@@ -116,8 +123,16 @@ pub fn Walker.walk(edit self, sorter: Sorter, tile: Tile, visit: fn(Pairings) fa
 
     @advance(sorter, band, scene)
     if band - 2 >= tile.south {
-      view = View { bands: @bands, window: @window, screener: @screener, band: band - 2, scene }
-      @lister.list_band(view, tile, visit)
+      view = View {
+        sorter,
+        bands: @bands,
+        window: @window,
+        screener: @screener,
+        band: band - 2,
+        scene,
+      }
+
+      @lister.list_band(view, tile, edit search, visit)
     }
   }
 
@@ -150,6 +165,7 @@ fn Walker.advance(edit self, sorter: Sorter, band: Int, scene: ProofOnly<Scene>)
 
 // A band that has been screened, as have the two beside it.
 data View {
+  sorter: read Sorter,
   bands: Bands,
   window: read Window,
   screener: read Screener,
@@ -157,7 +173,13 @@ data View {
   scene: ProofOnly<Scene>,
 }
 
-fn Lister.list_band(edit self, view: View, tile: Tile, visit: fn(Pairings) fails io.Error) {
+fn Lister.list_band(
+  edit self,
+  view: View,
+  tile: Tile,
+  edit search: Search,
+  visit: fn(Pairings) fails io.Error,
+) {
   spec scene = view.scene
   spec start = view.scene.start(view.band)
   proved require view.is_ready() and tile.south <= view.band <= tile.north
@@ -174,7 +196,7 @@ fn Lister.list_band(edit self, view: View, tile: Tile, visit: fn(Pairings) fails
     skip_others(@listed.ranks, scene, tile, start, start + west)
   }
 
-  var search = Search.new(), first = west
+  var first = west
   while first < end {
     invariant west <= first <= max(west, end)
 
@@ -195,23 +217,22 @@ fn View.fill(self, first: Size, count: Size, edit search: Search, edit pairings:
   require count <= max_pairings
   proved require @is_ready()
     and if @scene.is_valid() {
-      first + count <= @scene.band_size(@band) and search.is_for(@window, @scene)
+      first + count <= @scene.band_size(@band) and search.is_for(@scene)
     }
 
   claim pairings.count == count
   claim if @scene.is_valid() {
-    search.is_for(@window, @scene)
-      and every i in 0..count { is_right_at(pairings, i, @scene, rank + i) }
+    search.is_for(@scene) and every i in 0..count { is_right_at(pairings, i, @scene, rank + i) }
   }
 
   if @fill_from_findings(first, count, edit pairings) { return }
   for i in 0..count {
     invariant if @scene.is_valid() {
-      search.is_for(@window, @scene) and are_right_up_to(pairings, i, @scene, rank)
+      search.is_for(@scene) and are_right_up_to(pairings, i, @scene, rank)
     }
 
     if pairings.statuses[i] != unsettled { continue }
-    (counterpart, status) = @search_for(first + i, edit search)
+    Answer { counterpart, status } = @search_for(first + i, edit search)
     spec before = pairings
     pairings.counterparts.set(i, counterpart)
     pairings.statuses[i] = u8(Int(status))
@@ -220,15 +241,13 @@ fn View.fill(self, first: Size, count: Size, edit search: Search, edit pairings:
 }
 
 // Returns the counterpart and the status of the star at a position in the band.
-fn View.search_for(self, at: Size, edit search: Search) -> (Record, Status) {
+fn View.search_for(self, at: Size, edit search: Search) -> Answer {
   proved require @is_ready()
-    and if @scene.is_valid() {
-      at < @scene.band_size(@band) and search.is_for(@window, @scene)
-    }
+    and if @scene.is_valid() { at < @scene.band_size(@band) and search.is_for(@scene) }
 
   claim if @scene.is_valid() {
-    search.is_for(@window, @scene)
-      and is_right(@scene, @scene.star(@scene.start(@band) + at), result.0, result.1)
+    search.is_for(@scene)
+      and is_right(@scene, @scene.star(@scene.start(@band) + at), result.counterpart, result.status)
   }
 
   proof if @scene.is_valid() { position_facts(self, at) }
@@ -241,8 +260,7 @@ fn View.search_for(self, at: Size, edit search: Search) -> (Record, Status) {
     @window.record_at(place).decoded() == @scene.star(@scene.start(@band) + at)
   }
 
-  (counterpart, status) = search.settle(@window, @bands, place, @scene)
-  (@window.record(counterpart), status)
+  search.settle(@sorter, @window, @bands, @window.record(place), @scene)
 }
 
 // Returns whether the findings settled every star.

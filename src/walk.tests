@@ -142,7 +142,9 @@ test "stars that are too close to call match as all pairs do" (seed: Int) {
     dec: rng.between(-2, 2) * radius + rng.between(-jitter, jitter),
   })
 
-  expect_same_as_all_pairs(stars, radius, Sizes {})
+  for sizes in [Sizes {}, Sizes { max_rereads: 0 }] {
+    expect_same_as_all_pairs(stars, radius, sizes)
+  }
 }
 
 test "many rows at one position match as all pairs do" {
@@ -218,7 +220,8 @@ test "a clump's rows all count as counterparts, and the lowest id is listed" {
 }
 
 // The ids are on both sides of a carry, where a comparison of their text, their floats or just some
-// of their digits goes wrong. The tile is walked as it is, or as a clump in memory or on the disk.
+// of their digits goes wrong. The tile is walked as it is, as a clump in memory or on the disk, or
+// with trees.
 test "ties between close ids go as all pairs do, however a tile is matched" (seed: Int) {
   var rng = random.new(seed)
   carries = [10.pow(rng.between(1, 18)), 1 << rng.between(4, 62), Int.max_value() - 9]
@@ -230,7 +233,12 @@ test "ties between close ids go as all pairs do, however a tile is matched" (see
     dec: 30 * arcsecond,
   })
 
-  for sizes in [Sizes {}, Sizes { max_repeats: 0 }, Sizes { max_tile_stars: 12 }] {
+  for sizes in [
+    Sizes {},
+    Sizes { max_repeats: 0 },
+    Sizes { max_tile_stars: 12 },
+    Sizes { max_rereads: 0 },
+  ] {
     expect_same_as_all_pairs(stars, arcsecond, sizes)
   }
 }
