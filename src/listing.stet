@@ -77,7 +77,7 @@ fn TileMatcher.new(bands: Bands, sizes: Sizes, usual_count: Size) -> TileMatcher
   TileMatcher {
     sizes,
     sorter: Sorter.new(bands, sizes, usual_count),
-    walker: Walker.new(bands, usual_count),
+    walker: Walker.new(bands, sizes, usual_count),
   }
 }
 

@@ -129,6 +129,27 @@ test "repeated rows and equally near ones tie, and the lowest id wins" with scen
   })
 }
 
+test "the widest radius finds each star's nearest counterpart, however far" with scenarios {
+  stdout = """
+    catalog,id,counterpart,separation_arcsec,status
+    B,7,1,108000.000000,ambiguous
+    A,2,8,54000.000000,ambiguous
+    B,9,2,72000.000000,ambiguous
+    B,5,3,144000.000000,ambiguous
+    A,3,5,144000.000000,ambiguous
+    B,6,3,144000.000000,ambiguous
+    B,8,2,54000.000000,ambiguous
+    A,1,7,108000.000000,ambiguous
+
+    """
+
+  with_tool(() => {
+    write_file("a.csv", "id,ra,dec\n1,350,0\n2,100,80\n3,200,0\n")
+    write_file("b.csv", "id,ra,dec\n7,20,0\n8,280,85\n9,100,60\n6,240,0\n5,160,0\n")
+    expect run_command("match a.csv b.csv --radius 648000") == CommandResult { stdout }
+  })
+}
+
 test "a catalog may be empty" with scenarios {
   with_tool(() => {
     write_file("none.csv", "id,ra,dec\n")

@@ -9,10 +9,13 @@ import ./rows { Entry, Row, catalog_b_tag, lanes }
 import ./rules { arc_to, has_one, has_two, is_around, is_nearest, opposite }
 import ./scenes { Scene, band_facts, rank_facts }
 import ./screening { Field }
+import ./sizes { Sizes }
 import ./sky { Star, half_turn, quarter_turn }
 import ./windows { Window }
 
 pub type Screener {
+  max_screened: Size,
+
   // Lists are taken in turn from this band on, so a tile of one band always uses the same ones.
   pub readonly first_band: Band = 0,
   rows: [Row; 3],  // The last three bands that were added.
@@ -22,8 +25,9 @@ pub type Screener {
   pub readonly nearest: [List<u32>; 2] = [[], []],  // For the last two bands that were screened.
 }
 
-pub fn Screener.new(band_size: Size) -> Screener {
+pub fn Screener.new(sizes: Sizes, band_size: Size) -> Screener {
   var screener = Screener {
+    max_screened: sizes.max_screened,
     rows: [Row.new(band_size), Row.new(band_size), Row.new(band_size)],
     south_strip: Row.new(band_size),
     north_strip: Row.new(band_size),
@@ -130,7 +134,14 @@ pub fn Screener.screen(
   @south_strip.take_strip(@rows[(step - 1).floor_mod(3)], low, high)
   @north_strip.take_strip(@rows[(step + 1).floor_mod(3)], low, high)
   row = @rows[step.floor_mod(3)]
-  field = Field { row, south: @south_strip, north: @north_strip, limits: Limits.new(bands, band) }
+  field = Field {
+    row,
+    south: @south_strip,
+    north: @north_strip,
+    limits: Limits.new(bands, band),
+    max_screened: @max_screened,
+  }
+
   proof if is_ready {
     strips_make_a_field(
       field,

@@ -279,7 +279,13 @@ inline fn Group.report(self, limits: Limits, edit nearest: [u32], edit findings:
 }
 
 // A row, and the stars of the bands on each side that may be inside the radius of one of its own.
-pub data Field { row: read Row, south: read Row, north: read Row, limits: Limits }
+pub data Field {
+  row: read Row,
+  south: read Row,
+  north: read Row,
+  limits: Limits,
+  max_screened: Size,
+}
 
 pub spec fn share_no_tag(row: Row, other: Row) -> Bool {
   every one: Entry {
@@ -357,7 +363,10 @@ pub simd fn Field.screen(self, edit nearest: [u32], edit findings: [u8]) {
     edit some_findings = findings[first - lanes..first]
 
     // A group that ends in the padding counts as reaching zero.
-    if west <= 0 or east >= turn_ticks - 1 or own.xs[first] == own.xs[first + lanes - 1] {
+    if west <= 0
+        or east >= turn_ticks - 1
+        or own.xs[first] == own.xs[first + lanes - 1]
+        or @is_too_full(first) {
       @screen_awkward(first, edit some_nearest, edit some_findings)
     } else {
       var group = Group.at(own, first)
@@ -387,7 +396,14 @@ pub simd fn Field.screen(self, edit nearest: [u32], edit findings: [u8]) {
   }
 }
 
-// Screens a group that's near zero, or at the end of its row, or all at one right ascension.
+// Whether a star has so many others in its window that a tree would be quicker. Only those to its
+// east in its own row are counted, but that's enough to limit how often any star is measured to.
+inline fn Field.is_too_full(self, index: Size) -> Bool {
+  beyond = index + @max_screened
+  beyond < @row.end and Int(@row.xs[beyond]) - @row.xs[index] < @limits.half_width
+}
+
+// Screens a group that's near zero, at the end of its row, all at one right ascension or too full.
 simd fn Field.screen_awkward(self, first: Size, edit nearest: [u32], edit findings: [u8]) {
   proved require lanes <= first < @row.end and nearest.size == lanes and findings.size == lanes
   claim if @is_valid() {
@@ -401,9 +417,10 @@ simd fn Field.screen_awkward(self, first: Size, edit nearest: [u32], edit findin
 
   // Catalogs can have thousands of rows at a placeholder such as 0,0. Those are left unsure, so
   // that they aren't all measured against each other.
-  if last > first
-      and row.xs[first] == row.xs[last]
-      and row.ys[first..=last].all(y => y == row.ys[first]) {
+  is_one_position = last > first
+    and row.xs[first] == row.xs[last]
+    and row.ys[first..=last].all(y => y == row.ys[first])
+  if is_one_position or @is_too_full(first) {
     nearest.fill(0)
     findings.fill(nothing_known)
     return

@@ -14,6 +14,7 @@ pub data Sizes {
   max_tile_stars: Count = 1 << 18,   // stars that it may have before it's split
   max_repeats: Size = 32,            // repeats that its average row may have, or it's a clump
   max_rereads: Size = 16,            // times that searches may read it, or it gets trees
+  max_screened: Count = 2048,        // stars in half a window, or it isn't screened
   max_keyed_stars: Count = 1 << 23,  // stars whose indexes fit in a sort key
   chunk_bytes: Count = 500_000,      // lines that are printed together
   waiting_chunks: Size = 3,          // chunks that may wait to be printed, for each core

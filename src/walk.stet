@@ -34,9 +34,9 @@ spec data Listed { ranks: List<Int> = [] }
 data Lister { pairings: Pairings = Pairings {}, listed: ProofOnly<Listed> = proof_only(Listed {}) }
 
 // Room is set aside for tiles of `usual_count` stars. A larger one makes the lists grow.
-pub fn Walker.new(bands: Bands, usual_count: Size) -> Walker {
+pub fn Walker.new(bands: Bands, sizes: Sizes, usual_count: Size) -> Walker {
   band_size = usual_count / 4
-  Walker { bands, window: Window.new(band_size), screener: Screener.new(band_size) }
+  Walker { bands, window: Window.new(band_size), screener: Screener.new(sizes, band_size) }
 }
 
 // Pairing `i` is for the star of this rank, and has its nearest counterpart and its true status.

@@ -128,6 +128,9 @@ test "crowded fields match as all pairs do" (seed: Int, few: Few) {
   })
 
   expect_same_as_all_pairs(stars, radius, Sizes { ..sizes_of(few), max_tile_stars: 30 * few })
+
+  // Now some of the windows are too full to be screened.
+  expect_same_as_all_pairs(stars, radius, Sizes { max_screened: few * few })
 }
 
 // Each star has neighbors within a tick or two of the radius, and of each other's distance.
