@@ -100,10 +100,10 @@ fn Trees.decide(self, sorter: Sorter, record: Record, radius: Arc) -> Answer {
   other = if star.catalog is :a { @b } else { @a }
   counterparts = other.around(sorter, star, radius)
   nearest = counterparts.nearest else return Answer { counterpart: record, status: :unmatched }
-  status: Status = if counterparts.has_two or own.around(sorter, nearest.star, radius).has_two {
+  status: Status = if counterparts.has_two or own.has_two_around(sorter, nearest.star, radius) {
     :ambiguous
-  } else if own.around(sorter, star, radius).has_two
-      or other.around(sorter, nearest.star, radius).has_two {
+  } else if own.has_two_around(sorter, star, radius)
+      or other.has_two_around(sorter, nearest.star, radius) {
     :crowded
   } else {
     :unambiguous

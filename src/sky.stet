@@ -39,7 +39,7 @@ pub fn separation(one: Star, other: Star) -> Arc {
   max(dec_gap(one, other), great_circle(one.dec, other.dec, across))
 }
 
-fn Star.is_at_pole(self) -> Bool { @dec.abs() == quarter_turn }
+pub fn Star.is_at_pole(self) -> Bool { @dec.abs() == quarter_turn }
 
 pub spec fn is_same_place(one: Star, other: Star) -> Bool {
   one.dec == other.dec and (one.ra == other.ra or one.dec.abs() == quarter_turn)

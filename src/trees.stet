@@ -72,11 +72,27 @@ pub data Found { rank: Size, star: Star, arc: Arc }
 // What a catalog has inside the radius of a star. Of two that are as near, the lower id wins.
 pub data Around { nearest: Found? = none, has_two: Bool = false }
 
-// A search that's under way. No star whose squared chord is over the limit can change `around`.
-data Probe { center: Star, vector: Vector, radius: Arc, limit: Int, around: Around = Around {} }
+// A search that's under way. No star whose squared chord is over the limit can change its answer.
+data Probe {
+  center: Star,
+  vector: Vector,
+  radius: Arc,
+  stops_at_two: Bool,
+  limit: Int,
+  around: Around = Around {},
+}
 
 pub fn Tree.around(self, sorter: Sorter, center: Star, radius: Arc) -> Around {
-  var probe = Probe { center, vector: Vector.of(center), radius, limit: max_squared_chord(radius) }
+  @search(sorter, center, radius, stops_at_two: false)
+}
+
+pub fn Tree.has_two_around(self, sorter: Sorter, center: Star, radius: Arc) -> Bool {
+  @search(sorter, center, radius, stops_at_two: true).has_two
+}
+
+fn Tree.search(self, sorter: Sorter, center: Star, radius: Arc, stops_at_two: Bool) -> Around {
+  limit = max_squared_chord(radius)
+  var probe = Probe { center, vector: Vector.of(center), radius, stops_at_two, limit }
   @visit(sorter, @nodes.size - 1, edit probe)
   probe.around
 }
@@ -103,12 +119,21 @@ inline fn Probe.try_item(edit self, sorter: Sorter, item: Item) {
 }
 
 fn Probe.measure(edit self, rank: Size, star: Star) {
+  // Another row at the nearest one's position needs no trigonometry.
+  if @around.has_two
+      and @around.nearest is some(held)
+      and star.dec == held.star.dec
+      and (star.ra == held.star.ra or star.is_at_pole()) {
+    if star.id < held.star.id { @around.nearest = Found { rank, star, arc: held.arc } }
+    return
+  }
+
   arc = separation_within(@center, star, @radius) else return
   var nearest = Found { rank, star, arc }
   if @around.nearest is some(held) and held.rank != rank {
     if (held.arc, held.star.id) <= (arc, star.id) { nearest = held }
     @around.has_two = true
-    @limit = max_squared_chord(nearest.arc)
+    @limit = if @stops_at_two { -1 } else { max_squared_chord(nearest.arc) }
   }
 
   @around.nearest = nearest

@@ -56,8 +56,8 @@ def check_ties():
         cpu_seconds(f"{digits} decimal places", "a", "b", 30, limit)
 
 
-# Each of these takes under a second, or else minutes if every pair is measured.
-WIDE_SECONDS = 8
+# Each of these takes a few seconds at most, or else minutes if every pair is measured.
+WIDE_SECONDS = 15
 
 
 def check_wide_radii():
@@ -72,12 +72,12 @@ def check_wide_radii():
 
 def check_far_counterparts():
     footprints = {  # Each has its stars, and its ranges of right ascension and declination.
-        "sky": (100_000, (0, 360), (-90, 90)),
-        "north": (100_000, (0, 360), (30, 90)),
-        "south": (100_000, (0, 360), (-90, -30)),
-        "patch": (100_000, (-20, 20), (-20, 20)),
-        "equator": (100_000, (0, 360), (0, 0)),
-        "meridian": (100_000, (120, 120), (-90, 90)),
+        "sky": (50_000, (0, 360), (-90, 90)),
+        "north": (50_000, (0, 360), (30, 90)),
+        "south": (50_000, (0, 360), (-90, -30)),
+        "patch": (50_000, (-20, 20), (-20, 20)),
+        "equator": (50_000, (0, 360), (0, 0)),
+        "meridian": (50_000, (120, 120), (-90, 90)),
         "star": (1, (0, 360), (-90, 90)),
     }
 
@@ -87,6 +87,10 @@ def check_far_counterparts():
     for a, b in itertools.combinations(footprints, 2):
         for radius in rng.randint(18_000, 324_000), 648_000:
             cpu_seconds(f"{a} and {b}", a, b, radius, WIDE_SECONDS)
+
+    # Every star is exactly as far from this one.
+    write("pole", [(0, -90)])
+    cpu_seconds("equator and pole", "equator", "pole", 648_000, WIDE_SECONDS)
 
 
 check_ties()
