@@ -150,6 +150,25 @@ test "the widest radius finds each star's nearest counterpart, however far" with
   })
 }
 
+test "rows at a pole are one position, and are listed by right ascension" with scenarios {
+  stdout = """
+    catalog,id,counterpart,separation_arcsec,status
+    A,2,7,0.360000,ambiguous
+    B,7,1,0.360000,ambiguous
+    A,3,7,0.360000,ambiguous
+    A,1,7,0.360000,ambiguous
+    A,4,8,0.000000,unambiguous
+    B,8,4,0.000000,unambiguous
+
+    """
+
+  with_tool(() => {
+    write_file("a.csv", "id,ra,dec\n3,137.5,-90\n1,275,-90\n2,52.5,-90\n4,10,90\n")
+    write_file("b.csv", "id,ra,dec\n7,100,-89.9999\n8,190,90\n")
+    expect run_command("match a.csv b.csv --radius 1") == CommandResult { stdout }
+  })
+}
+
 test "a catalog may be empty" with scenarios {
   with_tool(() => {
     write_file("none.csv", "id,ra,dec\n")

@@ -1,0 +1,42 @@
+#!/usr/bin/env python3
+"""Checks that millions of rows at a placeholder cost the built program, $PROGRAM, little disk."""
+import os
+import subprocess
+
+os.makedirs("spill", exist_ok=True)
+SPILL = os.path.realpath("spill")
+ENV = {**os.environ, "TMPDIR": SPILL}
+
+
+def write(catalog, places):
+    with open(catalog, "w") as file:
+        file.write("id,ra,dec\n")
+        file.writelines(f"{row},{place}\n" for row, place in enumerate(places, 1))
+
+
+def start(arguments, stdout):
+    return subprocess.Popen(["bash", "-c", f'exec "$PROGRAM" {arguments}'], env=ENV, stdout=stdout)
+
+
+def bytes_read():
+    """This counts the children that have ended too."""
+    with open("/proc/self/io") as file:
+        return int(file.readline().removeprefix("rchar:"))
+
+
+def check_reads(case, pole, radius, ra_of):
+    """The time is in step with the rows if each is read no more often when there are more."""
+    per_row = []
+    for rows in 600_000, 3_000_000:
+        write("a", (f"{ra_of(row):.9f},{pole}.0" for row in range(rows)))
+        before = bytes_read()
+        assert start(f"match a one --radius {radius}", subprocess.DEVNULL).wait() == 0
+        per_row.append((bytes_read() - before) // rows)
+
+    report = f"{case}, at {pole}: from {per_row[0]} to {per_row[1]} bytes read for each row"
+    print(report, flush=True)
+    assert 40 < per_row[1] <= 1.25 * per_row[0], report
+
+
+write("one", ["10,20"])
+check_reads("spread evenly", -90, 1, lambda row: row * 137.507764 % 360)
