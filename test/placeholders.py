@@ -1,11 +1,13 @@
 #!/usr/bin/env python3
 """Checks that millions of rows at a placeholder cost the built program, $PROGRAM, little disk."""
 import os
+import random
 import subprocess
 
 os.makedirs("spill", exist_ok=True)
 SPILL = os.path.realpath("spill")
 ENV = {**os.environ, "TMPDIR": SPILL}
+rng = random.Random(1)
 
 
 def write(catalog, places):
@@ -40,3 +42,7 @@ def check_reads(case, pole, radius, ra_of):
 
 write("one", ["10,20"])
 check_reads("spread evenly", -90, 1, lambda row: row * 137.507764 % 360)
+check_reads("in order", 90, 30, lambda row: row / 10_000)
+check_reads("whole hours", 90, 1, lambda _: 15 * rng.randrange(24))
+check_reads("narrow fields", -90, 30, lambda _: 20 * rng.randrange(18) + rng.random() / 100)
+check_reads("ever nearer to zero", -90, 3600, lambda _: 360 / 2 ** rng.uniform(0, 36))
