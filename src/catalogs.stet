@@ -67,7 +67,7 @@ pub fn spill_stars(
   parts = parts_of(input.size() else 0, sizes)
   files = spill.add_files(parts.size)
   outcomes = spill.run_jobs(files, parts.size, Outcome.is_bad, (job, edit spiller, file) => {
-    spiller.start(layout)
+    spiller.start(layout.tiles.size)
     var batch = Batch.new()
     read_part(input, parts[job], sizes, (text, format) => {
       outcome = spill_lines(text, format, layout, wanted, edit batch, edit spiller)

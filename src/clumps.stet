@@ -64,6 +64,12 @@ fn Stretch.joined(self, other: Stretch) -> Stretch {
   }
 }
 
+// The stretches have to be in order.
+fn find_stretch(stretches: [Stretch], key: Int) -> Size? {
+  index = stretches.partition_point(stretch => stretch.last < key)
+  if (try stretches.get(index)).first <= key { index } else { none }
+}
+
 pub type Clump {
   positions: Map<Position, Rows> = Map(),
   pub readonly added: ProofOnly<List<Record>> = proof_only([]),
@@ -230,10 +236,8 @@ fn Verdicts.each_in(
 
 const buckets_in_stretch = 4096
 
-// Cuts a stretch into ones that are each few enough rows to sort in memory, or all have one key.
+// Cuts a stretch into ones that are each few enough rows to sort in memory, or else far narrower.
 fn Verdicts.divide(self, spill: Spill, pile: Pile, whole: Stretch) -> List<Stretch> {
-  if whole.count <= @max_held or whole.first == whole.last { return [whole] }
-
   width = (whole.last - whole.first) / buckets_in_stretch + 1
   var buckets =
     List.filled(buckets_in_stretch, Stretch { first: whole.last, last: whole.first, count: 0 })
@@ -248,11 +252,41 @@ fn Verdicts.divide(self, spill: Spill, pile: Pile, whole: Stretch) -> List<Stret
     if edit stretches.last() is some(last) and last.count + bucket.count <= @max_held {
       last = last.joined(bucket)
     } else {
-      stretches.append(@divide(spill, pile, bucket))
+      stretches.push(bucket)
     }
   }
 
   stretches
+}
+
+// Passes `visit` a stretch's rows in order. Those that tie stay in the order that they came in.
+fn Verdicts.each_in_order(
+  self,
+  spill: Spill,
+  pile: Pile,
+  whole: Stretch,
+  visit: fn(Record) fails io.Error,
+) fails io.Error {
+  if whole.first == whole.last {
+    @each_in(spill, pile, whole, visit)
+  } else if whole.count <= @max_held {
+    var held = List<Record>()
+    @each_in(spill, pile, whole, record => held.push(record))
+    held.sort_by_int(record => @key_of(record))
+    for record in held { visit(record) }
+  } else {
+    // Each small stretch gets a pile of its own, so that listing it doesn't read the others too.
+    stretches = @divide(spill, pile, whole)
+    small = stretches.filter(stretch => pile.is_worth_copying(stretch.count))
+    (copies, piles) = spill.deal(pile, small.size, record => find_stretch(small, @key_of(record)))
+    for stretch in stretches {
+      if small.find(stretch) is some(index) {
+        @each_in_order(copies, piles[index], stretch, visit)
+      } else {
+        @each_in_order(spill, pile, stretch, visit)
+      }
+    }
+  }
 }
 
 // Passes `visit` the pairings of all the tile's own rows in order, a batch at a time.
@@ -265,20 +299,7 @@ pub fn Verdicts.list(self, spill: Spill, pile: Pile, visit: fn(Pairings) fails i
   }
 
   var pairings = Pairings {}
-  for stretch in @divide(spill, pile, own) {
-    var held = List<Record>()
-    @each_in(spill, pile, stretch, record => {
-      if stretch.first == stretch.last {
-        @add_pairing(edit pairings, record, visit)
-      } else {
-        held.push(record)
-      }
-    })
-
-    held.sort_by_int(record => @key_of(record))
-    for record in held { @add_pairing(edit pairings, record, visit) }
-  }
-
+  @each_in_order(spill, pile, own, record => @add_pairing(edit pairings, record, visit))
   if pairings.count > 0 { visit(pairings) }
 }
 

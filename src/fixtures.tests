@@ -45,7 +45,7 @@ pub fn spill_whole_sky(stars: [Star], bands: Bands, sizes: Sizes) -> (Spill, Lis
     batches.size,
     _ => false,
     (job, edit spiller, file) => {
-      spiller.start(layout)
+      spiller.start(layout.tiles.size)
       for star in batches[job] {
         spiller.add(0, Record.of(star), magnitudes.unknown)
         spiller.write_some(file)

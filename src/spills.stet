@@ -9,7 +9,7 @@ import io
 import ./magnitudes { Source }
 import ./records { Record, record_size }
 import ./sizes { Sizes }
-import ./tiles { Layout, Tile }
+import ./tiles { Tile }
 
 const magnitude_size = 2
 
@@ -21,6 +21,10 @@ inline fn bytes_per_star(keeps_magnitudes: Bool) -> Size {
 data Block { first: Size, count: u16, file: u32 }
 
 pub type Pile { pub readonly tile: Tile, pub readonly count: Size = 0, blocks: List<Block> = [] }
+
+// Whether to spill this many of a pile's stars again. It's as quick to pick a larger share out of
+// the pile each time that it's read, and that takes no more space.
+pub fn Pile.is_worth_copying(self, count: Size) -> Bool { count < @count / 8 }
 
 pub spec fn tiles_of(piles: [Pile]) -> [Tile] { piles.map(pile => pile.tile) }
 
@@ -46,9 +50,9 @@ inline fn Spiller.star_bytes(self) -> Size { bytes_per_star(@keeps_magnitudes) }
 
 inline fn Spiller.block_bytes(self) -> Size { @sizes.block_stars * @star_bytes() }
 
-pub fn Spiller.start(edit self, layout: Layout) {
-  @buffers.grow_to(layout.tiles.size * @block_bytes(), 0)
-  @cursors = List.filled_by(layout.tiles.size, pile => {
+pub fn Spiller.start(edit self, pile_count: Size) {
+  @buffers.grow_to(pile_count * @block_bytes(), 0)
+  @cursors = List.filled_by(pile_count, pile => {
     Cursor { next: u32(pile * @block_bytes()), end: u32((pile + 1) * @block_bytes()) }
   })
 }
@@ -138,6 +142,14 @@ pub fn Spill.add_files(edit self, jobs: Size) -> List<Size> {
   indexes
 }
 
+fn Spill.spiller_for(self, file: Size) -> Spiller {
+  Spiller {
+    sizes: @sizes,
+    keeps_magnitudes: @keeps_magnitudes,
+    run: Run { file: u32(file), first: 0 },
+  }
+}
+
 // Runs `count` jobs, on a core for each of the new `files`, and returns their results in order. No
 // more jobs are started after one whose result `is_final`, so the list can be shorter.
 pub fn Spill.run_jobs<R: Copy + Owned>(
@@ -150,13 +162,7 @@ pub fn Spill.run_jobs<R: Copy + Owned>(
   with Jobs = JobCounter { count } {
     by_core = cores.map(files, index => {
       file = @files[index]
-      var spiller = Spiller {
-        sizes: @sizes,
-        keeps_magnitudes: @keeps_magnitudes,
-        run: Run { file: u32(index), first: 0 },
-      }
-
-      var done = List<(Size, R, Run)>()
+      var spiller = @spiller_for(index), done = List<(Size, R, Run)>()
       while Jobs.claim_next() is some(number) {
         outcome = job(number, edit spiller, file) catch e {
           Jobs.stop()
@@ -194,6 +200,32 @@ pub fn gather(tiles: [Tile], runs: [Run]) -> List<Pile> {
   }
 
   piles
+}
+
+// Copies a pile's stars into `count` piles in a new spill. `choose` gives each one's index, or none
+// to leave it out.
+pub fn Spill.deal(
+  self,
+  pile: Pile,
+  count: Size,
+  choose: fn(Record) -> Size?,
+) -> (Spill, List<Pile>) {
+  var copies = Spill.new(@sizes, @keeps_magnitudes)
+  if count == 0 { return (copies, []) }
+
+  index = copies.add_files(1)[0]
+  var spiller = copies.spiller_for(index)
+  spiller.start(count)
+  @each_block(pile, block => {
+    @each_in_block(block, (record, magnitude) => {
+      if choose(record) is some(chosen) { spiller.add(chosen, record, magnitude) }
+    })
+
+    spiller.write_some(copies.files[index])
+  })
+
+  run = spiller.finish(copies.files[index])
+  (copies, gather(List.filled(count, pile.tile), [run]))
 }
 
 fn Spill.read_block(self, block: Block, edit into: [u8]) {

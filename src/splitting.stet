@@ -80,7 +80,7 @@ fn split(
 
   // The limit is less than the whole, so there's always a cut.
   layout = Layout.new(slices, weights, max(sizes.max_tile_stars / 2, pile.count / sizes.piles))
-  spiller.start(layout)
+  spiller.start(layout.tiles.size)
   spill.each_block(pile, block => {
     spill.each_in_block(block, (record, magnitude) => {
       layout.route(

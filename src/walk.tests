@@ -214,6 +214,20 @@ test "rows at a pole match as all pairs do, whatever their right ascensions" (se
   expect_same_as_all_pairs(stars, radius, Sizes { ..sizes_of(few), max_tile_stars: 4 * few })
 }
 
+// Some of the stretches are spilled again, some more than once, and many rows tie.
+test "a pole's rows are listed in order, however they're bunched" (seed: Int, few: Few) {
+  var rng = random.new(seed)
+  bunches = List.filled_by(rng.between(1, 12), _ => rng.below(half_turn))
+  stars = List.filled_by(150, _ => Star {
+    catalog: any_catalog(edit rng),
+    id: any_id(edit rng),
+    ra: (rng.choice(bunches) else never) + (rng.below(degree) >> rng.below(40)),
+    dec: -quarter_turn,
+  })
+
+  expect_same_as_all_pairs(stars, arcsecond, Sizes { ..sizes_of(few), max_tile_stars: 4 * few })
+}
+
 test "a clump's rows all count as counterparts, and the lowest id is listed" {
   rows = each(5, max_pairings, max_pairings + 1)
   clump = List.filled_by(rows, row => Star { catalog: :a, id: (row + 2) % rows + 9, ra: 0, dec: 0 })
