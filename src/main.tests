@@ -169,6 +169,20 @@ test "rows at a pole are one position, and are listed by right ascension" with s
   })
 }
 
+test "rows at a placeholder aren't picked, and spoil a pair across zero" with scenarios {
+  stdout = """
+    a_id,b_id,ra,dec,a_mag,b_mag,separation_arcsec
+    5,9,359.9800000000,-0.0050000000,,,0.360000
+
+    """
+
+  with_tool(() => {
+    write_file("a.csv", "id,ra,dec\n1,0,0\n2,0,0\n3,0,0\n4,359.995,-0.005\n5,359.98,-0.005\n")
+    write_file("b.csv", "id,ra,dec\n7,0,0\n8,359.995,-0.005\n9,359.98,-0.0051\n")
+    expect run_command("pick a.csv b.csv --radius 1 --clear 30") == CommandResult { stdout }
+  })
+}
+
 test "a catalog may be empty" with scenarios {
   with_tool(() => {
     write_file("none.csv", "id,ra,dec\n")
