@@ -74,3 +74,28 @@ check_reads("ever nearer to zero", -90, 3600, lambda _: 360 / 2 ** rng.uniform(0
 
 write("a", ["0,0"] * 10_000_000)
 check_space("ten million rows at 0,0", 10_000_000)
+
+ORDINARY = {
+    "the whole sky": lambda ra, dec: (rng.uniform(0, 360), rng.uniform(-90, 90)),
+    "its band": lambda ra, dec: (rng.uniform(0, 360), dec + rng.uniform(-0.02, 0.02)),
+    "a dense field": lambda ra, dec: (ra + rng.uniform(-2, 2), dec + rng.uniform(-0.2, 0.2)),
+}
+
+
+def check_among(others, ra, dec):
+    """A third of the rows are ordinary stars, which are too many for one tile."""
+    places = [ORDINARY[others](ra, dec) for _ in range(400_000)]
+    places += [(rng.uniform(0, 360) if abs(dec) == 90 else ra, dec) for _ in range(800_000)]
+    rng.shuffle(places)
+    write("a", (f"{ra % 360:.8f},{dec:.8f}" for ra, dec in places))
+    for operands in "a one", "one <(cat a)":
+        check_space(f"{ra},{dec} among stars of {others}", len(places), operands)
+
+
+# These are at a corner of four tiles, on a band's edge, anywhere, and at each pole.
+for ra, dec in (0, 0), (180, -60), (rng.uniform(0, 360), rng.uniform(-60, 60)):
+    for others in ORDINARY:
+        check_among(others, ra, dec)
+
+for pole in -90, 90:
+    check_among("the whole sky", 0, pole)
