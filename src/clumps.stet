@@ -277,7 +277,8 @@ fn Verdicts.each_in_order(
   } else {
     // Each small stretch gets a pile of its own, so that listing it doesn't read the others too.
     stretches = @divide(spill, pile, whole)
-    small = stretches.filter(stretch => pile.is_worth_copying(stretch.count))
+    max_copied = pile.max_worth_copying()
+    small = stretches.filter(stretch => stretch.count <= max_copied)
     (copies, piles) = spill.deal(pile, small.size, record => find_stretch(small, @key_of(record)))
     for stretch in stretches {
       if small.find(stretch) is some(index) {

@@ -217,3 +217,34 @@ test "a field's edge may run through a clump, even at a pole" (seed: Int) {
     expect_field_of_all_pairs(sources, Criteria { radius: 2, clear: 2 }, field, sizes)
   }
 }
+
+test "rows at a few placeholders need at most five times their records on disk" (seed: Int) {
+  var rng = random.new(seed)
+  criteria = any_criteria(edit rng)
+  var sources = pairs_at_hard_places(edit rng, criteria)
+  sources.truncate(16)
+  first = sources[0].star
+  placeholders = List.filled_by(rng.between(1, 3), turns => {
+    Star { ..first, ra: (first.ra + turns * quarter_turn) % full_turn }
+  })
+
+  for id in 0..120 {
+    star = Star { ..rng.choice(placeholders) else never, id }
+    sources.push(Source { star, magnitude: rng.between(8000, 30_000) })
+  }
+
+  rng.shuffle(edit sources)
+  io.make_folders(io.temp_folder())
+  io.save("a", catalog_with_magnitudes(sources, :a))
+  io.save("b", catalog_with_magnitudes(sources, :b))
+  inputs = [catalogs.open(:a, "a"), catalogs.open(:b, "b")]
+  sizes = Sizes { block_stars: 7, max_tile_stars: rng.between(4, 100) }
+
+  Fs.free_bytes = 5 * 20 * sources.size
+  print_matches(inputs, criteria.bands(), sizes)
+  Fs.free_bytes = 5 * 22 * sources.size
+  print_picks(inputs, criteria, sizes)
+
+  stars = sources.map(source => source.star).sorted_by(star => Int(star.catalog))
+  expect Stdout.out.utf8() == plain_listing(stars, criteria.clear) + plain_picks(sources, criteria)
+}

@@ -9,7 +9,8 @@ import io
 import ./magnitudes { Source }
 import ./records { Record, record_size }
 import ./sizes { Sizes }
-import ./tiles { Tile }
+import ./sky { quarter_turn }
+import ./tiles { Reach, Tile }
 
 const magnitude_size = 2
 
@@ -20,11 +21,21 @@ inline fn bytes_per_star(keeps_magnitudes: Bool) -> Size {
 // Some consecutive records in one of the files.
 data Block { first: Size, count: u16, file: u32 }
 
-pub type Pile { pub readonly tile: Tile, pub readonly count: Size = 0, blocks: List<Block> = [] }
+pub type Pile {
+  pub readonly tile: Tile,
+  pub readonly count: Size = 0,
+  blocks: List<Block> = [],
+  reach: Reach? = none,  // If it shares its blocks with other piles, its stars are those in here.
+}
 
-// Whether to spill this many of a pile's stars again. It's as quick to pick a larger share out of
-// the pile each time that it's read, and that takes no more space.
-pub fn Pile.is_worth_copying(self, count: Size) -> Bool { count < @count / 8 }
+// Returns a pile of just the `count` stars that are in reach of a piece of this one's tile.
+pub fn Pile.share(self, piece: Tile, reach: Reach, count: Size) -> Pile {
+  Pile { tile: piece, count, blocks: @blocks, reach }
+}
+
+// More stars than this are better picked out of the pile's blocks each time that they're read.
+// That's nearly as quick as spilling them again, and takes no space.
+pub fn Pile.max_worth_copying(self) -> Size { @blocks.sum(block => Int(block.count)) / 16 }
 
 pub spec fn tiles_of(piles: [Pile]) -> [Tile] { piles.map(pile => pile.tile) }
 
@@ -237,6 +248,13 @@ pub fn Spill.read(self, pile: Pile, edit into: [u8]) {
   require not @keeps_magnitudes, into.size == pile.count * record_size
 
   var at = 0
+  if pile.reach is not none {
+    return @each_block(pile, bytes => {
+      into[at..][..bytes.size].copy_from(bytes)
+      at += bytes.size
+    })
+  }
+
   for block in pile.blocks {
     end = at + Int(block.count) * record_size
     @read_block(block, edit into[at..end])
@@ -251,8 +269,22 @@ pub fn Spill.each_block(self, pile: Pile, visit: fn([u8]) fails io.Error) {
     size = Int(block.count) * @star_bytes()
     bytes.grow_to(size, 0)
     @read_block(block, edit bytes[..size])
-    visit(bytes[..size])
+    kept = if pile.reach is some(reach) { @keep_in_reach(reach, edit bytes[..size]) } else { size }
+    visit(bytes[..kept])
   }
+}
+
+// Moves a block's stars that are in reach to its start, and returns their size.
+fn Spill.keep_in_reach(self, reach: Reach, edit block: [u8]) -> Size {
+  var kept = 0
+  for at in 0..block.size by @star_bytes() {
+    record = records.at(block[at..], 0)
+    if not reach.has(Int(record.ra()), Int(record.height()) - quarter_turn) { continue }
+    if kept < at { block.copy_items(at, kept, @star_bytes()) }
+    kept += @star_bytes()
+  }
+
+  kept
 }
 
 pub inline fn Spill.each_in_block<E>(

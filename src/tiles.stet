@@ -29,6 +29,30 @@ pub spec fn Tile.needs(self, bands: Bands, star: Star, other: Star) -> Bool {
   @owns(band, star.ra) and bounds.is_in_reach(bands, star, other, bands.half_width(band))
 }
 
+// The patch of sky that's in reach of a tile's own stars. It may wrap around at zero.
+pub type Reach { south: Int, north: Int, west: Ra, width: Int }
+
+pub fn Tile.reach(self, bands: Bands) -> Reach {
+  claim every star: Star {
+    every other: Star {
+      if @needs(bands, star, other) { result.has(other.ra, other.dec) }
+    }
+  }
+
+  half_width = bands.half_width(@south)
+  Reach {
+    south: bands.south_edge(@south) - bands.reach(),
+    north: bands.south_edge(@north) + bands.height() + bands.reach(),
+    west: (@west - half_width).floor_mod(full_turn),
+    width: @east - @west + 2 * half_width,
+  }
+}
+
+pub inline fn Reach.has(self, ra: Ra, dec: Dec) -> Bool {
+  eastward = ra - @west + if ra < @west { full_turn } else { 0 }
+  (@south <= dec) & (dec < @north) & (eastward < @width)
+}
+
 pub spec fn count_owners(tiles: [Tile], band: Band, ra: Ra) -> Int {
   tiles.count(tile => tile.owns(band, ra))
 }
