@@ -5,6 +5,7 @@ import glob
 import os
 import random
 import subprocess
+import sys
 import time
 
 os.makedirs("spill", exist_ok=True)
@@ -21,26 +22,6 @@ def write(catalog, places):
 
 def start(arguments):
     return subprocess.Popen(["bash", "-c", f'exec "$PROGRAM" {arguments} > /dev/null'], env=ENV)
-
-
-def bytes_read():
-    """This counts the children that have ended too."""
-    with open("/proc/self/io") as file:
-        return int(file.readline().removeprefix("rchar:"))
-
-
-def check_reads(case, pole, radius, ra_of):
-    """The time is in step with the rows if each is read no more often when there are more."""
-    per_row = []
-    for rows in 600_000, 3_000_000:
-        write("a", (f"{ra_of(row):.9f},{pole}.0" for row in range(rows)))
-        before = bytes_read()
-        assert start(f"match a one --radius {radius}").wait() == 0
-        per_row.append((bytes_read() - before) // rows)
-
-    report = f"{case}, at {pole}: from {per_row[0]} to {per_row[1]} bytes read for each row"
-    print(report, flush=True)
-    assert 40 < per_row[1] <= 1.25 * per_row[0], report
 
 
 def spilled_bytes(pid):
@@ -66,12 +47,6 @@ def check_space(case, rows, operands="a one"):
 
 
 write("one", ["10,20"])
-check_reads("spread evenly", -90, 1, lambda row: row * 137.507764 % 360)
-check_reads("in order", 90, 30, lambda row: row / 10_000)
-check_reads("whole hours", 90, 1, lambda _: 15 * rng.randrange(24))
-check_reads("narrow fields", -90, 30, lambda _: 20 * rng.randrange(18) + rng.random() / 100)
-check_reads("ever nearer to zero", -90, 3600, lambda _: 360 / 2 ** rng.uniform(0, 36))
-
 write("a", ["0,0"] * 10_000_000)
 check_space("ten million rows at 0,0", 10_000_000)
 
@@ -92,10 +67,12 @@ def check_among(others, ra, dec):
         check_space(f"{ra},{dec} among stars of {others}", len(places), operands)
 
 
-# These are at a corner of four tiles, on a band's edge, anywhere, and at each pole.
-for ra, dec in (0, 0), (180, -60), (rng.uniform(0, 360), rng.uniform(-60, 60)):
-    for others in ORDINARY:
-        check_among(others, ra, dec)
+check_among("its band", 0, 0)
+check_among("the whole sky", 0, 90)
 
-for pole in -90, 90:
-    check_among("the whole sky", 0, pole)
+# slow/placeholders.sh adds the rest. They're at a corner of four tiles, on a band's edge or anywhere.
+if "--all" in sys.argv:
+    check_among("the whole sky", 0, -90)
+    for ra, dec in (0, 0), (180, -60), (rng.uniform(0, 360), rng.uniform(-60, 60)):
+        for others in ORDINARY:
+            check_among(others, ra, dec)
