@@ -79,6 +79,19 @@ pub fn is_no_shortcut(from: Star, via: Star, to: Star) -> Bool {
   separation(from, to) <= separation(from, via) + separation(via, to) + 1
 }
 
+// This is assumed apart from them too, since only `match` makes trees.
+pub spec fn chords_are_safe() -> Bool {
+  opaque
+
+  every star: Star {
+    every other: Star {
+      every limit: Arc {
+        chord_is_safe(star, other, limit) returns _ and chord_is_safe(star, other, limit)
+      }
+    }
+  }
+}
+
 // A star that passes the distance test isn't skipped by a tree for the length of its chord.
 pub fn chord_is_safe(star: Star, other: Star, limit: Arc) -> Bool {
   Vector.of(star).squared_chord_to(Vector.of(other)) <= vectors.max_squared_chord(limit)
@@ -159,4 +172,20 @@ pub proof fn clearly_beyond_is_further(
   }
 
   prove try_bounds(bands, star, near, other)
+}
+
+pub proof fn long_chord_is_further(
+  star: Star,
+  from: Vector,
+  other: Star,
+  to: Vector,
+  arc: Arc,
+  limit: Int,
+) {
+  require chords_are_safe(), from.is_of(star), to.is_of(other), vectors.is_limit_for(limit, arc)
+  require from.squared_chord_to(to) > limit
+
+  claim separation(star, other) returns _ and separation(star, other) > arc
+
+  prove chord_is_safe(star, other, arc)
 }

@@ -49,6 +49,7 @@ pub fn Walker.find_verdicts(edit self, stand_ins: Sorter, tile: Tile, sizes: Siz
   var verdicts = Verdicts.new(@bands, sizes), search = Search.new(stand_ins, sizes)
   for band in tile.south - 2..tile.north + 3 {
     invariant if scene.is_valid() { is_ready_for(@window, @screener, scene, band) }
+    invariant if scene.is_valid() { search.is_for(scene) }
 
     @advance(stand_ins, band, scene)
     if band - 2 >= tile.south {
@@ -75,8 +76,9 @@ fn View.keep_verdicts(
   edit pairings: Pairings,
   edit verdicts: Verdicts,
 ) {
-  proved require @is_ready() and if @scene.is_valid() { verdicts.are_right(@scene) }
-  claim if @scene.is_valid() { verdicts.are_right(@scene) }
+  proved require @is_ready()
+    and if @scene.is_valid() { verdicts.are_right(@scene) and search.is_for(@scene) }
+  claim if @scene.is_valid() { verdicts.are_right(@scene) and search.is_for(@scene) }
 
   var first = @window.count_west_of(@band, tile.west, @scene)
   end = @window.count_west_of(@band, tile.east, @scene)

@@ -1,7 +1,7 @@
 // What the proofs of a walk are about: one tile's stars, and where in the window each of them goes.
 // It's all proof code. A star is known by its rank, which is its position in the sorted tile.
 import ./bands { Bands }
-import ./bounds { bounds_hold }
+import ./bounds { bounds_hold, chords_are_safe }
 import ./records { Record }
 import ./rows { lanes }
 import ./sky { Star }
@@ -52,7 +52,9 @@ pub spec fn Scene.has_room(self) -> Bool {
 pub spec fn is_as_assumed(sorter: Sorter) -> Bool {
   opaque
 
-  bounds_hold(sorter.bands()) and every record in sorter.sorted() { record.is_star() }
+  bounds_hold(sorter.bands())
+    and chords_are_safe()
+    and every record in sorter.sorted() { record.is_star() }
 }
 
 pub spec fn Scene.is_valid(self) -> Bool {

@@ -39,6 +39,7 @@ pub fn Search.new(sorter: Sorter, sizes: Sizes) -> Search {
 }
 
 pub spec fn Search.is_for(self, scene: Scene) -> Bool {
+  if @trees is some(trees) and not trees.are_of(scene) { return false }
   if @last is some((star, answer)) {
     is_right(scene, star, answer.counterpart, answer.status)
   } else {
@@ -78,9 +79,9 @@ pub fn Search.settle(
     }
   }
 
-  if @trees is none and @nearby.reads >= @max_reads { @trees = Trees.new(sorter) }
+  if @trees is none and @nearby.reads >= @max_reads { @trees = Trees.new(sorter, scene) }
   answer = if @trees is some(trees) {
-    trees.decide(sorter, record, bands.radius)
+    trees.decide(sorter, star, record, bands.radius, scene)
   } else {
     @nearby.gather(window, bands, star, scene)
     @nearby.decide(star, record, bands, window, scene)
@@ -92,21 +93,55 @@ pub fn Search.settle(
 
 data Trees { a: Tree, b: Tree }
 
-fn Trees.new(sorter: Sorter) -> Trees { Trees { a: Tree.new(sorter, :a), b: Tree.new(sorter, :b) } }
+spec fn Trees.are_of(self, scene: Scene) -> Bool {
+  opaque
 
-fn Trees.decide(self, sorter: Sorter, record: Record, radius: Arc) -> Answer {
-  star = record.star()
+  @a.catalog is :a and @b.catalog is :b and @a.is_of(scene) and @b.is_of(scene)
+}
+
+fn Trees.new(sorter: Sorter, scene: ProofOnly<Scene>) -> Trees {
+  proved require identical(sorter, scene.sorter)
+  claim if scene.is_valid() { result.are_of(scene) }
+
+  Trees { a: Tree.new(sorter, :a, scene), b: Tree.new(sorter, :b, scene) }
+}
+
+fn Trees.decide(
+  self,
+  sorter: Sorter,
+  star: Star,
+  record: Record,
+  radius: Arc,
+  scene: ProofOnly<Scene>,
+) -> Answer {
+  proved require identical(sorter, scene.sorter) and radius == scene.bands().radius
+  claim if @are_of(scene) { is_right(scene, star, result.counterpart, result.status) }
+
   own = if star.catalog is :a { @a } else { @b }
   other = if star.catalog is :a { @b } else { @a }
-  counterparts = other.around(sorter, star, radius)
+  prove if @are_of(scene) {
+    own.is_of(scene)
+      and other.is_of(scene)
+      and own.catalog == star.catalog
+      and other.catalog == rules.opposite(star)
+  }
+
+  counterparts = other.around(sorter, star, radius, scene)
   nearest = counterparts.nearest else return Answer { counterpart: record, status: :unmatched }
-  status: Status = if counterparts.has_two or own.has_two_around(sorter, nearest.star, radius) {
+  status: Status = if counterparts.has_two
+      or own.has_two_around(sorter, nearest.star, radius, scene) {
     :ambiguous
-  } else if own.has_two_around(sorter, star, radius)
-      or other.has_two_around(sorter, nearest.star, radius) {
+  } else if own.has_two_around(sorter, star, radius, scene)
+      or other.has_two_around(sorter, nearest.star, radius, scene) {
     :crowded
   } else {
     :unambiguous
+  }
+
+  proof if @are_of(scene) {
+    prove rules.is_nearest(scene, star, nearest.rank)
+    prove status == rules.status_for(scene, star, scene.star(nearest.rank))
+    scenes.record_facts(scene, nearest.rank)
   }
 
   Answer { counterpart: sorter.record(nearest.rank), status }

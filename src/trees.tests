@@ -10,12 +10,14 @@ fn expect_same_as_every_star(stars: [Star], centers: [Star], radius: Arc) {
   bands = Bands { radius: half_turn }
   var sorter = Sorter.new(bands, Sizes {}, 0)
   sorter.load_records(tiles.whole_sky(bands), stars.map(star => Record.of(star)))
+  scene: ProofOnly<Scene> = proof_only(Scene { sorter, slots: [0; 5] })
   for catalog in Catalog.all {
-    tree = Tree.new(sorter, catalog)
+    tree = Tree.new(sorter, catalog, scene)
     for center in centers {
       inside = stars.filter(star => star.catalog == catalog and separation(center, star) <= radius)
-      around = tree.around(sorter, center, radius)
+      around = tree.around(sorter, center, radius, scene)
       expect around.has_two == (inside.size > 1)
+      expect tree.has_two_around(sorter, center, radius, scene) == (inside.size > 1)
       expect around.nearest.map(found => (found.arc, sorter.record(found.rank).star().id))
         == inside.map(star => (separation(center, star), star.id)).min()
     }

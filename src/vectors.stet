@@ -21,6 +21,12 @@ pub fn Vector.of(star: Star) -> Vector {
   }
 }
 
+pub spec fn Vector.is_of(self, star: Star) -> Bool {
+  opaque
+
+  Vector.of(star) returns _ and Vector.of(star) == self
+}
+
 fn to_units(lengths: F64) -> Int {
   (lengths * F64(length)).round().to_int(-length, 2 * length)
     else panic("a coordinate or a chord is at most a diameter")
@@ -43,6 +49,12 @@ pub inline fn Vector.squared_chord_to(self, other: Vector) -> Int {
 // Two stars that are at most this far apart have a squared chord of at most the result.
 pub fn max_squared_chord(arc: Arc) -> Int {
   square(to_units(2.0 * (0.5 * sky.to_radians(arc)).sin()) + rounding_margin)
+}
+
+pub spec fn is_limit_for(limit: Int, arc: Arc) -> Bool {
+  opaque
+
+  max_squared_chord(arc) returns _ and max_squared_chord(arc) == limit
 }
 
 // The vectors that are from `low` to `high` on every axis.
@@ -75,4 +87,25 @@ pub inline fn Extent.least_squared_chord(self, from: Vector) -> Int {
     y: max(@low.y, min(from.y, @high.y)),
     z: max(@low.z, min(from.z, @high.z)),
   })
+}
+
+pub proof fn none_inside_is_nearer(extent: Extent, from: Vector, inside: Vector) {
+  require extent.has(inside)
+
+  claim extent.least_squared_chord(from) <= from.squared_chord_to(inside)
+
+  none_between_is_nearer(extent.low.x, extent.high.x, from.x, inside.x)
+  none_between_is_nearer(extent.low.y, extent.high.y, from.y, inside.y)
+  none_between_is_nearer(extent.low.z, extent.high.z, from.z, inside.z)
+}
+
+proof fn none_between_is_nearer(
+  low: Coordinate,
+  high: Coordinate,
+  from: Coordinate,
+  between: Coordinate,
+) {
+  require low <= between <= high
+
+  claim square(from - max(low, min(from, high))) <= square(from - between)
 }

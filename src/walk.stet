@@ -117,6 +117,7 @@ pub fn Walker.walk(
   var search = Search.new(sorter, sizes)
   for band in tile.south - 2..tile.north + 3 {
     invariant if scene.is_valid() { is_ready_for(@window, @screener, scene, band) }
+    invariant if scene.is_valid() { search.is_for(scene) }
     invariant if scene.is_valid() {
       are_own_stars(@lister.listed.ranks, scene, tile, scene.start(max(band - 2, tile.south)))
     }
@@ -185,6 +186,8 @@ fn Lister.list_band(
   proved require view.is_ready() and tile.south <= view.band <= tile.north
   proved require scene.is_valid() == is_as_assumed(scene.sorter)
   proved require if scene.is_valid() { are_own_stars(@listed.ranks, scene, tile, start) }
+  proved require if scene.is_valid() { search.is_for(scene) }
+  claim if scene.is_valid() { search.is_for(scene) }
   claim if succeeds and scene.is_valid() {
     are_own_stars(@listed.ranks, scene, tile, scene.start(view.band + 1))
   }

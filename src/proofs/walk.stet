@@ -23,6 +23,7 @@ spec fn can_settle(window: Window, screener: Screener, scene: Scene, band: Int) 
 
 spec fn View.is_ready(self) -> Bool {
   @bands == @scene.bands()
+    and identical(@sorter, @scene.sorter)
     and (can_settle(@window, @screener, @scene, @band) or not @scene.is_valid())
 }
 
