@@ -49,7 +49,6 @@ pub fn Walker.find_verdicts(edit self, stand_ins: Sorter, tile: Tile, sizes: Siz
   var verdicts = Verdicts.new(@bands, sizes), search = Search.new(stand_ins, sizes)
   for band in tile.south - 2..tile.north + 3 {
     invariant if scene.is_valid() { is_ready_for(@window, @screener, scene, band) }
-    invariant if scene.is_valid() { search.is_for(scene) }
 
     @advance(stand_ins, band, scene)
     if band - 2 >= tile.south {

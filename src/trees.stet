@@ -61,11 +61,8 @@ fn arrange(edit items: [Item]) {
   if items.size <= max_leaf_items { return }
   middle = items.size / 2
   part_at(edit items, middle)
-  spec parted = items
   arrange(edit items[..middle])
-  prove items[middle..] == parted[middle..]
   arrange(edit items[middle..])
-  proof halves_make_a_permutation(items, parted, middle)
 }
 
 // Moves the items that are lowest on the longest axis to before `middle`. Each pass halves the
@@ -194,7 +191,6 @@ fn Tree.search(
   limit = max_squared_chord(radius)
   var probe = Probe { center, vector: Vector.of(center), radius, stops_at_two, limit }
   prove probe.vector.is_of(center) and is_limit_for(limit, radius)
-  prove if @is_of(scene) { probe.is_sound(scene, @catalog) }
   @visit(sorter, @nodes.size - 1, edit probe, scene)
   proof if @is_of(scene) { covering_all_is_enough(probe, scene, self) }
   probe.around

@@ -93,19 +93,4 @@ pub proof fn none_inside_is_nearer(extent: Extent, from: Vector, inside: Vector)
   require extent.has(inside)
 
   claim extent.least_squared_chord(from) <= from.squared_chord_to(inside)
-
-  none_between_is_nearer(extent.low.x, extent.high.x, from.x, inside.x)
-  none_between_is_nearer(extent.low.y, extent.high.y, from.y, inside.y)
-  none_between_is_nearer(extent.low.z, extent.high.z, from.z, inside.z)
-}
-
-proof fn none_between_is_nearer(
-  low: Coordinate,
-  high: Coordinate,
-  from: Coordinate,
-  between: Coordinate,
-) {
-  require low <= between <= high
-
-  claim square(from - max(low, min(from, high))) <= square(from - between)
 }

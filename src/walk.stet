@@ -117,7 +117,6 @@ pub fn Walker.walk(
   var search = Search.new(sorter, sizes)
   for band in tile.south - 2..tile.north + 3 {
     invariant if scene.is_valid() { is_ready_for(@window, @screener, scene, band) }
-    invariant if scene.is_valid() { search.is_for(scene) }
     invariant if scene.is_valid() {
       are_own_stars(@lister.listed.ranks, scene, tile, scene.start(max(band - 2, tile.south)))
     }

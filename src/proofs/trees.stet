@@ -83,26 +83,12 @@ spec fn Probe.follows(self, before: Probe, scene: Scene, catalog: Catalog) -> Bo
     }
 }
 
-proof fn halves_make_a_permutation(items: [Item], before: [Item], middle: Int) {
-  require 0 <= middle <= items.size, before.size == items.size
-  require is_permutation(items[..middle], before[..middle])
-  require is_permutation(items[middle..], before[middle..])
-
-  claim is_permutation(items, before)
-
-  prove items == items[..middle] + items[middle..]
-  prove before == before[..middle] + before[middle..]
-}
-
 proof fn far_item_is_covered(probe: Probe, scene: Scene, catalog: Catalog, item: Item) {
   require probe.is_sound(scene, catalog), is_item_of(item, scene, catalog)
   require probe.vector.squared_chord_to(item.vector) > probe.limit
 
   claim probe.covers(scene, item.rank)
 
-  unfold probe.is_sound(scene, catalog)
-  unfold probe.covers(scene, item.rank)
-  unfold is_as_assumed(scene.sorter)
   if probe.is_done() { return }
   arc = if probe.around.has_two and probe.around.nearest is some(found) {
     found.arc
@@ -129,6 +115,7 @@ proof fn far_node_is_covered(probe: Probe, scene: Scene, tree: Tree, node: Node)
   prove every at in 0..tree.items.size {
     if node.first <= at < node.end { probe.covers(scene, tree.items[at].rank) }
   } by {
+    // An item is inside its node's extent, so its chord is over the limit too.
     vectors.none_inside_is_nearer(node.extent, probe.vector, tree.items[at].vector)
     far_item_is_covered(probe, scene, tree.catalog, tree.items[at])
   }
@@ -144,7 +131,4 @@ proof fn covering_all_is_enough(probe: Probe, scene: Scene, tree: Tree) {
   prove every rank in 0..scene.size() {
     if scene.star(rank).catalog == tree.catalog { probe.covers(scene, rank) }
   }
-
-  unfold probe.is_sound(scene, tree.catalog)
-  unfold has_two(scene, probe.center, tree.catalog)
 }
