@@ -32,6 +32,7 @@ pub fn Tree.new(sorter: Sorter, catalog: Catalog, scene: ProofOnly<Scene>) -> Tr
 
   var items = items_of(sorter, catalog, scene), nodes = List<Node>()
   arrange(edit items)
+  nodes.reserve_exact(4 * items.size / max_leaf_items + 1)  // A leaf is at least half full.
   _ = add_node(edit nodes, items, 0, u32(items.size))
   Tree { catalog, items, nodes }
 }
@@ -41,6 +42,7 @@ fn items_of(sorter: Sorter, catalog: Catalog, _scene: ProofOnly<Scene>) -> List<
   claim if is_as_assumed(sorter) { are_items_of(result, _scene, catalog, _scene.size()) }
 
   var items = List<Item>()
+  items.reserve_exact(sorter.count())
   for rank in 0..sorter.count() {
     invariant if is_as_assumed(sorter) { are_items_of(items, _scene, catalog, rank) }
 
