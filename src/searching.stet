@@ -39,6 +39,8 @@ pub fn Search.new(sorter: Sorter, sizes: Sizes) -> Search {
 }
 
 pub spec fn Search.is_for(self, scene: Scene) -> Bool {
+  opaque
+
   if @trees is some(trees) and not trees.are_of(scene) { return false }
   if @last is some((star, answer)) {
     is_right(scene, star, answer.counterpart, answer.status)
