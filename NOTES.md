@@ -1,7 +1,10 @@
 # Notes
 
 ## Open questions
-None.
+- Is five times the usual temporary space also the limit for a dense field? I took it to be about a
+  placeholder's rows. A square degree of millions of different positions takes six times at radius 30,
+  as it always has, so with a small placeholder the total is still over five. Reading its tiles without
+  spilling them again halves that, but makes `pick` about a quarter slower there, so I left it.
 
 ## Rules that must always hold
 1. I get the same matches as if every pair had been checked with the same distance test, at the
@@ -27,6 +30,10 @@ None.
     Each is the line that the whole sky gives, so a counterpart or a neighbor that's outside the field
     still counts. Rules 1 and 8 hold for those lines, and the others hold as they are.
 11. Without `--around` and `--within`, both commands keep their answers, speed and memory.
+12. In a dense field, repeated or rounded rows take `match` about as long as different ones. Small,
+    sparse catalogs take it seconds at any radius. Rows at a pole take time in step with their number,
+    whatever their right ascensions.
+13. Rows at a placeholder take at most five times the usual temporary space, wherever it is.
 
 ## Other rules
 - Positions, the target, the radius, `--clear` and `--within` are rounded to a microarcsecond as they're

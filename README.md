@@ -102,6 +102,9 @@ twice the radius of its edge, so that it sees a counterpart's neighbors too. Eac
 tile, sorts each band by right ascension (src/sorting.stet), and slides a window along it and its two
 neighbors (src/walk.stet). The window widens toward the poles, and wraps around at zero.
 
+Where a window has thousands of stars, or many stars tie, reading each one's window would be slow. The
+tile then gets a k-d tree for each catalog, and those are searched instead (src/trees.stet).
+
 `pick` cuts the same tiles as a match at a radius of `--clear`, and spills the magnitudes too. It keeps
 at most two rows of a catalog at each position, including the brightest (src/repeats.stet). It then
 searches outward from each A star, until one star rules it out (src/picking.stet).
@@ -115,7 +118,7 @@ of to the plain version, so that the answers are the same.
 | Job | Quick | Plain |
 |-|-|-|
 | Reading a line | src/usual_lines.stet | `parse_line` in src/catalogs.stet |
-| Finding a star's counterpart and status | src/screening.stet | src/searching.stet, src/verdicts.stet |
+| Finding a star's counterpart and status | src/screening.stet | src/searching.stet, src/verdicts.stet, src/trees.stet |
 | A separation, and its line of the list | src/separations.stet, src/lines.stet | src/sky.stet, `plain_line` |
 
 On four cores with AVX-512, with the list written to a file:
@@ -136,19 +139,26 @@ byte for each further star. Rows that share a position, such as a placeholder at
 don't add to that (src/clumps.stet): two catalogs of 5 million rows with half of each at 0,0 take
 26 MB. **The exception** is a patch of sky that's a band high and a few windows wide, and has over
 130,000 different positions in reach. It can't be split, so a core holds all of its rows, at about
-100 bytes each, or up to 200 if it has many repeats too. That takes a radius of degrees on a large
+125 bytes each, or up to 225 if it has many repeats too. That takes a radius of degrees on a large
 catalog, or as many positions around a pole.
 
-A star's cost grows with the number of different positions in its window, so **a dense patch takes
-time by the square of its stars**. That's steepest where thousands are too close to tell apart at a
-milliarcsecond, since those all go to the plain version, on one core. Two catalogs of 20,000 stars
-in a tenth of an arcsecond take 30 s. Beside a pole, a window is its whole band, however small the
-radius is. That holds for `pick` too: two catalogs of 100,000 stars within an arcminute of a pole take
-it 40 s at a radius of 0.05.
+For `match`, a star's cost grows with its window until that has a few thousand stars, and hardly at all
+after that. Two catalogs of 3 million in a square degree take 10 s at radius 30, and about as long
+with rounded positions. Two of 100,000 over the whole sky take under a second at radius 648000, and
+two of a million take 8 s. A tie, such as a doubled row, costs a star up to a few microseconds. Every
+counterpart that's within a few milliarcseconds of the nearest one's distance is still measured, so
+**thousands that are so alike take time by the square of their number**.
 
-The temporary files take 20 bytes a star, or 22 for `pick`. They take several times that if the
-radius is large, or if a tile is too full and has to be spilled again. They go in `$TMPDIR`, or else
-/tmp, so make sure that's a real disk.
+For `pick`, **a dense patch beside a pole takes time by the square of its stars,** since a window there
+is its whole band. Two catalogs of 100,000 stars within an arcminute of a pole take it 40 s at a radius
+of 0.05.
+
+The temporary files go in `$TMPDIR`, or else /tmp, so make sure that's a real disk. They take 20 bytes
+a star, or 22 for `pick`, and more in two cases:
+- Rows at a placeholder take up to three times that, wherever it is, so allow five. That holds for up
+  to a dozen placeholders in a tile's bands, unless one has only a small share of the rows there.
+- Stars at different positions are spilled again if their tile is too full. That square degree takes
+  six times the usual space at a radius or `--clear` of 30, and nine times at 120.
 
 ## What's proved, and what's tested
 The proofs are about one stage at a time, and mostly about one tile. A tile's rows are its own stars,
@@ -165,8 +175,8 @@ src/rules.stet):
   and nor is a star whose counterpart has two.
 
 Those hold for any tile that's held in memory, as one of up to 262,144 rows always is, however many
-rows share a position. Where many do, they share one answer, and it's checked at run time that each
-position has one.
+rows share a position, and whether or not it gets trees. Where many do share one, they share one answer,
+and it's checked at run time that each position has one.
 
 `pick`, against all the rows of a tile, however many share a position (src/picking.stet, in the words
 of src/pick_rules.stet):
@@ -190,6 +200,9 @@ Dividing the sky (src/tiles.stet, src/bands.stet, src/catalogs.stet, src/splitti
 - A star that's been read and passed on to be spilled is sent to all of those tiles, unless it's beyond
   the field's margin. That every line is passed on exactly once, and that a split sends each star on
   by its true position, is only tested.
+- A piece of a split tile that has a placeholder isn't spilled again, but takes its stars from a patch
+  of the whole tile's. That patch has every star that can affect the piece's own. Picking them out as
+  they're read is only tested.
 - The quick way to find a star's band is exact. All that can affect the star's line is in that band,
   or the next one up or down.
 
@@ -208,6 +221,8 @@ affect another assume these bounds, which src/bounds.stet states:
   3 ticks for rounding two positions, and 1 part in 100,000 for F32 arithmetic.
 - A star's window is wide enough to hold its counterparts, and the stars around them.
 - Rounding to ticks keeps angles in order, and a star is no distance from itself.
+- For `match`'s trees, two stars within a distance have a chord that's no longer than that distance's,
+  but for about a milliarcsecond of rounding.
 - For a field's margin, going by way of a third star is no shorter, but for a microarcsecond.
 
 **The bounds are only tested.** src/bounds.tests tries them on their own, at radii from 0 to 180
@@ -242,6 +257,11 @@ overflows are checked at run time.
   id, and to be matched rightly among themselves. Reading all the rows, and listing them from the
   disk, is only tested.
 - That repeats are quick, which test/repeats.py checks on up to 620,000 rows at a radius of 1.
+  test/searches.py times repeated and rounded rows in a dense field, and radii of up to 180 degrees.
+  test/poles.py checks that rows at a pole are read no more often when there are five times as many.
+- That rows at a placeholder take at most five times the usual temporary space. That's tested on
+  generated skies, and by test/placeholders.py on up to 10 million rows. slow/placeholders.sh has more cases.
+- That a catalog that ends inside a line gives no list, wherever the cut is, in files and pipes.
 - That ids and angles are read rightly, that ids and separations are printed rightly, and that the
   quick versions of those jobs agree with the plain ones.
 - The trigonometry of the distance test, which agrees with vector algebra to its rounding, and is

@@ -1,5 +1,8 @@
 # Reviews
 
+Since these reviews, all three bugs have been fixed. So have the gaps on a catalog that's cut inside a
+line, a placeholder's temporary space and rounded positions, and the two dense patches for `match`.
+
 ## 2027-01-08, second review, of commit df13add
 I looked where the review below didn't, and found no wrong line, lost star or panic. I found one more
 bug of speed. The code is the same as it was for that review, so its two bugs are still open. The times
