@@ -87,8 +87,8 @@ pub fn Picker.pick(self, take rows: Thinner, tile: Tile) -> (List<Pick>, List<So
   spec kept = sources
   bands = @wide.bands
   sources.sort_by_int(source => key_of(source.star, bands))
-  field = Field { bands, sources, keys: sources.map(source => key_of(source.star, bands)) }
-  picks = @pick_sorted(field, tile)
+  sorted = SortedTile { bands, sources, keys: sources.map(source => key_of(source.star, bands)) }
+  picks = @pick_sorted(sorted, tile)
   proof if bounds_hold_for(@criteria) {
     order_is_ignored(self, picks, sources, kept, tile)
     prove every a: Source {
@@ -103,38 +103,38 @@ pub fn Picker.pick(self, take rows: Thinner, tile: Tile) -> (List<Pick>, List<So
   (picks, sources)
 }
 
-fn Picker.pick_sorted(self, field: Field, tile: Tile) -> List<Pick> {
-  proved require field.bands == @criteria.bands()
+fn Picker.pick_sorted(self, sorted: SortedTile, tile: Tile) -> List<Pick> {
+  proved require sorted.bands == @criteria.bands()
   claim if bounds_hold_for(@criteria) {
-    @are_picks_up_to(result, field.sources, tile, field.sources.size)
+    @are_picks_up_to(result, sorted.sources, tile, sorted.sources.size)
   }
 
   var picks = List<Pick>()
-  for a, source in field.sources {
-    invariant if bounds_hold_for(@criteria) { @are_picks_up_to(picks, field.sources, tile, a) }
+  for a, source in sorted.sources {
+    invariant if bounds_hold_for(@criteria) { @are_picks_up_to(picks, sorted.sources, tile, a) }
 
-    if @owns(tile, source) and @partner(field, a) is some(b) { picks.push(Pick { a, b }) }
+    if @owns(tile, source) and @partner(sorted, a) is some(b) { picks.push(Pick { a, b }) }
   }
 
   picks
 }
 
 // Returns the star of B that this one is picked with, if there is one.
-fn Picker.partner(self, field: Field, a: Size) -> Size? {
-  proved require field.bands == @criteria.bands()
+fn Picker.partner(self, sorted: SortedTile, a: Size) -> Size? {
+  proved require sorted.bands == @criteria.bands()
   claim if bounds_hold_for(@criteria) {
-    every b: Size { (result == b) == is_pick_at(@criteria, field.sources, a, b) }
+    every b: Size { (result == b) == is_pick_at(@criteria, sorted.sources, a, b) }
   }
 
-  source = field.sources[a]
+  source = sorted.sources[a]
   if source.star.catalog is :b or not @criteria.is_in_range(source.magnitude) { return none }
 
   // This finds any other star inside the radius. If there's a second, it spoils the pair.
   alone = Criteria { radius: @criteria.radius, clear: @criteria.radius }
-  b = try field.find_spoiler(alone, Pick { a, b: a }, @narrow.half_at(source.star))
-  if field.sources[b].star.catalog is :a { return none }
+  b = try sorted.find_spoiler(alone, Pick { a, b: a }, @narrow.half_at(source.star))
+  if sorted.sources[b].star.catalog is :a { return none }
 
-  spoiler = field.find_spoiler(@criteria, Pick { a, b }, @wide.half_at(source.star))
+  spoiler = sorted.find_spoiler(@criteria, Pick { a, b }, @wide.half_at(source.star))
   if spoiler is none { b } else { none }
 }
 
@@ -142,14 +142,14 @@ fn Picker.partner(self, field: Field, a: Size) -> Size? {
 fn key_of(star: Star, bands: Bands) -> Int { bands.band_of(star.dec) * full_turn + star.ra }
 
 // A tile's stars in the order of their keys.
-type Field { bands: Bands, sources: [Source], keys: List<Int> }
+type SortedTile { bands: Bands, sources: [Source], keys: List<Int> }
   claim @keys.size == @sources.size
   claim every i in 0..@keys.size { @keys[i] == key_of(@sources[i].star, @bands) }
   claim every j in 0..@keys.size {
     every i in 0..j { @keys[i] <= @keys[j] }
   }
 
-fn Field.find_spoiler(self, criteria: Criteria, pair: Pick, half_width: Arc) -> Size? {
+fn SortedTile.find_spoiler(self, criteria: Criteria, pair: Pick, half_width: Arc) -> Size? {
   claim if result is some(found) { @rules_out(criteria, pair, found) }
   claim if result is none and @can_search(criteria, pair, half_width) {
     every other in 0..@sources.size { not @rules_out(criteria, pair, other) }
@@ -180,7 +180,13 @@ fn Field.find_spoiler(self, criteria: Criteria, pair: Pick, half_width: Arc) -> 
   none
 }
 
-fn Field.find_in_band(self, criteria: Criteria, pair: Pick, band: Int, half_width: Arc) -> Size? {
+fn SortedTile.find_in_band(
+  self,
+  criteria: Criteria,
+  pair: Pick,
+  band: Int,
+  half_width: Arc,
+) -> Size? {
   claim if result is some(found) { @rules_out(criteria, pair, found) }
   claim if result is none {
     every other in 0..@sources.size {
@@ -210,7 +216,7 @@ fn Field.find_in_band(self, criteria: Criteria, pair: Pick, band: Int, half_widt
 }
 
 // Tries the stars whose keys are from `low` up to but not including `high`, outward from `middle`.
-fn Field.find_between(
+fn SortedTile.find_between(
   self,
   criteria: Criteria,
   pair: Pick,
@@ -245,7 +251,7 @@ fn Field.find_between(
   }
 }
 
-inline fn Field.is_spoiler(self, criteria: Criteria, pair: Pick, other: Size) -> Bool {
+inline fn SortedTile.is_spoiler(self, criteria: Criteria, pair: Pick, other: Size) -> Bool {
   claim result == @rules_out(criteria, pair, other)
 
   other != pair.a

@@ -69,7 +69,7 @@ pub fn Row.new(count: Size) -> Row {
 
 fn Row.make_room(edit self, end: Size) {
   @xs.grow_to(end + lanes, 0)
-  @ys.grow_to(end + 64, 0)  // A strip is picked out 64 stars at a time.
+  @ys.grow_to(end + 64, 0)  // A strip is selected 64 stars at a time.
   @cosines.grow_to(end + lanes, 0.0)
   @tags.grow_to(end + lanes, 0)
 }
@@ -152,29 +152,29 @@ pub simd fn Row.take_strip(edit self, row: Row, low: u32, high: u32) {
   edit to_tags = @tags[..room]
 
   var end = lanes
-  spec var picks = Picks { row, low, high }
+  spec var selection = Selection { row, low, high }
   for first in lanes..row.end by 64 {
-    invariant picks.is_for(row, low, high) and picks.next == min(first, row.end)
+    invariant selection.is_for(row, low, high) and selection.next == min(first, row.end)
 
     var chosen = row.choose(first, low, high)
     while chosen != 0 {
-      invariant picks.is_for(row, low, high) and picks.has_left(first, chosen)
-      invariant picks.are_in(end, to_xs, to_ys, to_cosines, to_tags)
+      invariant selection.is_for(row, low, high) and selection.has_left(first, chosen)
+      invariant selection.are_in(end, to_xs, to_ys, to_cosines, to_tags)
 
-      proof pick_first(picks, first, chosen)
+      proof select_first(selection, first, chosen)
       at = first + masks.first_set_bit(chosen)
       chosen = masks.clear_first_set_bit(chosen)
       (to_xs[end], to_ys[end], to_cosines[end], to_tags[end]) =
         (xs[at], ys[at], cosines[at], tags[at])
       end += 1
-      spec picks = picks.with_index(at)
+      spec selection = selection.with_index(at)
     }
 
-    spec picks = Picks { ..picks, next: min(first + 64, row.end) }
+    spec selection = Selection { ..selection, next: min(first + 64, row.end) }
   }
 
   @end_at(end)
-  proof picks_make_a_strip(picks, self)
+  proof selection_makes_a_strip(selection, self)
 }
 
 pub spec fn Row.is_strip_of(self, row: Row, low: u32, high: u32) -> Bool {
@@ -193,7 +193,7 @@ pub spec fn Row.is_strip_of(self, row: Row, low: u32, high: u32) -> Bool {
 // `high`.
 inline fn Row.choose(self, first: Size, low: u32, high: u32) -> u64 {
   proved require first < @end
-  claim Picks { row: self, low, high, next: first }.has_left(first, result)
+  claim Selection { row: self, low, high, next: first }.has_left(first, result)
 
   ys = @ys[first..][..64]
   chosen = masks.bitmask_x64(k => ys[k] -% low <= high -% low)

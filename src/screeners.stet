@@ -8,7 +8,7 @@ import ./measures { Limits, Point, to_ticks }
 import ./rows { Entry, Row, catalog_b_tag, lanes }
 import ./rules { arc_to, has_one, has_two, is_around, is_nearest, opposite }
 import ./scenes { Scene, band_facts, rank_facts }
-import ./screening { Field }
+import ./screening { ThreeRows }
 import ./sizes { Sizes }
 import ./sky { Star, half_turn, quarter_turn }
 import ./windows { Window }
@@ -134,7 +134,7 @@ pub fn Screener.screen(
   @south_strip.take_strip(@rows[(step - 1).floor_mod(3)], low, high)
   @north_strip.take_strip(@rows[(step + 1).floor_mod(3)], low, high)
   row = @rows[step.floor_mod(3)]
-  field = Field {
+  three_rows = ThreeRows {
     row,
     south: @south_strip,
     north: @north_strip,
@@ -143,8 +143,8 @@ pub fn Screener.screen(
   }
 
   proof if is_ready {
-    strips_make_a_field(
-      field,
+    strips_are_enough(
+      three_rows,
       _scene,
       band,
       @rows[(step - 1).floor_mod(3)],
@@ -157,11 +157,11 @@ pub fn Screener.screen(
   (first, end) = (window.starts[band % 4], window.starts[band % 4 + 1])
   edit nearest = @nearest[step.floor_mod(2)]
   nearest.grow_to(row.end, 0)
-  field.screen(edit nearest, edit @findings[first..end])
+  three_rows.screen(edit nearest, edit @findings[first..end])
   proof if is_ready {
     prove every rank in 0.._scene.size() {
       if _scene.band(rank) == band {
-        field.is_screened(
+        three_rows.is_screened(
           entry_of(_scene, rank),
           @nearest_for(_scene, rank),
           @findings_for(_scene, rank),
@@ -172,7 +172,7 @@ pub fn Screener.screen(
       unfold is_row_of(row, _scene, band)
     }
 
-    band_is_screened(self, field, _scene, band)
+    band_is_screened(self, three_rows, _scene, band)
     one_slot_is_written(old self, self, _scene, band)
   }
 }

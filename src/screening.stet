@@ -206,7 +206,7 @@ inline fn Group.is_any_near(
 }
 
 // The stars of a row from `first` up to but not including `end`.
-data Window { first: Size = lanes, end: Size = lanes }
+data Span { first: Size = lanes, end: Size = lanes }
 
 // Returns the first star from `start` on that isn't west of `x`.
 inline fn skip_west_of(columns: Columns, start: Size, x: u32) -> Size {
@@ -241,17 +241,17 @@ inline fn count_below(xs: [u32], x: u32) -> Int {
   below.count_ones()
 }
 
-inline fn Group.slide(edit self, columns: Columns, edit window: Window, west: u32, east: u32) {
+inline fn Group.slide(edit self, columns: Columns, edit span: Span, west: u32, east: u32) {
   proved require @is_in_order()
   claim @follows(old self, columns.row) and @is_in_order()
   claim if (old self).may_measure_row(columns.row) { @seconds_follow(old self, columns.row) }
-  claim if columns.row.is_sorted() and (old window).has_passed_only(columns.row, west) {
-    window.has_passed_only(columns.row, west) and @covers_between(columns.row, west, east)
+  claim if columns.row.is_sorted() and (old span).has_passed_only(columns.row, west) {
+    span.has_passed_only(columns.row, west) and @covers_between(columns.row, west, east)
   }
 
-  window.first = skip_west_of(columns, window.first, west)
-  window.end = skip_west_of(columns, window.end, east)
-  @measure_range(columns, window.first, window.end)
+  span.first = skip_west_of(columns, span.first, west)
+  span.end = skip_west_of(columns, span.end, east)
+  @measure_range(columns, span.first, span.end)
 }
 
 // Measures to the stars from `west` to `east`, wrapping around at zero.
@@ -279,7 +279,7 @@ inline fn Group.report(self, limits: Limits, edit nearest: [u32], edit findings:
 }
 
 // A row, and the stars of the bands on each side that may be inside the radius of one of its own.
-pub data Field {
+pub data ThreeRows {
   row: read Row,
   south: read Row,
   north: read Row,
@@ -295,17 +295,17 @@ pub spec fn share_no_tag(row: Row, other: Row) -> Bool {
   }
 }
 
-pub spec fn Field.is_valid(self) -> Bool {
+pub spec fn ThreeRows.is_valid(self) -> Bool {
   (@row.is_valid() and @south.is_valid() and @north.is_valid())
     and (share_no_tag(@row, @south) and share_no_tag(@row, @north) and share_no_tag(@south, @north))
 }
 
-pub spec fn Field.has(self, entry: Entry) -> Bool {
+pub spec fn ThreeRows.has(self, entry: Entry) -> Bool {
   @row.has(entry) or @south.has(entry) or @north.has(entry)
 }
 
-// Each of the least measures is to one of the field's stars.
-pub spec fn Field.are_real(self, star: Entry, least: Least) -> Bool {
+// Each of the least measures is to a star of these rows.
+pub spec fn ThreeRows.are_real(self, star: Entry, least: Least) -> Bool {
   least.is_in_order()
     and (least.nearest == far
       or any other: Entry { @has(other) and least.has_nearest(star, other) })
@@ -315,13 +315,13 @@ pub spec fn Field.are_real(self, star: Entry, least: Least) -> Bool {
 }
 
 // And no star in the window measures less.
-pub spec fn Field.has_least(self, star: Entry, least: Least) -> Bool {
+pub spec fn ThreeRows.has_least(self, star: Entry, least: Least) -> Bool {
   @are_real(star, least) and every other: Entry {
     if @has(other) and @limits.is_in_window(star.point, other.point) { least.covers(star, other) }
   }
 }
 
-pub spec fn Field.is_screened(self, star: Entry, nearest: u32, findings: u8) -> Bool {
+pub spec fn ThreeRows.is_screened(self, star: Entry, nearest: u32, findings: u8) -> Bool {
   opaque
 
   findings == nothing_known or any least: Least {
@@ -333,7 +333,7 @@ pub spec fn Field.is_screened(self, star: Entry, nearest: u32, findings: u8) -> 
 
 // For each star of the row, sets its findings and the place of its nearest counterpart, or its own
 // if it has none.
-pub simd fn Field.screen(self, edit nearest: [u32], edit findings: [u8]) {
+pub simd fn ThreeRows.screen(self, edit nearest: [u32], edit findings: [u8]) {
   claim nearest.size >= @row.end - lanes and findings.size >= @row.end - lanes
   claim if @is_valid() {
     every i in 0..@row.end - lanes { @is_screened(@row.entry(lanes + i), nearest[i], findings[i]) }
@@ -341,7 +341,7 @@ pub simd fn Field.screen(self, edit nearest: [u32], edit findings: [u8]) {
 
   (own, below, above) = (Columns.of(@row), Columns.of(@south), Columns.of(@north))
   limits = @limits
-  var south_window = Window {}, north_window = Window {}
+  var south_span = Span {}, north_span = Span {}
   var first: Size = lanes
   while first < @row.end {
     invariant if @is_valid() {
@@ -354,7 +354,7 @@ pub simd fn Field.screen(self, edit nearest: [u32], edit findings: [u8]) {
     // group.
     invariant if @is_valid() {
       edge = Int(@row.entry(first).point.x) - limits.half_width
-      south_window.has_passed_only(@south, edge) and north_window.has_passed_only(@north, edge)
+      south_span.has_passed_only(@south, edge) and north_span.has_passed_only(@north, edge)
     }
 
     west = Int(own.xs[first]) - limits.half_width
@@ -373,9 +373,9 @@ pub simd fn Field.screen(self, edit nearest: [u32], edit findings: [u8]) {
       spec new = group
       group.measure_outward(own, first, u32(limits.half_width))
       spec after_row = group
-      group.slide(below, edit south_window, u32(west), u32(east))
+      group.slide(below, edit south_span, u32(west), u32(east))
       spec after_south = group
-      group.slide(above, edit north_window, u32(west), u32(east))
+      group.slide(above, edit north_span, u32(west), u32(east))
       group.report(limits, edit some_nearest, edit some_findings)
       proof if @is_valid() {
         each_row_is_new(self, [new, after_row, after_south])
@@ -398,13 +398,13 @@ pub simd fn Field.screen(self, edit nearest: [u32], edit findings: [u8]) {
 
 // Whether a star has so many others in its window that a tree would be quicker. Only those to its
 // east in its own row are counted, but that's enough to limit how often any star is measured to.
-inline fn Field.is_too_full(self, index: Size) -> Bool {
+inline fn ThreeRows.is_too_full(self, index: Size) -> Bool {
   beyond = index + @max_screened
   beyond < @row.end and Int(@row.xs[beyond]) - @row.xs[index] < @limits.half_width
 }
 
 // Screens a group that's near zero, at the end of its row, all at one right ascension or too full.
-simd fn Field.screen_awkward(self, first: Size, edit nearest: [u32], edit findings: [u8]) {
+simd fn ThreeRows.screen_awkward(self, first: Size, edit nearest: [u32], edit findings: [u8]) {
   proved require lanes <= first < @row.end and nearest.size == lanes and findings.size == lanes
   claim if @is_valid() {
     every k in 0..min(lanes, @row.end - first) {

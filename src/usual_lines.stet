@@ -111,12 +111,13 @@ fn Batch.read_magnitudes(edit self, text: [u8]) {
   }
 }
 
-type Place = Int where 0 <= it <= 64
+// How far into a line a mark is, or 64 if there are no more.
+type Offset = Int where 0 <= it <= 64
 
-inline fn next_mark(edit marks: u64) -> Place {
-  place = masks.first_set_bit(marks)
+inline fn next_mark(edit marks: u64) -> Offset {
+  offset = masks.first_set_bit(marks)
   marks = masks.clear_first_set_bit(marks)
-  place
+  offset
 }
 
 // The mask for n places begins n bytes before the zeros do. Those begin in the middle of a cache
@@ -129,7 +130,7 @@ fn make_place_masks() -> [u8; 192] {
   bytes
 }
 
-inline fn Angles.set(edit self, index: Size, line: [u8], start: Size, point: Place, end: Place) {
+inline fn Angles.set(edit self, index: Size, line: [u8], start: Size, point: Offset, end: Offset) {
   @beginnings[index] = line.load_le32(start)
   mask = place_masks[97 + point - end..][..16]
   var places = [u8(0); 16]

@@ -1,7 +1,7 @@
 // Why a search of three bands' windows finds any star that rules a pair out.
 part of picking
 
-spec fn Field.rules_out(self, criteria: Criteria, pair: Pick, other: Int) -> Bool {
+spec fn SortedTile.rules_out(self, criteria: Criteria, pair: Pick, other: Int) -> Bool {
   opaque
 
   pair.a < @sources.size
@@ -12,7 +12,13 @@ spec fn Field.rules_out(self, criteria: Criteria, pair: Pick, other: Int) -> Boo
     and rules_out(criteria, @sources[pair.a], @sources[pair.b], @sources[other])
 }
 
-spec fn Field.is_in_window(self, center: Star, band: Int, half_width: Arc, other: Star) -> Bool {
+spec fn SortedTile.is_in_window(
+  self,
+  center: Star,
+  band: Int,
+  half_width: Arc,
+  other: Star,
+) -> Bool {
   @bands.band_of(other.dec) == band
     and (other.ra - (center.ra - half_width)).floor_mod(full_turn) < 2 * half_width
 }
@@ -20,7 +26,7 @@ spec fn Field.is_in_window(self, center: Star, band: Int, half_width: Arc, other
 spec fn half_width_at(bands: Bands, star: Star) -> Arc { bands.half_width(bands.band_of(star.dec)) }
 
 // The pair is inside the radius, and the bands and the window are large enough for these criteria.
-spec fn Field.can_search(self, criteria: Criteria, pair: Pick, half_width: Arc) -> Bool {
+spec fn SortedTile.can_search(self, criteria: Criteria, pair: Pick, half_width: Arc) -> Bool {
   bounds.bounds_hold(criteria.bands())
     and criteria.clear <= @bands.radius
     and pair.a < @sources.size

@@ -1,12 +1,12 @@
 // Why a strip has all the stars that it should, in order.
 part of rows
 
-// The indexes that have been picked for a strip, of those below `next`.
-spec data Picks { row: Row, low: u32, high: u32, next: Int = lanes, indexes: List<Int> = [] }
+// The indexes that have been selected for a strip, of those below `next`.
+spec data Selection { row: Row, low: u32, high: u32, next: Int = lanes, indexes: List<Int> = [] }
 
-spec fn Picks.wants(self, index: Int) -> Bool { @low <= @row.entry(index).point.y <= @high }
+spec fn Selection.wants(self, index: Int) -> Bool { @low <= @row.entry(index).point.y <= @high }
 
-spec fn Picks.is_complete(self) -> Bool {
+spec fn Selection.is_complete(self) -> Bool {
   opaque
 
   lanes <= @next <= @row.end
@@ -19,12 +19,12 @@ spec fn Picks.is_complete(self) -> Bool {
     }
 }
 
-spec fn Picks.is_for(self, row: Row, low: u32, high: u32) -> Bool {
+spec fn Selection.is_for(self, row: Row, low: u32, high: u32) -> Bool {
   identical(@row, row) and @low == low and @high == high and @is_complete()
 }
 
-// `chosen` has a bit for each star that's still to be picked, of the 64 from `first` on.
-spec fn Picks.has_left(self, first: Int, chosen: u64) -> Bool {
+// `chosen` has a bit for each star that's still to be selected, of the 64 from `first` on.
+spec fn Selection.has_left(self, first: Int, chosen: u64) -> Bool {
   first <= @next <= first + 64
     and (every k in 0..64 {
       if has_bit(chosen, k) { @next <= first + k < @row.end }
@@ -34,7 +34,14 @@ spec fn Picks.has_left(self, first: Int, chosen: u64) -> Bool {
     }
 }
 
-spec fn Picks.are_in(self, end: Int, xs: [u32], ys: [u32], cosines: [F32], tags: [u32]) -> Bool {
+spec fn Selection.are_in(
+  self,
+  end: Int,
+  xs: [u32],
+  ys: [u32],
+  cosines: [F32],
+  tags: [u32],
+) -> Bool {
   end == lanes + @indexes.size
     and end <= xs.size
     and end <= ys.size
@@ -46,25 +53,25 @@ spec fn Picks.are_in(self, end: Int, xs: [u32], ys: [u32], cosines: [F32], tags:
     }
 }
 
-spec fn Picks.with_index(self, index: Int) -> Picks {
-  Picks { ..self, next: index + 1, indexes: @indexes + [index] }
+spec fn Selection.with_index(self, index: Int) -> Selection {
+  Selection { ..self, next: index + 1, indexes: @indexes + [index] }
 }
 
-proof fn pick_first(picks: Picks, first: Int, chosen: u64) {
-  require picks.is_complete(), picks.has_left(first, chosen), chosen != 0
+proof fn select_first(selection: Selection, first: Int, chosen: u64) {
+  require selection.is_complete(), selection.has_left(first, chosen), chosen != 0
 
-  spec after = picks.with_index(first + masks.first_set_bit(chosen))
+  spec after = selection.with_index(first + masks.first_set_bit(chosen))
   claim after.is_complete()
 
   claim after.has_left(first, masks.clear_first_set_bit(chosen))
 }
 
-proof fn picks_make_a_strip(picks: Picks, strip: Row) {
-  require picks.is_complete(), picks.next == picks.row.end
-  require strip.is_padded(), strip.end == lanes + picks.indexes.size
+proof fn selection_makes_a_strip(selection: Selection, strip: Row) {
+  require selection.is_complete(), selection.next == selection.row.end
+  require strip.is_padded(), strip.end == lanes + selection.indexes.size
   require every at in lanes..strip.end {
-    identical(strip.entry(at), picks.row.entry(picks.indexes[at - lanes]))
+    identical(strip.entry(at), selection.row.entry(selection.indexes[at - lanes]))
   }
 
-  claim strip.is_strip_of(picks.row, picks.low, picks.high)
+  claim strip.is_strip_of(selection.row, selection.low, selection.high)
 }

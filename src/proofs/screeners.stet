@@ -30,15 +30,15 @@ spec fn has_all_inside(bands: Bands, band: Int, low: u32, high: u32) -> Bool {
   }
 }
 
-// The field has stars of just three bands, and all those inside the radius of one in the middle.
-spec fn is_field_of(field: Field, scene: Scene, band: Int) -> Bool {
+// The rows have stars of just three bands, and all those inside the radius of one in the middle.
+spec fn are_rows_around(three_rows: ThreeRows, scene: Scene, band: Int) -> Bool {
   (every entry: Entry {
-    if field.has(entry) { is_from(scene, band - 1, band + 1, entry) }
+    if three_rows.has(entry) { is_from(scene, band - 1, band + 1, entry) }
   })
     and every rank in 0..scene.size() {
       every other in 0..scene.size() {
         if scene.band(rank) == band and arc_to(scene, scene.star(rank), other) is not none {
-          field.has(entry_of(scene, other)) and (scene.band(other) - band).abs() <= 1
+          three_rows.has(entry_of(scene, other)) and (scene.band(other) - band).abs() <= 1
         }
       }
     }
@@ -167,8 +167,8 @@ proof fn inside_is_in_a_strip(scene: Scene, rank: Int, other: Int, low: u32, hig
   prove (scene.star(rank).dec - scene.star(other).dec).abs() <= scene.bands().radius
 }
 
-proof fn strips_make_a_field(
-  field: Field,
+proof fn strips_are_enough(
+  three_rows: ThreeRows,
   scene: Scene,
   band: Band,
   south: Row,
@@ -179,23 +179,24 @@ proof fn strips_make_a_field(
   require scene.is_valid(),
     if bounds.bounds_hold(scene.bands()) { has_all_inside(scene.bands(), band, low, high) }
   require is_row_of(south, scene, band - 1),
-    is_row_of(field.row, scene, band),
+    is_row_of(three_rows.row, scene, band),
     is_row_of(north, scene, band + 1)
-  require field.south.is_strip_of(south, low, high), field.north.is_strip_of(north, low, high)
+  require three_rows.south.is_strip_of(south, low, high),
+    three_rows.north.is_strip_of(north, low, high)
 
-  claim field.is_valid() and is_field_of(field, scene, band)
+  claim three_rows.is_valid() and are_rows_around(three_rows, scene, band)
 
   row_facts(south, scene, band - 1)
-  row_facts(field.row, scene, band)
+  row_facts(three_rows.row, scene, band)
   row_facts(north, scene, band + 1)
-  bands_share_no_tag(scene, field.row, band, field.south, band - 1)
-  bands_share_no_tag(scene, field.row, band, field.north, band + 1)
-  bands_share_no_tag(scene, field.south, band - 1, field.north, band + 1)
+  bands_share_no_tag(scene, three_rows.row, band, three_rows.south, band - 1)
+  bands_share_no_tag(scene, three_rows.row, band, three_rows.north, band + 1)
+  bands_share_no_tag(scene, three_rows.south, band - 1, three_rows.north, band + 1)
 
   prove every rank in 0..scene.size() {
     every other in 0..scene.size() {
       if scene.band(rank) == band and arc_to(scene, scene.star(rank), other) is not none {
-        field.has(entry_of(scene, other)) and (scene.band(other) - band).abs() <= 1
+        three_rows.has(entry_of(scene, other)) and (scene.band(other) - band).abs() <= 1
       }
     }
   } by {
@@ -347,22 +348,28 @@ proof fn clear_winner_is_nearest(
   }
 }
 
-proof fn star_is_screened(field: Field, scene: Scene, band: Band, rank: Int, least: Least) {
+proof fn star_is_screened(
+  three_rows: ThreeRows,
+  scene: Scene,
+  band: Band,
+  rank: Int,
+  least: Least,
+) {
   require scene.is_valid(),
     0 <= rank < scene.size(),
     scene.band(rank) == band,
-    is_field_of(field, scene, band)
-  require identical(field.limits, Limits.new(scene.bands(), band)),
-    field.has_least(entry_of(scene, rank), least)
+    are_rows_around(three_rows, scene, band)
+  require identical(three_rows.limits, Limits.new(scene.bands(), band)),
+    three_rows.has_least(entry_of(scene, rank), least)
 
   claim is_outcome_true(
     scene,
     rank,
-    least.place(entry_of(scene, rank), field.limits),
-    least.findings(field.limits),
+    least.place(entry_of(scene, rank), three_rows.limits),
+    least.findings(three_rows.limits),
   )
 
-  limits = field.limits
+  limits = three_rows.limits
   measures_are_safe(scene, limits, band, rank)
   prove is_least_for(scene, rank, least)
   findings_are_true(scene, limits, rank, least)
@@ -382,13 +389,13 @@ spec fn is_outcome_true(scene: Scene, rank: Int, nearest: u32, found: u8) -> Boo
     and (is_place_of_nearest(scene, rank, nearest) or not is_sure(found))
 }
 
-proof fn band_is_screened(screener: Screener, field: Field, scene: Scene, band: Band) {
+proof fn band_is_screened(screener: Screener, three_rows: ThreeRows, scene: Scene, band: Band) {
   require scene.is_valid(),
-    is_field_of(field, scene, band),
-    identical(field.limits, Limits.new(scene.bands(), band))
+    are_rows_around(three_rows, scene, band),
+    identical(three_rows.limits, Limits.new(scene.bands(), band))
   require every rank in 0..scene.size() {
     if scene.band(rank) == band {
-      field.is_screened(
+      three_rows.is_screened(
         entry_of(scene, rank),
         screener.nearest_for(scene, rank),
         screener.findings_for(scene, rank),
@@ -409,17 +416,22 @@ proof fn band_is_screened(screener: Screener, field: Field, scene: Scene, band: 
     }
   } by {
     entry = entry_of(scene, rank)
-    unfold field.is_screened(
+    unfold three_rows.is_screened(
       entry,
       screener.nearest_for(scene, rank),
       screener.findings_for(scene, rank),
     )
     prove every least: Least {
-      if field.has_least(entry, least) {
-        is_outcome_true(scene, rank, least.place(entry, field.limits), least.findings(field.limits))
+      if three_rows.has_least(entry, least) {
+        is_outcome_true(
+          scene,
+          rank,
+          least.place(entry, three_rows.limits),
+          least.findings(three_rows.limits),
+        )
       }
     } by {
-      star_is_screened(field, scene, band, rank, least)
+      star_is_screened(three_rows, scene, band, rank, least)
     }
   }
 }

@@ -102,7 +102,7 @@ spec fn Group.is_clear_of(self, row: Row, west: Int, east: Int, half_width: u32)
   }
 }
 
-spec fn Window.has_passed_only(self, row: Row, west: Int) -> Bool {
+spec fn Span.has_passed_only(self, row: Row, west: Int) -> Bool {
   every index in lanes..@first { row.entry(index).point.x < west }
 }
 
@@ -144,35 +144,35 @@ proof fn windows_are_covered(
 
 // `stages` are the group when it's new, and after each row.
 proof fn three_rows_are_enough(
-  field: Field,
+  three_rows: ThreeRows,
   first: Int,
   count: Int,
   stages: [Group; 4],
   nearest: [u32],
   findings: [u8],
 ) {
-  require field.is_valid(),
+  require three_rows.is_valid(),
     0 <= count <= lanes,
     stages[0].is_new(),
-    stages[0].is_at(field.row, first)
-  require stages[1].follows(stages[0], field.row),
-    stages[1].covers_windows(field.row, count, field.limits.half_width)
-  require stages[2].follows(stages[1], field.south),
-    stages[2].covers_windows(field.south, count, field.limits.half_width)
-  require stages[3].follows(stages[2], field.north),
-    stages[3].covers_windows(field.north, count, field.limits.half_width)
-  require stages[1].seconds_follow(stages[0], field.row),
-    stages[2].seconds_follow(stages[1], field.south),
-    stages[3].seconds_follow(stages[2], field.north)
-  require stages[3].has_report(field.limits, nearest, findings)
+    stages[0].is_at(three_rows.row, first)
+  require stages[1].follows(stages[0], three_rows.row),
+    stages[1].covers_windows(three_rows.row, count, three_rows.limits.half_width)
+  require stages[2].follows(stages[1], three_rows.south),
+    stages[2].covers_windows(three_rows.south, count, three_rows.limits.half_width)
+  require stages[3].follows(stages[2], three_rows.north),
+    stages[3].covers_windows(three_rows.north, count, three_rows.limits.half_width)
+  require stages[1].seconds_follow(stages[0], three_rows.row),
+    stages[2].seconds_follow(stages[1], three_rows.south),
+    stages[3].seconds_follow(stages[2], three_rows.north)
+  require stages[3].has_report(three_rows.limits, nearest, findings)
 
   claim every k in 0..count {
-    field.is_screened(field.row.entry(first + k), nearest[k], findings[k])
+    three_rows.is_screened(three_rows.row.entry(first + k), nearest[k], findings[k])
   } by {
-    star = field.row.entry(first + k)
+    star = three_rows.row.entry(first + k)
     prove identical(stages[0].star(k), star) and identical(stages[1].star(k), star)
     prove identical(stages[2].star(k), star) and identical(stages[3].star(k), star)
-    one_lane(field, star, stages[1].least(k), stages[2].least(k), stages[3].least(k))
+    one_lane(three_rows, star, stages[1].least(k), stages[2].least(k), stages[3].least(k))
   }
 }
 
@@ -190,45 +190,46 @@ spec fn covers_window(least: Least, star: Entry, row: Row, limits: Limits) -> Bo
   }
 }
 
-proof fn one_lane(field: Field, star: Entry, first: Least, second: Least, third: Least) {
-  require field.row.is_padded(), field.south.is_padded(), field.north.is_padded()
-  require follows(first, Least {}, star, field.row),
-    covers_window(first, star, field.row, field.limits)
-  require follows(second, first, star, field.south),
-    covers_window(second, star, field.south, field.limits)
-  require follows(third, second, star, field.north),
-    covers_window(third, star, field.north, field.limits)
-  require second_follows(first, Least {}, star, field.row),
-    second_follows(second, first, star, field.south),
-    second_follows(third, second, star, field.north)
+proof fn one_lane(three_rows: ThreeRows, star: Entry, first: Least, second: Least, third: Least) {
+  require three_rows.row.is_padded(), three_rows.south.is_padded(), three_rows.north.is_padded()
+  require follows(first, Least {}, star, three_rows.row),
+    covers_window(first, star, three_rows.row, three_rows.limits)
+  require follows(second, first, star, three_rows.south),
+    covers_window(second, star, three_rows.south, three_rows.limits)
+  require follows(third, second, star, three_rows.north),
+    covers_window(third, star, three_rows.north, three_rows.limits)
+  require second_follows(first, Least {}, star, three_rows.row),
+    second_follows(second, first, star, three_rows.south),
+    second_follows(third, second, star, three_rows.north)
 
-  claim field.has_least(star, third)
+  claim three_rows.has_least(star, third)
 
-  stays_real(field, star, field.north, second, third)
+  stays_real(three_rows, star, three_rows.north, second, third)
 }
 
-proof fn stays_real(field: Field, star: Entry, row: Row, before: Least, now: Least) {
+proof fn stays_real(three_rows: ThreeRows, star: Entry, row: Row, before: Least, now: Least) {
   require row.is_padded(),
     every entry: Entry {
-      if row.has(entry) { field.has(entry) }
+      if row.has(entry) { three_rows.has(entry) }
     }
 
-  require field.are_real(star, before),
+  require three_rows.are_real(star, before),
     follows(now, before, star, row),
     second_follows(now, before, star, row)
 
-  claim field.are_real(star, now)
+  claim three_rows.are_real(star, now)
 }
 
-proof fn each_row_is_new(field: Field, stages: [Group; 3]) {
-  require field.is_valid(), stages[0].is_new()
-  require stages[1].follows(stages[0], field.row), stages[2].follows(stages[1], field.south)
+proof fn each_row_is_new(three_rows: ThreeRows, stages: [Group; 3]) {
+  require three_rows.is_valid(), stages[0].is_new()
+  require stages[1].follows(stages[0], three_rows.row),
+    stages[2].follows(stages[1], three_rows.south)
 
-  claim stages[0].may_measure_row(field.row)
-  claim stages[1].may_measure_row(field.south)
-  claim stages[2].may_measure_row(field.north)
+  claim stages[0].may_measure_row(three_rows.row)
+  claim stages[1].may_measure_row(three_rows.south)
+  claim stages[2].may_measure_row(three_rows.north)
 
-  stays_new(stages[0], stages[1], field.row, field.north)
+  stays_new(stages[0], stages[1], three_rows.row, three_rows.north)
 }
 
 proof fn stays_new(before: Group, group: Group, row: Row, next: Row) {
