@@ -110,7 +110,7 @@ at most two rows of a catalog at each position, including the brightest (src/rep
 searches outward from each A star, until one star rules it out (src/picking.stet).
 
 With a field, only the stars in it or within twice the radius of it are spilled, or twice `--clear` for
-`pick` (src/cones.stet). Those are matched as usual, and the lines from outside the field are dropped.
+`pick` (src/fields.stet). Those are matched as usual, and the lines from outside the field are dropped.
 
 Three jobs have a quick version that uses vector instructions. Each one leaves what it can't be sure
 of to the plain version, so that the answers are the same.
@@ -185,7 +185,7 @@ of src/pick_rules.stet):
 - So none has a confusing neighbor among those rows, or an A magnitude that's out of range.
 - A match of those rows calls a pick's A star unambiguous, and pairs it with the same B star.
 
-A field, whose margin is twice the radius, or twice `--clear` for `pick` (src/cones.stet,
+A field, whose margin is twice the radius, or twice `--clear` for `pick` (src/fields.stet,
 src/field_rules.stet, src/pairings.stet):
 - A position is in the field exactly when the distance test puts it at most `--within` from the target.
 - Leaving out the stars beyond the margin changes no line or pick of a star in the field.

@@ -1,5 +1,5 @@
 // The plain version: it checks every pair, and shares only the distance test with the real one.
-import ./cones { Cone }
+import ./fields { Field }
 import ./criteria { Criteria }
 import ./magnitudes { Magnitude, Source }
 import ./sky { Arc, Catalog, Id, Star, arcsecond, degree, quarter_turn, separation }
@@ -31,13 +31,13 @@ pub fn match_all_pairs(stars: [Star], radius: Arc) -> List<Row> {
   })
 }
 
-fn is_in_field(star: Star, field: Cone?) -> Bool {
-  cone = field else return true
-  separation(star, Star { ..star, ra: cone.ra, dec: cone.dec }) <= cone.radius
+fn is_in_field(star: Star, field: Field?) -> Bool {
+  given = field else return true
+  separation(star, Star { ..star, ra: given.ra, dec: given.dec }) <= given.radius
 }
 
 // Returns the whole list that the program should print. A's stars have to come before B's.
-pub fn plain_listing(stars: [Star], radius: Arc, field: Cone? = none) -> Text {
+pub fn plain_listing(stars: [Star], radius: Arc, field: Field? = none) -> Text {
   rows = match_all_pairs(stars, radius)
   height = max(60 * arcsecond, 2 * radius + 2)
   order = List.filled_by(stars.size, i => ((stars[i].dec + quarter_turn) / height, stars[i].ra, i))
@@ -87,7 +87,7 @@ fn has_confusing_neighbor(sources: [Source], a: Int, b: Int, criteria: Criteria)
   false
 }
 
-pub fn plain_picks(sources: [Source], criteria: Criteria, field: Cone? = none) -> Text {
+pub fn plain_picks(sources: [Source], criteria: Criteria, field: Field? = none) -> Text {
   var text = "a_id,b_id,ra,dec,a_mag,b_mag,separation_arcsec\n"
   for (a, b) in pick_all_pairs(sources, criteria) {
     if not is_in_field(a.star, field) { continue }

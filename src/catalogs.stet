@@ -6,7 +6,7 @@
 // It may also have a column of magnitudes, in which an empty field means unknown.
 import cores
 import io
-import ./cones { Cone }
+import ./fields { Field }
 import ./magnitudes { Magnitude }
 import ./records { Record }
 import ./sizes { Sizes }
@@ -62,7 +62,7 @@ pub fn spill_stars(
   input: Input,
   layout: Layout,
   sizes: Sizes,
-  wanted: Cone = cones.whole_sky,
+  wanted: Field = fields.whole_sky,
 ) -> List<Run> {
   parts = parts_of(input.size() else 0, sizes)
   files = spill.add_files(parts.size)
@@ -188,7 +188,7 @@ fn spill_lines(
   text: [u8],
   format: Format,
   layout: Layout,
-  wanted: Cone,
+  wanted: Field,
   edit batch: Batch,
   edit spiller: Spiller,
 ) -> Outcome {
@@ -234,7 +234,7 @@ spec fn is_spilled(added: [(Size, Record)], layout: Layout, star: Star, record: 
 spec fn is_line_spilled(
   added: [(Size, Record)],
   layout: Layout,
-  wanted: Cone,
+  wanted: Field,
   batch: Batch,
   line: Int,
 ) -> Bool {
@@ -252,7 +252,7 @@ simd fn spill_batch(
   batch: Batch,
   first: Size,
   layout: Layout,
-  wanted: Cone,
+  wanted: Field,
   edit spiller: Spiller,
 ) -> Size {
   claim if layout.is_whole_sky() {
@@ -261,7 +261,7 @@ simd fn spill_batch(
 
   // The whole sky gets a loop of its own, which has no test in it.
   if wanted.is_whole_sky() {
-    spill_wanted(batch, first, layout, cones.whole_sky, edit spiller)
+    spill_wanted(batch, first, layout, fields.whole_sky, edit spiller)
   } else {
     spill_wanted(batch, first, layout, wanted, edit spiller)
   }
@@ -271,7 +271,7 @@ inline fn spill_wanted(
   batch: Batch,
   first: Size,
   layout: Layout,
-  wanted: Cone,
+  wanted: Field,
   edit spiller: Spiller,
 ) -> Size {
   claim if layout.is_whole_sky() {
@@ -307,7 +307,7 @@ fn spill_unusual(
   text: [u8],
   format: Format,
   layout: Layout,
-  wanted: Cone,
+  wanted: Field,
   edit spiller: Spiller,
 ) -> Size {
   claim if succeeds and layout.is_whole_sky() {

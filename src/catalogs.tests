@@ -117,7 +117,7 @@ test "just the wanted stars are spilled, however their lines are written" (form:
   io.make_folders(io.temp_folder())
   io.save("catalog", "id,ra,dec\n" + stars.map(found => line_for(found, form)).join(""))
   var spill = Spill.new(Sizes {})
-  wanted = Cone { ra: 0, dec: 0, radius: arcsecond }
+  wanted = Field { ra: 0, dec: 0, radius: arcsecond }
   runs = spill_stars(edit spill, open(:a, "catalog"), one_tile(bands), Sizes {}, wanted)
   expect stars_in(spill, spills.gather(one_tile(bands).tiles, runs)[0])
     == stars.filter(found => found.dec.abs() <= arcsecond)

@@ -1,7 +1,7 @@
 // Why skipping the rest of the sky changes no line of a field. It's all proof code.
 import ./bands { Bands }
 import ./bounds { has_no_shortcuts, is_no_shortcut }
-import ./cones { Cone }
+import ./fields { Field }
 import ./criteria { Criteria }
 import ./magnitudes { Source }
 import ./pairings { Status }
@@ -11,7 +11,7 @@ import ./rules { arc_to, has_one, has_two, is_around, is_nearest, is_right, stat
 import ./scenes { Scene }
 import ./sky { Catalog, Star, separation, separation_within }
 
-spec fn is_kept(field: Cone, bands: Bands, star: Star) -> Bool {
+spec fn is_kept(field: Field, bands: Bands, star: Star) -> Bool {
   opaque
 
   wanted = field.with_margin(bands)
@@ -20,7 +20,7 @@ spec fn is_kept(field: Cone, bands: Bands, star: Star) -> Bool {
 
 // A star of the field is kept, and so are its counterparts and the stars around them.
 pub proof fn two_steps_are_kept(
-  field: Cone,
+  field: Field,
   bands: Bands,
   star: Star,
   counterpart: Star,
@@ -42,7 +42,7 @@ pub proof fn two_steps_are_kept(
 // The harm: a pair is never picked because its confusing neighbor was skipped, or lost because its
 // B star was.
 pub proof fn picks_are_the_same(
-  field: Cone,
+  field: Field,
   criteria: Criteria,
   rows: [Source],
   a: Source,
@@ -72,7 +72,7 @@ pub proof fn picks_are_the_same(
   same_spoilers_give_same_pick(criteria, kept, rows, a, b)
 }
 
-proof fn count_is_kept(field: Cone, bands: Bands, rows: [Source], source: Source) {
+proof fn count_is_kept(field: Field, bands: Bands, rows: [Source], source: Source) {
   require is_kept(field, bands, source.star)
 
   claim rows.filter(row => is_kept(field, bands, row.star)).count(row => row == source)
@@ -81,7 +81,7 @@ proof fn count_is_kept(field: Cone, bands: Bands, rows: [Source], source: Source
   if rows.size > 0 { count_is_kept(field, bands, rows[..rows.size - 1], source) }
 }
 
-proof fn spoiler_is_kept(field: Cone, criteria: Criteria, a: Source, b: Source, other: Source) {
+proof fn spoiler_is_kept(field: Field, criteria: Criteria, a: Source, b: Source, other: Source) {
   require has_no_shortcuts(), field.has(a.star.ra, a.star.dec)
   require is_candidate(criteria, a, b), rules_out(criteria, a, b, other)
 
@@ -122,7 +122,7 @@ spec fn is_part_of(few: Scene, whole: Scene, ranks: [Int]) -> Bool {
     }
 }
 
-spec fn has_all_kept(whole: Scene, ranks: [Int], field: Cone) -> Bool {
+spec fn has_all_kept(whole: Scene, ranks: [Int], field: Field) -> Bool {
   every rank in 0..whole.size() {
     if is_kept(field, whole.bands(), whole.star(rank)) { ranks.has(rank) }
   }
@@ -131,7 +131,7 @@ spec fn has_all_kept(whole: Scene, ranks: [Int], field: Cone) -> Bool {
 // The harm: a star is never called unmatched or unambiguous because another was skipped. A line
 // that's right for the stars that are kept is right for them all.
 pub proof fn lines_are_the_same(
-  field: Cone,
+  field: Field,
   few: Scene,
   whole: Scene,
   ranks: [Int],
@@ -171,7 +171,7 @@ spec fn has_all_around(whole: Scene, ranks: [Int], center: Star) -> Bool {
 }
 
 proof fn all_around_are_kept(
-  field: Cone,
+  field: Field,
   whole: Scene,
   ranks: [Int],
   star: Star,

@@ -7,7 +7,7 @@ import io
 import tasks
 import ./bands { Bands }
 import ./clumps { Clump }
-import ./cones { Cone }
+import ./fields { Field }
 import ./criteria { Criteria }
 import ./lines { Formatter, Lines }
 import ./pairings { Pairings }
@@ -104,7 +104,7 @@ fn TileMatcher.match_pile(edit self, spill: Spill, pile: Pile, visit: fn(Pairing
   }
 }
 
-pub fn print(spill: Spill, piles: [Pile], bands: Bands, sizes: Sizes, field: Cone) {
+pub fn print(spill: Spill, piles: [Pile], bands: Bands, sizes: Sizes, field: Field) {
   // Exactly one tile lists each star.
   proved require every star: Star {
     count_owners(tiles_of(piles), bands.band_of(star.dec), star.ra) == 1
@@ -134,7 +134,7 @@ pub fn print(spill: Spill, piles: [Pile], bands: Bands, sizes: Sizes, field: Con
   }
 }
 
-pub fn print_picks(spill: Spill, piles: [Pile], criteria: Criteria, sizes: Sizes, field: Cone) {
+pub fn print_picks(spill: Spill, piles: [Pile], criteria: Criteria, sizes: Sizes, field: Field) {
   // Exactly one tile lists each pair.
   proved require every star: Star {
     count_owners(tiles_of(piles), criteria.bands().band_of(star.dec), star.ra) == 1

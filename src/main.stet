@@ -6,7 +6,7 @@ import cli
 import io
 import ./bands { Bands }
 import ./catalogs { BadLine, Input }
-import ./cones { Cone }
+import ./fields { Field }
 import ./criteria { Criteria }
 import ./made_up
 import ./magnitudes { Contrast, Magnitude }
@@ -72,9 +72,9 @@ Target is FromText {
   }
 }
 
-fn field_of(around: Target?, within: Arcseconds?) -> Cone {
-  (some(target), some(arcseconds)) = (around, within) else return cones.whole_sky
-  Cone { ra: target.ra, dec: target.dec, radius: to_arc(arcseconds) }
+fn field_of(around: Target?, within: Arcseconds?) -> Field {
+  (some(target), some(arcseconds)) = (around, within) else return fields.whole_sky
+  Field { ra: target.ra, dec: target.dec, radius: to_arc(arcseconds) }
 }
 
 data MagnitudeOption { thousandths: Magnitude }

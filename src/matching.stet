@@ -1,7 +1,7 @@
 // The stages of a run: plan the tiles, spill both catalogs into them, and list each in turn.
 import ./bands { Bands }
 import ./catalogs { Input }
-import ./cones { Cone }
+import ./fields { Field }
 import ./criteria { Criteria }
 import ./listing
 import ./planning
@@ -12,7 +12,7 @@ import ./splitting
 import ./tiles { count_owners }
 
 // Nothing is printed until both catalogs have been read to the end.
-pub fn print_matches(inputs: [Input], bands: Bands, sizes: Sizes, field: Cone = cones.whole_sky) {
+pub fn print_matches(inputs: [Input], bands: Bands, sizes: Sizes, field: Field = fields.whole_sky) {
   (spill, piles) = spill_both(inputs, bands, sizes, field, keeps_magnitudes: false)
   listing.print(spill, piles, bands, sizes, field)
   spill.close()
@@ -22,7 +22,7 @@ pub fn print_picks(
   inputs: [Input],
   criteria: Criteria,
   sizes: Sizes,
-  field: Cone = cones.whole_sky,
+  field: Field = fields.whole_sky,
 ) {
   (spill, piles) = spill_both(inputs, criteria.bands(), sizes, field, keeps_magnitudes: true)
   listing.print_picks(spill, piles, criteria, sizes, field)
@@ -34,7 +34,7 @@ fn spill_both(
   inputs: [Input],
   bands: Bands,
   sizes: Sizes,
-  field: Cone,
+  field: Field,
   keeps_magnitudes: Bool,
 ) -> (Spill, List<Pile>) {
   claim if succeeds {

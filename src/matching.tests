@@ -120,7 +120,7 @@ test "wherever inside a line either catalog is cut, that line is refused" (seed:
   io.save("b", if catalog is :b { cut } else { whole.bytes })
 
   inputs = [catalogs.open(:a, "a"), catalogs.open(:b, "b")]
-  field = rng.choice([cones.whole_sky, Cone { ra: 0, dec: 0, radius }]) else never
+  field = rng.choice([fields.whole_sky, Field { ra: 0, dec: 0, radius }]) else never
   (if rng.chance(0.5) {
     print_matches(inputs, Bands { radius }, sizes_of(few), field)
   } else {
@@ -135,7 +135,7 @@ test "wherever inside a line either catalog is cut, that line is refused" (seed:
 }
 
 // Tries both commands. The plain version matches the whole sky, and then keeps the field's lines.
-fn expect_field_of_all_pairs(sources: [Source], criteria: Criteria, field: Cone, sizes: Sizes) {
+fn expect_field_of_all_pairs(sources: [Source], criteria: Criteria, field: Field, sizes: Sizes) {
   io.make_folders(io.temp_folder())
   io.save("a", catalog_with_magnitudes(sources, :a))
   io.save("b", catalog_with_magnitudes(sources, :b))
@@ -152,7 +152,7 @@ fn expect_field_of_all_pairs(sources: [Source], criteria: Criteria, field: Cone,
 test "any field has the lines that all pairs give" (
   sources: List<Source>,
   criteria: Criteria,
-  field: Cone,
+  field: Field,
   few: Few,
 ) {
   expect_field_of_all_pairs(sources, criteria, field, sizes_of(few))
@@ -166,7 +166,7 @@ test "so does one whose edge is at a star, by a pole, by zero or far away" (seed
   spread = rng.choice([0, criteria.radius, criteria.clear, degree, quarter_turn]) else never
   (ra, dec) = scatter(edit rng, star.ra, star.dec, spread)
   within = max(separation(star, Star { ..star, ra, dec }) - rng.below(2), 0)
-  expect_field_of_all_pairs(sources, criteria, Cone { ra, dec, radius: within }, sizes_of(few))
+  expect_field_of_all_pairs(sources, criteria, Field { ra, dec, radius: within }, sizes_of(few))
 }
 
 // The first star is on the field's edge. Its counterpart is outside, and the third is beyond that.
@@ -187,7 +187,7 @@ test "a star outside the field counts to the microarcsecond, across zero or a po
       }
     })
 
-    field = Cone { ra: places[0].0, dec: places[0].1, radius: within }
+    field = Field { ra: places[0].0, dec: places[0].1, radius: within }
     sources = List.filled_by(3, id => Source {
       star: Star { catalog: catalogs[id], id, ra: places[id + 1].0, dec: places[id + 1].1 },
       magnitude: none,
@@ -212,7 +212,7 @@ test "a field's edge may run through a clump, even at a pole" (seed: Int) {
     magnitude: none,
   })
 
-  field = Cone { ra: 0, dec, radius: rng.below(5) }
+  field = Field { ra: 0, dec, radius: rng.below(5) }
   for sizes in [Sizes {}, Sizes { max_repeats: 0 }, Sizes { max_tile_stars: 24 }] {
     expect_field_of_all_pairs(sources, Criteria { radius: 2, clear: 2 }, field, sizes)
   }

@@ -1,5 +1,5 @@
 // A batch of stars with their verdicts, in columns, on the way from the walk to the list.
-import ./cones { Cone }
+import ./fields { Field }
 import ./records { Record }
 import ./sky { quarter_turn }
 
@@ -41,13 +41,13 @@ spec fn Pairings.up_to(self, end: Int) -> [(Record, Record, u8)] {
   @up_to(end - 1) + [(@stars.get(end - 1), @counterparts.get(end - 1), @statuses[end - 1])]
 }
 
-spec fn is_in(field: Cone, star: Record) -> Bool {
+spec fn is_in(field: Field, star: Record) -> Bool {
   (ra, dec) = (Int(star.ra()), Int(star.height()) - quarter_turn)
   ra < sky.full_turn and dec <= quarter_turn and field.has(ra, dec)
 }
 
 // Returns the pairings of just the stars that are in a field, wherever their counterparts are.
-pub fn Pairings.inside(self, field: Cone) -> Pairings {
+pub fn Pairings.inside(self, field: Field) -> Pairings {
   claim result.up_to(result.count) == @up_to(@count).filter(((star, _, _)) => is_in(field, star))
 
   var kept = Pairings {}
