@@ -353,16 +353,16 @@ fn parse_star(line: [u8], catalog: Catalog) -> Star {
 }
 
 pub fn parse_position(ra_text: [u8], dec_text: [u8]) -> (Ra, Dec) {
-  ra = parse_angle(ra_text.trim(), degree, 0, full_turn) else fail Problem.bad_ra
-  dec = parse_angle(dec_text.trim(), degree, -quarter_turn, quarter_turn) else fail Problem.bad_dec
+  ra = parse_angle(ra_text.trim(), 0, full_turn) else fail Problem.bad_ra
+  dec = parse_angle(dec_text.trim(), -quarter_turn, quarter_turn) else fail Problem.bad_dec
   (if ra == full_turn { 0 } else { ra }, dec)
 }
 
-// Reads a number of `unit`s, and rounds it to a microarcsecond.
-pub fn parse_angle(text: [u8], unit: Int, low: Int, high: Int) -> Int? {
+// Reads a number of degrees, and rounds it to a microarcsecond.
+pub fn parse_angle(text: [u8], low: Int, high: Int) -> Int? {
   require low <= high
   claim if result is some(angle) { low <= angle <= high }
 
   number = try text.to_float()
-  (number * F64(unit)).round().to_int(low, high)
+  (number * F64(degree)).round().to_int(low, high)
 }

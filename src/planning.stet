@@ -30,9 +30,15 @@ pub fn plan_tiles(inputs: [Input], bands: Bands, sizes: Sizes) -> Layout {
     }
   }
 
-  // The more of a band is copied at each edge, the more it pays to have fewer tiles.
-  planned = sizes.tile_stars + sizes.tile_stars * (100 * bands.reach() / bands.height()) / 150
-  Layout.new(slices, weights, max(planned, weights.sum() / sizes.piles))
+  Layout.new(slices, weights, max(planned_stars(bands, sizes), weights.sum() / sizes.piles))
+}
+
+// The more of a band is copied at each edge, the more it pays to have fewer tiles. So a tile grows
+// with that share, and is two thirds larger if a whole band is copied. That figure only tunes
+// speed.
+fn planned_stars(bands: Bands, sizes: Sizes) -> Int {
+  percent_copied = 100 * bands.reach() / bands.height()
+  sizes.tile_stars + sizes.tile_stars * percent_copied * 2 / 3 / 100
 }
 
 // Returns how many of the file's stars are in each slice, going by lines from all through it.

@@ -137,6 +137,10 @@ pub spec fn is_nearest_of(nearest: Found?, scene: Scene, center: Star, catalog: 
     }
 }
 
+// No squared chord is negative, so this limit ends a search by skipping all that's left of the
+// tree.
+const below_every_chord = -1
+
 // A search that's under way. No star whose squared chord is over the limit can change its answer.
 data Probe {
   center: Star,
@@ -285,7 +289,7 @@ fn Probe.measure(edit self, rank: Size, star: Star, _scene: ProofOnly<Scene>) {
   if @around.nearest is some(held) and held.rank != rank {
     if (held.arc, held.star.id) <= (arc, star.id) { nearest = held }
     @around.has_two = true
-    @limit = if @stops_at_two { -1 } else { max_squared_chord(nearest.arc) }
+    @limit = if @stops_at_two { below_every_chord } else { max_squared_chord(nearest.arc) }
   }
 
   @around.nearest = nearest

@@ -68,7 +68,7 @@ inline fn Batch.cut_lines(edit self, text: [u8], start: Size, has_magnitudes: Bo
     if end == 64 { break }
 
     // Only the marks between the numbers have to be looked at one by one.
-    var marks = masks.bitmask_x64(k => i8.wrap(line[k] +% 70) < 118)
+    var marks = masks.bitmask_x64(k => is_mark(line[k]))
     id_end = next_mark(edit marks)
     if line[id_end] != ',' { break }
     @id_sizes[count] = u8(id_end)
@@ -110,6 +110,12 @@ fn Batch.read_magnitudes(edit self, text: [u8]) {
     if magnitude is none and not field.is_empty() { @heights[line] = unusual }
   }
 }
+
+// A mark is any byte but a digit. Moving the ten digits to the very top of an i8's range leaves
+// every other byte below them, so one signed comparison does the work of two.
+inline fn is_mark(byte: u8) -> Bool { i8.wrap(byte +% digits_to_top) < i8('0' + digits_to_top) }
+
+const digits_to_top: u8 = 127 - '9'
 
 // How far into a line a mark is, or 64 if there are no more.
 type Offset = Int where 0 <= it <= 64

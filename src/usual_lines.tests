@@ -90,3 +90,7 @@ test "generated and damaged lines with magnitudes are read as the plain parser d
 
   expect taken > 10
 }
+
+test "every byte but a digit is a mark" {
+  for byte in 0..256 { expect is_mark(u8(byte)) == not u8(byte).is_digit() }
+}
