@@ -285,7 +285,7 @@ inline fn spill_wanted(
 
     height = batch.heights[line]
     if height > half_turn { return line }
-    if not wanted.has(Int(batch.record(line).ra()), Int(height) - quarter_turn) { continue }
+    if not wanted.has(Int(batch.record(line).ra()), records.dec_at(height)) { continue }
     layout.route_by_height(height, pile => {
       spiller.add(pile, batch.record(line), batch.magnitudes[line])
     })

@@ -172,7 +172,7 @@ fn pair_own_rows(
 
     row = rows.record(rank)
     prove row == _scene.record(rank)
-    if not tile.owns(bands.band_of(Int(row.height()) - quarter_turn), Int(row.ra())) { return }
+    if not tile.owns(bands.band_of(row.dec()), Int(row.ra())) { return }
     verdicts.pair(row, edit pairings)
   }
 }

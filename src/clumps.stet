@@ -219,7 +219,7 @@ pub fn Verdicts.pair(self, row: Record, edit pairings: Pairings) {
 
 // The list is in order of this, which is by band and then eastward.
 fn Verdicts.key_of(self, record: Record) -> Int {
-  @bands.band_of(Int(record.height()) - quarter_turn) * full_turn + Int(record.ra())
+  @bands.band_of(record.dec()) * full_turn + Int(record.ra())
 }
 
 fn Verdicts.each_in(

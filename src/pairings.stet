@@ -56,7 +56,7 @@ pub fn Pairings.inside(self, field: Field) -> Pairings {
     invariant kept.up_to(kept.count) == @up_to(i).filter(((star, _, _)) => is_in(field, star))
 
     star = @stars.get(i)
-    if not field.has(Int(star.ra()), Int(star.height()) - quarter_turn) { continue }
+    if not field.has(Int(star.ra()), star.dec()) { continue }
     kept.stars.set(kept.count, star)
     kept.counterparts.set(kept.count, @counterparts.get(i))
     kept.statuses[kept.count] = @statuses[i]

@@ -185,6 +185,10 @@ pub inline fn Record.ra(self) -> u64 { @high >> ra_shift }
 
 pub inline fn Record.height(self) -> u64 { ((@high & 0xff) << 32) | u64(@middle) }
 
+pub inline fn Record.dec(self) -> Int { dec_at(@height()) }
+
+pub inline fn dec_at(height: u64) -> Int { Int(height) - quarter_turn }
+
 pub inline fn Record.catalog(self) -> u64 { (@high >> 22) & 1 }
 
 pub inline fn Record.digits(self) -> Digits { Digits { first: @low, rest: (@high >> 8) & 0x3fff } }
@@ -227,7 +231,7 @@ pub inline fn Record.star(self) -> Star {
     catalog: if @catalog() == 1 { :b } else { :a },
     id: @digits().number(),
     ra: Int(@ra()),
-    dec: Int(@height()) - quarter_turn,
+    dec: @dec(),
   }
 }
 

@@ -230,7 +230,7 @@ fn Nearby.add_range(
     }
 
     other = window.record(first + at)
-    if (Int(other.height()) - quarter_turn - star.dec).abs() <= bands.reach() {
+    if (other.dec() - star.dec).abs() <= bands.reach() {
       @stars.push(other.star())
       @places.push(first + at)
       @ranks = proof_only(@ranks + [rank])

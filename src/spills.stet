@@ -279,7 +279,7 @@ fn Spill.keep_in_reach(self, reach: Reach, edit block: [u8]) -> Size {
   var kept = 0
   for at in 0..block.size by @star_bytes() {
     record = records.at(block[at..], 0)
-    if not reach.has(Int(record.ra()), Int(record.height()) - quarter_turn) { continue }
+    if not reach.has(Int(record.ra()), record.dec()) { continue }
     if kept < at { block.copy_items(at, kept, @star_bytes()) }
     kept += @star_bytes()
   }

@@ -103,7 +103,7 @@ fn split(
   spiller.start(layout.tiles.size)
   spill.each_block(pile, block => {
     spill.each_in_block(block, (record, magnitude) => {
-      (ra, dec) = (Int(record.ra()), Int(record.height()) - quarter_turn)
+      (ra, dec) = (Int(record.ra()), record.dec())
       layout.route(ra, dec, piece => if is_copied[piece] { spiller.add(piece, record, magnitude) })
       for edit share in shares { share.count += Int(share.reach.has(ra, dec)) }
     })
@@ -121,7 +121,7 @@ fn survey(spill: Spill, pile: Pile, bands: Bands, sizes: Sizes) -> (Layout, List
   var sample = List<(Ra, Dec)>(), rng = random.new(1), to_skip = 0
   spill.each_block(pile, block => {
     spill.each_in_block(block, (record, _) => {
-      (ra, dec) = (Int(record.ra()), Int(record.height()) - quarter_turn)
+      (ra, dec) = (Int(record.ra()), record.dec())
       weights[slices.index_of(ra, dec)] += 1
       if to_skip == 0 {
         sample.push((if dec.abs() == quarter_turn { 0 } else { ra }, dec))
