@@ -3,7 +3,7 @@
 import math
 import random { Rng }
 import ./measures { turn_ticks }
-import ./sky { Arc, Dec, arcsecond, degree, full_turn, quarter_turn }
+import ./sky { Arc, arcsecond, degree, full_turn, quarter_turn }
 
 fn at(ra: Int, dec: Int) -> Star {
   Star {

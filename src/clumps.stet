@@ -10,39 +10,23 @@ import io
 import ./bands { Bands }
 import ./bounds
 import ./pairings { Pairings, Status, max_pairings }
+import ./positions { PositionKey, right_for_a_twin, same_position_makes_twins }
 import ./records { Record, record_size }
 import ./rules { arc_to, has_one, has_two, is_around, is_nearest, is_right }
 import ./scenes { Scene, is_as_assumed, record_facts }
 import ./sizes { Sizes }
-import ./sky { Catalog, Star, full_turn, half_turn, quarter_turn }
+import ./sky { Catalog, Star, full_turn, quarter_turn }
 import ./sorting { Sorter }
 import ./spills { Pile, Spill }
 
-// The two catalogs are kept apart.
-data Position { catalog: u64, ra: u64, height: u64 }
-
-fn Position.of(record: Record) -> Position {
-  // At a pole, the distance test multiplies a difference in right ascension by exactly 0.
-  is_at_pole = record.height() == 0 or record.height() == half_turn
-  Position {
-    catalog: record.catalog(),
-    ra: if is_at_pole { 0 } else { record.ra() },
-    height: record.height(),
-  }
-}
-
-fn Position.hash(self) -> u64 {
-  odd: u64 = 0x9e37_79b9_7f4a_7c15
-  (((2 * @ra + @catalog) *% odd).rotate_left(32) ^ @height) *% odd
-}
-
-// Whether the average record has too many before it at the same position. Positions whose hashes
+// Whether the average record has too many before it at the same position. PositionKeys whose hashes
 // collide count as the same, which adds about 2 to that average.
 pub fn has_many_repeats(bytes: [u8], sizes: Sizes) -> Bool {
   count = bytes.size / record_size
   var seen = List.filled(count / 4 + 1, u32(0)), repeats = 0
   for index in 0..count {
-    edit earlier = seen[Int(Position.of(records.at(bytes, index)).hash().mul_high(u64(seen.size)))]
+    edit earlier =
+      seen[Int(PositionKey.of(records.at(bytes, index)).hash().mul_high(u64(seen.size)))]
     repeats += earlier
     earlier += 1
   }
@@ -71,7 +55,7 @@ fn find_stretch(stretches: [Stretch], key: Int) -> Size? {
 }
 
 pub type Clump {
-  positions: Map<Position, Rows> = Map(),
+  positions: Map<PositionKey, Rows> = Map(),
   pub readonly added: ProofOnly<List<Record>> = proof_only([]),
 }
   claim sums_up(@positions, @added)
@@ -100,7 +84,7 @@ fn Clump.add(edit self, record: Record) {
   claim @added == old @added + [record]
 
   @added = proof_only(@added + [record])
-  edit rows = @positions.get_or_insert(Position.of(record), Rows { lowest_id: record })
+  edit rows = @positions.get_or_insert(PositionKey.of(record), Rows { lowest_id: record })
   rows.count += 1
   if record.star().id < rows.lowest_id.star().id { rows.lowest_id = record }
 }
@@ -109,20 +93,20 @@ fn Clump.add(edit self, record: Record) {
 pub spec fn stand_for(stand_ins: [Record], rows: [Record]) -> Bool {
   opaque
 
-  (every position: Position {
+  (every position: PositionKey {
     count_at(stand_ins, position) == min(count_at(rows, position), 2)
   }) and every record in stand_ins { has_lowest_id(record, rows) }
 }
 
-spec fn count_at(rows: [Record], position: Position) -> Int {
-  rows.count(row => Position.of(row) == position)
+spec fn count_at(rows: [Record], position: PositionKey) -> Int {
+  rows.count(row => PositionKey.of(row) == position)
 }
 
 spec fn has_lowest_id(record: Record, rows: [Record]) -> Bool {
   rows.has(record)
     and if every row in rows { row.is_star() } {
       every row in rows {
-        if Position.of(row) == Position.of(record) { record.decoded().id <= row.decoded().id }
+        if PositionKey.of(row) == PositionKey.of(record) { record.decoded().id <= row.decoded().id }
       }
     }
 }
@@ -134,7 +118,7 @@ pub fn Clump.stand_ins(take self) -> List<Record> {
   var records = List<Record>()
   for _, rows in @positions {
     invariant every record in records { has_lowest_id(record, @added) }
-    invariant every position: Position {
+    invariant every position: PositionKey {
       count_at(records, position)
         == if _rest.has(position) { 0 } else { min(count_at(@added, position), 2) }
     }
@@ -148,7 +132,7 @@ pub fn Clump.stand_ins(take self) -> List<Record> {
 data Verdict { counterpart: Record, status: u8 }
 
 // What a walk of the stand-ins found for each of the tile's own positions.
-pub type Verdicts { bands: Bands, positions: Map<Position, Verdict>, max_held: Size }
+pub type Verdicts { bands: Bands, positions: Map<PositionKey, Verdict>, max_held: Size }
 
 pub fn Verdicts.new(bands: Bands, sizes: Sizes) -> Verdicts {
   Verdicts { bands, positions: Map(), max_held: sizes.max_tile_stars / 2 }
@@ -163,7 +147,7 @@ pub spec fn Verdicts.are_right(self, scene: Scene) -> Bool {
   opaque
 
   every row: Record {
-    if row.is_star() and @positions.get(Position.of(row)) is some(verdict) {
+    if row.is_star() and @positions.get(PositionKey.of(row)) is some(verdict) {
       is_right_for(row, verdict.counterpart, verdict.status, scene)
     }
   }
@@ -182,7 +166,7 @@ pub fn Verdicts.keep(
   claim if is_sound and (old self).are_right(_scene) { @are_right(_scene) }
 
   prove every row: Record {
-    if is_sound and row.is_star() and Position.of(row) == Position.of(star) {
+    if is_sound and row.is_star() and PositionKey.of(row) == PositionKey.of(star) {
       is_right_for(row, counterpart, status, _scene)
     }
   } by {
@@ -190,11 +174,11 @@ pub fn Verdicts.keep(
     right_for_a_twin(_scene, star.decoded(), row.decoded(), counterpart, Status.all[status])
   }
 
-  @positions[Position.of(star)] = Verdict { counterpart, status }
+  @positions[PositionKey.of(star)] = Verdict { counterpart, status }
 }
 
 pub spec fn Verdicts.gives(self, row: Record, counterpart: Record, status: u8) -> Bool {
-  @positions.get(Position.of(row)) == Verdict { counterpart, status }
+  @positions.get(PositionKey.of(row)) == Verdict { counterpart, status }
 }
 
 // Adds a row to a batch, with the verdict for its position.
@@ -208,7 +192,7 @@ pub fn Verdicts.pair(self, row: Record, edit pairings: Pairings) {
       and pairings.statuses[i] == (old pairings).statuses[i]
   }
 
-  verdict = @positions.get(Position.of(row))
+  verdict = @positions.get(PositionKey.of(row))
     else panic("a tile owns all the rows at a position or none, since a polar band is never cut")
 
   pairings.stars.set(pairings.count, row)

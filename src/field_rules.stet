@@ -9,7 +9,7 @@ import ./pick_rules { is_candidate, is_pick, rules_out }
 import ./records { Record }
 import ./rules { arc_to, has_one, has_two, is_around, is_nearest, is_right, status_for }
 import ./scenes { Scene }
-import ./sky { Catalog, Star, separation, separation_within }
+import ./sky { Catalog, Star, separation_within }
 
 spec fn is_kept(field: Field, bands: Bands, star: Star) -> Bool {
   opaque

@@ -2,7 +2,7 @@
 //
 // Vector instructions make a batch's text in words of eight bytes, and work out where each goes. A
 // word is then stored whole, and what's too much is overwritten by the next.
-import ./magnitudes { Magnitude, Source }
+import ./magnitudes { Source }
 import ./pairings { Pairings, Status, max_pairings }
 import ./records { Digits }
 import ./separations

@@ -9,21 +9,12 @@ import ./bounds
 import ./criteria { Criteria }
 import ./magnitudes { Source }
 import ./pick_rules { bounds_hold_for, is_pick, rules_out }
-import ./sky { Star, quarter_turn }
-
-// A position in one of the catalogs.
-data Place { ra: Int, dec_and_catalog: Int }
-
-fn Place.of(star: Star) -> Place {
-  Place {
-    ra: if star.dec.abs() == quarter_turn { 0 } else { star.ra },
-    dec_and_catalog: 2 * star.dec + Int(star.catalog),
-  }
-}
+import ./positions { PositionKey }
+import ./sky
 
 pub type Thinner {
   kept: List<Source> = [],
-  seconds: Map<Place, Size?> = Map(),  // Where each place's second row is, if it has one.
+  seconds: Map<PositionKey, Size?> = Map(),  // Where each position's second row is, if it has one.
   pub readonly added: ProofOnly<List<Source>> = proof_only([]),
 }
   claim has_seconds(@seconds, @kept) and stand_for(@kept, @added)
@@ -39,14 +30,14 @@ pub fn Thinner.add(edit self, source: Source) {
   claim @added == old @added + [source]
 
   @added = proof_only(@added + [source])
-  place = Place.of(source.star)
-  match @seconds.get(place) {
+  position = PositionKey.of_star(source.star)
+  match @seconds.get(position) {
     none => {
-      @seconds[place] = none
+      @seconds[position] = none
       @kept.push(source)
     }
     some(none) => {
-      @seconds[place] = @kept.size
+      @seconds[position] = @kept.size
       @kept.push(source)
     }
     some(some(second)) => if not is_as_bright(@kept[second], source) { @kept[second] = source }

@@ -1,3 +1,5 @@
+import ./sky { Star, quarter_turn }
+
 test "two rows of each catalog are kept at a position or a pole, whatever their magnitudes" {
   dec = each(0, quarter_turn, -quarter_turn)
   var thinner = Thinner.new(0)

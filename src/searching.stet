@@ -4,11 +4,12 @@ part proofs/searching
 import ./bands { Band, Bands, three_bands_are_enough }
 import ./bounds
 import ./pairings { Status }
+import ./positions { PositionKey }
 import ./records { Record }
 import ./rules { has_two, is_around, is_right }
 import ./scenes { Scene }
 import ./sizes { Sizes }
-import ./sky { Arc, Catalog, Star, full_turn, quarter_turn }
+import ./sky { Arc, Catalog, Star, full_turn }
 import ./sorting { Sorter }
 import ./trees { Tree }
 import ./verdicts { count_around, find_match }
@@ -67,9 +68,9 @@ pub fn Search.settle(
   star = record.star()
 
   // A match doesn't depend on the star's own id, so one search does for all the rows at a position.
-  if @last is some((twin, answer)) and star == Star { ..twin, id: star.id } {
+  if @last is some((twin, answer)) and PositionKey.of_star(star) == PositionKey.of_star(twin) {
     proof if scene.is_valid() and @is_for(scene) {
-      id_is_ignored(scene, twin, star, answer.counterpart, answer.status)
+      positions.right_for_a_twin(scene, twin, star, answer.counterpart, answer.status)
       unfold is_right(scene, star, answer.counterpart, :unmatched)
       unfold is_right(scene, star, record, :unmatched)
     }

@@ -35,11 +35,11 @@ pub fn separation(one: Star, other: Star) -> Arc {
   // At a pole, the gap in right ascension would be multiplied by a cosine of exactly 0, and the
   // true angle is never less than the gap in declination. Saying both here lets clumps and bands
   // rely on them without an argument about rounding.
-  across = if one.is_at_pole() or other.is_at_pole() { 0 } else { ra_gap(one, other) }
+  across = if is_pole(one.dec) or is_pole(other.dec) { 0 } else { ra_gap(one, other) }
   max(dec_gap(one, other), great_circle(one.dec, other.dec, across))
 }
 
-pub fn Star.is_at_pole(self) -> Bool { @dec.abs() == quarter_turn }
+pub inline fn is_pole(dec: Int) -> Bool { dec.abs() == quarter_turn }
 
 pub spec fn is_same_place(one: Star, other: Star) -> Bool {
   one.dec == other.dec and (one.ra == other.ra or one.dec.abs() == quarter_turn)

@@ -9,7 +9,6 @@ import io
 import ./magnitudes { Source }
 import ./records { Record, record_size }
 import ./sizes { Sizes }
-import ./sky { quarter_turn }
 import ./tiles { Reach, Tile }
 
 const magnitude_size = 2

@@ -5,8 +5,9 @@
 import io
 import random
 import ./bands { Band, Bands }
+import ./positions { Position }
 import ./sizes { Sizes }
-import ./sky { Dec, Ra, quarter_turn }
+import ./sky { Ra }
 import ./spills { Pile, Run, Spill, Spiller, tiles_of }
 import ./tiles { Layout, Reach, Slices, count_owners }
 
@@ -115,16 +116,16 @@ fn split(
 }
 
 // Returns where to cut a pile, and the positions of a random sample of its stars.
-fn survey(spill: Spill, pile: Pile, bands: Bands, sizes: Sizes) -> (Layout, List<(Ra, Dec)>) {
+fn survey(spill: Spill, pile: Pile, bands: Bands, sizes: Sizes) -> (Layout, List<Position>) {
   slices = Slices.new(pile.tile, bands)
   var weights = List.filled(slices.count, 0)
-  var sample = List<(Ra, Dec)>(), rng = random.new(1), to_skip = 0
+  var sample = List<Position>(), rng = random.new(1), to_skip = 0
   spill.each_block(pile, block => {
     spill.each_in_block(block, (record, _) => {
       (ra, dec) = (Int(record.ra()), record.dec())
       weights[slices.index_of(ra, dec)] += 1
       if to_skip == 0 {
-        sample.push((if dec.abs() == quarter_turn { 0 } else { ra }, dec))
+        sample.push(Position.new(ra, dec))
         to_skip = rng.between(0, 2 * pile.count / sample_size)
       } else {
         to_skip -= 1
@@ -138,12 +139,14 @@ fn survey(spill: Spill, pile: Pile, bands: Bands, sizes: Sizes) -> (Layout, List
 
 // Guesses how many of each piece's rows are at placeholders, which are the positions that a sample
 // has more than once. No answer depends on the guess.
-fn guess_repeats(pile: Pile, layout: Layout, sample: [(Ra, Dec)]) -> List<Int> {
-  var times = Map<(Ra, Dec), Int>(), repeats = List.filled(layout.tiles.size, 0)
+fn guess_repeats(pile: Pile, layout: Layout, sample: [Position]) -> List<Int> {
+  var times = Map<Position, Int>(), repeats = List.filled(layout.tiles.size, 0)
   for position in sample { times.increment(position) }
-  for (ra, dec), count in times {
+  for position, count in times {
     if count > 1 {
-      layout.route(ra, dec, piece => { repeats[piece] += count * pile.count / sample.size })
+      layout.route(position.ra, position.dec, piece => {
+        repeats[piece] += count * pile.count / sample.size
+      })
     }
   }
 

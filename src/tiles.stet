@@ -6,7 +6,7 @@ part proofs/tiles
 
 import ./bands { Band, BandFinder, Bands }
 import ./bounds
-import ./sky { Dec, Ra, Star, full_turn, half_turn, quarter_turn }
+import ./sky { Dec, Ra, Star, full_turn, quarter_turn }
 
 // The bands from `south` to `north`, from `west` up to but not including `east`.
 pub data Tile { south: Band, north: Band, west: Int = 0, east: Int = full_turn }

@@ -3,11 +3,12 @@
 part proofs/trees
 
 import ./bounds
+import ./positions { Position }
 import ./rules { arc_to, has_one, has_two, is_around }
 import ./scenes { Scene, is_as_assumed, record_facts }
 import ./sky { Arc, Catalog, Star, separation_within }
 import ./sorting { Sorter }
-import ./vectors { Axis, Extent, Vector, is_limit_for, max_squared_chord }
+import ./vectors { Extent, Vector, is_limit_for, max_squared_chord }
 
 const max_leaf_items = 16
 
@@ -274,8 +275,7 @@ fn Probe.measure(edit self, rank: Size, star: Star, _scene: ProofOnly<Scene>) {
   // Another row at the nearest one's position needs no trigonometry.
   if @around.has_two
       and @around.nearest is some(held)
-      and star.dec == held.star.dec
-      and (star.ra == held.star.ra or star.is_at_pole()) {
+      and Position.of(star) == Position.of(held.star) {
     proof if is_sound {
       bounds.only_positions_count(_scene.bands(), star, held.star, @center)
     }

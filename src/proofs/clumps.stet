@@ -1,11 +1,11 @@
 // Why a line that's right for a clump's stand-ins is right for all of its rows.
 part of clumps
 
-spec fn sums_up(positions: Map<Position, Rows>, added: [Record]) -> Bool {
-  every position: Position {
+spec fn sums_up(positions: Map<PositionKey, Rows>, added: [Record]) -> Bool {
+  every position: PositionKey {
     if positions.get(position) is some(rows) {
       rows.count == count_at(added, position)
-        and Position.of(rows.lowest_id) == position
+        and PositionKey.of(rows.lowest_id) == position
         and has_lowest_id(rows.lowest_id, added)
     } else {
       count_at(added, position) == 0
@@ -20,21 +20,21 @@ pub spec fn is_reduced(few: Scene, whole: Scene) -> Bool {
     and stand_for(few.sorter.sorted(), whole.sorter.sorted())
 }
 
-proof fn counts_of_rows(rows: [Record], position: Position, i: Int, j: Int) {
-  require 0 <= i < rows.size, 0 <= j < rows.size, Position.of(rows[i]) == position
+proof fn counts_of_rows(rows: [Record], position: PositionKey, i: Int, j: Int) {
+  require 0 <= i < rows.size, 0 <= j < rows.size, PositionKey.of(rows[i]) == position
 
   claim count_at(rows, position) >= 1
-  claim if i != j and Position.of(rows[j]) == position { count_at(rows, position) >= 2 }
+  claim if i != j and PositionKey.of(rows[j]) == position { count_at(rows, position) >= 2 }
 }
 
 // The index of the first row at a position, and of the last.
-spec fn ends_at(rows: [Record], position: Position) -> (Int, Int) {
+spec fn ends_at(rows: [Record], position: PositionKey) -> (Int, Int) {
   opaque
 
   claim if count_at(rows, position) >= 1 {
     0 <= result.0 <= result.1 < rows.size
-      and Position.of(rows[result.0]) == position
-      and Position.of(rows[result.1]) == position
+      and PositionKey.of(rows[result.0]) == position
+      and PositionKey.of(rows[result.1]) == position
   }
 
   claim if count_at(rows, position) >= 2 { result.0 < result.1 }
@@ -42,18 +42,8 @@ spec fn ends_at(rows: [Record], position: Position) -> (Int, Int) {
   last = rows.last() else return (0, 0)
   earlier = rows[..rows.size - 1]
   ends = ends_at(earlier, position)
-  if Position.of(last) != position { return ends }
+  if PositionKey.of(last) != position { return ends }
   (if count_at(earlier, position) == 0 { earlier.size } else { ends.0 }, earlier.size)
-}
-
-spec fn are_twins(one: Star, other: Star) -> Bool {
-  one.catalog == other.catalog and sky.is_same_place(one, other)
-}
-
-proof fn same_position_makes_twins(one: Record, other: Record) {
-  require one.is_star(), other.is_star(), Position.of(one) == Position.of(other)
-
-  claim are_twins(one.decoded(), other.decoded())
 }
 
 pub proof fn stand_ins_are_stars(few: Scene, whole: Scene) {
@@ -67,7 +57,7 @@ spec fn are_alike(one: Scene, other: Scene) -> Bool {
   is_as_assumed(one.sorter)
     and is_as_assumed(other.sorter)
     and one.bands() == other.bands()
-    and every position: Position {
+    and every position: PositionKey {
       min(count_at(one.sorter.sorted(), position), 2)
         == min(count_at(other.sorter.sorted(), position), 2)
     }
@@ -75,16 +65,16 @@ spec fn are_alike(one: Scene, other: Scene) -> Bool {
 
 // The first and last ranks in `to` that are at the position of this rank in `from`.
 spec fn twins_in(to: Scene, from: Scene, rank: Int) -> (Int, Int) {
-  ends_at(to.sorter.sorted(), Position.of(from.record(rank)))
+  ends_at(to.sorter.sorted(), PositionKey.of(from.record(rank)))
 }
 
 proof fn twins_are_around(from: Scene, to: Scene, center: Star, catalog: Catalog, rank: Int) {
   require are_alike(from, to), is_around(from, center, catalog, rank)
 
   spec (first, last) = (twins_in(to, from, rank).0, twins_in(to, from, rank).1)
-  spec position = Position.of(from.record(rank))
+  spec position = PositionKey.of(from.record(rank))
   claim is_around(to, center, catalog, first) and is_around(to, center, catalog, last)
-  claim Position.of(to.record(first)) == position
+  claim PositionKey.of(to.record(first)) == position
   claim arc_to(to, center, first) == arc_to(from, center, rank)
 
   record_facts(from, rank)
@@ -114,8 +104,8 @@ proof fn two_carry_over(
 
   twins_are_around(from, to, center, catalog, one)
   twins_are_around(from, to, center, catalog, other)
-  position = Position.of(from.record(one))
-  if position == Position.of(from.record(other)) {
+  position = PositionKey.of(from.record(one))
+  if position == PositionKey.of(from.record(other)) {
     counts_of_rows(from.sorter.sorted(), position, one, other)
     prove count_at(to.sorter.sorted(), position) >= 2
   }
@@ -158,7 +148,7 @@ proof fn same_are_around(few: Scene, whole: Scene, center: Star, catalog: Catalo
 
 proof fn stand_in_is_lowest(few: Scene, whole: Scene, stand_in: Int, row: Int) {
   require is_reduced(few, whole), 0 <= stand_in < few.size(), 0 <= row < whole.size()
-  require Position.of(few.record(stand_in)) == Position.of(whole.record(row))
+  require PositionKey.of(few.record(stand_in)) == PositionKey.of(whole.record(row))
 
   claim few.star(stand_in).id <= whole.star(row).id
 }
@@ -217,56 +207,17 @@ proof fn right_for_all_rows(
   }
 }
 
-proof fn right_for_a_twin(
-  scene: Scene,
-  star: Star,
-  twin: Star,
-  counterpart: Record,
-  status: Status,
-) {
-  require is_as_assumed(scene.sorter),
-    are_twins(star, twin),
-    is_right(scene, star, counterpart, status)
-
-  claim is_right(scene, twin, counterpart, status)
-
-  prove every rank in 0..scene.size() {
-    arc_to(scene, star, rank) == arc_to(scene, twin, rank)
-  } by {
-    bounds.only_positions_count(scene.bands(), star, twin, scene.star(rank))
-  }
-
-  prove every catalog: Catalog {
-    has_two(scene, star, catalog) == has_two(scene, twin, catalog)
-  } by {
-    twins_have_the_same_around(scene, star, twin, catalog)
-  }
-
-  prove every rank in 0..scene.size() {
-    is_nearest(scene, star, rank) == is_nearest(scene, twin, rank)
-  }
-
-  unfold is_right(scene, star, counterpart, status)
-  unfold is_right(scene, twin, counterpart, status)
-}
-
-proof fn twins_have_the_same_around(scene: Scene, star: Star, twin: Star, catalog: Catalog) {
-  require every rank in 0..scene.size() { arc_to(scene, star, rank) == arc_to(scene, twin, rank) }
-
-  claim if has_two(scene, star, catalog) { has_two(scene, twin, catalog) }
-}
-
 pub proof fn verdicts_carry_over(verdicts: Verdicts, few: Scene, whole: Scene) {
   require is_reduced(few, whole), verdicts.are_right(few)
 
   claim verdicts.are_right(whole)
 
   prove every row: Record {
-    if row.is_star() and verdicts.positions.get(Position.of(row)) is some(verdict) {
+    if row.is_star() and verdicts.positions.get(PositionKey.of(row)) is some(verdict) {
       is_right_for(row, verdict.counterpart, verdict.status, whole)
     }
   } by {
-    kept = verdicts.positions[Position.of(row)]
+    kept = verdicts.positions[PositionKey.of(row)]
     right_for_all_rows(few, whole, row.decoded(), kept.counterpart, Status.all[kept.status])
   }
 }

@@ -1,27 +1,28 @@
 // Why the rows that are kept have the same picks as all of them.
 part of repeats
 
-spec fn count_at(rows: [Source], place: Place) -> Int {
-  rows.count(row => Place.of(row.star) == place)
+spec fn count_at(rows: [Source], position: PositionKey) -> Int {
+  rows.count(row => PositionKey.of_star(row.star) == position)
 }
 
-spec fn has_seconds(seconds: Map<Place, Size?>, kept: [Source]) -> Bool {
-  every place: Place {
-    match seconds.get(place) {
-      none => count_at(kept, place) == 0
-      some(none) => count_at(kept, place) == 1
-      some(some(at)) =>
-        count_at(kept, place) == 2 and at < kept.size and Place.of(kept[at].star) == place
+spec fn has_seconds(seconds: Map<PositionKey, Size?>, kept: [Source]) -> Bool {
+  every position: PositionKey {
+    match seconds.get(position) {
+      none => count_at(kept, position) == 0
+      some(none) => count_at(kept, position) == 1
+      some(some(at)) => count_at(kept, position) == 2
+        and at < kept.size
+        and PositionKey.of_star(kept[at].star) == position
     }
   }
 }
 
 spec fn outshines(one: Source, other: Source) -> Bool {
-  Place.of(one.star) == Place.of(other.star) and is_as_bright(one, other)
+  PositionKey.of_star(one.star) == PositionKey.of_star(other.star) and is_as_bright(one, other)
 }
 
 pub spec fn stand_for(kept: [Source], rows: [Source]) -> Bool {
-  (every place: Place { count_at(kept, place) == min(count_at(rows, place), 2) })
+  (every position: PositionKey { count_at(kept, position) == min(count_at(rows, position), 2) })
     and (every source in kept { rows.has(source) })
     and every row in rows {
       any source in kept { outshines(source, row) }
@@ -46,15 +47,17 @@ proof fn brighter_rules_out_too(
 }
 
 spec fn is_alone(rows: [Source], source: Source) -> Bool {
-  rows.has(source) and count_at(rows, Place.of(source.star)) == 1
+  rows.has(source) and count_at(rows, PositionKey.of_star(source.star)) == 1
 }
 
 proof fn what_alone_means(rows: [Source], source: Source) {
-  spec place = Place.of(source.star)
-  spec has_no_other = every row in rows { row == source or Place.of(row.star) != place }
+  spec position = PositionKey.of_star(source.star)
+  spec has_no_other = every row in rows {
+    row == source or PositionKey.of_star(row.star) != position
+  }
 
   claim is_alone(rows, source) == (rows.count(row => row == source) == 1 and has_no_other)
-  claim rows.count(row => row == source) <= count_at(rows, place)
+  claim rows.count(row => row == source) <= count_at(rows, position)
 
   if rows.size > 0 { what_alone_means(rows[..rows.size - 1], source) }
 }
@@ -68,8 +71,8 @@ proof fn picked_stars_are_alone(criteria: Criteria, rows: [Source], a: Source, b
   pick_rules.is_near_itself(criteria, a)
   pick_rules.is_near_itself(criteria, b)
   prove every row in rows {
-    (row == a or Place.of(row.star) != Place.of(a.star))
-      and (row == b or Place.of(row.star) != Place.of(b.star))
+    (row == a or PositionKey.of_star(row.star) != PositionKey.of_star(a.star))
+      and (row == b or PositionKey.of_star(row.star) != PositionKey.of_star(b.star))
   } by {
     bands = Bands { radius: criteria.radius }
     if sky.is_same_place(row.star, a.star) {

@@ -178,28 +178,3 @@ proof fn two_are_a_pair(marks: [Bool], size: Int) {
 
   if size > 0 { two_are_a_pair(marks, size - 1) }
 }
-
-proof fn id_is_ignored(
-  scene: Scene,
-  first: Star,
-  star: Star,
-  counterpart: records.Record,
-  status: Status,
-) {
-  require scene.is_valid(),
-    star == Star { ..first, id: star.id },
-    is_right(scene, first, counterpart, status)
-
-  claim is_right(scene, star, counterpart, status)
-
-  prove every rank in 0..scene.size() {
-    rules.arc_to(scene, first, rank) == rules.arc_to(scene, star, rank)
-  }
-
-  prove every catalog: Catalog {
-    has_two(scene, first, catalog) == has_two(scene, star, catalog)
-  }
-
-  unfold is_right(scene, first, counterpart, status)
-  unfold is_right(scene, star, counterpart, status)
-}
