@@ -9,13 +9,14 @@ part proofs/clumps
 import io
 import ./bands { Bands }
 import ./bounds
+import ./list_order { key_in_band, key_of_record }
 import ./pairings { Pairings, Status, max_pairings }
 import ./positions { PositionKey, right_for_a_twin, same_position_makes_twins }
 import ./records { Record, record_size }
 import ./rules { arc_to, has_one, has_two, is_around, is_nearest, is_right }
 import ./scenes { Scene, is_as_assumed, record_facts }
 import ./sizes { Sizes }
-import ./sky { Catalog, Star, full_turn, quarter_turn }
+import ./sky { Catalog, Star, quarter_turn }
 import ./sorting { Sorter }
 import ./spills { Pile, Spill }
 
@@ -201,11 +202,6 @@ pub fn Verdicts.pair(self, row: Record, edit pairings: Pairings) {
   pairings.count += 1
 }
 
-// The list is in order of this, which is by band and then eastward.
-fn Verdicts.key_of(self, record: Record) -> Int {
-  @bands.band_of(record.dec()) * full_turn + Int(record.ra())
-}
-
 fn Verdicts.each_in(
   self,
   spill: Spill,
@@ -213,9 +209,10 @@ fn Verdicts.each_in(
   stretch: Stretch,
   visit: fn(Record) fails io.Error,
 ) {
-  spill.each_record(pile, record => if stretch.first <= @key_of(record) <= stretch.last {
-    visit(record)
-  })
+  spill.each_record(
+    pile,
+    record => if stretch.first <= key_of_record(record, @bands) <= stretch.last { visit(record) },
+  )
 }
 
 const buckets_in_stretch = 4096
@@ -226,7 +223,7 @@ fn Verdicts.divide(self, spill: Spill, pile: Pile, whole: Stretch) -> List<Stret
   var buckets =
     List.filled(buckets_in_stretch, Stretch { first: whole.last, last: whole.first, count: 0 })
   @each_in(spill, pile, whole, record => {
-    key = @key_of(record)
+    key = key_of_record(record, @bands)
     edit bucket = buckets[(key - whole.first) / width]
     bucket = bucket.joined(Stretch { first: key, last: key, count: 1 })
   })
@@ -256,14 +253,15 @@ fn Verdicts.each_in_order(
   } else if whole.count <= @max_held {
     var held = List<Record>()
     @each_in(spill, pile, whole, record => held.push(record))
-    held.sort_by_int(record => @key_of(record))
+    held.sort_by_int(record => key_of_record(record, @bands))
     for record in held { visit(record) }
   } else {
     // Each small stretch gets a pile of its own, so that listing it doesn't read the others too.
     stretches = @divide(spill, pile, whole)
     max_copied = pile.max_worth_copying()
     small = stretches.filter(stretch => stretch.count <= max_copied)
-    (copies, piles) = spill.deal(pile, small.size, record => find_stretch(small, @key_of(record)))
+    (copies, piles) =
+      spill.deal(pile, small.size, record => find_stretch(small, key_of_record(record, @bands)))
     for stretch in stretches {
       if small.find(stretch) is some(index) {
         @each_in_order(copies, piles[index], stretch, visit)
@@ -278,8 +276,8 @@ fn Verdicts.each_in_order(
 pub fn Verdicts.list(self, spill: Spill, pile: Pile, visit: fn(Pairings) fails io.Error) {
   // A tile is whole bands or part of one, so there's no gap in its keys.
   own = Stretch {
-    first: pile.tile.south * full_turn + pile.tile.west,
-    last: pile.tile.north * full_turn + pile.tile.east - 1,
+    first: key_in_band(pile.tile.south, pile.tile.west),
+    last: key_in_band(pile.tile.north, pile.tile.east - 1),
     count: pile.count,
   }
 

@@ -7,6 +7,7 @@ part proofs/picking
 import ./bands { Bands }
 import ./bounds
 import ./criteria { Criteria }
+import ./list_order { key_in_band, key_of_star }
 import ./magnitudes { Source }
 import ./pick_rules { bounds_hold_for, is_near, is_pick, is_pick_at, rules_out }
 import ./repeats { Thinner }
@@ -86,8 +87,13 @@ pub fn Picker.pick(self, take rows: Thinner, tile: Tile) -> (List<Pick>, List<So
   var sources = rows.finish()
   spec kept = sources
   bands = @wide.bands
-  sources.sort_by_int(source => key_of(source.star, bands))
-  sorted = SortedTile { bands, sources, keys: sources.map(source => key_of(source.star, bands)) }
+  sources.sort_by_int(source => key_of_star(source.star, bands))
+  sorted = SortedTile {
+    bands,
+    sources,
+    keys: sources.map(source => key_of_star(source.star, bands)),
+  }
+
   picks = @pick_sorted(sorted, tile)
   proof if bounds_hold_for(@criteria) {
     order_is_ignored(self, picks, sources, kept, tile)
@@ -138,13 +144,10 @@ fn Picker.partner(self, sorted: SortedTile, a: Size) -> Size? {
   if spoiler is none { b } else { none }
 }
 
-// Keys are in order of band, and then eastward.
-fn key_of(star: Star, bands: Bands) -> Int { bands.band_of(star.dec) * full_turn + star.ra }
-
-// A tile's stars in the order of their keys.
+// A tile's stars in the list's order.
 type SortedTile { bands: Bands, sources: [Source], keys: List<Int> }
   claim @keys.size == @sources.size
-  claim every i in 0..@keys.size { @keys[i] == key_of(@sources[i].star, @bands) }
+  claim every i in 0..@keys.size { @keys[i] == key_of_star(@sources[i].star, @bands) }
   claim every j in 0..@keys.size {
     every i in 0..j { @keys[i] <= @keys[j] }
   }
@@ -196,8 +199,8 @@ fn SortedTile.find_in_band(
     }
   }
 
-  (start, end) = (band * full_turn, (band + 1) * full_turn)
-  middle = start + @sources[pair.a].star.ra
+  (start, end) = (key_in_band(band, 0), key_in_band(band + 1, 0))
+  middle = key_in_band(band, @sources[pair.a].star.ra)
   (west, east) = (middle - half_width, middle + half_width)
   if @find_between(criteria, pair, max(west, start), middle, min(east, end)) is some(found) {
     return found

@@ -82,7 +82,7 @@ proof fn order_is_ignored(
   require picker.are_picks_up_to(picks, sources, tile, sources.size)
   require every j in 0..sources.size {
     every i in 0..j {
-      key_of(sources[i].star, bands) <= key_of(sources[j].star, bands)
+      key_of_star(sources[i].star, bands) <= key_of_star(sources[j].star, bands)
     }
   }
 
