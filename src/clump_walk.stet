@@ -46,7 +46,7 @@ pub fn Walker.find_verdicts(edit self, stand_ins: Sorter, tile: Tile, sizes: Siz
   @window.reset(stand_ins)
   @screener.reset(@window, tile.south)
   scene: ProofOnly<Scene> = proof_only(Scene { sorter: stand_ins, slots: @window.starts })
-  var verdicts = Verdicts.new(@bands, sizes), search = Search.new(stand_ins, sizes)
+  var verdicts = Verdicts.new(), search = Search.new(stand_ins, sizes)
   for band in tile.south - 2..tile.north + 3 {
     invariant if scene.is_valid() { is_ready_for(@window, @screener, scene, band) }
 

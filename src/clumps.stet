@@ -7,9 +7,8 @@
 part proofs/clumps
 
 import io
-import ./bands { Bands }
 import ./bounds
-import ./list_order { key_in_band, key_of_record }
+import ./disk_sorting { DiskSorter }
 import ./pairings { Pairings, Status, max_pairings }
 import ./positions { PositionKey, right_for_a_twin, same_position_makes_twins }
 import ./records { Record, record_size }
@@ -37,23 +36,6 @@ pub fn has_many_repeats(bytes: [u8], sizes: Sizes) -> Bool {
 
 // The rows at one position.
 data Rows { count: Size = 0, lowest_id: Record }
-
-// The rows whose keys are from `first` to `last`. There are at most `count` of them.
-data Stretch { first: Int, last: Int, count: Size }
-
-fn Stretch.joined(self, other: Stretch) -> Stretch {
-  Stretch {
-    first: min(@first, other.first),
-    last: max(@last, other.last),
-    count: @count + other.count,
-  }
-}
-
-// The stretches have to be in order.
-fn find_stretch(stretches: [Stretch], key: Int) -> Size? {
-  index = stretches.partition_point(stretch => stretch.last < key)
-  if (try stretches.get(index)).first <= key { index } else { none }
-}
 
 pub type Clump {
   positions: Map<PositionKey, Rows> = Map(),
@@ -133,11 +115,9 @@ pub fn Clump.stand_ins(take self) -> List<Record> {
 data Verdict { counterpart: Record, status: u8 }
 
 // What a walk of the stand-ins found for each of the tile's own positions.
-pub type Verdicts { bands: Bands, positions: Map<PositionKey, Verdict>, max_held: Size }
+pub type Verdicts { positions: Map<PositionKey, Verdict> }
 
-pub fn Verdicts.new(bands: Bands, sizes: Sizes) -> Verdicts {
-  Verdicts { bands, positions: Map(), max_held: sizes.max_tile_stars / 2 }
-}
+pub fn Verdicts.new() -> Verdicts { Verdicts { positions: Map() } }
 
 pub spec fn is_right_for(row: Record, counterpart: Record, status: u8, scene: Scene) -> Bool {
   status < Status.all.size and is_right(scene, row.decoded(), counterpart, Status.all[status])
@@ -202,99 +182,16 @@ pub fn Verdicts.pair(self, row: Record, edit pairings: Pairings) {
   pairings.count += 1
 }
 
-fn Verdicts.each_in(
-  self,
-  spill: Spill,
-  pile: Pile,
-  stretch: Stretch,
-  visit: fn(Record) fails io.Error,
-) {
-  spill.each_record(
-    pile,
-    record => if stretch.first <= key_of_record(record, @bands) <= stretch.last { visit(record) },
-  )
-}
-
-const buckets_in_stretch = 4096
-
-// Cuts a stretch into ones that are each few enough rows to sort in memory, or else far narrower.
-fn Verdicts.divide(self, spill: Spill, pile: Pile, whole: Stretch) -> List<Stretch> {
-  width = (whole.last - whole.first) / buckets_in_stretch + 1
-  var buckets =
-    List.filled(buckets_in_stretch, Stretch { first: whole.last, last: whole.first, count: 0 })
-  @each_in(spill, pile, whole, record => {
-    key = key_of_record(record, @bands)
-    edit bucket = buckets[(key - whole.first) / width]
-    bucket = bucket.joined(Stretch { first: key, last: key, count: 1 })
+// Passes `visit` the pairings of all the tile's own rows in order, a batch at a time.
+pub fn Verdicts.list(self, rows: DiskSorter, visit: fn(Pairings) fails io.Error) {
+  var pairings = Pairings {}
+  rows.each_own(row => {
+    @pair(row, edit pairings)
+    if pairings.count == max_pairings {
+      visit(pairings)
+      pairings.count = 0
+    }
   })
 
-  var stretches = List<Stretch>()
-  for bucket in buckets.filter(bucket => bucket.count > 0) {
-    if edit stretches.last() is some(last) and last.count + bucket.count <= @max_held {
-      last = last.joined(bucket)
-    } else {
-      stretches.push(bucket)
-    }
-  }
-
-  stretches
-}
-
-// Passes `visit` a stretch's rows in order. Those that tie stay in the order that they came in.
-fn Verdicts.each_in_order(
-  self,
-  spill: Spill,
-  pile: Pile,
-  whole: Stretch,
-  visit: fn(Record) fails io.Error,
-) fails io.Error {
-  if whole.first == whole.last {
-    @each_in(spill, pile, whole, visit)
-  } else if whole.count <= @max_held {
-    var held = List<Record>()
-    @each_in(spill, pile, whole, record => held.push(record))
-    held.sort_by_int(record => key_of_record(record, @bands))
-    for record in held { visit(record) }
-  } else {
-    // Each small stretch gets a pile of its own, so that listing it doesn't read the others too.
-    stretches = @divide(spill, pile, whole)
-    max_copied = pile.max_worth_copying()
-    small = stretches.filter(stretch => stretch.count <= max_copied)
-    (copies, piles) =
-      spill.deal(pile, small.size, record => find_stretch(small, key_of_record(record, @bands)))
-    for stretch in stretches {
-      if small.find(stretch) is some(index) {
-        @each_in_order(copies, piles[index], stretch, visit)
-      } else {
-        @each_in_order(spill, pile, stretch, visit)
-      }
-    }
-  }
-}
-
-// Passes `visit` the pairings of all the tile's own rows in order, a batch at a time.
-pub fn Verdicts.list(self, spill: Spill, pile: Pile, visit: fn(Pairings) fails io.Error) {
-  // A tile is whole bands or part of one, so there's no gap in its keys.
-  own = Stretch {
-    first: key_in_band(pile.tile.south, pile.tile.west),
-    last: key_in_band(pile.tile.north, pile.tile.east - 1),
-    count: pile.count,
-  }
-
-  var pairings = Pairings {}
-  @each_in_order(spill, pile, own, record => @add_pairing(edit pairings, record, visit))
   if pairings.count > 0 { visit(pairings) }
-}
-
-fn Verdicts.add_pairing(
-  self,
-  edit pairings: Pairings,
-  star: Record,
-  visit: fn(Pairings) fails io.Error,
-) {
-  @pair(star, edit pairings)
-  if pairings.count == max_pairings {
-    visit(pairings)
-    pairings.count = 0
-  }
 }

@@ -20,6 +20,7 @@ import ./sorting { Sorter }
 import ./spills { Pile, Spill, tiles_of }
 import ./tiles { count_owners }
 import ./walk { Walker }
+import ./disk_sorting { DiskSorter }
 
 data ChunkId { tile: Size, number: Size }
 data Chunk { id: ChunkId, ends_tile: Bool, lines: Lines }
@@ -92,7 +93,8 @@ fn TileMatcher.match_pile(edit self, spill: Spill, pile: Pile, visit: fn(Pairing
 
   if take Clump.read_if_needed_to_fit(spill, pile, @sizes) is some(clump) {
     @sorter.load_records(pile.tile, clump.stand_ins())
-    @walker.find_verdicts(@sorter, pile.tile, @sizes).list(spill, pile, visit)
+    verdicts = @walker.find_verdicts(@sorter, pile.tile, @sizes)
+    verdicts.list(DiskSorter.new(spill, pile, @walker.bands, @sizes), visit)
     return
   }
 
