@@ -9,7 +9,7 @@ part proofs/clumps
 import io
 import ./bounds
 import ./disk_sorting { DiskSorter }
-import ./pairings { Pairings, Status, max_pairings }
+import ./pairings { Pairings, max_pairings }
 import ./positions { PositionKey, right_for_a_twin, same_position_makes_twins }
 import ./records { Record, record_size }
 import ./rules { arc_to, has_one, has_two, is_around, is_nearest, is_right }
@@ -18,6 +18,7 @@ import ./sizes { Sizes }
 import ./sky { Catalog, Star, quarter_turn }
 import ./sorting { Sorter }
 import ./spills { Pile, Spill }
+import ./verdicts { Status }
 
 // Whether the average record has too many before it at the same position. PositionKeys whose hashes
 // collide count as the same, which adds about 2 to that average.

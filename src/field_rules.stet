@@ -4,12 +4,12 @@ import ./bounds { has_no_shortcuts, is_no_shortcut }
 import ./fields { Field }
 import ./criteria { Criteria }
 import ./magnitudes { Source }
-import ./pairings { Status }
 import ./pick_rules { is_candidate, is_pick, rules_out }
 import ./records { Record }
 import ./rules { arc_to, has_one, has_two, is_around, is_nearest, is_right, status_for }
 import ./scenes { Scene }
 import ./sky { Catalog, Star, separation_within }
+import ./verdicts { Status }
 
 spec fn is_kept(field: Field, bands: Bands, star: Star) -> Bool {
   opaque

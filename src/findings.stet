@@ -1,7 +1,7 @@
 // What the screening keeps for one star as it measures to others, and what that says of its status.
 import ./measures { Limits, far }
-import ./pairings { Status }
 import ./rows { Entry, catalog_b_tag }
+import ./verdicts { Status }
 
 // What the screening found around one star, as bits. The first four also count against a star that
 // has this one as its counterpart.

@@ -3,10 +3,11 @@
 // Vector instructions make a batch's text in words of eight bytes, and work out where each goes. A
 // word is then stored whole, and what's too much is overwritten by the next.
 import ./magnitudes { Source }
-import ./pairings { Pairings, Status, max_pairings }
+import ./pairings { Pairings, max_pairings }
 import ./records { Digits }
 import ./separations
 import ./sky { Arc, Star, arcsecond, degree }
+import ./verdicts { Status }
 
 pub const header = "catalog,id,counterpart,separation_arcsec,status\n"
 pub const picks_header = "a_id,b_id,ra,dec,a_mag,b_mag,separation_arcsec\n"

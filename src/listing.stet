@@ -7,6 +7,7 @@ import io
 import tasks
 import ./bands { Bands }
 import ./clumps { Clump }
+import ./disk_sorting { DiskSorter }
 import ./fields { Field }
 import ./criteria { Criteria }
 import ./lines { Formatter, Lines }
@@ -20,7 +21,6 @@ import ./sorting { Sorter }
 import ./spills { Pile, Spill, tiles_of }
 import ./tiles { count_owners }
 import ./walk { Walker }
-import ./disk_sorting { DiskSorter }
 
 data ChunkId { tile: Size, number: Size }
 data Chunk { id: ChunkId, ends_tile: Bool, lines: Lines }

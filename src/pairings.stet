@@ -3,8 +3,6 @@ import ./fields { Field }
 import ./records { Record }
 import ./sky { quarter_turn }
 
-pub type Status = unambiguous | crowded | ambiguous | unmatched
-
 pub const max_pairings = 128
 
 pub data Column {

@@ -4,11 +4,11 @@ import ./bands { Bands }
 import ./bounds { bounds_hold }
 import ./criteria { Criteria }
 import ./magnitudes { Source }
-import ./pairings { Status }
 import ./records { Record }
 import ./rules { has_two, is_right }
 import ./scenes { Scene }
 import ./sky { Arc, separation, separation_within }
+import ./verdicts { Status }
 
 // What's assumed, and not proved.
 pub spec fn bounds_hold_for(criteria: Criteria) -> Bool {

@@ -3,11 +3,11 @@
 part proofs/positions
 
 import ./bounds
-import ./pairings { Status }
 import ./records { Record }
 import ./rules { arc_to, has_two, is_nearest, is_right }
 import ./scenes { Scene, is_as_assumed }
 import ./sky { Catalog, Star, is_pole }
+import ./verdicts { Status }
 
 // Two of these are equal just when they're the same point of the sky.
 pub type Position { pub readonly ra: Int, pub readonly dec: Int }

@@ -1,9 +1,9 @@
 // What the right line for a star is, going by the distance test against every star of its tile.
 // It's all proof code, and knows nothing of bands, windows or rough measures.
-import ./pairings { Status }
 import ./records { Record }
 import ./scenes { Scene }
 import ./sky { Arc, Catalog, Star, separation_within }
+import ./verdicts { Status }
 
 // The separation from `center` to a star of the tile, if that's inside the radius.
 pub spec fn arc_to(scene: Scene, center: Star, rank: Int) -> Arc? {

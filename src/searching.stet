@@ -3,7 +3,6 @@ part proofs/searching
 
 import ./bands { Band, Bands, three_bands_are_enough }
 import ./bounds
-import ./pairings { Status }
 import ./positions { PositionKey }
 import ./records { Record }
 import ./rules { has_two, is_around, is_right }
@@ -12,7 +11,7 @@ import ./sizes { Sizes }
 import ./sky { Arc, Catalog, Star, full_turn }
 import ./sorting { Sorter }
 import ./trees { Tree }
-import ./verdicts { count_around, find_match }
+import ./verdicts { Status, choose_status, count_around, find_nearest, status_among }
 import ./windows { Window }
 
 // The stars that are in reach of one, and the place of each in the window.
@@ -120,26 +119,16 @@ fn Trees.decide(
   proved require identical(sorter, scene.sorter) and radius == scene.bands().radius
   claim if @are_of(scene) { is_right(scene, star, result.counterpart, result.status) }
 
-  own = if star.catalog is :a { @a } else { @b }
   other = if star.catalog is :a { @b } else { @a }
-  prove if @are_of(scene) {
-    own.is_of(scene)
-      and other.is_of(scene)
-      and own.catalog == star.catalog
-      and other.catalog == rules.opposite(star)
-  }
+  prove if @are_of(scene) { other.is_of(scene) and other.catalog == rules.opposite(star) }
 
   counterparts = other.around(sorter, star, radius, scene)
   nearest = counterparts.nearest else return Answer { counterpart: record, status: :unmatched }
-  status: Status = if counterparts.has_two
-      or own.has_two_around(sorter, nearest.star, radius, scene) {
-    :ambiguous
-  } else if own.has_two_around(sorter, star, radius, scene)
-      or other.has_two_around(sorter, nearest.star, radius, scene) {
-    :crowded
-  } else {
-    :unambiguous
-  }
+  status = choose_status(star, nearest.star, (center, catalog) => {
+    // The search for the nearest has already answered this one.
+    if center == star and catalog == other.catalog { return counterparts.has_two }
+    @has_two_around(sorter, center, catalog, radius, scene)
+  })
 
   proof if @are_of(scene) {
     prove rules.is_nearest(scene, star, nearest.rank)
@@ -148,6 +137,21 @@ fn Trees.decide(
   }
 
   Answer { counterpart: sorter.record(nearest.rank), status }
+}
+
+fn Trees.has_two_around(
+  self,
+  sorter: Sorter,
+  center: Star,
+  catalog: Catalog,
+  radius: Arc,
+  scene: ProofOnly<Scene>,
+) -> Bool {
+  proved require identical(sorter, scene.sorter) and radius == scene.bands().radius
+  claim if @are_of(scene) { result == has_two(scene, center, catalog) }
+
+  tree = if catalog is :a { @a } else { @b }
+  tree.has_two_around(sorter, center, radius, scene)
 }
 
 fn Nearby.gather(edit self, window: Window, bands: Bands, star: Star, scene: ProofOnly<Scene>) {
@@ -252,27 +256,22 @@ fn Nearby.decide(
   proved require bands == _scene.bands()
   claim if is_complete { is_right(_scene, star, result.counterpart, result.status) }
 
-  found = find_match(star, @stars, bands.radius) else {
+  (at, _) = find_nearest(star, @stars, bands.radius) else {
     proof if is_complete { none_nearby_is_none(self, window, _scene, star, record) }
 
     return Answer { counterpart: record, status: :unmatched }
   }
 
-  at = @stars.find(found.counterpart) else never
-  status: Status = match found.quality {
-    :unambiguous => :unambiguous
-    :crowded => :crowded
-    :ambiguous => :ambiguous
-  }
-
+  counterpart = @stars[at]
+  status = status_among(star, counterpart, @stars, bands.radius)
   proof if is_complete {
     nearest_nearby_is_nearest(self, window, _scene, star, at)
 
     // A status depends on four counts, and each is the same for the whole tile.
     counts_agree(self, window, _scene, star, star.catalog)
-    counts_agree(self, window, _scene, star, found.counterpart.catalog)
-    counts_agree(self, window, _scene, found.counterpart, star.catalog)
-    counts_agree(self, window, _scene, found.counterpart, found.counterpart.catalog)
+    counts_agree(self, window, _scene, star, counterpart.catalog)
+    counts_agree(self, window, _scene, counterpart, star.catalog)
+    counts_agree(self, window, _scene, counterpart, counterpart.catalog)
     prove status == rules.status_for(_scene, star, _scene.star(@ranks[at]))
   }
 

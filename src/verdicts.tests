@@ -6,8 +6,8 @@ fn b(id: Id, ra: Ra) -> Star { Star { catalog: :b, id, ra, dec: 0 } }
 
 // Describes the first star's match, for a radius of 10.
 fn verdict(stars: [Star]) -> Text {
-  found = find_match(stars[0], stars, 10) else return "unmatched"
-  "{found.counterpart.id} at {found.separation}, {found.quality.name}"
+  (at, separation) = find_nearest(stars[0], stars, 10) else return "unmatched"
+  "{stars[at].id} at {separation}, {status_among(stars[0], stars[at], stars, 10).name}"
 }
 
 test "a counterpart is in the other catalog, and inside the radius" {

@@ -8,7 +8,7 @@ import io
 import ./bands { Band, Bands }
 import ./clumps { Clump, Verdicts }
 import ./findings { status_of, unsettled }
-import ./pairings { Column, Pairings, Status, max_pairings }
+import ./pairings { Column, Pairings, max_pairings }
 import ./records { Record }
 import ./rules { has_two, is_right, opposite }
 import ./scenes { Scene, band_facts, is_as_assumed }
@@ -18,6 +18,7 @@ import ./sizes { Sizes }
 import ./sky { quarter_turn }
 import ./sorting { Sorter }
 import ./tiles { Tile }
+import ./verdicts { Status }
 import ./windows { Window }
 
 // It keeps its buffers from one tile to the next.
