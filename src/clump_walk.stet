@@ -36,7 +36,12 @@ fn sort_stand_ins(rows: Sorter, tile: Tile, bands: Bands, sizes: Sizes) -> Sorte
 }
 
 // Returns the verdict for each of the tile's own positions.
-pub fn Walker.find_verdicts(edit self, stand_ins: Sorter, tile: Tile, sizes: Sizes) -> Verdicts {
+pub fn Walker.find_verdicts(
+  edit self,
+  stand_ins: Sorter,
+  tile: Tile,
+  sizes: Sizes,
+) -> ClumpVerdicts {
   proved require stand_ins.is_sorted() and stand_ins.bands() == @bands
   claim @bands == old @bands
   claim if is_as_assumed(stand_ins) {
@@ -46,7 +51,7 @@ pub fn Walker.find_verdicts(edit self, stand_ins: Sorter, tile: Tile, sizes: Siz
   @window.reset(stand_ins)
   @screener.reset(@window, tile.south)
   scene: ProofOnly<Scene> = proof_only(Scene { sorter: stand_ins, slots: @window.starts })
-  var verdicts = Verdicts.new(), search = Search.new(stand_ins, sizes)
+  var verdicts = ClumpVerdicts.new(), search = Search.new(stand_ins, sizes)
   for band in tile.south - 2..tile.north + 3 {
     invariant if scene.is_valid() { is_ready_for(@window, @screener, scene, band) }
 
@@ -73,7 +78,7 @@ fn View.keep_verdicts(
   tile: Tile,
   edit search: Search,
   edit pairings: Pairings,
-  edit verdicts: Verdicts,
+  edit verdicts: ClumpVerdicts,
 ) {
   proved require @is_ready()
     and if @scene.is_valid() { verdicts.are_right(@scene) and search.is_for(@scene) }
@@ -90,7 +95,7 @@ fn View.keep_verdicts(
 }
 
 fn keep_all(
-  edit verdicts: Verdicts,
+  edit verdicts: ClumpVerdicts,
   pairings: Pairings,
   scene: ProofOnly<Scene>,
   _first: ProofOnly<Int>,
@@ -106,7 +111,7 @@ fn keep_all(
   for i in 0..pairings.count {
     proof if scene.is_valid() { pairing_is_right_for_its_row(pairings, i, scene, _first + i) }
 
-    verdicts.keep(pairings.stars.get(i), pairings.counterparts.get(i), pairings.statuses[i], scene)
+    verdicts.keep(pairings.stars.get(i), pairings.verdict(i), scene)
   }
 }
 
@@ -114,7 +119,7 @@ fn keep_all(
 fn Lister.list_rows(
   edit self,
   rows: Sorter,
-  verdicts: Verdicts,
+  verdicts: ClumpVerdicts,
   bands: Bands,
   tile: Tile,
   scene: ProofOnly<Scene>,
@@ -153,7 +158,7 @@ fn Lister.list_rows(
 fn pair_own_rows(
   rows: Sorter,
   first: Size,
-  verdicts: Verdicts,
+  verdicts: ClumpVerdicts,
   bands: Bands,
   tile: Tile,
   _scene: ProofOnly<Scene>,

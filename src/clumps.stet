@@ -18,7 +18,7 @@ import ./sizes { Sizes }
 import ./sky { Catalog, Star, quarter_turn }
 import ./sorting { Sorter }
 import ./spills { Pile, Spill }
-import ./verdicts { Status }
+import ./verdicts { Status, Verdict }
 
 // Whether the average record has too many before it at the same position. PositionKeys whose hashes
 // collide count as the same, which adds about 2 to that average.
@@ -113,61 +113,53 @@ pub fn Clump.stand_ins(take self) -> List<Record> {
   records
 }
 
-data Verdict { counterpart: Record, status: u8 }
-
 // What a walk of the stand-ins found for each of the tile's own positions.
-pub type Verdicts { positions: Map<PositionKey, Verdict> }
+pub type ClumpVerdicts { positions: Map<PositionKey, Verdict> }
 
-pub fn Verdicts.new() -> Verdicts { Verdicts { positions: Map() } }
+pub fn ClumpVerdicts.new() -> ClumpVerdicts { ClumpVerdicts { positions: Map() } }
 
-pub spec fn is_right_for(row: Record, counterpart: Record, status: u8, scene: Scene) -> Bool {
-  status < Status.all.size and is_right(scene, row.decoded(), counterpart, Status.all[status])
+pub spec fn is_right_for(row: Record, verdict: Verdict, scene: Scene) -> Bool {
+  is_right(scene, row.decoded(), verdict.counterpart, verdict.status)
 }
 
 // Each verdict is right for any row at its position.
-pub spec fn Verdicts.are_right(self, scene: Scene) -> Bool {
+pub spec fn ClumpVerdicts.are_right(self, scene: Scene) -> Bool {
   opaque
 
   every row: Record {
     if row.is_star() and @positions.get(PositionKey.of(row)) is some(verdict) {
-      is_right_for(row, verdict.counterpart, verdict.status, scene)
+      is_right_for(row, verdict, scene)
     }
   }
 }
 
-pub fn Verdicts.keep(
-  edit self,
-  star: Record,
-  counterpart: Record,
-  status: u8,
-  _scene: ProofOnly<Scene>,
-) {
-  spec is_sound = is_as_assumed(_scene.sorter)
-    and star.is_star()
-    and is_right_for(star, counterpart, status, _scene)
+pub fn ClumpVerdicts.keep(edit self, star: Record, verdict: Verdict, _scene: ProofOnly<Scene>) {
+  spec is_sound =
+    is_as_assumed(_scene.sorter) and star.is_star() and is_right_for(star, verdict, _scene)
   claim if is_sound and (old self).are_right(_scene) { @are_right(_scene) }
 
   prove every row: Record {
     if is_sound and row.is_star() and PositionKey.of(row) == PositionKey.of(star) {
-      is_right_for(row, counterpart, status, _scene)
+      is_right_for(row, verdict, _scene)
     }
   } by {
     same_position_makes_twins(star, row)
-    right_for_a_twin(_scene, star.decoded(), row.decoded(), counterpart, Status.all[status])
+    right_for_a_twin(_scene, star.decoded(), row.decoded(), verdict.counterpart, verdict.status)
   }
 
-  @positions[PositionKey.of(star)] = Verdict { counterpart, status }
+  @positions[PositionKey.of(star)] = verdict
 }
 
-pub spec fn Verdicts.gives(self, row: Record, counterpart: Record, status: u8) -> Bool {
-  @positions.get(PositionKey.of(row)) == Verdict { counterpart, status }
+// Whether pairing `i` has the verdict for this row's position.
+pub spec fn ClumpVerdicts.gives(self, row: Record, pairings: Pairings, i: Int) -> Bool {
+  @positions.get(PositionKey.of(row)) is some(verdict) and pairings.has_verdict(i, verdict)
 }
 
 // Adds a row to a batch, with the verdict for its position.
-pub fn Verdicts.pair(self, row: Record, edit pairings: Pairings) {
+pub fn ClumpVerdicts.pair(self, row: Record, edit pairings: Pairings) {
   spec at = old pairings.count
   claim pairings.count == at + 1 and pairings.stars.get(at) == row
-  claim @gives(row, pairings.counterparts.get(at), pairings.statuses[at])
+  claim @gives(row, pairings, at)
   claim every i in 0..at {
     pairings.stars.get(i) == (old pairings).stars.get(i)
       and pairings.counterparts.get(i) == (old pairings).counterparts.get(i)
@@ -178,13 +170,12 @@ pub fn Verdicts.pair(self, row: Record, edit pairings: Pairings) {
     else panic("a tile owns all the rows at a position or none, since a polar band is never cut")
 
   pairings.stars.set(pairings.count, row)
-  pairings.counterparts.set(pairings.count, verdict.counterpart)
-  pairings.statuses[pairings.count] = verdict.status
+  pairings.set_verdict(pairings.count, verdict)
   pairings.count += 1
 }
 
 // Passes `visit` the pairings of all the tile's own rows in order, a batch at a time.
-pub fn Verdicts.list(self, rows: DiskSorter, visit: fn(Pairings) fails io.Error) {
+pub fn ClumpVerdicts.list(self, rows: DiskSorter, visit: fn(Pairings) fails io.Error) {
   var pairings = Pairings {}
   rows.each_own(row => {
     @pair(row, edit pairings)

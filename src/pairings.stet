@@ -2,6 +2,7 @@
 import ./fields { Field }
 import ./records { Record }
 import ./sky { quarter_turn }
+import ./verdicts { Status, Verdict }
 
 pub const max_pairings = 128
 
@@ -19,13 +20,30 @@ pub inline fn Column.set(edit self, index: Size, record: Record) {
   (@lows[index], @middles[index], @highs[index]) = (record.low, record.middle, record.high)
 }
 
-// An unmatched star is its own counterpart.
+// The verdicts are taken apart into columns, which suit vector instructions.
 pub data Pairings {
   count: Int = 0,
   stars: Column = Column {},
   counterparts: Column = Column {},
   statuses: [u8; max_pairings] = [0; max_pairings],  // Each is a Status's position.
 } where 0 <= count <= max_pairings
+
+pub spec fn Pairings.has_verdict(self, index: Int, verdict: Verdict) -> Bool {
+  0 <= index < max_pairings
+    and @counterparts.get(index) == verdict.counterpart
+    and @statuses[index] == Int(verdict.status)
+}
+
+pub inline fn Pairings.verdict(self, index: Size) -> Verdict {
+  claim @has_verdict(index, result)
+
+  Verdict { counterpart: @counterparts.get(index), status: Status.all[@statuses[index]] }
+}
+
+pub inline fn Pairings.set_verdict(edit self, index: Size, verdict: Verdict) {
+  @counterparts.set(index, verdict.counterpart)
+  @statuses[index] = u8(Int(verdict.status))
+}
 
 // The first `end` stars, each with its counterpart and status.
 spec fn Pairings.up_to(self, end: Int) -> [(Record, Record, u8)] {

@@ -11,7 +11,7 @@ import ./sizes { Sizes }
 import ./sky { Arc, Catalog, Star, full_turn }
 import ./sorting { Sorter }
 import ./trees { Tree }
-import ./verdicts { Status, choose_status, count_around, find_nearest, status_among }
+import ./verdicts { Verdict, choose_status, count_around, find_nearest, status_among }
 import ./windows { Window }
 
 // The stars that are in reach of one, and the place of each in the window.
@@ -22,16 +22,13 @@ data Nearby {
   reads: Int = 0,  // How many stars it has looked at, for all its searches.
 }
 
-// An unmatched star is its own counterpart.
-pub data Answer { counterpart: Record, status: Status }
-
 // The searches of one tile. They read each star's window, which is quickest if there are few of
 // them. Once that has cost about as much as making the tile's trees would, they use those instead.
 pub type Search {
   max_reads: Size,
   nearby: Nearby = Nearby {},
   trees: Trees? = none,
-  last: (Star, Answer)? = none,
+  last: (Star, Verdict)? = none,
 }
 
 pub fn Search.new(sorter: Sorter, sizes: Sizes) -> Search {
@@ -42,8 +39,8 @@ pub spec fn Search.is_for(self, scene: Scene) -> Bool {
   opaque
 
   if @trees is some(trees) and not trees.are_of(scene) { return false }
-  if @last is some((star, answer)) {
-    is_right(scene, star, answer.counterpart, answer.status)
+  if @last is some((star, verdict)) {
+    is_right(scene, star, verdict.counterpart, verdict.status)
   } else {
     true
   }
@@ -56,7 +53,7 @@ pub fn Search.settle(
   bands: Bands,
   record: Record,
   scene: ProofOnly<Scene>,
-) -> Answer {
+) -> Verdict {
   proved require bands == scene.bands() and identical(sorter, scene.sorter)
   claim if record.is_star()
       and window.holds_around(scene, bands.band_of(record.decoded().dec))
@@ -67,30 +64,26 @@ pub fn Search.settle(
   star = record.star()
 
   // A match doesn't depend on the star's own id, so one search does for all the rows at a position.
-  if @last is some((twin, answer)) and PositionKey.of_star(star) == PositionKey.of_star(twin) {
+  if @last is some((twin, verdict)) and PositionKey.of_star(star) == PositionKey.of_star(twin) {
     proof if scene.is_valid() and @is_for(scene) {
-      positions.right_for_a_twin(scene, twin, star, answer.counterpart, answer.status)
-      unfold is_right(scene, star, answer.counterpart, :unmatched)
+      positions.right_for_a_twin(scene, twin, star, verdict.counterpart, verdict.status)
+      unfold is_right(scene, star, verdict.counterpart, :unmatched)
       unfold is_right(scene, star, record, :unmatched)
     }
 
-    return if answer.status is :unmatched {
-      Answer { ..answer, counterpart: record }
-    } else {
-      answer
-    }
+    return if verdict.status is :unmatched { Verdict.unmatched(record) } else { verdict }
   }
 
   if @trees is none and @nearby.reads >= @max_reads { @trees = Trees.new(sorter, scene) }
-  answer = if @trees is some(trees) {
+  verdict = if @trees is some(trees) {
     trees.decide(sorter, star, record, bands.radius, scene)
   } else {
     @nearby.gather(window, bands, star, scene)
     @nearby.decide(star, record, bands, window, scene)
   }
 
-  @last = (star, answer)
-  answer
+  @last = (star, verdict)
+  verdict
 }
 
 data Trees { a: Tree, b: Tree }
@@ -115,7 +108,7 @@ fn Trees.decide(
   record: Record,
   radius: Arc,
   scene: ProofOnly<Scene>,
-) -> Answer {
+) -> Verdict {
   proved require identical(sorter, scene.sorter) and radius == scene.bands().radius
   claim if @are_of(scene) { is_right(scene, star, result.counterpart, result.status) }
 
@@ -123,7 +116,7 @@ fn Trees.decide(
   prove if @are_of(scene) { other.is_of(scene) and other.catalog == rules.opposite(star) }
 
   counterparts = other.around(sorter, star, radius, scene)
-  nearest = counterparts.nearest else return Answer { counterpart: record, status: :unmatched }
+  nearest = counterparts.nearest else return Verdict.unmatched(record)
   status = choose_status(star, nearest.star, (center, catalog) => {
     // The search for the nearest has already answered this one.
     if center == star and catalog == other.catalog { return counterparts.has_two }
@@ -136,7 +129,7 @@ fn Trees.decide(
     scenes.record_facts(scene, nearest.rank)
   }
 
-  Answer { counterpart: sorter.record(nearest.rank), status }
+  Verdict { counterpart: sorter.record(nearest.rank), status }
 }
 
 fn Trees.has_two_around(
@@ -250,7 +243,7 @@ fn Nearby.decide(
   bands: Bands,
   window: Window,
   _scene: ProofOnly<Scene>,
-) -> Answer {
+) -> Verdict {
   spec is_complete =
     _scene.is_valid() and @are_from(window, _scene) and @has_all_in_reach(_scene, star)
   proved require bands == _scene.bands()
@@ -259,7 +252,7 @@ fn Nearby.decide(
   (at, _) = find_nearest(star, @stars, bands.radius) else {
     proof if is_complete { none_nearby_is_none(self, window, _scene, star, record) }
 
-    return Answer { counterpart: record, status: :unmatched }
+    return Verdict.unmatched(record)
   }
 
   counterpart = @stars[at]
@@ -275,5 +268,5 @@ fn Nearby.decide(
     prove status == rules.status_for(_scene, star, _scene.star(@ranks[at]))
   }
 
-  Answer { counterpart: window.record(@places[at]), status }
+  Verdict { counterpart: window.record(@places[at]), status }
 }

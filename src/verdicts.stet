@@ -1,4 +1,5 @@
 // Decides what to say of a star, given the stars around it.
+import ./records { Record }
 import ./sky { Arc, Catalog, Star, separation_within }
 
 pub type Status =
@@ -6,6 +7,14 @@ pub type Status =
   | crowded      // The match is one to one, but one of the two has a neighbor in its own catalog.
   | ambiguous    // One of the two has a second counterpart.
   | unmatched    // The star has no counterpart.
+
+// All that a star's line says of it.
+pub data Verdict { counterpart: Record, status: Status }
+
+// An unmatched star is its own counterpart.
+pub inline fn Verdict.unmatched(star: Record) -> Verdict {
+  Verdict { counterpart: star, status: :unmatched }
+}
 
 // Returns the status of a star that has a counterpart. `has_two` says whether a catalog has two
 // stars inside the radius of a center, including the center if it's one of them.

@@ -6,19 +6,19 @@ part clump_walk, proofs/walk
 
 import io
 import ./bands { Band, Bands }
-import ./clumps { Clump, Verdicts }
+import ./clumps { Clump, ClumpVerdicts }
 import ./findings { status_of, unsettled }
 import ./pairings { Column, Pairings, max_pairings }
 import ./records { Record }
 import ./rules { has_two, is_right, opposite }
 import ./scenes { Scene, band_facts, is_as_assumed }
 import ./screeners { Screener }
-import ./searching { Answer, Search }
+import ./searching { Search }
 import ./sizes { Sizes }
 import ./sky { quarter_turn }
 import ./sorting { Sorter }
 import ./tiles { Tile }
-import ./verdicts { Status }
+import ./verdicts { Status, Verdict }
 import ./windows { Window }
 
 // It keeps its buffers from one tile to the next.
@@ -235,16 +235,17 @@ fn View.fill(self, first: Size, count: Size, edit search: Search, edit pairings:
     }
 
     if pairings.statuses[i] != unsettled { continue }
-    Answer { counterpart, status } = @search_for(first + i, edit search)
+    verdict = @search_for(first + i, edit search)
     spec before = pairings
-    pairings.counterparts.set(i, counterpart)
-    pairings.statuses[i] = u8(Int(status))
-    proof if @scene.is_valid() { one_more_is_right(before, pairings, i, status, @scene, rank) }
+    pairings.set_verdict(i, verdict)
+    proof if @scene.is_valid() {
+      one_more_is_right(before, pairings, i, verdict.status, @scene, rank)
+    }
   }
 }
 
-// Returns the counterpart and the status of the star at a position in the band.
-fn View.search_for(self, at: Size, edit search: Search) -> Answer {
+// Returns the verdict on the star at a position in the band.
+fn View.search_for(self, at: Size, edit search: Search) -> Verdict {
   proved require @is_ready()
     and if @scene.is_valid() { at < @scene.band_size(@band) and search.is_for(@scene) }
 

@@ -207,29 +207,29 @@ proof fn right_for_all_rows(
   }
 }
 
-pub proof fn verdicts_carry_over(verdicts: Verdicts, few: Scene, whole: Scene) {
+pub proof fn verdicts_carry_over(verdicts: ClumpVerdicts, few: Scene, whole: Scene) {
   require is_reduced(few, whole), verdicts.are_right(few)
 
   claim verdicts.are_right(whole)
 
   prove every row: Record {
     if row.is_star() and verdicts.positions.get(PositionKey.of(row)) is some(verdict) {
-      is_right_for(row, verdict.counterpart, verdict.status, whole)
+      is_right_for(row, verdict, whole)
     }
   } by {
     kept = verdicts.positions[PositionKey.of(row)]
-    right_for_all_rows(few, whole, row.decoded(), kept.counterpart, Status.all[kept.status])
+    right_for_all_rows(few, whole, row.decoded(), kept.counterpart, kept.status)
   }
 }
 
 pub proof fn given_verdict_is_right(
-  verdicts: Verdicts,
+  verdicts: ClumpVerdicts,
   scene: Scene,
   row: Record,
-  counterpart: Record,
-  status: u8,
+  pairings: Pairings,
+  i: Int,
 ) {
-  require verdicts.are_right(scene), row.is_star(), verdicts.gives(row, counterpart, status)
+  require verdicts.are_right(scene), row.is_star(), verdicts.gives(row, pairings, i)
 
-  claim is_right_for(row, counterpart, status, scene)
+  claim is_right_for(row, pairings.verdict(i), scene)
 }

@@ -249,31 +249,25 @@ proof fn no_more_are_own(ranks: [Int], scene: Scene, tile: Tile) {
 proof fn pairing_is_right_for_its_row(pairings: Pairings, i: Int, scene: Scene, rank: Int) {
   require 0 <= i < max_pairings, pairings.stars.get(i) == scene.record(rank)
 
-  claim is_right_at(pairings, i, scene, rank) == clumps.is_right_for(
-    pairings.stars.get(i),
-    pairings.counterparts.get(i),
-    pairings.statuses[i],
-    scene,
-  )
+  claim is_right_at(pairings, i, scene, rank)
+    == clumps.is_right_for(pairings.stars.get(i), pairings.verdict(i), scene)
 
   prove pairings.stars.get(i).decoded() == scene.star(rank)
 }
 
 // The pairings are the rows from rank `first` on, each with the verdict for its position.
-spec fn are_given(pairings: Pairings, verdicts: Verdicts, scene: Scene, first: Int) -> Bool {
+spec fn are_given(pairings: Pairings, verdicts: ClumpVerdicts, scene: Scene, first: Int) -> Bool {
   0 <= first <= scene.size() - pairings.count
     and every i in 0..pairings.count { is_given(pairings, i, verdicts, scene.record(first + i)) }
 }
 
-spec fn is_given(pairings: Pairings, i: Int, verdicts: Verdicts, row: Record) -> Bool {
-  0 <= i < max_pairings
-    and pairings.stars.get(i) == row
-    and verdicts.gives(row, pairings.counterparts.get(i), pairings.statuses[i])
+spec fn is_given(pairings: Pairings, i: Int, verdicts: ClumpVerdicts, row: Record) -> Bool {
+  0 <= i < max_pairings and pairings.stars.get(i) == row and verdicts.gives(row, pairings, i)
 }
 
 proof fn given_pairings_are_right(
   pairings: Pairings,
-  verdicts: Verdicts,
+  verdicts: ClumpVerdicts,
   scene: Scene,
   first: Int,
 ) {
@@ -291,7 +285,7 @@ proof fn given_pairings_are_right(
 proof fn given_pairing_is_right(
   pairings: Pairings,
   i: Int,
-  verdicts: Verdicts,
+  verdicts: ClumpVerdicts,
   scene: Scene,
   rank: Int,
 ) {
@@ -302,7 +296,7 @@ proof fn given_pairing_is_right(
 
   scenes.record_facts(scene, rank)
   (counterpart, status) = (pairings.counterparts.get(i), pairings.statuses[i])
-  clumps.given_verdict_is_right(verdicts, scene, scene.record(rank), counterpart, status)
+  clumps.given_verdict_is_right(verdicts, scene, scene.record(rank), pairings, i)
   prove status < 4
   prove is_right(scene, scene.record(rank).decoded(), counterpart, Status.all[status])
   prove is_right(scene, scene.star(rank), counterpart, Status.all[status])
