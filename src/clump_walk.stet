@@ -48,71 +48,17 @@ pub fn Walker.find_verdicts(
     result.are_right(Scene { sorter: stand_ins, slots: @window.starts })
   }
 
-  @window.reset(stand_ins)
-  @screener.reset(@window, tile.south)
+  @start(stand_ins, tile)
   scene: ProofOnly<Scene> = proof_only(Scene { sorter: stand_ins, slots: @window.starts })
-  var verdicts = ClumpVerdicts.new(), search = Search.new(stand_ins, sizes)
-  for band in tile.south - 2..tile.north + 3 {
-    invariant if scene.is_valid() { is_ready_for(@window, @screener, scene, band) }
+  var verdicts = ClumpVerdicts.new()
+  @walk_bands(stand_ins, tile, sizes, scene, pairings => {
+    invariant if scene.is_valid() { verdicts.are_right(scene) }
 
-    @advance(stand_ins, band, scene)
-    if band - 2 >= tile.south {
-      view = View {
-        sorter: stand_ins,
-        bands: @bands,
-        window: @window,
-        screener: @screener,
-        band: band - 2,
-        scene,
-      }
-
-      view.keep_verdicts(tile, edit search, edit @lister.pairings, edit verdicts)
-    }
-  }
+    prove if scene.is_valid() { clumps.are_all_right(pairings, scene) }
+    verdicts.keep_all(pairings, scene)
+  })
 
   verdicts
-}
-
-fn View.keep_verdicts(
-  self,
-  tile: Tile,
-  edit search: Search,
-  edit pairings: Pairings,
-  edit verdicts: ClumpVerdicts,
-) {
-  proved require @is_ready()
-    and if @scene.is_valid() { verdicts.are_right(@scene) and search.is_for(@scene) }
-  claim if @scene.is_valid() { verdicts.are_right(@scene) and search.is_for(@scene) }
-
-  var first = @window.count_west_of(@band, tile.west, @scene)
-  end = @window.count_west_of(@band, tile.east, @scene)
-  while first < end {
-    count = min(max_pairings, end - first)
-    @fill(first, count, edit search, edit pairings)
-    keep_all(edit verdicts, pairings, @scene, proof_only(@scene.start(@band) + first))
-    first += count
-  }
-}
-
-fn keep_all(
-  edit verdicts: ClumpVerdicts,
-  pairings: Pairings,
-  scene: ProofOnly<Scene>,
-  _first: ProofOnly<Int>,
-) {
-  proved require if scene.is_valid() {
-    0 <= _first <= scene.size() - pairings.count
-      and verdicts.are_right(scene)
-      and every i in 0..pairings.count { is_right_at(pairings, i, scene, _first + i) }
-  }
-
-  claim if scene.is_valid() { verdicts.are_right(scene) }
-
-  for i in 0..pairings.count {
-    proof if scene.is_valid() { pairing_is_right_for_its_row(pairings, i, scene, _first + i) }
-
-    verdicts.keep(pairings.stars.get(i), pairings.verdict(i), scene)
-  }
 }
 
 // Hands over each of the tile's own rows, with the verdict for its position.

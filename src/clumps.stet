@@ -133,7 +133,30 @@ pub spec fn ClumpVerdicts.are_right(self, scene: Scene) -> Bool {
   }
 }
 
-pub fn ClumpVerdicts.keep(edit self, star: Record, verdict: Verdict, _scene: ProofOnly<Scene>) {
+// Each of a batch's verdicts is right for its row.
+pub spec fn are_all_right(pairings: Pairings, scene: Scene) -> Bool {
+  opaque
+
+  every i in 0..pairings.count {
+    pairings.stars.get(i).is_star() and every verdict: Verdict {
+      if pairings.has_verdict(i, verdict) { is_right_for(pairings.stars.get(i), verdict, scene) }
+    }
+  }
+}
+
+pub fn ClumpVerdicts.keep_all(edit self, pairings: Pairings, scene: ProofOnly<Scene>) {
+  spec is_sound =
+    is_as_assumed(scene.sorter) and are_all_right(pairings, scene) and (old self).are_right(scene)
+  claim if is_sound { @are_right(scene) }
+
+  for i in 0..pairings.count {
+    invariant if is_sound { @are_right(scene) }
+
+    @keep(pairings.stars.get(i), pairings.verdict(i), scene)
+  }
+}
+
+fn ClumpVerdicts.keep(edit self, star: Record, verdict: Verdict, _scene: ProofOnly<Scene>) {
   spec is_sound =
     is_as_assumed(_scene.sorter) and star.is_star() and is_right_for(star, verdict, _scene)
   claim if is_sound and (old self).are_right(_scene) { @are_right(_scene) }

@@ -15,7 +15,7 @@ import ./scenes { Scene, band_facts, is_as_assumed }
 import ./screeners { Screener }
 import ./searching { Search }
 import ./sizes { Sizes }
-import ./sky { quarter_turn }
+import ./sky { Star, quarter_turn }
 import ./sorting { Sorter }
 import ./tiles { Tile }
 import ./verdicts { Status, Verdict }
@@ -54,20 +54,25 @@ spec fn is_right_at(pairings: Pairings, i: Int, scene: Scene, rank: Int) -> Bool
 }
 
 // This is a walk's only way to `visit`, so every pairing that it lists has been proved right.
-fn Lister.hand_over(
+fn Lister.hand_over<E>(
   edit self,
   _scene: ProofOnly<Scene>,
   _first: ProofOnly<Int>,
-  visit: fn(Pairings) fails io.Error,
+  visit: fn(Pairings) fails E,
 ) {
   proved require if is_as_assumed(_scene.sorter) {
-    every i in 0..@pairings.count { is_right_at(@pairings, i, _scene, _first + i) }
+    0 <= _first <= _scene.size() - @pairings.count
+      and every i in 0..@pairings.count { is_right_at(@pairings, i, _scene, _first + i) }
   }
 
   claim @listed.ranks == old @listed.ranks + range_list(_first, _first + old @pairings.count)
 
   @listed =
     proof_only(Listed { ranks: @listed.ranks + range_list(_first, _first + @pairings.count) })
+  prove if _scene.is_valid() { clumps.are_all_right(@pairings, _scene) } by {
+    pairings_are_right_for_their_rows(@pairings, _scene, _first)
+  }
+
   visit(@pairings)
 }
 
@@ -109,15 +114,41 @@ pub fn Walker.walk(
     whole.is_valid() and are_own_stars(@lister.listed.ranks, whole, tile, whole.size())
   }
 
+  @start(sorter, tile)
+  @walk_bands(sorter, tile, sizes, proof_only(Scene { sorter, slots: @window.starts }), visit)
+}
+
+// Makes room for a tile. This is a step of its own, since it settles the scene that proofs are
+// about.
+fn Walker.start(edit self, sorter: Sorter, tile: Tile) {
   @window.reset(sorter)
   @screener.reset(@window, tile.south)
+}
+
+fn Walker.walk_bands<E>(
+  edit self,
+  sorter: Sorter,
+  tile: Tile,
+  sizes: Sizes,
+  scene: ProofOnly<Scene>,
+  visit: fn(Pairings) fails E,
+) {
+  proved require identical(scene, Scene { sorter, slots: @window.starts }) and scene.has_room()
+  proved require sorter.is_sorted()
+    and sorter.bands() == @bands
+    and @screener.first_band == tile.south
+  claim @bands == old @bands and @window.starts == old @window.starts
+  claim if succeeds and scene.is_valid() {
+    are_own_stars(@lister.listed.ranks, scene, tile, scene.size())
+  }
+
   @lister.listed = proof_only(Listed {})
-  scene: ProofOnly<Scene> = proof_only(Scene { sorter, slots: @window.starts })
   proof if scene.is_valid() { none_are_own_yet(scene, tile) }
 
   var search = Search.new(sorter, sizes)
   for band in tile.south - 2..tile.north + 3 {
     invariant if scene.is_valid() { is_ready_for(@window, @screener, scene, band) }
+    invariant if scene.is_valid() { search.is_for(scene) }
     invariant if scene.is_valid() {
       are_own_stars(@lister.listed.ranks, scene, tile, scene.start(max(band - 2, tile.south)))
     }
@@ -174,12 +205,12 @@ data View {
   scene: ProofOnly<Scene>,
 }
 
-fn Lister.list_band(
+fn Lister.list_band<E>(
   edit self,
   view: View,
   tile: Tile,
   edit search: Search,
-  visit: fn(Pairings) fails io.Error,
+  visit: fn(Pairings) fails E,
 ) {
   spec scene = view.scene
   spec start = view.scene.start(view.band)
@@ -202,6 +233,8 @@ fn Lister.list_band(
   var first = west
   while first < end {
     invariant west <= first <= max(west, end)
+    invariant if scene.is_valid() { search.is_for(scene) }
+    invariant if scene.is_valid() { are_own_stars(@listed.ranks, scene, tile, start + first) }
 
     count = min(max_pairings, end - first)
     view.fill(first, count, edit search, edit @pairings)

@@ -162,7 +162,7 @@ proof fn findings_settle_it(view: View, pairings: Pairings, i: Int, rank: Int) {
   }
 }
 
-proof fn status_is_true(scene: Scene, star: sky.Star, other: sky.Star, own: u8, theirs: u8) {
+proof fn status_is_true(scene: Scene, star: Star, other: Star, own: u8, theirs: u8) {
   require screeners.are_true_of(scene, star, own), status_of(own, theirs) != unsettled
 
   spec status = status_of(own, theirs)
@@ -246,13 +246,65 @@ proof fn no_more_are_own(ranks: [Int], scene: Scene, tile: Tile) {
   own_facts(scene, tile)
 }
 
-proof fn pairing_is_right_for_its_row(pairings: Pairings, i: Int, scene: Scene, rank: Int) {
-  require 0 <= i < max_pairings, pairings.stars.get(i) == scene.record(rank)
+proof fn pairings_are_right_for_their_rows(pairings: Pairings, scene: Scene, first: Int) {
+  require is_as_assumed(scene.sorter), 0 <= first <= scene.size() - pairings.count
+  require every i in 0..pairings.count { is_right_at(pairings, i, scene, first + i) }
+
+  claim clumps.are_all_right(pairings, scene)
+
+  prove every i in 0..pairings.count { pairings.stars.get(i).is_star() } by {
+    scenes.record_facts(scene, first + i)
+  }
+
+  prove every i in 0..pairings.count {
+    every verdict: Verdict {
+      if pairings.has_verdict(i, verdict) {
+        clumps.is_right_for(pairings.stars.get(i), verdict, scene)
+      }
+    }
+  } by {
+    pairing_is_right_for_its_row(pairings, i, verdict, scene, first + i)
+  }
+}
+
+proof fn pairing_is_right_for_its_row(
+  pairings: Pairings,
+  i: Int,
+  verdict: Verdict,
+  scene: Scene,
+  rank: Int,
+) {
+  require pairings.has_verdict(i, verdict), pairings.stars.get(i) == scene.record(rank)
 
   claim is_right_at(pairings, i, scene, rank)
-    == clumps.is_right_for(pairings.stars.get(i), pairings.verdict(i), scene)
+    == clumps.is_right_for(pairings.stars.get(i), verdict, scene)
 
-  prove pairings.stars.get(i).decoded() == scene.star(rank)
+  listed = Verdict {
+    counterpart: pairings.counterparts.get(i),
+    status: Status.all[pairings.statuses[i]],
+  }
+
+  equal_lines_are_as_right(
+    scene,
+    scene.star(rank),
+    pairings.stars.get(i).decoded(),
+    listed,
+    verdict,
+  )
+}
+
+// This is obvious, but a larger proof is slow to see it, since `is_right` is opaque.
+proof fn equal_lines_are_as_right(
+  scene: Scene,
+  star: Star,
+  same_star: Star,
+  verdict: Verdict,
+  same: Verdict,
+) {
+  require star == same_star, verdict == same
+
+  claim is_right(scene, star, verdict.counterpart, verdict.status)
+    == is_right(scene, same_star, same.counterpart, same.status)
 }
 
 // The pairings are the rows from rank `first` on, each with the verdict for its position.
