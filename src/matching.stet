@@ -14,7 +14,7 @@ import ./tiles { count_owners }
 // Nothing is printed until both catalogs have been read to the end.
 pub fn print_matches(inputs: [Input], bands: Bands, sizes: Sizes, field: Field = fields.whole_sky) {
   (spill, piles) = spill_both(inputs, bands, sizes, field, keeps_magnitudes: false)
-  listing.print(spill, piles, bands, sizes, field)
+  listing.print_matches(spill, piles, bands, sizes, field)
   spill.close()
 }
 
