@@ -5,10 +5,10 @@ This one puts unit vectors in a grid of cubes, where the poles and zero are noth
 """
 import itertools
 import math
-import os
 import random
-import subprocess
 from collections import defaultdict
+
+from helpers import lines_of, write_catalog
 
 RADIUS = 1_000_000  # microarcseconds
 DEGREE = 3_600_000_000
@@ -27,16 +27,16 @@ def places():
         yield rng.uniform(-0.002, 0.002) / math.cos(math.radians(dec)) % 360, dec
 
 
-def write_catalog(catalog, vectors):
-    with open(catalog, "w") as file:
-        print("id,ra,dec", file=file)
-        for number, (ra, dec) in enumerate(places()):
-            # Eight places are a whole number of microarcseconds, so the program rounds nothing.
-            ra, dec = round(ra, 8), round(dec, 8)
-            print(f"{number},{ra:.8f},{dec:.8f}", file=file)
-            ra, dec = math.radians(ra), math.radians(dec)
-            ring = math.cos(dec)
-            vectors[catalog, number] = ring * math.cos(ra), ring * math.sin(ra), math.sin(dec)
+def make_catalog(catalog, vectors):
+    rows = []
+    for number, (ra, dec) in enumerate(places()):
+        # Eight places are a whole number of microarcseconds, so the program rounds nothing.
+        ra, dec = round(ra, 8), round(dec, 8)
+        rows.append(f"{number},{ra:.8f},{dec:.8f}")
+        ra, dec = math.radians(ra), math.radians(dec)
+        ring = math.cos(dec)
+        vectors[catalog, number] = ring * math.cos(ra), ring * math.sin(ra), math.sin(dec)
+    write_catalog(catalog, rows)
 
 
 def find_neighbors(vectors):
@@ -57,11 +57,10 @@ def find_neighbors(vectors):
 
 
 vectors = {}
-write_catalog("A", vectors)
-write_catalog("B", vectors)
+make_catalog("A", vectors)
+make_catalog("B", vectors)
 near = find_neighbors(vectors)
-command = [os.environ["PROGRAM"], "match", "A", "B", "--radius", "1"]
-lines = subprocess.run(command, check=True, stdout=subprocess.PIPE, text=True).stdout.splitlines()
+lines = lines_of("match A B --radius 1", temp_folder=None)  # This tries the usual folder.
 
 unlisted, statuses = set(vectors), set()
 for line in lines[1:]:

@@ -4,7 +4,8 @@ import os
 import signal
 import subprocess
 
-ENV = {**os.environ, "TMPDIR": os.getcwd()}
+from helpers import start
+
 SECOND = 1_000_000_000
 TIME = 1_700_000_000 * SECOND
 A = "id,ra,dec\n1,10,20\n"
@@ -23,12 +24,11 @@ def write_b(text, time):
     os.utime("b.csv", ns=(time, time))
 
 
-def start(a, b):
+def start_match(a, b):
     for pipe in "a.pipe", "b.pipe":
         os.utime(pipe, ns=(TIME, TIME))
-    command = [ENV["PROGRAM"], "match", a, b, "--radius", "1"]
     pipe = subprocess.PIPE
-    return subprocess.Popen(command, env=ENV, stdout=pipe, stderr=pipe, text=True)
+    return start(f"match {a} {b} --radius 1", stdout=pipe, stderr=pipe, text=True)
 
 
 def feed(name, text, meanwhile=lambda: None):
@@ -49,7 +49,7 @@ def finish(run):
 
 def outcome(meanwhile):
     write_b(B, TIME)
-    run = start("a.pipe", "b.csv")
+    run = start_match("a.pipe", "b.csv")
     feed("a.pipe", A, meanwhile)
     return finish(run)
 
@@ -68,7 +68,7 @@ for text, time in [
 ]:
     assert outcome(lambda: write_b(text, time)) == REFUSAL, (text, time)
 
-run = start("a.pipe", "b.pipe")
+run = start_match("a.pipe", "b.pipe")
 feed("a.pipe", A)
 feed("b.pipe", B)
 assert finish(run) == (0, LIST, "")

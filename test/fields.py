@@ -2,27 +2,11 @@
 """Checks that the built program, $PROGRAM, lists just the whole sky's lines for a field, and that a
 small field takes little temporary space and no more time."""
 import math
-import os
-import resource
-import subprocess
+
+from helpers import invent, lines_of, measure
 
 # Each core spills each catalog to a file of its own, so there are four files.
-ENV = {**os.environ, "STET_CORES": "2", "TMPDIR": os.getcwd()}
-
-
-def run(command):
-    return subprocess.run(["bash", "-c", command], env=ENV, stdout=subprocess.PIPE, text=True)
-
-
-def lines_of(arguments):
-    result = run(f'"$PROGRAM" {arguments}')
-    assert result.returncode == 0, arguments
-    return result.stdout.splitlines()[1:]
-
-
-def invent(stars):
-    for catalog in "ab":
-        lines_of(f"invent {catalog} --stars {stars} --mags > {catalog.upper()}")
+CORES = 2
 
 
 def vector(ra, dec):
@@ -31,9 +15,9 @@ def vector(ra, dec):
 
 
 def check_lines():
-    invent(100_000)
     vectors = {}
     for catalog in "AB":
+        invent(catalog, 100_000, "--mags")
         with open(catalog) as file:
             for number, ra, dec, _ in (line.split(",") for line in list(file)[1:]):
                 vectors[catalog, number] = vector(ra, dec)
@@ -43,7 +27,8 @@ def check_lines():
         ("match", "-r 1200", lambda line: tuple(line.split(",")[:2])),
         ("pick", "-r 1 --clear 1200 --contrast 1", lambda line: ("A", line.split(",")[0])),
     ]:
-        whole = [(vectors[star_of(line)], line) for line in lines_of(f"{command} A B {options}")]
+        lines = lines_of(f"{command} A B {options}", cores=CORES)[1:]
+        whole = [(vectors[star_of(line)], line) for line in lines]
         for ra, dec, degrees in [(359, 40, 5), (0, 90, 5), (123, -87, 5), (200, 10, 120)]:
             target, chord = vector(ra, dec), 2 * math.sin(math.radians(degrees) / 2)
             expected = [line for star, line in whole if math.dist(star, target) <= chord]
@@ -51,28 +36,24 @@ def check_lines():
             field = f"--around {ra},{dec} --within {degrees * 3600}"
             for operands in "A B", "/dev/stdin <(cat B)":
                 arguments = f"{command} {operands} {options} {field} < <(cat A)"
-                assert lines_of(arguments) == expected, arguments
-
-
-def cpu_seconds(arguments, max_file_kb="unlimited"):
-    """Returns none if the run fails, as it does when a file outgrows the limit."""
-    before = resource.getrusage(resource.RUSAGE_CHILDREN)
-    result = run(f'ulimit -c 0 -f {max_file_kb}; exec "$PROGRAM" {arguments} > /dev/null')
-    after = resource.getrusage(resource.RUSAGE_CHILDREN)
-    seconds = after.ru_utime + after.ru_stime - before.ru_utime - before.ru_stime
-    return seconds if result.returncode == 0 else None
+                assert lines_of(arguments, cores=CORES)[1:] == expected, arguments
 
 
 def check_cost():
-    invent(11_111_111)  # A survey sees nine tenths of these.
+    for survey in "AB":
+        invent(survey, 11_111_111, "--mags")  # A survey sees nine tenths of these.
+
     for command in "match A B -r 1", "pick A B -r 1 --clear 30":
-        # The whole sky has a file of over 50 MB, and all four of a field's come to at most 4 MB.
-        assert cpu_seconds(command, 50_000) is None
-        whole = cpu_seconds(command)
+        # The whole sky has a file of over 50 MB, and all four of a field's come to at most 4 MB. A
+        # run fails if a file outgrows its limit, which is in KB.
+        assert measure(f"{command} > /dev/null", cores=CORES, ulimit="-f 50000").exit_code != 0
+        whole = measure(f"{command} > /dev/null", cores=CORES)
         for target in "0,0", "83.8,-5.4", "0,90":
-            field = cpu_seconds(f"{command} --around {target} --within 3600", 1000)
-            print(f"{command}: {field} s around {target}, and {whole} s for the whole sky")
-            assert field is not None and field <= whole
+            arguments = f"{command} --around {target} --within 3600"
+            field = measure(f"{arguments} > /dev/null", cores=CORES, ulimit="-f 1000")
+            print(f"{arguments}: {field.cpu_seconds} s, and {whole.cpu_seconds} s for the whole sky")
+            assert field.exit_code == whole.exit_code == 0
+            assert field.cpu_seconds <= whole.cpu_seconds
 
 
 check_lines()

@@ -2,17 +2,16 @@
 """Compares the picks of the built program, $PROGRAM, with a picker that knows nothing of bands."""
 import itertools
 import math
-import os
 import random
-import subprocess
 from collections import defaultdict, namedtuple
 from decimal import ROUND_HALF_UP, Decimal
+
+from helpers import lines_of, write_catalog
 
 RADIUS, CLEAR = 1_000_000, 3_500_000  # microarcseconds
 CONTRAST, FAINTEST = Decimal("0.5"), Decimal("1.5")
 DEGREE = 3_600_000_000
 CELL = 2.1 * math.radians(CLEAR / DEGREE)
-ENV = {**os.environ, "TMPDIR": os.getcwd()}
 Star = namedtuple("Star", "catalog id ra dec magnitude vector")
 rng = random.Random(1)
 
@@ -28,19 +27,20 @@ def places():
         yield rng.uniform(-0.001, 0.001) / math.cos(math.radians(dec)), dec
 
 
-def write_catalog(catalog, sky):
-    with open(catalog, "w") as file:
-        print("id,ra,dec,mag", file=file)
-        for number, (ra, dec) in enumerate(sky):
-            # Eight places are a whole number of microarcseconds, so the program rounds nothing.
-            ra, dec = round(ra % 360, 8), round(dec - math.copysign(rng.uniform(0, 4e-4), dec), 8)
-            text = "" if rng.random() < 0.05 else f"{rng.uniform(-2, 2):.4f}"
-            print(f"{number},{ra:.8f},{dec:.8f},{text}", file=file)
-            magnitude = +Decimal(text).quantize(Decimal("0.001"), ROUND_HALF_UP) if text else None
-            turn, tilt = math.radians(ra), math.radians(dec)
-            ring = math.cos(tilt)
-            vector = ring * math.cos(turn), ring * math.sin(turn), math.sin(tilt)
-            yield Star(catalog, number, ra, dec, magnitude, vector)
+def make_catalog(catalog, sky):
+    rows, stars = [], []
+    for number, (ra, dec) in enumerate(sky):
+        # Eight places are a whole number of microarcseconds, so the program rounds nothing.
+        ra, dec = round(ra % 360, 8), round(dec - math.copysign(rng.uniform(0, 4e-4), dec), 8)
+        text = "" if rng.random() < 0.05 else f"{rng.uniform(-2, 2):.4f}"
+        rows.append(f"{number},{ra:.8f},{dec:.8f},{text}")
+        magnitude = +Decimal(text).quantize(Decimal("0.001"), ROUND_HALF_UP) if text else None
+        turn, tilt = math.radians(ra), math.radians(dec)
+        ring = math.cos(tilt)
+        vector = ring * math.cos(turn), ring * math.sin(turn), math.sin(tilt)
+        stars.append(Star(catalog, number, ra, dec, magnitude, vector))
+    write_catalog(catalog, rows, "id,ra,dec,mag")
+    return stars
 
 
 def separation(star, other):
@@ -67,7 +67,7 @@ def partner(a):
 
 
 sky = list(places())
-stars = [*write_catalog("A", sky), *write_catalog("B", sky)]
+stars = [*make_catalog("A", sky), *make_catalog("B", sky)]
 stars.sort(key=lambda star: (round(star.dec * DEGREE) // (DEGREE // 60), star.ra))
 grid = defaultdict(list)
 for star in stars:
@@ -76,8 +76,8 @@ expected = [(a, b) for a in stars if (b := partner(a))]
 assert len(expected) > 20_000
 
 for operands in "A B", "/dev/stdin <(cat B)":
-    command = f'"$PROGRAM" pick {operands} -r 1 --clear 3.5 --contrast 0.5 --faintest 1.5 < <(cat A)'
-    lines = subprocess.check_output(["bash", "-c", command], env=ENV, text=True).splitlines()[1:]
+    arguments = f"pick {operands} -r 1 --clear 3.5 --contrast 0.5 --faintest 1.5 < <(cat A)"
+    lines = lines_of(arguments)[1:]
     assert len(lines) == len(expected), (len(lines), len(expected))
     for line, (a, b) in zip(lines, expected):
         start, arc = line.rsplit(",", 1)

@@ -4,24 +4,14 @@ import contextlib
 import glob
 import os
 import random
-import subprocess
 import sys
 import time
 
+from helpers import start, write_places
+
 os.makedirs("spill", exist_ok=True)
 SPILL = os.path.realpath("spill")
-ENV = {**os.environ, "TMPDIR": SPILL}
 rng = random.Random(1)
-
-
-def write(catalog, places):
-    with open(catalog, "w") as file:
-        file.write("id,ra,dec\n")
-        file.writelines(f"{row},{place}\n" for row, place in enumerate(places, 1))
-
-
-def start(arguments):
-    return subprocess.Popen(["bash", "-c", f'exec "$PROGRAM" {arguments} > /dev/null'], env=ENV)
 
 
 def spilled_bytes(pid):
@@ -35,7 +25,7 @@ def spilled_bytes(pid):
 
 def check_space(case, rows, operands="a one"):
     for command, star_bytes in ("match -r 1", 20), ("match -r 30", 20), ("pick -r 1 --clear 30", 22):
-        child, peak = start(f"{command} {operands}"), 0
+        child, peak = start(f"{command} {operands} > /dev/null", temp_folder=SPILL), 0
         while child.poll() is None:
             peak = max(peak, spilled_bytes(child.pid))
             time.sleep(0.002)
@@ -46,8 +36,8 @@ def check_space(case, rows, operands="a one"):
         assert child.returncode == 0 and 0 < times <= 5, report
 
 
-write("one", ["10,20"])
-write("a", ["0,0"] * 10_000_000)
+write_places("one", ["10,20"])
+write_places("a", ["0,0"] * 10_000_000)
 check_space("ten million rows at 0,0", 10_000_000)
 
 ORDINARY = {
@@ -62,7 +52,7 @@ def check_among(others, ra, dec):
     places = [ORDINARY[others](ra, dec) for _ in range(400_000)]
     places += [(rng.uniform(0, 360) if abs(dec) == 90 else ra, dec) for _ in range(800_000)]
     rng.shuffle(places)
-    write("a", (f"{ra % 360:.8f},{dec:.8f}" for ra, dec in places))
+    write_places("a", (f"{ra % 360:.8f},{dec:.8f}" for ra, dec in places))
     for operands in "a one", "one <(cat a)":
         check_space(f"{ra},{dec} among stars of {others}", len(places), operands)
 

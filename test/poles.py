@@ -1,17 +1,10 @@
 #!/usr/bin/env python3
 """Checks that rows at a pole take the built program, $PROGRAM, work in step with their number."""
-import os
 import random
-import subprocess
 
-ENV = {**os.environ, "TMPDIR": os.getcwd()}
+from helpers import start, write_places
+
 rng = random.Random(1)
-
-
-def write(catalog, places):
-    with open(catalog, "w") as file:
-        file.write("id,ra,dec\n")
-        file.writelines(f"{row},{place}\n" for row, place in enumerate(places, 1))
 
 
 def bytes_read():
@@ -24,10 +17,9 @@ def check_reads(case, pole, radius, ra_of):
     """The time is in step with the rows if each is read no more often when there are more."""
     per_row = []
     for rows in 600_000, 3_000_000:
-        write("a", (f"{ra_of(row):.9f},{pole}.0" for row in range(rows)))
+        write_places("a", (f"{ra_of(row):.9f},{pole}.0" for row in range(rows)))
         before = bytes_read()
-        command = [ENV["PROGRAM"], "match", "a", "one", "--radius", str(radius)]
-        subprocess.run(command, env=ENV, stdout=subprocess.DEVNULL, check=True)
+        assert start(f"match a one --radius {radius} > /dev/null").wait() == 0
         per_row.append((bytes_read() - before) // rows)
 
     report = f"{case}, at {pole}: from {per_row[0]} to {per_row[1]} bytes read for each row"
@@ -35,7 +27,7 @@ def check_reads(case, pole, radius, ra_of):
     assert 40 < per_row[1] <= 1.25 * per_row[0], report
 
 
-write("one", ["10,20"])
+write_places("one", ["10,20"])
 check_reads("spread evenly", -90, 1, lambda row: row * 137.507764 % 360)
 check_reads("in order", 90, 30, lambda row: row / 10_000)
 check_reads("whole hours", 90, 1, lambda _: 15 * rng.randrange(24))

@@ -1,26 +1,22 @@
 #!/usr/bin/env python3
 """Checks that rows at the same position don't take the built program, $PROGRAM, quadratic time."""
-import os
 import random
-import subprocess
+
+from helpers import lines_of, write_catalog
 
 # Each case takes well under a second, or else minutes if every row is measured against the others.
 MAX_SECONDS = 20
-ENV = {**os.environ, "TMPDIR": os.getcwd()}
 rng = random.Random(1)
 
 
 def check(case, places):
     """Gives A and B every other row. Their ids are all different."""
     for catalog, first in ("a", 0), ("b", 1):
-        with open(catalog, "w") as file:
-            file.write("id,ra,dec\n")
-            file.writelines(f"{row},{places[row]}\n" for row in range(first, len(places), 2))
+        write_catalog(catalog, (f"{row},{places[row]}" for row in range(first, len(places), 2)))
 
     print(case, flush=True)
-    command = [ENV["PROGRAM"], "match", "a", "b", "--radius", "1"]
-    listing = subprocess.check_output(command, env=ENV, timeout=MAX_SECONDS)
-    ids = sorted(int(line.split(b",")[1]) for line in listing.splitlines()[1:])
+    lines = lines_of("match a b --radius 1", max_seconds=MAX_SECONDS)
+    ids = sorted(int(line.split(",")[1]) for line in lines[1:])
     assert ids == list(range(len(places))), case
 
 

@@ -1,34 +1,24 @@
 #!/usr/bin/env python3
 """Checks that neither ties nor a wide radius make the built program, $PROGRAM, slow to match."""
 import itertools
-import os
 import random
-import resource
-import subprocess
 
-ENV = {**os.environ, "TMPDIR": os.getcwd()}
+from helpers import invent, measure, write_places
+
 rng = random.Random(1)
 
 
-def write(catalog, places, digits=8):
-    with open(catalog, "w") as file:
-        file.write("id,ra,dec\n")
-        for row, (ra, dec) in enumerate(places, 1):
-            file.write(f"{row},{ra:.{digits}f},{dec:.{digits}f}\n")
+def write_rounded(catalog, places, digits=8):
+    write_places(catalog, (f"{ra:.{digits}f},{dec:.{digits}f}" for ra, dec in places))
 
 
-def cpu_seconds(case, a, b, radius, limit):
-    def set_limit():
-        resource.setrlimit(resource.RLIMIT_CPU, (int(limit) + 1, int(limit) + 1))
-
-    command = [ENV["PROGRAM"], "match", a, b, "--radius", str(radius)]
-    child = subprocess.Popen(command, env=ENV, stdout=subprocess.DEVNULL, preexec_fn=set_limit)
-    _, status, usage = os.wait4(child.pid, 0)
-    seconds = usage.ru_utime + usage.ru_stime
-    report = f"{case}, at radius {radius}: {seconds:.1f} s of {limit:.1f} s"
+def check_time(case, a, b, radius, limit):
+    """Returns the seconds of processor time that a match takes, which have to be within the limit."""
+    run = measure(f"match {a} {b} --radius {radius} > /dev/null", ulimit=f"-t {int(limit) + 1}")
+    report = f"{case}, at radius {radius}: {run.cpu_seconds:.1f} s of {limit:.1f} s"
     print(report, flush=True)
-    assert status == 0 and seconds <= limit, report
-    return seconds
+    assert run.exit_code == 0 and run.cpu_seconds <= limit, report
+    return run.cpu_seconds
 
 
 def dense(count):
@@ -38,22 +28,22 @@ def dense(count):
 
 def check_ties():
     a, b = dense(150_000), dense(150_000)
-    write("a", a)
-    write("b", b + dense(150_000))
-    limit = 2.5 * cpu_seconds("no ties", "a", "b", 30, 60)
+    write_rounded("a", a)
+    write_rounded("b", b + dense(150_000))
+    limit = 2.5 * check_time("no ties", "a", "b", 30, 60)
 
-    write("b", b + b)
-    cpu_seconds("each row of B twice", "a", "b", 30, limit)
+    write_rounded("b", b + b)
+    check_time("each row of B twice", "a", "b", 30, limit)
 
     # Over 65 rows at a position make a clump, which test/repeats.py tries.
     for times in 3, rng.randint(4, 15), rng.randint(16, 31), rng.randint(32, 60):
-        write("b", b[: 2 * len(b) // times] * times)
-        cpu_seconds(f"each row {times} times", *rng.sample("ab", 2), 30, limit)
+        write_rounded("b", b[: 2 * len(b) // times] * times)
+        check_time(f"each row {times} times", *rng.sample("ab", 2), 30, limit)
 
     for digits in 3, 4, 5:
-        write("a", a, digits)
-        write("b", dense(300_000), digits)
-        cpu_seconds(f"{digits} decimal places", "a", "b", 30, limit)
+        write_rounded("a", a, digits)
+        write_rounded("b", dense(300_000), digits)
+        check_time(f"{digits} decimal places", "a", "b", 30, limit)
 
 
 # Each of these takes a few seconds at most, or else minutes if every pair is measured.
@@ -61,13 +51,10 @@ WIDE_SECONDS = 15
 
 
 def check_wide_radii():
-    for catalog, seed in ("a", "1"), ("b", "2"):
-        with open(catalog, "w") as file:
-            command = [ENV["PROGRAM"], "invent", catalog, "--stars", "110000", "--seed", seed]
-            subprocess.run(command, stdout=file, check=True)
-
+    invent("a", 110_000, "--seed 1")
+    invent("b", 110_000, "--seed 2")
     for radius in 108_000, 648_000:
-        cpu_seconds("two whole skies", "a", "b", radius, WIDE_SECONDS)
+        check_time("two whole skies", "a", "b", radius, WIDE_SECONDS)
 
 
 def check_far_counterparts():
@@ -82,15 +69,15 @@ def check_far_counterparts():
     }
 
     for name, (stars, ras, decs) in footprints.items():
-        write(name, [(rng.uniform(*ras) % 360, rng.uniform(*decs)) for _ in range(stars)])
+        write_rounded(name, [(rng.uniform(*ras) % 360, rng.uniform(*decs)) for _ in range(stars)])
 
     for a, b in itertools.combinations(footprints, 2):
         for radius in rng.randint(18_000, 324_000), 648_000:
-            cpu_seconds(f"{a} and {b}", a, b, radius, WIDE_SECONDS)
+            check_time(f"{a} and {b}", a, b, radius, WIDE_SECONDS)
 
     # Every star is exactly as far from this one.
-    write("pole", [(0, -90)])
-    cpu_seconds("equator and pole", "equator", "pole", 648_000, WIDE_SECONDS)
+    write_rounded("pole", [(0, -90)])
+    check_time("equator and pole", "equator", "pole", 648_000, WIDE_SECONDS)
 
 
 check_ties()

@@ -4,13 +4,12 @@
 Any of those can be a tile's edge. A pipe makes many tiles, and so do files if they're large. The
 stars that matter to each other are on one meridian, so a separation is a difference in declination.
 """
-import os
-import subprocess
 from collections import namedtuple
+
+from helpers import lines_of, write_catalog
 
 ARCSECOND = 1_000_000  # Angles are in microarcseconds.
 ARCMINUTE, DEGREE = 60 * ARCSECOND, 3600 * ARCSECOND
-ENV = {**os.environ, "TMPDIR": os.getcwd()}
 
 # A verdict is what the star's line should have after its id.
 Star = namedtuple("Star", "catalog id ra dec verdict")
@@ -23,25 +22,23 @@ def band_height(radius):
 def check(stars, radius, form, *ways):
     stars = sorted(stars, key=lambda star: (star.catalog, star.id))
     for catalog in "AB":
-        with open(catalog, "w") as file:
-            print("id,ra,dec", file=file)
-            for star in stars:
-                if star.catalog == catalog:
-                    print(form.format(star.id, star.ra / DEGREE, star.dec / DEGREE), file=file)
+        own = [star for star in stars if star.catalog == catalog]
+        rows = [form.format(star.id, star.ra / DEGREE, star.dec / DEGREE) for star in own]
+        write_catalog(catalog, rows)
 
     stars.sort(key=lambda star: ((star.dec + 90 * DEGREE) // band_height(radius), star.ra))
     expected = ["catalog,id,counterpart,separation_arcsec,status"]
     expected += [f"{star.catalog},{star.id},{star.verdict}" for star in stars]
-    for way in ways:
-        command = ["bash", "-c", f"{way} --radius {radius / ARCSECOND}"]
-        listed = subprocess.check_output(command, env=ENV, text=True).splitlines()
+    for operands in ways:
+        arguments = f"match {operands} --radius {radius / ARCSECOND}"
+        listed = lines_of(arguments)
         wrong = [(line, right) for line, right in zip(listed, expected) if line != right]
-        assert listed == expected, (command[-1], form, len(listed), wrong[:3])
+        assert listed == expected, (arguments, form, len(listed), wrong[:3])
 
 
-FILES = '"$PROGRAM" match A B'
-PIPES = '"$PROGRAM" match <(cat A) <(cat B)'
-A_PIPED_IN = 'cat A | "$PROGRAM" match /dev/stdin B'
+FILES = "A B"
+PIPES = "<(cat A) <(cat B)"
+A_PIPED_IN = "/dev/stdin B < <(cat A)"
 
 # A pair is 0.1 arcseconds to each side of an edge. In a trio, a second counterpart is beyond it.
 pairs, trios = [], []
