@@ -1,6 +1,8 @@
 // Helpers that several modules' tests share.
 import io
+import ./all_pairs { catalog_text, catalog_with_magnitudes }
 import ./bands { Bands }
+import ./catalogs { Input }
 import ./magnitudes { Source }
 import ./sizes { Sizes }
 import ./sky { Star }
@@ -26,6 +28,23 @@ pub fn sizes_of(few: Few) -> Sizes {
     waiting_chunks: few - 1,
   }
 }
+
+// Saves the two catalogs that `open_catalogs` opens, and makes a folder to spill them to.
+pub fn save_catalogs(a: [u8], b: [u8]) {
+  io.make_folders(io.temp_folder())
+  io.save("a", a)
+  io.save("b", b)
+}
+
+pub fn save_stars(stars: [Star]) {
+  save_catalogs(catalog_text(stars, :a), catalog_text(stars, :b))
+}
+
+pub fn save_sources(sources: [Source]) {
+  save_catalogs(catalog_with_magnitudes(sources, :a), catalog_with_magnitudes(sources, :b))
+}
+
+pub fn open_catalogs() -> [Input; 2] { [catalogs.open(:a, "a"), catalogs.open(:b, "b")] }
 
 pub fn one_tile(bands: Bands) -> Layout {
   slices = Slices.new(tiles.whole_sky(bands), bands)

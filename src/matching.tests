@@ -2,8 +2,8 @@ import file_details
 import io
 import random
 import system { FakeDisk, FakeEnv, FakeStdout, FileTime }
-import ./all_pairs { catalog_text, catalog_with_magnitudes, plain_listing, plain_picks }
-import ./fixtures { Few, sizes_of }
+import ./all_pairs { plain_listing, plain_picks }
+import ./fixtures { Few, open_catalogs, save_catalogs, save_sources, save_stars, sizes_of }
 import ./hard_skies { any_criteria, pairs_at_hard_places }
 import ./made_up { scatter }
 import ./magnitudes { Source }
@@ -24,7 +24,7 @@ const small = Sizes {
 }
 
 // Saves two catalogs, and returns the list for them.
-fn save_catalogs() -> Text {
+fn save_small_sky() -> Text {
   var rng = random.new(1)
   stars = List.filled_by(200, id => Star {
     catalog: if id < 100 { :a } else { :b },
@@ -33,29 +33,23 @@ fn save_catalogs() -> Text {
     dec: max(rng.below(12) - 8, 0) * degree + rng.below(40 * arcsecond),
   })
 
-  io.make_folders(io.temp_folder())
-  io.save("a", catalog_text(stars, :a))
-  io.save("b", catalog_text(stars, :b))
+  save_stars(stars)
   plain_listing(stars, radius)
-}
-
-fn print_saved(sizes: Sizes) {
-  print_matches([catalogs.open(:a, "a"), catalogs.open(:b, "b")], Bands { radius }, sizes)
 }
 
 test "the list is the same in whatever order the cores run" {
   set_time_limit(120s)
-  expected = save_catalogs()
+  expected = save_small_sky()
   sizes = Sizes { ..small, waiting_chunks: each(0, 1) }
-  simulate(only: [], () => print_saved(sizes))
+  simulate(only: [], () => print_matches(open_catalogs(), Bands { radius }, sizes))
   expect Stdout.out == expected.bytes
 }
 
 test "if one core fails, the others stop, and the list isn't passed off as complete" {
   set_time_limit(120s)
-  expected = save_catalogs()
+  expected = save_small_sky()
   is_complete = simulate(except: [:crash, :power_loss], () => {
-    print_saved(small) catch io.Error(_) { return false }
+    print_matches(open_catalogs(), Bands { radius }, small) catch io.Error(_) { return false }
     true
   })
 
@@ -80,7 +74,7 @@ test "there's no list if either catalog changes just its size, or just its time,
   io.make_folders(io.temp_folder())
   write_in_place("a", two_stars, 0)
   write_in_place("b", two_stars, 0)
-  inputs = [catalogs.open(:a, "a"), catalogs.open(:b, "b")]
+  inputs = open_catalogs()
 
   // The third change leaves a bad line, which mustn't be what's reported.
   moved = two_stars.replace("20.0001", "21.0001")
@@ -115,11 +109,9 @@ test "wherever inside a line either catalog is cut, that line is refused" (seed:
   var cut = whole.bytes[..rng.between(1, whole.size)]
   while cut.ends_with("\n") { cut = cut[..cut.size - 1] }
   catalog = rng.choice(Catalog.all) else never
-  io.make_folders(io.temp_folder())
-  io.save("a", if catalog is :a { cut } else { whole.bytes })
-  io.save("b", if catalog is :b { cut } else { whole.bytes })
+  if catalog is :a { save_catalogs(cut, whole) } else { save_catalogs(whole, cut) }
 
-  inputs = [catalogs.open(:a, "a"), catalogs.open(:b, "b")]
+  inputs = open_catalogs()
   field = rng.choice([fields.whole_sky, Field { ra: 0, dec: 0, radius }]) else never
   (if rng.chance(0.5) {
     print_matches(inputs, Bands { radius }, sizes_of(few), field)
@@ -136,10 +128,8 @@ test "wherever inside a line either catalog is cut, that line is refused" (seed:
 
 // Tries both commands. The plain version matches the whole sky, and then keeps the field's lines.
 fn expect_field_of_all_pairs(sources: [Source], criteria: Criteria, field: Field, sizes: Sizes) {
-  io.make_folders(io.temp_folder())
-  io.save("a", catalog_with_magnitudes(sources, :a))
-  io.save("b", catalog_with_magnitudes(sources, :b))
-  inputs = [catalogs.open(:a, "a"), catalogs.open(:b, "b")]
+  save_sources(sources)
+  inputs = open_catalogs()
   before = Stdout.out.size
   print_matches(inputs, Bands { radius: criteria.radius }, sizes, field)
   print_picks(inputs, criteria, sizes, field)
@@ -234,10 +224,8 @@ test "rows at a few placeholders need at most five times their records on disk" 
   }
 
   rng.shuffle(edit sources)
-  io.make_folders(io.temp_folder())
-  io.save("a", catalog_with_magnitudes(sources, :a))
-  io.save("b", catalog_with_magnitudes(sources, :b))
-  inputs = [catalogs.open(:a, "a"), catalogs.open(:b, "b")]
+  save_sources(sources)
+  inputs = open_catalogs()
   sizes = Sizes { block_stars: 7, max_tile_stars: rng.between(4, 100) }
 
   Fs.free_bytes = 5 * 20 * sources.size

@@ -1,9 +1,8 @@
 import io
 import random
 import system { FakeDisk, FakeEnv, FakeStdout }
-import ./all_pairs { catalog_with_magnitudes, pick_all_pairs, plain_picks }
-import ./catalogs
-import ./fixtures { Few, sizes_of }
+import ./all_pairs { pick_all_pairs, plain_picks }
+import ./fixtures { Few, open_catalogs, save_sources, sizes_of }
 import ./hard_skies { any_criteria, pairs_at_hard_places }
 import ./matching
 import ./sizes { Sizes }
@@ -12,20 +11,10 @@ import ./sky { Catalog, arcsecond, half_turn, quarter_turn }
 with Fs, Disk, FileInfo, FileControl = FakeDisk.new(), Env = FakeEnv.new()
 with Stdout, Console = FakeStdout.new()
 
-fn save_catalogs(sources: [Source]) {
-  io.make_folders(io.temp_folder())
-  io.save("a", catalog_with_magnitudes(sources, :a))
-  io.save("b", catalog_with_magnitudes(sources, :b))
-}
-
-fn print_saved(criteria: Criteria, sizes: Sizes) {
-  matching.print_picks([catalogs.open(:a, "a"), catalogs.open(:b, "b")], criteria, sizes)
-}
-
 fn expect_same_as_all_pairs(sources: [Source], criteria: Criteria, sizes: Sizes) {
-  save_catalogs(sources)
+  save_sources(sources)
   before = Stdout.out.size
-  print_saved(criteria, sizes)
+  matching.print_picks(open_catalogs(), criteria, sizes)
   expect Stdout.out[before..].utf8() == plain_picks(sources, criteria)
 }
 
@@ -130,11 +119,11 @@ test "whatever the cores' order and the disk's faults, picks that pass for compl
   sources = pairs_at_hard_places(edit rng, criteria)
   expected = plain_picks(sources, criteria)
   expect expected.lines().size > 4
-  save_catalogs(sources)
+  save_sources(sources)
 
   sizes = Sizes { min_part_bytes: 700, max_tile_stars: 24, chunk_bytes: 100, waiting_chunks: 0 }
   is_complete = simulate(except: [:crash, :power_loss], () => {
-    print_saved(criteria, sizes) catch io.Error(_) { return false }
+    matching.print_picks(open_catalogs(), criteria, sizes) catch io.Error(_) { return false }
     true
   })
 

@@ -1,10 +1,8 @@
-import io
 import random { Rng }
 import system { FakeDisk, FakeEnv, FakeStdout }
-import ./all_pairs { catalog_text, match_all_pairs, plain_listing }
+import ./all_pairs { match_all_pairs, plain_listing }
 import ./bands { Bands }
-import ./fixtures { Few, sizes_of }
-import ./catalogs
+import ./fixtures { Few, open_catalogs, save_stars, sizes_of }
 import ./matching
 import ./sizes { Sizes }
 import ./made_up { scatter }
@@ -14,11 +12,9 @@ with Fs, Disk, FileInfo, FileControl = FakeDisk.new(), Env = FakeEnv.new()
 with Stdout, Console = FakeStdout.new()
 
 fn expect_same_as_all_pairs(stars: [Star], radius: Arc, sizes: Sizes) {
-  io.make_folders(io.temp_folder())
-  io.save("a", catalog_text(stars, :a))
-  io.save("b", catalog_text(stars, :b))
+  save_stars(stars)
   before = Stdout.out.size
-  matching.print_matches([catalogs.open(:a, "a"), catalogs.open(:b, "b")], Bands { radius }, sizes)
+  matching.print_matches(open_catalogs(), Bands { radius }, sizes)
   expect Stdout.out[before..].utf8()
     == plain_listing(stars.sorted_by(star => Int(star.catalog)), radius)
 }
