@@ -85,6 +85,15 @@ test "bad input gives a reason, and no list" with scenarios {
   })
 }
 
+test "so do swapped columns, and a catalog that's missing" with scenarios {
+  with_tool(() => {
+    expect match_from(one_star, "id,dec,ra\n7,20,10\n", "--radius 1")
+      == refusal(1, "b.csv: line 1: expected the header id,ra,dec or id,ra,dec,mag")
+    expect run_command("match a.csv missing.csv --radius 1")
+      == refusal(3, `"missing.csv": no such file or folder`)
+  })
+}
+
 fn cut_short(name: Str, line: Int) -> CommandResult {
   reason = "the catalog may have been cut short: a whole one needs a line feed at its end"
   refusal(1, "{name}: line {line}: {reason}")

@@ -166,6 +166,24 @@ test "a counterpart or a neighbor that's outside the field still counts" with sc
   })
 }
 
+test "so it does for a star that's on the field's edge" with scenarios {
+  with_tool(() => {
+    a = "id,ra,dec\n1,10,20.01\n2,10,19.99\n3,10,19.9896\n"
+    b = "id,ra,dec\n7,10,20.0102\n8,10,19.9898\n"
+    expect match_from(a, b, "--radius 1 --around 10,20 --within 36")
+      == matched("A,2,8,0.720000,ambiguous\nA,1,7,0.720000,unambiguous\n")
+  })
+}
+
+test "a pair that's across the field's edge goes by its A star" with scenarios {
+  with_tool(() => {
+    a = "id,ra,dec\n1,10,0.1\n2,10,-0.1\n3,10.1001,0\n"
+    b = "id,ra,dec\n7,10,0.1002\n8,10,-0.1002\n88,10,-0.1085\n9,10.1,0\n"
+    expect pick_from(a, b, "--radius 1 --clear 30 --around 10,0 --within 360")
+      == picked("1,7,10.0000000000,0.1000000000,,,0.720000\n")
+  })
+}
+
 test "a bad line stops the run, however far it is from the field" with scenarios {
   with_tool(() => {
     b = "id,ra,dec,mag\n7,10,20,8\n8,200,-40,99.99\n"

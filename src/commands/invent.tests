@@ -28,6 +28,8 @@ fn invented_magnitudes(survey: Str) -> Map<Text, F64> {
 
 test "made-up magnitudes are added to the same lines, are mostly faint, and agree" with scenarios {
   with_tool(() => {
+    expect run_command("invent b --stars 0 --mags") == CommandResult { stdout: "id,ra,dec,mag\n" }
+
     (a, b) = (invented_magnitudes("a"), invented_magnitudes("b"))
     expect (a.values() + b.values()).all(magnitude => 5.0 <= magnitude <= 20.0)
     expect 0 < a.count((_, magnitude) => magnitude < 15.0) < a.size / 10

@@ -29,6 +29,21 @@ test "a catalog may be empty" with scenarios {
   })
 }
 
+test "a catalog may have a byte-order mark, blank lines, spaces and odd numbers" with scenarios {
+  lines = """
+    A,7,9223372036854775807,0.000000,unambiguous
+    B,9223372036854775807,7,0.000000,unambiguous
+    A,0,,,unmatched
+
+    """
+
+  with_tool(() => {
+    a = "\u{feff}ID, RA, Dec\r\n007, 360 , +2e1\r\n\r\n  \r\n0,.5,20.\r\n"
+    b = "id,ra,dec\n9223372036854775807,0,20\n"
+    expect match_from(a, b, "--radius 0") == matched(lines)
+  })
+}
+
 test "match checks magnitudes, and otherwise ignores them" with scenarios {
   with_tool(() => {
     a = "id,ra,dec,mag\n1,10,20,8\n2,20,20,\n"
@@ -47,6 +62,24 @@ test "the radius includes its edge" with scenarios {
     expect run_command("match a.csv b.csv -r 0.72").stdout == listing_at_one_arcsecond
     expect run_command("match a.csv b.csv -r 0.719999").stdout.count("unmatched") == 9
     expect run_command("match a.csv b.csv -r 648000").stdout.count(",ambiguous") == 11
+  })
+}
+
+test "so it does to the microarcsecond, across zero and over a pole" with scenarios {
+  lines = """
+    A,3,,,unmatched
+    B,9,,,unmatched
+    B,7,1,0.720000,unambiguous
+    A,1,7,0.720000,unambiguous
+    A,2,8,0.720000,unambiguous
+    B,8,2,0.720000,unambiguous
+
+    """
+
+  with_tool(() => {
+    a = "id,ra,dec\n1,359.9999,0\n2,0,89.9999\n3,0,-89.9999\n"
+    b = "id,ra,dec\n7,0.0001,0\n8,180,89.9999\n9,180,-89.999899999722\n"
+    expect match_from(a, b, "--radius 0.72") == matched(lines)
   })
 }
 

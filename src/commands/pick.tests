@@ -196,6 +196,9 @@ test "pick refuses a bad magnitude, and needs A's column just for the options th
     expect pick_from(one_bright_star, b, "-r 1 --clear 30 --contrast 5")
       == refusal(1, "b.csv: line 3: mag must be a number from -10 to 40, or empty")
 
+    expect pick_from("id,ra,dec,mag\n1,10,20,40\n\n2,30,20,40.0004\n", one_star, "--radius 1")
+      == refusal(1, "a.csv: line 4: mag must be a number from -10 to 40, or empty")
+
     missing = "there's no mag column, which --contrast, --brightest and --faintest need"
     for option in ["--faintest 10", "--brightest -10", "--contrast 0"] {
       expect pick_from(one_star, one_bright_star, "-r 1 {option}")
