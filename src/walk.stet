@@ -289,15 +289,19 @@ fn View.search_for(self, at: Size, edit search: Search) -> Verdict {
 
   proof if @scene.is_valid() { position_facts(self, at) }
   place = @window.places(@band).0 + at
-  prove if @scene.is_valid() {
-    @window.record_at(place) == @scene.record(@scene.start(@band) + at)
+  record = @window.record(place)
+  verdict = search.settle(@sorter, @window, @bands, record, @scene)
+  proof if @scene.is_valid() {
+    equal_lines_are_as_right(
+      @scene,
+      record.decoded(),
+      @scene.star(@scene.start(@band) + at),
+      verdict,
+      verdict,
+    )
   }
 
-  prove if @scene.is_valid() {
-    @window.record_at(place).decoded() == @scene.star(@scene.start(@band) + at)
-  }
-
-  search.settle(@sorter, @window, @bands, @window.record(place), @scene)
+  verdict
 }
 
 // Returns whether the findings settled every star.
