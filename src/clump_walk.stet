@@ -54,6 +54,7 @@ pub fn Walker.find_verdicts(
   @walk_bands(stand_ins, tile, sizes, scene, pairings => {
     invariant if scene.is_valid() { verdicts.are_right(scene) }
 
+    // `Lister.hand_over` shows this of every batch, just before it calls the closure.
     prove if scene.is_valid() { clumps.are_all_right(pairings, scene) }
     verdicts.keep_all(pairings, scene)
   })

@@ -149,11 +149,7 @@ pub fn ClumpVerdicts.keep_all(edit self, pairings: Pairings, scene: ProofOnly<Sc
     is_as_assumed(scene.sorter) and are_all_right(pairings, scene) and (old self).are_right(scene)
   claim if is_sound { @are_right(scene) }
 
-  for i in 0..pairings.count {
-    invariant if is_sound { @are_right(scene) }
-
-    @keep(pairings.stars.get(i), pairings.verdict(i), scene)
-  }
+  for i in 0..pairings.count { @keep(pairings.stars.get(i), pairings.verdict(i), scene) }
 }
 
 fn ClumpVerdicts.keep(edit self, star: Record, verdict: Verdict, _scene: ProofOnly<Scene>) {

@@ -233,7 +233,6 @@ fn Lister.list_band<E>(
   var first = west
   while first < end {
     invariant west <= first <= max(west, end)
-    invariant if scene.is_valid() { search.is_for(scene) }
     invariant if scene.is_valid() { are_own_stars(@listed.ranks, scene, tile, start + first) }
 
     count = min(max_pairings, end - first)

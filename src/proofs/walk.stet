@@ -252,10 +252,6 @@ proof fn pairings_are_right_for_their_rows(pairings: Pairings, scene: Scene, fir
 
   claim clumps.are_all_right(pairings, scene)
 
-  prove every i in 0..pairings.count { pairings.stars.get(i).is_star() } by {
-    scenes.record_facts(scene, first + i)
-  }
-
   prove every i in 0..pairings.count {
     every verdict: Verdict {
       if pairings.has_verdict(i, verdict) {
