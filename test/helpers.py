@@ -1,13 +1,16 @@
 """What the scripts share: writing catalogs, and running and measuring the built program, $PROGRAM."""
+import itertools
 import os
 import subprocess
 from collections import namedtuple
 
 
 def write_catalog(path, rows, header="id,ra,dec"):
+    rows = iter(rows)
     with open(path, "w") as file:
         file.write(f"{header}\n")
-        file.writelines(f"{row}\n" for row in rows)
+        while batch := list(itertools.islice(rows, 1000)):  # A write for each row is much slower.
+            file.write("\n".join(batch) + "\n")
 
 
 def write_places(path, places):

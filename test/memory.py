@@ -3,7 +3,10 @@
 
 Each kind of sky is matched at two sizes. Both are large enough to fill the program's buffers.
 """
+import multiprocessing
+import os
 import random
+import tempfile
 
 from helpers import count_lines, invent, measure, write_places
 
@@ -15,7 +18,8 @@ MAX_GROWTH_MB = 16
 
 # Each core has buffers of its own.
 CORES = 2
-rng = random.Random(1)
+FOLDER = os.getcwd()
+rng = random.Random()
 
 
 def whole_sky(catalog, stars):
@@ -49,6 +53,8 @@ def peak_mb(operands):
 
 
 def check(write_sky, *ways):
+    os.chdir(tempfile.mkdtemp(dir=FOLDER))
+    rng.seed(1)
     peaks = []
     for stars in SMALL, LARGE:
         write_sky("a", stars)
@@ -61,7 +67,11 @@ def check(write_sky, *ways):
         assert large <= MAX_MB and large - small <= MAX_GROWTH_MB, report
 
 
-check(whole_sky, "a b", "<(cat a) <(cat b)")
-check(one_band, "a b")
-check(half_at_a_placeholder, "a b")
-check(half_at_a_pole, "a b")
+# Writing the catalogs takes over a minute on one core, so each sky gets a process and a folder.
+with multiprocessing.get_context("fork").Pool(4) as pool:
+    pool.starmap(check, [
+        (whole_sky, "a b", "<(cat a) <(cat b)"),
+        (one_band, "a b"),
+        (half_at_a_placeholder, "a b"),
+        (half_at_a_pole, "a b"),
+    ])

@@ -1,6 +1,7 @@
 #!/usr/bin/env python3
 """Checks that picks by the built program, $PROGRAM, stay quick and small as the catalogs grow."""
 import random
+from itertools import chain
 
 from helpers import invent, measure, write_catalog
 
@@ -20,9 +21,9 @@ def whole_sky(catalog, stars):
 def placeholders(catalog, stars):
     """Faint rows at 0,0 and a pole, and a bright star beside each. One row spoils the second."""
     places = ["0,0" if row % 2 else f"{rng.uniform(0, 360):.5f},-90" for row in range(10_000)]
-    block = "\n".join(f"9,{place},{rng.uniform(13, 40):.3f}" for place in places)
+    block = [f"9,{place},{rng.uniform(13, 40):.3f}" for place in places]
     blocks = [block] * (stars // len(places))
-    rows = ["1,0,0.003,8", "2,0,-89.997,8", *blocks[:51], "3,77,-90,12.999", *blocks[51:]]
+    rows = chain(["1,0,0.003,8", "2,0,-89.997,8"], *blocks[:51], ["3,77,-90,12.999"], *blocks[51:])
     write_catalog(catalog, rows, "id,ra,dec,mag")
 
 
