@@ -1,30 +1,36 @@
 # starmatch
 
-Cross-matches two star catalogs that may be too large for memory. For every star of both, it lists
-the nearest counterpart inside a radius, their separation, and whether the match is unambiguous. It
-also picks reference stars that a telescope can be pointed at.
+To point a telescope, you need reference stars that appear in two catalogs and have no confusing
+neighbor. starmatch finds them, even if the catalogs are too large for memory. It has three commands:
+- `match` lists every star of both catalogs, with its nearest counterpart in the other one, their
+  separation, and whether the match is unambiguous.
+- `pick` lists just the pairs that make good reference stars.
+- `invent` prints a made-up catalog to try the others on.
+
+Before a large run, read [the limits](#limits-on-time-memory-and-temporary-space) and
+[what's proved](#whats-proved-and-whats-only-tested).
+
+## Matching two catalogs
+These commands build the program, make up two surveys of one sky, and match them within an arcsecond:
 
     stet build -o tmp/starmatch
-    tmp/starmatch invent a --stars 1000000 > tmp/a.csv    # two made-up surveys of one sky
-    tmp/starmatch invent b --stars 1000000 > tmp/b.csv
+    tmp/starmatch invent a --stars 1000000 --mags > tmp/a.csv
+    tmp/starmatch invent b --stars 1000000 --mags > tmp/b.csv
     tmp/starmatch match tmp/a.csv tmp/b.csv --radius 1 > tmp/matches.csv
+    head -n 8 tmp/matches.csv
 
-A catalog is a CSV file or a pipe with these three columns. An id is a whole number, and the angles
-are in degrees. The radius is in arcseconds, and a star exactly at it is inside.
-
-    id,ra,dec
-    1,253.05182223,2.34256692
-
-It may have a fourth column, `mag`. A magnitude is from -10 to 40, where larger is fainter, or is
-empty if it's unknown. It's rounded to a thousandth, with halves away from zero. A placeholder such
-as 99.99 is a bad line. `match` checks the column, and otherwise ignores it.
-
-The list has a line for each star:
+The list has a line for each star, from south to north. The last command shows how it begins:
 
     catalog,id,counterpart,separation_arcsec,status
     A,541700,541700,0.152472,unambiguous
     B,541700,541700,0.152472,unambiguous
+    B,826986,826986,0.288724,unambiguous
+    A,826986,826986,0.288724,unambiguous
+    B,504667,504667,0.401188,unambiguous
+    A,504667,504667,0.401188,unambiguous
     A,474326,,,unmatched
+
+The radius is in arcseconds, and a star exactly at it is inside.
 
 | Status | Inside the radius |
 |-|-|
@@ -37,18 +43,29 @@ The list is complete only if the exit code is 0. It's 1 for a bad line in a cata
 command line, 3 if a file can't be read or written or a catalog changes while it's in use, and 141
 if the output's reader goes away.
 
+### What a catalog looks like
+A catalog is a CSV file or a pipe with these three columns. An id is a whole number, and the angles
+are in degrees.
+
+    id,ra,dec
+    1,253.05182223,2.34256692
+
+It may have a fourth column, `mag`. A magnitude is from -10 to 40, where larger is fainter, or is
+empty if it's unknown. It's rounded to a thousandth, with halves away from zero. A placeholder such
+as 99.99 is a bad line. `match` checks the column, and otherwise ignores it.
+
 A catalog has to end with a line feed. If it doesn't, it may have been cut short, and its last line is
 a bad line. **A cut exactly between two lines can't be noticed,** since a catalog has no count or
 closing line. So a file that was cut there, or a pipe whose writer failed there, such as
 `<(zcat broken.gz)`, passes for a smaller catalog with exit code 0.
 
 ## Picking reference stars
-This finds stars that agree within 1 arcsecond, are of magnitude 12 or brighter, and have nothing
-within 30 arcseconds unless it's at least 5 magnitudes fainter:
+In the catalogs above, this finds stars that agree within 1 arcsecond, are of magnitude 12 or brighter,
+and have nothing within 30 arcseconds unless it's at least 5 magnitudes fainter:
 
-    tmp/starmatch invent a --stars 1000000 --mags > tmp/a.csv
-    tmp/starmatch invent b --stars 1000000 --mags > tmp/b.csv
-    tmp/starmatch pick tmp/a.csv tmp/b.csv --radius 1 --clear 30 --contrast 5 --faintest 12
+    tmp/starmatch pick tmp/a.csv tmp/b.csv --radius 1 --clear 30 \
+      --contrast 5 --faintest 12 > tmp/picks.csv
+    head -n 3 tmp/picks.csv
 
 The list has a line for each pair, with A's position:
 
@@ -72,7 +89,11 @@ The last three need a `mag` column in A.
 This picks the reference stars within a degree of right ascension 83.8, declination -5.4. On the
 catalogs above, that's 50 of the sky's 758,633:
 
-    tmp/starmatch pick tmp/a.csv tmp/b.csv --radius 1 --clear 30 --around 83.8,-5.4 --within 3600
+    tmp/starmatch pick tmp/a.csv tmp/b.csv --radius 1 --clear 30 \
+      --around 83.8,-5.4 --within 3600 > tmp/field.csv
+    head -n 3 tmp/field.csv
+
+The list begins with these lines:
 
     a_id,b_id,ra,dec,a_mag,b_mag,separation_arcsec
     564011,564011,83.9284502400,-6.3711446600,18.616,18.594,0.385946
@@ -90,17 +111,141 @@ The lines and their order are those of the whole sky. So **a counterpart or a ne
 outside the field still counts**, and `match` may name a counterpart that has no line of its own.
 Every line of both catalogs is still checked, and a bad one anywhere stops the run.
 
-On two whole-sky catalogs of 10 million, that command takes 41 KB of temporary files in place of
-488 MB, and a seventh of the time. `match` takes a third of its time. Each star at the field's
-declinations is measured to the target, so a field that reaches beyond about 20 degrees can take longer
-than the whole sky, and up to four times as long.
+## Limits on time, memory and temporary space
+These runs of `match` were measured by hand, on four cores with AVX-512, with the list written to a
+file. Every radius and `--clear` below is in arcseconds.
 
-## How it works
+| Stars in each catalog | Radius | Time | Memory |
+|-|-|-|-|
+| 10 million, with a Milky Way (bench/make_load.py) | 1 | 0.56 s | 23 MB |
+| The same | 30 | 0.64 s | 30 MB |
+| 100 million, over the whole sky | 1 | 9 s | 81 MB |
+| 3 million, in one square degree | 1 | 0.2 s | 47 MB |
+| 1 million, over the whole sky | 3600 | 0.3 s | 45 MB |
+
+With only AVX2, the first two take about a third longer. A pipe is read by one core. With magnitudes
+added to the first sky, `pick --radius 1 --clear 30 --contrast 5` takes under 2 s and 40 MB.
+
+### Time
+- For `match`, a star costs more as more stars are near it, until there are a few thousand, and hardly
+  more after that. Two catalogs of 3 million in a square degree take 10 s at radius 30, and about as
+  long with rounded positions. Two of 100,000 over the whole sky take under a second at radius 648000,
+  and two of a million take 8 s.
+- A tie, such as a doubled row, costs a star up to a few microseconds. Every counterpart that's within
+  a few milliarcseconds of the nearest one's distance is measured, so **thousands that are so alike
+  take time by the square of their number**.
+- For `pick`, **a dense patch beside a pole takes time by the square of its stars.** Two catalogs of
+  100,000 stars within an arcminute of a pole take it 40 s at a radius of 0.05.
+- A small field is quicker than the whole sky. On two whole-sky catalogs of 10 million, the field above
+  takes `pick` a seventh of its time, and `match` a third. But **a field that reaches beyond about
+  20 degrees can take up to four times as long as the whole sky.**
+
+### Memory
+Memory depends on the most crowded part of the sky and on the number of cores, and grows by only a
+fraction of a byte for each further star. Rows that share a position don't add to that. Some catalogs
+put every unknown position at a *placeholder*, such as 0,0 or a pole, and two catalogs of 5 million
+rows with half of each at 0,0 take 26 MB.
+
+**The exception is a patch of over 130,000 different positions that's too small to be split.** Such a
+patch is an arcminute high, or twice the radius if that's more, and several times the radius
+wide. Beside a pole, it goes all the way around. For `pick`, `--clear` takes the radius's place. A core
+holds all of the patch's rows, at about 125 bytes each, or up to 225 if it has many repeats too.
+- That happens on a large catalog at a radius of degrees, or with as many positions around a pole.
+- **`pick` can hold a whole dense field at a `--clear` of arcminutes.** Two catalogs of 3 million in a
+  square degree take 500 MB at `--clear 300`, and 1.5 GB at `--clear 3600`.
+- **A small field doesn't help if `--clear` is very wide,** since the stars within twice `--clear` of it
+  are needed too. On two catalogs of 10 million, `--clear 648000 --within 60` takes 1.7 GB.
+
+### Temporary space
+The temporary files go in `$TMPDIR`, or else /tmp, so make sure that's a real disk. They usually take
+20 bytes a star, or 22 for `pick`.
+- Rows at a placeholder take up to three times that, wherever it is, so **allow five times**. That holds
+  for up to a dozen placeholders at about the same declination, unless one has only a small share of
+  the rows there.
+- **A dense field can take more.** Two catalogs of 3 million in a square degree take six times the usual
+  space at a radius or `--clear` of 30, and nine times at 120.
+- A small field takes far less. On two whole-sky catalogs of 10 million, the one above takes 41 KB in
+  place of 488 MB.
+
+## What's proved, and what's only tested
+The program cuts the sky into *tiles*, and matches each by itself. A tile has its own stars, and copies
+of those just over its edge. The proofs are about one stage at a time, and mostly about one tile.
+**No proof covers a whole run.**
+
+### Proved
+For `match`, these hold against all the stars of a tile:
+- Each of the tile's own stars is listed once, and no other is.
+- A star is matched exactly when there's a star of the other catalog inside the radius.
+- Its counterpart is the nearest by the program's distance test, and a tie goes to the lower id.
+- Its status is the one in the table above. So a star with two counterparts is never unambiguous,
+  and nor is a star whose counterpart has two.
+
+Those hold for any tile that's held in memory, as one of up to 262,144 rows always is, however many
+rows share a position. Where many do share one, they share one answer, and it's checked at run time
+that each position has one.
+
+For `pick`, these hold against all the stars of a tile, however many share a position:
+- The picks are exactly those from checking every star, for the A stars that are the tile's own. Each
+  is there once, and in order.
+- So none has a confusing neighbor among those stars, or an A magnitude that's out of range.
+- A match of those stars calls a pick's A star unambiguous, and pairs it with the same B star.
+
+These hold for cutting up the sky:
+- Exactly one tile owns each star, however often tiles are split. That the smaller tiles replace the
+  right one is checked at run time.
+- However the sky is cut, the tiles that are chosen for a star include each one whose own stars it can
+  affect, and none twice. That holds across zero too.
+
+These hold for a field:
+- A position is in the field exactly when the distance test puts it at most `--within` from the target.
+- The program leaves out the stars that are over twice the radius from the field, or twice `--clear` for
+  `pick`. That changes no line or pick of a star in the field.
+- `match`'s filter keeps exactly the lines of the field's stars, unchanged and in order. The filter
+  for `pick` is only tested.
+
+### What those proofs assume
+The prover can't follow a sine. So the proofs assume some bounds on trigonometry and rounding, such as
+that a rough distance is never wrong when it puts a star clearly inside the radius. **Those bounds are
+only tested,** at their worst cases and at radii from 0 to 180 degrees. They're
+[listed below](#the-assumed-bounds).
+
+The proofs for `match` also assume that each record from the disk holds a valid star. The proofs above
+are about the runs that finish, and don't rule out a crash. Indexes and overflows are checked at run time.
+
+### Only tested
+- **The whole list equals the one from checking every pair,** for `match`, for `pick` and for a field.
+  That takes in reading the options and the catalogs, the trip to the disk and back, joining the stages
+  and printing. It's tested byte for byte on generated skies: at the poles, across zero, in crowded
+  fields, with ties and repeats, and with stars a microarcsecond to each side of each limit and edge.
+  About 300,000 stars are also compared with an independent matcher and picker in Python, and six
+  million are checked to be listed once each.
+- `match` gives the right list for a tile that has too many repeats to be held in memory. That's one of
+  over 262,144 rows at no more than 131,072 positions, as at a large placeholder.
+- Ids, angles and magnitudes are read and rounded rightly, and the lines are printed rightly.
+- The distance test agrees with vector algebra to its rounding, and is the same from either end.
+- A bad line, a catalog that ends inside a line, a catalog that changes or a failing disk gives a
+  reason, and never a list that passes for complete.
+- Memory doesn't grow with the catalogs, repeats and wide radii are quick, and a placeholder takes at
+  most five times the usual temporary space.
+
+## For programmers
+NOTES.md has the rules that must always hold. A change has to pass `stet prove --thorough` and
+`stet test --thorough --scripts`. Without `--thorough`, the scripts get a build that's too slow for
+their time limits.
+
+### How it works
 Both catalogs are spilled to disk in tiles, each of which is a run of declination bands, or part of
 one very full band (src/tiles.stet, src/spills.stet). A tile also gets a copy of the stars within
 twice the radius of its edge, so that it sees a counterpart's neighbors too. Each core then takes a
 tile, sorts each band by right ascension (src/sorting.stet), and slides a window along it and its two
-neighbors (src/walk.stet). The window widens toward the poles, and wraps around at zero.
+neighbors (src/walk.stet). The window widens toward the poles, and wraps around at zero. Each star gets a
+*verdict*, which is its counterpart and its status (src/verdicts.stet). The cores turn those into lines
+(src/listing.stet), and print them in order (src/printing.stet).
+
+A tile's rows on the disk are its *pile*. A pile that's too large for memory is split into *pieces*, which
+are spilled again (src/splitting.stet). No cut can part rows at one position (src/positions.stet), so a
+tile with many of those is a *clump*. Up to two rows stand in for each of its positions on the walk
+(src/clumps.stet). If its rows don't fit in memory, they're listed from the disk (src/disk_sorting.stet).
 
 Where a window has thousands of stars, or many stars tie, reading each one's window would be slow. The
 tile then gets a k-d tree for each catalog, and those are searched instead (src/trees.stet).
@@ -121,82 +266,12 @@ of to the plain version, so that the answers are the same.
 | Finding a star's counterpart and status | src/screening.stet | src/searching.stet, src/verdicts.stet, src/trees.stet |
 | A separation, and its line of the list | src/separations.stet, src/lines.stet | src/sky.stet, `plain_line` |
 
-On four cores with AVX-512, with the list written to a file:
+### Where the proofs are
+The claims for `match` are in src/walk.stet and src/clump_walk.stet, in the words of src/rules.stet.
+Those for `pick` are in src/picking.stet, in the words of src/pick_rules.stet. Those for a field are in
+src/fields.stet, src/field_rules.stet and src/pairings.stet. The longer proofs are in src/proofs/.
 
-| Stars in each catalog | Radius | Time | Memory |
-|-|-|-|-|
-| 10 million, with a Milky Way (bench/make_load.py) | 1 | 0.56 s | 23 MB |
-| The same | 30 | 0.64 s | 30 MB |
-| 100 million, over the whole sky | 1 | 9 s | 81 MB |
-| 3 million, in one square degree | 1 | 0.2 s | 47 MB |
-| 1 million, over the whole sky | 3600 | 0.3 s | 45 MB |
-
-With only AVX2, the first two take about a third longer. A pipe is read by one core. With magnitudes
-added to the first sky, `pick --radius 1 --clear 30 --contrast 5` takes under 2 s and 40 MB.
-
-Memory depends on the fullest tile and on the number of cores, and grows by only a fraction of a
-byte for each further star. Rows that share a position, such as a placeholder at 0,0 or at a pole,
-don't add to that (src/clumps.stet): two catalogs of 5 million rows with half of each at 0,0 take
-26 MB. **The exception** is a patch of sky that's a band high and a few windows wide, and has over
-130,000 different positions in reach. It can't be split, so a core holds all of its rows, at about
-125 bytes each, or up to 225 if it has many repeats too. That takes a radius of degrees on a large
-catalog, or as many positions around a pole.
-
-For `match`, a star's cost grows with its window until that has a few thousand stars, and hardly at all
-after that. Two catalogs of 3 million in a square degree take 10 s at radius 30, and about as long
-with rounded positions. Two of 100,000 over the whole sky take under a second at radius 648000, and
-two of a million take 8 s. A tie, such as a doubled row, costs a star up to a few microseconds. Every
-counterpart that's within a few milliarcseconds of the nearest one's distance is still measured, so
-**thousands that are so alike take time by the square of their number**.
-
-For `pick`, **a dense patch beside a pole takes time by the square of its stars,** since a window there
-is its whole band. Two catalogs of 100,000 stars within an arcminute of a pole take it 40 s at a radius
-of 0.05.
-
-The temporary files go in `$TMPDIR`, or else /tmp, so make sure that's a real disk. They take 20 bytes
-a star, or 22 for `pick`, and more in two cases:
-- Rows at a placeholder take up to three times that, wherever it is, so allow five. That holds for up
-  to a dozen placeholders in a tile's bands, unless one has only a small share of the rows there.
-- Stars at different positions are spilled again if their tile is too full. That square degree takes
-  six times the usual space at a radius or `--clear` of 30, and nine times at 120.
-
-## What's proved, and what's tested
-The proofs are about one stage at a time, and mostly about one tile. A tile's rows are its own stars,
-and copies of those just over its edge. **No proof covers a whole run.** Reading the options and the
-catalogs, the trip to the disk and back, joining the stages and printing the list are only tested.
-
-### Proved
-`match`, against all the rows of a tile (src/walk.stet and src/clump_walk.stet, in the words of
-src/rules.stet):
-- Each of the tile's own stars is listed once, and no other is.
-- A star is matched exactly when there's a star of the other catalog inside the radius.
-- Its counterpart is the nearest by the distance test, and a tie goes to the lower id.
-- Its status is the one in the table above. So a star with two counterparts is never unambiguous,
-  and nor is a star whose counterpart has two.
-
-Those hold for any tile that's held in memory, as one of up to 262,144 rows always is, however many
-rows share a position, and whether or not it gets trees. Where many do share one, they share one answer,
-and it's checked at run time that each position has one.
-
-`pick`, against all the rows of a tile, however many share a position (src/picking.stet, in the words
-of src/pick_rules.stet):
-- The picks are exactly those from checking every row, for the A stars that are the tile's own. Each
-  is there once, by band and then eastward.
-- So none has a confusing neighbor among those rows, or an A magnitude that's out of range.
-- A match of those rows calls a pick's A star unambiguous, and pairs it with the same B star.
-
-A field, whose margin is twice the radius, or twice `--clear` for `pick` (src/fields.stet,
-src/field_rules.stet, src/pairings.stet):
-- A position is in the field exactly when the distance test puts it at most `--within` from the target.
-- Leaving out the stars beyond the margin changes no line or pick of a star in the field.
-- `match`'s filter keeps exactly the lines of the field's stars, unchanged and in order. The filter
-  for `pick` is only tested.
-
-Dividing the sky (src/tiles.stet, src/bands.stet, src/catalogs.stet, src/splitting.stet):
-- Exactly one tile owns each star, however often tiles are split. That a split's pieces replace the
-  right tile is checked at run time.
-- However the sky is cut, the tiles that are chosen for a position include each one whose own stars
-  it can affect, and none twice. That holds across zero too.
+More is proved of dividing the sky (src/tiles.stet, src/bands.stet, src/catalogs.stet, src/splitting.stet):
 - A star that's been read and passed on to be spilled is sent to all of those tiles, unless it's beyond
   the field's margin. That every line is passed on exactly once, and that a split sends each star on
   by its true position, is only tested.
@@ -206,16 +281,20 @@ Dividing the sky (src/tiles.stet, src/bands.stet, src/catalogs.stet, src/splitti
 - The quick way to find a star's band is exact. All that can affect the star's line is in that band,
   or the next one up or down.
 
-Sorting and storing (src/sorting.stet, src/records.stet, src/magnitudes.stet):
+More is proved of sorting and storing (src/sorting.stet, src/records.stet, src/magnitudes.stet):
 - `match` sorts a tile that's in memory by band, then eastward, then in the order that its rows came
   from the disk. None is lost.
 - A star that the plain reader packs into 20 bytes unpacks as the same star, with every digit of its
   id. The quick reader takes most ordinary lines and does its own packing, which is only tested.
 - A magnitude's two bytes unpack as the same magnitude.
 
-### What those proofs assume
-The prover can't follow a sine. So the claims about matches, picks, margins and which stars can
-affect another assume these bounds, which src/bounds.stet states:
+For a clump that isn't held in memory, the stand-ins are proved to have their positions' lowest ids, and
+to be matched rightly among themselves. Reading all the rows, and listing them from the disk, is only
+tested.
+
+### The assumed bounds
+The claims about matches, picks, margins and which stars can affect another assume these bounds, which
+src/bounds.stet states:
 - The quick search measures roughly, in ticks of 0.3 milliarcseconds. It's never wrong when it calls
   a star clearly inside the radius, clearly outside it, or clearly further than another. It allows
   3 ticks for rounding two positions, and 1 part in 100,000 for F32 arithmetic.
@@ -225,52 +304,22 @@ affect another assume these bounds, which src/bounds.stet states:
   but for about a milliarcsecond of rounding.
 - For a field's margin, going by way of a third star is no shorter, but for a microarcsecond.
 
-**The bounds are only tested.** src/bounds.tests tries them on their own, at radii from 0 to 180
+They're only tested. src/bounds.tests tries them on their own, at radii from 0 to 180
 degrees: just at the radius, on the edges of bands, beside the poles and zero, and at the corners of
 ticks. src/measures.tests shows that F32 arithmetic loses under a tenth of what's allowed for it.
 
-The proofs for `match` also assume that each record from the disk holds a valid star. Only the proof
-of packing a star rules out a panic, so the others are about the runs that finish. Indexes and
-overflows are checked at run time.
+### Where the tests are
+Each module's tests are beside it, and those of a quick version compare it with the plain one.
+src/all_pairs.tests is the model that checks every pair. src/main.tests and src/commands/ run the whole
+program on a simulated machine. The scripts in test/ run the built program, and share test/helpers.py.
 
-### Only tested
-- That the spill writes each star to the piles that it's routed to, and reads them back, and that
-  the cores print each tile's lines once and in order. So that the whole list equals the one from
-  checking every pair is tested, byte for byte, on generated skies: at the poles, across zero, at the
-  edges of bands and tiles, in crowded fields, and with ties. 320,000 stars are also compared with an
-  independent matcher in Python, and six million are checked to be listed once each.
-  test/tile_edges.py puts stars across the edges of bands to the microarcsecond, in files and pipes,
-  at radii that aren't whole arcseconds.
-- That the whole list of picks equals the one from checking every pair. That takes in the options,
-  each magnitude's trip to the disk and back, the order of ties, and the printing. It's tested byte
-  for byte on generated skies, with repeats, and with neighbors a microarcsecond to each side of
-  `--clear` across bands, split tiles, zero and the poles. test/picks.py compares 284,000 stars with an
-  independent picker, and test/pick_sizes.py checks time and memory at 10 million rows a catalog.
-- That a field's whole list is the field's share of the list from checking every pair. That takes in the
-  options, giving each stage the right field or margin, and dropping the picks from outside. It's tested
-  byte for byte at the poles, across zero, in clumps, and with stars a microarcsecond to each side of
-  the edge. test/fields.py compares the built program's fields with its whole sky, from files and
-  pipes, and checks the temporary space and the processor time at 10 million rows a catalog.
-- That a magnitude is read and rounded exactly.
-- `match`'s list for a clump that isn't held in memory, which is a tile of over 262,144 rows at no more
-  than 131,072 positions. Up to two rows stand in for each position. They're proved to have its lowest
-  id, and to be matched rightly among themselves. Reading all the rows, and listing them from the
-  disk, is only tested.
-- That repeats are quick, which test/repeats.py checks on up to 620,000 rows at a radius of 1.
-  test/searches.py times repeated and rounded rows in a dense field, and radii of up to 180 degrees.
-  test/poles.py checks that rows at a pole are read no more often when there are five times as many.
-- That rows at a placeholder take at most five times the usual temporary space. That's tested on
-  generated skies, and by test/placeholders.py on up to 10 million rows. slow/placeholders.sh has more cases.
-- That a catalog that ends inside a line gives no list, wherever the cut is, in files and pipes.
-- That ids and angles are read rightly, that ids and separations are printed rightly, and that the
-  quick versions of those jobs agree with the plain ones.
-- The trigonometry of the distance test, which agrees with vector algebra to its rounding, and is
-  the same from either end.
-- That a bad line, a catalog that changes or a failing disk gives a reason, and never a list that
-  passes for complete. Each catalog is tried with just its size or just its time changed, up or
-  down. test/changes.py also checks that a pipe isn't refused for being written to.
-- That a full tile is split, and memory doesn't grow with the catalogs. test/memory.py measures the
-  built program on 2 and on 10 million stars: over the whole sky, from pipes, in one band, and with
-  half of them at 0,0 or at a pole. test/long_lines.py does so for a line of 100 MB.
-
-The times and the memory in the table were measured by hand.
+| Script | What it checks |
+|-|-|
+| against_grid.py, picks.py | The lists agree with an independent matcher and picker. |
+| tile_edges.py | Stars count across the edges of bands, to the microarcsecond. |
+| fields.py | A field has the whole sky's lines, and a small one takes little space and no more time. |
+| large.sh | Six million stars are listed once each, on one core or all, from files or pipes. |
+| run.sh, changes.py, long_lines.py | A catalog that's cut short, changes or has a line of 100 MB is refused. |
+| memory.py, pick_sizes.py | Memory hardly grows, up to 5 million rows a catalog for `match` and 10 million for `pick`. |
+| repeats.py, searches.py, poles.py | Repeats, ties, wide radii and rows at a pole are quick. |
+| placeholders.py | A placeholder takes at most five times the usual space. slow/placeholders.sh has more cases. |
